@@ -1,0 +1,112 @@
+// A chain is a list of moves to be made in order, where each bed that's left is cleaned before the
+// next person gets into it. This file decides whether a chain is safe, by rehearsing it on a copy
+// of the hospital.
+import ./bed { Bed, BedId, Move }
+import ./hospital { Hospital }
+import ./patient { Patient }
+import ./rooms { meets_needs }
+
+// Who would be in a bed after these moves. It takes no notice of any rule.
+spec fn occupant_after(beds: [Bed], moves: [Move], id: BedId) -> Patient? {
+  require id < beds.size
+
+  last = moves.last() else return beds[id].occupant()
+  if last.to == id { return last.patient }
+  if last.from == id { return none }
+  occupant_after(beds, moves[..moves.size - 1], id)
+}
+
+// The next move goes into an empty bed in an open room, and takes someone who's there and awake.
+spec fn can_follow(hospital: Hospital, done: [Move], next: Move) -> Bool {
+  next.to < hospital.beds.size
+    and occupant_after(hospital.beds, done, next.to) is none
+    and not hospital.closed.has(hospital.beds[next.to].room)
+    and if next.from is some(from) {
+      from < hospital.beds.size
+        and occupant_after(hospital.beds, done, from) == next.patient
+        and not next.patient.is_settled
+    }
+}
+
+// After these moves, everyone's room meets their needs, and nobody shares with the other sex.
+spec fn keeps_requirements(beds: [Bed], done: [Move]) -> Bool {
+  every i in 0..beds.size {
+    if occupant_after(beds, done, i) is some(one) {
+      meets_needs(beds[i].room, one) and every j in 0..beds.size {
+        if beds[j].room == beds[i].room and occupant_after(beds, done, j) is some(other) {
+          other.sex == one.sex
+        }
+      }
+    }
+  }
+}
+
+// After these moves, everyone who was settled is still in the same bed.
+spec fn leaves_sleepers(beds: [Bed], done: [Move]) -> Bool {
+  every i in 0..beds.size {
+    if beds[i].state is :taken(patient) and patient.is_settled {
+      occupant_after(beds, done, i) == patient
+    }
+  }
+}
+
+// What the brief asks of a chain, at every one of its steps.
+pub spec fn is_safe(hospital: Hospital, moves: [Move]) -> Bool {
+  every step in 0..moves.size {
+    can_follow(hospital, moves[..step], moves[step])
+      and keeps_requirements(hospital.beds, moves[..step + 1])
+      and leaves_sleepers(hospital.beds, moves[..step + 1])
+  }
+}
+
+// Makes the move as if the cleaners had just been to its bed.
+pub fn make_after_cleaning(edit hospital: Hospital, move: Move) {
+  if hospital.beds.get(move.to)?.state is some(:dirty(left)) {
+    hospital.scrub(move.to, max(left, 0))
+  }
+
+  hospital.make(move)
+}
+
+// Holds the bed of every move, or of none if the chain isn't safe or clashes with one that's
+// booked.
+pub fn book(edit hospital: Hospital, moves: [Move]) {
+  claim if succeeds {
+    is_safe(old hospital, moves) and hospital.booked == old hospital.booked + moves
+  }
+
+  claim if fails { identical(hospital, old hospital) }
+  claim hospital.beds == old hospital.beds
+
+  var planned = hospital
+  for move in moves { planned.hold(move) }
+  rehearse(planned, moves)
+  hospital = planned
+}
+
+pub fn can_book(hospital: Hospital, moves: [Move]) -> Bool {
+  claim if result { is_safe(hospital, moves) }
+
+  var trial = copy hospital
+  book(edit trial, moves) catch _ { return false }
+  true
+}
+
+// Fails with the reason for the first move that couldn't be made.
+fn rehearse(hospital: Hospital, moves: [Move]) {
+  claim if succeeds { is_safe(hospital, moves) }
+
+  var trial = copy hospital
+  for step, move in moves {
+    invariant trial.beds.size == hospital.beds.size and identical(trial.closed, hospital.closed)
+    invariant every i in 0..trial.beds.size {
+      trial.beds[i].room == hospital.beds[i].room
+        and trial.beds[i].occupant() == occupant_after(hospital.beds, moves[..step], i)
+    }
+
+    invariant leaves_sleepers(hospital.beds, moves[..step])
+    invariant is_safe(hospital, moves[..step])
+
+    make_after_cleaning(edit trial, move)
+  }
+}
