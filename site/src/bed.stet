@@ -28,11 +28,15 @@ pub fn Bed.name(self) -> Text {
   "{number}{["A", "B", "C", "D"][@place]}"
 }
 
+pub fn clean_minutes_after(patient: Patient) -> Int {
+  if patient.needs == :isolation { deep_clean_minutes } else { ordinary_clean_minutes }
+}
+
 // What a bed is like once this patient has left it.
 pub fn left_by(patient: Patient) -> BedState {
   claim result == :dirty(if patient.needs == :isolation { 90 } else { 30 })
 
-  :dirty(if patient.needs == :isolation { deep_clean_minutes } else { ordinary_clean_minutes })
+  :dirty(clean_minutes_after(patient))
 }
 
 expect Bed { room: :bay_2, place: 2 }.name() == "2C"

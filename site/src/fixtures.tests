@@ -1,7 +1,9 @@
 // Short ways to set up a hospital in a test.
+import random
 import ./bed { BedId, Move }
+import ./chain
 import ./hospital { Hospital }
-import ./patient { Patient, PatientId, Privacy, Ward }
+import ./patient { Patient, PatientId, Privacy, Sex, Ward }
 import ./rooms { Room }
 
 pub fn woman(id: PatientId, specialty: Ward? = none, needs: Privacy = :bay) -> Patient {
@@ -33,5 +35,31 @@ pub fn hospital_with(people: [(Str, Patient)], open: [Room] = Room.all) -> Hospi
   }
 
   for room in Room.all { hospital.set_closed(room, not open.has(room)) }
+  hospital
+}
+
+pub fn random_patient(edit rng: random.Rng, id: PatientId) -> Patient {
+  Patient {
+    id,
+    sex: Sex.all[rng.below(2)],
+    specialty: Ward.all.get(rng.below(5)),
+    needs: [Privacy.bay, :bay, :bay, :single, :isolation][rng.below(5)],
+  }
+}
+
+// A crowded hospital with only a few rooms open, so that a slow search can try everything. Some of
+// its people are settled, some of its beds are dirty, and one may be held.
+pub fn random_hospital(edit rng: random.Rng) -> Hospital {
+  var hospital = Hospital()
+  for room in rng.sample(Room.all, 7) { hospital.set_closed(room, true) }
+  for id in 1..=rng.between(15, 90) {
+    (patient, to) = (random_patient(edit rng, id), rng.below(30))
+    hospital.make(Move { patient, from: none, to, goal: id }) catch _ { continue }
+    if rng.chance(0.1) { hospital.mark(to, true) }
+    if rng.chance(0.1) { hospital.discharge(to) }
+  }
+
+  (patient, to) = (random_patient(edit rng, 99), rng.below(30))
+  chain.book(edit hospital, [Move { patient, from: none, to, goal: 99 }]) catch _ {}
   hospital
 }
