@@ -1,7 +1,7 @@
 // Who is in which bed. Other files can only change a Hospital through the functions here, and each
 // of those is proved to keep the claims on the type.
 import ./bed { Bed, BedId, Move, left_by }
-import ./patient { Patient, PatientId }
+import ./patient { Patient, PatientId, Sex }
 import ./rooms { Room, is_private_enough, meets_needs }
 
 // Why a move can't be made.
@@ -55,6 +55,17 @@ pub fn Hospital.new() -> Hospital {
   }
 
   Hospital { beds }
+}
+
+pub fn Hospital.bed_ids(self) -> List<BedId> { List.filled_by(@beds.size, id => id) }
+
+// The sex of those who are in the room, or else of those who have a bed held there.
+pub fn Hospital.sex_of(self, room: Room) -> Sex? {
+  for bed in @beds {
+    if bed.room == room and bed.state is :taken(patient) { return patient.sex }
+  }
+
+  @booked.first_where(move => @beds.get(move.to)?.room == room)?.patient.sex
 }
 
 pub fn Hospital.bed_of(self, id: PatientId) -> BedId? {

@@ -50,7 +50,7 @@ test "a chain can be asked to end in one bed" {
 
 // Tries every move by everyone who hasn't moved yet, with none of the search's shortcuts.
 fn has_way_in(hospital: Hospital, arrival: Patient, moved: [Move], more: Int) -> Bool {
-  empty = List.filled_by(30, id => id).filter(id => hospital.beds[id].is_empty())
+  empty = hospital.bed_ids().filter(id => hospital.beds[id].is_empty())
   if empty.any(to => hospital.obstacle(arrival, to) is none | some(:not_cleaned)) { return true }
   if more == 0 { return false }
   for from, bed in hospital.beds {
