@@ -2,9 +2,13 @@
 import random
 import ./bed { BedId, Move }
 import ./chain
+import ./clock { Minute }
 import ./hospital { Hospital }
 import ./patient { Patient, PatientId, Privacy, Sex, Ward }
 import ./rooms { Room }
+import ./script { Arrival, Bug, Departure, Script }
+import ./shift { Order, Shift, Step }
+import ./staff { Rota }
 
 pub fn woman(id: PatientId, specialty: Ward? = none, needs: Privacy = :bay) -> Patient {
   Patient { id, sex: :female, specialty, needs }
@@ -62,4 +66,25 @@ pub fn random_hospital(edit rng: random.Rng) -> Hospital {
   (patient, to) = (random_patient(edit rng, 99), rng.below(30))
   chain.book(edit hospital, [Move { patient, from: none, to, goal: 99 }]) catch _ {}
   hospital
+}
+
+// A shift with two cleaners by day and one by night, in which only these things happen.
+pub fn shift_with(
+  opening: Hospital,
+  arrivals: [Arrival] = [],
+  departures: [Departure] = [],
+  bugs: [Bug] = [],
+) -> Shift {
+  Shift(Script { opening, rota: Rota { by_day: 2, by_night: 1 }, arrivals, departures, bugs })
+}
+
+// A time on Monday, or from 24 hours on, on Tuesday.
+pub fn time(hours: Int, minutes: Int = 0) -> Minute { hours * 60 + minutes }
+
+pub fn run_until(edit shift: Shift, until: Minute) {
+  while shift.now < until { shift.advance() }
+}
+
+pub fn booking(steps: [(PatientId, Str)]) -> Order {
+  :book(steps.map(((patient, to)) => Step { patient, to: at(to) }))
 }

@@ -1,0 +1,211 @@
+// One shift, from its first minute to its last. The clock moves it on by `advance`, and the manager
+// changes it by `obey`.
+import ./bed { BedId, Move }
+import ./chain
+import ./clock { Minute }
+import ./events { Cause, Entry, Event }
+import ./hospital { Hospital, Refusal }
+import ./patient { Patient, PatientId }
+import ./rooms { Room }
+import ./script { Arrival, Script }
+import ./staff
+
+pub data Step { patient: PatientId, to: BedId }
+
+pub type Order =
+  | book(List<Step>)
+  | call_off(PatientId)
+  | settle(PatientId)
+  | close(Room)
+  | reopen(Room)
+
+// The order doesn't apply at this time of the shift.
+pub data BadTiming {}
+
+// How the hospital stood at one time.
+pub data Census { at: Minute, waiting: Int, empty_beds: Int }
+
+pub type Shift {
+  pub readonly script: Script,
+  pub readonly hospital: Hospital,
+  pub readonly now: Minute = clock.shift_start,
+  // Those who have no bed yet, in the order that they came.
+  pub readonly waiting: List<Arrival> = [],
+  pub readonly log: List<Entry> = [],
+  // There's one for each tick that has passed.
+  pub readonly censuses: List<Census> = [],
+}
+
+pub fn Shift.new(take script: Script) -> Shift {
+  var shift = Shift { hospital: script.opening, script }
+  shift.follow_script()
+  shift
+}
+
+pub fn Shift.is_over(self) -> Bool { @now >= clock.shift_end }
+
+pub fn Shift.cleaners(self) -> staff.Headcount { @script.rota.on_duty(@now) }
+
+pub fn Shift.census(self) -> Census {
+  Census {
+    at: @now,
+    waiting: @waiting.size,
+    empty_beds: @hospital.beds.count(bed => bed.is_empty()),
+  }
+}
+
+// Someone who is in a bed or waiting for one.
+pub fn Shift.patient(self, id: PatientId) -> Patient? {
+  if @hospital.bed_of(id) is some(bed) { return @hospital.beds[bed].occupant() }
+  @waiting.first_where(arrival => arrival.patient.id == id)?.patient
+}
+
+// Those who are waiting, and have no chain booked.
+pub fn Shift.unplaced(self) -> List<Patient> {
+  @waiting
+    .map(arrival => arrival.patient)
+    .filter(patient => @hospital.booking_of(patient.id) is none)
+}
+
+pub fn Shift.has_bug(self, room: Room) -> Bool {
+  @script.bugs.any(bug => bug.room == room and bug.from <= @now < bug.until)
+}
+
+// Whether the move goes into a bay with a suspected bug, or from such a bay to another.
+pub fn Shift.is_risky(self, move: Move) -> Bool {
+  room = @hospital.beds[move.to].room
+  @has_bug(room)
+    or (room.kind == :bay and move.from is some(from) and @has_bug(@hospital.beds[from].room))
+}
+
+pub fn Shift.can_settle(self) -> Bool { clock.evening <= @now < clock.night_end }
+
+pub fn Shift.advance(edit self) {
+  if @is_over() { return }
+  @censuses.push(@census())
+  cleaners = @cleaners()
+  staff.clean_for_a_tick(edit @hospital, cleaners)
+  @now += clock.tick
+  @make_ready_moves()
+  @follow_script()
+  @keep_night_hours()
+}
+
+pub fn Shift.obey(edit self, order: Order) {
+  if @is_over() { fail BadTiming {} }
+  match order {
+    :book(steps) => @book(steps)
+    :call_off(goal) => @call_off(goal, :asked)
+    :settle(id) => @settle(id)
+    :close(room) => @close(room)
+    :reopen(room) => @reopen(room)
+  }
+}
+
+fn Shift.record(edit self, event: Event) { @log.push(Entry { at: @now, event }) }
+
+fn Shift.book(edit self, steps: [Step]) {
+  last = steps.last() else fail Refusal.not_there
+  var moves = List<Move>()
+  for step in steps {
+    patient = @patient(step.patient) else fail Refusal.not_there
+    moves.push(Move {
+      patient,
+      from: @hospital.bed_of(patient.id),
+      to: step.to,
+      goal: last.patient,
+    })
+  }
+
+  chain.book(edit @hospital, moves)
+  @record(:booked(moves[moves.size - 1].patient, last.to))
+  @make_ready_moves()
+}
+
+fn Shift.make_ready_moves(edit self) {
+  for move in staff.make_ready_moves(edit @hospital) {
+    @waiting.retain(arrival => arrival.patient.id != move.patient.id)
+    @record(:moved(move, @is_risky(move)))
+  }
+}
+
+fn Shift.call_off(edit self, goal: PatientId, cause: Cause) {
+  last = @hospital.booking_of(goal) else return
+  if last.goal != goal { return }
+  @record(:called_off(last.patient, cause))
+  @hospital.call_off(goal)
+}
+
+fn Shift.settle(edit self, id: PatientId) {
+  if not @can_settle() { fail BadTiming {} }
+  bed = @hospital.bed_of(id) else fail Refusal.not_there
+  patient = @hospital.beds[bed].occupant() else fail Refusal.not_there
+  if patient.is_settled { return }
+  @hospital.mark(bed, true)
+  @record(:settled(patient))
+  if @hospital.booking_of(id) is some(move) { @call_off(move.goal, :settled(patient)) }
+}
+
+fn Shift.close(edit self, room: Room) {
+  if @hospital.closed.has(room) { return }
+  @hospital.set_closed(room, true)
+  @record(:closed(room))
+  for move in copy @hospital.booked {
+    if @hospital.beds[move.to].room == room { @call_off(move.goal, :closed(room)) }
+  }
+}
+
+fn Shift.reopen(edit self, room: Room) {
+  if not @hospital.closed.has(room) { return }
+  @hospital.set_closed(room, false)
+  @record(:reopened(room))
+}
+
+fn Shift.follow_script(edit self) {
+  for departure in @script.departures.filter(it => it.actual == @now) {
+    @send_home(departure.patient)
+  }
+
+  for bug in copy @script.bugs {
+    if bug.from == @now { @record(:bug_found(bug.room)) }
+    if bug.until == @now { @record(:bug_cleared(bug.room)) }
+  }
+
+  for arrival in @script.arrivals.filter(it => it.at == @now) {
+    @waiting.push(arrival)
+    @record(:arrived(arrival.patient))
+  }
+}
+
+fn Shift.send_home(edit self, id: PatientId) {
+  bed = @hospital.bed_of(id) else return
+  patient = @hospital.beds[bed].occupant() else return
+  @hospital.discharge(bed)
+  @record(:went_home(patient, bed))
+  if @hospital.booking_of(id) is some(move) { @call_off(move.goal, :went_home(patient)) }
+}
+
+// The nurses settle people as the night goes on, and wake everyone in the morning.
+fn Shift.keep_night_hours(edit self) {
+  if @now == clock.night_start { @record(:night_fell) }
+  if @now == clock.night_end { @record(:morning_came) }
+  for id in @hospital.bed_ids() {
+    patient = @hospital.beds[id].occupant() else continue
+    if @now == clock.night_end { @hospital.mark(id, false) }
+    if not patient.is_settled and @is_ready_to_sleep(patient) { @hospital.mark(id, true) }
+  }
+}
+
+// Bedtimes are spread over two hours. Anyone who is about to move, or has just moved, stays awake.
+fn Shift.is_ready_to_sleep(self, patient: Patient) -> Bool {
+  bedtime = clock.night_start + patient.id % 5 * 30
+  if not (bedtime <= @now < clock.night_end) or @hospital.booking_of(patient.id) is not none {
+    return false
+  }
+
+  not @log.any(entry => {
+    entry.at > @now - clock.hour
+      and entry.event is :moved(move, _)
+      and move.patient.id == patient.id
+  })
+}
