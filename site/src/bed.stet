@@ -22,7 +22,9 @@ pub fn Bed.occupant(self) -> Patient? {
 
 pub fn Bed.is_empty(self) -> Bool { @state is not :taken(_) }
 
-pub fn Bed.cleaning_left(self) -> Int { if @state is :dirty(minutes) { minutes } else { 0 } }
+pub fn Bed.cleaning_left(self) -> Int {
+  if @state is :dirty(minutes) { minutes } else { 0 }
+}
 
 // A bed in a bay is called 2C, for instance, and any other goes by the name of its room.
 pub fn Bed.name(self) -> Text {

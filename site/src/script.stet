@@ -93,18 +93,21 @@ fn newcomer(edit rng: Rng, id: PatientId, specialty: Ward?) -> Patient {
   Patient { id, sex: Sex.all[rng.below(2)], specialty, needs }
 }
 
-// Most come by day, and about a quarter in the night.
+// Most come before the afternoon's discharges have freed any beds, and a few come in the night.
 fn emergencies(edit rng: Rng, count: Int) -> List<Arrival> {
   var times = List.filled(waiting_at_first, clock.shift_start)
   while times.size < count {
-    last = if rng.chance(0.55) { clock.night_start } else { clock.night_end - hour }
-    times.push(time_between(edit rng, clock.shift_start + hour, last))
+    last = if rng.chance(0.55) { 15 * hour } else { clock.night_end - hour }
+    times.push(time_between(edit rng, clock.shift_start + 30, last))
   }
 
   times.sort()
   List.filled_by(count, i => {
-    specialty = Ward.all.get(rng.below(Ward.all.size + 1))
-    Arrival { patient: newcomer(edit rng, 41 + i, specialty), at: times[i] }
+    var patient = newcomer(edit rng, 41 + i, Ward.all[rng.below(Ward.all.size)])
+
+    // Each ward has just one isolation room, so most of those who need one may have any ward's.
+    if rng.chance(if patient.needs == :isolation { 0.7 } else { 0.15 }) { patient.specialty = none }
+    Arrival { patient, at: times[i] }
   })
 }
 

@@ -19,6 +19,10 @@ pub type Order =
   | close(Room)
   | reopen(Room)
 
+pub fn order_to_book(moves: [Move]) -> Order {
+  :book(moves.map(move => Step { patient: move.patient.id, to: move.to }))
+}
+
 // The order doesn't apply at this time of the shift.
 pub data BadTiming {}
 
@@ -79,6 +83,22 @@ pub fn Shift.is_risky(self, move: Move) -> Bool {
 }
 
 pub fn Shift.can_settle(self) -> Bool { clock.evening <= @now < clock.night_end }
+
+// Whether something has just happened that the manager may want to act on.
+pub fn Shift.needs_attention(self) -> Bool {
+  @log.any(entry => entry.at == @now and @calls_for_decision(entry.event))
+}
+
+fn Shift.calls_for_decision(self, event: Event) -> Bool {
+  match event {
+    :arrived(_) | :called_off(_, _) | :bug_found(_) => true
+    :bug_cleared(room) => @hospital.closed.has(room)
+    // Each of these may open a way in for someone who had none.
+    :went_home(_, _) | :morning_came => not @unplaced().is_empty()
+    :moved(move, _) => move.patient.id == move.goal and not @unplaced().is_empty()
+    :booked(_, _) | :settled(_) | :closed(_) | :reopened(_) | :night_fell => false
+  }
+}
 
 pub fn Shift.advance(edit self) {
   if @is_over() { return }

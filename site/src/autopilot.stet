@@ -1,0 +1,22 @@
+// A manager who always books the first chain that's proposed, at once, and never closes a bay. It
+// gives the trainee something to measure a day against.
+import ./script { Script }
+import ./search
+import ./shift { Shift, order_to_book }
+
+pub fn play(script: Script) -> Shift {
+  var shift = Shift(script)
+  while not shift.is_over() {
+    if shift.needs_attention() { place_everyone(edit shift) }
+    shift.advance()
+  }
+
+  shift
+}
+
+pub fn place_everyone(edit shift: Shift) {
+  for patient in shift.unplaced() {
+    proposal = search.propose(shift.hospital, patient).first() else continue
+    shift.obey(order_to_book(proposal.moves)) catch _ { panic("a proposed chain was refused") }
+  }
+}
