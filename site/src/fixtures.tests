@@ -81,10 +81,6 @@ pub fn shift_with(
 // A time on Monday, or from 24 hours on, on Tuesday.
 pub fn time(hours: Int, minutes: Int = 0) -> Minute { hours * 60 + minutes }
 
-pub fn run_until(edit shift: Shift, until: Minute) {
-  while shift.now < until { shift.advance() }
-}
-
 pub fn booking(steps: [(PatientId, Str)]) -> Order {
   :book(steps.map(((patient, to)) => Step { patient, to: at(to) }))
 }

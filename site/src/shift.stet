@@ -111,6 +111,10 @@ pub fn Shift.advance(edit self) {
   @keep_night_hours()
 }
 
+pub fn Shift.run_until(edit self, until: Minute) {
+  while @now < until and not @is_over() { @advance() }
+}
+
 pub fn Shift.obey(edit self, order: Order) {
   if @is_over() { fail BadTiming {} }
   match order {

@@ -1,4 +1,4 @@
-import ./fixtures { at, booking, hospital_with, man, run_until, shift_with, time, woman }
+import ./fixtures { at, booking, hospital_with, man, shift_with, time, woman }
 import ./script { Bug, Departure }
 
 const infectious = woman(9, specialty: :medical, needs: :isolation)
@@ -11,7 +11,7 @@ fn chain_under_way(from: Minute, departures: [Departure] = []) -> Shift {
     arrivals: [Arrival { patient: infectious, at: from }],
     departures: departures,
   )
-  run_until(edit shift, from)
+  shift.run_until(from)
   shift.obey(booking([(2, "1A"), (1, "Single 1"), (9, "Iso 1")]))
   shift
 }
@@ -20,7 +20,7 @@ fn last_event(shift: Shift) -> Event { shift.log[shift.log.size - 1].event }
 
 test "a chain plays out with a clean between its moves" {
   var shift = chain_under_way(time(9))
-  run_until(edit shift, time(11))
+  shift.run_until(time(11))
   expect shift.log.filter(entry => entry.event is :moved(_, _)).map(entry => entry.at)
     == [time(9), time(9, 30), time(10)]
   expect shift.hospital.bed_of(9) == at("Iso 1") and shift.waiting.is_empty()
@@ -29,7 +29,7 @@ test "a chain plays out with a clean between its moves" {
 test "a discharge frees its bed when it really happens, and not when it was expected" {
   late = Departure { patient: 1, expected: time(10), actual: time(13) }
   var shift = shift_with(hospital_with([("1A", man(1))]), departures: [late])
-  run_until(edit shift, time(12, 55))
+  shift.run_until(time(12, 55))
   expect shift.hospital.bed_of(1) == at("1A")
   shift.advance()
   expect shift.hospital.beds[at("1A")].state == :dirty(30)
@@ -38,7 +38,7 @@ test "a discharge frees its bed when it really happens, and not when it was expe
 test "a chain is called off if someone in it goes home" {
   early = Departure { patient: 1, expected: time(9), actual: time(9, 10) }
   var shift = chain_under_way(time(9), departures: [early])
-  run_until(edit shift, time(9, 10))
+  shift.run_until(time(9, 10))
   expect last_event(shift) == :called_off(infectious, :went_home(man(1, needs: :single)))
   expect shift.hospital.booked.is_empty() and shift.unplaced() == [infectious]
 }
@@ -57,18 +57,18 @@ test "settling someone calls off their chain, and has to wait for the evening" {
   expect by_day.obey(:settle(1)) fails BadTiming {}
   var shift = chain_under_way(time(18))
   shift.obey(:settle(1))
-  run_until(edit shift, time(20))
+  shift.run_until(time(20))
   expect shift.hospital.booked.is_empty() and shift.hospital.bed_of(1) == at("Iso 1")
 }
 
 test "the nurses leave a chain's people awake until an hour after they've moved" {
   // M1's bedtime is 21:30, and he moves at 21:45.
   var shift = chain_under_way(time(21, 15))
-  run_until(edit shift, time(22, 40))
+  shift.run_until(time(22, 40))
   expect shift.patient(1)?.is_settled == false and shift.patient(2)?.is_settled == true
   shift.advance()
   expect shift.patient(1)?.is_settled == true
-  run_until(edit shift, time(30))
+  shift.run_until(time(30))
   expect [1, 2, 9].all(id => shift.patient(id)?.is_settled == false)
 }
 
@@ -76,7 +76,7 @@ test "a move is risky into a bay with a bug, or out of it to another bay" {
   opening = hospital_with([("1A", man(1)), ("1B", man(2)), ("2A", man(3)), ("2B", man(4))])
   var shift = shift_with(opening, bugs: [Bug { room: :bay_1, from: time(8), until: time(9) }])
   for step in [(1, "3A"), (2, "Single 1"), (3, "1C")] { shift.obey(booking([step])) }
-  run_until(edit shift, time(9))
+  shift.run_until(time(9))
   shift.obey(booking([(4, "1D")]))
   risks =
     shift.log.filter_map(entry => if entry.event is :moved(_, is_risky) { is_risky } else { none })
@@ -86,6 +86,6 @@ test "a move is risky into a bay with a bug, or out of it to another bay" {
 test "nobody can be booked before they arrive, or after the shift" {
   var shift = shift_with(Hospital(), arrivals: [Arrival { patient: man(1), at: time(9) }])
   expect shift.obey(booking([(1, "1A")])) fails Refusal.not_there
-  run_until(edit shift, clock.shift_end)
+  shift.run_until(clock.shift_end)
   expect shift.obey(booking([(1, "1A")])) fails BadTiming {}
 }

@@ -1,4 +1,4 @@
-import ./fixtures { booking, hospital_with, man, run_until, shift_with, time }
+import ./fixtures { booking, hospital_with, man, shift_with, time }
 import ./script { Bug }
 
 test "the figures for a shift that was worked out by hand" {
@@ -11,13 +11,13 @@ test "the figures for a shift that was worked out by hand" {
   ]
   bug = Bug { room: :bay_2, from: time(8), until: time(20) }
   var shift = shift_with(hospital_with([("1A", man(1))]), arrivals: arrivals, bugs: [bug])
-  run_until(edit shift, time(8, 20))
+  shift.run_until(time(8, 20))
   shift.obey(booking([(1, "2A"), (2, "1B")]))
-  run_until(edit shift, time(13))
+  shift.run_until(time(13))
   shift.obey(booking([(3, "1C")]))
   shift.obey(booking([(5, "1D")]))
   shift.obey(booking([(2, "3A")]))
-  run_until(edit shift, time(13, 15))
+  shift.run_until(time(13, 15))
 
   // A wait of exactly four hours is within the target, and M4 is still waiting.
   expect waits(shift).map(wait => wait.minutes) == [20, 240, 250, 60]
