@@ -16,6 +16,9 @@ pub const shift_end: Minute = day + 10 * hour
 
 pub fn is_night(now: Minute) -> Bool { night_start <= now < night_end }
 
+// How far through the shift this time is, from 0 to 1.
+pub fn share_of_shift(at: Minute) -> F64 { F64(at - shift_start) / F64(shift_end - shift_start) }
+
 pub fn weekday(at: Minute) -> Str {
   if at < day { "Monday" } else { "Tuesday" }
 }

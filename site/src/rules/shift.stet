@@ -71,6 +71,13 @@ pub fn Shift.unplaced(self) -> List<Patient> {
     .filter(patient => @hospital.booking_of(patient.id) is none)
 }
 
+pub fn Shift.expected_discharge(self, id: PatientId) -> Minute? {
+  @script.departures.first_where(departure => departure.patient == id)?.expected
+}
+
+// The beds that have a cleaner at work on them.
+pub fn Shift.being_cleaned(self) -> List<BedId> { staff.being_cleaned(@hospital, @cleaners()) }
+
 pub fn Shift.has_bug(self, room: Room) -> Bool {
   @script.bugs.any(bug => bug.room == room and bug.from <= @now < bug.until)
 }

@@ -1,0 +1,33 @@
+// What the page tests share. They all play the first day, whose floor starts like this. A letter
+// after a name is a specialty, and a need for a single room or for isolation is in brackets.
+//
+//   1A empty   1B M24     2A W25 m   2B W31     Single 1  M32 m (single)
+//   1C empty   1D empty   2C W20     2D W15 m   Iso 1     M30 (isolation)
+//
+//   3A M38     3B M16 s   4A W28     5A M21 s   Single 2  W14
+//   3C M18 s   3D empty   4B W35 s   5B M19     Iso 2     W17 s (single)
+//
+//   6A W12 c   7A M39     8A W33 c   8B W34     Single 3  M23 c (single)
+//   6B W26 c   7B dirty   8C W11 c   8D W37     Iso 3     W13 c
+//
+// M41 (isolation) and M42 s are waiting. W43 m comes at 09:50, W44 s and M45 s at 11:20, and M46 c
+// at 12:05. The first to go home is W33, at 13:05.
+import test_tabs { BrowserTab, css }
+import ./rules/fixtures
+
+pub fn bed(name: Str) -> Text { css("#bed-{fixtures.at(name)}") }
+
+pub fn about_bed(tab: BrowserTab, name: Str) -> Text {
+  tab.attribute(bed(name), "aria-label") else ""
+}
+
+pub fn clock_of(tab: BrowserTab) -> Text { tab.texts(css(".clock")).join("") }
+
+pub fn skip_to(tab: BrowserTab, time: Str) {
+  for _ in 0..60 {
+    if clock_of(tab) == time { return }
+    tab.click("Skip ahead")
+  }
+
+  panic("the clock never stopped at that time")
+}

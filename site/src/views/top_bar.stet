@@ -1,0 +1,37 @@
+// The bar across the top, which has the clock and its controls.
+import icons { Icon }
+import ../desk
+import ../rules/clock
+
+pub view TopBar() {
+  <header class="top-bar">
+    <h1><Icon name={icons.bed}/><span>"Bed Moves"</span></h1>
+    <WallClock/>
+    <div class="controls">
+      <button class="run" disabled={desk.shift.is_over()} on.click={desk.toggle_clock()}>
+        if desk.is_running {
+          <Icon name={icons.pause}/>"Pause"
+        } else {
+          <Icon name={icons.play}/>"Run"
+        }
+      </button>
+      <button
+        aria-label="Skip ahead"
+        data-tip="Jump to the next thing that needs you"
+        disabled={desk.shift.is_over()}
+        on.click={desk.skip()}
+      >
+        <Icon name={icons.skip_forward}/><span class="wide-only">"Skip ahead"</span>
+      </button>
+    </div>
+    <div class="progress" style.width="{100.0 * clock.share_of_shift(desk.shift.now)}%"></div>
+  </header>
+}
+
+view WallClock() {
+  <p class="clock">
+    <Icon name={if clock.is_night(desk.shift.now) { icons.moon } else { icons.sun }}/>
+    <span>"{clock.weekday(desk.shift.now)} "</span>
+    <strong>{clock.time_of_day(desk.shift.now)}</strong>
+  </p>
+}
