@@ -19,7 +19,7 @@
 
 main {
   display: grid;
-  grid-template: ". floor ." auto / 16rem minmax(0, 1fr) 20.5rem;
+  grid-template: "demand floor chains" auto / 16rem minmax(0, 1fr) 20.5rem;
   gap: 0.75rem;
   align-items: start;
   max-width: 96rem;
@@ -28,3 +28,23 @@ main {
 }
 
 .floor { grid-area: floor }
+.demand { grid-area: demand }
+.chains { grid-area: chains }
+.demand, .chains { display: grid; gap: 0.75rem; align-content: start; min-width: 0 }
+
+.panel {
+  display: grid;
+  gap: 0.6rem;
+  align-content: start;
+  min-width: 0;
+  padding: 0.8rem;
+  border: 1px solid var(--border);
+  border-radius: 0.7rem;
+  background: var(--card);
+}
+
+.panel :is(h2, h3, p, ul, ol) { margin: 0 }
+.panel :is(ul, ol) { padding: 0; list-style: none }
+.panel h2 { font-size: 1rem }
+.panel h2 small { color: var(--muted-foreground); font-size: 0.85rem; font-weight: 400 }
+.hint { color: var(--muted-foreground); font-size: 0.85rem; line-height: 1.4 }

@@ -1,17 +1,23 @@
 // A simulator for a trainee bed manager. The rules are in rules/, the state is in desk.stet, and
 // the parts of the page are in views/.
+import widgets/toasts
 import widgets/tooltips
 import ./desk
 import ./rules/clock
 import ./views/plan { FloorPlan }
+import ./views/patient_panel { PatientPanel }
+import ./views/queue { Queue }
 import ./views/top_bar { TopBar }
 
 view Page() {
   <div class="app" class.dark={clock.is_night(desk.shift.now)}>
     <TopBar/>
     <main>
+      <div class="demand"><Queue/></div>
+      <div class="chains"><PatientPanel/></div>
       <div class="floor"><FloorPlan/></div>
     </main>
+    <toasts.ToastList/>
     <tooltips.Tooltips delay={600ms}/>
   </div>
 }

@@ -1,13 +1,17 @@
 // The page's state: the shift that's saved in this browser, and whether its clock is running.
 import storage
+import widgets/toasts
 import ./rules/clock
-import ./rules/journal
+import ./rules/journal { Decision }
+import ./rules/shift { Order }
 
 const real_time_per_tick = 200ms
 
 live saved = storage.slot("shift", journal.set_day(:ordinary))
 
 pub live shift = @saved.value.replay()
+
+pub live can_undo = not @saved.value.decisions.is_empty()
 
 pub var is_running = false
 
@@ -23,6 +27,8 @@ task run_clock {
 
 pub fn toggle_clock() { @is_running = not @is_running and not @shift.is_over() }
 
+pub fn pause() { @is_running = false }
+
 // Jumps to where the running clock would next stop by itself.
 pub fn skip() {
   var ahead = copy @shift
@@ -33,3 +39,19 @@ pub fn skip() {
 }
 
 fn go_to(time: clock.Minute) { @saved.change(it => it.now = time) }
+
+// An order is only saved if the shift accepts it.
+pub fn give(order: Order) {
+  @saved.change(it => {
+    var trial = it.replay()
+    trial.obey(order)
+    it.decisions.push(Decision { at: trial.now, order })
+  }) catch _ {
+    toasts.show("Things have changed, so that can't be done now.", kind: :warning)
+  }
+}
+
+pub fn undo() {
+  @is_running = false
+  @saved.change(it => it.undo())
+}

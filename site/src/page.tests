@@ -31,3 +31,12 @@ pub fn skip_to(tab: BrowserTab, time: Str) {
 
   panic("the clock never stopped at that time")
 }
+
+pub fn waiter(id: Int) -> Text { css("#waiter-{id}") }
+
+pub fn queue(tab: BrowserTab) -> List<Text> { tab.texts(css(".waiter")) }
+
+// The steps of one of the chains that are on offer, counting from 1.
+pub fn steps_of(tab: BrowserTab, option: Int) -> List<Text> {
+  tab.texts(css(".option:nth-child({option}) .steps li"))
+}

@@ -78,6 +78,11 @@ pub fn Shift.expected_discharge(self, id: PatientId) -> Minute? {
 // The beds that have a cleaner at work on them.
 pub fn Shift.being_cleaned(self) -> List<BedId> { staff.being_cleaned(@hospital, @cleaners()) }
 
+// When this patient's booked chain should be done, unless the shift ends first.
+pub fn Shift.done_at(self, goal: PatientId) -> Minute? {
+  staff.finish_time(@hospital, @script.rota, @now, goal)
+}
+
 pub fn Shift.has_bug(self, room: Room) -> Bool {
   @script.bugs.any(bug => bug.room == room and bug.from <= @now < bug.until)
 }

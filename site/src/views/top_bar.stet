@@ -23,6 +23,14 @@ pub view TopBar() {
       >
         <Icon name={icons.skip_forward}/><span class="wide-only">"Skip ahead"</span>
       </button>
+      <button
+        aria-label="Undo"
+        data-tip="Go back to just before your last decision"
+        disabled={not desk.can_undo}
+        on.click={desk.undo()}
+      >
+        <Icon name={icons.undo_2}/><span class="wide-only">"Undo"</span>
+      </button>
     </div>
     <div class="progress" style.width="{100.0 * clock.share_of_shift(desk.shift.now)}%"></div>
   </header>

@@ -1,5 +1,6 @@
 // The phrases that more than one view uses.
-import ../rules/clock
+import ../rules/bed { BedId }
+import ../rules/clock { Minute }
 import ../rules/patient { Patient }
 import ../rules/shift { Shift }
 
@@ -16,4 +17,15 @@ pub fn discharge(shift: Shift, patient: Patient) -> Text? {
   } else {
     "Expected to leave at {time}"
   }
+}
+
+pub fn bed_name(shift: Shift, id: BedId) -> Text { shift.hospital.beds[id].name() }
+
+pub fn chain_length(displaced: Int) -> Text {
+  if displaced == 0 { "Straight in" } else { "Move {displaced.with_noun("other", "others")}" }
+}
+
+pub fn done_at(shift: Shift, time: Minute?) -> Text {
+  at = time else return "Not this shift"
+  if at == shift.now { "In bed at once" } else { "In bed at {clock.time_of_day(at)}" }
 }

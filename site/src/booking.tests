@@ -1,0 +1,74 @@
+import test_tabs { css, open_tab, wait }
+import ./page { about_bed, clock_of, queue, skip_to, steps_of, waiter }
+
+with test_tabs
+
+test "the first screen offers chains for the first patient in the queue" {
+  tab = open_tab("/")
+  expect queue(tab) == [
+    "M41 Any ward · Isolation room Move 2 others 0 min",
+    "M42 Surgical · Same-sex bay Straight in 0 min",
+  ]
+  expect tab.texts(css(".option h3"))
+    == ["Move 2 others In bed at 09:00", "Move 3 others In bed at 09:00"]
+  expect steps_of(tab, 1)
+    == ["1 M39 7A → 1A", "2 W13 Iso 3 → 7A after a clean", "3 M41 admit to Iso 3 after a clean"]
+}
+
+test "a booked chain gets its patient into bed when it said it would" {
+  tab = open_tab("/")
+  tab.click("Book option 1")
+  expect queue(tab)[0] == "M41 Any ward · Isolation room In bed at 09:00 0 min"
+  expect about_bed(tab, "1A").starts_with("1A: M39")
+  tab.click("Run")
+  wait(2300ms)
+  expect queue(tab)[0] == "M41 Any ward · Isolation room In bed at 09:00 55 min"
+  wait(200ms)
+  expect clock_of(tab) == "Monday 09:00"
+  expect about_bed(tab, "Iso 3") == "Iso 3: M41 · Any ward · Isolation room"
+}
+
+test "she can deal with the queue in any order, and a clean bed is taken at once" {
+  tab = open_tab("/")
+  tab.click(waiter(42))
+  expect tab.texts(css(".option h3"))[0] == "Straight in In bed at once"
+  tab.click("Book option 1")
+  expect about_bed(tab, "3D") == "3D: M42 · Surgical · Same-sex bay"
+  expect queue(tab).size == 1 and tab.is_visible("A bed for M41")
+  tab.click("Book option 1")
+  expect tab.is_visible("Nothing to decide")
+}
+
+test "a double click books one chain, and not the next patient's too" {
+  tab = open_tab("/")
+  tab.double_click("Book option 1")
+  expect queue(tab)[1] == "M42 Surgical · Same-sex bay Straight in 0 min"
+}
+
+test "picking a patient stops the clock" {
+  tab = open_tab("/")
+  tab.click("Run")
+  wait(500ms)
+  tab.click(waiter(42))
+  wait(5s)
+  expect clock_of(tab) == "Monday 08:10" and tab.is_visible("A bed for M42")
+}
+
+test "undo takes back a booking and the time since, even after a reload" {
+  tab = open_tab("/")
+  expect tab.is_disabled("Undo")
+  tab.click("Book option 1")
+  skip_to(tab, "Monday 09:50")
+  tab.reload()
+  tab.click("Undo")
+  expect clock_of(tab) == "Monday 08:00" and about_bed(tab, "1A") == "1A: empty and clean"
+  expect tab.is_disabled("Undo")
+}
+
+test "two tabs share one shift, so a bed that one gives away is gone in the other" {
+  (first, second) = (open_tab("/"), open_tab("/"))
+  first.click(waiter(42))
+  second.click(waiter(42))
+  first.click("Book option 1")
+  expect about_bed(second, "3D").starts_with("3D: M42") and queue(second).size == 1
+}

@@ -1,0 +1,44 @@
+// What the manager is told about a patient: the chains that would give them a bed, and what each
+// of those would cost.
+import ./bed { BedId, Move }
+import ./chain
+import ./clock { Minute }
+import ./patient { Patient }
+import ./search { Proposal }
+import ./shift { Shift }
+import ./staff
+
+pub data Option {
+  moves: List<Move>,
+  // This is none if the shift would end first.
+  done_at: Minute?,
+  upgrades: List<Move>,
+  risky_moves: List<Move>,
+}
+
+pub fn options(shift: Shift, patient: Patient, to: BedId? = none) -> List<Option> {
+  claim every option in result { chain.is_safe(shift.hospital, option.moves) }
+
+  search.propose(shift.hospital, patient, to).map(proposal => weigh(shift, proposal))
+}
+
+fn weigh(shift: Shift, proposal: Proposal) -> Option {
+  var booked = shift.hospital
+  chain.book(edit booked, proposal.moves) catch _ { panic("a proposed chain was refused") }
+
+  Option {
+    moves: proposal.moves,
+    done_at: staff.finish_time(booked, shift.script.rota, shift.now, proposal.last().goal),
+    upgrades: proposal.upgrades(shift.hospital),
+    risky_moves: proposal.moves.filter(move => shift.is_risky(move)),
+  }
+}
+
+// How someone who is waiting stands. `displaced` is the fewest others who would have to move.
+pub type Prospect = booked(done_at: Minute?) | way_in(displaced: Int) | stuck
+
+pub fn prospect(shift: Shift, patient: Patient) -> Prospect {
+  if shift.hospital.booking_of(patient.id) is not none { return :booked(shift.done_at(patient.id)) }
+  shortest = search.propose(shift.hospital, patient).first() else return :stuck
+  :way_in(shortest.displaced())
+}
