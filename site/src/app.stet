@@ -8,13 +8,14 @@ import ./views/plan { FloorPlan }
 import ./views/patient_panel { PatientPanel }
 import ./views/queue { Queue }
 import ./views/top_bar { TopBar }
+import ./views/under_way { UnderWay }
 
 view Page() {
   <div class="app" class.dark={clock.is_night(desk.shift.now)}>
     <TopBar/>
     <main>
       <div class="demand"><Queue/></div>
-      <div class="chains"><PatientPanel/></div>
+      <div class="chains"><PatientPanel/><UnderWay/></div>
       <div class="floor"><FloorPlan/></div>
     </main>
     <toasts.ToastList/>

@@ -1,5 +1,5 @@
 import test_tabs { css, open_tab, wait }
-import ./page { about_bed, clock_of, queue, skip_to, steps_of, waiter }
+import ./page { about_bed, bed, clock_of, queue, skip_to, steps_of, waiter }
 
 with test_tabs
 
@@ -71,4 +71,36 @@ test "two tabs share one shift, so a bed that one gives away is gone in the othe
   second.click(waiter(42))
   first.click("Book option 1")
   expect about_bed(second, "3D").starts_with("3D: M42") and queue(second).size == 1
+}
+
+test "the plan draws whichever option she points at" {
+  tab = open_tab("/")
+  expect tab.texts(css(".tag.proposed")) == ["1 M39", "2 W13", "3 M41"]
+  expect tab.count(css(".proposed .line")) == 2
+  tab.hover(css(".option:nth-child(2) h3"))
+  expect tab.texts(css(".tag.proposed")) == ["1 M24", "2 W14", "3 W17", "4 M41"]
+  expect tab.count(css(".proposed .line")) == 3
+}
+
+test "an arrow runs from the bed that's left to the bed that's tagged" {
+  tab = open_tab("/")
+
+  // The pillow of 7A is at (25.9, 79.9), and that of 1A is at (6.2, 12.3).
+  expect tab.attribute(css(".proposed .line:nth-of-type(2)"), "d")
+    == "M 24.1 77.2 Q 5.3 49.3 6.1 17.1"
+  expect tab.attribute(css(".tag.proposed", text: "1 M39"), "style")
+    == tab.attribute(bed("1A"), "style")
+}
+
+test "a chain holds its beds until it's called off, and the moves already made stay made" {
+  tab = open_tab("/")
+  tab.click("Book option 1")
+  expect tab.texts(css(".under-way h3")) == ["For M41 In bed at 09:00"]
+  expect tab.texts(css(".under-way li"))
+    == ["1 W13 Iso 3 → 7A after a clean", "2 M41 admit to Iso 3 after a clean"]
+  expect tab.texts(css(".tag.booked")) == ["for W13", "for M41"]
+  expect about_bed(tab, "7A") == "7A: being cleaned, 30 min to go · Held for W13"
+  tab.click("Call off the chain for M41")
+  expect tab.count(css(".tag.booked")) == 0 and not tab.is_visible("Under way")
+  expect queue(tab)[0] == "M41 Any ward · Isolation room Move 1 other 0 min"
 }

@@ -5,6 +5,7 @@ import ./rules/patient { Patient, PatientId }
 import ./rules/shift { order_to_book }
 
 var chosen: PatientId? = none
+var previewed_index: Size = 0
 
 pub live prospects = desk.shift.waiting.map(it => (it, advice.prospect(desk.shift, it.patient)))
 
@@ -17,6 +18,9 @@ pub live options: List<Option> = if @patient is some(patient) {
   []
 }
 
+// The option that's drawn on the floor plan.
+pub live previewed: Option? = @options.get(@previewed_index) else @options.first()
+
 fn picked() -> Patient? { desk.shift.patient(try @chosen) }
 
 fn first_with_way_in() -> Patient? {
@@ -27,10 +31,13 @@ fn first_with_way_in() -> Patient? {
 // The clock stops, so that the options don't change while she reads them.
 pub fn choose(id: PatientId) {
   desk.pause()
+  clear()
   @chosen = id
 }
 
-pub fn clear() { @chosen = none }
+pub fn preview(index: Size) { @previewed_index = index }
+
+pub fn clear() { (@chosen, @previewed_index) = (none, 0) }
 
 // A choice lasts until the clock moves, so that each new arrival comes to her attention.
 task clear_as_time_passes {

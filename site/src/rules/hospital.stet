@@ -80,6 +80,13 @@ pub fn Hospital.booking_for(self, bed: BedId) -> Move? {
   @booked.first_where(move => move.to == bed)
 }
 
+// What's left of each booked chain, by the patient that it's for.
+pub fn Hospital.chains(self) -> Map<PatientId, List<Move>> {
+  var chains = Map<PatientId, List<Move>>()
+  for move in @booked { chains.get_or_insert(move.goal, []).push(move) }
+  chains
+}
+
 // Whether anyone of the other sex is in the room, or has a bed held there.
 fn Hospital.has_other_sex(self, room: Room, patient: Patient) -> Bool {
   @beds.any(bed => bed.room == room and bed.state is :taken(other) and other.sex != patient.sex)

@@ -10,7 +10,7 @@ import ./words
 pub view BedTile(id: BedId, bed: Bed) {
   live area = layout.bed_area(bed)
   live has_cleaner = desk.shift.being_cleaned().has(id)
-  live description = describe(bed, @has_cleaner)
+  live description = describe(id, bed, @has_cleaner)
 
   <button
     id="bed-{id}"
@@ -53,7 +53,7 @@ view Discharge(patient: Patient) {
   </span>
 }
 
-fn describe(bed: Bed, has_cleaner: Bool) -> Text {
+fn describe(id: BedId, bed: Bed, has_cleaner: Bool) -> Text {
   state = match bed.state {
     :clean => "empty and clean"
     :dirty(minutes) if has_cleaner => "being cleaned, {minutes} min to go"
@@ -61,7 +61,8 @@ fn describe(bed: Bed, has_cleaner: Bool) -> Text {
     :taken(patient) => describe_occupant(patient)
   }
 
-  "{bed.name()}: {state}"
+  hold = desk.shift.hospital.booking_for(id).map(move => " · Held for {move.patient.name()}")
+  "{bed.name()}: {state}{hold else ""}"
 }
 
 fn describe_occupant(patient: Patient) -> Text {

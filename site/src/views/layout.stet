@@ -70,6 +70,25 @@ pub fn pillow(bed: Bed) -> Point {
   Point { x: area.left + 0.25 * area.width, y: area.top + area.height / 2.0 }
 }
 
+// An SVG path that bows to one side, and stops short of the tokens at both of its ends.
+pub fn arrow(from: Bed, to: Bed) -> Text {
+  (start, end) = (pillow(from), pillow(to))
+  bend = Point {
+    x: (start.x + end.x) / 2.0 + (end.y - start.y) * 0.16,
+    y: (start.y + end.y) / 2.0 - (end.x - start.x) * 0.16,
+  }
+
+  "M {start.toward(bend, 3.2).text()} Q {bend.text()} {end.toward(bend, 4.8).text()}"
+}
+
+fn Point.toward(self, other: Point, distance: F64) -> Point {
+  (dx, dy) = (other.x - @x, other.y - @y)
+  share = distance / (dx * dx + dy * dy).sqrt()
+  Point { x: @x + dx * share, y: @y + dy * share }
+}
+
+fn Point.text(self) -> Text { "{@x.to_fixed(1)} {@y.to_fixed(1)}" }
+
 fn Area.overlaps(self, other: Area) -> Bool {
   @left < other.left + other.width
     and other.left < @left + @width

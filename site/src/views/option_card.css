@@ -13,3 +13,4 @@ h3 small { margin-left: 0.2rem; color: var(--muted-foreground); font-size: 0.85r
 .costs:empty { display: none }
 .costs li { display: flex; gap: 0.35rem; align-items: center }
 .costs :global(svg) { flex: none }
+.previewed { border-color: var(--ring); box-shadow: 0 0 0 1px var(--ring) }

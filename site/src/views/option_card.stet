@@ -8,7 +8,13 @@ import ./steps { Steps }
 import ./words
 
 pub view OptionCard(index: Size, option: Option) {
-  <li class="option">
+  <li
+    class="option"
+    class.previewed={selection.previewed == option}
+    on.pointermove={selection.preview(index)}
+    on.click={selection.preview(index)}
+    on.focusin={selection.preview(index)}
+  >
     <header>
       <h3>
         {words.chain_length(option.moves.size - 1)}
@@ -16,10 +22,13 @@ pub view OptionCard(index: Size, option: Option) {
       </h3>
       <button
         class="small"
-        class.primary={index == 0}
+        class.primary={selection.previewed == option}
         aria-label="Book option {index + 1}"
         // Booking brings up the next patient's options, which a double click mustn't book too.
-        on.click={if event.click_count <= 1 { selection.book(option) }}
+        on.click={
+          event.stop_propagation()
+          if event.click_count <= 1 { selection.book(option) }
+        }
       >
         "Book"
       </button>

@@ -2,6 +2,7 @@
 import ../desk
 import ../rules/patient { Ward }
 import ../rules/rooms { Room }
+import ./arrows { Arrows, Tags }
 import ./bed_tile { BedTile }
 import ./layout
 import ./token { PrivacyIcon, Token }
@@ -25,6 +26,8 @@ pub view FloorPlan() {
         <Token patient={patient}/>
       </div>
     }
+    <Arrows/>
+    <Tags/>
   </section>
 }
 
