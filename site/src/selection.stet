@@ -1,11 +1,17 @@
 // Whom the manager is looking at, and the chains that are on offer for them.
 import ./desk
 import ./rules/advice { Option, Prospect }
+import ./rules/bed { BedId }
+import ./rules/hospital { Refusal }
 import ./rules/patient { Patient, PatientId }
+import ./rules/search
 import ./rules/shift { order_to_book }
 
 var chosen: PatientId? = none
 var previewed_index: Size = 0
+
+// The one bed that she wants chains for, if she has picked one.
+pub var target: BedId? = none
 
 pub live prospects = desk.shift.waiting.map(it => (it, advice.prospect(desk.shift, it.patient)))
 
@@ -13,13 +19,24 @@ pub live prospects = desk.shift.waiting.map(it => (it, advice.prospect(desk.shif
 pub live patient: Patient? = picked() else first_with_way_in() else desk.shift.unplaced().first()
 
 pub live options: List<Option> = if @patient is some(patient) {
-  advice.options(desk.shift, patient)
+  advice.options(desk.shift, patient, to: @target)
 } else {
   []
 }
 
 // The option that's drawn on the floor plan.
 pub live previewed: Option? = @options.get(@previewed_index) else @options.first()
+
+pub live is_chosen = picked() is not none
+
+// The patient, unless they're settled or already have a bed held.
+pub live seeker: Patient? = if @patient is some(patient) and search.can_be_moved(desk.shift.hospital, patient) { patient } else { none }
+
+// What keeps the patient out of this bed, other than its cleaning.
+pub fn obstacle(bed: BedId) -> Refusal? {
+  reason = try desk.shift.hospital.obstacle(try @seeker, bed)
+  if reason == :not_cleaned { none } else { reason }
+}
 
 fn picked() -> Patient? { desk.shift.patient(try @chosen) }
 
@@ -35,9 +52,21 @@ pub fn choose(id: PatientId) {
   @chosen = id
 }
 
+// A bed with someone in it stands for them, and an empty one is somewhere for the patient to go.
+// Picking either a second time lets it go.
+pub fn pick_bed(bed: BedId) {
+  if desk.shift.hospital.beds[bed].occupant() is some(occupant) {
+    if @chosen == occupant.id { clear() } else { choose(occupant.id) }
+  } else if @seeker is some(patient) {
+    was_target = @target == bed
+    choose(patient.id)
+    if not was_target { @target = bed }
+  }
+}
+
 pub fn preview(index: Size) { @previewed_index = index }
 
-pub fn clear() { (@chosen, @previewed_index) = (none, 0) }
+pub fn clear() { (@chosen, @target, @previewed_index) = (none, none, 0) }
 
 // A choice lasts until the clock moves, so that each new arrival comes to her attention.
 task clear_as_time_passes {

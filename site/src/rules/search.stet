@@ -81,7 +81,7 @@ fn chains_of(hospital: Hospital, patient: Patient, to: BedId?, displaced: Int) -
   found
 }
 
-fn can_be_moved(hospital: Hospital, patient: Patient) -> Bool {
+pub fn can_be_moved(hospital: Hospital, patient: Patient) -> Bool {
   not patient.is_settled and hospital.booking_of(patient.id) is none
 }
 
@@ -115,10 +115,14 @@ fn extend(hospital: Hospital, edit draft: Draft, edit found: List<Proposal>) {
 }
 
 fn is_worth_trying(hospital: Hospital, draft: Draft, mover: Mover, to: BedId) -> Bool {
-  if draft.beds.is_empty() and draft.first_bed is some(first) and first != to { return false }
   bed = hospital.beds[to]
+  if draft.beds.is_empty() and draft.first_bed is some(first) {
+    if first != to { return false }
+  } else if mover.from is some(from) and hospital.beds[from].room == bed.room {
+    return false
+  }
+
   if not bed.room.suits(mover.patient) or hospital.closed.has(bed.room) { return false }
-  if mover.from is some(from) and hospital.beds[from].room == bed.room { return false }
   if bed.state is :taken(occupant) and could_stand_in(mover.patient, occupant) { return false }
   not is_spoken_for(hospital, draft, mover.patient, to)
 }

@@ -45,10 +45,13 @@
   color: var(--warning);
 }
 
+.clean.unsuitable { background: var(--card) }
+.unsuitable .note { color: var(--foreground) }
+.bed[aria-pressed="true"] { background: var(--selected); box-shadow: 0 0 0 2.5px var(--foreground) }
 .bed .mop { position: absolute; left: 6%; display: flex; font-size: 1.1rem }
 .leaving { color: var(--muted-foreground); text-align: right }
 .leaving span { display: block; font-weight: 650 }
-.late { color: var(--destructive) }
+.leaving.late { color: var(--destructive) }
 
 @media (width < 40rem) {
   .bed { padding: 0 0.15rem; font-size: 0.6rem }

@@ -4,12 +4,15 @@ import ../desk
 import ../rules/bed { Bed, BedId }
 import ../rules/clock
 import ../rules/patient { Patient }
+import ../selection
 import ./layout
 import ./words
 
 pub view BedTile(id: BedId, bed: Bed) {
   live area = layout.bed_area(bed)
   live has_cleaner = desk.shift.being_cleaned().has(id)
+  live is_selected = bed.occupant() is some(patient) and selection.patient?.id == patient.id
+  live drawback = if bed.is_empty() { drawback_of(id) } else { none }
   live description = describe(id, bed, @has_cleaner)
 
   <button
@@ -18,12 +21,15 @@ pub view BedTile(id: BedId, bed: Bed) {
     class.clean={bed.state == :clean}
     class.dirty={bed.state is :dirty(_)}
     class.cleaning={@has_cleaner}
+    class.unsuitable={@drawback is not none}
     style.left="{@area.left}%"
     style.top="{@area.top}%"
     style.width="{@area.width}%"
     style.height="{@area.height}%"
     aria-label={@description}
+    aria-pressed={@is_selected or selection.target == id}
     data-tip={@description}
+    on.click={selection.pick_bed(id)}
   >
     if bed.room.kind == :bay { <span class="name">{bed.name()}</span> }
     match bed.state {
@@ -32,12 +38,15 @@ pub view BedTile(id: BedId, bed: Bed) {
         <span class="state">
           if @has_cleaner { "Cleaning" } else { "Dirty" }
         </span>
-        <span class="note">"{minutes} min"</span>
+        <span class="note">{@drawback else "{minutes} min"}</span>
         if @has_cleaner {
           <span class="mop"><Icon name={icons.brush_cleaning}/></span>
         }
       }
-      :clean => <span class="state">"Empty"</span>
+      :clean => {
+        <span class="state">"Empty"</span>
+        if @drawback is some(drawback) { <span class="note">{drawback}</span> }
+      }
     }
   </button>
 }
@@ -52,6 +61,8 @@ view Discharge(patient: Patient) {
     " {clock.time_of_day(expected)}"
   </span>
 }
+
+fn drawback_of(id: BedId) -> Text? { words.obstacle(try selection.obstacle(id), try selection.seeker) }
 
 fn describe(id: BedId, bed: Bed, has_cleaner: Bool) -> Text {
   state = match bed.state {

@@ -1,5 +1,7 @@
 // The patient whom the manager is looking at, and what she can do for them.
+import icons { Icon }
 import ../desk
+import ../rules/bed { BedId }
 import ../rules/patient { Patient }
 import ../rules/search
 import ../selection
@@ -10,33 +12,102 @@ import ./words
 pub view PatientPanel() {
   <section class="panel patient" tabindex="-1">
     if selection.patient is some(patient) {
-      <header>
-        <Token patient={patient}/>
-        <hgroup>
-          <h2>"A bed for {patient.name()}"</h2>
-          <p class="hint">{words.needs(patient)}</p>
-        </hgroup>
-      </header>
+      bed = desk.shift.hospital.bed_of(patient.id)
+      <Heading patient={patient} bed={bed}/>
+      if bed is not none { <Stay patient={patient}/> } else { <EmptyBeds patient={patient}/> }
+      if selection.target is some(target) {
+        <p class="target">
+          <span>"Only chains that end in {words.bed_name(desk.shift, target)}"</span>
+          <button class="link" on.click={selection.choose(patient.id)}>"Any bed"</button>
+        </p>
+      }
       <Options patient={patient}/>
     } else {
       <h2>"Nothing to decide"</h2>
-      <p class="hint">"Run the clock. It stops by itself when you're needed."</p>
+      <p class="hint">
+        "Run the clock, and it will stop when you're needed. Or pick anyone on the plan to move them ahead of time."
+      </p>
     }
   </section>
 }
 
-view Options(patient: Patient) {
-  if desk.shift.hospital.booking_of(patient.id) is some(move) {
-    <p class="verdict">"{words.bed_name(desk.shift, move.to)} is held for {patient.name()}."</p>
-  } else if selection.options.is_empty() {
-    <p class="verdict">
-      "No chain that moves up to {search.most_displaced} others would free a bed."
+view Heading(patient: Patient, bed: BedId?) {
+  <header>
+    <Token patient={patient}/>
+    <hgroup>
+      <h2>
+        if bed is some(id) { "{patient.name()} in {words.bed_name(desk.shift, id)}" } else { "A bed for {patient.name()}" }
+      </h2>
+      <p class="hint">{words.needs(patient)}</p>
+    </hgroup>
+    if bed is not none {
+      <button class="ghost icon small" aria-label="Back to the queue" on.click={selection.clear()}>
+        <Icon name={icons.x}/>
+      </button>
+    }
+  </header>
+}
+
+view Stay(patient: Patient) {
+  if words.discharge(desk.shift, patient) is some(discharge) {
+    <p class="hint">"{discharge}. The bed isn't free until it's been left and cleaned."</p>
+  }
+  if desk.shift.can_settle() and not patient.is_settled {
+    <button on.click={desk.give(:settle(patient.id))}>
+      <Icon name={icons.moon}/>"Mark as settled for the night"
+    </button>
+  }
+}
+
+view EmptyBeds(patient: Patient) {
+  live empty = desk.shift.hospital.bed_ids().filter(id => desk.shift.hospital.beds[id].is_empty())
+  live suitable = @empty.count(id => selection.obstacle(id) is none)
+
+  if selection.seeker is not none {
+    <p class="empty-beds">
+      match (@empty.size, @suitable) {
+        (0, _) => "No bed is empty."
+        (1, 0) => "1 bed is empty, but it won't do for {patient.name()}."
+        (1, _) => "1 bed is empty, and it will do for {patient.name()}."
+        (count, 0) => "{count} beds are empty, but none will do for {patient.name()}."
+        (count, suitable) => "{count} beds are empty, and {suitable} will do for {patient.name()}."
+      }
     </p>
+  }
+}
+
+view Options(patient: Patient) {
+  if selection.options.is_empty() {
+    <p class="verdict">{why_no_options(patient)}</p>
   } else {
     <ol class="options">
-      for index, option in selection.options key index {
-        <OptionCard index={index} option={option}/>
-      }
+      for index, option in selection.options key index { <OptionCard index={index} option={option}/> }
     </ol>
   }
+}
+
+fn why_no_options(patient: Patient) -> Text {
+  name = patient.name()
+  if patient.is_settled { return "{name} is settled for the night, and can't be moved until 06:00." }
+  if desk.shift.hospital.booking_of(patient.id) is some(move) {
+    return "{words.bed_name(desk.shift, move.to)} is held for {name}."
+  }
+
+  if selection.target is some(target) and selection.obstacle(target) is some(reason) {
+    return "{words.bed_name(desk.shift, target)} won't do for {name}. {words.obstacle(reason, patient)}."
+  }
+
+  if desk.shift.hospital.bed_of(patient.id) is not none { return "No other bed was found for {name}." }
+  "No chain that moves up to {search.most_displaced} others would free a bed. {what_might_help()}"
+}
+
+fn what_might_help() -> Str {
+  hospital = desk.shift.hospital
+  if not hospital.closed.is_empty() { return "Reopening a bay might help." }
+  if not hospital.booked.is_empty() { return "There may be one when the chains under way are done." }
+  if hospital.beds.any(bed => bed.occupant()?.is_settled == true) {
+    return "There may be one at 06:00, when people can be moved again."
+  }
+
+  "There may be one after a discharge."
 }

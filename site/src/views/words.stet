@@ -1,6 +1,7 @@
 // The phrases that more than one view uses.
 import ../rules/bed { BedId }
 import ../rules/clock { Minute }
+import ../rules/hospital { Refusal }
 import ../rules/patient { Patient }
 import ../rules/shift { Shift }
 
@@ -28,4 +29,16 @@ pub fn chain_length(displaced: Int) -> Text {
 pub fn done_at(shift: Shift, time: Minute?) -> Text {
   at = time else return "Not this shift"
   if at == shift.now { "In bed at once" } else { "In bed at {clock.time_of_day(at)}" }
+}
+
+// Why a bed won't do for the patient, in few enough words to write on it.
+pub fn obstacle(reason: Refusal, patient: Patient) -> Str {
+  match reason {
+    :wrong_ward => "Wrong ward"
+    :not_private_enough => if patient.needs == :isolation { "Not isolated" } else { "Shared" }
+    :other_sex => if patient.sex == :female { "Men's bay" } else { "Women's bay" }
+    :closed => "Closed"
+    :held => "Held"
+    :occupied | :not_cleaned | :settled | :already_booked | :not_there | :no_such_bed => "Not ready"
+  }
 }

@@ -1,0 +1,72 @@
+import test_tabs { css, open_tab }
+import ./page { about_bed, bed, skip_to, steps_of, waiter }
+
+with test_tabs
+
+test "each empty bed says why it won't do for the patient" {
+  tab = open_tab("/")
+  expect tab.is_visible("5 beds are empty, but none will do for M41.")
+  expect tab.texts(bed("3D")) == ["3D Empty Not isolated"]
+  tab.click(waiter(42))
+  expect tab.is_visible("5 beds are empty, and 1 will do for M42.")
+  expect tab.texts(bed("3D")) == ["3D Empty"] and tab.texts(bed("7B")) == ["7B Cleaning Wrong ward"]
+  tab.click(bed("2C"))
+  expect tab.texts(bed("1A")) == ["1A Empty Men's bay"]
+}
+
+test "she can move someone ahead of time, to a bed that she picks" {
+  tab = open_tab("/")
+  tab.click(bed("5B"))
+  expect tab.is_visible("M19 in 5B")
+  tab.click(bed("1D"))
+  expect tab.count(css(".option")) == 1 and steps_of(tab, 1) == ["1 M19 5B → 1D"]
+  tab.click("Book option 1")
+  expect about_bed(tab, "1D").starts_with("1D: M19")
+  expect about_bed(tab, "5B") == "5B: being cleaned, 30 min to go"
+}
+
+test "picking a bed that won't do says so, and can be taken back" {
+  tab = open_tab("/")
+  tab.click(waiter(42))
+  tab.click(bed("1A"))
+  expect tab.texts(css(".verdict")) == ["1A won't do for M42. Wrong ward."]
+  tab.click("Any bed")
+  expect steps_of(tab, 1) == ["1 M42 admit to 3D"]
+}
+
+test "picking someone twice goes back to the queue, and so does the clock moving on" {
+  tab = open_tab("/")
+  tab.click(bed("5B"))
+  tab.click(bed("5B"))
+  expect tab.is_visible("A bed for M41")
+  tab.click(bed("5B"))
+  tab.click("Skip ahead")
+  expect tab.is_visible("A bed for M41")
+}
+
+test "someone she marks as settled is left out of every chain" {
+  tab = open_tab("/")
+  tab.click(bed("Single 2"))
+  expect not tab.is_visible("Mark as settled for the night")
+  skip_to(tab, "Monday 18:00")
+  expect tab.count(css(".steps .token", text: "W14")) > 0
+  tab.click(bed("Single 2"))
+  tab.click("Mark as settled for the night")
+  expect tab.texts(css(".verdict"))
+    == ["W14 is settled for the night, and can't be moved until 06:00."]
+  tab.click("Back to the queue")
+  expect tab.count(css(".steps .token", text: "W14")) == 0
+}
+
+test "in the night nobody can be moved, and in the morning they can again" {
+  tab = open_tab("/")
+  skip_to(tab, "Tuesday 02:10")
+  expect tab.count(css(".piece .asleep")) == 12 and tab.count(css(".piece")) == 12
+  tab.click(waiter(42))
+  expect tab.texts(css(".option h3"))
+    == ["Straight in In bed at once", "Straight in In bed at once"]
+  skip_to(tab, "Tuesday 06:00")
+  expect tab.count(css(".piece .asleep")) == 0
+  tab.click(waiter(42))
+  expect steps_of(tab, 3) == ["1 W28 4A → 1A", "2 M42 admit to 4B"]
+}
