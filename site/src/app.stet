@@ -5,6 +5,7 @@ import widgets/tooltips
 import ./desk
 import ./rules/clock
 import ./views/plan { FloorPlan }
+import ./views/alerts { Alerts }
 import ./views/patient_panel { PatientPanel }
 import ./views/queue { Queue }
 import ./views/top_bar { TopBar }
@@ -15,7 +16,7 @@ view Page() {
     <TopBar/>
     <main>
       <div class="demand"><Queue/></div>
-      <div class="chains"><PatientPanel/><UnderWay/></div>
+      <div class="chains"><Alerts/><PatientPanel/><UnderWay/></div>
       <div class="floor"><FloorPlan/></div>
     </main>
     <toasts.ToastList/>

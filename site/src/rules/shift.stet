@@ -87,6 +87,10 @@ pub fn Shift.has_bug(self, room: Room) -> Bool {
   @script.bugs.any(bug => bug.room == room and bug.from <= @now < bug.until)
 }
 
+pub fn Shift.has_had_bug(self, room: Room) -> Bool {
+  @script.bugs.any(bug => bug.room == room and bug.from <= @now)
+}
+
 // Whether the move goes into a bay with a suspected bug, or from such a bay to another.
 pub fn Shift.is_risky(self, move: Move) -> Bool {
   room = @hospital.beds[move.to].room

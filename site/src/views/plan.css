@@ -57,6 +57,43 @@
 .room h3 small { color: var(--muted-foreground); font-size: inherit; font-weight: 400 }
 .room :global(svg) { flex: none; width: 0.85rem; height: 0.85rem }
 
+.room.closed { border-color: var(--foreground); background: var(--accent) }
+.room.infected { border-color: var(--destructive); box-shadow: 0 0 0 1px var(--destructive) }
+.room.infected:not(.closed) { background: var(--destructive-soft) }
+
+.door {
+  display: grid;
+  flex: none;
+  place-items: center;
+  width: 1.75rem;
+  height: 1.5rem;
+  min-height: 0;
+  padding: 0;
+  border-radius: 0.3rem;
+  color: var(--muted-foreground);
+}
+
+.door:hover { background: var(--accent); color: var(--foreground) }
+.closed .door { background: var(--foreground); color: var(--background) }
+
+/* This goes in the aisle between a bay's two rows of beds. */
+.sign { position: absolute; inset: 53% 0 auto; display: flex; gap: 0.2rem; justify-content: center; margin: 0 }
+
+.sign span {
+  display: flex;
+  gap: 0.2rem;
+  align-items: center;
+  padding: 0 0.35rem;
+  border-radius: 0.25rem;
+  background: var(--foreground);
+  color: var(--background);
+  font-size: 0.7rem;
+  font-weight: 700;
+  line-height: 1.1rem;
+}
+
+.sign .bug { background: var(--destructive) }
+
 .piece {
   position: absolute;
   display: flex;
@@ -70,7 +107,8 @@
 @media (width < 40rem) {
   .piece { --token-size: 1.9rem; margin-left: 0.1rem }
   .room h3 { font-size: 0.68rem }
-  .room h3 small { display: none }
+  .room h3 small, .sign :global(svg) { display: none }
+  .sign span { padding: 0 0.15rem; font-size: 0.58rem }
 }
 
 @media (prefers-reduced-motion: reduce) {

@@ -1,4 +1,5 @@
 // The floor plan: three wards, with their rooms, their beds and the people in them.
+import icons { Icon }
 import ../desk
 import ../rules/patient { Ward }
 import ../rules/rooms { Room }
@@ -53,7 +54,10 @@ view WardArea(ward: Ward) {
 }
 
 view RoomArea(room: Room) {
-  <Placed area={layout.room_area(room)} class="room" data-kind={room.kind}>
+  live is_closed = desk.shift.hospital.closed.has(room)
+  live has_bug = desk.shift.has_bug(room)
+
+  <Placed area={layout.room_area(room)} class="room" class.closed={@is_closed} class.infected={@has_bug} data-kind={room.kind}>
     <header>
       <h3>
         if room.kind != :bay { <PrivacyIcon kind={room.kind}/> }
@@ -62,6 +66,26 @@ view RoomArea(room: Room) {
           <small>" {desk.shift.hospital.sex_of(room)?.plural else "either"}"</small>
         }
       </h3>
+      if room.kind == :bay { <Door room={room} is_closed={@is_closed}/> }
     </header>
+    if @is_closed or @has_bug {
+      <p class="sign">
+        if @has_bug { <span class="bug"><Icon name={icons.bug}/>"Bug"</span> }
+        if @is_closed { <span>"Closed"</span> }
+      </p>
+    }
   </Placed>
+}
+
+view Door(room: Room, is_closed: Bool) {
+  live label = "{if is_closed { "Reopen" } else { "Close" }} {room.label}"
+
+  <button
+    class="plain door"
+    aria-label={@label}
+    data-tip={@label}
+    on.click={desk.give(if is_closed { :reopen(room) } else { :close(room) })}
+  >
+    <Icon name={if is_closed { icons.lock } else { icons.lock_open }}/>
+  </button>
 }

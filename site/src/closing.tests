@@ -1,0 +1,52 @@
+import test_tabs { css, open_tab }
+import ./page { bed, queue, skip_to, steps_of, waiter }
+
+with test_tabs
+
+test "a closed bay drops out of the proposals until it's reopened" {
+  tab = open_tab("/")
+  tab.click(waiter(42))
+  tab.click("Close Bay 3")
+  expect tab.texts(bed("3D")) == ["3D Empty Closed"] and tab.texts(css(".sign")) == ["Closed"]
+  expect steps_of(tab, 1) == ["1 M19 5B → 1A", "2 M42 admit to 5B after a clean"]
+  tab.click("Reopen Bay 3")
+  expect steps_of(tab, 1) == ["1 M42 admit to 3D"]
+}
+
+test "closing a bay calls off the chain that was bound for it" {
+  tab = open_tab("/")
+  tab.click("Book option 1")
+  expect tab.is_visible("Under way")
+  tab.click("Close Bay 7")
+  expect not tab.is_visible("Under way")
+  expect queue(tab)[0] == "M41 Any ward · Isolation room No way in 0 min"
+}
+
+test "with every empty bed shut away, the page says that there's no way in" {
+  tab = open_tab("/")
+  for bay in [1, 3, 7] { tab.click("Close Bay {bay}") }
+  expect queue(tab)[0] == "M41 Any ward · Isolation room No way in 0 min"
+  expect tab.texts(css(".verdict"))
+    == ["No chain that moves up to 3 others would free a bed. Reopening a bay might help."]
+}
+
+test "a bug stops the clock, and so does its end if the bay was closed for it" {
+  tab = open_tab("/")
+  skip_to(tab, "Monday 13:20")
+  expect tab.has_text(css(".alerts"), "Suspected stomach bug in Bay 4.")
+  tab.click("Close it")
+  expect tab.texts(css(".sign")) == ["Bug Closed"] and not tab.is_visible("Close it")
+  skip_to(tab, "Monday 21:40")
+  expect tab.has_text(css(".alerts"), "Bay 4 is clear of the bug")
+  tab.click("Reopen it")
+  expect tab.count(css(".sign")) == 0
+}
+
+test "a chain that could spread the bug says so" {
+  tab = open_tab("/")
+  skip_to(tab, "Monday 15:10")
+  tab.click(waiter(44))
+  expect steps_of(tab, 1) == ["1 W44 admit to 4B after a clean"]
+  expect tab.texts(css(".option:nth-child(1) .costs .danger"))
+    == ["Moving W44 could spread the bug"]
+}

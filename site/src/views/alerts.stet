@@ -1,0 +1,32 @@
+// Messages from infection control, each with the button that answers it.
+import icons { Icon }
+import ../desk
+import ../rules/rooms { Room }
+import ../rules/shift { Order }
+
+pub view Alerts() {
+  <div class="alerts" role="status">
+    for room in Room.all {
+      is_closed = desk.shift.hospital.closed.has(room)
+      if desk.shift.has_bug(room) and not is_closed {
+        <Alert class="warn" button="Close it" order={:close(room)}>
+          <strong>"Suspected stomach bug in {room.label}. "</strong>
+          "Moving anyone in, or out to another bay, could spread it."
+        </Alert>
+      } else if is_closed and desk.shift.has_had_bug(room) and not desk.shift.has_bug(room) {
+        <Alert class="clear" button="Reopen it" order={:reopen(room)}>
+          <strong>"{room.label} is clear of the bug, "</strong>"but it's closed."
+        </Alert>
+      }
+    }
+  </div>
+}
+
+view Alert(button: Str, order: Order, children: view(), ...div) {
+  <div ...>
+    <Icon name={icons.bug}/>
+    <p>children()</p>
+    // The next alert or a chain's Book button may take this one's place under the pointer.
+    <button class="small" on.click={if event.click_count <= 1 { desk.give(order) }}>{button}</button>
+  </div>
+}
