@@ -6,6 +6,7 @@ import ./desk
 import ./rules/clock
 import ./views/plan { FloorPlan }
 import ./views/alerts { Alerts }
+import ./views/forecast { Forecast }
 import ./views/patient_panel { PatientPanel }
 import ./views/queue { Queue }
 import ./views/top_bar { TopBar }
@@ -15,7 +16,7 @@ view Page() {
   <div class="app" class.dark={clock.is_night(desk.shift.now)}>
     <TopBar/>
     <main>
-      <div class="demand"><Queue/></div>
+      <div class="demand"><Queue/><Forecast/></div>
       <div class="chains"><Alerts/><PatientPanel/><UnderWay/></div>
       <div class="floor"><FloorPlan/></div>
     </main>

@@ -4,12 +4,16 @@ import widgets/toasts
 import ./rules/clock
 import ./rules/journal { Decision }
 import ./rules/shift { Order }
+import ./rules/tomorrow
 
 const real_time_per_tick = 200ms
 
 live saved = storage.slot("shift", journal.set_day(:ordinary))
 
 pub live shift = @saved.value.replay()
+
+pub live places = tomorrow.places(@shift)
+pub live planned_fit = @places.count(place => place.bed is not none)
 
 pub live can_undo = not @saved.value.decisions.is_empty()
 

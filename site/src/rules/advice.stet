@@ -7,6 +7,7 @@ import ./patient { Patient }
 import ./search { Proposal }
 import ./shift { Shift }
 import ./staff
+import ./tomorrow
 
 pub data Option {
   moves: List<Move>,
@@ -14,6 +15,8 @@ pub data Option {
   done_at: Minute?,
   upgrades: List<Move>,
   risky_moves: List<Move>,
+  // How many of tomorrow's planned admissions would fit once it's done.
+  planned_fit: Int,
 }
 
 pub fn options(shift: Shift, patient: Patient, to: BedId? = none) -> List<Option> {
@@ -31,6 +34,7 @@ fn weigh(shift: Shift, proposal: Proposal) -> Option {
     done_at: staff.finish_time(booked, shift.script.rota, shift.now, proposal.last().goal),
     upgrades: proposal.upgrades(shift.hospital),
     risky_moves: proposal.moves.filter(move => shift.is_risky(move)),
+    planned_fit: tomorrow.fit_after(shift, proposal.moves),
   }
 }
 

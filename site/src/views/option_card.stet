@@ -43,6 +43,12 @@ pub view OptionCard(index: Size, option: Option) {
       for move in option.upgrades key move.patient.id {
         <li><Icon name={icons.door_closed}/>{upgrade(move)}</li>
       }
+      if option.planned_fit != desk.planned_fit {
+        <li class="tomorrow" class.success={option.planned_fit > desk.planned_fit}>
+          <Icon name={icons.calendar_clock}/>
+          "Tomorrow, {option.planned_fit} would fit instead of {desk.planned_fit}"
+        </li>
+      }
     </ul>
   </li>
 }

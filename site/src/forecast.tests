@@ -1,0 +1,59 @@
+import test_tabs { BrowserTab, css, open_tab }
+import ./page { skip_to, waiter }
+
+with test_tabs
+
+fn score(tab: BrowserTab) -> Text { tab.texts(css(".score")).join("") }
+
+test "thirteen expected discharges don't add a bed to the forecast" {
+  tab = open_tab("/")
+  expect score(tab) == "1 of 4 would fit"
+  expect tab.texts(css(".forecast li")) == [
+    "W71 Surgical No bed",
+    "W72 Cardiac, single No bed",
+    "W73 Surgical No bed",
+    "M74 Cardiac 7B",
+  ]
+  expect tab.texts(css(".uncounted")) == ["Not counted: 13 expected discharges."]
+
+  // W33, M39, M24 and M38 should all have gone by now.
+  skip_to(tab, "Monday 12:05")
+  expect tab.texts(css(".uncounted")) == ["Not counted: 13 expected discharges, 4 running late."]
+}
+
+test "someone who is waiting takes a bed before someone who is planned" {
+  tab = open_tab("/")
+  skip_to(tab, "Monday 11:20")
+  expect score(tab) == "1 of 4 would fit"
+
+  // M46 needs the same cardiac bed as M74.
+  skip_to(tab, "Monday 12:05")
+  expect score(tab) == "0 of 4 would fit"
+}
+
+test "a closed bay's beds aren't counted" {
+  tab = open_tab("/")
+  tab.click("Close Bay 7")
+  expect score(tab) == "0 of 4 would fit"
+}
+
+test "a chain says what it would do to tomorrow, and it does" {
+  tab = open_tab("/")
+
+  // The first chain gives Bay 7 to the women, which leaves M74 nowhere.
+  expect tab.texts(css(".option:nth-child(1) .tomorrow")) == ["Tomorrow, 0 would fit instead of 1"]
+  expect tab.count(css(".option:nth-child(2) .tomorrow")) == 0
+  tab.click("Book option 1")
+  skip_to(tab, "Monday 09:00")
+  expect score(tab) == "0 of 4 would fit"
+}
+
+test "once the planned admissions have come, the forecast gives way to what happened" {
+  tab = open_tab("/")
+  skip_to(tab, "Tuesday 07:00")
+  expect score(tab) == "0 of 4 admitted"
+  tab.click(waiter(72))
+  tab.click("Book option 1")
+  expect score(tab) == "1 of 4 admitted"
+  expect tab.texts(css(".forecast li"))[1] == "W72 Cardiac, single Single 3"
+}

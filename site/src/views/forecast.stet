@@ -1,0 +1,69 @@
+// Whether tomorrow's planned admissions would fit, and once they've come, whether they did.
+import ../desk
+import ../rules/bed { BedId }
+import ../rules/clock
+import ../rules/patient { Patient }
+import ../rules/tally
+import ../rules/tomorrow
+import ./token { Token }
+import ./words
+
+pub view Forecast() {
+  <section class="panel forecast">
+    if desk.shift.now < clock.planned_arrive { <Prediction/> } else { <Outcome/> }
+  </section>
+}
+
+view Prediction() {
+  live expected = tomorrow.expected_discharges(desk.shift)
+  live late = @expected.count(time => time < desk.shift.now)
+
+  <h2>"Planned for tomorrow " <small>{clock.time_of_day(clock.planned_arrive)}</small></h2>
+  <Score placed={desk.planned_fit} total={desk.places.size}>"would fit"</Score>
+  <ul>
+    for place in desk.places key place.patient.id { <Planned patient={place.patient} bed={place.bed}/> }
+  </ul>
+  <p class="hint">"This counts beds that are empty now, after those who are waiting, with no moves."</p>
+  if not @expected.is_empty() {
+    <p class="hint uncounted">
+      <strong>"Not counted: "</strong>
+      {@expected.size.with_noun("expected discharge", "expected discharges")}
+      if @late > 0 { ", {@late} running late" }
+      "."
+    </p>
+  }
+}
+
+view Outcome() {
+  live waits = tally.waits(desk.shift).filter(wait => wait.arrival.is_planned)
+
+  <h2>"Planned for today"</h2>
+  <Score placed={@waits.count(wait => wait.bed is not none)} total={@waits.size}>"admitted"</Score>
+  <ul>
+    for wait in @waits key wait.arrival.patient.id { <Planned patient={wait.arrival.patient} bed={wait.bed}/> }
+  </ul>
+}
+
+view Score(placed: Int, total: Int, children: view()) {
+  <p class="score" class.all={placed == total}>
+    <span><strong>"{placed} of {total} "</strong>children()</span>
+    <span class="pips" aria-hidden="true">
+      for i in 0..total { <span class.filled={i < placed}></span> }
+    </span>
+  </p>
+}
+
+view Planned(patient: Patient, bed: BedId?) {
+  <li>
+    <Token patient={patient}/>
+    <span class="needs">
+      {patient.specialty?.label else "Any ward"}
+      if patient.needs == :single { ", single" }
+    </span>
+    if bed is some(id) {
+      <span class="badge success">{words.bed_name(desk.shift, id)}</span>
+    } else {
+      <span class="badge">"No bed"</span>
+    }
+  </li>
+}
