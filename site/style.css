@@ -19,7 +19,11 @@
 
 main {
   display: grid;
-  grid-template: "demand floor chains" auto / 16rem minmax(0, 1fr) 20.5rem;
+  grid-template:
+    "figures figures figures" auto
+    "demand  floor   chains" auto
+    "demand  history chains" 1fr
+    / 16.5rem minmax(0, 1fr) 21rem;
   gap: 0.75rem;
   align-items: start;
   max-width: 96rem;
@@ -30,7 +34,8 @@ main {
 .floor { grid-area: floor }
 .demand { grid-area: demand }
 .chains { grid-area: chains }
-.demand, .chains { display: grid; gap: 0.75rem; align-content: start; min-width: 0 }
+.history { grid-area: history }
+.demand, .chains, .history { display: grid; gap: 0.75rem; align-content: start; min-width: 0 }
 
 .panel {
   display: grid;

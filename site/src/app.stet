@@ -6,19 +6,24 @@ import ./desk
 import ./rules/clock
 import ./views/plan { FloorPlan }
 import ./views/alerts { Alerts }
+import ./views/chart { Chart }
+import ./views/figures { Figures }
 import ./views/forecast { Forecast }
 import ./views/patient_panel { PatientPanel }
 import ./views/queue { Queue }
 import ./views/top_bar { TopBar }
 import ./views/under_way { UnderWay }
+import ./views/waits { Waits }
 
 view Page() {
   <div class="app" class.dark={clock.is_night(desk.shift.now)}>
     <TopBar/>
     <main>
+      <Figures/>
       <div class="demand"><Queue/><Forecast/></div>
       <div class="chains"><Alerts/><PatientPanel/><UnderWay/></div>
       <div class="floor"><FloorPlan/></div>
+      <div class="history"><Chart/><Waits/></div>
     </main>
     <toasts.ToastList/>
     <tooltips.Tooltips delay={600ms}/>

@@ -1,0 +1,61 @@
+import test_tabs { BrowserTab, css, open_tab }
+import ./page { skip_to }
+
+with test_tabs
+
+// M41 is admitted at 09:00 after two moves. M42 is left to wait, and so is everyone after him.
+fn morning(until: Str) -> BrowserTab {
+  tab = open_tab("/")
+  tab.click("Book option 1")
+  skip_to(tab, until)
+  tab
+}
+
+test "the figures at the start" {
+  tab = open_tab("/")
+  expect tab.texts(css(".figures div")) == [
+    "Waiting 2 0 admitted",
+    "Mean wait 0 min longest 0 min",
+    "Over 4 hours 0 of 2 so far",
+    "Empty beds 5 4 clean, 1 dirty",
+    "Cleaners 2 1 busy",
+    "Bed moves 0 0 bug risks",
+  ]
+}
+
+test "the figures count those who are still waiting" {
+  // The waits are 60, 245, 135, 45, 45 and 0 minutes.
+  tab = morning("Monday 12:05")
+  expect tab.texts(css(".figures div")) == [
+    "Waiting 5 1 admitted",
+    "Mean wait 1 h 28 min longest 4 h 5 min",
+    "Over 4 hours 1 of 6 so far",
+    "Empty beds 4 4 clean, 0 dirty",
+    "Cleaners 2 0 busy",
+    "Bed moves 2 0 bug risks",
+  ]
+  expect tab.texts(css(".overdue .token")) == ["M42"]
+}
+
+test "one cleaner goes home for the night" {
+  expect morning("Tuesday 00:25").texts(css(".figures div"))[4] == "Cleaners 1 0 busy"
+}
+
+test "the table lists every wait, and sorts them by their length" {
+  tab = morning("Monday 09:50")
+  expect tab.texts(css(".waits tbody tr")) == [
+    "M41 Any ward · Isolation room Mon 08:00 Iso 3 1 h",
+    "M42 Surgical · Same-sex bay Mon 08:00 Still waiting 1 h 50 min",
+    "W43 Medical · Same-sex bay Mon 09:50 Still waiting 0 min",
+  ]
+  tab.click("Waited")
+  expect tab.texts(css(".waits tbody td:first-child")) == ["W43", "M41", "M42"]
+}
+
+test "the chart steps when someone is admitted or arrives" {
+  // The top is 8, and an hour is 3.85 across. The queue goes 2, 1, 2, and the empty beds 5, 4.
+  tab = morning("Monday 09:50")
+  expect tab.attribute(css("path.waiting"), "d") == "M 0 6 H 3.8 V 7 H 7.1 V 6 V 8 H 0 Z"
+  expect tab.attribute(css("path.beds"), "d") == "M 0 3 H 3.8 V 4 H 7.1 V 4"
+  expect tab.texts(css(".chart .count")) == ["0", "4", "8"]
+}
