@@ -9,6 +9,8 @@ import ./views/alerts { Alerts }
 import ./views/chart { Chart }
 import ./views/figures { Figures }
 import ./views/forecast { Forecast }
+import ./views/legend { Legend }
+import ./views/log { ShiftLog }
 import ./views/patient_panel { PatientPanel }
 import ./views/queue { Queue }
 import ./views/top_bar { TopBar }
@@ -21,8 +23,8 @@ view Page() {
     <main>
       <Figures/>
       <div class="demand"><Queue/><Forecast/></div>
-      <div class="chains"><Alerts/><PatientPanel/><UnderWay/></div>
-      <div class="floor"><FloorPlan/></div>
+      <div class="chains"><Alerts/><PatientPanel/><UnderWay/><ShiftLog/></div>
+      <div class="floor"><FloorPlan/><Legend/></div>
       <div class="history"><Chart/><Waits/></div>
     </main>
     <toasts.ToastList/>

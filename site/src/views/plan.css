@@ -1,6 +1,6 @@
 .plan {
   position: relative;
-  height: clamp(35rem, 100dvh - 13.5rem, 46rem);
+  height: clamp(35rem, 100dvh - 10.75rem, 46rem);
 }
 
 .ward {

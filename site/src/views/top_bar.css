@@ -24,6 +24,17 @@ button:focus-visible { outline-color: white }
 .run { min-width: 5.75rem; background: #7fe0d2; color: #06252e }
 .run:hover:enabled { background: #a9eee4 }
 
+.news {
+  flex: 1 1 10rem;
+  min-width: 0;
+  margin: 0;
+  overflow: hidden;
+  color: #c4dde3;
+  font-size: 0.85rem;
+  text-overflow: ellipsis;
+  white-space: nowrap;
+}
+
 .progress {
   position: absolute;
   inset: auto auto 0 0;

@@ -2,6 +2,7 @@
 import icons { Icon }
 import ../desk
 import ../rules/clock
+import ./log
 
 pub view TopBar() {
   <header class="top-bar">
@@ -32,6 +33,7 @@ pub view TopBar() {
         <Icon name={icons.undo_2}/><span class="wide-only">"Undo"</span>
       </button>
     </div>
+    <p class="news" role="status">{log.news()}</p>
     <div class="progress" style.width="{100.0 * clock.share_of_shift(desk.shift.now)}%"></div>
   </header>
 }
