@@ -3,14 +3,17 @@
 import widgets/toasts
 import widgets/tooltips
 import ./desk
+import ./dialogs
 import ./rules/clock
 import ./views/plan { FloorPlan }
 import ./views/alerts { Alerts }
 import ./views/chart { Chart }
+import ./views/debrief { Debrief }
 import ./views/figures { Figures }
 import ./views/forecast { Forecast }
 import ./views/legend { Legend }
 import ./views/log { ShiftLog }
+import ./views/new_shift { NewShift }
 import ./views/patient_panel { PatientPanel }
 import ./views/queue { Queue }
 import ./views/top_bar { TopBar }
@@ -27,6 +30,11 @@ view Page() {
       <div class="floor"><FloorPlan/><Legend/></div>
       <div class="history"><Chart/><Waits/></div>
     </main>
+    match dialogs.current {
+      some(:debrief) => <Debrief/>
+      some(:new_shift) => <NewShift/>
+      none => {}
+    }
     <toasts.ToastList/>
     <tooltips.Tooltips delay={600ms}/>
   </div>

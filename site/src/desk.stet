@@ -2,7 +2,8 @@
 import storage
 import widgets/toasts
 import ./rules/clock
-import ./rules/journal { Decision }
+import ./rules/journal { Decision, Journal }
+import ./rules/script { Scenario }
 import ./rules/shift { Order }
 import ./rules/tomorrow
 
@@ -10,7 +11,10 @@ const real_time_per_tick = 200ms
 
 live saved = storage.slot("shift", journal.set_day(:ordinary))
 
+pub live scenario = @saved.value.scenario
+pub live seed = @saved.value.seed
 pub live shift = @saved.value.replay()
+pub live is_over = @shift.is_over()
 
 pub live places = tomorrow.places(@shift)
 pub live planned_fit = @places.count(place => place.bed is not none)
@@ -25,11 +29,11 @@ task run_clock {
   loop {
     await sleep(real_time_per_tick)
     go_to(@shift.now + clock.tick)
-    if @shift.needs_attention() or @shift.is_over() { @is_running = false }
+    if @shift.needs_attention() or @is_over { @is_running = false }
   }
 }
 
-pub fn toggle_clock() { @is_running = not @is_running and not @shift.is_over() }
+pub fn toggle_clock() { @is_running = not @is_running and not @is_over }
 
 pub fn pause() { @is_running = false }
 
@@ -53,6 +57,11 @@ pub fn give(order: Order) {
   }) catch _ {
     toasts.show("Things have changed, so that can't be done now.", kind: :warning)
   }
+}
+
+pub fn start(new_scenario: Scenario, new_seed: Int) {
+  @is_running = false
+  @saved.set(Journal { scenario: new_scenario, seed: new_seed })
 }
 
 pub fn undo() {

@@ -16,7 +16,11 @@ pub var target: BedId? = none
 pub live prospects = desk.shift.waiting.map(it => (it, advice.prospect(desk.shift, it.patient)))
 
 // Until she picks someone, it's the first in the queue that she can help.
-pub live patient: Patient? = picked() else first_with_way_in() else desk.shift.unplaced().first()
+pub live patient: Patient? = if desk.is_over {
+  none
+} else {
+  picked() else first_with_way_in() else desk.shift.unplaced().first()
+}
 
 pub live options: List<Option> = if @patient is some(patient) {
   advice.options(desk.shift, patient, to: @target)
@@ -27,10 +31,13 @@ pub live options: List<Option> = if @patient is some(patient) {
 // The option that's drawn on the floor plan.
 pub live previewed: Option? = @options.get(@previewed_index) else @options.first()
 
-pub live is_chosen = picked() is not none
-
 // The patient, unless they're settled or already have a bed held.
-pub live seeker: Patient? = if @patient is some(patient) and search.can_be_moved(desk.shift.hospital, patient) { patient } else { none }
+pub live seeker: Patient? = if @patient is some(patient)
+    and search.can_be_moved(desk.shift.hospital, patient) {
+  patient
+} else {
+  none
+}
 
 // What keeps the patient out of this bed, other than its cleaning.
 pub fn obstacle(bed: BedId) -> Refusal? {

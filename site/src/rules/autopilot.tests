@@ -1,6 +1,5 @@
 import random
 import ./bed { Bed }
-import ./clock
 import ./rooms { Room }
 import ./script { Scenario }
 import ./staff

@@ -18,7 +18,7 @@ pub data Tally {
   mean_wait: Int,
   longest_wait: Int,
   over_target: Int,
-  planned_admitted: Int,
+  planned_missed: Int,
   // These are moves of people who already had a bed.
   transfers: Int,
   risky_moves: Int,
@@ -52,7 +52,7 @@ pub fn count(shift: Shift) -> Tally {
     mean_wait: if all.is_empty() { 0 } else { (total_minutes + all.size / 2) / all.size },
     longest_wait: all.map(wait => wait.minutes).max() else 0,
     over_target: all.count(wait => wait.is_over_target()),
-    planned_admitted: all.count(wait => wait.arrival.is_planned and wait.bed is not none),
+    planned_missed: all.count(wait => wait.arrival.is_planned and wait.bed is none),
     transfers: shift.log.count(entry => entry.event is :moved(move, _) and move.from is not none),
     risky_moves: shift.log.count(entry => entry.event is :moved(_, true)),
   }

@@ -27,7 +27,7 @@ test "the figures for a shift that was worked out by hand" {
     mean_wait: 143,
     longest_wait: 250,
     over_target: 1,
-    planned_admitted: 1,
+    planned_missed: 0,
     transfers: 2,
     risky_moves: 1,
   }

@@ -13,7 +13,9 @@ pub data Place { patient: Patient, bed: BedId? }
 pub fn places(shift: Shift) -> List<Place> {
   // Whatever the shift knows about discharges, only a bed that's empty now is counted.
   claim every place in result {
-    if place.bed is some(bed) { bed < shift.hospital.beds.size and shift.hospital.beds[bed].is_empty() }
+    if place.bed is some(bed) {
+      bed < shift.hospital.beds.size and shift.hospital.beds[bed].is_empty()
+    }
   }
 
   planned = still_to_come(shift)

@@ -6,7 +6,7 @@ import ../rules/shift { Order }
 
 pub view Alerts() {
   <div class="alerts" role="status">
-    for room in Room.all {
+    for room in Room.all if not desk.is_over {
       is_closed = desk.shift.hospital.closed.has(room)
       if desk.shift.has_bug(room) and not is_closed {
         <Alert class="warn" button="Close it" order={:close(room)}>
@@ -27,6 +27,8 @@ view Alert(button: Str, order: Order, children: view(), ...div) {
     <Icon name={icons.bug}/>
     <p>children()</p>
     // The next alert or a chain's Book button may take this one's place under the pointer.
-    <button class="small" on.click={if event.click_count <= 1 { desk.give(order) }}>{button}</button>
+    <button class="small" on.click={if event.click_count <= 1 { desk.give(order) }}>
+      {button}
+    </button>
   </div>
 }

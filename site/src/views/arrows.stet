@@ -1,4 +1,5 @@
-// The chains that are drawn over the floor plan: those that are booked, and the one being previewed.
+// The chains that are drawn over the floor plan: those that are booked, and the one being
+// previewed.
 import ../desk
 import ../rules/bed { Move }
 import ../selection
@@ -8,7 +9,16 @@ live proposed: List<Move> = selection.previewed?.moves else []
 
 pub view Arrows() {
   <svg class="arrows" viewBox="0 0 100 100" preserveAspectRatio="none" aria-hidden="true">
-    <marker id="arrowhead" viewBox="0 0 10 10" refX="4" refY="5" markerWidth="2.6" markerHeight="2.6" markerUnits="userSpaceOnUse" orient="auto">
+    <marker
+      id="arrowhead"
+      viewBox="0 0 10 10"
+      refX="4"
+      refY="5"
+      markerWidth="2.6"
+      markerHeight="2.6"
+      markerUnits="userSpaceOnUse"
+      orient="auto"
+    >
       <path d="M 0 0 L 10 5 L 0 10 L 2 5 Z" fill="context-stroke"/>
     </marker>
     <g class="booked">

@@ -62,7 +62,9 @@ view Discharge(patient: Patient) {
   </span>
 }
 
-fn drawback_of(id: BedId) -> Text? { words.obstacle(try selection.obstacle(id), try selection.seeker) }
+fn drawback_of(id: BedId) -> Text? {
+  words.obstacle(try selection.obstacle(id), try selection.seeker)
+}
 
 fn describe(id: BedId, bed: Bed, has_cleaner: Bool) -> Text {
   state = match bed.state {

@@ -14,11 +14,23 @@ pub view Chart() {
   <section class="panel chart">
     <header>
       <h2>"The queue and the empty beds"</h2>
-      <p class="key"><span class="waiting">"Waiting"</span><span class="beds">"Empty beds"</span></p>
+      <p class="key">
+        <span class="waiting">"Waiting"</span><span class="beds">"Empty beds"</span>
+      </p>
     </header>
     <div class="plot">
-      <svg viewBox="0 0 100 {@top}" preserveAspectRatio="none" role="img" aria-label="A chart of the queue and the empty beds, which has reached {@highest}">
-        <rect class="night" x={across(clock.night_start)} width={across(clock.night_end) - across(clock.night_start)} height={@top}/>
+      <svg
+        viewBox="0 0 100 {@top}"
+        preserveAspectRatio="none"
+        role="img"
+        aria-label="A chart of the queue and the empty beds, which has reached {@highest}"
+      >
+        <rect
+          class="night"
+          x={across(clock.night_start)}
+          width={across(clock.night_end) - across(clock.night_start)}
+          height={@top}
+        />
         <path class="grid" d="M 0 0 H 100 M 0 {@top / 2} H 100 M 0 {@top} H 100"/>
         <path class="waiting" d="{staircase(@censuses, @top, it => it.waiting)} V {@top} H 0 Z"/>
         <path class="beds" d={staircase(@censuses, @top, it => it.empty_beds)}/>

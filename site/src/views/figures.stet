@@ -10,12 +10,26 @@ pub view Figures() {
   live clean = @beds.count(bed => bed.state == :clean)
 
   <dl class="figures">
-    <Figure name="Waiting" figure="{desk.shift.waiting.size}">"{@figures.admitted} admitted"</Figure>
-    <Figure name="Mean wait" figure={clock.span(@figures.mean_wait)}>"longest {clock.span(@figures.longest_wait)}"</Figure>
-    <Figure name="Over 4 hours" figure="{@figures.over_target}" class.bad={@figures.over_target > 0}>"of {@figures.arrived} so far"</Figure>
+    <Figure name="Waiting" figure="{desk.shift.waiting.size}">
+      "{@figures.admitted} admitted"
+    </Figure>
+    <Figure name="Mean wait" figure={clock.span(@figures.mean_wait)}>
+      "longest {clock.span(@figures.longest_wait)}"
+    </Figure>
+    <Figure
+      name="Over 4 hours"
+      figure="{@figures.over_target}"
+      class.bad={@figures.over_target > 0}
+    >
+      "of {@figures.arrived} so far"
+    </Figure>
     <Figure name="Empty beds" figure="{@clean + @dirty}">"{@clean} clean, {@dirty} dirty"</Figure>
-    <Figure name="Cleaners" figure="{desk.shift.cleaners()}">"{desk.shift.being_cleaned().size} busy"</Figure>
-    <Figure name="Bed moves" figure="{@figures.transfers}">"{@figures.risky_moves.with_noun("bug risk", "bug risks")}"</Figure>
+    <Figure name="Cleaners" figure="{desk.shift.cleaners()}">
+      "{desk.shift.being_cleaned().size} busy"
+    </Figure>
+    <Figure name="Bed moves" figure="{@figures.transfers}">
+      "{@figures.risky_moves.with_noun("bug risk", "bug risks")}"
+    </Figure>
   </dl>
 }
 

@@ -21,9 +21,13 @@ view Prediction() {
   <h2>"Planned for tomorrow " <small>{clock.time_of_day(clock.planned_arrive)}</small></h2>
   <Score placed={desk.planned_fit} total={desk.places.size}>"would fit"</Score>
   <ul>
-    for place in desk.places key place.patient.id { <Planned patient={place.patient} bed={place.bed}/> }
+    for place in desk.places key place.patient.id {
+      <Planned patient={place.patient} bed={place.bed}/>
+    }
   </ul>
-  <p class="hint">"This counts beds that are empty now, after those who are waiting, with no moves."</p>
+  <p class="hint">
+    "This counts beds that are empty now, after those who are waiting, with no moves."
+  </p>
   if not @expected.is_empty() {
     <p class="hint uncounted">
       <strong>"Not counted: "</strong>
@@ -40,7 +44,9 @@ view Outcome() {
   <h2>"Planned for today"</h2>
   <Score placed={@waits.count(wait => wait.bed is not none)} total={@waits.size}>"admitted"</Score>
   <ul>
-    for wait in @waits key wait.arrival.patient.id { <Planned patient={wait.arrival.patient} bed={wait.bed}/> }
+    for wait in @waits key wait.arrival.patient.id {
+      <Planned patient={wait.arrival.patient} bed={wait.bed}/>
+    }
   </ul>
 }
 

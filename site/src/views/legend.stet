@@ -7,7 +7,9 @@ pub view Legend() {
   <ul class="legend" aria-label="Key">
     <li><span class="swatch outline round"></span>"Woman"</li>
     <li><span class="swatch outline"></span>"Man"</li>
-    for ward in Ward.all { <li><span class="swatch" data-ward={ward}></span>{ward.label}</li> }
+    for ward in Ward.all {
+      <li><span class="swatch" data-ward={ward}></span>{ward.label}</li>
+    }
     <li><span class="swatch"></span>"Any ward"</li>
     <li><PrivacyIcon kind={:single}/>"Single"</li>
     <li><PrivacyIcon kind={:isolation}/>"Isolation"</li>

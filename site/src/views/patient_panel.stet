@@ -1,6 +1,7 @@
 // The patient whom the manager is looking at, and what she can do for them.
 import icons { Icon }
 import ../desk
+import ../dialogs
 import ../rules/bed { BedId }
 import ../rules/patient { Patient }
 import ../rules/search
@@ -22,6 +23,9 @@ pub view PatientPanel() {
         </p>
       }
       <Options patient={patient}/>
+    } else if desk.is_over {
+      <h2>"The shift is over"</h2>
+      <button class="primary" on.click={dialogs.open(:debrief)}>"See the debrief"</button>
     } else {
       <h2>"Nothing to decide"</h2>
       <p class="hint">
@@ -36,7 +40,11 @@ view Heading(patient: Patient, bed: BedId?) {
     <Token patient={patient}/>
     <hgroup>
       <h2>
-        if bed is some(id) { "{patient.name()} in {words.bed_name(desk.shift, id)}" } else { "A bed for {patient.name()}" }
+        if bed is some(id) {
+          "{patient.name()} in {words.bed_name(desk.shift, id)}"
+        } else {
+          "A bed for {patient.name()}"
+        }
       </h2>
       <p class="hint">{words.needs(patient)}</p>
     </hgroup>
@@ -81,14 +89,19 @@ view Options(patient: Patient) {
     <p class="verdict">{why_no_options(patient)}</p>
   } else {
     <ol class="options">
-      for index, option in selection.options key index { <OptionCard index={index} option={option}/> }
+      for index, option in selection.options key index {
+        <OptionCard index={index} option={option}/>
+      }
     </ol>
   }
 }
 
 fn why_no_options(patient: Patient) -> Text {
   name = patient.name()
-  if patient.is_settled { return "{name} is settled for the night, and can't be moved until 06:00." }
+  if patient.is_settled {
+    return "{name} is settled for the night, and can't be moved until 06:00."
+  }
+
   if desk.shift.hospital.booking_of(patient.id) is some(move) {
     return "{words.bed_name(desk.shift, move.to)} is held for {name}."
   }
@@ -97,14 +110,20 @@ fn why_no_options(patient: Patient) -> Text {
     return "{words.bed_name(desk.shift, target)} won't do for {name}. {words.obstacle(reason, patient)}."
   }
 
-  if desk.shift.hospital.bed_of(patient.id) is not none { return "No other bed was found for {name}." }
+  if desk.shift.hospital.bed_of(patient.id) is not none {
+    return "No other bed was found for {name}."
+  }
+
   "No chain that moves up to {search.most_displaced} others would free a bed. {what_might_help()}"
 }
 
 fn what_might_help() -> Str {
   hospital = desk.shift.hospital
   if not hospital.closed.is_empty() { return "Reopening a bay might help." }
-  if not hospital.booked.is_empty() { return "There may be one when the chains under way are done." }
+  if not hospital.booked.is_empty() {
+    return "There may be one when the chains under way are done."
+  }
+
   if hospital.beds.any(bed => bed.occupant()?.is_settled == true) {
     return "There may be one at 06:00, when people can be moved again."
   }

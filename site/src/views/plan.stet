@@ -57,7 +57,13 @@ view RoomArea(room: Room) {
   live is_closed = desk.shift.hospital.closed.has(room)
   live has_bug = desk.shift.has_bug(room)
 
-  <Placed area={layout.room_area(room)} class="room" class.closed={@is_closed} class.infected={@has_bug} data-kind={room.kind}>
+  <Placed
+    area={layout.room_area(room)}
+    class="room"
+    class.closed={@is_closed}
+    class.infected={@has_bug}
+    data-kind={room.kind}
+  >
     <header>
       <h3>
         if room.kind != :bay { <PrivacyIcon kind={room.kind}/> }
@@ -84,6 +90,7 @@ view Door(room: Room, is_closed: Bool) {
     class="plain door"
     aria-label={@label}
     data-tip={@label}
+    disabled={desk.is_over}
     on.click={desk.give(if is_closed { :reopen(room) } else { :close(room) })}
   >
     <Icon name={if is_closed { icons.lock } else { icons.lock_open }}/>

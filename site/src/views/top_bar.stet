@@ -1,6 +1,7 @@
 // The bar across the top, which has the clock and its controls.
 import icons { Icon }
 import ../desk
+import ../dialogs
 import ../rules/clock
 import ./log
 
@@ -9,7 +10,7 @@ pub view TopBar() {
     <h1><Icon name={icons.bed}/><span>"Bed Moves"</span></h1>
     <WallClock/>
     <div class="controls">
-      <button class="run" disabled={desk.shift.is_over()} on.click={desk.toggle_clock()}>
+      <button class="run" disabled={desk.is_over} on.click={desk.toggle_clock()}>
         if desk.is_running {
           <Icon name={icons.pause}/>"Pause"
         } else {
@@ -19,7 +20,7 @@ pub view TopBar() {
       <button
         aria-label="Skip ahead"
         data-tip="Jump to the next thing that needs you"
-        disabled={desk.shift.is_over()}
+        disabled={desk.is_over}
         on.click={desk.skip()}
       >
         <Icon name={icons.skip_forward}/><span class="wide-only">"Skip ahead"</span>
@@ -34,6 +35,11 @@ pub view TopBar() {
       </button>
     </div>
     <p class="news" role="status">{log.news()}</p>
+    <div class="controls extras">
+      <button aria-label="New shift" on.click={dialogs.open(:new_shift)}>
+        <Icon name={icons.calendar_plus}/><span class="wide-only">"New shift"</span>
+      </button>
+    </div>
     <div class="progress" style.width="{100.0 * clock.share_of_shift(desk.shift.now)}%"></div>
   </header>
 }

@@ -6,14 +6,16 @@ import ./words
 pub view UnderWay() {
   live chains = desk.shift.hospital.chains()
 
-  if not @chains.is_empty() {
+  if not @chains.is_empty() and not desk.is_over {
     <section class="panel under-way">
       <h2>"Under way"</h2>
       for goal, moves in @chains key goal {
         name = moves[moves.size - 1].patient.name()
         <article>
           <header>
-            <h3>"For {name} " <small>{words.done_at(desk.shift, desk.shift.done_at(goal))}</small></h3>
+            <h3>
+              "For {name} " <small>{words.done_at(desk.shift, desk.shift.done_at(goal))}</small>
+            </h3>
             <button
               class="small ghost"
               aria-label="Call off the chain for {name}"

@@ -1,6 +1,6 @@
 // Everyone who has come during the shift, and how long each waited.
-import extra/data_table
 import fields
+import extra/data_table
 import ../desk
 import ../rules/clock
 import ../rules/tally { Wait }
@@ -37,7 +37,9 @@ pub view Waits() {
       view cell(row, field) {
         match field {
           "came" => "{clock.day_and_time(row.came)}"
-          "waited" => <span class.danger={row.waited > tally.target_wait}>{clock.span(row.waited)}</span>
+          "waited" => <span class.danger={row.waited > tally.target_wait}>
+            {clock.span(row.waited)}
+          </span>
           else => "{@table.cell_text(row, field)}"
         }
       }

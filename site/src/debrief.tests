@@ -1,0 +1,78 @@
+import test_tabs { BrowserTab, css, open_tab, wait }
+import ./page { clock_of, queue, skip_to }
+
+with test_tabs
+
+fn play_like_the_autopilot(tab: BrowserTab) {
+  while not tab.is_disabled("Skip ahead") {
+    while tab.is_visible("Book option 1") { tab.click("Book option 1") }
+    tab.click("Skip ahead")
+  }
+}
+
+test "a manager who does nothing is told what it cost" {
+  tab = open_tab("/")
+  skip_to(tab, "Tuesday 10:00")
+  expect tab.is_visible("You found beds for 0 of 14 people")
+
+  // The ten emergencies waited 11,705 minutes in all, and the four planned admissions 180 each.
+  expect tab.texts(css(".debrief tbody td:nth-child(2)"))
+    == ["14", "4", "10", "14 h 48 min", "26 h", "0", "0"]
+  expect tab.texts(css(".comparison strong")) == ["You did better on 2 measures, and worse on 5."]
+}
+
+test "a manager who always books the first option matches the autopilot" {
+  tab = open_tab("/")
+  play_like_the_autopilot(tab)
+  expect tab.is_visible("You found beds for 14 of 14 people")
+  expect tab.is_visible("You matched it on every measure.")
+  tab.click("Play this day again")
+  expect clock_of(tab) == "Monday 08:00" and tab.count(css("dialog")) == 0
+  expect tab.is_disabled("Undo")
+}
+
+test "after the shift she can look back and undo, but not give orders" {
+  tab = open_tab("/")
+  tab.click("Close Bay 1")
+  skip_to(tab, "Tuesday 10:00")
+  tab.click("Look back")
+  expect tab.is_disabled("Run")
+    and tab.is_disabled("Close Bay 2")
+    and tab.count(css(".option")) == 0
+  tab.click("See the debrief")
+  tab.press("escape")
+  tab.click("Undo")
+  expect clock_of(tab) == "Monday 08:00" and tab.is_visible("Close Bay 1")
+}
+
+test "a new shift needs a day number, and the same number gives the same day" {
+  tab = open_tab("/")
+  first_day = queue(tab)
+  tab.click("New shift")
+  tab.click("One cleaner")
+  expect tab.value("Day number") == "475"
+  tab.type("Day number", "")
+  expect tab.is_disabled("Start")
+  tab.click("Random day")
+  tab.click("Start")
+  expect tab.texts(css(".figures div"))[4] == "Cleaners 1 1 busy"
+
+  tab.click("New shift")
+  tab.click("An ordinary Monday")
+  tab.type("Day number", "662")
+  tab.click("Start")
+  expect queue(tab) == first_day
+}
+
+test "opening the form stops the clock, and canceling it keeps the shift" {
+  tab = open_tab("/")
+  tab.click("Book option 1")
+  tab.click("Run")
+  wait(500ms)
+  tab.click("New shift")
+  expect tab.has_text(css("dialog"), "Starting ends the shift that you're in.")
+  tab.click("Winter pressures")
+  wait(5s)
+  tab.click("Cancel")
+  expect clock_of(tab) == "Monday 08:10" and tab.is_visible("Under way")
+}
