@@ -1,7 +1,9 @@
 // A simulator for a trainee bed manager. The rules are in rules/, the state is in desk.stet, and
 // the parts of the page are in views/.
+import widgets/shortcuts
 import widgets/toasts
 import widgets/tooltips
+import ./commands
 import ./desk
 import ./dialogs
 import ./rules/clock
@@ -11,6 +13,7 @@ import ./views/chart { Chart }
 import ./views/debrief { Debrief }
 import ./views/figures { Figures }
 import ./views/forecast { Forecast }
+import ./views/help { Help }
 import ./views/legend { Legend }
 import ./views/log { ShiftLog }
 import ./views/new_shift { NewShift }
@@ -21,7 +24,16 @@ import ./views/under_way { UnderWay }
 import ./views/waits { Waits }
 
 view Page() {
-  <div class="app" class.dark={clock.is_night(desk.shift.now)}>
+  var listener = shortcuts.Listener()
+
+  // The lights go down at night.
+  <div
+    class="app"
+    class.dark={clock.is_night(desk.shift.now)}
+    on.keydown={
+      if not event.repeat and @listener.press(event, commands.all) is some(id) { commands.perform(id) }
+    }
+  >
     <TopBar/>
     <main>
       <Figures/>
@@ -33,6 +45,7 @@ view Page() {
     match dialogs.current {
       some(:debrief) => <Debrief/>
       some(:new_shift) => <NewShift/>
+      some(:help) => <Help/>
       none => {}
     }
     <toasts.ToastList/>

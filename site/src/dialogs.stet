@@ -1,7 +1,7 @@
 // Which dialog is open. There's never more than one, and the clock doesn't run behind it.
 import ./desk
 
-pub type Dialog = debrief | new_shift
+pub type Dialog = debrief | new_shift | help
 
 pub var current: Dialog? = none
 

@@ -23,6 +23,12 @@ pub view PatientPanel() {
         </p>
       }
       <Options patient={patient}/>
+      if not desk.can_undo and not selection.options.is_empty() {
+        <p class="hint">
+          "Point at a chain to see it on the plan. Book the one you like, and then run the clock. "
+          <button class="link" on.click={dialogs.open(:help)}>"Read the rules"</button>
+        </p>
+      }
     } else if desk.is_over {
       <h2>"The shift is over"</h2>
       <button class="primary" on.click={dialogs.open(:debrief)}>"See the debrief"</button>

@@ -39,6 +39,9 @@ pub view TopBar() {
       <button aria-label="New shift" on.click={dialogs.open(:new_shift)}>
         <Icon name={icons.calendar_plus}/><span class="wide-only">"New shift"</span>
       </button>
+      <button aria-label="How it works" data-tip="How it works" on.click={dialogs.open(:help)}>
+        <Icon name={icons.circle_question_mark}/>
+      </button>
     </div>
     <div class="progress" style.width="{100.0 * clock.share_of_shift(desk.shift.now)}%"></div>
   </header>

@@ -1,0 +1,32 @@
+import test_tabs { css, open_tab, wait }
+import ./page { about_bed, bed, clock_of }
+
+with test_tabs
+
+test "a shift can be played from the keyboard" {
+  tab = open_tab("/")
+  tab.focus("Book option 2")
+  tab.press("b")
+  expect about_bed(tab, "3D").starts_with("3D: M24")
+  tab.press("r")
+  wait(300ms)
+  tab.press("r")
+  wait(1s)
+  expect clock_of(tab) == "Monday 08:05"
+  tab.press("s")
+  expect clock_of(tab) == "Monday 09:00"
+  tab.press("u")
+  expect about_bed(tab, "3D") == "3D: empty and clean"
+  tab.click(bed("5B"))
+  tab.press("escape")
+  expect tab.is_visible("A bed for M41")
+}
+
+test "the keys do nothing behind the help" {
+  tab = open_tab("/")
+  tab.press("?")
+  expect tab.count(css("dialog.help")) == 1
+  tab.press("s")
+  tab.click("Got it")
+  expect clock_of(tab) == "Monday 08:00" and tab.count(css("dialog")) == 0
+}
