@@ -21,8 +21,7 @@ main {
   display: grid;
   grid-template:
     "figures figures figures" auto
-    "demand  floor   chains" auto
-    "demand  history chains" 1fr
+    "demand  center  chains" auto
     / 16.5rem minmax(0, 1fr) 21rem;
   gap: 0.75rem;
   align-items: start;
@@ -31,11 +30,10 @@ main {
   padding: 0.75rem 1rem 2rem;
 }
 
-.floor { grid-area: floor }
+.column { display: grid; gap: 0.75rem; align-content: start; min-width: 0 }
 .demand { grid-area: demand }
+.center { grid-area: center }
 .chains { grid-area: chains }
-.history { grid-area: history }
-.demand, .chains, .history { display: grid; gap: 0.75rem; align-content: start; min-width: 0 }
 
 .panel {
   display: grid;
@@ -53,3 +51,28 @@ main {
 .panel h2 { font-size: 1rem }
 .panel h2 small { color: var(--muted-foreground); font-size: 0.85rem; font-weight: 400 }
 .hint { color: var(--muted-foreground); font-size: 0.85rem; line-height: 1.4 }
+
+/* On a tablet, the two side columns become one. */
+@media (width < 75rem) {
+  main {
+    grid-template:
+      "figures figures" auto
+      "center  queue" auto
+      "center  chains" auto
+      "center  forecast" 1fr
+      / minmax(0, 1fr) 19.5rem;
+  }
+
+  .demand { display: contents }
+  .queue { grid-area: queue }
+  .forecast { grid-area: forecast }
+}
+
+/* On a phone the plan comes first, so that it stays still while the panels under it change. */
+@media (width < 56rem) {
+  main { display: flex; flex-direction: column; align-items: stretch; padding-inline: 0.5rem }
+  .column { display: contents }
+  .floor { order: -1 }
+  .queue, .forecast, .chart { order: 1 }
+  .figures, .waits, .log { order: 2 }
+}

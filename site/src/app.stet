@@ -31,16 +31,19 @@ view Page() {
     class="app"
     class.dark={clock.is_night(desk.shift.now)}
     on.keydown={
-      if not event.repeat and @listener.press(event, commands.all) is some(id) { commands.perform(id) }
+      if not event.repeat and @listener.press(event, commands.all) is some(id) {
+        commands.perform(id)
+      }
     }
   >
     <TopBar/>
     <main>
       <Figures/>
-      <div class="demand"><Queue/><Forecast/></div>
-      <div class="chains"><Alerts/><PatientPanel/><UnderWay/><ShiftLog/></div>
-      <div class="floor"><FloorPlan/><Legend/></div>
-      <div class="history"><Chart/><Waits/></div>
+      <div class="column demand"><Queue/><Forecast/></div>
+      <div class="column chains"><Alerts/><PatientPanel/><UnderWay/><ShiftLog/></div>
+      <div class="column center">
+        <div class="floor"><FloorPlan/><Legend/></div><Chart/><Waits/>
+      </div>
     </main>
     match dialogs.current {
       some(:debrief) => <Debrief/>

@@ -38,3 +38,13 @@ test "a late discharge keeps its bed until it happens, and a reload keeps the ti
   expect clock_of(tab) == "Monday 13:05"
   expect about_bed(tab, "8A") == "8A: being cleaned, 30 min to go"
 }
+
+test "the page fits a phone and a tablet" {
+  tab = open_tab("/")
+  tab.click("Book option 1")
+  skip_to(tab, "Monday 13:20")
+  for width in [360, 820, 1024] {
+    tab.resize(width, 800)
+    expect not tab.overflows_horizontally(css("html"))
+  }
+}

@@ -44,9 +44,9 @@ test "one cleaner goes home for the night" {
 test "the table lists every wait, and sorts them by their length" {
   tab = morning("Monday 09:50")
   expect tab.texts(css(".waits tbody tr")) == [
-    "M41 Any ward · Isolation room Mon 08:00 Iso 3 1 h",
-    "M42 Surgical · Same-sex bay Mon 08:00 Still waiting 1 h 50 min",
-    "W43 Medical · Same-sex bay Mon 09:50 Still waiting 0 min",
+    "M41 Mon 08:00 Iso 3 1 h",
+    "M42 Mon 08:00 None yet 1 h 50 min",
+    "W43 Mon 09:50 None yet 0 min",
   ]
   tab.click("Waited")
   expect tab.texts(css(".waits tbody td:first-child")) == ["W43", "M41", "M42"]

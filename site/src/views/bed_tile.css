@@ -48,7 +48,8 @@
 .clean.unsuitable { background: var(--card) }
 .unsuitable .note { color: var(--foreground) }
 .bed[aria-pressed="true"] { background: var(--selected); box-shadow: 0 0 0 2.5px var(--foreground) }
-.bed .mop { position: absolute; left: 6%; display: flex; font-size: 1.1rem }
+.cleaning::before { content: none }
+.bed .mop { position: absolute; left: 7%; display: flex; font-size: 1.1rem }
 .leaving { color: var(--muted-foreground); text-align: right }
 .leaving span { display: block; font-weight: 650 }
 .leaving.late { color: var(--destructive) }

@@ -15,14 +15,17 @@ dt { color: var(--muted-foreground); font-size: 0.75rem; font-weight: 600 }
 dd { margin: 0; line-height: 1.25 }
 strong { font-size: 1.25rem; font-variant-numeric: tabular-nums }
 small { color: var(--muted-foreground); font-size: 0.8rem; white-space: nowrap }
+small::before { content: "·"; margin: 0 0.4rem 0 0.15rem }
 .bad strong { color: var(--destructive) }
 
-@media (width < 72rem) {
-  .figures { grid-template-columns: repeat(3, 1fr) }
+@media (width < 75rem) {
+  small { display: block }
+  small::before { content: none }
 }
 
 @media (width < 40rem) {
+  .figures { grid-template-columns: repeat(3, 1fr) }
   div { padding: 0.35rem 0.55rem }
   strong { font-size: 1.05rem }
-  small { display: block; font-size: 0.7rem }
+  small { font-size: 0.7rem }
 }

@@ -15,16 +15,27 @@ pub view Help() {
       <section>
         <h3>"What you can do"</h3>
         <ul>
-          <li><strong>"Book a chain. "</strong>"Its beds are held, and each move is made as soon as its turn comes and its bed is clean."</li>
-          <li><strong>"Plan ahead. "</strong>"Pick anyone on the plan to move them, and an empty bed to say where."</li>
-          <li><strong>"Close a bay "</strong>"with its padlock, to contain a bug or to save its beds for later. People can still leave it."</li>
+          <li>
+            <strong>"Book a chain. "</strong>
+            "Its beds are held, and each move is made as soon as its turn comes and its bed is clean."
+          </li>
+          <li>
+            <strong>"Plan ahead. "</strong>
+            "Pick anyone on the plan to move them, and an empty bed to say where."
+          </li>
+          <li>
+            <strong>"Close a bay "</strong>
+            "with its padlock, to contain a bug or to save its beds for later. People can still leave it."
+          </li>
         </ul>
       </section>
       <section>
         <h3>"What you're up against"</h3>
         <ul>
           <li>"A bay holds one sex until it's empty."</li>
-          <li>"A bed takes {ordinary_clean_minutes} minutes to clean, or {deep_clean_minutes} after an isolated patient. Cleaners go to held beds first, and at night there's only one."</li>
+          <li>
+            "A bed takes {ordinary_clean_minutes} minutes to clean, or {deep_clean_minutes} after an isolated patient. Cleaners go to held beds first, and at night there's only one."
+          </li>
           <li>"Most discharges are late, so none is counted until it has happened."</li>
           <li>"From 21:00 people are marked as settled, and then stay put until 06:00."</li>
         </ul>

@@ -1,3 +1,4 @@
+.new-shift { width: min(33rem, 100vw - 1.5rem) }
 fieldset { display: grid; gap: 0.45rem; margin: 0; padding: 0; border: 0 }
 
 .scenario {

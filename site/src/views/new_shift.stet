@@ -21,7 +21,7 @@ pub view NewShift() {
     dialogs.close()
   }
 
-  <dialog.Dialog aria-label="New shift" on.close={dialogs.close()}>
+  <dialog.Dialog aria-label="New shift" class="new-shift" on.close={dialogs.close()}>
     <h2>"New shift"</h2>
     <form on.submit={start()}>
       <fieldset aria-label="Scenario">

@@ -105,6 +105,9 @@
 }
 
 @media (width < 40rem) {
+  .plan { height: 33rem }
+  .room header { height: 1.35rem; padding-left: 0.25rem }
+  .door { height: 1.35rem }
   .piece { --token-size: 1.9rem; margin-left: 0.1rem }
   .room h3 { font-size: 0.68rem }
   .room h3 small, .sign :global(svg) { display: none }

@@ -1,4 +1,4 @@
-ul { display: grid; gap: 0.4rem; outline: none }
+ul { display: grid; grid-template-columns: repeat(auto-fit, minmax(14rem, 1fr)); gap: 0.4rem; outline: none }
 ul:empty { display: none }
 
 .waiter {

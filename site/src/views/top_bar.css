@@ -42,3 +42,25 @@ button:focus-visible { outline-color: white }
   background: #7fe0d2;
   transition: width 0.2s linear;
 }
+
+@media (width < 56rem) {
+  .top-bar {
+    display: grid;
+    grid-template-columns: auto minmax(0, 1fr) auto;
+    gap: 0.3rem 0.6rem;
+    padding: 0.4rem 0.6rem 0.55rem;
+  }
+
+  h1 { font-size: 1rem }
+  .clock { gap: 0.3rem; min-width: 0; font-size: 0.8rem }
+  .clock strong { font-size: 1.15rem }
+  .controls { grid-row: 2; gap: 0.3rem }
+  .extras { grid-area: 1 / 3 }
+  .run { min-width: 0 }
+  .news { grid-area: 2 / 2 / auto / -1; max-height: 2.5em; font-size: 0.75rem; line-height: 1.25; white-space: normal }
+}
+
+@media (width < 40rem) {
+  .clock :global(svg) { display: none }
+  .clock { flex-wrap: wrap; gap: 0 0.3rem; line-height: 1.1 }
+}

@@ -1,0 +1,1 @@
+.waits { --token-size: 1.7rem }
