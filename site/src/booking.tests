@@ -36,7 +36,7 @@ test "she can deal with the queue in any order, and a clean bed is taken at once
   expect about_bed(tab, "3D") == "3D: M42 · Surgical · Same-sex bay"
   expect queue(tab).size == 1 and tab.is_visible("A bed for M41")
   tab.click("Book option 1")
-  expect tab.is_visible("Nothing to decide")
+  expect tab.is_visible("Nobody needs a chain")
 }
 
 test "a double click books one chain, and not the next patient's too" {

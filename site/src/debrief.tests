@@ -1,14 +1,7 @@
-import test_tabs { BrowserTab, css, open_tab, wait }
-import ./page { clock_of, queue, skip_to }
+import test_tabs { css, open_tab, wait }
+import ./page { book_everyone_until, clock_of, queue, skip_to }
 
 with test_tabs
-
-fn play_like_the_autopilot(tab: BrowserTab) {
-  while not tab.is_disabled("Skip ahead") {
-    while tab.is_visible("Book option 1") { tab.click("Book option 1") }
-    tab.click("Skip ahead")
-  }
-}
 
 test "a manager who does nothing is told what it cost" {
   tab = open_tab("/")
@@ -23,7 +16,7 @@ test "a manager who does nothing is told what it cost" {
 
 test "a manager who always books the first option matches the autopilot" {
   tab = open_tab("/")
-  play_like_the_autopilot(tab)
+  book_everyone_until(tab, "Tuesday 10:00")
   expect tab.is_visible("You found beds for 14 of 14 people")
   expect tab.is_visible("You matched it on every measure.")
   tab.click("Play this day again")

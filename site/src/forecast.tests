@@ -1,5 +1,5 @@
 import test_tabs { BrowserTab, css, open_tab }
-import ./page { skip_to, waiter }
+import ./page { bed, book_everyone_until, skip_to, waiter }
 
 with test_tabs
 
@@ -56,4 +56,18 @@ test "once the planned admissions have come, the forecast gives way to what happ
   tab.click("Book option 1")
   expect score(tab) == "1 of 4 admitted"
   expect tab.texts(css(".forecast li"))[1] == "W72 Cardiac, single Single 3"
+}
+
+test "the clock stops before bedtime, when a move can still make room for tomorrow" {
+  tab = open_tab("/")
+  book_everyone_until(tab, "Monday 20:00")
+  expect tab.has_text(css(".news"), "Move anyone for tomorrow now.")
+  expect score(tab) == "2 of 4 would fit" and tab.has_text(css(".verdict"), "doesn't fit yet")
+
+  // W28 has a surgical bed that she doesn't need, and W71 does.
+  tab.click(bed("4A"))
+  tab.click(bed("2D"))
+  expect tab.texts(css(".tomorrow")) == ["Tomorrow, 3 would fit instead of 2"]
+  tab.click("Book option 1")
+  expect score(tab) == "3 of 4 would fit"
 }

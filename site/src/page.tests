@@ -40,3 +40,14 @@ pub fn queue(tab: BrowserTab) -> List<Text> { tab.texts(css(".waiter")) }
 pub fn steps_of(tab: BrowserTab, option: Int) -> List<Text> {
   tab.texts(css(".option:nth-child({option}) .steps li"))
 }
+
+// Plays as the autopilot does.
+pub fn book_everyone_until(tab: BrowserTab, time: Str) {
+  for _ in 0..60 {
+    if clock_of(tab) == time { return }
+    while tab.is_visible("Book option 1") { tab.click("Book option 1") }
+    tab.click("Skip ahead")
+  }
+
+  panic("the clock never stopped at that time")
+}

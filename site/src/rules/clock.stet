@@ -9,6 +9,7 @@ pub const tick = 5
 
 pub const shift_start: Minute = 8 * hour
 pub const evening: Minute = 18 * hour
+pub const last_call: Minute = 20 * hour
 pub const night_start: Minute = 21 * hour
 pub const night_end: Minute = day + 6 * hour
 pub const planned_arrive: Minute = day + 7 * hour

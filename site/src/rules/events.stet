@@ -19,6 +19,7 @@ pub type Event =
   | reopened(Room)
   | bug_found(Room)
   | bug_cleared(Room)
+  | last_call
   | night_fell
   | morning_came
 

@@ -108,9 +108,11 @@ pub fn Shift.needs_attention(self) -> Bool {
 fn Shift.calls_for_decision(self, event: Event) -> Bool {
   match event {
     :arrived(_) | :called_off(_, _) | :bug_found(_) => true
+    // These are her chances to make room for the planned admissions.
+    :last_call | :morning_came => true
     :bug_cleared(room) => @hospital.closed.has(room)
     // Each of these may open a way in for someone who had none.
-    :went_home(_, _) | :morning_came => not @unplaced().is_empty()
+    :went_home(_, _) => not @unplaced().is_empty()
     :moved(move, _) => move.patient.id == move.goal and not @unplaced().is_empty()
     :booked(_, _) | :settled(_) | :closed(_) | :reopened(_) | :night_fell => false
   }
@@ -227,6 +229,7 @@ fn Shift.send_home(edit self, id: PatientId) {
 
 // The nurses settle people as the night goes on, and wake everyone in the morning.
 fn Shift.keep_night_hours(edit self) {
+  if @now == clock.last_call { @record(:last_call) }
   if @now == clock.night_start { @record(:night_fell) }
   if @now == clock.night_end { @record(:morning_came) }
   for id in @hospital.bed_ids() {

@@ -42,6 +42,7 @@ fn describe(event: Event) -> Text {
     :reopened(room) => "You reopened {room.label}."
     :bug_found(room) => "A bug is suspected in {room.label}."
     :bug_cleared(room) => "{room.label} is clear of the bug."
+    :last_call => "People start to settle in an hour. Move anyone for tomorrow now."
     :night_fell => "People are starting to settle for the night."
     :morning_came => "It's morning, and people can be moved again."
   }

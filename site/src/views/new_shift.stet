@@ -7,11 +7,11 @@ import ../rules/journal
 import ../rules/script { Scenario }
 import ../selection
 
-const random_days = 10_000
+fn random_day() -> Int { 1 + Random.below(9999) }
 
 pub view NewShift() {
   var scenario = desk.scenario
-  var seed: Int? = desk.seed
+  var seed: Int? = if desk.is_over { random_day() } else { desk.seed }
 
   fn pick(choice: Scenario) { (@scenario, @seed) = (choice, journal.set_day(choice).seed) }
 
@@ -40,7 +40,7 @@ pub view NewShift() {
       </fieldset>
       <div class="day">
         <label>"Day number" <input inputmode="numeric" value={edit @seed}/></label>
-        <button type="button" on.click={@seed = 1 + Random.below(random_days)}>
+        <button type="button" on.click={@seed = random_day()}>
           <Icon name={icons.dices}/>"Random day"
         </button>
       </div>

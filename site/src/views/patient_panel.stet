@@ -33,10 +33,13 @@ pub view PatientPanel() {
       <h2>"The shift is over"</h2>
       <button class="primary" on.click={dialogs.open(:debrief)}>"See the debrief"</button>
     } else {
-      <h2>"Nothing to decide"</h2>
-      <p class="hint">
-        "Run the clock, and it will stop when you're needed. Or pick anyone on the plan to move them ahead of time."
-      </p>
+      <h2>"Nobody needs a chain"</h2>
+      <p class="hint">"Run the clock, and it will stop when you're needed."</p>
+      if desk.planned_fit < desk.places.size {
+        <p class="verdict">
+          "Tomorrow's list doesn't fit yet. Pick someone on the plan to see whether moving them would make room."
+        </p>
+      }
     }
   </section>
 }
