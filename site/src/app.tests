@@ -1,5 +1,8 @@
+import json
 import test_tabs { css, open_tab, wait }
 import ./page { about_bed, bed, clock_of, skip_to }
+import ./rules/fixtures
+import ./rules/journal { Decision, Journal }
 
 with test_tabs
 
@@ -47,4 +50,41 @@ test "the page fits a phone and a tablet" {
     tab.resize(width, 800)
     expect not tab.overflows_horizontally(css("html"))
   }
+}
+
+test "saved text that can't be read gives a fresh shift" {
+  tab = open_tab("/")
+  tab.click("Skip ahead")
+  tab.store(:local, "shift", "not a shift")
+  tab.reload()
+  expect clock_of(tab) == "Monday 08:00" and tab.is_visible("A bed for M41")
+}
+
+test "a saved order that breaks the rules is left out" {
+  into_a_bay = fixtures.booking([(41, "1A")])
+  forged = Journal {
+    ..journal.set_day(:ordinary),
+    decisions: [Decision { at: 480, order: into_a_bay }],
+    now: 485,
+  }
+
+  tab = open_tab("/")
+  tab.store(:local, "shift", json.encode(forged))
+  tab.reload()
+  expect clock_of(tab) == "Monday 08:05" and about_bed(tab, "1A") == "1A: empty and clean"
+}
+
+test "a shift can still be played when the browser won't save it" {
+  tab = open_tab("/")
+  tab.set_storage_full(true)
+  tab.click("Book option 1")
+  skip_to(tab, "Monday 09:50")
+  expect about_bed(tab, "Iso 3").starts_with("Iso 3: M41")
+}
+
+test "nothing that she presses breaks the page" {
+  set_time_limit(120s)
+  tab = open_tab("/")
+  skip_to(tab, each("Monday 08:00", "Monday 13:20", "Monday 20:00", "Tuesday 07:00"))
+  tab.run_random_steps(40)
 }
