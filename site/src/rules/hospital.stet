@@ -124,6 +124,9 @@ pub fn Hospital.make(edit self, move: Move) {
   claim if fails { identical(self, old self) }
   claim @beds.size == old @beds.size
 
+  // A move that breaks no rule is never refused.
+  claim if (old self).can_set_off(move) and (old self).can_take(move.patient, move.to) { succeeds }
+
   // The bed was empty, clean and open, and it wasn't held for anyone else.
   claim if succeeds {
     move.to < @beds.size
@@ -159,6 +162,36 @@ pub fn Hospital.make(edit self, move: Move) {
   if move.from is some(from) { @beds[from].state = left_by(move.patient) }
   @beds[move.to].state = :taken(move.patient)
   @booked.retain(other => other.patient.id != move.patient.id)
+}
+
+spec fn Hospital.can_set_off(self, move: Move) -> Bool {
+  not move.patient.is_settled and match move.from {
+    some(from) => from < @beds.size and @beds[from].state == :taken(move.patient)
+    none => every bed in @beds {
+      if bed.state is :taken(other) { other.id != move.patient.id }
+    }
+  }
+}
+
+spec fn Hospital.can_take(self, patient: Patient, to: BedId) -> Bool {
+  if to >= @beds.size { return false }
+  room = @beds[to].room
+  has_no_clash = every move in @booked {
+    (move.to != to or move.patient.id == patient.id)
+      and if move.to < @beds.size and @beds[move.to].room == room {
+        move.patient.sex == patient.sex
+      }
+  }
+
+  has_one_sex = every bed in @beds {
+    if bed.room == room and bed.state is :taken(other) { other.sex == patient.sex }
+  }
+
+  @beds[to].state == :clean
+    and meets_needs(room, patient)
+    and not @closed.has(room)
+    and has_no_clash
+    and has_one_sex
 }
 
 // Sends the bed's occupant home, if it has one.

@@ -1,5 +1,5 @@
 // What the cleaners and the porters do as time passes.
-import ./bed { BedId, Move }
+import ./bed { Bed, BedId, Move }
 import ./clock { Minute }
 import ./hospital { Hospital }
 import ./patient { PatientId }
@@ -34,8 +34,13 @@ pub fn clean_for_a_tick(edit hospital: Hospital, cleaners: Headcount) {
 
 // Makes each booked move whose turn has come and whose bed is clean, and returns those moves.
 pub fn make_ready_moves(edit hospital: Hospital) -> List<Move> {
+  // Whatever was booked, nobody is taken out of bed once settled, or put in a bed that's dirty.
+  claim leaves_alone(old hospital.beds, hospital.beds)
+
   var made = List<Move>(), stalled = Set<PatientId>()
   for move in copy hospital.booked {
+    invariant leaves_alone(old hospital.beds, hospital.beds)
+
     if stalled.has(move.goal) { continue }
     hospital.make(move) catch _ {
       stalled.add(move.goal)
@@ -46,6 +51,18 @@ pub fn make_ready_moves(edit hospital: Hospital) -> List<Move> {
   }
 
   made
+}
+
+spec fn leaves_alone(before: [Bed], after: [Bed]) -> Bool {
+  after.size == before.size and every i in 0..before.size {
+    is_off_limits = match before[i].state {
+      :taken(patient) => patient.is_settled
+      :dirty(_) => true
+      :clean => false
+    }
+
+    if is_off_limits { after[i] == before[i] }
+  }
 }
 
 // When this patient's booked chain will be done if nothing else happens. It's none if the shift
