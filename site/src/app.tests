@@ -88,3 +88,14 @@ test "nothing that she presses breaks the page" {
   skip_to(tab, each("Monday 08:00", "Monday 13:20", "Monday 20:00", "Tuesday 07:00"))
   tab.run_random_steps(40)
 }
+
+test "a token shows its patient's sex, specialty and need, and lies on their bed" {
+  tab = open_tab("/")
+  expect tab.texts(css(".piece [data-sex=male][data-ward=cardiac]")) == ["M23"]
+  expect tab.texts(css(".piece:has(.isolation)")) == ["M30"]
+  expect tab.texts(css(".piece:has(.need)")) == ["W17", "M23", "M30", "M32"]
+
+  (token, tile) = (tab.bounding_box(css(".piece", text: "W35")), tab.bounding_box(bed("4B")))
+  expect tile.x < token.x + token.width / 2.0 < tile.x + tile.width
+  expect tile.y < token.y + token.height / 2.0 < tile.y + tile.height
+}

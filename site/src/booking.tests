@@ -104,3 +104,18 @@ test "a chain holds its beds until it's called off, and the moves already made s
   expect tab.count(css(".tag.booked")) == 0 and not tab.is_visible("Under way")
   expect queue(tab)[0] == "M41 Any ward · Isolation room Move 1 other 0 min"
 }
+
+test "a chain owns up to giving away a room that isn't needed" {
+  tab = open_tab("/")
+  tab.click("Book option 1")
+  expect steps_of(tab, 3)[1] == "2 M42 admit to Single 2 after a clean"
+  expect tab.texts(css(".option:nth-child(3) .costs li")) == ["M42 doesn't need a single room"]
+}
+
+test "with three dirty beds and two cleaners, one bed has to wait" {
+  tab = open_tab("/")
+  tab.click("Book option 2")
+  expect about_bed(tab, "Single 2").starts_with("Single 2: being cleaned")
+  expect about_bed(tab, "1B") == "1B: being cleaned, 30 min to go"
+  expect about_bed(tab, "7B") == "7B: waiting for a cleaner, 30 min of work"
+}

@@ -11,6 +11,8 @@ test "a manager who does nothing is told what it cost" {
   // The ten emergencies waited 11,705 minutes in all, and the four planned admissions 180 each.
   expect tab.texts(css(".debrief tbody td:nth-child(2)"))
     == ["14", "4", "10", "14 h 48 min", "26 h", "0", "0"]
+  expect tab.texts(css(".debrief td:nth-child(2) .success")) == ["0", "0"]
+  expect tab.count(css(".debrief td:nth-child(3) .success")) == 5
   expect tab.texts(css(".comparison strong")) == ["You did better on 2 measures, and worse on 5."]
 }
 

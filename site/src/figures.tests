@@ -59,3 +59,16 @@ test "the chart steps when someone is admitted or arrives" {
   expect tab.attribute(css("path.beds"), "d") == "M 0 3 H 3.8 V 4 H 7.1 V 4"
   expect tab.texts(css(".chart .count")) == ["0", "4", "8"]
 }
+
+test "the chart grows to fit its highest figure" {
+  // Thirteen discharges and one admission leave 17 beds empty.
+  tab = morning("Tuesday 07:00")
+  expect tab.texts(css(".chart .count")) == ["0", "9", "18"]
+  expect tab.attribute(css(".chart svg"), "aria-label")
+    == "The queue has reached 13, and the empty beds 17."
+}
+
+test "the bar under someone who is waiting fills up over four hours" {
+  tab = morning("Monday 11:20")
+  expect tab.attribute(css("#waiter-42 .fuse"), "style") == "width: 83%;"
+}

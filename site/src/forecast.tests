@@ -14,6 +14,7 @@ test "thirteen expected discharges don't add a bed to the forecast" {
     "W73 Surgical No bed",
     "M74 Cardiac 7B",
   ]
+  expect tab.count(css(".pips span")) == 4 and tab.count(css(".pips .filled")) == 1
   expect tab.texts(css(".uncounted")) == ["Not counted: 13 expected discharges."]
 
   // W33, M39, M24 and M38 should all have gone by now.

@@ -8,8 +8,9 @@ const hours_between_labels = 4
 
 pub view Chart() {
   live censuses = desk.shift.censuses + [desk.shift.census()]
-  live highest = @censuses.map(it => max(it.waiting, it.empty_beds)).max() else 0
-  live top = max(@highest.ceil_div(2) * 2, 8)
+  live longest_queue = @censuses.map(it => it.waiting).max() else 0
+  live most_empty = @censuses.map(it => it.empty_beds).max() else 0
+  live top = max(max(@longest_queue, @most_empty).ceil_div(2) * 2, 8)
 
   <section class="panel chart">
     <header>
@@ -23,7 +24,7 @@ pub view Chart() {
         viewBox="0 0 100 {@top}"
         preserveAspectRatio="none"
         role="img"
-        aria-label="A chart of the queue and the empty beds, which has reached {@highest}"
+        aria-label="The queue has reached {@longest_queue}, and the empty beds {@most_empty}."
       >
         <rect
           class="night"
