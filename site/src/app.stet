@@ -7,7 +7,6 @@ import ./commands
 import ./desk
 import ./dialogs
 import ./rules/clock
-import ./views/plan { FloorPlan }
 import ./views/alerts { Alerts }
 import ./views/chart { Chart }
 import ./views/debrief { Debrief }
@@ -18,6 +17,7 @@ import ./views/legend { Legend }
 import ./views/log { ShiftLog }
 import ./views/new_shift { NewShift }
 import ./views/patient_panel { PatientPanel }
+import ./views/plan { FloorPlan }
 import ./views/queue { Queue }
 import ./views/top_bar { TopBar }
 import ./views/under_way { UnderWay }

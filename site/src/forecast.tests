@@ -42,7 +42,8 @@ test "a chain says what it would do to tomorrow, and it does" {
   tab = open_tab("/")
 
   // The first chain gives Bay 7 to the women, which leaves M74 nowhere.
-  expect tab.texts(css(".option:nth-child(1) .tomorrow")) == ["Tomorrow, 0 would fit instead of 1"]
+  expect tab.texts(css(".option:nth-child(1) .tomorrow"))
+    == ["0 of the planned would fit, instead of 1"]
   expect tab.count(css(".option:nth-child(2) .tomorrow")) == 0
   tab.click("Book option 1")
   skip_to(tab, "Monday 09:00")
@@ -51,6 +52,9 @@ test "a chain says what it would do to tomorrow, and it does" {
 
 test "once the planned admissions have come, the forecast gives way to what happened" {
   tab = open_tab("/")
+  expect tab.texts(css(".forecast h2")) == ["Planned for tomorrow 07:00"]
+  skip_to(tab, "Tuesday 00:25")
+  expect tab.texts(css(".forecast h2")) == ["Planned for today 07:00"]
   skip_to(tab, "Tuesday 07:00")
   expect score(tab) == "0 of 4 admitted"
   tab.click(waiter(72))
@@ -68,7 +72,7 @@ test "the clock stops before bedtime, when a move can still make room for tomorr
   // W28 has a surgical bed that she doesn't need, and W71 does.
   tab.click(bed("4A"))
   tab.click(bed("2D"))
-  expect tab.texts(css(".tomorrow")) == ["Tomorrow, 3 would fit instead of 2"]
+  expect tab.texts(css(".tomorrow")) == ["3 of the planned would fit, instead of 2"]
   tab.click("Book option 1")
   expect score(tab) == "3 of 4 would fit"
 }

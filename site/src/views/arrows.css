@@ -1,7 +1,15 @@
 .booked { --ink: light-dark(#475569, #a8b5c6); --on-ink: light-dark(white, #0e151a) }
 .proposed { --ink: light-dark(#0b7285, #7fe0d2); --on-ink: light-dark(white, #06252e) }
 
-.arrows { position: absolute; inset: 0; width: 100%; height: 100%; overflow: visible; pointer-events: none }
+.arrows {
+  position: absolute;
+  inset: 0;
+  width: 100%;
+  height: 100%;
+  overflow: visible;
+  pointer-events: none;
+}
+
 .halo, .line { fill: none; stroke-linecap: round; vector-effect: non-scaling-stroke }
 .halo { stroke: var(--card); stroke-width: 6px; opacity: 0.7 }
 .line { stroke: var(--ink); stroke-width: 3px }

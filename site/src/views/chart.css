@@ -1,6 +1,14 @@
 .waiting { --line: var(--warning-mark) }
 .beds { --line: var(--success-mark) }
-header { display: flex; flex-wrap: wrap; gap: 0.25rem 1rem; align-items: baseline; justify-content: space-between }
+
+header {
+  display: flex;
+  flex-wrap: wrap;
+  gap: 0.25rem 1rem;
+  align-items: baseline;
+  justify-content: space-between;
+}
+
 .key { display: flex; gap: 0.9rem; font-size: 0.8rem }
 .key span { display: flex; gap: 0.35rem; align-items: center }
 .key span::before { content: ""; width: 0.9rem; height: 3px; background: var(--line) }
@@ -15,6 +23,12 @@ path.beds { stroke: var(--line); stroke-width: 2.5px }
 .now { stroke: var(--foreground); stroke-dasharray: 3 3 }
 .night { fill: #6366f1; opacity: 0.1 }
 
-.count, .hour { position: absolute; color: var(--muted-foreground); font-size: 0.7rem; line-height: 1 }
+.count, .hour {
+  position: absolute;
+  color: var(--muted-foreground);
+  font-size: 0.7rem;
+  line-height: 1;
+}
+
 .count { right: calc(100% + 0.4rem); translate: 0 50% }
 .hour { top: calc(100% + 0.45rem); translate: -50% 0 }

@@ -63,7 +63,8 @@ pub view Debrief() {
       </h2>
     </hgroup>
     <p class="comparison">
-      "The autopilot played the same day. It books the first chain on offer at once, and never closes a bay. "
+      "The autopilot played the same day. "
+      "It books the first chain on offer at once, and never closes a bay. "
       <strong>{comparison(@rows)}</strong>
     </p>
     <data_table.Table table={@table} label="You and the autopilot" cards={false}>

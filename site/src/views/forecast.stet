@@ -16,9 +16,10 @@ pub view Forecast() {
 
 view Prediction() {
   live expected = tomorrow.expected_discharges(desk.shift)
+  live when = if desk.shift.now < clock.day { "tomorrow" } else { "today" }
   live late = @expected.count(time => time < desk.shift.now)
 
-  <h2>"Planned for tomorrow " <small>{clock.time_of_day(clock.planned_arrive)}</small></h2>
+  <h2>"Planned for {@when} " <small>{clock.time_of_day(clock.planned_arrive)}</small></h2>
   <Score placed={desk.planned_fit} total={desk.places.size}>"would fit"</Score>
   <ul>
     for place in desk.places key place.patient.id {

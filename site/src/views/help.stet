@@ -9,7 +9,9 @@ pub view Help() {
   <dialog.Dialog aria-label="How it works" class="help" on.close={dialogs.close()}>
     <h2 tabindex="-1" autofocus>"How it works"</h2>
     <p>
-      "You manage thirty beds from Monday morning to Tuesday morning. Get everyone into one that suits them within four hours, move as few others as you can, and leave room for tomorrow's planned admissions. Everyone here is made up."
+      "You manage thirty beds from Monday morning to Tuesday morning. "
+      "Get everyone into one that suits them within four hours, move as few others as you can, "
+      "and leave room for tomorrow's planned admissions. Everyone here is made up."
     </p>
     <div class="parts">
       <section>
@@ -17,7 +19,8 @@ pub view Help() {
         <ul>
           <li>
             <strong>"Book a chain. "</strong>
-            "Its beds are held, and each move is made as soon as its turn comes and its bed is clean."
+            "Its beds are held, "
+            "and each move is made as soon as its turn comes and its bed is clean."
           </li>
           <li>
             <strong>"Plan ahead. "</strong>
@@ -25,7 +28,8 @@ pub view Help() {
           </li>
           <li>
             <strong>"Close a bay "</strong>
-            "with its padlock, to contain a bug or to save its beds for later. People can still leave it."
+            "with its padlock, to contain a bug or to save its beds for later. "
+            "People can still leave it."
           </li>
         </ul>
       </section>
@@ -34,7 +38,8 @@ pub view Help() {
         <ul>
           <li>"A bay holds one sex until it's empty."</li>
           <li>
-            "A bed takes {ordinary_clean_minutes} minutes to clean, or {deep_clean_minutes} after an isolated patient. Cleaners go to held beds first, and at night there's only one."
+            "A bed takes {ordinary_clean_minutes} minutes to clean, or {deep_clean_minutes} after an isolated patient. "
+            "Cleaners go to held beds first, and at night there's only one."
           </li>
           <li>"Most discharges are late, so none is counted until it has happened."</li>
           <li>"From 21:00 people are marked as settled, and then stay put until 06:00."</li>

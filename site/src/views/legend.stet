@@ -14,5 +14,6 @@ pub view Legend() {
     <li><PrivacyIcon kind={:single}/>"Single"</li>
     <li><PrivacyIcon kind={:isolation}/>"Isolation"</li>
     <li><Icon name={icons.moon}/>"Settled"</li>
+    <li><b>"Home"</b>"or"<b class="danger">"Late"</b>"is an expected discharge"</li>
   </ul>
 }

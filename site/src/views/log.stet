@@ -23,8 +23,8 @@ pub view ShiftLog() {
 // All that happened at the latest time that anything did, which says why the clock has stopped.
 pub fn news() -> Text {
   latest = desk.shift.log.last() else return ""
-  entries = desk.shift.log.filter(entry => entry.at == latest.at)
-  "{clock.time_of_day(latest.at)} · {entries.reversed().map(entry => describe(entry.event)).join(" ")}"
+  entries = desk.shift.log.filter(entry => entry.at == latest.at).reversed()
+  "{clock.time_of_day(latest.at)} · {entries.map(entry => describe(entry.event)).join(" ")}"
 }
 
 fn describe(event: Event) -> Text {
@@ -33,7 +33,8 @@ fn describe(event: Event) -> Text {
     :booked(patient, to) => "You booked {bed(to)} for {patient.name()}."
     :moved(move, is_risky) => {
       route = if move.from is some(from) { "moved from {bed(from)}" } else { "was admitted" }
-      "{move.patient.name()} {route} to {bed(move.to)}{if is_risky { ", risking the bug" } else { "" }}."
+      risk = if is_risky { ", risking the bug" } else { "" }
+      "{move.patient.name()} {route} to {bed(move.to)}{risk}."
     }
     :called_off(patient, cause) => "The chain for {patient.name()} was called off{because(cause)}."
     :went_home(patient, from) => "{patient.name()} went home from {bed(from)}."

@@ -8,7 +8,14 @@
 
 header { display: flex; gap: 0.5rem; align-items: center; justify-content: space-between }
 h3 { font-size: 0.95rem }
-h3 small { margin-left: 0.2rem; color: var(--muted-foreground); font-size: 0.85rem; font-weight: 400 }
+
+h3 small {
+  margin-left: 0.2rem;
+  color: var(--muted-foreground);
+  font-size: 0.85rem;
+  font-weight: 400;
+}
+
 .costs { display: grid; gap: 0.15rem; color: var(--warning); font-size: 0.8rem }
 .costs:empty { display: none }
 .costs li { display: flex; gap: 0.35rem; align-items: center }

@@ -46,7 +46,7 @@ pub view OptionCard(index: Size, option: Option) {
       if option.planned_fit != desk.planned_fit {
         <li class="tomorrow" class.success={option.planned_fit > desk.planned_fit}>
           <Icon name={icons.calendar_clock}/>
-          "Tomorrow, {option.planned_fit} would fit instead of {desk.planned_fit}"
+          "{option.planned_fit} of the planned would fit, instead of {desk.planned_fit}"
         </li>
       }
     </ul>

@@ -2,6 +2,20 @@
 header { display: flex; gap: 0.7rem; align-items: center }
 hgroup { display: block; flex: 1; margin: 0 }
 .options { display: grid; gap: 0.45rem }
-.verdict { padding: 0.55rem 0.65rem; border-radius: 0.5rem; background: var(--secondary); font-size: 0.9rem }
+
+.verdict {
+  padding: 0.55rem 0.65rem;
+  border-radius: 0.5rem;
+  background: var(--secondary);
+  font-size: 0.9rem;
+}
+
 .empty-beds { font-size: 0.9rem }
-.target { display: flex; gap: 0.5rem; justify-content: space-between; font-size: 0.85rem; font-weight: 600 }
+
+.target {
+  display: flex;
+  gap: 0.5rem;
+  justify-content: space-between;
+  font-size: 0.85rem;
+  font-weight: 600;
+}

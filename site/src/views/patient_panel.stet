@@ -3,6 +3,7 @@ import icons { Icon }
 import ../desk
 import ../dialogs
 import ../rules/bed { BedId }
+import ../rules/clock
 import ../rules/patient { Patient }
 import ../rules/search
 import ../selection
@@ -13,35 +14,45 @@ import ./words
 pub view PatientPanel() {
   <section class="panel patient" tabindex="-1">
     if selection.patient is some(patient) {
-      bed = desk.shift.hospital.bed_of(patient.id)
-      <Heading patient={patient} bed={bed}/>
-      if bed is not none { <Stay patient={patient}/> } else { <EmptyBeds patient={patient}/> }
-      if selection.target is some(target) {
-        <p class="target">
-          <span>"Only chains that end in {words.bed_name(desk.shift, target)}"</span>
-          <button class="link" on.click={selection.choose(patient.id)}>"Any bed"</button>
-        </p>
-      }
-      <Options patient={patient}/>
-      if not desk.can_undo and not selection.options.is_empty() {
-        <p class="hint">
-          "Point at a chain to see it on the plan. Book the one you like, and then run the clock. "
-          <button class="link" on.click={dialogs.open(:help)}>"Read the rules"</button>
-        </p>
-      }
+      <Choices patient={patient}/>
     } else if desk.is_over {
       <h2>"The shift is over"</h2>
       <button class="primary" on.click={dialogs.open(:debrief)}>"See the debrief"</button>
     } else {
-      <h2>"Nobody needs a chain"</h2>
-      <p class="hint">"Run the clock, and it will stop when you're needed."</p>
-      if desk.planned_fit < desk.places.size {
-        <p class="verdict">
-          "Tomorrow's list doesn't fit yet. Pick someone on the plan to see whether moving them would make room."
-        </p>
-      }
+      <Lull/>
     }
   </section>
+}
+
+view Lull() {
+  <h2>"Nobody needs a chain"</h2>
+  <p class="hint">"Run the clock, and it will stop when you're needed."</p>
+  if desk.planned_fit < desk.places.size and not clock.is_night(desk.shift.now) {
+    <p class="verdict">
+      "The planned list doesn't fit yet. "
+      "Pick someone on the plan to see whether moving them would make room."
+    </p>
+  }
+}
+
+view Choices(patient: Patient) {
+  bed = desk.shift.hospital.bed_of(patient.id)
+
+  <Heading patient={patient} bed={bed}/>
+  if bed is not none { <Stay patient={patient}/> } else { <EmptyBeds patient={patient}/> }
+  if selection.target is some(target) {
+    <p class="target">
+      <span>"Only chains that end in {words.bed_name(desk.shift, target)}"</span>
+      <button class="link" on.click={selection.choose(patient.id)}>"Any bed"</button>
+    </p>
+  }
+  <Options patient={patient}/>
+  if not desk.can_undo and not selection.options.is_empty() {
+    <p class="hint">
+      "Point at a chain to see it on the plan. Book the one you like, and then run the clock. "
+      <button class="link" on.click={dialogs.open(:help)}>"Read the rules"</button>
+    </p>
+  }
 }
 
 view Heading(patient: Patient, bed: BedId?) {
@@ -67,7 +78,7 @@ view Heading(patient: Patient, bed: BedId?) {
 
 view Stay(patient: Patient) {
   if words.discharge(desk.shift, patient) is some(discharge) {
-    <p class="hint">"{discharge}. The bed isn't free until it's been left and cleaned."</p>
+    <p class="hint">"{discharge}. The bed isn't counted as free until they've gone."</p>
   }
   if desk.shift.can_settle() and not patient.is_settled {
     <button on.click={desk.give(:settle(patient.id))}>
@@ -116,7 +127,8 @@ fn why_no_options(patient: Patient) -> Text {
   }
 
   if selection.target is some(target) and selection.obstacle(target) is some(reason) {
-    return "{words.bed_name(desk.shift, target)} won't do for {name}. {words.obstacle(reason, patient)}."
+    bed = words.bed_name(desk.shift, target)
+    return "{bed} won't do for {name}. {words.obstacle(reason, patient)}."
   }
 
   if desk.shift.hospital.bed_of(patient.id) is not none {

@@ -77,7 +77,14 @@
 .closed .door { background: var(--foreground); color: var(--background) }
 
 /* This goes in the aisle between a bay's two rows of beds. */
-.sign { position: absolute; inset: 53% 0 auto; display: flex; gap: 0.2rem; justify-content: center; margin: 0 }
+.sign {
+  position: absolute;
+  inset: 53% 0 auto;
+  display: flex;
+  gap: 0.2rem;
+  justify-content: center;
+  margin: 0;
+}
 
 .sign span {
   display: flex;

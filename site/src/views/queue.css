@@ -1,4 +1,10 @@
-ul { display: grid; grid-template-columns: repeat(auto-fit, minmax(14rem, 1fr)); gap: 0.4rem; outline: none }
+ul {
+  display: grid;
+  grid-template-columns: repeat(auto-fit, minmax(14rem, 1fr));
+  gap: 0.4rem;
+  outline: none;
+}
+
 ul:empty { display: none }
 
 .waiter {
@@ -19,7 +25,15 @@ ul:empty { display: none }
 .waiter:hover { background: var(--muted) }
 .waiter[aria-pressed="true"] { border-color: var(--ring); background: var(--selected) }
 .waiter > :global(.token) { grid-row: span 2 }
-.standing { display: flex; flex-wrap: wrap; gap: 0 0.3rem; align-items: center; justify-content: space-between }
+
+.standing {
+  display: flex;
+  flex-wrap: wrap;
+  gap: 0 0.3rem;
+  align-items: center;
+  justify-content: space-between;
+}
+
 .waited { color: var(--muted-foreground); font-variant-numeric: tabular-nums; white-space: nowrap }
 .overdue .waited { color: var(--destructive); font-weight: 700 }
 

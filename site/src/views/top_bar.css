@@ -57,7 +57,14 @@ button:focus-visible { outline-color: white }
   .controls { grid-row: 2; gap: 0.3rem }
   .extras { grid-area: 1 / 3 }
   .run { min-width: 0 }
-  .news { grid-area: 2 / 2 / auto / -1; max-height: 2.5em; font-size: 0.75rem; line-height: 1.25; white-space: normal }
+
+  .news {
+    grid-area: 2 / 2 / auto / -1;
+    max-height: 2.5em;
+    font-size: 0.75rem;
+    line-height: 1.25;
+    white-space: normal;
+  }
 }
 
 @media (width < 40rem) {
