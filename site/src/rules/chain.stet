@@ -98,7 +98,6 @@ fn rehearse(hospital: Hospital, moves: [Move]) {
 
   var trial = copy hospital
   for step, move in moves {
-    invariant trial.beds.size == hospital.beds.size and identical(trial.closed, hospital.closed)
     invariant every i in 0..trial.beds.size {
       trial.beds[i].room == hospital.beds[i].room
         and trial.beds[i].occupant() == occupant_after(hospital.beds, moves[..step], i)

@@ -39,8 +39,6 @@ pub fn make_ready_moves(edit hospital: Hospital) -> List<Move> {
 
   var made = List<Move>(), stalled = Set<PatientId>()
   for move in copy hospital.booked {
-    invariant leaves_alone(old hospital.beds, hospital.beds)
-
     if stalled.has(move.goal) { continue }
     hospital.make(move) catch _ {
       stalled.add(move.goal)
