@@ -142,6 +142,11 @@ pub fn Hospital.make(edit self, move: Move) {
       and not move.patient.is_settled
   }
 
+  // Everyone else keeps the bed that's held for them.
+  claim if succeeds {
+    @booked == (old @booked).filter(other => other.patient.id != move.patient.id)
+  }
+
   // The bed that's left is dirty, and no other bed changes.
   claim if succeeds {
     every i in 0..@beds.size {
@@ -203,7 +208,7 @@ pub fn Hospital.discharge(edit self, id: BedId) {
     identical(self, old self)
   }
 
-  claim only_changes(old @beds, @beds, id)
+  claim only_changes(old self, self, id)
 
   if @beds[id].state is :taken(patient) { @beds[id].state = left_by(patient) }
 }
@@ -216,7 +221,7 @@ pub fn Hospital.scrub(edit self, id: BedId, minutes: Size) {
     else => (old @beds)[id].state
   }
 
-  claim only_changes(old @beds, @beds, id)
+  claim only_changes(old self, self, id)
 
   :dirty(left) = @beds[id].state else return
   @beds[id].state = if left > minutes { :dirty(left - minutes) } else { :clean }
@@ -230,21 +235,25 @@ pub fn Hospital.mark(edit self, id: BedId, is_settled: Bool) {
     else => (old @beds)[id].state
   }
 
-  claim only_changes(old @beds, @beds, id)
+  claim only_changes(old self, self, id)
 
   :taken(patient) = @beds[id].state else return
   @beds[id].state = :taken(Patient { ..patient, is_settled })
 }
 
-pub spec fn only_changes(before: [Bed], after: [Bed], id: BedId) -> Bool {
-  after.size == before.size and every i in 0..after.size {
-    after[i].room == before[i].room and (i == id or after[i] == before[i])
-  }
+// Nothing has changed but the state of this one bed.
+pub spec fn only_changes(before: Hospital, after: Hospital, id: BedId) -> Bool {
+  after.booked == before.booked
+    and identical(after.closed, before.closed)
+    and after.beds.size == before.beds.size
+    and every i in 0..after.beds.size {
+      after.beds[i].room == before.beds[i].room and (i == id or after.beds[i] == before.beds[i])
+    }
 }
 
 // Nobody is moved into a closed room, though those who are in it may stay or leave.
 pub fn Hospital.set_closed(edit self, room: Room, is_closed: Bool) {
-  claim @closed.has(room) == is_closed and @beds == old @beds
+  claim @closed.has(room) == is_closed and @beds == old @beds and @booked == old @booked
 
   if is_closed { @closed.add(room) } else { @closed.swap_remove(room) }
 }
