@@ -76,7 +76,7 @@ pub fn book(edit hospital: Hospital, moves: [Move]) {
   }
 
   claim if fails { identical(hospital, old hospital) }
-  claim hospital.beds == old hospital.beds
+  claim hospital.beds == old hospital.beds and identical(hospital.closed, old hospital.closed)
 
   var planned = hospital
   for move in moves { planned.hold(move) }

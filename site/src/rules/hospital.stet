@@ -38,6 +38,24 @@ pub type Hospital {
       @booked[i].to != @booked[j].to and @booked[i].patient.id != @booked[j].patient.id
     }
   }
+  // Only a bay has more than one bed, so nobody shares a single room or an isolation room.
+  claim every i in 0..@beds.size {
+    every j in 0..i { @beds[i].room != @beds[j].room or @beds[i].room.kind == :bay }
+  }
+  // A dirty bed always has some cleaning left.
+  claim every bed in @beds {
+    if bed.state is :dirty(minutes) { minutes > 0 }
+  }
+  // No bed is added, taken away or wheeled to another room.
+  claim every method { same_building(old @beds, @beds) }
+  // Nothing opens or closes a room as a side effect.
+  claim every method except [set_closed] { identical(@closed, old @closed) }
+
+pub spec fn same_building(before: [Bed], after: [Bed]) -> Bool {
+  after.size == before.size and every i in 0..before.size {
+    after[i].room == before[i].room and after[i].place == before[i].place
+  }
+}
 
 spec fn can_coexist(a: Bed, b: Bed) -> Bool {
   if a.state is :taken(one) and b.state is :taken(other) {
@@ -122,7 +140,6 @@ pub fn Hospital.refusal(self, move: Move) -> Refusal? {
 // The only way into a bed, whether from another or from the waiting list.
 pub fn Hospital.make(edit self, move: Move) {
   claim if fails { identical(self, old self) }
-  claim @beds.size == old @beds.size
 
   // A move that breaks no rule is never refused.
   claim if (old self).can_set_off(move) and (old self).can_take(move.patient, move.to) { succeeds }
@@ -254,6 +271,9 @@ pub spec fn only_changes(before: Hospital, after: Hospital, id: BedId) -> Bool {
 // Nobody is moved into a closed room, though those who are in it may stay or leave.
 pub fn Hospital.set_closed(edit self, room: Room, is_closed: Bool) {
   claim @closed.has(room) == is_closed and @beds == old @beds and @booked == old @booked
+  claim every other: Room {
+    other == room or @closed.has(other) == (old @closed).has(other)
+  }
 
   if is_closed { @closed.add(room) } else { @closed.swap_remove(room) }
 }
@@ -261,7 +281,7 @@ pub fn Hospital.set_closed(edit self, room: Room, is_closed: Bool) {
 // Holds a bed for a move that will be made later. The move is checked when it's made.
 pub fn Hospital.hold(edit self, move: Move) {
   claim @booked == if succeeds { old @booked + [move] } else { old @booked }
-  claim @beds == old @beds and identical(@closed, old @closed)
+  claim @beds == old @beds
 
   if @booking_for(move.to) is not none { fail Refusal.held }
   if @booking_of(move.patient.id) is not none { fail Refusal.already_booked }

@@ -67,3 +67,13 @@ test "nobody is admitted twice" {
   var hospital = hospital_with([("1A", woman(1))])
   expect hospital.make(admission(woman(1), "2A")) fails :not_there
 }
+
+test "a closed bay stays closed, whatever is done in the others" {
+  var hospital = hospital_with([("1A", woman(1))])
+  for room in [Room.bay_1, :bay_3, :bay_4] { hospital.set_closed(room, true) }
+  hospital.set_closed(:bay_3, false)
+  hospital.make(transfer(woman(1), "1A", "2A"))
+  hospital.hold(admission(woman(2), "2B"))
+  hospital.call_off(2)
+  expect hospital.closed == Set.of([Room.bay_1, :bay_4])
+}
