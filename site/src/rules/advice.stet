@@ -20,7 +20,9 @@ pub data Option {
 }
 
 pub fn options(shift: Shift, patient: Patient, to: BedId? = none) -> List<Option> {
-  claim every option in result { chain.is_safe(shift.hospital, option.moves) }
+  claim every option in result {
+    search.is_fit_to_offer(shift.hospital, patient, to, option.moves)
+  }
 
   search.propose(shift.hospital, patient, to).map(proposal => weigh(shift, proposal))
 }

@@ -2,12 +2,12 @@
 // next person gets into it. This file decides whether a chain is safe, by rehearsing it on a copy
 // of the hospital.
 import ./bed { Bed, BedId, Move }
-import ./hospital { Hospital }
+import ./hospital { Hospital, mix_sexes }
 import ./patient { Patient }
 import ./rooms { meets_needs }
 
 // Who would be in a bed after these moves. It takes no notice of any rule.
-spec fn occupant_after(beds: [Bed], moves: [Move], id: BedId) -> Patient? {
+pub spec fn occupant_after(beds: [Bed], moves: [Move], id: BedId) -> Patient? {
   require id < beds.size
 
   last = moves.last() else return beds[id].occupant()
@@ -16,15 +16,20 @@ spec fn occupant_after(beds: [Bed], moves: [Move], id: BedId) -> Patient? {
   occupant_after(beds, moves[..moves.size - 1], id)
 }
 
-// The next move goes into an empty bed in an open room, and takes someone who's there and awake.
+// The next move goes into an empty bed in an open room. It takes someone who's there and awake, or
+// admits someone who has no bed.
 spec fn can_follow(hospital: Hospital, done: [Move], next: Move) -> Bool {
   next.to < hospital.beds.size
     and occupant_after(hospital.beds, done, next.to) is none
     and not hospital.closed.has(hospital.beds[next.to].room)
-    and if next.from is some(from) {
-      from < hospital.beds.size
-        and occupant_after(hospital.beds, done, from) == next.patient
-        and not next.patient.is_settled
+    and not next.patient.is_settled
+    and match next.from {
+      some(from) => {
+        from < hospital.beds.size and occupant_after(hospital.beds, done, from) == next.patient
+      }
+      none => every i in 0..hospital.beds.size {
+        occupant_after(hospital.beds, done, i)?.id != next.patient.id
+      }
     }
 }
 
@@ -59,6 +64,21 @@ pub spec fn is_safe(hospital: Hospital, moves: [Move]) -> Bool {
   }
 }
 
+// Each move has a patient and a bed that no other move has, whether it's in this chain or booked
+// already. Nor is it bound for a bay in which a bed is held for the other sex.
+pub spec fn respects_holds(hospital: Hospital, moves: [Move]) -> Bool {
+  every step in 0..moves.size {
+    (every earlier in 0..step { are_apart(moves[earlier], moves[step]) })
+      and every held in hospital.booked {
+        are_apart(held, moves[step]) and not mix_sexes(hospital.beds, held, moves[step])
+      }
+  }
+}
+
+spec fn are_apart(one: Move, other: Move) -> Bool {
+  one.to != other.to and one.patient.id != other.patient.id
+}
+
 // Makes the move as if the cleaners had just been to its bed.
 pub fn make_after_cleaning(edit hospital: Hospital, move: Move) {
   if hospital.beds.get(move.to)?.state is some(:dirty(left)) {
@@ -72,7 +92,9 @@ pub fn make_after_cleaning(edit hospital: Hospital, move: Move) {
 // booked.
 pub fn book(edit hospital: Hospital, moves: [Move]) {
   claim if succeeds {
-    is_safe(old hospital, moves) and hospital.booked == old hospital.booked + moves
+    is_safe(old hospital, moves)
+      and respects_holds(old hospital, moves)
+      and hospital.booked == old hospital.booked + moves
   }
 
   claim if fails { identical(hospital, old hospital) }
@@ -85,7 +107,7 @@ pub fn book(edit hospital: Hospital, moves: [Move]) {
 }
 
 pub fn can_book(hospital: Hospital, moves: [Move]) -> Bool {
-  claim if result { is_safe(hospital, moves) }
+  claim if result { is_safe(hospital, moves) and respects_holds(hospital, moves) }
 
   var trial = copy hospital
   book(edit trial, moves) catch _ { return false }
@@ -95,6 +117,13 @@ pub fn can_book(hospital: Hospital, moves: [Move]) -> Bool {
 // Fails with the reason for the first move that couldn't be made.
 fn rehearse(hospital: Hospital, moves: [Move]) {
   claim if succeeds { is_safe(hospital, moves) }
+  claim if succeeds {
+    every held in hospital.booked {
+      if is_left_out(held, moves) {
+        every move in moves { not mix_sexes(hospital.beds, held, move) }
+      }
+    }
+  }
 
   var trial = copy hospital
   for step, move in moves {
@@ -105,7 +134,17 @@ fn rehearse(hospital: Hospital, moves: [Move]) {
 
     invariant leaves_sleepers(hospital.beds, moves[..step])
     invariant is_safe(hospital, moves[..step])
+    invariant every held in hospital.booked {
+      if is_left_out(held, moves) {
+        trial.booked.has(held)
+          and every i in 0..step { not mix_sexes(hospital.beds, held, moves[i]) }
+      }
+    }
 
     make_after_cleaning(edit trial, move)
   }
+}
+
+spec fn is_left_out(held: Move, moves: [Move]) -> Bool {
+  every move in moves { move.patient.id != held.patient.id }
 }

@@ -39,3 +39,8 @@ test "a second chain can't take the first one's bed, patient or bay" {
   expect book(edit hospital, [admission(woman(3), "1B")]) fails :other_sex
   book(edit hospital, [admission(man(2), "1B")])
 }
+
+test "a chain can't admit someone who already has a bed" {
+  var hospital = hospital_with([("1A", man(1))])
+  expect book(edit hospital, [admission(man(1), "2A")]) fails :not_there
+}

@@ -152,6 +152,11 @@ pub fn Hospital.make(edit self, move: Move) {
       and every other in old @booked { other.to != move.to or other.patient.id == move.patient.id }
   }
 
+  // No bed in its room was held for the other sex.
+  claim if succeeds {
+    every other in old @booked { not mix_sexes(old @beds, other, move) }
+  }
+
   // Whoever leaves a bed is the person that the move names, and isn't settled for the night.
   claim if succeeds and move.from is some(from) {
     from < @beds.size
@@ -184,6 +189,14 @@ pub fn Hospital.make(edit self, move: Move) {
   if move.from is some(from) { @beds[from].state = left_by(move.patient) }
   @beds[move.to].state = :taken(move.patient)
   @booked.retain(other => other.patient.id != move.patient.id)
+}
+
+// Whether the two moves are bound for one room, with a woman and a man.
+pub spec fn mix_sexes(beds: [Bed], one: Move, other: Move) -> Bool {
+  one.to < beds.size
+    and other.to < beds.size
+    and beds[one.to].room == beds[other.to].room
+    and one.patient.sex != other.patient.sex
 }
 
 spec fn Hospital.can_set_off(self, move: Move) -> Bool {

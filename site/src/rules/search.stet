@@ -1,6 +1,6 @@
 // Finds short chains that get someone into a bed. It works backward: pick a bed, see who's in the
-// way, and pick beds for them in turn. Nothing here is trusted, since each chain is rehearsed
-// before it's proposed.
+// way, and pick beds for them in turn. Nothing here is trusted, since each chain is checked
+// and rehearsed before it's proposed.
 import ./bed { BedId, Move, clean_minutes_after }
 import ./chain
 import ./hospital { Hospital }
@@ -25,16 +25,45 @@ pub fn Proposal.upgrades(self, hospital: Hospital) -> List<Move> {
 
 // The best few chains for a patient, shortest first. With `to`, they have to end in that bed.
 pub fn propose(hospital: Hospital, patient: Patient, to: BedId? = none) -> List<Proposal> {
-  claim every proposal in result { chain.is_safe(hospital, proposal.moves) }
+  claim every proposal in result { is_fit_to_offer(hospital, patient, to, proposal.moves) }
+  claim result.size <= 3
 
   var proposals = List<Proposal>()
   for proposal in candidates(hospital, patient, to) {
     if proposals.size == most_proposals { break }
     if proposals.any(other => are_alike(hospital, other, proposal)) { continue }
-    if chain.can_book(hospital, proposal.moves) { proposals.push(proposal) }
+    if proposal.answers(patient, to) and chain.can_book(hospital, proposal.moves) {
+      proposals.push(proposal)
+    }
   }
 
   proposals
+}
+
+// The chain is safe, leaves other chains alone, and moves at most three other people. It's all for
+// this patient, and it leaves them in a bed, which is `to` if she picked one.
+pub spec fn is_fit_to_offer(
+  hospital: Hospital,
+  patient: Patient,
+  to: BedId?,
+  moves: [Move],
+) -> Bool {
+  last = moves.last() else return false
+  chain.is_safe(hospital, moves)
+    and chain.respects_holds(hospital, moves)
+    and moves.size <= 4
+    and (every move in moves { move.goal == patient.id })
+    and last.to < hospital.beds.size
+    and chain.occupant_after(hospital.beds, moves, last.to) == patient
+    and if to is some(picked) { last.to == picked }
+}
+
+// Whether it's the chain that was asked for, which a rehearsal can't tell.
+fn Proposal.answers(self, patient: Patient, to: BedId?) -> Bool {
+  0 <= @displaced() <= most_displaced
+    and @moves.all(move => move.goal == patient.id)
+    and @last().patient == patient
+    and (to is none or to == @last().to)
 }
 
 // The shortest chains, and those with one more move, which may spare a single room.

@@ -48,24 +48,43 @@ test "a chain can be asked to end in one bed" {
   expect proposal.moves.map(move => move.patient.id) == [1, 9] and proposal.last().to == at("4B")
 }
 
-// Tries every move by everyone who hasn't moved yet, with none of the search's shortcuts.
-fn has_way_in(hospital: Hospital, arrival: Patient, moved: [Move], more: Int) -> Bool {
-  empty = hospital.bed_ids().filter(id => hospital.beds[id].is_empty())
-  if empty.any(to => hospital.obstacle(arrival, to) is none | some(:not_cleaned)) { return true }
+test "a chain that isn't the one that was asked for is turned away" {
+  (leave, enter) = (transfer(woman(1), "4A", "5A", goal: 9), admission(man(9), "4B"))
+  expect Proposal { moves: [leave, enter] }.answers(man(9), at("4B"))
+  expect not Proposal { moves: [leave, enter] }.answers(man(9), at("4A"))
+  expect not Proposal { moves: [leave] }.answers(man(9), none)
+  expect not Proposal { moves: [] }.answers(man(9), none)
+}
+
+// Tries every move by everyone else who hasn't moved yet, with none of the search's shortcuts, to
+// get the seeker into one of the wanted beds.
+fn has_way_in(
+  hospital: Hospital,
+  seeker: Patient,
+  wanted: [BedId],
+  moved: [Move],
+  more: Int,
+) -> Bool {
+  if wanted.any(to => hospital.obstacle(seeker, to) is none | some(:not_cleaned)) { return true }
   if more == 0 { return false }
+  empty = hospital.bed_ids().filter(id => hospital.beds[id].is_empty())
   for from, bed in hospital.beds {
     patient = bed.occupant() else continue
-    if moved.any(move => move.patient.id == patient.id) { continue }
+    if patient == seeker or moved.any(move => move.patient.id == patient.id) { continue }
     for to in empty {
       if hospital.obstacle(patient, to) is not (none | some(:not_cleaned)) { continue }
-      move = Move { patient, from, to, goal: arrival.id }
+      move = Move { patient, from, to, goal: seeker.id }
       var next = copy hospital
       chain.make_after_cleaning(edit next, move) catch _ { continue }
-      if has_way_in(next, arrival, moved + [move], more - 1) { return true }
+      if has_way_in(next, seeker, wanted, moved + [move], more - 1) { return true }
     }
   }
 
   false
+}
+
+fn fewest_displaced(hospital: Hospital, seeker: Patient, wanted: [BedId]) -> Int? {
+  [0, 1, 2, 3].first_where(more => has_way_in(hospital, seeker, wanted, [], more))
 }
 
 test "the first proposal is as short as trying everything can find" {
@@ -75,11 +94,32 @@ test "the first proposal is as short as trying everything can find" {
     var rng = random.new(seed)
     hospital = random_hospital(edit rng)
     arrival = random_patient(edit rng, 100)
-    shortest = [0, 1, 2, 3].first_where(more => has_way_in(hospital, arrival, [], more))
+    shortest = fewest_displaced(hospital, arrival, hospital.bed_ids())
     expect propose(hospital, arrival).first()?.displaced() == shortest
     lengths_seen.add(shortest)
   }
 
   // The hospitals had chains of every length, and some had none.
+  expect lengths_seen.size == 5
+}
+
+test "so is the first that ends in an empty bed that she picks, for anyone who can be moved" {
+  set_time_limit(120s)
+  var lengths_seen = Set<Int?>()
+  for seed in 0..1000 {
+    var rng = random.new(seed)
+    hospital = random_hospital(edit rng)
+    awake = hospital.beds.filter_map(bed => bed.occupant()).filter(it => not it.is_settled)
+    seeker = rng.choice(if seed % 2 == 0 { awake } else { [] }) else random_patient(edit rng, 100)
+    picked = rng.choice(hospital.bed_ids().filter(id => {
+      bed = hospital.beds[id]
+      bed.is_empty() and bed.room.suits(seeker) and not hospital.closed.has(bed.room)
+    })) else continue
+
+    shortest = fewest_displaced(hospital, seeker, [picked])
+    expect propose(hospital, seeker, picked).first()?.displaced() == shortest
+    lengths_seen.add(shortest)
+  }
+
   expect lengths_seen.size == 5
 }
