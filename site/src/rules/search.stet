@@ -152,12 +152,28 @@ fn is_worth_trying(hospital: Hospital, draft: Draft, mover: Mover, to: BedId) ->
   }
 
   if not bed.room.suits(mover.patient) or hospital.closed.has(bed.room) { return false }
-  if bed.state is :taken(occupant) and could_stand_in(mover.patient, occupant) { return false }
-  not is_spoken_for(hospital, draft, mover.patient, to)
+  not is_detour(hospital, draft, mover, to)
+    and not is_spoken_for(hospital, draft, mover.patient, to)
 }
 
-// If the patient could go wherever the occupant could, there's a shorter chain that leaves the
-// occupant in peace.
+// Nobody is turned out of bed for someone who could take their new bed instead, since a shorter
+// chain leaves them in peace. But if the chain is for someone who is leaving a room, a bed in that
+// room is no use to them, so the one who makes way may go there.
+fn is_detour(hospital: Hospital, draft: Draft, mover: Mover, to: BedId) -> Bool {
+  seeker = draft.movers[0]
+  if seeker.from is some(from) {
+    if draft.beds.is_empty() { return false }
+    if mover.from == draft.beds[0]
+        and could_stand_in(seeker.patient, mover.patient)
+        and hospital.beds[to].room != hospital.beds[from].room {
+      return true
+    }
+  }
+
+  hospital.beds[to].state is :taken(occupant) and could_stand_in(mover.patient, occupant)
+}
+
+// Whether the patient could go wherever the occupant could.
 fn could_stand_in(patient: Patient, occupant: Patient) -> Bool {
   patient.sex == occupant.sex
     and (patient.specialty is none or patient.specialty == occupant.specialty)

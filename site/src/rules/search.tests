@@ -48,6 +48,20 @@ test "a chain can be asked to end in one bed" {
   expect proposal.moves.map(move => move.patient.id) == [1, 9] and proposal.last().to == at("4B")
 }
 
+test "someone can leave a bay by changing places with a person who goes there" {
+  hospital = hospital_with([("4A", man(1)), ("Single 1", man(2))], open: [:bay_4, :single_1])
+  expect propose(hospital, man(1)).map(proposal => proposal.moves)
+    == [[transfer(man(2), "Single 1", "4B", goal: 1), transfer(man(1), "4A", "Single 1")]]
+}
+
+test "nobody is turned out of bed for someone who could take their new bed instead" {
+  hospital = hospital_with([("Single 1", man(1)), ("Iso 1", man(2))], open: [:iso_1, :single_2])
+  expect propose(hospital, man(1)).map(proposal => proposal.moves)
+    == [[transfer(man(1), "Single 1", "Single 2")]]
+  expect propose(hospital, man(9)).map(proposal => proposal.moves)
+    == [[admission(man(9), "Single 2")]]
+}
+
 test "a chain that isn't the one that was asked for is turned away" {
   (leave, enter) = (transfer(woman(1), "4A", "5A", goal: 9), admission(man(9), "4B"))
   expect Proposal { moves: [leave, enter] }.answers(man(9), at("4B"))
@@ -118,6 +132,23 @@ test "so is the first that ends in an empty bed that she picks, for anyone who c
 
     shortest = fewest_displaced(hospital, seeker, [picked])
     expect propose(hospital, seeker, picked).first()?.displaced() == shortest
+    lengths_seen.add(shortest)
+  }
+
+  expect lengths_seen.size == 5
+}
+
+test "so is the first that takes someone who has a bed to another room" {
+  set_time_limit(120s)
+  var lengths_seen = Set<Int?>()
+  for seed in 0..1000 {
+    var rng = random.new(seed)
+    hospital = random_hospital(edit rng)
+    bed = rng.choice(hospital.beds.filter(it => it.occupant()?.is_settled == false)) else continue
+    seeker = bed.occupant() else continue
+    elsewhere = hospital.bed_ids().filter(id => hospital.beds[id].room != bed.room)
+    shortest = fewest_displaced(hospital, seeker, elsewhere)
+    expect propose(hospital, seeker).first()?.displaced() == shortest
     lengths_seen.add(shortest)
   }
 
