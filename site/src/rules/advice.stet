@@ -24,6 +24,10 @@ pub fn options(shift: Shift, patient: Patient, to: BedId? = none) -> List<Option
     search.is_fit_to_offer(shift.hospital, patient, to, option.moves)
   }
 
+  claim every option in result {
+    option.planned_fit <= tomorrow.empty_after(shift.hospital.beds, option.moves).size
+  }
+
   search.propose(shift.hospital, patient, to).map(proposal => weigh(shift, proposal))
 }
 

@@ -2,7 +2,7 @@
 // next person gets into it. This file decides whether a chain is safe, by rehearsing it on a copy
 // of the hospital.
 import ./bed { Bed, BedId, Move }
-import ./hospital { Hospital, mix_sexes }
+import ./hospital { Hospital, mix_sexes, same_building }
 import ./patient { Patient }
 import ./rooms { meets_needs }
 
@@ -79,13 +79,36 @@ spec fn are_apart(one: Move, other: Move) -> Bool {
   one.to != other.to and one.patient.id != other.patient.id
 }
 
-// Makes the move as if the cleaners had just been to its bed.
-pub fn make_after_cleaning(edit hospital: Hospital, move: Move) {
+// Makes the move as if the cleaners had just been to its bed, so it's only for a copy.
+fn make_after_cleaning(edit hospital: Hospital, move: Move) {
   if hospital.beds.get(move.to)?.state is some(:dirty(left)) {
     hospital.scrub(move.to, max(left, 0))
   }
 
   hospital.make(move)
+}
+
+// How the hospital would stand after these moves, if nothing else happened. Nobody else has left.
+pub fn outcome(hospital: Hospital, moves: [Move]) -> Hospital {
+  claim if succeeds {
+    same_building(hospital.beds, result.beds)
+      and identical(result.closed, hospital.closed)
+      and every i in 0..hospital.beds.size {
+        result.beds[i].occupant() == occupant_after(hospital.beds, moves, i)
+      }
+  }
+
+  var trial = hospital
+  for step, move in moves {
+    invariant same_building(hospital.beds, trial.beds)
+    invariant every i in 0..trial.beds.size {
+      trial.beds[i].occupant() == occupant_after(hospital.beds, moves[..step], i)
+    }
+
+    make_after_cleaning(edit trial, move)
+  }
+
+  trial
 }
 
 // Holds the bed of every move, or of none if the chain isn't safe or clashes with one that's

@@ -13,7 +13,7 @@ pub fn fit(hospital: Hospital, waiting: [Patient], planned: [Patient]) -> List<M
     move.to < hospital.beds.size and hospital.beds[move.to].is_empty()
   }
 
-  claim chain.is_safe(hospital, result)
+  claim chain.is_safe(hospital, result) and chain.respects_holds(hospital, result)
 
   var admissions = List<Move>()
   for to, guest in best_guests(hospital, waiting, planned) {

@@ -35,8 +35,7 @@ fn best_worth(hospital: Hospital, people: [(Patient, Int)]) -> Int {
   var best = best_worth(hospital, people[1..])
   for to in hospital.bed_ids() {
     if hospital.obstacle(patient, to) is not (none | some(:not_cleaned)) { continue }
-    var next = copy hospital
-    chain.make_after_cleaning(edit next, Move { patient, from: none, to, goal: patient.id })
+    next = chain.outcome(hospital, [Move { patient, from: none, to, goal: patient.id }])
     best = max(best, worth + best_worth(next, people[1..]))
   }
 

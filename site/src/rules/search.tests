@@ -88,8 +88,7 @@ fn has_way_in(
     for to in empty {
       if hospital.obstacle(patient, to) is not (none | some(:not_cleaned)) { continue }
       move = Move { patient, from, to, goal: seeker.id }
-      var next = copy hospital
-      chain.make_after_cleaning(edit next, move) catch _ { continue }
+      next = chain.outcome(hospital, [move]) catch _ { continue }
       if has_way_in(next, seeker, wanted, moved + [move], more - 1) { return true }
     }
   }

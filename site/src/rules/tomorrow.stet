@@ -1,5 +1,5 @@
 // The forecast for a shift's planned admissions, as the page shows it.
-import ./bed { BedId, Move }
+import ./bed { Bed, BedId, Move }
 import ./chain
 import ./clock { Minute }
 import ./forecast
@@ -27,14 +27,47 @@ pub fn places(shift: Shift) -> List<Place> {
 
 // How many of them would fit once this chain was done.
 pub fn fit_after(shift: Shift, moves: [Move]) -> Int {
-  var hospital = shift.hospital
-  for move in moves {
-    chain.make_after_cleaning(edit hospital, move) catch _ { panic("a proposed chain was refused") }
+  // Each of them has a different bed, which is empty now or which this chain empties.
+  claim result <= empty_after(shift.hospital.beds, moves).size
+
+  beds = beds_after(shift, moves)
+  prove every bed in beds { range_list(0, shift.hospital.beds.size)[bed] == bed }
+  prove every bed in beds { range_list(0, shift.hospital.beds.size).has(bed) }
+  prove every bed in beds { empty_after(shift.hospital.beds, moves).has(bed) }
+  proof pigeonhole(beds, bed => Int(bed), empty_after(shift.hospital.beds, moves))
+  beds.size
+}
+
+// The beds that they would have.
+fn beds_after(shift: Shift, moves: [Move]) -> List<BedId> {
+  claim every bed in result {
+    bed < shift.hospital.beds.size and chain.occupant_after(shift.hospital.beds, moves, bed) is none
   }
 
+  claim every i in 0..result.size {
+    every j in 0..i { result[i] != result[j] }
+  }
+
+  hospital = chain.outcome(shift.hospital, moves) catch _ { panic("a proposed chain was refused") }
   planned = still_to_come(shift)
   waiting = shift.unplaced().filter(patient => hospital.bed_of(patient.id) is none)
-  forecast.fit(hospital, waiting, planned).count(move => planned.has(move.patient))
+  forecast.fit(hospital, waiting, planned)
+    .filter(move => planned.has(move.patient))
+    .map(move => move.to)
+}
+
+// The beds that would be empty after these moves, if nobody went home.
+pub spec fn empty_after(beds: [Bed], moves: [Move]) -> [Int] {
+  range_list(0, beds.size).filter(id => chain.occupant_after(beds, moves, id) is none)
+}
+
+// Neither forecast depends at all on who is going home, or when.
+pub proof fn discharges_are_ignored(one: Shift, other: Shift, moves: [Move]) {
+  require identical(one.hospital, other.hospital), one.now == other.now
+  require one.waiting == other.waiting, one.script.arrivals == other.script.arrivals
+
+  claim places(one) == places(other)
+  claim fit_after(one, moves) == fit_after(other, moves)
 }
 
 fn still_to_come(shift: Shift) -> List<Patient> {

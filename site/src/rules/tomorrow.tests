@@ -1,4 +1,4 @@
-import ./fixtures { admission, hospital_with, man, shift_with, time }
+import ./fixtures { admission, at, hospital_with, man, shift_with, time, transfer }
 import ./script { Arrival, Departure }
 
 const planned = Arrival { patient: man(9), at: time(31), is_planned: true }
@@ -17,4 +17,29 @@ test "after one patient's chain, the others who are waiting still come first" {
   waiting = [1, 2].map(id => Arrival { patient: man(id), at: time(8) })
   shift = shift_with(hospital_with([], open: [:bay_4]), arrivals: waiting + [planned])
   expect fit_after(shift, [admission(man(1), "4A")]) == 0
+}
+
+test "a chain's forecast counts the bed that it empties, and not one that's due to be left" {
+  departure = Departure { patient: 2, expected: time(8), actual: time(8, 5) }
+  opening = hospital_with([("Single 1", man(1)), ("Single 2", man(2))], open: [
+    :single_1, :single_2, :bay_1,
+  ])
+  shy = [8, 9].map(id => Arrival { ..planned, patient: man(id, needs: :single) })
+  var shift = shift_with(opening, arrivals: shy, departures: [departure])
+  moves = [transfer(man(1), "Single 1", "1A")]
+  expect fit_after(shift, []) == 0 and fit_after(shift, moves) == 1
+  shift.advance()
+  expect fit_after(shift, moves) == 2
+}
+
+test "someone whom a chain admits doesn't take a second bed from the planned" {
+  arrivals = [Arrival { patient: man(1), at: time(8) }, planned]
+  shift = shift_with(hospital_with([], open: [:bay_4]), arrivals: arrivals)
+  expect fit_after(shift, [admission(man(1), "4A")]) == 1
+}
+
+test "an emergency that's yet to come isn't in the forecast" {
+  arrivals = [Arrival { patient: man(1), at: time(9) }, planned]
+  shift = shift_with(hospital_with([], open: [:single_1]), arrivals: arrivals)
+  expect places(shift) == [Place { patient: man(9), bed: at("Single 1") }]
 }
