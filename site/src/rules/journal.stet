@@ -3,6 +3,7 @@
 // a rule.
 import json { Json }
 import ./clock { Minute }
+import ./promises
 import ./script { Scenario }
 import ./shift { Order, Shift }
 
@@ -27,8 +28,15 @@ table first_seed(scenario: Scenario) -> Int {
 pub fn set_day(scenario: Scenario) -> Journal { Journal { scenario, seed: first_seed(scenario) } }
 
 pub fn Journal.replay(self) -> Shift {
+  // Whatever was saved, the promises are kept from the start, and from just after each decision.
+  claim promises.are_kept(Shift(script.write(@scenario, @seed)), result)
+  claim every Shift.run_until(earlier, _) returned _ { promises.are_kept(earlier, result) }
+
   var shift = Shift(script.write(@scenario, @seed))
   for decision in @decisions {
+    invariant promises.are_kept(Shift(script.write(@scenario, @seed)), shift)
+    invariant every Shift.run_until(earlier, _) returned _ { promises.are_kept(earlier, shift) }
+
     shift.run_until(decision.at)
 
     // Only orders that were obeyed are saved, so one that's refused was edited by hand.

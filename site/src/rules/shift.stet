@@ -6,6 +6,7 @@ import ./clock { Minute }
 import ./events { Cause, Entry, Event }
 import ./hospital { Hospital, Refusal }
 import ./patient { Patient, PatientId }
+import ./promises
 import ./rooms { Room }
 import ./script { Arrival, Script }
 import ./staff
@@ -39,6 +40,14 @@ pub type Shift {
   // There's one for each tick that has passed.
   pub readonly censuses: List<Census> = [],
 }
+  // Other files can only change a Shift through its methods, so this covers all that the page does.
+  claim every method { promises.are_kept(old self, self) }
+  // An order takes no time, so it cleans nothing.
+  claim every method except [advance, run_until] {
+    @now == old @now and every i, bed in old @hospital.beds {
+      if bed.state is :dirty(_) { i < @hospital.beds.size and @hospital.beds[i] == bed }
+    }
+  }
 
 pub fn Shift.new(take script: Script) -> Shift {
   var shift = Shift { hospital: script.opening, script }
@@ -76,7 +85,12 @@ pub fn Shift.expected_discharge(self, id: PatientId) -> Minute? {
 }
 
 // The beds that have a cleaner at work on them.
-pub fn Shift.being_cleaned(self) -> List<BedId> { staff.being_cleaned(@hospital, @cleaners()) }
+pub fn Shift.being_cleaned(self) -> List<BedId> {
+  claim result.size
+    <= if 21 * 60 <= @now < 30 * 60 { @script.rota.by_night } else { @script.rota.by_day }
+
+  staff.being_cleaned(@hospital, @cleaners())
+}
 
 // When this patient's booked chain should be done, unless the shift ends first.
 pub fn Shift.done_at(self, goal: PatientId) -> Minute? {
@@ -119,6 +133,13 @@ fn Shift.calls_for_decision(self, event: Event) -> Bool {
 }
 
 pub fn Shift.advance(edit self) {
+  claim @now == if old @now < 34 * 60 { old @now + 5 } else { old @now }
+
+  // A dirty bed stays as it is, unless it has one of the cleaners who are on duty.
+  claim every i, bed in old @hospital.beds {
+    if bed.state is :dirty(_) and not (old self).being_cleaned().has(i) { @hospital.beds[i] == bed }
+  }
+
   if @is_over() { return }
   @censuses.push(@census())
   cleaners = @cleaners()

@@ -26,6 +26,19 @@ test "a chain plays out with a clean between its moves" {
   expect shift.hospital.bed_of(9) == at("Iso 1") and shift.waiting.is_empty()
 }
 
+test "a deep clean takes 90 minutes, with a cleaner to spare and the bed booked over and over" {
+  opening = hospital_with([("Iso 1", man(1, needs: :isolation))])
+  var shift = shift_with(opening, arrivals: [Arrival { patient: infectious, at: time(8) }])
+  shift.obey(booking([(1, "Iso 2"), (9, "Iso 1")]))
+  while shift.hospital.bed_of(9) is none and not shift.is_over() {
+    shift.obey(:call_off(9))
+    shift.obey(booking([(9, "Iso 1")]))
+    shift.advance()
+  }
+
+  expect shift.now == time(9, 30)
+}
+
 test "a discharge frees its bed when it really happens, and not when it was expected" {
   late = Departure { patient: 1, expected: time(10), actual: time(13) }
   var shift = shift_with(hospital_with([("1A", man(1))]), departures: [late])

@@ -1,8 +1,9 @@
 // What the cleaners and the porters do as time passes.
 import ./bed { Bed, BedId, Move }
 import ./clock { Minute }
-import ./hospital { Hospital }
+import ./hospital { Hospital, same_building }
 import ./patient { PatientId }
+import ./promises
 
 pub type Headcount = Int where 1 <= it
 
@@ -16,7 +17,21 @@ pub fn Rota.on_duty(self, now: Minute) -> Headcount {
 // The beds that have a cleaner. They drop other work for a held bed, in the order of booking, and
 // otherwise take whichever is nearest to done.
 pub fn being_cleaned(hospital: Hospital, cleaners: Headcount) -> List<BedId> {
+  // Each has a dirty bed of their own, and none is idle while one is left.
   claim result.size <= cleaners
+  claim if result.size < cleaners {
+    every id, bed in hospital.beds {
+      if bed.state is :dirty(_) { result.has(id) }
+    }
+  }
+
+  claim every id in result {
+    id < hospital.beds.size and hospital.beds[id].state is :dirty(_)
+  }
+
+  claim every i in 0..result.size {
+    every j in 0..i { result[i] != result[j] }
+  }
 
   var dirty = hospital.bed_ids().filter(id => hospital.beds[id].state is :dirty(_))
   dirty.sort_by(id => {
@@ -29,13 +44,35 @@ pub fn being_cleaned(hospital: Hospital, cleaners: Headcount) -> List<BedId> {
 }
 
 pub fn clean_for_a_tick(edit hospital: Hospital, cleaners: Headcount) {
-  for id in being_cleaned(hospital, cleaners) { hospital.scrub(id, clock.tick) }
+  // Each cleaner does five minutes' work on one bed, and nothing else changes.
+  claim hospital.booked == old hospital.booked and identical(hospital.closed, old hospital.closed)
+  claim is_scrubbed(old hospital.beds, hospital.beds, being_cleaned(old hospital, cleaners))
+
+  beds = being_cleaned(hospital, cleaners)
+  for done, id in beds {
+    invariant is_scrubbed(old hospital.beds, hospital.beds, beds[..done])
+
+    hospital.scrub(id, clock.tick)
+  }
+}
+
+spec fn is_scrubbed(before: [Bed], after: [Bed], ids: [BedId]) -> Bool {
+  same_building(before, after) and every i in 0..before.size {
+    after[i].state == match before[i].state {
+      :dirty(left) if ids.has(i) => if left <= 5 { :clean } else { :dirty(left - 5) }
+      else => before[i].state
+    }
+  }
 }
 
 // Makes each booked move whose turn has come and whose bed is clean, and returns those moves.
 pub fn make_ready_moves(edit hospital: Hospital) -> List<Move> {
   // Whatever was booked, nobody is taken out of bed once settled, or put in a bed that's dirty.
   claim leaves_alone(old hospital.beds, hospital.beds)
+  claim same_building(old hospital.beds, hospital.beds)
+  claim every i in 0..hospital.beds.size {
+    promises.cleaning_takes_time((old hospital.beds)[i], hospital.beds[i], 0)
+  }
 
   var made = List<Move>(), stalled = Set<PatientId>()
   for move in copy hospital.booked {
