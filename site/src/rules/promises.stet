@@ -1,16 +1,62 @@
 // What holds between any moment of a shift and any later one, whatever the manager does. It's all
 // for claims to use, so it has its own figures and shares none with the code that it judges.
 import ./bed { Bed }
+import ./clock { Minute }
 import ./hospital { same_building }
-import ./patient { Patient }
+import ./patient { Patient, PatientId }
+import ./script { Script }
 import ./shift { Shift }
+
+// This is 06:00 on Tuesday.
+const morning = 30 * 60
 
 pub spec fn are_kept(before: Shift, after: Shift) -> Bool {
   (was, now) = (before.hospital.beds, after.hospital.beds)
   identical(after.script, before.script)
     and before.now <= after.now
     and same_building(was, now)
-    and every i in 0..was.size { cleaning_takes_time(was[i], now[i], after.now - before.now) }
+    and (every i in 0..was.size { cleaning_takes_time(was[i], now[i], after.now - before.now) })
+    and sleepers_stay(before, after)
+    and nobody_is_lost(before, after)
+}
+
+// Until 06:00, someone who is settled stays settled in the same bed, unless they go home.
+spec fn sleepers_stay(before: Shift, after: Shift) -> Bool {
+  every i, bed in before.hospital.beds {
+    if bed.state is :taken(patient) and patient.is_settled and after.now < morning {
+      after.hospital.beds.get(i) == bed or has_gone_home(after.script, patient.id, after.now)
+    }
+  }
+}
+
+// At 06:00, nobody is settled any longer.
+pub spec fn is_awake_by_morning(shift: Shift) -> Bool {
+  shift.now != morning or every bed in shift.hospital.beds {
+    if bed.state is :taken(patient) { not patient.is_settled }
+  }
+}
+
+// Until they've gone home, whoever has a bed keeps one, and nobody leaves the queue without one.
+spec fn nobody_is_lost(before: Shift, after: Shift) -> Bool {
+  (every bed in before.hospital.beds {
+    if bed.state is :taken(patient) { is_looked_after(after, patient.id) }
+  })
+    and every arrival in before.waiting {
+      after.waiting.has(arrival) or is_looked_after(after, arrival.patient.id)
+    }
+}
+
+spec fn is_looked_after(shift: Shift, id: PatientId) -> Bool {
+  has_a_bed(id, shift.hospital.beds) or has_gone_home(shift.script, id, shift.now)
+}
+
+// It goes by when they really leave, and not by when they were expected to.
+pub spec fn has_gone_home(script: Script, id: PatientId, now: Minute) -> Bool {
+  any departure in script.departures { departure.patient == id and departure.actual <= now }
+}
+
+pub spec fn has_a_bed(id: PatientId, beds: [Bed]) -> Bool {
+  any bed in beds { bed.state is :taken(patient) and patient.id == id }
 }
 
 // Unless the same person is in it, a bed has had no more cleaning than there's been time for. So it
@@ -27,7 +73,7 @@ pub spec fn cleaning_takes_time(was: Bed, now: Bed, minutes: Int) -> Bool {
 }
 
 // Whether the patient is in the bed, awake or asleep.
-pub spec fn is_in(patient: Patient, bed: Bed) -> Bool {
+spec fn is_in(patient: Patient, bed: Bed) -> Bool {
   bed.state is :taken(other) and other == Patient { ..patient, is_settled: other.is_settled }
 }
 

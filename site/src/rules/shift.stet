@@ -134,6 +134,7 @@ fn Shift.calls_for_decision(self, event: Event) -> Bool {
 
 pub fn Shift.advance(edit self) {
   claim @now == if old @now < 34 * 60 { old @now + 5 } else { old @now }
+  claim promises.is_awake_by_morning(self)
 
   // A dirty bed stays as it is, unless it has one of the cleaners who are on duty.
   claim every i, bed in old @hospital.beds {
@@ -241,6 +242,8 @@ fn Shift.follow_script(edit self) {
 }
 
 fn Shift.send_home(edit self, id: PatientId) {
+  proved require promises.has_gone_home(@script, id, @now)
+
   bed = @hospital.bed_of(id) else return
   patient = @hospital.beds[bed].occupant() else return
   @hospital.discharge(bed)
@@ -250,6 +253,8 @@ fn Shift.send_home(edit self, id: PatientId) {
 
 // The nurses settle people as the night goes on, and wake everyone in the morning.
 fn Shift.keep_night_hours(edit self) {
+  claim promises.is_awake_by_morning(self)
+
   if @now == clock.last_call { @record(:last_call) }
   if @now == clock.night_start { @record(:night_fell) }
   if @now == clock.night_end { @record(:morning_came) }

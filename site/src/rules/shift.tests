@@ -74,6 +74,21 @@ test "settling someone calls off their chain, and has to wait for the evening" {
   expect shift.hospital.booked.is_empty() and shift.hospital.bed_of(1) == at("Iso 1")
 }
 
+test "someone who is settled can't be booked until 06:00, though they can go home" {
+  leaving = Departure { patient: 2, expected: time(17), actual: time(19) }
+  var shift = shift_with(hospital_with([("1A", man(1)), ("1B", man(2))]), departures: [leaving])
+  shift.run_until(time(18))
+  for id in [1, 2] { shift.obey(:settle(id)) }
+  while shift.now < time(30) {
+    expect shift.obey(booking([(1, "2A")])) fails Refusal.settled
+    shift.advance()
+  }
+
+  expect shift.obey(:settle(1)) fails BadTiming {}
+  shift.obey(booking([(1, "2A")]))
+  expect shift.hospital.bed_of(1) == at("2A") and shift.patient(2) is none
+}
+
 test "the nurses leave a chain's people awake until an hour after they've moved" {
   // M1's bedtime is 21:30, and he moves at 21:45.
   var shift = chain_under_way(time(21, 15))

@@ -74,6 +74,12 @@ pub fn make_ready_moves(edit hospital: Hospital) -> List<Move> {
     promises.cleaning_takes_time((old hospital.beds)[i], hospital.beds[i], 0)
   }
 
+  claim every bed in old hospital.beds {
+    if bed.state is :taken(patient) { promises.has_a_bed(patient.id, hospital.beds) }
+  }
+
+  claim every move in result { promises.has_a_bed(move.patient.id, hospital.beds) }
+
   var made = List<Move>(), stalled = Set<PatientId>()
   for move in copy hospital.booked {
     if stalled.has(move.goal) { continue }
