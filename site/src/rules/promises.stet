@@ -1,8 +1,9 @@
 // What holds between any moment of a shift and any later one, whatever the manager does. It's all
 // for claims to use, so it has its own figures and shares none with the code that it judges.
-import ./bed { Bed }
+import ./bed { Bed, Move }
+import ./chain
 import ./clock { Minute }
-import ./hospital { same_building }
+import ./hospital { Hospital, same_building }
 import ./patient { Patient, PatientId }
 import ./script { Script }
 import ./shift { Shift }
@@ -75,6 +76,37 @@ pub spec fn cleaning_takes_time(was: Bed, now: Bed, minutes: Int) -> Bool {
 // Whether the patient is in the bed, awake or asleep.
 spec fn is_in(patient: Patient, bed: Bed) -> Bool {
   bed.state is :taken(other) and other == Patient { ..patient, is_settled: other.is_settled }
+}
+
+// Nothing more has been booked, and anyone who is new to a bed had it held for them, in an open
+// room.
+pub spec fn only_booked_moves(before: Hospital, after: Hospital) -> Bool {
+  only_these_moves(before, after, before.booked)
+}
+
+// The chain was safe. It has been added to what was booked, or carried out, and nothing else has.
+pub spec fn was_booked(before: Hospital, after: Hospital, moves: [Move]) -> Bool {
+  chain.is_safe(before, moves)
+    and chain.respects_holds(before, moves)
+    and only_these_moves(before, after, before.booked + moves)
+    and are_held_or_made(before.booked + moves, after)
+}
+
+pub spec fn are_held_or_made(moves: [Move], hospital: Hospital) -> Bool {
+  every move in moves {
+    hospital.booked.has(move) or hospital.beds.get(move.to)?.state == :taken(move.patient)
+  }
+}
+
+spec fn only_these_moves(before: Hospital, after: Hospital, moves: [Move]) -> Bool {
+  same_building(before.beds, after.beds)
+    and (every move in after.booked { moves.has(move) })
+    and every i, bed in after.beds {
+      if bed.state is :taken(patient) and not is_in(patient, before.beds[i]) {
+        not before.closed.has(bed.room)
+          and any move in moves { move.to == i and move.patient.id == patient.id }
+      }
+    }
 }
 
 // What holds from one moment to the next holds over any number of them.

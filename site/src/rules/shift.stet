@@ -48,6 +48,12 @@ pub type Shift {
       if bed.state is :dirty(_) { i < @hospital.beds.size and @hospital.beds[i] == bed }
     }
   }
+  // Only the manager opens or closes a room.
+  claim every method except [obey, close, reopen] {
+    identical(@hospital.closed, old @hospital.closed)
+  }
+  // Only she books a move, and nobody gets into a bed but by one that's booked.
+  claim every method except [obey, book] { promises.only_booked_moves(old @hospital, @hospital) }
 
 pub fn Shift.new(take script: Script) -> Shift {
   var shift = Shift { hospital: script.opening, script }
@@ -156,6 +162,37 @@ pub fn Shift.run_until(edit self, until: Minute) {
 }
 
 pub fn Shift.obey(edit self, order: Order) {
+  claim if fails { identical(self, old self) }
+  claim if order is not :book(_) { promises.only_booked_moves(old @hospital, @hospital) }
+
+  // Only a booking or a mark can be refused while the shift lasts.
+  claim if old @now < 34 * 60 and order is :call_off(_) | :close(_) | :reopen(_) { succeeds }
+
+  // A room opens or closes when she says so, and no other does.
+  claim if succeeds {
+    every room: Room {
+      @hospital.closed.has(room)
+        == (order == :close(room) or (old @hospital.closed.has(room) and order != :reopen(room)))
+    }
+  }
+
+  // From 18:00 until 06:00, anyone in a bed can be marked as settled.
+  claim if order is :settle(id) {
+    succeeds == (18 * 60 <= @now < 30 * 60 and promises.has_a_bed(id, old @hospital.beds))
+  }
+
+  claim if succeeds and order is :settle(id) {
+    any bed in @hospital.beds {
+      bed.state is :taken(patient) and patient.id == id and patient.is_settled
+    }
+  }
+
+  // However the order was made up, what's booked is a safe chain with just those steps.
+  claim if succeeds and order is :book(steps) {
+    (old self).moves_for(steps) returns moves
+      and promises.was_booked(old @hospital, @hospital, moves)
+  }
+
   if @is_over() { fail BadTiming {} }
   match order {
     :book(steps) => @book(steps)
@@ -169,6 +206,27 @@ pub fn Shift.obey(edit self, order: Order) {
 fn Shift.record(edit self, event: Event) { @log.push(Entry { at: @now, event }) }
 
 fn Shift.book(edit self, steps: [Step]) {
+  claim if fails { identical(self, old self) }
+  claim if succeeds {
+    (old self).moves_for(steps) returns moves
+      and promises.was_booked(old @hospital, @hospital, moves)
+  }
+
+  moves = @moves_for(steps)
+  chain.book(edit @hospital, moves)
+  last = moves[moves.size - 1]
+  @record(:booked(last.patient, last.to))
+  @make_ready_moves()
+}
+
+// The moves that these steps stand for, as things are now.
+fn Shift.moves_for(self, steps: [Step]) -> List<Move> {
+  claim if succeeds {
+    result.size == steps.size and every i, step in steps {
+      result[i].patient.id == step.patient and result[i].to == step.to
+    }
+  }
+
   last = steps.last() else fail Refusal.not_there
   var moves = List<Move>()
   for step in steps {
@@ -181,9 +239,7 @@ fn Shift.book(edit self, steps: [Step]) {
     })
   }
 
-  chain.book(edit @hospital, moves)
-  @record(:booked(moves[moves.size - 1].patient, last.to))
-  @make_ready_moves()
+  moves
 }
 
 fn Shift.make_ready_moves(edit self) {

@@ -111,6 +111,16 @@ test "a move is risky into a bay with a bug, or out of it to another bay" {
   expect risks == [true, false, true, false]
 }
 
+test "an order that's refused changes nothing, even if its first steps were fine" {
+  var shift = shift_with(hospital_with([("1A", man(1)), ("2A", woman(2))]))
+  before = copy shift
+  expect shift.obey(booking([])) fails Refusal.not_there
+  expect shift.obey(booking([(1, "3A"), (2, "3B")])) fails Refusal.other_sex
+  expect shift.obey(booking([(1, "3A"), (1, "4A")])) fails Refusal.already_booked
+  expect shift.obey(:book([Step { patient: 1, to: 30 }])) fails Refusal.no_such_bed
+  expect shift == before
+}
+
 test "nobody can be booked before they arrive, or after the shift" {
   var shift = shift_with(Hospital(), arrivals: [Arrival { patient: man(1), at: time(9) }])
   expect shift.obey(booking([(1, "1A")])) fails Refusal.not_there

@@ -69,7 +69,9 @@ spec fn is_scrubbed(before: [Bed], after: [Bed], ids: [BedId]) -> Bool {
 pub fn make_ready_moves(edit hospital: Hospital) -> List<Move> {
   // Whatever was booked, nobody is taken out of bed once settled, or put in a bed that's dirty.
   claim leaves_alone(old hospital.beds, hospital.beds)
-  claim same_building(old hospital.beds, hospital.beds)
+  claim promises.only_booked_moves(old hospital, hospital)
+  claim promises.are_held_or_made(old hospital.booked, hospital)
+  claim identical(hospital.closed, old hospital.closed)
   claim every i in 0..hospital.beds.size {
     promises.cleaning_takes_time((old hospital.beds)[i], hospital.beds[i], 0)
   }
