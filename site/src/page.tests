@@ -1,4 +1,4 @@
-// What the page tests share. They all play the first day, whose floor starts like this. A letter
+// What the page tests share. Most play the first day, whose floor starts like this. A letter
 // after a name is a specialty, and a need for a single room or for isolation is in brackets.
 //
 //   1A empty   1B M24     2A W25 m   2B W31     Single 1  M32 m (single)
@@ -12,8 +12,23 @@
 //
 // M41 (isolation) and M42 s are waiting. W43 m comes at 09:50, W44 s and M45 s at 11:20, and M46 c
 // at 12:05. The first to go home is W33, at 13:05.
-import test_tabs { BrowserTab, css }
+import json
+import test_tabs { BrowserTab, css, open_tab }
+import ./rules/clock { Minute }
 import ./rules/fixtures
+import ./rules/journal { Decision, Journal }
+
+pub fn open_saved(saved: Journal) -> BrowserTab {
+  tab = open_tab("/")
+  tab.store(:local, "shift", json.encode(saved))
+  tab.reload()
+  tab
+}
+
+// The first day at any time, even one at which the clock wouldn't stop.
+pub fn open_at(now: Minute, decisions: [Decision] = []) -> BrowserTab {
+  open_saved(Journal { ..journal.set_day(:ordinary), decisions, now })
+}
 
 pub fn bed(name: Str) -> Text { css("#bed-{fixtures.at(name)}") }
 
