@@ -1,6 +1,6 @@
 import json
 import test_tabs { css, open_tab, wait }
-import ./page { about_bed, bed, clock_of, skip_to }
+import ./page { about_bed, bed, clock_of, open_at, skip_to }
 import ./rules/fixtures
 import ./rules/journal { Decision, Journal }
 
@@ -98,4 +98,13 @@ test "a token shows its patient's sex, specialty and need, and lies on their bed
   (token, tile) = (tab.bounding_box(css(".piece", text: "W35")), tab.bounding_box(bed("4B")))
   expect tile.x < token.x + token.width / 2.0 < tile.x + tile.width
   expect tile.y < token.y + token.height / 2.0 < tile.y + tile.height
+}
+
+test "the running clock stops at the end of the shift, with its bar full" {
+  tab = open_at(fixtures.time(33, 50))
+  tab.click("Run")
+  wait(2s)
+  tab.click("Look back")
+  expect clock_of(tab) == "Tuesday 10:00" and tab.is_disabled("Run")
+  expect tab.attribute(css(".progress"), "style") == "width: 100%;"
 }

@@ -1,5 +1,8 @@
+import json
 import test_tabs { css, open_tab, wait }
-import ./page { about_bed, bed, clock_of, queue, skip_to, steps_of, waiter }
+import ./page { about_bed, bed, clock_of, first_day, open_at, queue, skip_to, steps_of, waiter }
+import ./rules/fixtures { booking, time }
+import ./rules/journal { Decision }
 
 with test_tabs
 
@@ -118,4 +121,43 @@ test "with three dirty beds and two cleaners, one bed has to wait" {
   expect about_bed(tab, "Single 2").starts_with("Single 2: being cleaned")
   expect about_bed(tab, "1B") == "1B: being cleaned, 30 min to go"
   expect about_bed(tab, "7B") == "7B: waiting for a cleaner, 30 min of work"
+}
+
+test "the panel opens on the first in the queue that she can help" {
+  tab = open_tab("/")
+  for bay in [1, 7] { tab.click("Close Bay {bay}") }
+  expect queue(tab)[0] == "M41 Any ward · Isolation room No way in 0 min"
+  expect tab.is_visible("A bed for M42")
+}
+
+test "a chain that would outlast the shift says so, before and after it's booked" {
+  // M30 takes the one empty isolation room, and leaves a deep clean with an hour to go.
+  tab = open_at(time(33), [Decision { at: time(33), order: booking([(30, "Iso 3")]) }])
+  expect tab.texts(css(".option h3")) == ["Straight in Not this shift"]
+  tab.click("Book option 1")
+  expect tab.texts(css(".under-way h3")) == ["For M41 Not this shift"]
+}
+
+test "undo stops the clock" {
+  tab = open_tab("/")
+  tab.click("Book option 1")
+  tab.click("Run")
+  wait(500ms)
+  tab.click("Undo")
+  wait(2s)
+  expect clock_of(tab) == "Monday 08:00"
+}
+
+test "if another tab has just given the bed away, her order is refused and isn't saved" {
+  tab = open_tab("/")
+  tab.click(waiter(42))
+  expect steps_of(tab, 1) == ["1 M42 admit to 3D"]
+  rival = Decision { at: time(8), order: booking([(24, "3D")]) }
+  tab.store(:local, "shift", json.encode(first_day(time(8), [rival])), is_heard: false)
+  tab.click("Book option 1")
+  expect tab.is_visible("Things have changed, so that can't be done now.")
+  tab.reload()
+  expect about_bed(tab, "3D").starts_with("3D: M24") and queue(tab).size == 2
+  tab.click("Undo")
+  expect about_bed(tab, "3D") == "3D: empty and clean" and tab.is_disabled("Undo")
 }

@@ -50,3 +50,12 @@ test "a chain that could spread the bug says so" {
   expect tab.texts(css(".option:nth-child(1) .costs .danger"))
     == ["Moving W44 could spread the bug"]
 }
+
+test "only a bay that has had the bug is drawn with it, or said to be clear of it" {
+  tab = open_tab("/")
+  tab.click("Close Bay 1")
+  skip_to(tab, "Monday 13:20")
+  expect tab.texts(css(".room.infected h3")) == ["Bay 4 women"]
+  expect tab.texts(css(".room.closed h3")) == ["Bay 1 men"]
+  expect tab.texts(css(".alerts strong")) == ["Suspected stomach bug in Bay 4."]
+}

@@ -1,5 +1,7 @@
 import test_tabs { css, open_tab }
-import ./page { bed, skip_to, waiter }
+import ./page { bed, open_at, skip_to, waiter }
+import ./rules/fixtures { booking, time }
+import ./rules/journal { Decision }
 
 with test_tabs
 
@@ -34,4 +36,27 @@ test "a move that risks the bug is logged and counted" {
   tab.click("Book option 1")
   expect tab.texts(css(".log li"))[0] == "15:50 W44 was admitted to 4B, risking the bug."
   expect tab.texts(css(".figures div"))[5] == "Bed moves 0 1 bug risk"
+}
+
+test "the log says who went home or was settled, when that ends a chain" {
+  // W33 goes home at 13:05, while she's waiting for the bed that W13 has left.
+  leaver = Decision { at: time(13), order: booking([(39, "1A"), (13, "7B"), (33, "Iso 3")]) }
+  expect open_at(time(13, 5), [leaver]).texts(css(".log li"))[..2]
+    == ["13:05 The chain for W33 was called off, as W33 went home.", "13:05 W33 went home from 8A."]
+
+  sleeper = Decision { at: time(18), order: booking([(14, "4B"), (17, "Single 2")]) }
+  tab = open_at(time(18), [sleeper])
+  tab.click(bed("Iso 2"))
+  tab.click("Mark as settled for the night")
+  expect tab.texts(css(".log li"))[..2] == [
+    "18:00 The chain for W17 was called off, as W17 is settled.",
+    "18:00 You marked W17 as settled.",
+  ]
+}
+
+test "the log says which bays she closed and reopened" {
+  tab = open_tab("/")
+  for button in ["Close Bay 1", "Close Bay 2", "Reopen Bay 1"] { tab.click(button) }
+  expect tab.texts(css(".log li"))[..3]
+    == ["08:00 You reopened Bay 1.", "08:00 You closed Bay 2.", "08:00 You closed Bay 1."]
 }

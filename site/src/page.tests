@@ -26,8 +26,12 @@ pub fn open_saved(saved: Journal) -> BrowserTab {
 }
 
 // The first day at any time, even one at which the clock wouldn't stop.
+pub fn first_day(now: Minute, decisions: [Decision]) -> Journal {
+  Journal { ..journal.set_day(:ordinary), decisions, now }
+}
+
 pub fn open_at(now: Minute, decisions: [Decision] = []) -> BrowserTab {
-  open_saved(Journal { ..journal.set_day(:ordinary), decisions, now })
+  open_saved(first_day(now, decisions))
 }
 
 pub fn bed(name: Str) -> Text { css("#bed-{fixtures.at(name)}") }
