@@ -1,5 +1,7 @@
 import test_tabs { css, open_tab, wait }
-import ./page { book_everyone_until, clock_of, queue, skip_to }
+import ./page { book_everyone_until, clock_of, open_at, queue, skip_to }
+import ./rules/fixtures { booking, time }
+import ./rules/journal { Decision }
 
 with test_tabs
 
@@ -21,9 +23,20 @@ test "a manager who always books the first option matches the autopilot" {
   book_everyone_until(tab, "Tuesday 10:00")
   expect tab.is_visible("You found beds for 14 of 14 people")
   expect tab.is_visible("You matched it on every measure.")
+  expect tab.count(css(".debrief .success")) == 0
   tab.click("Play this day again")
   expect clock_of(tab) == "Monday 08:00" and tab.count(css("dialog")) == 0
   expect tab.is_disabled("Undo")
+}
+
+test "the debrief counts her moves, and apart from them those that risked the bug" {
+  // Bay 4 has the bug at 14:00, so only W28's move is risky.
+  decisions = [(28, "8A"), (19, "1A"), (39, "1C")].map(step => {
+    Decision { at: time(14), order: booking([step]) }
+  })
+
+  tab = open_at(time(34), decisions)
+  expect tab.texts(css(".debrief tbody td:nth-child(2)"))[5..] == ["3", "1"]
 }
 
 test "after the shift she can look back and undo, but not give orders" {

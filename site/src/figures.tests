@@ -1,5 +1,7 @@
 import test_tabs { BrowserTab, css, open_tab }
-import ./page { skip_to }
+import ./page { open_at, open_saved, skip_to }
+import ./rules/fixtures { time }
+import ./rules/journal { Journal }
 
 with test_tabs
 
@@ -71,4 +73,30 @@ test "the chart grows to fit its highest figure" {
 test "the bar under someone who is waiting fills up over four hours" {
   tab = morning("Monday 11:20")
   expect tab.attribute(css("#waiter-42 .fuse"), "style") == "width: 83%;"
+}
+
+test "the chart grows for a long queue too" {
+  // By 13:00 on this day, eleven people are waiting and six beds are empty.
+  tab = open_saved(Journal { scenario: :winter, seed: 1, now: time(13) })
+  expect tab.texts(css(".chart .count")) == ["0", "6", "12"]
+}
+
+test "the chart shades the night, and marks the time" {
+  // The shift lasts 26 hours. The night starts after 13 of them, and lasts for 9.
+  // By 14:30, three discharges have left eight beds empty.
+  tab = open_at(time(14, 30))
+  expect tab.attribute(css("rect.night"), "x") == "50"
+  expect (tab.attribute(css("rect.night"), "width") else "").starts_with("34.6")
+  expect tab.attribute(css("path.now"), "d") == "M 25 0 V 8"
+}
+
+test "a wait is flagged everywhere once it's over four hours, and not before" {
+  flags = [".figures .bad", ".waiter.overdue", ".waits .danger"]
+  on_target = open_at(time(12))
+  expect flags.map(flag => on_target.count(css(flag))) == [0, 0, 0]
+
+  // M41 and M42 both came at 08:00.
+  over = open_at(time(12, 5))
+  expect flags.map(flag => over.count(css(flag))) == [1, 2, 2]
+  expect over.attribute(css("#waiter-42 .fuse"), "style") == "width: 100%;"
 }

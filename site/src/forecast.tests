@@ -1,5 +1,6 @@
 import test_tabs { BrowserTab, css, open_tab }
-import ./page { bed, book_everyone_until, skip_to, waiter }
+import ./page { bed, book_everyone_until, open_saved, skip_to, waiter }
+import ./rules/journal { Journal }
 
 with test_tabs
 
@@ -45,6 +46,7 @@ test "a chain says what it would do to tomorrow, and it does" {
   expect tab.texts(css(".option:nth-child(1) .tomorrow"))
     == ["0 of the planned would fit, instead of 1"]
   expect tab.count(css(".option:nth-child(2) .tomorrow")) == 0
+  expect tab.count(css(".tomorrow.success")) == 0
   tab.click("Book option 1")
   skip_to(tab, "Monday 09:00")
   expect score(tab) == "0 of 4 would fit"
@@ -73,6 +75,16 @@ test "the clock stops before bedtime, when a move can still make room for tomorr
   tab.click(bed("4A"))
   tab.click(bed("2D"))
   expect tab.texts(css(".tomorrow")) == ["3 of the planned would fit, instead of 2"]
+  expect tab.count(css(".tomorrow.success")) == 1
   tab.click("Book option 1")
   expect score(tab) == "3 of 4 would fit"
+}
+
+test "the score only looks good when everyone fits" {
+  tab = open_tab("/")
+  expect score(tab) == "1 of 4 would fit" and tab.count(css(".score.all")) == 0
+
+  // On this day, the discharges have made room for everyone by the evening.
+  roomy = open_saved(Journal { scenario: :ordinary, seed: 3, now: 20 * 60 })
+  expect score(roomy) == "4 of 4 would fit" and roomy.count(css(".score.all")) == 1
 }

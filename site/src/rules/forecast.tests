@@ -48,8 +48,10 @@ test "the forecast fits as many as trying everything does" {
     var rng = random.new(seed)
     hospital = random_hospital(edit rng)
     people = [100, 101, 102, 103].map(id => random_patient(edit rng, id))
-    worth =
-      fit(hospital, people[..1], people[1..]).sum(move => if move.goal == 100 { 10 } else { 1 })
-    expect worth == best_worth(hospital, people.map(it => (it, if it.id == 100 { 10 } else { 1 })))
+    for waiting in 1..=3 {
+      worths = people.map(it => (it, if it.id < 100 + waiting { 10 } else { 1 }))
+      admissions = fit(hospital, people[..waiting], people[waiting..])
+      expect admissions.sum(move => worths[move.goal - 100].1) == best_worth(hospital, worths)
+    }
   }
 }

@@ -1,5 +1,5 @@
 import ./chain
-import ./fixtures { admission, at, hospital_with, man, transfer, woman }
+import ./fixtures { admission, at, hospital_with, man, time, transfer, woman }
 
 const noon = 12 * 60
 
@@ -27,6 +27,15 @@ test "a chain waits for the cleaner behind one that was booked earlier" {
   expect finish_time(hospital, Rota { by_day: 2, by_night: 1 }, noon, 9) == noon + 30
   expect finish_time(hospital, Rota { by_day: 2, by_night: 1 }, 22 * 60, 9) == 24 * 60
   expect finish_time(hospital, Rota { by_day: 2, by_night: 1 }, clock.shift_end - 25, 9) is none
+}
+
+test "a chain's time allows for the cleaner who goes home at 21:00" {
+  var hospital = three_dirty_beds()
+  chain.book(edit hospital, [admission(woman(8), "Iso 1")])
+  chain.book(edit hospital, [admission(man(9), "1B")])
+
+  // 1B is half done at 21:00, and then has to wait until Iso 1 is finished at 22:15.
+  expect finish_time(hospital, Rota { by_day: 2, by_night: 1 }, time(20, 45), 9) == time(22, 30)
 }
 
 test "the moves of a chain are made in order, even if a later one's bed is ready first" {
