@@ -16,11 +16,18 @@ pub data Bed { room: Room, place: Size = 0, state: BedState = :clean }
 // `from` is none for an admission. `goal` is the patient whom the move's chain is for.
 pub data Move { patient: Patient, from: BedId?, to: BedId, goal: PatientId }
 
+// The claims about chains and forecasts go by these two as well as the code, so each has its own.
 pub fn Bed.occupant(self) -> Patient? {
+  claim every patient: Patient { (result == patient) == (@state == :taken(patient)) }
+
   if @state is :taken(patient) { patient } else { none }
 }
 
-pub fn Bed.is_empty(self) -> Bool { @state is not :taken(_) }
+pub fn Bed.is_empty(self) -> Bool {
+  claim result == (@state is :clean | :dirty(_))
+
+  @state is not :taken(_)
+}
 
 pub fn Bed.cleaning_left(self) -> Int {
   if @state is :dirty(minutes) { minutes } else { 0 }

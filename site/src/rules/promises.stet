@@ -1,5 +1,5 @@
-// What holds between any moment of a shift and any later one, whatever the manager does. It's all
-// for claims to use, so it has its own figures and shares none with the code that it judges.
+// What a shift promises, whatever its manager does. It's all for claims to use, so it has its own
+// figures and shares none with the code that it judges.
 import ./bed { Bed, Move }
 import ./chain
 import ./clock { Minute }
@@ -11,6 +11,7 @@ import ./shift { Shift }
 // This is 06:00 on Tuesday.
 const morning = 30 * 60
 
+// What holds between any moment of a shift and any later one.
 pub spec fn are_kept(before: Shift, after: Shift) -> Bool {
   (was, now) = (before.hospital.beds, after.hospital.beds)
   identical(after.script, before.script)

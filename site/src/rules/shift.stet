@@ -56,6 +56,9 @@ pub type Shift {
   claim every method except [obey, book] { promises.only_booked_moves(old @hospital, @hospital) }
 
 pub fn Shift.new(take script: Script) -> Shift {
+  claim result.now == 8 * 60
+  claim promises.are_kept(Shift { hospital: script.opening, script }, result)
+
   var shift = Shift { hospital: script.opening, script }
   shift.follow_script()
   shift
@@ -147,6 +150,11 @@ pub fn Shift.advance(edit self) {
     if bed.state is :dirty(_) and not (old self).being_cleaned().has(i) { @hospital.beds[i] == bed }
   }
 
+  // A bed that's left at the end of these five minutes has had none of them as cleaning.
+  claim every i, bed in old @hospital.beds {
+    if bed.state is :taken(_) { promises.cleaning_takes_time(bed, @hospital.beds[i], 0) }
+  }
+
   if @is_over() { return }
   @censuses.push(@census())
   cleaners = @cleaners()
@@ -158,6 +166,8 @@ pub fn Shift.advance(edit self) {
 }
 
 pub fn Shift.run_until(edit self, until: Minute) {
+  claim @now >= min(until, 34 * 60) and (@now == old @now or @now - 5 < until)
+
   while @now < until and not @is_over() { @advance() }
 }
 

@@ -72,6 +72,8 @@ pub fn make_ready_moves(edit hospital: Hospital) -> List<Move> {
   claim promises.only_booked_moves(old hospital, hospital)
   claim promises.are_held_or_made(old hospital.booked, hospital)
   claim identical(hospital.closed, old hospital.closed)
+
+  // Each bed that's left has all its cleaning to come, and nobody is left without one.
   claim every i in 0..hospital.beds.size {
     promises.cleaning_takes_time((old hospital.beds)[i], hospital.beds[i], 0)
   }
