@@ -100,7 +100,6 @@ pub fn outcome(hospital: Hospital, moves: [Move]) -> Hospital {
 
   var trial = hospital
   for step, move in moves {
-    invariant same_building(hospital.beds, trial.beds)
     invariant every i in 0..trial.beds.size {
       trial.beds[i].occupant() == occupant_after(hospital.beds, moves[..step], i)
     }

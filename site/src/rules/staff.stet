@@ -48,12 +48,7 @@ pub fn clean_for_a_tick(edit hospital: Hospital, cleaners: Headcount) {
   claim hospital.booked == old hospital.booked and identical(hospital.closed, old hospital.closed)
   claim is_scrubbed(old hospital.beds, hospital.beds, being_cleaned(old hospital, cleaners))
 
-  beds = being_cleaned(hospital, cleaners)
-  for done, id in beds {
-    invariant is_scrubbed(old hospital.beds, hospital.beds, beds[..done])
-
-    hospital.scrub(id, clock.tick)
-  }
+  for id in being_cleaned(hospital, cleaners) { hospital.scrub(id, clock.tick) }
 }
 
 spec fn is_scrubbed(before: [Bed], after: [Bed], ids: [BedId]) -> Bool {

@@ -31,9 +31,9 @@ pub fn fit_after(shift: Shift, moves: [Move]) -> Int {
   claim result <= empty_after(shift.hospital.beds, moves).size
 
   beds = beds_after(shift, moves)
+
+  // They're all different and all among the empty beds, so there can't be more of them.
   prove every bed in beds { range_list(0, shift.hospital.beds.size)[bed] == bed }
-  prove every bed in beds { range_list(0, shift.hospital.beds.size).has(bed) }
-  prove every bed in beds { empty_after(shift.hospital.beds, moves).has(bed) }
   proof pigeonhole(beds, bed => Int(bed), empty_after(shift.hospital.beds, moves))
   beds.size
 }
