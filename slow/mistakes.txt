@@ -1,0 +1,291 @@
+# Mistakes for plant.py. A line in brackets names the check that has to catch those below it: either
+# the proofs, or one file of tests. Each mistake has its file and title, the right text and the
+# wrong, in which \n is a line break.
+
+[prove]
+rules/hospital.stet: a move reopens the bay that it leaves
+- { @beds[from].state = left_by(move.patient) }
++ { @beds[from].state = left_by(move.patient); @closed.swap_remove(@beds[from].room) }
+rules/hospital.stet: calling off a chain reopens every bay
+- @booked.retain(move => move.goal != goal)
++ @booked.retain(move => move.goal != goal); @closed = Set()
+rules/hospital.stet: reopening one bay reopens them all
+- else { @closed.swap_remove(room) }
++ else { @closed = Set() }
+rules/rooms.stet: an isolation room has two beds
+- "Iso 2"    | 1
++ "Iso 2"    | 2
+rules/hospital.stet: a held bed doesn't keep its bay for that sex
+- @booked.any(move => move.patient.sex != patient.sex and
++ @booked.any(move => move.to == 0 and move.patient.sex != patient.sex and
+rules/chain.stet: a chain is rehearsed without the holds of other chains
+-   var trial = copy hospital\n  for step
++   var trial = copy hospital\n  trial.call_off(1)\n  for step
+rules/search.stet: a chain needn't be for this patient
+- and @last().patient == patient
++ and @last().patient.sex == patient.sex
+rules/search.stet: a chain needn't end in the picked bed
+- (to is none or to == @last().to)
++ (to is none or to != @last().from)
+rules/search.stet: a chain may move four others
+- most_displaced = 3
++ most_displaced = 4
+rules/advice.stet: the cards ignore the picked bed
+- search.propose(shift.hospital, patient, to).map
++ search.propose(shift.hospital, patient).map
+rules/advice.stet: a card's forecast adds the expected discharges
+- tomorrow.fit_after(shift, proposal.moves),
++ tomorrow.fit_after(shift, proposal.moves) + tomorrow.expected_discharges(shift).size,
+rules/tomorrow.stet: the forecast after a chain takes a bed to be left
+- forecast.fit(hospital, waiting, planned)
++ var hoped = hospital\n  if hoped.beds.size > 0 { hoped.discharge(0) }\n  forecast.fit(hoped, waiting, planned)
+rules/tomorrow.stet: the forecast leaves out the queue if discharges are expected
+- forecast.fit(shift.hospital, shift.unplaced(), planned)
++ forecast.fit(shift.hospital, shift.unplaced().filter(_ => shift.script.departures.is_empty()), planned)
+rules/staff.stet: a cleaner does a whole bed in a tick
+- hospital.scrub(id, clock.tick)
++ hospital.scrub(id, 90)
+rules/shift.stet: the cleaners go round twice in a tick
+-   @now += clock.tick
++   staff.clean_for_a_tick(edit @hospital, cleaners)\n  @now += clock.tick
+rules/shift.stet: the day's cleaners stay all night
+-   cleaners = @cleaners()
++   cleaners = @script.rota.by_day
+rules/shift.stet: booking a bed cleans it
+-   @record(:booked(last.patient, last.to))
++   @record(:booked(last.patient, last.to))\n  @hospital.scrub(last.to, 90)
+rules/shift.stet: a discharge leaves a clean bed
+-   @hospital.discharge(bed)
++   @hospital.discharge(bed)\n  @hospital.scrub(bed, 30)
+rules/shift.stet: a bed is cleaned for the five minutes before it was left
+-   staff.clean_for_a_tick(edit @hospital, cleaners)\n  @now += clock.tick\n  @make_ready_moves()
++   @now += clock.tick\n  @make_ready_moves()\n  staff.clean_for_a_tick(edit @hospital, cleaners)
+rules/bed.stet: a sleeper's bed counts as empty
+-   @state is not :taken(_)
++   @occupant()?.is_settled != false
+rules/shift.stet: people are woken at midnight
+- if @now == clock.night_end { @hospital.mark
++ if @now == clock.night_end or @now == clock.day { @hospital.mark
+rules/clock.stet: the night ends at 05:00
+- day + 6 * hour
++ day + 5 * hour
+rules/shift.stet: marking someone twice wakes them
+-   if patient.is_settled { return }
++   if patient.is_settled { @hospital.mark(bed, false); return }
+rules/shift.stet: people go home when they were expected to
+- it.actual == @now
++ it.expected == @now
+rules/shift.stet: an admission drops others from the queue
+- arrival.patient.id != move.patient.id
++ arrival.patient.id > move.patient.id
+rules/shift.stet: a bay reopens by itself when its bug has gone
+- { @record(:bug_cleared(bug.room)) }
++ { @record(:bug_cleared(bug.room)); @reopen(bug.room) }
+rules/shift.stet: an order holds its beds without a rehearsal
+-   chain.book(edit @hospital, moves)
++   for move in moves { @hospital.hold(move) }
+rules/journal.stet: a refused order starts the day again
+- catch _ { continue }
++ catch _ { shift = Shift(script.write(@scenario, @seed)); continue }
+
+[rules/search.tests]
+rules/search.stet: nobody makes way by going to the room that's being left
+-     if draft.beds.is_empty() { return false }\n    if mover.from
++     if not draft.beds.is_empty() and mover.from
+rules/search.stet: someone makes way when a shorter chain would do
+- hospital.beds[to].room != hospital.beds[from].room {
++ hospital.beds[to].room != hospital.beds[from].room and to == from {
+rules/search.stet: the chain with less cleaning isn't preferred
+- proposal.upgrades(hospital).size, cleaning)
++ proposal.upgrades(hospital).size, -cleaning)
+
+[rules/model.tests]
+rules/shift.stet: the clock doesn't stop for a chain that's called off
+- :arrived(_) | :called_off(_, _) | :bug_found(_) => true
++ :arrived(_) | :bug_found(_) => true\n    :called_off(_, _) => false
+rules/shift.stet: the clock stops for every discharge
+- :went_home(_, _) => not @unplaced().is_empty()
++ :went_home(_, _) => true
+rules/shift.stet: the clock stops for every move of a chain
+- move.patient.id == move.goal and not
++ move.patient.id > 0 and not
+rules/shift.stet: the clock stops when a bug leaves a bay that's open
+- :bug_cleared(room) => @hospital.closed.has(room)
++ :bug_cleared(_) => true
+rules/shift.stet: nurses settle someone who has a move booked
+- or @hospital.booking_of(patient.id) is not none {
++ {
+rules/shift.stet: closing a bay calls off every chain
+- if @hospital.beds[move.to].room == room {
++ if @hospital.beds[move.to].room.ward == room.ward {
+rules/staff.stet: cleaners take the longest job first
+- (turn, hospital.beds[id].cleaning_left())
++ (turn, -hospital.beds[id].cleaning_left())
+rules/journal.stet: undo leaves the clock where it was
+- { @now = decision.at }
++ { @now = max(@now, decision.at) }
+
+[rules/staff.tests]
+rules/staff.stet: a card's time supposes that the day's cleaners stay
+- rota.on_duty(at))
++ rota.on_duty(now))
+
+[rules/advice.tests]
+rules/staff.stet: a card has no time for a chain that ends with the shift
+- now..=clock.shift_end
++ now..clock.shift_end
+
+[rules/tomorrow.tests]
+rules/tomorrow.stet: a card's forecast forgets the queue
+- hospital.bed_of(patient.id) is none)
++ hospital.bed_of(patient.id) is not none)
+rules/tomorrow.stet: the forecast knows about emergencies that are to come
+- it.is_planned and it.at
++ it.at
+
+[app.tests]
+views/token.stet: an isolated patient has the badge of a single room
+- <PrivacyIcon kind={patient.needs}/>
++ <PrivacyIcon kind={:single}/>
+views/plan.stet: tokens lie off their beds
+- style.top="{spot.y}%"
++ style.top="{spot.x}%"
+views/plan.stet: a ward counts only its clean beds as empty
+- and bed.is_empty())
++ and bed.state == :clean)
+views/top_bar.stet: the shift's progress bar is half as long
+- 100.0 * clock
++ 50.0 * clock
+
+[plan.tests]
+views/token.stet: a token has the wrong ward's color
+- data-ward={patient.specialty}
++ data-ward={patient.specialty else :medical}
+views/bed_tile.stet: a discharge is late at its expected time
+- if expected < desk.shift.now { "Late" }
++ if expected <= desk.shift.now { "Late" }
+views/bed_tile.stet: a dirty bed is drawn as clean
+- class.clean={bed.state == :clean}
++ class.clean={bed.is_empty()}
+views/words.stet: a late discharge is still said to be expected
+-   if expected < shift.now {
++   if expected < shift.now - 1440 {
+views/plan.stet: an empty bay is labeled for women
+- else "either"
++ else "women"
+app.stet: the lights go down by day
+- class.dark={clock.is_night
++ class.dark={not clock.is_night
+selection.stet: a dirty bed is said not to do
+- if reason == :not_cleaned { none }
++ if reason == :occupied { none }
+views/bed_tile.stet: a bed that won't do isn't dimmed
+- class.unsuitable={@drawback is not none}
++ class.unsuitable={@drawback is none}
+views/bed_tile.stet: the bed of someone who is settled doesn't say so
+- if patient.is_settled { parts
++ if not patient.is_settled and patient.id > 99 { parts
+views/bed_tile.stet: the picked bed isn't marked
+- @is_selected or selection.target == id
++ @is_selected
+views/arrows.stet: a booked chain has no arrows
+- for move in desk.shift.hospital.booked key move.patient.id { <Arrow
++ for move in @proposed key move.patient.id { <Arrow
+views/forecast.stet: a discharge is counted as late at its expected time
+- time < desk.shift.now
++ time <= desk.shift.now
+
+[beds.tests]
+views/words.stet: a bay is said to be the other sex's
+- patient.sex == :female
++ patient.sex == :male
+
+[booking.tests]
+views/option_card.stet: a card names the wrong kind of room
+- room.kind == :isolation
++ room.kind == :single
+views/bed_tile.stet: every dirty bed has a cleaner
+- desk.shift.being_cleaned().has(id)
++ bed.state is :dirty(_)
+views/arrows.stet: arrows point backward
+- layout.arrow(desk.shift.hospital.beds[from], desk.shift.hospital.beds[move.to])
++ layout.arrow(desk.shift.hospital.beds[move.to], desk.shift.hospital.beds[from])
+views/option_card.stet: every card books the first chain
+- { selection.book(option) }
++ { selection.book(selection.options[0]) }
+views/words.stet: a chain that outlasts the shift is given as done
+- return "Not this shift"
++ return "In bed at once"
+selection.stet: the panel opens on someone who has no way in
+- picked() else first_with_way_in() else desk.shift.unplaced().first()
++ picked() else desk.shift.unplaced().first() else first_with_way_in()
+desk.stet: an order that's refused is saved
+-     trial.obey(order)
++     if trial.is_over() { trial.obey(order) }
+desk.stet: undo leaves the clock running
+-   @is_running = false\n  @saved.change(it => it.undo())
++   @saved.change(it => it.undo())
+
+[closing.tests]
+views/alerts.stet: any closed bay is said to be clear of the bug
+- is_closed and desk.shift.has_had_bug(room) and
++ is_closed and
+views/plan.stet: a bay with a bug isn't drawn as one
+- class.infected={@has_bug}
++ class.infected={@is_closed}
+
+[figures.tests]
+views/chart.stet: the chart doesn't grow with the empty beds
+- max(@longest_queue, @most_empty)
++ @longest_queue
+views/chart.stet: the chart doesn't grow with the queue
+- max(@longest_queue, @most_empty)
++ @most_empty
+views/chart.stet: the chart's night starts in the evening
+- x={across(clock.night_start)}
++ x={across(clock.evening)}
+views/chart.stet: the chart's line for now stays at the start
+- across(desk.shift.now)
++ across(clock.shift_start)
+views/queue.stet: the bar under a wait fills at half the speed
+- 100 * @wait.minutes
++ 50 * @wait.minutes
+views/queue.stet: the bar under a wait overflows
+- tally.target_wait, 100)
++ tally.target_wait, 1000)
+views/waits.stet: the table flags a wait of exactly four hours
+- row.waited > tally
++ row.waited >= tally
+views/figures.stet: the figure for long waits is red from the start
+- @figures.over_target > 0
++ @figures.over_target >= 0
+
+[forecast.tests]
+views/forecast.stet: one pip too many is filled
+- i < placed
++ i <= placed
+views/forecast.stet: the score is green though some don't fit
+- placed == total
++ placed > 0
+views/option_card.stet: a worse forecast is shown as good news
+- option.planned_fit > desk.planned_fit
++ option.planned_fit < desk.planned_fit
+
+[debrief.tests]
+views/debrief.stet: her worse figures are marked as better
+- is_better={row.yours < row.theirs}
++ is_better={row.yours > row.theirs}
+views/debrief.stet: a tie is marked as the autopilot's win
+- row.theirs < row.yours
++ row.theirs <= row.yours
+views/debrief.stet: moves and risky moves change places
+- :risky_moves => figures.risky_moves
++ :risky_moves => figures.transfers
+
+[log.tests]
+views/log.stet: a chain that's called off blames the wrong cause
+- ", as {patient.name()} went home"
++ ", as {patient.name()} is settled"
+views/log.stet: closing a bay is logged as reopening it
+- "You closed
++ "You reopened
