@@ -38,6 +38,8 @@ pub type Hospital {
       @booked[i].to != @booked[j].to and @booked[i].patient.id != @booked[j].patient.id
     }
   }
+  // Every bed that's held exists.
+  claim every move in @booked { move.to < @beds.size }
   // Only a bay has more than one bed, so nobody shares a single room or an isolation room.
   claim every i in 0..@beds.size {
     every j in 0..i { @beds[i].room != @beds[j].room or @beds[i].room.kind == :bay }
@@ -296,6 +298,7 @@ pub fn Hospital.hold(edit self, move: Move) {
   claim @booked == if succeeds { old @booked + [move] } else { old @booked }
   claim @beds == old @beds
 
+  if move.to >= @beds.size { fail Refusal.no_such_bed }
   if @booking_for(move.to) is not none { fail Refusal.held }
   if @booking_of(move.patient.id) is not none { fail Refusal.already_booked }
   @booked.push(move)

@@ -77,3 +77,8 @@ test "a closed bay stays closed, whatever is done in the others" {
   hospital.call_off(2)
   expect hospital.closed == Set.of([Room.bay_1, :bay_4])
 }
+
+test "a bed that doesn't exist can't be held" {
+  var hospital = Hospital()
+  expect hospital.hold(Move { ..admission(woman(1), "1A"), to: 30 }) fails :no_such_bed
+}
