@@ -42,6 +42,9 @@ rules/tomorrow.stet: the forecast after a chain takes a bed to be left
 rules/tomorrow.stet: the forecast leaves out the queue if discharges are expected
 - forecast.fit(shift.hospital, shift.unplaced(), planned)
 + forecast.fit(shift.hospital, shift.unplaced().filter(_ => shift.script.departures.is_empty()), planned)
+rules/tomorrow.stet: the forecast shows someone in another's bed
+- move.patient == patient)?.to
++ move.patient.sex == patient.sex)?.to
 rules/staff.stet: a cleaner does a whole bed in a tick
 - hospital.scrub(id, clock.tick)
 + hospital.scrub(id, 90)

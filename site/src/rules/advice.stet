@@ -25,7 +25,8 @@ pub fn options(shift: Shift, patient: Patient, to: BedId? = none) -> List<Option
   }
 
   claim every option in result {
-    option.planned_fit <= tomorrow.empty_after(shift.hospital.beds, option.moves).size
+    option.planned_fit == tomorrow.fit_after(shift, option.moves)
+      and option.planned_fit <= tomorrow.empty_after(shift.hospital.beds, option.moves).size
   }
 
   search.propose(shift.hospital, patient, to).map(proposal => weigh(shift, proposal))

@@ -4,6 +4,7 @@ import ./chain
 import ./clock { Minute }
 import ./forecast
 import ./patient { Patient }
+import ./rooms { meets_needs }
 import ./shift { Shift }
 
 // `bed` is none if the patient wouldn't fit.
@@ -18,10 +19,21 @@ pub fn places(shift: Shift) -> List<Place> {
     }
   }
 
+  // It's open, it isn't held, it suits its patient, and nobody else is shown in it.
+  claim every place in result {
+    if place.bed is some(bed) {
+      bed < shift.hospital.beds.size
+        and not shift.hospital.closed.has(shift.hospital.beds[bed].room)
+        and (every move in shift.hospital.booked { move.to != bed })
+        and meets_needs(shift.hospital.beds[bed].room, place.patient)
+        and every other in result { other.bed != bed or other.patient == place.patient }
+    }
+  }
+
   planned = still_to_come(shift)
   admissions = forecast.fit(shift.hospital, shift.unplaced(), planned)
   planned.map(patient => {
-    Place { patient, bed: admissions.first_where(move => move.patient.id == patient.id)?.to }
+    Place { patient, bed: admissions.first_where(move => move.patient == patient)?.to }
   })
 }
 
