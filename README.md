@@ -7,6 +7,7 @@ It's written in Stet, whose pages are experimental. It has no server, and saves 
     stet run --watch    # serves it at http://127.0.0.1:8080, and needs Node 22.15 or later
     stet test           # runs the tests, a few of them in Chromium
     stet prove          # proves the claims
+    slow/plant.py       # plants mistakes, to see that each is caught, in about 12 minutes
     stet release        # writes the site to site/dist
 
 ## How to use it
@@ -27,27 +28,53 @@ The shift ends with a comparison against an autopilot that played the same day. 
 
 ## The rules, and how each is kept
 
-These are proved, for every input, in site/src/rules.
+### Proved
 
-| Rule | Where |
+These hold for every input. The files are in site/src/rules.
+
+| Of any change to the hospital | Where |
 |-|-|
 | A move only goes into a bed that's empty, clean, open and not held for someone else. Nobody has two beds, and no bed is held for two people. | hospital.stet |
-| A bed that's been left is dirty, and becomes clean only when all its minutes of cleaning are done. | hospital.stet |
-| Everyone in a bed has the specialty, single room or isolation that they need, and no room has both women and men. | hospital.stet |
-| A move that breaks none of the rules is never refused. | hospital.stet |
-| Every chain that's proposed or booked keeps those room and bay requirements after each of its steps, and never moves anyone who is settled. The search isn't proved: each chain that it finds is rehearsed, and the rehearsal is. | chain.stet, search.stet, advice.stet |
-| Someone who is settled isn't moved by a chain that was booked earlier either. | hospital.stet, staff.stet |
-| The forecast never counts a bed that has someone in it, whenever they're expected to leave. | forecast.stet, tomorrow.stet |
+| Everyone in a bed has the specialty, single room or isolation that they need. No room has both women and men, and only a bay has more than one bed. | hospital.stet |
+| A single move that breaks none of the rules is never refused. | hospital.stet |
 
-That the forecast's beds are distinct and suit their patients is checked on every call, by the same rehearsal.
+| Of any tick of the clock, and any order | Where |
+|-|-|
+| A bed that's been left isn't clean, or anyone else's, for at least 30 minutes, or 90 after an isolated patient. A dirty bed only gets cleaner while time passes and it has one of the cleaners on duty. | shift.stet, staff.stet |
+| Someone who is settled stays settled, in the same bed, until 06:00 or until they go home. At 06:00 everyone is awake. She can mark anyone in a bed from 18:00 until then. | shift.stet |
+| Whoever has a bed keeps one until they really go home, however late that is, and nobody leaves the queue without one. | shift.stet |
+| Nobody gets into a bed but by a move that she booked. A refused order changes nothing. | shift.stet |
+| A room closes or reopens when she says so, and at no other time. | shift.stet, hospital.stet |
 
-These are only tested.
+promises.stet spells these out. The page shows the replay of a saved journal, which can only change a shift by ticks and orders. The minutes of cleaning, the settled marks and that nobody is lost are also proved from the start of a replay, and from each of its decisions, to its end, whatever the journal holds. Undo and a new shift are outside this, since they turn the clock back.
 
-- The search finds a shortest chain if there's one, and the forecast fits as many as can be fitted. Both are compared with trying everything, on random hospitals.
-- A booked chain can always finish, nobody is lost, and each cleaner does five minutes' work in five minutes. These are checked through randomly managed shifts.
-- A single or isolation room has just one bed.
-- When people are settled and woken, when chains are called off, and when the clock stops.
-- All that the page shows, including the waits, the times, the chart and the debrief.
+| Of the forecast, and of the one on each chain's card | Where |
+|-|-|
+| Neither depends at all on who is expected to go home, or when. | tomorrow.stet |
+| The forecast only counts beds that are empty now. A card only counts those, and the ones that its own chain empties. | tomorrow.stet, advice.stet |
+
+The proofs are about calls that return, so they don't rule out a panic. They stop at the values that the views are given.
+
+### Checked on every call
+
+The search and the forecast's matching aren't proved. Their answers go through checks that are, so nothing that breaks these rules is offered, booked or counted. A chain that fails is dropped or refused, and a forecast that fails panics.
+
+- After each step of a chain, everyone's room meets their needs and has one sex. No step moves someone who is settled, admits someone who has a bed, or enters a closed room or an occupied bed.
+- A chain moves each person once. It takes no bed or patient from a booked chain, and no bay that one holds for the other sex.
+- A chain that's offered leaves its patient in a bed, which is the one that she picked if she did, and moves at most three others.
+- The forecast's beds are distinct, open and not held, and suit their patients.
+
+A search that offered nothing, or a forecast of none, would pass these checks. The tests rule those out.
+
+### Only tested
+
+- The search finds a shortest chain if there's one, whether for someone waiting, for someone leaving a room, or to an empty bed that she picks. The forecast fits as many as can be fitted. Both are compared with trying everything, on random hospitals.
+- A chain that's offered can be booked and can always finish. If nothing else happens, it makes the moves on its card, at the time and with the forecast that the card gave.
+- Which beds the cleaners take, that they and the porters never dawdle, when nurses settle people, when chains are called off, and when the clock stops. Randomly managed shifts are compared with a plain version at every tick, in model.tests.
+- A journal replays to the shift that was played, and Undo goes back to just before the last decision.
+- The made-up days, and all that the page shows, including the waits, the times, the chart and the debrief.
+
+slow/mistakes.txt lists mistakes that could be made, each with the proof or the tests that catch it. The gate doesn't run it, so run `slow/plant.py` after changing a claim or a test.
 
 ## Other rules that you'll notice
 
@@ -61,6 +88,6 @@ These are only tested.
 
 ## The code
 
-site/src/rules has no vars or views. desk.stet, selection.stet and dialogs.stet hold the page's state, and site/src/views draws it. What's saved is a journal of the manager's decisions, which is played again through the rules, so saved text can't put a hospital in a state that breaks one. A change to script.stet changes what each day number means, and the page tests rely on day 662.
+site/src/rules has no vars or views. desk.stet, selection.stet and dialogs.stet hold the page's state, and site/src/views draws it. What's saved is a journal of the manager's decisions, which is played again through the rules, so saved text can't put a hospital in a state that breaks one. A change to script.stet changes what each day number means, and most page tests rely on day 662.
 
 The page uses Stet's look, icons, dialogs, toasts, tooltips, shortcuts and data tables. It leaves out extra/undo, since dropping the journal's last entry is already an undo, and one that outlasts a reload. It leaves out tabs, since the queue, the plan and the forecast have to be seen together.
