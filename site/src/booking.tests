@@ -1,8 +1,11 @@
 import json
 import test_tabs { css, open_tab, wait }
-import ./page { about_bed, bed, clock_of, first_day, open_at, queue, skip_to, steps_of, waiter }
+import ./page {
+  about_bed, bed, book_everyone_until, clock_of, first_day, open_at, open_saved, queue, skip_to,
+  steps_of, waiter,
+}
 import ./rules/fixtures { booking, time }
-import ./rules/journal { Decision }
+import ./rules/journal { Decision, Journal }
 
 with test_tabs
 
@@ -136,6 +139,16 @@ test "a chain that would outlast the shift says so, before and after it's booked
   expect tab.texts(css(".option h3")) == ["Straight in Not this shift"]
   tab.click("Book option 1")
   expect tab.texts(css(".under-way h3")) == ["For M41 Not this shift"]
+}
+
+test "the clock stops when a move partway through one chain opens a way in for someone else" {
+  // At 12:35, the chain for M43 gives Bay 3 to the women. It isn't done until 13:05.
+  tab = open_saved(Journal { scenario: :ordinary, seed: 20 })
+  book_everyone_until(tab, "Monday 12:20")
+  expect queue(tab)[1] == "M44 Cardiac · Same-sex bay No way in 0 min"
+  tab.click(each("Run", "Skip ahead"))
+  wait(5s)
+  expect clock_of(tab) == "Monday 12:35" and tab.is_visible("Book option 1")
 }
 
 test "undo stops the clock" {
