@@ -3,6 +3,7 @@ import storage
 import widgets/toasts
 import ./rules/clock
 import ./rules/journal { Decision, Journal }
+import ./rules/pace
 import ./rules/script { Scenario }
 import ./rules/shift { Order }
 import ./rules/tomorrow
@@ -28,8 +29,9 @@ task run_clock {
 
   loop {
     await sleep(real_time_per_tick)
-    go_to(@shift.now + clock.tick)
-    if @shift.needs_attention() or @is_over { @is_running = false }
+    var ahead = copy @shift
+    if pace.tick(edit ahead) { @is_running = false }
+    go_to(ahead.now)
   }
 }
 
@@ -40,8 +42,7 @@ pub fn pause() { @is_running = false }
 // Jumps to where the running clock would next stop by itself.
 pub fn skip() {
   var ahead = copy @shift
-  ahead.advance()
-  while not ahead.needs_attention() and not ahead.is_over() { ahead.advance() }
+  pace.skip(edit ahead)
   @is_running = false
   go_to(ahead.now)
 }

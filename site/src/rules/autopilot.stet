@@ -1,5 +1,6 @@
 // A manager who always books the first chain that's proposed, at once, and never closes a bay. It
 // gives the trainee something to measure a day against.
+import ./pace
 import ./script { Script }
 import ./search
 import ./shift { Shift, order_to_book }
@@ -7,8 +8,8 @@ import ./shift { Shift, order_to_book }
 pub fn play(script: Script) -> Shift {
   var shift = Shift(script)
   while not shift.is_over() {
-    if shift.needs_attention() { place_everyone(edit shift) }
-    shift.advance()
+    place_everyone(edit shift)
+    pace.skip(edit shift)
   }
 
   shift
