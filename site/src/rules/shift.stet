@@ -123,7 +123,8 @@ pub fn Shift.is_risky(self, move: Move) -> Bool {
 
 pub fn Shift.can_settle(self) -> Bool { clock.evening <= @now < clock.night_end }
 
-// Whether something has just happened that the manager may want to act on.
+// Whether something has just happened that the manager may want to act on. It's one of the reasons
+// for which `pace.tick` stops the clock.
 pub fn Shift.needs_attention(self) -> Bool {
   @log.any(entry => entry.at == @now and @calls_for_decision(entry.event))
 }
