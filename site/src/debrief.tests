@@ -1,7 +1,7 @@
 import test_tabs { css, open_tab, wait }
-import ./page { book_everyone_until, clock_of, open_at, queue, skip_to }
+import ./page { book_everyone_until, clock_of, open_at, open_saved, queue, skip_to }
 import ./rules/fixtures { booking, time }
-import ./rules/journal { Decision }
+import ./rules/journal { Decision, Journal }
 
 with test_tabs
 
@@ -27,6 +27,13 @@ test "a manager who always books the first option matches the autopilot" {
   tab.click("Play this day again")
   expect clock_of(tab) == "Monday 08:00" and tab.count(css("dialog")) == 0
   expect tab.is_disabled("Undo")
+}
+
+test "she doesn't beat it just because one booking made way for someone earlier in the queue" {
+  // At 09:40, M44 has no way in until the chain for W46 is booked.
+  tab = open_saved(Journal { scenario: :ordinary, seed: 12 })
+  book_everyone_until(tab, "Tuesday 10:00")
+  expect tab.texts(css(".comparison strong")) == ["You matched it on every measure."]
 }
 
 test "the debrief counts her moves, and apart from them those that risked the bug" {
