@@ -16,6 +16,9 @@ pub fn play(script: Script) -> Shift {
 }
 
 pub fn place_everyone(edit shift: Shift) {
+  // Nobody is left waiting with a chain on offer.
+  claim every patient in shift.unplaced() { search.propose(shift.hospital, patient).is_empty() }
+
   for patient in shift.unplaced() {
     proposal = search.propose(shift.hospital, patient).first() else continue
     shift.obey(order_to_book(proposal.moves)) catch _ { panic("a proposed chain was refused") }
