@@ -2,7 +2,7 @@
 // gives the trainee something to measure a day against.
 import ./pace
 import ./script { Script }
-import ./search
+import ./search { Proposal }
 import ./shift { Shift, order_to_book }
 
 pub fn play(script: Script) -> Shift {
@@ -15,12 +15,21 @@ pub fn play(script: Script) -> Shift {
   shift
 }
 
-pub fn place_everyone(edit shift: Shift) {
+// Booking one chain can make way for someone earlier in the queue, so it looks from the top each
+// time.
+fn place_everyone(edit shift: Shift) {
   // Nobody is left waiting with a chain on offer.
   claim every patient in shift.unplaced() { search.propose(shift.hospital, patient).is_empty() }
 
-  for patient in shift.unplaced() {
-    proposal = search.propose(shift.hospital, patient).first() else continue
+  while first_on_offer(shift) is some(proposal) {
     shift.obey(order_to_book(proposal.moves)) catch _ { panic("a proposed chain was refused") }
   }
+}
+
+fn first_on_offer(shift: Shift) -> Proposal? {
+  for patient in shift.unplaced() {
+    if search.propose(shift.hospital, patient).first() is some(proposal) { return proposal }
+  }
+
+  none
 }
