@@ -1,4 +1,4 @@
-import ./fixtures { at, booking, hospital_with, man, shift_with, time, woman }
+import ./fixtures { at, booking, hospital_with, man, shift_with, time, transfer, woman }
 import ./script { Bug, Departure }
 
 const infectious = woman(9, specialty: :medical, needs: :isolation)
@@ -109,6 +109,15 @@ test "a move is risky into a bay with a bug, or out of it to another bay" {
   risks =
     shift.log.filter_map(entry => if entry.event is :moved(_, is_risky) { is_risky } else { none })
   expect risks == [true, false, true, false]
+}
+
+test "a move isn't risky if it's made just before the bug is reported" {
+  opening = hospital_with([("1A", man(1)), ("2A", man(2))])
+  var shift = shift_with(opening, bugs: [Bug { room: :bay_1, from: time(8, 30), until: time(12) }])
+  shift.obey(booking([(1, "3A"), (2, "1A")]))
+  shift.run_until(time(8, 30))
+  expect shift.log[2..].map(entry => entry.event)
+    == [:moved(transfer(man(2), "2A", "1A"), false), :bug_found(:bay_1)]
 }
 
 test "an order that's refused changes nothing, even if its first steps were fine" {
