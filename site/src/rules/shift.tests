@@ -120,6 +120,25 @@ test "a move isn't risky if it's made just before the bug is reported" {
     == [:moved(transfer(man(2), "2A", "1A"), false), :bug_found(:bay_1)]
 }
 
+test "a move counts against her just when she had been told of its bug, and it hadn't cleared" {
+  // The second move is made at 08:30, and each bug starts and ends before, with or after it.
+  from = each(time(8), time(8, 25), time(8, 30), time(8, 35))
+  bug = Bug { room: each(Room.bay_1, :bay_2, :bay_3, :bay_4), from, until: from + each(5, 30, 60) }
+  var shift = shift_with(hospital_with([("1A", man(1)), ("2A", man(2))]), bugs: [bug])
+  shift.obey(booking([(1, "3A"), (2, "1A")]))
+  shift.run_until(time(10))
+  expect shift.hospital.bed_of(2) == at("1A")
+
+  var has_been_told = false
+  for entry in shift.log {
+    if entry.event is :bug_found(_) { has_been_told = true }
+    :moved(move, is_risky) = entry.event else continue
+    is_in_the_way =
+      [move.from else move.to, move.to].any(id => shift.hospital.beds[id].room == bug.room)
+    expect is_risky == (has_been_told and entry.at < bug.until and is_in_the_way)
+  }
+}
+
 test "an order that's refused changes nothing, even if its first steps were fine" {
   var shift = shift_with(hospital_with([("1A", man(1)), ("2A", woman(2))]))
   before = copy shift
