@@ -8,7 +8,7 @@ import ./hospital { Hospital, Refusal }
 import ./patient { Patient, PatientId }
 import ./promises
 import ./rooms { Room }
-import ./script { Arrival, Script }
+import ./script { Arrival, Bug, Script }
 import ./staff
 
 pub data Step { patient: PatientId, to: BedId }
@@ -107,11 +107,16 @@ pub fn Shift.done_at(self, goal: PatientId) -> Minute? {
 }
 
 pub fn Shift.has_bug(self, room: Room) -> Bool {
-  @script.bugs.any(bug => bug.room == room and bug.from <= @now < bug.until)
+  @script.bugs.any(bug => bug.room == room and @now < bug.until and @has_reported(bug))
 }
 
 pub fn Shift.has_had_bug(self, room: Room) -> Bool {
-  @script.bugs.any(bug => bug.room == room and bug.from <= @now)
+  @script.bugs.any(bug => bug.room == room and @has_reported(bug))
+}
+
+// The time alone can't say, since a tick's moves are made before its bugs are reported.
+fn Shift.has_reported(self, bug: Bug) -> Bool {
+  @log.has(Entry { at: bug.from, event: :bug_found(bug.room) })
 }
 
 // Whether the move goes into a bay with a suspected bug, or from such a bay to another.

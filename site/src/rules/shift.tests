@@ -1,5 +1,5 @@
 import ./fixtures { at, booking, hospital_with, man, shift_with, time, transfer, woman }
-import ./script { Bug, Departure }
+import ./script { Departure }
 
 const infectious = woman(9, specialty: :medical, needs: :isolation)
 
