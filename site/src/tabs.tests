@@ -1,9 +1,10 @@
 // Two tabs share one shift, and each hears of the other's changes a moment late.
 import json
 import test_tabs { open_tab, wait }
-import ./page { clock_of, open_at }
+import ./page { clock_of, first_day, open_at }
+import ./rules/clock
 import ./rules/fixtures { time }
-import ./rules/journal
+import ./rules/journal { Decision }
 
 with test_tabs
 
@@ -24,4 +25,34 @@ test "undo stops the clock, even if it's running in another tab" {
   second.click("Undo")
   wait(3s)
   expect clock_of(second) == "Monday 08:00"
+}
+
+const closing = Decision { at: time(8), order: :close(:bay_8) }
+
+// What another tab might make of a shift that has that one decision, and has got to 08:10.
+const elsewhere = [
+  first_day(time(8), []),
+  first_day(time(14), [closing]),
+  first_day(time(8, 10), [closing, Decision { at: time(8, 10), order: :close(:bay_2) }]),
+  journal.set_day(:winter),
+]
+
+test "no control changes a shift that she hasn't seen, and the tab then catches up" {
+  tab = open_at(time(8, 10), [closing])
+  newer = elsewhere[each(0..elsewhere.size)]
+  tab.store(:local, "shift", json.encode(newer), is_heard: false)
+  tab.click(each("Run", "Skip ahead", "Undo", "Book option 1", "Close Bay 1", "Reopen Bay 8"))
+  wait(1s)
+  expect tab.stored(:local, "shift") == json.encode(newer)
+  expect clock_of(tab) == "Monday {clock.time_of_day(newer.now)}" and tab.is_visible("Run")
+}
+
+test "any change from another tab stops this one's clock" {
+  tab = open_at(time(8, 10), [closing])
+  newer = elsewhere[each(0..elsewhere.size)]
+  tab.click("Run")
+  tab.store(:local, "shift", json.encode(newer))
+  expect tab.is_visible("Run")
+  wait(1s)
+  expect tab.stored(:local, "shift") == json.encode(newer)
 }
