@@ -222,12 +222,12 @@ views/words.stet: a chain that outlasts the shift is given as done
 selection.stet: the panel opens on someone who has no way in
 - picked() else first_with_way_in() else desk.shift.unplaced().first()
 + picked() else desk.shift.unplaced().first() else first_with_way_in()
-desk.stet: an order that's refused is saved
--     trial.obey(order)
-+     if trial.is_over() { trial.obey(order) }
+desk.stet: an order is saved over another tab's
+- if it != seen {
++ if it.now != seen.now {
 desk.stet: undo leaves the clock running
--   @is_running = false\n  @saved.change(it => it.undo())
-+   @saved.change(it => it.undo())
+-   @is_running = false\n  var earlier
++   var earlier
 
 [closing.tests]
 views/alerts.stet: any closed bay is said to be clear of the bug

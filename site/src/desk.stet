@@ -10,7 +10,8 @@ import ./rules/tomorrow
 
 const real_time_per_tick = 200ms
 
-live saved = storage.slot("shift", journal.set_day(:ordinary))
+// Tabs share the shift. If it changes in another, that's where she's playing, so this clock stops.
+live saved = storage.slot("shift", journal.set_day(:ordinary), on.outside_change: pause())
 
 pub live scenario = @saved.value.scenario
 pub live seed = @saved.value.seed
@@ -47,17 +48,14 @@ pub fn skip() {
   go_to(ahead.now)
 }
 
-fn go_to(time: clock.Minute) { @saved.change(it => it.now = time) }
+fn go_to(now: clock.Minute) { save(Journal { ..@saved.value, now }) }
 
 // An order is only saved if the shift accepts it.
 pub fn give(order: Order) {
-  @saved.change(it => {
-    var trial = it.replay()
-    trial.obey(order)
-    it.decisions.push(Decision { at: trial.now, order })
-  }) catch _ {
-    toasts.show("Things have changed, so that can't be done now.", kind: :warning)
-  }
+  var trial = copy @shift
+  trial.obey(order) catch _ { return refuse() }
+  decisions = @saved.value.decisions + [Decision { at: trial.now, order }]
+  save(Journal { ..@saved.value, decisions })
 }
 
 pub fn start(new_scenario: Scenario, new_seed: Int) {
@@ -67,5 +65,25 @@ pub fn start(new_scenario: Scenario, new_seed: Int) {
 
 pub fn undo() {
   @is_running = false
-  @saved.change(it => it.undo())
+  var earlier = copy @saved.value
+  earlier.undo()
+  save(earlier)
+}
+
+type ChangedElsewhere {}
+
+// A change was meant for the shift on the screen, so it's dropped if another tab has saved since.
+fn save(changed: Journal) {
+  seen = copy @saved.value
+  @saved.change(it => {
+    if it != seen { fail ChangedElsewhere {} }
+    it = changed
+  }) catch _ {
+    @saved.read_again()
+    refuse()
+  }
+}
+
+fn refuse() {
+  toasts.show("Things have changed, so that can't be done now.", kind: :warning)
 }
