@@ -44,6 +44,16 @@ test "picking someone twice goes back to the queue, and so does the clock moving
   expect tab.is_visible("A bed for M41")
 }
 
+test "a bed that she picked is let go if Undo puts someone back in it" {
+  tab = open_tab("/")
+  tab.click("Book option 1")
+  tab.click(bed("1A"))
+  tab.click(bed("7A"))
+  expect tab.is_visible("Only chains that end in 7A")
+  tab.click("Undo")
+  expect tab.texts(css(".verdict")) == [] and tab.is_visible("A bed for M41")
+}
+
 test "someone she marks as settled is left out of every chain" {
   tab = open_tab("/")
   tab.click(bed("Single 2"))
