@@ -1,5 +1,5 @@
 import test_tabs { css, open_tab }
-import ./page { about_bed, bed, skip_to, steps_of, waiter }
+import ./page { about_bed, bed, clock_of, skip_to, steps_of, waiter }
 
 with test_tabs
 
@@ -52,6 +52,22 @@ test "a bed that she picked is let go if Undo puts someone back in it" {
   expect tab.is_visible("Only chains that end in 7A")
   tab.click("Undo")
   expect tab.texts(css(".verdict")) == [] and tab.is_visible("A bed for M41")
+}
+
+test "a choice ends whenever people change beds, whoever changed them and though no time passes" {
+  (tab, other) = (open_tab("/"), open_tab("/"))
+  tab.click("Book option 1")
+  tab.click(bed("5B"))
+  tab.click(bed(each("1C", "3D", "7A")))
+  expect tab.count(css(".bed[aria-pressed=true]")) == 2
+  match each("undo", "undo elsewhere", "book elsewhere", "start elsewhere") {
+    "undo" => tab.click("Undo")
+    "undo elsewhere" => other.click("Undo")
+    "book elsewhere" => other.click("Book option 1")
+    else => for button in ["New shift", "Winter pressures", "Start"] { other.click(button) }
+  }
+
+  expect clock_of(tab) == "Monday 08:00" and tab.count(css(".bed[aria-pressed=true]")) == 0
 }
 
 test "someone she marks as settled is left out of every chain" {
