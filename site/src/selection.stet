@@ -75,9 +75,13 @@ pub fn preview(index: Size) { @previewed_index = index }
 
 pub fn clear() { (@chosen, @target, @previewed_index) = (none, none, 0) }
 
-// A choice lasts until the clock moves, so that each new arrival comes to her attention.
-task clear_as_time_passes {
-  restart on desk.shift.now
+live occupants = desk.shift.hospital.beds.map(bed => bed.occupant()?.id)
+
+// A choice lasts until the clock moves, so that each new arrival comes to her attention. It also
+// ends if anyone changes bed, as they can by Undo or from another tab, since hers may no longer be
+// empty.
+task clear_as_things_change {
+  restart on desk.shift.now, @occupants
 
   clear()
 }
