@@ -79,6 +79,14 @@ test "a new shift needs a day number, and the same number gives the same day" {
   expect queue(tab) == first_day
 }
 
+test "a day number that she has typed stays when she then picks a scenario" {
+  tab = open_tab("/")
+  tab.click("New shift")
+  tab.type("Day number", "1234")
+  tab.click("Winter pressures")
+  expect tab.value("Day number") == "1234"
+}
+
 test "opening the form stops the clock, and canceling it keeps the shift" {
   tab = open_tab("/")
   tab.click("Book option 1")
