@@ -1,7 +1,9 @@
+import json
 import test_tabs { css, open_tab, wait }
 import ./page { book_everyone_until, clock_of, open_at, open_saved, queue, skip_to }
 import ./rules/fixtures { booking, time }
 import ./rules/journal { Decision, Journal }
+import ./rules/script { Scenario }
 
 with test_tabs
 
@@ -85,6 +87,32 @@ test "a day number that she has typed stays when she then picks a scenario" {
   tab.type("Day number", "1234")
   tab.click("Winter pressures")
   expect tab.value("Day number") == "1234"
+}
+
+test "in whatever order she fills in the form, the shift has her last scenario and her last number" {
+  tab = open_tab("/")
+  tab.click("New shift")
+  var scenario = Scenario.ordinary, her_number: Int? = none
+  for _ in 0..3 {
+    match each("type", "roll", "pick") {
+      "type" => {
+        tab.type("Day number", "1234")
+        her_number = 1234
+      }
+      "roll" => {
+        tab.click("Random day")
+        her_number = tab.value("Day number").to_int()
+      }
+      else => {
+        scenario = if scenario == :winter { :short_staffed } else { :winter }
+        tab.click(scenario.label)
+      }
+    }
+  }
+
+  tab.click("Start")
+  seed = her_number else journal.set_day(scenario).seed
+  expect tab.stored(:local, "shift") == json.encode(Journal { scenario, seed })
 }
 
 test "opening the form stops the clock, and canceling it keeps the shift" {
