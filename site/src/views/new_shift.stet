@@ -12,8 +12,15 @@ fn random_day() -> Int { 1 + Random.below(9999) }
 pub view NewShift() {
   var scenario = desk.scenario
   var seed: Int? = if desk.is_over { random_day() } else { desk.seed }
+  var has_chosen_day = false
 
-  fn pick(choice: Scenario) { (@scenario, @seed) = (choice, journal.set_day(choice).seed) }
+  // Each scenario suggests a day, but not over one that she has chosen.
+  fn pick(choice: Scenario) {
+    @scenario = choice
+    if not @has_chosen_day { @seed = journal.set_day(choice).seed }
+  }
+
+  fn roll() { (@seed, @has_chosen_day) = (random_day(), true) }
 
   fn start() {
     desk.start(@scenario, @seed else return)
@@ -39,8 +46,11 @@ pub view NewShift() {
         }
       </fieldset>
       <div class="day">
-        <label>"Day number" <input inputmode="numeric" value={edit @seed}/></label>
-        <button type="button" on.click={@seed = random_day()}>
+        <label>
+          "Day number"
+          <input inputmode="numeric" value={edit @seed} on.input={@has_chosen_day = true}/>
+        </label>
+        <button type="button" on.click={roll()}>
           <Icon name={icons.dices}/>"Random day"
         </button>
       </div>
