@@ -90,6 +90,12 @@ rules/shift.stet: an order holds its beds without a rehearsal
 rules/journal.stet: a refused order starts the day again
 - catch _ { continue }
 + catch _ { shift = Shift(script.write(@scenario, @seed)); continue }
+rules/shift.stet: someone is admitted as if a bay would do
+- arrival.patient.id == id)?.patient
++ arrival.patient.id == id).map(it => Patient { ..it.patient, needs: :bay })
+rules/shift.stet: someone joins the queue without their specialty
+- @waiting.push(arrival)
++ @waiting.push(Arrival { ..arrival, patient: Patient { ..arrival.patient, specialty: none } })
 
 [rules/search.tests]
 rules/search.stet: nobody makes way by going to the room that's being left

@@ -76,7 +76,24 @@ pub spec fn cleaning_takes_time(was: Bed, now: Bed, minutes: Int) -> Bool {
 
 // Whether the patient is in the bed, awake or asleep.
 spec fn is_in(patient: Patient, bed: Bed) -> Bool {
-  bed.state is :taken(other) and other == Patient { ..patient, is_settled: other.is_settled }
+  bed.state is :taken(other) and is_same_person(other, patient)
+}
+
+// Everyone in a bed or bound for one has the sex and the needs that they came with.
+pub spec fn are_as_they_came(script: Script, hospital: Hospital) -> Bool {
+  (every bed in hospital.beds {
+    if bed.state is :taken(patient) { came_as(script, patient) }
+  }) and every move in hospital.booked { came_as(script, move.patient) }
+}
+
+pub spec fn came_as(script: Script, patient: Patient) -> Bool {
+  (any bed in script.opening.beds { is_in(patient, bed) })
+    or (any move in script.opening.booked { is_same_person(move.patient, patient) })
+    or any arrival in script.arrivals { is_same_person(arrival.patient, patient) }
+}
+
+spec fn is_same_person(one: Patient, other: Patient) -> Bool {
+  one == Patient { ..other, is_settled: one.is_settled }
 }
 
 // Nothing more has been booked, and anyone who is new to a bed had it held for them, in an open
@@ -105,7 +122,7 @@ spec fn only_these_moves(before: Hospital, after: Hospital, moves: [Move]) -> Bo
     and every i, bed in after.beds {
       if bed.state is :taken(patient) and not is_in(patient, before.beds[i]) {
         not before.closed.has(bed.room)
-          and any move in moves { move.to == i and move.patient.id == patient.id }
+          and any move in moves { move.to == i and is_same_person(move.patient, patient) }
       }
     }
 }

@@ -40,6 +40,9 @@ pub type Shift {
   // There's one for each tick that has passed.
   pub readonly censuses: List<Census> = [],
 }
+  // Nobody is made up, and nobody's needs are changed to suit a bed.
+  claim every arrival in @waiting { @script.arrivals.has(arrival) }
+  claim promises.are_as_they_came(@script, @hospital)
   // Other files can only change a Shift through its methods, so this covers all that the page does.
   claim every method { promises.are_kept(old self, self) }
   // An order takes no time, so it cleans nothing.
@@ -241,6 +244,10 @@ fn Shift.moves_for(self, steps: [Step]) -> List<Move> {
     result.size == steps.size and every i, step in steps {
       result[i].patient.id == step.patient and result[i].to == step.to
     }
+  }
+
+  claim if succeeds {
+    every move in result { promises.came_as(@script, move.patient) }
   }
 
   last = steps.last() else fail Refusal.not_there
