@@ -96,6 +96,9 @@ rules/shift.stet: someone is admitted as if a bay would do
 rules/shift.stet: someone joins the queue without their specialty
 - @waiting.push(arrival)
 + @waiting.push(Arrival { ..arrival, patient: Patient { ..arrival.patient, specialty: none } })
+rules/chain.stet: a card's forecast counts the beds that another chain holds
+-   var trial = hospital\n
++   var trial = hospital\n  trial.call_off(41)\n
 
 [rules/search.tests]
 rules/search.stet: nobody makes way by going to the room that's being left

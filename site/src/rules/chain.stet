@@ -98,6 +98,13 @@ pub fn outcome(hospital: Hospital, moves: [Move]) -> Hospital {
       }
   }
 
+  // Other chains keep their beds.
+  claim if succeeds {
+    every held in hospital.booked {
+      if is_left_out(held, moves) { result.booked.has(held) }
+    }
+  }
+
   var trial = hospital
   for step, move in moves {
     invariant every i in 0..trial.beds.size {
@@ -167,6 +174,6 @@ fn rehearse(hospital: Hospital, moves: [Move]) {
   }
 }
 
-spec fn is_left_out(held: Move, moves: [Move]) -> Bool {
+pub spec fn is_left_out(held: Move, moves: [Move]) -> Bool {
   every move in moves { move.patient.id != held.patient.id }
 }

@@ -56,6 +56,15 @@ fn beds_after(shift: Shift, moves: [Move]) -> List<BedId> {
     bed < shift.hospital.beds.size and chain.occupant_after(shift.hospital.beds, moves, bed) is none
   }
 
+  // None is closed, or held for someone whom this chain doesn't move.
+  claim every bed in result {
+    bed < shift.hospital.beds.size
+      and not shift.hospital.closed.has(shift.hospital.beds[bed].room)
+      and every held in shift.hospital.booked {
+        held.to != bed or not chain.is_left_out(held, moves)
+      }
+  }
+
   claim every i in 0..result.size {
     every j in 0..i { result[i] != result[j] }
   }
