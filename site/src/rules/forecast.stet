@@ -17,7 +17,8 @@ pub fn fit(hospital: Hospital, waiting: [Patient], planned: [Patient]) -> List<M
 
   var admissions = List<Move>()
   for to, guest in best_guests(hospital, waiting, planned) {
-    if guest is some(patient) and to < hospital.beds.size and hospital.beds[to].is_empty() {
+    if guest is some(patient) {
+      if not hospital.beds[to].is_empty() { panic("the forecast counts a bed that's taken") }
       admissions.push(Move { patient, from: none, to, goal: patient.id })
     }
   }

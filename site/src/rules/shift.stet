@@ -282,7 +282,7 @@ fn Shift.call_off(edit self, goal: PatientId, cause: Cause) {
 fn Shift.settle(edit self, id: PatientId) {
   if not @can_settle() { fail BadTiming {} }
   bed = @hospital.bed_of(id) else fail Refusal.not_there
-  patient = @hospital.beds[bed].occupant() else fail Refusal.not_there
+  patient = @hospital.beds[bed].occupant() else panic("their bed is empty")
   if patient.is_settled { return }
   @hospital.mark(bed, true)
   @record(:settled(patient))
@@ -323,8 +323,8 @@ fn Shift.follow_script(edit self) {
 fn Shift.send_home(edit self, id: PatientId) {
   proved require promises.has_gone_home(@script, id, @now)
 
-  bed = @hospital.bed_of(id) else return
-  patient = @hospital.beds[bed].occupant() else return
+  bed = @hospital.bed_of(id) else panic("only someone who has a bed goes home")
+  patient = @hospital.beds[bed].occupant() else panic("their bed is empty")
   @hospital.discharge(bed)
   @record(:went_home(patient, bed))
   if @hospital.booking_of(id) is some(move) { @call_off(move.goal, :went_home(patient)) }

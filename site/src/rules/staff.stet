@@ -82,7 +82,8 @@ pub fn make_ready_moves(edit hospital: Hospital) -> List<Move> {
   var made = List<Move>(), stalled = Set<PatientId>()
   for move in copy hospital.booked {
     if stalled.has(move.goal) { continue }
-    hospital.make(move) catch _ {
+    hospital.make(move) catch reason {
+      if reason != :not_cleaned { panic("a booked chain only ever waits for a clean") }
       stalled.add(move.goal)
       continue
     }
