@@ -99,6 +99,12 @@ rules/shift.stet: someone joins the queue without their specialty
 rules/chain.stet: a card's forecast counts the beds that another chain holds
 -   var trial = hospital\n
 +   var trial = hospital\n  trial.call_off(41)\n
+rules/pace.stet: the clock only stops for the first person who had no way in
+- or stuck.any(
++ or stuck[..min(stuck.size, 1)].any(
+rules/autopilot.stet: the autopilot books one chain at each stop
+- while first_on_offer
++ if first_on_offer
 
 [rules/search.tests]
 rules/search.stet: nobody makes way by going to the room that's being left
@@ -211,6 +217,18 @@ views/forecast.stet: a discharge is counted as late at its expected time
 views/words.stet: a bay is said to be the other sex's
 - patient.sex == :female
 + patient.sex == :male
+views/bed_tile.stet: a dirty bed without a cleaner says that it's being cleaned
+- if @has_cleaner { "Cleaning" } else { "Dirty" }
++ if @has_cleaner { "Cleaning" } else { "Cleaning" }
+views/words.stet: a held bed is said to be closed
+- :held => "Held"
++ :held => "Closed"
+views/words.stet: a bay is said not to be isolated for someone who needs a single room
+- else { "Shared" }
++ else { "Not isolated" }
+views/bed_tile.stet: a deep clean is shown as half an hour
+- {@drawback else "{minutes} min"}
++ {@drawback else "{min(minutes, 30)} min"}
 
 [booking.tests]
 views/option_card.stet: a card names the wrong kind of room
@@ -237,6 +255,18 @@ desk.stet: an order is saved over another tab's
 desk.stet: undo leaves the clock running
 -   @is_running = false\n  var earlier
 +   var earlier
+views/under_way.stet: every chain under way is given the first one's time
+- desk.shift.done_at(goal)
++ desk.shift.done_at(desk.shift.hospital.booked[0].goal)
+views/under_way.stet: Call off always ends the first chain
+- :call_off(goal)
++ :call_off(desk.shift.hospital.booked[0].goal)
+views/figures.stet: those with a chain booked aren't counted as waiting
+- desk.shift.waiting.size
++ desk.shift.unplaced().size
+desk.stet: skipping leaves the clock running
+-   @is_running = false\n  go_to(ahead.now)
++   go_to(ahead.now)
 
 [closing.tests]
 views/alerts.stet: any closed bay is said to be clear of the bug
@@ -245,6 +275,12 @@ views/alerts.stet: any closed bay is said to be clear of the bug
 views/plan.stet: a bay with a bug isn't drawn as one
 - class.infected={@has_bug}
 + class.infected={@is_closed}
+views/alerts.stet: a bay is said to be clear while it has the bug
+- and not desk.shift.has_bug(room) {
++ {
+views/option_card.stet: a card blames the wrong person for the risk
+- "Moving {move.patient.name()} could
++ "Moving {option.moves[0].patient.name()} could
 
 [figures.tests]
 views/chart.stet: the chart doesn't grow with the empty beds
@@ -282,6 +318,9 @@ views/forecast.stet: the score is green though some don't fit
 views/option_card.stet: a worse forecast is shown as good news
 - option.planned_fit > desk.planned_fit
 + option.planned_fit < desk.planned_fit
+views/forecast.stet: the outcome comes an hour early
+- desk.shift.now < clock.planned_arrive
++ desk.shift.now < clock.night_end
 
 [debrief.tests]
 views/debrief.stet: her worse figures are marked as better
@@ -293,6 +332,12 @@ views/debrief.stet: a tie is marked as the autopilot's win
 views/debrief.stet: moves and risky moves change places
 - :risky_moves => figures.risky_moves
 + :risky_moves => figures.transfers
+views/debrief.stet: Play this day again starts an ordinary day
+- desk.start(desk.scenario, desk.seed)
++ desk.start(:ordinary, desk.seed)
+views/new_shift.stet: the form ignores the day number
+- desk.start(@scenario, @seed else return)
++ desk.start(@scenario, journal.set_day(@scenario).seed)
 
 [log.tests]
 views/log.stet: a chain that's called off blames the wrong cause
@@ -301,3 +346,40 @@ views/log.stet: a chain that's called off blames the wrong cause
 views/log.stet: closing a bay is logged as reopening it
 - "You closed
 + "You reopened
+views/log.stet: the news has the time now, and not when it happened
+- clock.time_of_day(latest.at)
++ clock.time_of_day(desk.shift.now)
+views/log.stet: a bug that has cleared is logged as found
+- "{room.label} is clear of the bug."
++ "A bug is suspected in {room.label}."
+
+[panel.tests]
+views/patient_panel.stet: one empty bed that won't do is said to do
+- (1, 0) => "1 bed is empty, but it won't do
++ (1, 0) => "1 bed is empty, and it will do
+views/patient_panel.stet: a full hospital is said to have a bed
+- "No bed is empty."
++ "1 bed is empty."
+views/patient_panel.stet: someone with a booked move is told of the wrong bed
+- words.bed_name(desk.shift, move.to)} is held
++ words.bed_name(desk.shift, move.from else 0)} is held
+views/patient_panel.stet: she's told to wait for 06:00 by day
+- bed.occupant()?.is_settled == true
++ bed.occupant()?.is_settled == false
+views/patient_panel.stet: she's told to wait for chains when none is under way
+- if not hospital.booked.is_empty() {
++ if hospital.booked.is_empty() {
+views/patient_panel.stet: she's told to move people at night
+- and not clock.is_night(desk.shift.now)
++ and not clock.is_night(0)
+views/patient_panel.stet: she's told to make room when everyone fits
+- desk.planned_fit < desk.places.size
++ desk.planned_fit <= desk.places.size
+views/patient_panel.stet: someone who is settled can be marked again
+- can_settle() and not patient.is_settled
++ can_settle()
+
+[tabs.tests]
+desk.stet: the clock runs on after another tab's change
+- on.outside_change: pause()
++ on.outside_change: {}

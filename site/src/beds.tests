@@ -1,5 +1,7 @@
 import test_tabs { css, open_tab }
-import ./page { about_bed, bed, clock_of, skip_to, steps_of, waiter }
+import ./page { about_bed, bed, clock_of, open_at, skip_to, steps_of, waiter }
+import ./rules/fixtures { booking, time }
+import ./rules/journal { Decision }
 
 with test_tabs
 
@@ -12,6 +14,20 @@ test "each empty bed says why it won't do for the patient" {
   expect tab.texts(bed("3D")) == ["3D Empty"] and tab.texts(bed("7B")) == ["7B Cleaning Wrong ward"]
   tab.click(bed("2C"))
   expect tab.texts(bed("1A")) == ["1A Empty Men's bay"]
+}
+
+test "a bed says if it's held, or shared when the patient needs a single room" {
+  tab = open_tab("/")
+  tab.click("Book option 2")
+  expect tab.texts(bed("Single 2")) == ["Cleaning Held"]
+  tab.click(bed("Single 3"))
+  expect tab.texts(bed("7B")) == ["7B Dirty Shared"]
+}
+
+test "a bed shows all of a deep clean" {
+  tab = open_at(time(33), [Decision { at: time(33), order: booking([(30, "Iso 3")]) }])
+  tab.click(waiter(41))
+  expect tab.texts(bed("Iso 1")) == ["Cleaning 90 min"]
 }
 
 test "she can move someone ahead of time, to a bed that she picks" {

@@ -111,6 +111,16 @@ test "a chain holds its beds until it's called off, and the moves already made s
   expect queue(tab)[0] == "M41 Any ward · Isolation room Move 1 other 0 min"
 }
 
+test "each chain under way has its own time, and is called off by its own button" {
+  tab = open_tab("/")
+  tab.click("Book option 1")
+  tab.click("Book option 2")
+  expect tab.texts(css(".under-way h3")) == ["For M41 In bed at 09:00", "For M42 In bed at 08:30"]
+  expect tab.texts(css(".figures div"))[0] == "Waiting 2 0 admitted"
+  tab.click("Call off the chain for M42")
+  expect tab.texts(css(".under-way h3")) == ["For M41 In bed at 09:00"]
+}
+
 test "a chain owns up to giving away a room that isn't needed" {
   tab = open_tab("/")
   tab.click("Book option 1")
@@ -149,6 +159,14 @@ test "the clock stops when a move partway through one chain opens a way in for s
   tab.click(each("Run", "Skip ahead"))
   wait(5s)
   expect clock_of(tab) == "Monday 12:35" and tab.is_visible("Book option 1")
+}
+
+test "skipping ahead leaves the clock stopped" {
+  tab = open_tab("/")
+  tab.click("Run")
+  tab.click("Skip ahead")
+  wait(2s)
+  expect clock_of(tab) == "Monday 09:50"
 }
 
 test "undo stops the clock" {

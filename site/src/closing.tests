@@ -36,6 +36,7 @@ test "a bug stops the clock, and so does its end if the bay was closed for it" {
   expect tab.has_text(css(".alerts"), "Suspected stomach bug in Bay 4.")
   tab.click("Close it")
   expect tab.texts(css(".sign")) == ["Bug Closed"] and not tab.is_visible("Close it")
+  expect tab.count(css(".alerts strong")) == 0
   skip_to(tab, "Monday 21:40")
   expect tab.has_text(css(".alerts"), "Bay 4 is clear of the bug")
   tab.click("Reopen it")
@@ -49,6 +50,15 @@ test "a chain that could spread the bug says so" {
   expect steps_of(tab, 1) == ["1 W44 admit to 4B after a clean"]
   expect tab.texts(css(".option:nth-child(1) .costs .danger"))
     == ["Moving W44 could spread the bug"]
+}
+
+test "a card names each person whose move is a risk" {
+  tab = open_tab("/")
+  skip_to(tab, "Monday 13:20")
+  tab.click(waiter(44))
+  expect steps_of(tab, 1) == ["1 W28 4A → 8A after a clean", "2 W44 admit to 4A after a clean"]
+  expect tab.texts(css(".costs .danger"))
+    == ["Moving W28 could spread the bug", "Moving W44 could spread the bug"]
 }
 
 test "only a bay that has had the bug is drawn with it, or said to be clear of it" {

@@ -38,6 +38,12 @@ test "she doesn't beat it just because one booking made way for someone earlier 
   expect tab.texts(css(".comparison strong")) == ["You matched it on every measure."]
 }
 
+test "playing a day again keeps its scenario and its number" {
+  tab = open_saved(Journal { scenario: :winter, seed: 12, now: time(34) })
+  tab.click("Play this day again")
+  expect tab.stored(:local, "shift") == json.encode(Journal { scenario: :winter, seed: 12 })
+}
+
 test "the debrief counts her moves, and apart from them those that risked the bug" {
   // Bay 4 has the bug at 14:00, so only W28's move is risky.
   decisions = [(28, "8A"), (19, "1A"), (39, "1C")].map(step => {

@@ -57,6 +57,8 @@ test "once the planned admissions have come, the forecast gives way to what happ
   expect tab.texts(css(".forecast h2")) == ["Planned for tomorrow 07:00"]
   skip_to(tab, "Tuesday 00:25")
   expect tab.texts(css(".forecast h2")) == ["Planned for today 07:00"]
+  skip_to(tab, "Tuesday 06:00")
+  expect tab.texts(css(".forecast h2")) == ["Planned for today 07:00"]
   skip_to(tab, "Tuesday 07:00")
   expect score(tab) == "0 of 4 admitted"
   tab.click(waiter(72))

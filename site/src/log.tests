@@ -60,3 +60,8 @@ test "the log says which bays she closed and reopened" {
   expect tab.texts(css(".log li"))[..3]
     == ["08:00 You reopened Bay 1.", "08:00 You closed Bay 2.", "08:00 You closed Bay 1."]
 }
+
+test "the news keeps the time at which it happened, and the log says when a bug has cleared" {
+  expect open_at(time(10)).texts(css(".news")) == ["09:50 · W43 needs a bed."]
+  expect open_at(time(21, 40)).texts(css(".log li"))[0] == "21:40 Bay 4 is clear of the bug."
+}

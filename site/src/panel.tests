@@ -1,0 +1,59 @@
+import test_tabs { BrowserTab, css, open_tab }
+import ./page { bed, book_everyone_until, open_at, open_saved, waiter }
+import ./rules/fixtures { booking, time }
+import ./rules/journal { Decision, Journal }
+
+with test_tabs
+
+const no_chain = "No chain that moves up to 3 others would free a bed."
+
+fn advice_on(tab: BrowserTab) -> List<Text> { tab.texts(css(".empty-beds, .verdict")) }
+
+test "with no way in, the panel says how many beds are empty and what might help" {
+  tab = open_tab("/")
+  book_everyone_until(tab, "Monday 12:05")
+  expect advice_on(tab) == [
+    "2 beds are empty, but none will do for M46.",
+    "{no_chain} There may be one when the chains under way are done.",
+  ]
+  tab.click("Skip ahead")
+  expect advice_on(tab) == ["No bed is empty.", "{no_chain} There may be one after a discharge."]
+  tab.click("Skip ahead")
+  expect advice_on(tab)[0] == "1 bed is empty, but it won't do for M46."
+}
+
+test "at night, it says that there may be a way in once people can be moved" {
+  // M46 took the last isolation room an hour ago, and has settled in it.
+  tab = open_at(time(26), [Decision { at: time(25), order: booking([(46, "Iso 3")]) }])
+  tab.click(waiter(41))
+  expect tab.texts(css(".verdict"))
+    == ["{no_chain} There may be one at 06:00, when people can be moved again."]
+}
+
+test "someone who has a move booked is shown the bed that's held for them" {
+  tab = open_tab("/")
+  tab.click("Book option 1")
+  tab.click(bed("Iso 3"))
+  expect advice_on(tab) == ["7A is held for W13."]
+}
+
+test "she's only told to make room while there's too little, and people can be moved" {
+  tab = open_tab("/")
+  book_everyone_until(tab, "Tuesday 02:10")
+  tab.click("Book option 1")
+  expect tab.is_visible("Nobody needs a chain") and advice_on(tab) == []
+  tab.click("Skip ahead")
+  expect tab.has_text(css(".verdict"), "The planned list doesn't fit yet.")
+
+  // Once the planned admissions have come, there's no list left to fit.
+  tab.click("Skip ahead")
+  while tab.is_visible("Book option 1") { tab.click("Book option 1") }
+  expect tab.is_visible("Nobody needs a chain") and advice_on(tab) == []
+}
+
+test "someone can only be marked as settled once" {
+  tab = open_at(time(18))
+  tab.click(bed("Single 2"))
+  tab.click("Mark as settled for the night")
+  expect tab.is_visible("W14 in Single 2") and not tab.is_visible("Mark as settled for the night")
+}
