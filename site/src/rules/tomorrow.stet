@@ -41,6 +41,7 @@ pub fn places(shift: Shift) -> List<Place> {
 pub fn fit_after(shift: Shift, moves: [Move]) -> Int {
   // Each of them has a different bed, which is empty now or which this chain empties.
   claim result <= empty_after(shift.hospital.beds, moves).size
+  claim result == beds_after(shift, moves).size
 
   beds = beds_after(shift, moves)
 
