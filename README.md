@@ -7,13 +7,13 @@ It's written in Stet, whose pages are experimental. It has no server, and saves 
     stet run --watch    # serves it at http://127.0.0.1:8080, and needs Node 22.15 or later
     stet test           # runs the tests, a few of them in Chromium
     stet prove          # proves the claims
-    slow/plant.py       # plants mistakes, to see that each is caught, in about 12 minutes
+    slow/plant.py       # plants mistakes, to see that each is caught, in about 15 minutes
     stet release        # writes the site to site/dist
 
 ## How to use it
 
 - **Book a chain** for someone who is waiting. Each one is drawn on the floor plan, and says when it will be done and what it costs. Each empty bed says why it won't do.
-- **Run the clock,** or skip ahead. It stops when you're needed.
+- **Run the clock,** or skip ahead. It stops when you're needed, as when someone arrives, or someone who had no way in gets one.
 - **Close a bay** with its padlock, to contain a suspected stomach bug or to save its beds.
 - **Pick anyone on the plan** to move them ahead of time, or from 18:00 to mark them as settled.
 - **Watch the forecast** for Tuesday's planned admissions, and make room before people settle.
@@ -25,6 +25,9 @@ The shift ends with a comparison against an autopilot that played the same day. 
 - **Is a specialty strict?** Here it is. A patient either needs one ward or can sleep on any.
 - **What does a closed bay stop?** Only people coming in. Those in it may stay or leave.
 - **What does the forecast count?** Beds that are empty now, open and not held, even if they've yet to be cleaned. People who are waiting take any that suit them first. It assumes no moves, discharges or further emergencies, so it's what would fit as things stand, and not a best guess at the morning.
+- **Should it set a bed aside for someone who needs a chain?** It doesn't, so it can count a bed that every chain on offer for them would use. About one ordinary day in ten opens like that. Each card shows the drop.
+- **Should it count what a booked chain will free?** It doesn't until the bed is left, so it can read low while chains are under way. A card's forecast supposes that its own chain is done and that no other has moved on.
+- **Is a suspected bug a bay requirement?** Here it isn't. A move into that bay, or from it to another bay, is offered with a warning and counts against her. The search takes no notice of bugs, so while the bay is open, every chain on offer can be risky though a safe one exists. Someone who goes from that bay to a single room can then go on to any bay, and neither move counts.
 
 ## The rules, and how each is kept
 
@@ -44,6 +47,7 @@ These hold for every input. The files are in site/src/rules.
 | Someone who is settled stays settled, in the same bed, until 06:00 or until they go home. At 06:00 everyone is awake. She can mark anyone in a bed from 18:00 until then. | shift.stet |
 | Whoever has a bed keeps one until they really go home, however late that is, and nobody leaves the queue without one. | shift.stet |
 | Nobody gets into a bed but by a move that she booked. A refused order changes nothing. | shift.stet |
+| Everyone in the queue or in a bed is one of the day's people, with the sex and the needs that they came with. | shift.stet |
 | A room closes or reopens when she says so, and at no other time. | shift.stet, hospital.stet |
 
 promises.stet spells these out. The page shows the replay of a saved journal, which can only change a shift by ticks and orders. The minutes of cleaning, the settled marks and that nobody is lost are also proved from the start of a replay, and from each of its decisions, to its end, whatever the journal holds. Undo and a new shift are outside this, since they turn the clock back.
@@ -51,7 +55,12 @@ promises.stet spells these out. The page shows the replay of a saved journal, wh
 | Of the forecast, and of the one on each chain's card | Where |
 |-|-|
 | Neither depends at all on who is expected to go home, or when. | tomorrow.stet |
-| The forecast only counts beds that are empty now. A card only counts those, and the ones that its own chain empties. | tomorrow.stet, advice.stet |
+| The forecast only counts beds that are empty now. A card only counts those, and the ones that its own chain empties. Neither counts a bed that's closed, or held by another chain. | tomorrow.stet, advice.stet |
+
+| Of the clock and the autopilot | Where |
+|-|-|
+| A tick says to stop whenever the search has a chain for someone who was waiting, and had none before it. That the page then stops is only tested. | pace.stet |
+| When the autopilot has finished booking, the search has no chain for anyone whom it has left waiting. | autopilot.stet |
 
 The proofs are about calls that return, so they don't rule out a panic. They stop at the values that the views are given.
 
@@ -69,9 +78,10 @@ A search that offered nothing, or a forecast of none, would pass these checks. T
 ### Only tested
 
 - The search finds a shortest chain if there's one, whether for someone waiting, for someone leaving a room, or to an empty bed that she picks. The forecast fits as many as can be fitted. Both are compared with trying everything, on random hospitals.
-- A chain that's offered can be booked and can always finish. If nothing else happens, it makes the moves on its card, at the time and with the forecast that the card gave.
-- Which beds the cleaners take, that they and the porters never dawdle, when nurses settle people, when chains are called off, and when the clock stops. Randomly managed shifts are compared with a plain version at every tick, in model.tests.
+- A chain that's offered can be booked and can always finish. If nothing else happens, it makes the moves on its card at the time that the card gave. The card's forecast comes true too, unless another chain has moved someone meanwhile.
+- Which beds the cleaners take, that they and the porters never dawdle, when nurses settle people, when chains are called off, and the other reasons for which the clock stops. Randomly managed shifts are compared with a plain version at every tick, in model.tests.
 - A journal replays to the shift that was played, and Undo goes back to just before the last decision.
+- Which moves count as risking a bug, and that one tab doesn't overwrite what another has saved.
 - The made-up days, and all that the page shows, including the waits, the times, the chart and the debrief.
 
 slow/mistakes.txt lists mistakes that could be made, each with the proof or the tests that catch it. The gate doesn't run it, so run `slow/plant.py` after changing a claim or a test.
@@ -83,8 +93,10 @@ slow/mistakes.txt lists mistakes that could be made, each with the proof or the 
 - A held bed keeps its bay for that patient's sex.
 - A chain is called off if someone that it has yet to move goes home or is marked as settled, or if a bay that it's bound for is closed. Moves that were made stay made.
 - Nurses mark people as settled between 21:00 and 23:00, but not while a move is booked for them or within an hour of one. The marks are lifted at 06:00.
-- A move into a bay with a suspected bug, or from it to another bay, is allowed but counts against you.
+- A move only counts as risking a bug if the bug had been reported by then, and hadn't cleared.
 - Someone who is still waiting counts toward the mean and the longest wait. A wait of exactly four hours is within the target.
+- Tabs share one shift. A change in one stops the clock in the others, and an order, a skip or an Undo is refused if the shift has just changed elsewhere.
+- Picking a scenario fills in its usual day, unless you've chosen a day number.
 
 ## The code
 
