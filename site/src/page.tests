@@ -60,6 +60,13 @@ pub fn steps_of(tab: BrowserTab, option: Int) -> List<Text> {
   tab.texts(css(".option:nth-child({option}) .steps li"))
 }
 
+// What each of the cards says about the bug.
+pub fn warnings(tab: BrowserTab) -> List<List<Text>> {
+  List.filled_by(tab.count(css(".option")), i => {
+    tab.texts(css(".option:nth-child({i + 1}) .costs .danger"))
+  })
+}
+
 // Plays as the autopilot does.
 pub fn book_everyone_until(tab: BrowserTab, time: Str) {
   for _ in 0..60 {
