@@ -84,3 +84,8 @@ pub fn time(hours: Int, minutes: Int = 0) -> Minute { hours * 60 + minutes }
 pub fn booking(steps: [(PatientId, Str)]) -> Order {
   :book(steps.map(((patient, to)) => Step { patient, to: at(to) }))
 }
+
+// Whether each move so far was logged as risking a bug.
+pub fn risks_of(shift: Shift) -> List<Bool> {
+  shift.log.filter_map(entry => if entry.event is :moved(_, is_risky) { is_risky } else { none })
+}

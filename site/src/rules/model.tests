@@ -4,6 +4,7 @@ import random
 import ./advice
 import ./bed { Bed, BedId }
 import ./events { Cause }
+import ./fixtures { risks_of }
 import ./journal { Decision, Journal }
 import ./patient { Patient, PatientId }
 import ./rooms { Room }
@@ -18,6 +19,10 @@ type Model {
   // The steps that are left of each chain, in the order of booking.
   chains: List<List<Step>> = [],
   last_moved: Map<PatientId, Int> = Map(),
+  // Each bay where a bug is suspected, with all who have been seen in it since.
+  contacts: Map<Room, Set<PatientId>> = Map(),
+  // Whether each move so far risked a bug.
+  risks: List<Bool> = [],
   // What has happened in this tick.
   has_news: Bool = false,
   has_freed_a_way: Bool = false,
@@ -49,12 +54,27 @@ fn Model.call_off(edit self, is_in_the_way: fn(Step) -> Bool) {
   @chains.retain(steps => not steps.any(is_in_the_way))
 }
 
+fn Model.note_contacts(edit self) {
+  for bed in @beds {
+    if bed.state is :taken(patient) and edit @contacts.get(bed.room) is some(seen) {
+      seen.add(patient.id)
+    }
+  }
+}
+
+fn Model.is_risky(self, step: Step) -> Bool {
+  room = @beds[step.to].room
+  @contacts.has(room) or (room.kind == :bay and @contacts.any((_, seen) => seen.has(step.patient)))
+}
+
 fn Model.send_porters(edit self) {
   for i in 0..@chains.size {
     while not @chains[i].is_empty() and @beds[@chains[i][0].to].state == :clean {
       step = @chains[i].remove(0)
+      @risks.push(@is_risky(step))
       patient = @take_out(step.patient)
       @beds[step.to].state = :taken(patient)
+      @note_contacts()
       @last_moved[patient.id] = @now
       if @chains[i].is_empty() { @has_freed_a_way = true }
     }
@@ -96,6 +116,10 @@ fn Model.tick(edit self, day: Script, scenario: Scenario) -> Bool {
   @send_cleaners(if 21 * 60 <= @now < 30 * 60 { 1 } else { scenario.cleaners })
   @now += 5
   (@has_news, @has_freed_a_way) = (@now == 20 * 60 or @now == 30 * 60, false)
+  for bug in day.bugs {
+    if bug.until == @now { @contacts.swap_remove(bug.room) }
+  }
+
   @send_porters()
   for departure in day.departures {
     if departure.actual != @now { continue }
@@ -104,6 +128,11 @@ fn Model.tick(edit self, day: Script, scenario: Scenario) -> Bool {
     @has_freed_a_way = true
   }
 
+  for bug in day.bugs {
+    if bug.from == @now { @contacts[bug.room] = Set() }
+  }
+
+  @note_contacts()
   newcomers = day.arrivals.filter(it => it.at == @now).map(it => it.patient)
   @queue.extend(newcomers)
   @send_nurses()
@@ -186,6 +215,7 @@ test "however a shift is managed, it goes as the plain version does, and so does
       expect_same(shift, model)
     }
 
+    expect risks_of(shift) == model.risks
     journal.now = shift.now
     expect shift.is_over() and journal.replay() == shift
     journal.undo()

@@ -3,9 +3,10 @@
 import ./bed { Bed, Move }
 import ./chain
 import ./clock { Minute }
+import ./events { Entry }
 import ./hospital { Hospital, same_building }
 import ./patient { Patient, PatientId }
-import ./script { Script }
+import ./script { Bug, Script }
 import ./shift { Shift }
 
 // This is 06:00 on Tuesday.
@@ -125,6 +126,36 @@ spec fn only_these_moves(before: Hospital, after: Hospital, moves: [Move]) -> Bo
           and any move in moves { move.to == i and is_same_person(move.patient, patient) }
       }
     }
+}
+
+// The move goes into a suspected bay, or takes a contact to a bed in any bay.
+pub spec fn risks_a_bug(shift: Shift, move: Move) -> Bool {
+  room = shift.hospital.beds.get(move.to)?.room else return false
+  any bug in shift.script.bugs {
+    is_suspected(shift, bug)
+      and (room == bug.room or (room.kind == :bay and has_met(shift, bug, move.patient.id)))
+  }
+}
+
+// The bug has been reported, and its bay isn't clear yet.
+pub spec fn is_suspected(shift: Shift, bug: Bug) -> Bool {
+  shift.now < bug.until and any entry in shift.log { is_report(entry, bug) }
+}
+
+// They're in the bug's bay, or have been moved out of it since the report.
+pub spec fn has_met(shift: Shift, bug: Bug, id: PatientId) -> Bool {
+  (any bed in shift.hospital.beds { bed.room == bug.room and bed.occupant()?.id == id })
+    or any i, entry in shift.log {
+      entry.event is :moved(move, _)
+        and move.patient.id == id
+        and move.from is some(from)
+        and shift.hospital.beds.get(from)?.room == bug.room
+        and any earlier in 0..i { is_report(shift.log[earlier], bug) }
+    }
+}
+
+spec fn is_report(entry: Entry, bug: Bug) -> Bool {
+  entry.at == bug.from and entry.event == :bug_found(bug.room)
 }
 
 // What holds from one moment to the next holds over any number of them.

@@ -266,6 +266,11 @@ fn Shift.moves_for(self, steps: [Step]) -> List<Move> {
 }
 
 fn Shift.make_ready_moves(edit self) {
+  // A move is marked just when it risks a bug, by whatever route its patient came.
+  claim every i in old @log.size..@log.size {
+    @log[i].event is :moved(move, is_risky) and is_risky == promises.risks_a_bug(old self, move)
+  }
+
   for move in staff.make_ready_moves(edit @hospital) {
     @waiting.retain(arrival => arrival.patient.id != move.patient.id)
     @record(:moved(move, @is_risky(move)))

@@ -1,4 +1,4 @@
-import ./fixtures { at, booking, hospital_with, man, shift_with, time, transfer, woman }
+import ./fixtures { at, booking, hospital_with, man, risks_of, shift_with, time, transfer, woman }
 import ./script { Departure }
 
 const infectious = woman(9, specialty: :medical, needs: :isolation)
@@ -106,9 +106,7 @@ test "a move is risky into a bay with a bug, or out of it to another bay" {
   for step in [(1, "3A"), (2, "Single 1"), (3, "1C")] { shift.obey(booking([step])) }
   shift.run_until(time(9))
   shift.obey(booking([(4, "1D")]))
-  risks =
-    shift.log.filter_map(entry => if entry.event is :moved(_, is_risky) { is_risky } else { none })
-  expect risks == [true, false, true, false]
+  expect risks_of(shift) == [true, false, true, false]
 }
 
 test "a move isn't risky if it's made just before the bug is reported" {
