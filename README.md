@@ -27,7 +27,13 @@ The shift ends with a comparison against an autopilot that played the same day. 
 - **What does the forecast count?** Beds that are empty now, open and not held, even if they've yet to be cleaned. People who are waiting take any that suit them first. It assumes no moves, discharges or further emergencies, so it's what would fit as things stand, and not a best guess at the morning.
 - **Should it set a bed aside for someone who needs a chain?** It doesn't, so it can count a bed that every chain on offer for them would use. About one ordinary day in ten opens like that. Each card shows the drop.
 - **Should it count what a booked chain will free?** It doesn't until the bed is left, so it can read low while chains are under way. A card's forecast supposes that its own chain is done and that no other has moved on.
-- **Is a suspected bug a bay requirement?** Here it isn't. A move into that bay, or from it to another bay, is offered with a warning and counts against her. The search takes no notice of bugs, so while the bay is open, every chain on offer can be risky though a safe one exists. Someone who goes from that bay to a single room can then go on to any bay, and neither move counts.
+- **Is a suspected bug a bay requirement?** Here it isn't. The search takes no notice of bugs, so while the bay is open, every chain on offer can be risky though a safe one exists.
+
+## Suspected bugs
+
+- A suspected bug doesn't forbid a move, since that's the trainee's call. A move that risks one has a warning on its card, is marked in the log, and counts in the figures and the debrief.
+- Anyone who has been in a bay while a bug was suspected there is a **contact**, wherever they go, until that bay is clear. A contact of two bays stays one until both are clear. Someone who left before the report isn't a contact, and a contact doesn't make another bay suspected.
+- A move **risks a bug** if it goes into a suspected bay, or takes a contact to a bed in any bay. It counts once. A card goes by how things stand, and the count by how they stand when the move is made.
 
 ## The rules, and how each is kept
 
@@ -49,6 +55,7 @@ These hold for every input. The files are in site/src/rules.
 | Nobody gets into a bed but by a move that she booked. A refused order changes nothing. | shift.stet |
 | Everyone in the queue or in a bed is one of the day's people, with the sex and the needs that they came with. | shift.stet |
 | A room closes or reopens when she says so, and at no other time. | shift.stet, hospital.stet |
+| A move that's logged is marked as risking a bug just when it goes into a suspected bay, or takes a contact to any bay. | shift.stet |
 
 promises.stet spells these out. The page shows the replay of a saved journal, which can only change a shift by ticks and orders. The minutes of cleaning, the settled marks and that nobody is lost are also proved from the start of a replay, and from each of its decisions, to its end, whatever the journal holds. Undo and a new shift are outside this, since they turn the clock back.
 
@@ -81,7 +88,7 @@ A search that offered nothing, or a forecast of none, would pass these checks. T
 - A chain that's offered can be booked and can always finish. If nothing else happens, it makes the moves on its card at the time that the card gave. The card's forecast comes true too, unless another chain has moved someone meanwhile.
 - Which beds the cleaners take, that they and the porters never dawdle, when nurses settle people, when chains are called off, and the other reasons for which the clock stops. Randomly managed shifts are compared with a plain version at every tick, in model.tests.
 - A journal replays to the shift that was played, and Undo goes back to just before the last decision.
-- Which moves count as risking a bug, and that one tab doesn't overwrite what another has saved.
+- When bugs are reported, that the figures add up the marked moves, and that one tab doesn't overwrite what another has saved.
 - The made-up days, and all that the page shows, including the waits, the times, the chart and the debrief.
 
 slow/mistakes.txt lists mistakes that could be made, each with the proof or the tests that catch it. The gate doesn't run it, so run `slow/plant.py` after changing a claim or a test.
@@ -93,7 +100,6 @@ slow/mistakes.txt lists mistakes that could be made, each with the proof or the 
 - A held bed keeps its bay for that patient's sex.
 - A chain is called off if someone that it has yet to move goes home or is marked as settled, or if a bay that it's bound for is closed. Moves that were made stay made.
 - Nurses mark people as settled between 21:00 and 23:00, but not while a move is booked for them or within an hour of one. The marks are lifted at 06:00.
-- A move only counts as risking a bug if the bug had been reported by then, and hadn't cleared.
 - Someone who is still waiting counts toward the mean and the longest wait. A wait of exactly four hours is within the target.
 - Tabs share one shift. A change in one stops the clock in the others, and an order, a skip or an Undo is refused if the shift has just changed elsewhere.
 - Picking a scenario fills in its usual day, unless you've chosen a day number.

@@ -31,3 +31,14 @@ test "a stop in a single room doesn't hide the risk of going on to a bay" {
   ]
   expect tab.texts(css(".room.infected h3")) == ["Bay 4 women"]
 }
+
+test "once the bay is clear, she can go on to another" {
+  tab = with_w28_in_a_single_room()
+  tab.click("Close Bay 4")
+  skip_to(tab, "Monday 21:40")
+  tab.click(bed("Single 1"))
+  tab.click(bed("8A"))
+  expect warnings(tab) == [[]]
+  tab.click("Book option 1")
+  expect bed_moves(tab) == "Bed moves 2 0 bug risks"
+}

@@ -7,6 +7,7 @@ import ./patient { Patient }
 import ./search { Proposal }
 import ./shift { Shift }
 import ./staff
+import ./suspicion
 import ./tomorrow
 
 pub data Option {
@@ -35,12 +36,15 @@ pub fn options(shift: Shift, patient: Patient, to: BedId? = none) -> List<Option
 fn weigh(shift: Shift, proposal: Proposal) -> Option {
   var booked = shift.hospital
   chain.book(edit booked, proposal.moves) catch _ { panic("a proposed chain was refused") }
+  suspicions = shift.suspicions()
 
   Option {
     moves: proposal.moves,
     done_at: staff.finish_time(booked, shift.script.rota, shift.now, proposal.last().goal),
     upgrades: proposal.upgrades(shift.hospital),
-    risky_moves: proposal.moves.filter(move => shift.is_risky(move)),
+    risky_moves: proposal.moves.filter(move => {
+      suspicion.is_risky(suspicions, move.patient.id, shift.hospital.beds[move.to].room)
+    }),
     planned_fit: tomorrow.fit_after(shift, proposal.moves),
   }
 }

@@ -6,6 +6,7 @@ import ./clock { Minute }
 import ./events { Entry }
 import ./hospital { Hospital, same_building }
 import ./patient { Patient, PatientId }
+import ./rooms { Room }
 import ./script { Bug, Script }
 import ./shift { Shift }
 
@@ -128,12 +129,10 @@ spec fn only_these_moves(before: Hospital, after: Hospital, moves: [Move]) -> Bo
     }
 }
 
-// The move goes into a suspected bay, or takes a contact to a bed in any bay.
-pub spec fn risks_a_bug(shift: Shift, move: Move) -> Bool {
-  room = shift.hospital.beds.get(move.to)?.room else return false
+// Their move would go into a suspected bay, or take a contact to a bed in any bay.
+pub spec fn risks_a_bug(shift: Shift, id: PatientId, to: Room) -> Bool {
   any bug in shift.script.bugs {
-    is_suspected(shift, bug)
-      and (room == bug.room or (room.kind == :bay and has_met(shift, bug, move.patient.id)))
+    is_suspected(shift, bug) and (to == bug.room or (to.kind == :bay and has_met(shift, bug, id)))
   }
 }
 

@@ -10,6 +10,7 @@ import ./promises
 import ./rooms { Room }
 import ./script { Arrival, Bug, Script }
 import ./staff
+import ./suspicion { Suspicion }
 
 pub data Step { patient: PatientId, to: BedId }
 
@@ -110,23 +111,52 @@ pub fn Shift.done_at(self, goal: PatientId) -> Minute? {
 }
 
 pub fn Shift.has_bug(self, room: Room) -> Bool {
-  @script.bugs.any(bug => bug.room == room and @now < bug.until and @has_reported(bug))
+  @script.bugs.any(bug => bug.room == room and @is_suspected(bug))
 }
 
 pub fn Shift.has_had_bug(self, room: Room) -> Bool {
-  @script.bugs.any(bug => bug.room == room and @has_reported(bug))
+  @script.bugs.any(bug => bug.room == room and @report_of(bug) is not none)
 }
 
-// The time alone can't say, since a tick's moves are made before its bugs are reported.
-fn Shift.has_reported(self, bug: Bug) -> Bool {
-  @log.has(Entry { at: bug.from, event: :bug_found(bug.room) })
+fn Shift.is_suspected(self, bug: Bug) -> Bool { @now < bug.until and @report_of(bug) is not none }
+
+// Where the bug's report is in the log. The time alone can't say what came after it, since a tick's
+// moves are made before its bugs are reported.
+fn Shift.report_of(self, bug: Bug) -> Size? {
+  @log.find(Entry { at: bug.from, event: :bug_found(bug.room) })
 }
 
-// Whether the move goes into a bay with a suspected bug, or from such a bay to another.
-pub fn Shift.is_risky(self, move: Move) -> Bool {
-  room = @hospital.beds[move.to].room
-  @has_bug(room)
-    or (room.kind == :bay and move.from is some(from) and @has_bug(@hospital.beds[from].room))
+pub fn Shift.suspicions(self) -> List<Suspicion> {
+  claim every id: PatientId {
+    every to: Room {
+      suspicion.is_risky(result, id, to) == promises.risks_a_bug(self, id, to)
+    }
+  }
+
+  @script.bugs
+    .filter(bug => @is_suspected(bug))
+    .map(bug => Suspicion { bay: bug.room, contacts: @contacts_of(bug) })
+}
+
+// Those who are in the bug's bay, and those who have been moved out of it since the report.
+fn Shift.contacts_of(self, bug: Bug) -> List<PatientId> {
+  claim every id: PatientId { result.has(id) == promises.has_met(self, bug, id) }
+
+  report = @report_of(bug) else panic("a bug has no contacts until it's reported")
+  var contacts = List<PatientId>()
+  for bed in @hospital.beds {
+    if bed.room == bug.room and bed.state is :taken(patient) { contacts.push(patient.id) }
+  }
+
+  for entry in @log[report..] {
+    if entry.event is :moved(move, _)
+        and move.from is some(from)
+        and @hospital.beds[from].room == bug.room {
+      contacts.push(move.patient.id)
+    }
+  }
+
+  contacts
 }
 
 pub fn Shift.can_settle(self) -> Bool { clock.evening <= @now < clock.night_end }
@@ -268,12 +298,16 @@ fn Shift.moves_for(self, steps: [Step]) -> List<Move> {
 fn Shift.make_ready_moves(edit self) {
   // A move is marked just when it risks a bug, by whatever route its patient came.
   claim every i in old @log.size..@log.size {
-    @log[i].event is :moved(move, is_risky) and is_risky == promises.risks_a_bug(old self, move)
+    @log[i].event is :moved(move, is_risky)
+      and @hospital.beds.get(move.to) is some(bed)
+      and is_risky == promises.risks_a_bug(old self, move.patient.id, bed.room)
   }
 
+  suspicions = @suspicions()
   for move in staff.make_ready_moves(edit @hospital) {
     @waiting.retain(arrival => arrival.patient.id != move.patient.id)
-    @record(:moved(move, @is_risky(move)))
+    is_risky = suspicion.is_risky(suspicions, move.patient.id, @hospital.beds[move.to].room)
+    @record(:moved(move, is_risky))
   }
 }
 

@@ -137,6 +137,36 @@ test "a move counts against her just when she had been told of its bug, and it h
   }
 }
 
+test "a contact of two bays stays one until both are clear" {
+  (one, other) = each((time(9), time(10)), (time(10), time(9)))
+  bugs = [
+    Bug { room: :bay_1, from: time(8), until: one },
+    Bug { room: :bay_2, from: time(8), until: other },
+  ]
+  var shift = shift_with(hospital_with([("1A", man(1))]), bugs: bugs)
+  for to in ["2A", "Single 1", "Iso 1"] { shift.obey(booking([(1, to)])) }
+  shift.run_until(each(time(9, 55), time(10)))
+  shift.obey(booking([(1, "3A")]))
+  expect risks_of(shift) == [true, false, false, shift.now < time(10)]
+}
+
+test "each move of a contact to a bay counts, but those who share it don't become contacts" {
+  opening = hospital_with([("1A", man(1)), ("2A", man(2))])
+  var shift = shift_with(opening, bugs: [Bug { room: :bay_1, from: time(8), until: time(9) }])
+  for step in [(1, "2B"), (1, "2C"), (2, "3A"), (2, "2D")] { shift.obey(booking([step])) }
+  expect risks_of(shift) == [true, true, false, false]
+  expect shift.suspicions() == [Suspicion { bay: :bay_1, contacts: [1] }]
+}
+
+test "someone who left just before the report isn't a contact" {
+  opening = hospital_with([("Single 1", man(1)), ("2A", man(2))])
+  var shift = shift_with(opening, bugs: [Bug { room: :bay_2, from: time(8, 30), until: time(12) }])
+  shift.obey(booking([(1, "3A"), (2, "Single 1")]))
+  shift.run_until(time(8, 30))
+  shift.obey(booking([(2, "3B")]))
+  expect shift.has_bug(:bay_2) and risks_of(shift) == [false, false, false]
+}
+
 test "an order that's refused changes nothing, even if its first steps were fine" {
   var shift = shift_with(hospital_with([("1A", man(1)), ("2A", woman(2))]))
   before = copy shift
