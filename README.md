@@ -56,6 +56,7 @@ These hold for every input. The files are in site/src/rules.
 | Everyone in the queue or in a bed is one of the day's people, with the sex and the needs that they came with. | shift.stet |
 | A room closes or reopens when she says so, and at no other time. | shift.stet, hospital.stet |
 | A move that's logged is marked as risking a bug just when it goes into a suspected bay, or takes a contact to any bay. | shift.stet |
+| Until its bay is clear, a bug stays suspected, and each of its contacts stays one wherever they're moved. | shift.stet |
 
 promises.stet spells these out. The page shows the replay of a saved journal, which can only change a shift by ticks and orders. The minutes of cleaning, the settled marks and that nobody is lost are also proved from the start of a replay, and from each of its decisions, to its end, whatever the journal holds. Undo and a new shift are outside this, since they turn the clock back.
 

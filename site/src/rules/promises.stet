@@ -136,6 +136,19 @@ pub spec fn risks_a_bug(shift: Shift, id: PatientId, to: Room) -> Bool {
   }
 }
 
+// Until its bay is clear, a bug stays suspected, and keeps each contact who hasn't gone home.
+pub spec fn contacts_stay(before: Shift, after: Shift) -> Bool {
+  every bug in before.script.bugs {
+    if is_suspected(before, bug) and after.now < bug.until {
+      is_suspected(after, bug) and every id: PatientId {
+        if has_met(before, bug, id) {
+          has_met(after, bug, id) or has_gone_home(after.script, id, after.now)
+        }
+      }
+    }
+  }
+}
+
 // The bug has been reported, and its bay isn't clear yet.
 pub spec fn is_suspected(shift: Shift, bug: Bug) -> Bool {
   shift.now < bug.until and any entry in shift.log { is_report(entry, bug) }

@@ -58,6 +58,8 @@ pub type Shift {
   }
   // Only she books a move, and nobody gets into a bed but by one that's booked.
   claim every method except [obey, book] { promises.only_booked_moves(old @hospital, @hospital) }
+  // Wherever a contact goes in the hospital, they stay one.
+  claim every method { promises.contacts_stay(old self, self) }
 
 pub fn Shift.new(take script: Script) -> Shift {
   claim result.now == 8 * 60
@@ -304,7 +306,13 @@ fn Shift.make_ready_moves(edit self) {
   }
 
   suspicions = @suspicions()
-  for move in staff.make_ready_moves(edit @hospital) {
+  moves = staff.make_ready_moves(edit @hospital)
+  for step, move in moves {
+    invariant @log.size == old @log.size + step
+    invariant every i in 0..step {
+      @log[old @log.size + i].event is :moved(logged, _) and logged == moves[i]
+    }
+
     @waiting.retain(arrival => arrival.patient.id != move.patient.id)
     is_risky = suspicion.is_risky(suspicions, move.patient.id, @hospital.beds[move.to].room)
     @record(:moved(move, is_risky))

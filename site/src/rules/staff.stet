@@ -79,6 +79,13 @@ pub fn make_ready_moves(edit hospital: Hospital) -> List<Move> {
 
   claim every move in result { promises.has_a_bed(move.patient.id, hospital.beds) }
 
+  // No move out of a bed goes unreported.
+  claim every i, bed in old hospital.beds {
+    if bed.state is :taken(patient) and hospital.beds[i] != bed {
+      any move in result { move.from == i and move.patient == patient }
+    }
+  }
+
   var made = List<Move>(), stalled = Set<PatientId>()
   for move in copy hospital.booked {
     if stalled.has(move.goal) { continue }
