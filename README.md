@@ -32,7 +32,7 @@ The shift ends with a comparison against an autopilot that played the same day. 
 ## Suspected bugs
 
 - A suspected bug doesn't forbid a move, since that's the trainee's call. A move that risks one has a warning on its card, is marked in the log, and counts in the figures and the debrief.
-- Anyone who has been in a bay while a bug was suspected there is a **contact**, wherever they go, until that bay is clear. A contact of two bays stays one until both are clear. Someone who left before the report isn't a contact, and a contact doesn't make another bay suspected.
+- Anyone who has been in a bay while a bug was suspected there is a **contact**, wherever they go, until that bay is clear. A contact of two bays stays one until both are clear. Someone who left before the report isn't a contact, and a contact doesn't make another bay suspected. A contact's panel names each such bay.
 - A move **risks a bug** if it goes into a suspected bay, or takes a contact to a bed in any bay. It counts once. A card goes by how things stand, and the count by how they stand when the move is made.
 
 ## The rules, and how each is kept

@@ -11,6 +11,8 @@ hgroup { display: block; flex: 1; margin: 0 }
 }
 
 .empty-beds { font-size: 0.9rem }
+.contact { display: flex; gap: 0.35rem; align-items: center; font-size: 0.85rem }
+.contact :global(svg) { flex: none }
 
 .target {
   display: flex;

@@ -77,6 +77,13 @@ view Heading(patient: Patient, bed: BedId?) {
 }
 
 view Stay(patient: Patient) {
+  suspicions = desk.shift.suspicions().filter(it => it.contacts.has(patient.id))
+
+  for suspicion in suspicions.sorted_by(it => Int(it.bay)) {
+    <p class="contact danger">
+      <Icon name={icons.bug}/>"Has been in {suspicion.bay.label}, where a bug is suspected."
+    </p>
+  }
   if words.discharge(desk.shift, patient) is some(discharge) {
     <p class="hint">"{discharge}. The bed isn't counted as free until they've gone."</p>
   }
