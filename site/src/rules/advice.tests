@@ -1,7 +1,9 @@
 import random
 import ./events { Entry }
+import ./exhaustive { fewest_displaced }
 import ./fixtures { hospital_with, man, random_hospital, random_patient, shift_with, time }
-import ./script { Arrival }
+import ./rooms { Room }
+import ./script { Arrival, Bug }
 import ./shift { order_to_book }
 
 // Two people come to a crowded hospital at this time, and three are planned. Nothing else happens.
@@ -55,4 +57,88 @@ test "a card gives a time if its chain would be done by the last minute, and not
   expect options(shift, infectious).map(option => option.done_at) == [time(34)]
   shift.advance()
   expect options(shift, infectious).map(option => option.done_at) == [none]
+}
+
+// Someone comes to a crowded hospital with up to three suspected bays, which some people have left.
+fn shift_with_bugs(edit rng: random.Rng) -> Shift {
+  bay_count = rng.between(1, 3)
+  bays = rng.sample(Room.all.filter(room => room.kind == :bay), bay_count)
+  opening = random_hospital(edit rng)
+  var shift = shift_with(
+    opening,
+    arrivals: [Arrival { patient: random_patient(edit rng, 100), at: time(8) }],
+    bugs: bays.map(room => Bug { room, from: time(8), until: time(12) }),
+  )
+
+  for from, bed in opening.beds {
+    patient = bed.occupant() else continue
+    if not bays.has(bed.room) or rng.chance(0.6) { continue }
+    moves = opening.bed_ids().map(to => Move { patient, from, to, goal: patient.id })
+    move = rng.choice(moves.filter(it => shift.hospital.refusal(it) is none)) else continue
+    shift.obey(order_to_book([move]))
+  }
+
+  shift
+}
+
+type Request = admission | transfer | picked_bed
+
+// Whom she asks about, the bed that she picks, and all the beds that would do.
+fn ask(shift: Shift, request: Request, edit rng: random.Rng) -> (Patient, BedId?, List<BedId>)? {
+  (beds, ids) = (shift.hospital.beds, shift.hospital.bed_ids())
+  bed = try rng.choice(beds.filter(it => it.occupant()?.is_settled == false))
+  (arrival, inpatient) = (shift.unplaced()[0], try bed.occupant())
+  match request {
+    :admission => (arrival, none, ids)
+    :transfer => (inpatient, none, ids.filter(id => beds[id].room != bed.room))
+    :picked_bed => {
+      patient = if rng.chance(0.5) { arrival } else { inpatient }
+      picked = try rng.choice(ids.filter(id => {
+        room = beds[id].room
+        beds[id].is_empty() and room.suits(patient) and not shift.hospital.closed.has(room)
+      }))
+
+      (patient, picked, [picked])
+    }
+  }
+}
+
+test "the first card only risks a bug if trying everything finds no chain that doesn't" {
+  set_time_limit(120s)
+  request = each(Request.all)
+  var kinds_seen = Set<Text>(), safe_lengths_seen = Set<Int>()
+  for seed in 0..3000 {
+    var rng = random.new(seed)
+    shift = shift_with_bugs(edit rng)
+    (patient, to, wanted) = ask(shift, request, edit rng) else continue
+    cards =
+      options(shift, patient, to).map(it => (it.moves.size - 1, not it.risky_moves.is_empty()))
+    shortest = fewest_displaced(shift.hospital, patient, wanted) else {
+      expect cards.is_empty()
+      continue
+    }
+
+    expect 1 <= cards.size <= 3
+    if request == :admission { expect prospect(shift, patient) == :way_in(cards[0].0) }
+    risky = cards.filter(((_, is_risky)) => is_risky)
+    safe = fewest_displaced(shift.hospital, patient, wanted, avoiding: shift.suspicions()) else {
+      expect cards[0] == (shortest, true)
+      expect options(shift, patient, to).map(it => it.moves)
+        == search.propose(shift.hospital, patient, to).map(it => it.moves)
+      kinds_seen.add("all are risky")
+      continue
+    }
+
+    expect cards[0] == (safe, false)
+    safe_lengths_seen.add(safe)
+    if shortest < safe {
+      expect risky == [(shortest, true)] and cards.last() == (shortest, true)
+      kinds_seen.add("the last is risky")
+    } else {
+      expect risky.is_empty()
+      kinds_seen.add("none is risky")
+    }
+  }
+
+  expect kinds_seen.size == 3 and safe_lengths_seen.size == 4
 }

@@ -1,4 +1,5 @@
 import random
+import ./exhaustive { fewest_displaced }
 import ./fixtures {
   admission, at, hospital_with, man, random_hospital, random_patient, transfer, woman,
 }
@@ -68,36 +69,6 @@ test "a chain that isn't the one that was asked for is turned away" {
   expect not Proposal { moves: [leave, enter] }.answers(man(9), at("4A"))
   expect not Proposal { moves: [leave] }.answers(man(9), none)
   expect not Proposal { moves: [] }.answers(man(9), none)
-}
-
-// Tries every move by everyone else who hasn't moved yet, with none of the search's shortcuts, to
-// get the seeker into one of the wanted beds.
-fn has_way_in(
-  hospital: Hospital,
-  seeker: Patient,
-  wanted: [BedId],
-  moved: [Move],
-  more: Int,
-) -> Bool {
-  if wanted.any(to => hospital.obstacle(seeker, to) is none | some(:not_cleaned)) { return true }
-  if more == 0 { return false }
-  empty = hospital.bed_ids().filter(id => hospital.beds[id].is_empty())
-  for from, bed in hospital.beds {
-    patient = bed.occupant() else continue
-    if patient == seeker or moved.any(move => move.patient.id == patient.id) { continue }
-    for to in empty {
-      if hospital.obstacle(patient, to) is not (none | some(:not_cleaned)) { continue }
-      move = Move { patient, from, to, goal: seeker.id }
-      next = chain.outcome(hospital, [move]) catch _ { continue }
-      if has_way_in(next, seeker, wanted, moved + [move], more - 1) { return true }
-    }
-  }
-
-  false
-}
-
-fn fewest_displaced(hospital: Hospital, seeker: Patient, wanted: [BedId]) -> Int? {
-  [0, 1, 2, 3].first_where(more => has_way_in(hospital, seeker, wanted, [], more))
 }
 
 test "the first proposal is as short as trying everything can find" {
