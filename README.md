@@ -27,13 +27,14 @@ The shift ends with a comparison against an autopilot that played the same day. 
 - **What does the forecast count?** Beds that are empty now, open and not held, even if they've yet to be cleaned. People who are waiting take any that suit them first. It assumes no moves, discharges or further emergencies, so it's what would fit as things stand, and not a best guess at the morning.
 - **Should it set a bed aside for someone who needs a chain?** It doesn't, so it can count a bed that every chain on offer for them would use. About one ordinary day in ten opens like that. Each card shows the drop.
 - **Should it count what a booked chain will free?** It doesn't until the bed is left, so it can read low while chains are under way. A card's forecast supposes that its own chain is done and that no other has moved on.
-- **Is a suspected bug a bay requirement?** Here it isn't. The search takes no notice of bugs, so while the bay is open, every chain on offer can be risky though a safe one exists.
 
 ## Suspected bugs
 
 - A suspected bug doesn't forbid a move, since that's the trainee's call. A move that risks one has a warning on its card, is marked in the log, and counts in the figures and the debrief.
 - Anyone who has been in a bay while a bug was suspected there is a **contact**, wherever they go, until that bay is clear. A contact of two bays stays one until both are clear. Someone who left before the report isn't a contact, and a contact doesn't make another bay suspected. A contact's panel names each such bay.
 - A move **risks a bug** if it goes into a suspected bay, or takes a contact to a bed in any bay. It counts once. A card goes by how things stand, and the count by how they stand when the move is made.
+- A chain is **risky** if any of its moves would risk a bug. If there's a chain that isn't, the cards are chosen among such chains alone, so the first is a shortest of them, even if it moves three others. If a risky chain moves fewer people than that, one shortest risky chain is the last of at most three cards. If every chain is risky, the cards are chosen as if there were no bug.
+- The queue's label gives the length of the first card, and the autopilot books the first card.
 
 ## The rules, and how each is kept
 
@@ -60,6 +61,12 @@ These hold for every input. The files are in site/src/rules.
 
 promises.stet spells these out. The page shows the replay of a saved journal, which can only change a shift by ticks and orders. The minutes of cleaning, the settled marks and that nobody is lost are also proved from the start of a replay, and from each of its decisions, to its end, whatever the journal holds. Undo and a new shift are outside this, since they turn the clock back.
 
+| Of the cards, for someone waiting, someone in a bed, or a picked bed | Where |
+|-|-|
+| A card warns of each of its moves that would risk a bug, and of no other. | advice.stet |
+| If the search finds a chain that isn't risky, the first card isn't risky, and a risky card is last and shorter than the first. That it finds one whenever there is one is only tested. | advice.stet |
+| A suspected bug never leaves someone without a card who would otherwise have one. While none is suspected, or if the search only finds risky chains, the cards take no notice of bugs. | advice.stet |
+
 | Of the forecast, and of the one on each chain's card | Where |
 |-|-|
 | Neither depends at all on who is expected to go home, or when. | tomorrow.stet |
@@ -85,7 +92,7 @@ A search that offered nothing, or a forecast of none, would pass these checks. T
 
 ### Only tested
 
-- The search finds a shortest chain if there's one, whether for someone waiting, for someone leaving a room, or to an empty bed that she picks. The forecast fits as many as can be fitted. Both are compared with trying everything, on random hospitals.
+- The search finds a shortest chain if there's one, whether for someone waiting, for someone leaving a room, or to an empty bed that she picks, and also a shortest that isn't risky. The forecast fits as many as can be fitted. Both are compared with trying everything, on random hospitals.
 - A chain that's offered can be booked and can always finish. If nothing else happens, it makes the moves on its card at the time that the card gave. The card's forecast comes true too, unless another chain has moved someone meanwhile.
 - Which beds the cleaners take, that they and the porters never dawdle, when nurses settle people, when chains are called off, and the other reasons for which the clock stops. Randomly managed shifts are compared with a plain version at every tick, in model.tests.
 - A journal replays to the shift that was played, and Undo goes back to just before the last decision.
@@ -96,7 +103,7 @@ slow/mistakes.txt lists mistakes that could be made, each with the proof or the 
 
 ## Other rules that you'll notice
 
-- A chain moves at most three other people, once each. Up to three chains are offered: the shortest, and those one move longer.
+- A chain moves at most three other people, once each. Up to three chains are offered: the shortest, and those one move longer. A suspected bug can change which, as above.
 - Moves take no time. Cleaning takes 30 minutes, or 90 after an isolated patient. Cleaners drop other work for a held bed, and there's just one from 21:00 to 06:00.
 - A held bed keeps its bay for that patient's sex.
 - A chain is called off if someone that it has yet to move goes home or is marked as settled, or if a bay that it's bound for is closed. Moves that were made stay made.

@@ -47,6 +47,7 @@ test "a chain that could spread the bug says so" {
   tab = open_tab("/")
   skip_to(tab, "Monday 15:10")
   tab.click(waiter(44))
+  tab.click(bed("4B"))
   expect steps_of(tab, 1) == ["1 W44 admit to 4B after a clean"]
   expect tab.texts(css(".option:nth-child(1) .costs .danger"))
     == ["Moving W44 could spread the bug"]
@@ -54,11 +55,12 @@ test "a chain that could spread the bug says so" {
 
 test "a card names each person whose move is a risk" {
   tab = open_tab("/")
-  skip_to(tab, "Monday 13:20")
-  tab.click(waiter(44))
-  expect steps_of(tab, 1) == ["1 W28 4A → 8A after a clean", "2 W44 admit to 4A after a clean"]
+  skip_to(tab, "Monday 15:10")
+  tab.click(waiter(42))
+  tab.click(bed("4B"))
+  expect steps_of(tab, 1) == ["1 W28 4A → 7B", "2 M42 admit to 4B after a clean"]
   expect tab.texts(css(".costs .danger"))
-    == ["Moving W28 could spread the bug", "Moving W44 could spread the bug"]
+    == ["Moving W28 could spread the bug", "Moving M42 could spread the bug"]
 }
 
 test "only a bay that has had the bug is drawn with it, or said to be clear of it" {

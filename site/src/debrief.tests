@@ -38,6 +38,12 @@ test "she doesn't beat it just because one booking made way for someone earlier 
   expect tab.texts(css(".comparison strong")) == ["You matched it on every measure."]
 }
 
+test "the autopilot books the first card too, on a day when bugs change which that is" {
+  tab = open_saved(journal.set_day(:winter))
+  book_everyone_until(tab, "Tuesday 10:00")
+  expect tab.texts(css(".comparison strong")) == ["You matched it on every measure."]
+}
+
 test "playing a day again keeps its scenario and its number" {
   tab = open_saved(Journal { scenario: :winter, seed: 12, now: time(34) })
   tab.click("Play this day again")

@@ -4,10 +4,10 @@ import ./bed { BedId, Move }
 import ./chain
 import ./clock { Minute }
 import ./patient { Patient }
+import ./promises
 import ./search { Proposal }
 import ./shift { Shift }
 import ./staff
-import ./suspicion
 import ./tomorrow
 
 pub data Option {
@@ -20,6 +20,45 @@ pub data Option {
   planned_fit: Int,
 }
 
+// The chains on the cards, in order. If any is free of risk, a risky one is only offered for being
+// shorter, and then it comes last.
+pub fn chains(shift: Shift, patient: Patient, to: BedId? = none) -> List<Proposal> {
+  spec bugs_aside = search.propose(shift.hospital, patient, to)
+  spec has_safe = not search.propose(shift.hospital, patient, to, shift.suspicions()).is_empty()
+
+  // A suspected bug never takes away someone's last way in.
+  claim result.is_empty() == bugs_aside.is_empty() and result.size <= 3
+  claim if not has_safe
+      or every bug in shift.script.bugs { not promises.is_suspected(shift, bug) } {
+    result == bugs_aside
+  }
+
+  // If the search has a chain that risks no bug, the first card never risks one.
+  claim every i, proposal in result {
+    if has_safe and any move in proposal.moves { risks_a_bug(shift, move) } {
+      i == result.size - 1 and proposal.moves.size < result[0].moves.size
+    }
+  }
+
+  best = search.propose(shift.hospital, patient, to)
+  suspicions = shift.suspicions()
+  if best.is_empty() or suspicions.is_empty() { return best }
+
+  var offered = search.propose(shift.hospital, patient, to, avoiding: suspicions)
+  if offered.is_empty() { return best }
+  if best[0].displaced() < offered[0].displaced() {
+    offered.truncate(search.most_proposals - 1)
+    offered.push(best[0])
+  }
+
+  offered
+}
+
+spec fn risks_a_bug(shift: Shift, move: Move) -> Bool {
+  shift.hospital.beds.get(move.to) is some(bed)
+    and promises.risks_a_bug(shift, move.patient.id, bed.room)
+}
+
 pub fn options(shift: Shift, patient: Patient, to: BedId? = none) -> List<Option> {
   claim every option in result {
     search.is_fit_to_offer(shift.hospital, patient, to, option.moves)
@@ -30,30 +69,36 @@ pub fn options(shift: Shift, patient: Patient, to: BedId? = none) -> List<Option
       and option.planned_fit <= tomorrow.empty_after(shift.hospital.beds, option.moves).size
   }
 
-  search.propose(shift.hospital, patient, to).map(proposal => weigh(shift, proposal))
+  claim result.map(option => option.moves) == chains(shift, patient, to).map(it => it.moves)
+
+  // A card warns of each of its moves that would risk a bug, and of no other.
+  claim every option in result {
+    every move: Move {
+      option.risky_moves.has(move) == (option.moves.has(move) and risks_a_bug(shift, move))
+    }
+  }
+
+  chains(shift, patient, to).map(proposal => weigh(shift, proposal))
 }
 
 fn weigh(shift: Shift, proposal: Proposal) -> Option {
   var booked = shift.hospital
   chain.book(edit booked, proposal.moves) catch _ { panic("a proposed chain was refused") }
-  suspicions = shift.suspicions()
 
   Option {
     moves: proposal.moves,
     done_at: staff.finish_time(booked, shift.script.rota, shift.now, proposal.last().goal),
     upgrades: proposal.upgrades(shift.hospital),
-    risky_moves: proposal.moves.filter(move => {
-      suspicion.is_risky(suspicions, move.patient.id, shift.hospital.beds[move.to].room)
-    }),
+    risky_moves: proposal.risky_moves(shift.hospital, shift.suspicions()),
     planned_fit: tomorrow.fit_after(shift, proposal.moves),
   }
 }
 
-// How someone who is waiting stands. `displaced` is the fewest others who would have to move.
+// How someone who is waiting stands. `displaced` is how many others their first card would move.
 pub type Prospect = booked(done_at: Minute?) | way_in(displaced: Int) | stuck
 
 pub fn prospect(shift: Shift, patient: Patient) -> Prospect {
   if shift.hospital.booking_of(patient.id) is not none { return :booked(shift.done_at(patient.id)) }
-  shortest = search.propose(shift.hospital, patient).first() else return :stuck
-  :way_in(shortest.displaced())
+  first = chains(shift, patient).first() else return :stuck
+  :way_in(first.displaced())
 }

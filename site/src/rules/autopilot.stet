@@ -1,5 +1,6 @@
 // A manager who always books the first chain that's proposed, at once, and never closes a bay. It
 // gives the trainee something to measure a day against.
+import ./advice
 import ./pace
 import ./script { Script }
 import ./search { Proposal }
@@ -28,7 +29,7 @@ fn place_everyone(edit shift: Shift) {
 
 fn first_on_offer(shift: Shift) -> Proposal? {
   for patient in shift.unplaced() {
-    if search.propose(shift.hospital, patient).first() is some(proposal) { return proposal }
+    if advice.chains(shift, patient).first() is some(proposal) { return proposal }
   }
 
   none

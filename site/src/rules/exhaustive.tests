@@ -37,6 +37,11 @@ fn has_way_in(
   false
 }
 
-pub fn fewest_displaced(hospital: Hospital, seeker: Patient, wanted: [BedId], avoiding: [Suspicion] = []) -> Int? {
+pub fn fewest_displaced(
+  hospital: Hospital,
+  seeker: Patient,
+  wanted: [BedId],
+  avoiding: [Suspicion] = [],
+) -> Int? {
   [0, 1, 2, 3].first_where(more => has_way_in(hospital, seeker, wanted, avoiding, [], more))
 }

@@ -5,6 +5,7 @@ import ./bed { BedId, Move, clean_minutes_after }
 import ./chain
 import ./hospital { Hospital }
 import ./patient { Patient }
+import ./suspicion { Suspicion }
 
 // How many other people a chain may move. Each of them moves once.
 pub const most_displaced = 3
@@ -23,16 +24,36 @@ pub fn Proposal.upgrades(self, hospital: Hospital) -> List<Move> {
   @moves.filter(move => hospital.beds[move.to].room.kind != move.patient.needs)
 }
 
-// The best few chains for a patient, shortest first. With `to`, they have to end in that bed.
-pub fn propose(hospital: Hospital, patient: Patient, to: BedId? = none) -> List<Proposal> {
+pub fn Proposal.risky_moves(self, hospital: Hospital, suspicions: [Suspicion]) -> List<Move> {
+  @moves.filter(
+    move => suspicion.is_risky(suspicions, move.patient.id, hospital.beds[move.to].room)
+  )
+}
+
+// The best few chains for a patient, shortest first. With `to`, they have to end in that bed, and
+// with `avoiding`, none of their moves may risk those bugs.
+pub fn propose(
+  hospital: Hospital,
+  patient: Patient,
+  to: BedId? = none,
+  avoiding: [Suspicion] = [],
+) -> List<Proposal> {
   claim every proposal in result { is_fit_to_offer(hospital, patient, to, proposal.moves) }
   claim result.size <= 3
+  claim every proposal in result {
+    every move in proposal.moves {
+      move.to < hospital.beds.size
+        and not suspicion.is_risky(avoiding, move.patient.id, hospital.beds[move.to].room)
+    }
+  }
 
   var proposals = List<Proposal>()
-  for proposal in candidates(hospital, patient, to) {
+  for proposal in candidates(hospital, patient, to, avoiding) {
     if proposals.size == most_proposals { break }
     if proposals.any(other => are_alike(hospital, other, proposal)) { continue }
-    if proposal.answers(patient, to) and chain.can_book(hospital, proposal.moves) {
+    if proposal.answers(patient, to)
+        and chain.can_book(hospital, proposal.moves)
+        and proposal.risky_moves(hospital, avoiding).is_empty() {
       proposals.push(proposal)
     }
   }
@@ -67,11 +88,16 @@ fn Proposal.answers(self, patient: Patient, to: BedId?) -> Bool {
 }
 
 // The shortest chains, and those with one more move, which may spare a single room.
-fn candidates(hospital: Hospital, patient: Patient, to: BedId?) -> List<Proposal> {
+fn candidates(
+  hospital: Hospital,
+  patient: Patient,
+  to: BedId?,
+  avoiding: [Suspicion],
+) -> List<Proposal> {
   var found = List<Proposal>()
   for displaced in 0..=most_displaced {
     is_last_round = not found.is_empty()
-    found.append(chains_of(hospital, patient, to, displaced))
+    found.append(chains_of(hospital, patient, to, avoiding, displaced))
     if is_last_round { break }
   }
 
@@ -98,13 +124,25 @@ fn are_alike(hospital: Hospital, a: Proposal, b: Proposal) -> Bool {
 type Mover { patient: Patient, from: BedId? }
 
 // A chain in the making. The first of its movers have been given `beds`, and the rest are waiting.
-type Draft { movers: List<Mover>, beds: List<BedId> = [], length: Int, first_bed: BedId? }
+type Draft {
+  movers: List<Mover>,
+  beds: List<BedId> = [],
+  length: Int,
+  first_bed: BedId?,
+  avoiding: [Suspicion],
+}
 
 // The chains that move exactly this many other people.
-fn chains_of(hospital: Hospital, patient: Patient, to: BedId?, displaced: Int) -> List<Proposal> {
+fn chains_of(
+  hospital: Hospital,
+  patient: Patient,
+  to: BedId?,
+  avoiding: [Suspicion],
+  displaced: Int,
+) -> List<Proposal> {
   if not can_be_moved(hospital, patient) { return [] }
   mover = Mover { patient, from: hospital.bed_of(patient.id) }
-  var draft = Draft { movers: [mover], length: displaced + 1, first_bed: to }
+  var draft = Draft { movers: [mover], length: displaced + 1, first_bed: to, avoiding }
   var found = List<Proposal>()
   extend(hospital, edit draft, edit found)
   found
@@ -152,28 +190,34 @@ fn is_worth_trying(hospital: Hospital, draft: Draft, mover: Mover, to: BedId) ->
   }
 
   if not bed.room.suits(mover.patient) or hospital.closed.has(bed.room) { return false }
-  not is_detour(hospital, draft, mover, to)
+  not suspicion.is_risky(draft.avoiding, mover.patient.id, bed.room)
+    and not is_detour(hospital, draft, mover, to)
     and not is_spoken_for(hospital, draft, mover.patient, to)
 }
 
 // Nobody is turned out of bed for someone who could take their new bed instead, since a shorter
-// chain leaves them in peace. But if the chain is for someone who is leaving a room, a bed in that
-// room is no use to them, so the one who makes way may go there.
+// chain leaves them in peace. But a bay is no use to a contact, and if the chain is for someone who
+// is leaving a room, that room is no use to them. So the one who makes way may go there.
 fn is_detour(hospital: Hospital, draft: Draft, mover: Mover, to: BedId) -> Bool {
-  seeker = draft.movers[0]
-  if seeker.from is some(from) {
-    if draft.beds.is_empty() { return false }
-    if mover.from == draft.beds[0]
-        and could_stand_in(seeker.patient, mover.patient)
-        and hospital.beds[to].room != hospital.beds[from].room {
+  room = hospital.beds[to].room
+  if draft.beds.find_where(bed => mover.from == bed) is some(i) {
+    taker = draft.movers[i]
+    is_leaving_it = i == 0 and taker.from is some(from) and hospital.beds[from].room == room
+    if could_stand_in(taker.patient, mover.patient)
+        and not is_leaving_it
+        and not suspicion.is_risky(draft.avoiding, taker.patient.id, room) {
       return true
     }
   }
 
-  hospital.beds[to].state is :taken(occupant) and could_stand_in(mover.patient, occupant)
+  // For anyone else, there's no need to wait and see where the occupant would go.
+  hospital.beds[to].state is :taken(occupant)
+    and could_stand_in(mover.patient, occupant)
+    and not (draft.beds.is_empty() and mover.from is not none)
+    and not suspicion.is_contact(draft.avoiding, mover.patient.id)
 }
 
-// Whether the patient could go wherever the occupant could.
+// Whether the patient could go wherever the occupant could, bugs aside.
 fn could_stand_in(patient: Patient, occupant: Patient) -> Bool {
   patient.sex == occupant.sex
     and (patient.specialty is none or patient.specialty == occupant.specialty)

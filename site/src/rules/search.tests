@@ -63,6 +63,23 @@ test "nobody is turned out of bed for someone who could take their new bed inste
     == [[admission(man(9), "Single 2")]]
 }
 
+test "someone is turned out of bed for a contact, but only to go to a bay" {
+  hospital =
+    hospital_with([("Iso 1", man(1)), ("Single 1", man(2))], open: [:iso_1, :single_1, :bay_1])
+  (arrival, suspicions) = (woman(9, needs: :isolation), [Suspicion { bay: :bay_4, contacts: [1] }])
+  expect propose(hospital, arrival, avoiding: suspicions).map(proposal => proposal.moves) == [
+    [
+      transfer(man(2), "Single 1", "1A", goal: 9),
+      transfer(man(1), "Iso 1", "Single 1", goal: 9),
+      admission(arrival, "Iso 1"),
+    ],
+  ]
+
+  roomy = hospital_with([("4A", man(1)), ("Iso 1", man(2))], open: [:iso_1, :single_2])
+  expect propose(roomy, man(1), avoiding: suspicions).map(proposal => proposal.moves)
+    == [[transfer(man(1), "4A", "Single 2")]]
+}
+
 test "a chain that isn't the one that was asked for is turned away" {
   (leave, enter) = (transfer(woman(1), "4A", "5A", goal: 9), admission(man(9), "4B"))
   expect Proposal { moves: [leave, enter] }.answers(man(9), at("4B"))
