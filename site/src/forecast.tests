@@ -33,6 +33,17 @@ test "someone who is waiting takes a bed before someone who is planned" {
   expect score(tab) == "0 of 4 would fit"
 }
 
+test "the forecast owns up to having no bed for someone who needs a chain" {
+  tab = open_tab("/")
+  line = "No bed is set aside for 1 person who is waiting, so this may fall."
+  expect score(tab) == "1 of 4 would fit" and tab.texts(css(".score + .left-out")) == [line]
+  tab.click("Book option 1")
+  expect score(tab) == "0 of 4 would fit" and tab.count(css(".left-out")) == 0
+  tab.click("Undo")
+  skip_to(tab, "Monday 13:20")
+  expect tab.is_visible("No bed is set aside for 4 people who are waiting, so this may fall.")
+}
+
 test "a closed bay's beds aren't counted" {
   tab = open_tab("/")
   tab.click("Close Bay 7")
