@@ -1,6 +1,9 @@
 import test_tabs { BrowserTab, css, open_tab }
-import ./page { bed, book_everyone_until, open_saved, skip_to, waiter }
+import ./page { bed, book_everyone_until, busy_day, open_saved, skip_to, waiter }
+import ./rules/fixtures { time }
+import ./rules/forecast
 import ./rules/journal { Journal }
+import ./rules/script { Scenario }
 
 with test_tabs
 
@@ -42,6 +45,31 @@ test "the forecast owns up to having no bed for someone who needs a chain" {
   tab.click("Undo")
   skip_to(tab, "Monday 13:20")
   expect tab.is_visible("No bed is set aside for 4 people who are waiting, so this may fall.")
+}
+
+test "on any day until 07:00, it counts all who have no chain booked and can't be given a bed" {
+  set_time_limit(120s)
+  var counts_seen = Set<(Int, Bool)>()
+  for seed in 0..6 {
+    for now in [time(8, 10), time(13, 55), time(21, 55), time(30, 55), time(31)] {
+      saved = busy_day(Scenario.all[seed % 3], seed, now)
+      (tab, shift) = (open_saved(saved), saved.replay())
+      count = shift.unplaced().size - forecast.fit(shift.hospital, shift.unplaced(), []).size
+      who = if count == 1 { "1 person who is" } else { "{count} people who are" }
+      if count > 0 and now < time(31) {
+        expect tab.texts(css(".left-out"))
+          == ["No bed is set aside for {who} waiting, so this may fall."]
+      } else {
+        expect tab.count(css(".left-out")) == 0
+      }
+
+      counts_seen.add((min(count, 2), now < time(31)))
+      tab.close()
+    }
+  }
+
+  // There were none, one and several, both before 07:00 and at it.
+  expect counts_seen.size == 6
 }
 
 test "a closed bay's beds aren't counted" {

@@ -15,8 +15,11 @@
 import json
 import test_tabs { BrowserTab, css, open_tab }
 import ./rules/clock { Minute }
-import ./rules/fixtures
+import ./rules/fixtures { time }
 import ./rules/journal { Decision, Journal }
+import ./rules/script { Scenario }
+import ./rules/search
+import ./rules/shift { order_to_book }
 
 pub fn open_saved(saved: Journal) -> BrowserTab {
   tab = open_tab("/")
@@ -32,6 +35,20 @@ pub fn first_day(now: Minute, decisions: [Decision]) -> Journal {
 
 pub fn open_at(now: Minute, decisions: [Decision] = []) -> BrowserTab {
   open_saved(first_day(now, decisions))
+}
+
+// A day on which whoever can be is given a chain, every two hours.
+pub fn busy_day(scenario: Scenario, seed: Int, now: Int) -> Journal {
+  var saved = Journal { scenario, seed }
+  for at in time(8)..=now by 120 {
+    saved.now = at
+    for patient in saved.replay().unplaced() {
+      proposal = search.propose(saved.replay().hospital, patient).last() else continue
+      saved.decisions.push(Decision { at, order: order_to_book(proposal.moves) })
+    }
+  }
+
+  Journal { ..saved, now }
 }
 
 pub fn bed(name: Str) -> Text { css("#bed-{fixtures.at(name)}") }

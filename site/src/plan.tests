@@ -1,26 +1,10 @@
 import test_tabs { css, open_tab }
-import ./page { about_bed, bed, open_at, open_saved, waiter }
+import ./page { about_bed, bed, busy_day, open_at, open_saved, waiter }
 import ./rules/fixtures { booking, time }
-import ./rules/journal { Decision, Journal }
+import ./rules/journal { Decision }
 import ./rules/script { Scenario }
-import ./rules/search
-import ./rules/shift { order_to_book }
 
 with test_tabs
-
-// A day on which whoever can be is given a chain, every two hours.
-fn busy_day(scenario: Scenario, seed: Int, now: Int) -> Journal {
-  var saved = Journal { scenario, seed }
-  for at in time(8)..=now by 120 {
-    saved.now = at
-    for patient in saved.replay().unplaced() {
-      proposal = search.propose(saved.replay().hospital, patient).last() else continue
-      saved.decisions.push(Decision { at, order: order_to_book(proposal.moves) })
-    }
-  }
-
-  Journal { ..saved, now }
-}
 
 test "on any day, the plan draws each bed, patient and booked move as the rules have them" {
   set_time_limit(120s)
