@@ -24,9 +24,12 @@ The shift ends with a comparison against an autopilot that played the same day. 
 
 - **Is a specialty strict?** Here it is. A patient either needs one ward or can sleep on any.
 - **What does a closed bay stop?** Only people coming in. Those in it may stay or leave.
-- **What does the forecast count?** Beds that are empty now, open and not held, even if they've yet to be cleaned. People who are waiting take any that suit them first. It assumes no moves, discharges or further emergencies, so it's what would fit as things stand, and not a best guess at the morning.
-- **Should it set a bed aside for someone who needs a chain?** It doesn't, so it can count a bed that every chain on offer for them would use. About one ordinary day in ten opens like that. Each card shows the drop.
-- **Should it count what a booked chain will free?** It doesn't until the bed is left, so it can read low while chains are under way. A card's forecast supposes that its own chain is done and that no other has moved on.
+
+## The forecast
+
+- It counts beds that are empty now, open and not held, even if they've yet to be cleaned. People who are waiting take any that suit them first. It assumes no moves, discharges or further emergencies, so it's what would fit as things stand, and not a best guess at the morning.
+- It sets no bed aside for someone who needs a chain. A line under the figure counts those who are waiting with no chain booked and no bed in the forecast, and says that the figure may fall. The line goes at 07:00, with the forecast.
+- It counts no bed that a booked chain has yet to free, so it can read low while chains are under way. A card's forecast supposes that its own chain is done and that no other has moved on.
 
 ## Suspected bugs
 
@@ -97,7 +100,7 @@ A search that offered nothing, or a forecast of none, would pass these checks. T
 - Which beds the cleaners take, that they and the porters never dawdle, when nurses settle people, when chains are called off, and the other reasons for which the clock stops. Randomly managed shifts are compared with a plain version at every tick, in model.tests.
 - A journal replays to the shift that was played, and Undo goes back to just before the last decision.
 - When bugs are reported, that the figures add up the marked moves, and that one tab doesn't overwrite what another has saved.
-- The made-up days, and all that the page shows, including the waits, the times, the chart and the debrief.
+- The made-up days, and all that the page shows, including the waits, the times, how many the forecast leaves out, the chart and the debrief.
 
 slow/mistakes.txt lists mistakes that could be made, each with the proof or the tests that catch it. The gate doesn't run it, so run `slow/plant.py` after changing a claim or a test.
 

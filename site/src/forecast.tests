@@ -68,8 +68,8 @@ test "on any day until 07:00, it counts all who have no chain booked and can't b
     }
   }
 
-  // There were none, one and several, both before 07:00 and at it.
-  expect counts_seen.size == 6
+  // There were none, one and several, and at 07:00 the line went though some had no bed.
+  expect counts_seen == Set.of([(0, true), (1, true), (2, true), (1, false), (2, false)])
 }
 
 test "a closed bay's beds aren't counted" {

@@ -30,14 +30,23 @@ pub fn places(shift: Shift) -> List<Place> {
     }
   }
 
-  planned = still_to_come(shift)
-  admissions = forecast.fit(shift.hospital, shift.unplaced(), planned)
-  planned.map(patient => {
+  admissions = fit_now(shift)
+  still_to_come(shift).map(patient => {
     Place { patient, bed: admissions.first_where(move => move.patient == patient)?.to }
   })
 }
 
-// How many of them would fit once this chain was done.
+// How many are waiting with no chain booked, and have no bed in the forecast.
+pub fn left_out(shift: Shift) -> Int {
+  admissions = fit_now(shift)
+  shift.unplaced().count(patient => not admissions.any(move => move.patient == patient))
+}
+
+fn fit_now(shift: Shift) -> List<Move> {
+  forecast.fit(shift.hospital, shift.unplaced(), still_to_come(shift))
+}
+
+// How many of the planned would fit once this chain was done.
 pub fn fit_after(shift: Shift, moves: [Move]) -> Int {
   // Each of them has a different bed, which is empty now or which this chain empties.
   claim result <= empty_after(shift.hospital.beds, moves).size
@@ -88,7 +97,7 @@ pub proof fn discharges_are_ignored(one: Shift, other: Shift, moves: [Move]) {
   require identical(one.hospital, other.hospital), one.now == other.now
   require one.waiting == other.waiting, one.script.arrivals == other.script.arrivals
 
-  claim places(one) == places(other)
+  claim places(one) == places(other) and left_out(one) == left_out(other)
   claim fit_after(one, moves) == fit_after(other, moves)
 }
 

@@ -16,3 +16,4 @@ ul { --token-size: 1.85rem; display: grid; gap: 0.3rem }
 li { display: flex; gap: 0.55rem; align-items: center; font-size: 0.85rem }
 .needs { flex: 1 }
 .uncounted strong { color: var(--foreground) }
+.left-out { color: var(--warning); font-size: 0.85rem; line-height: 1.4 }

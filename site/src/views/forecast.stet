@@ -18,9 +18,14 @@ view Prediction() {
   live expected = tomorrow.expected_discharges(desk.shift)
   live when = if desk.shift.now < clock.day { "tomorrow" } else { "today" }
   live late = @expected.count(time => time < desk.shift.now)
+  live left_out = tomorrow.left_out(desk.shift)
 
   <h2>"Planned for {@when} " <small>{clock.time_of_day(clock.planned_arrive)}</small></h2>
   <Score placed={desk.planned_fit} total={desk.places.size}>"would fit"</Score>
+  if @left_out > 0 {
+    people = @left_out.with_noun("person who is", "people who are")
+    <p class="left-out">"No bed is set aside for {people} waiting, so this may fall."</p>
+  }
   <ul>
     for place in desk.places key place.patient.id {
       <Planned patient={place.patient} bed={place.bed}/>
