@@ -1,6 +1,8 @@
 // Whether the plan can be read on a small screen.
-import test_tabs { css, open_tab, wait }
-import ./rules/fixtures { at }
+import test_tabs { BoundingBox, css, open_tab, wait }
+import ./page { open_saved }
+import ./rules/fixtures { at, time }
+import ./rules/journal { Journal }
 
 with test_tabs
 
@@ -20,4 +22,37 @@ test "on a phone, M32's token and its badge cover none of his bed's note" {
   expect tab.texts(note) == ["Home 13:30"]
   box = tab.bounding_box(note)
   expect not tab.bounding_boxes(css(".piece .token, .piece .need")).any(it => it.overlaps(box))
+}
+
+fn are_apart(some_boxes: [BoundingBox], others: [BoundingBox]) -> Bool {
+  some_boxes.all(box => not others.any(other => other.overlaps(box)))
+}
+
+// Each day has something that the others may lack: a need's badge, a sleeper's, or an empty bay.
+const scenes: List<(Journal, Text)> = [
+  (Journal { scenario: :ordinary, seed: 662 }, "Single room · Expected to leave"),
+  (Journal { scenario: :winter, seed: 601, now: time(24) }, "Settled for the night · Was expected"),
+  (Journal { scenario: :ordinary, seed: 16, now: time(11, 15) }, "5A: empty"),
+]
+
+test "at any width, every heading and note on the plan shows, with nothing lying on it" {
+  set_time_limit(120s)
+  (saved, feature) = scenes[each(0..scenes.size)]
+  tab = open_saved(saved)
+  expect tab.count(css(".bed[aria-label*='{feature}']")) > 0
+
+  // The plan is at its narrowest on a phone, and just past each change of layout.
+  for width in [360, 390, 639, 640, 896, 1200] {
+    tab.resize(width, 800)
+    wait(1s)
+    expect not tab.overflows_horizontally(css("html"))
+    expect tab.texts(css(".room h3 small")).size == 8
+    headings = tab.bounding_boxes(css(".room h3, .room h3 small"))
+    notes = tab.bounding_boxes(css(".bed .name, .bed .state, .bed .note"))
+    tokens = tab.bounding_boxes(css(".piece .token, .piece .need, .piece .asleep"))
+    (doors, rooms) = (tab.bounding_boxes(css(".door")), tab.bounding_boxes(css(".room")))
+    expect (width, are_apart(tokens, notes + headings)) == (width, true)
+    expect (width, are_apart(headings, doors + tab.bounding_boxes(css(".bed")))) == (width, true)
+    expect (headings + doors).all(box => rooms.count(room => room.overlaps(box)) == 1)
+  }
 }
