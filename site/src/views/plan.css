@@ -29,9 +29,11 @@
 }
 
 .room {
+  --floor: var(--card);
+
   border: 1.5px solid color-mix(in oklab, var(--foreground) 22%, transparent);
   border-radius: 0.45rem;
-  background: var(--card);
+  background: var(--floor);
 }
 
 .room[data-kind="isolation"] { border: 3px double light-dark(#c79500, #d9b23a) }
@@ -57,15 +59,16 @@
 .room h3 small { color: var(--muted-foreground); font-size: inherit; font-weight: 400 }
 .room :global(svg) { flex: none; width: 0.85rem; height: 0.85rem }
 
-.room.closed { border-color: var(--foreground); background: var(--accent) }
+.room.closed { --floor: var(--accent); border-color: var(--foreground) }
 .room.infected { border-color: var(--destructive); box-shadow: 0 0 0 1px var(--destructive) }
-.room.infected:not(.closed) { background: var(--destructive-soft) }
+.room.infected:not(.closed) { --floor: var(--destructive-soft) }
 
 .door {
   display: grid;
-  flex: none;
+  flex: 0 1 auto;
   place-items: center;
   width: 1.75rem;
+  min-width: 0;
   height: 1.5rem;
   min-height: 0;
   padding: 0;
@@ -112,12 +115,26 @@
 }
 
 @media (width < 40rem) {
-  .plan { height: 33rem }
-  .room header { height: 1.35rem; padding-left: 0.25rem }
-  .door { height: 1.35rem }
-  .piece { --token-size: 1.9rem; margin-left: 0.1rem }
+  .plan { height: 38rem; isolation: isolate }
+  .room header { padding-left: 0.25rem }
+  .door { width: 1.5rem }
+  .piece { --token-size: min(1.9rem, 7.5vw); margin-left: 0.1rem }
   .room h3 { font-size: 0.68rem }
-  .room h3 small, .sign :global(svg) { display: none }
+
+  /* A token's badges go above and below it, since the bed's note is close by its side. */
+  .piece { --badge-side: 0%; --badge-end: -24% }
+
+  /* A narrow bay has no room for "women" beside its name. Arrows pass behind them both. */
+  .room[data-kind="bay"] h3 {
+    z-index: 1;
+    flex-direction: column;
+    gap: 0;
+    align-items: start;
+    background: var(--floor);
+    line-height: 1;
+  }
+
+  .sign :global(svg) { display: none }
   .sign span { padding: 0 0.15rem; font-size: 0.58rem }
 }
 

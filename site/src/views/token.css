@@ -19,7 +19,7 @@
 
 .need, .asleep {
   position: absolute;
-  right: -16%;
+  right: var(--badge-side, -16%);
   display: grid;
   place-items: center;
   width: 48%;
@@ -28,7 +28,7 @@
   box-shadow: 0 0 0 1.5px var(--card);
 }
 
-.need { top: -16%; background: #1f2933 }
+.need { top: var(--badge-end, -16%); background: #1f2933 }
 .need:has(.isolation) { background: #ffd23f; color: #1f2933 }
-.asleep { bottom: -16%; background: #312e81; color: #fde68a }
+.asleep { bottom: var(--badge-end, -16%); background: #312e81; color: #fde68a }
 .token :global(svg) { width: 76%; height: 76%; stroke-width: 2.5 }
