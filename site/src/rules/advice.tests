@@ -1,7 +1,9 @@
 import random
 import ./events { Entry }
 import ./exhaustive { fewest_displaced }
-import ./fixtures { hospital_with, man, random_hospital, random_patient, shift_with, time }
+import ./fixtures {
+  admission, hospital_with, man, random_hospital, random_patient, shift_with, time, woman,
+}
 import ./rooms { Room }
 import ./script { Arrival, Bug }
 import ./shift { order_to_book }
@@ -57,6 +59,22 @@ test "a card gives a time if its chain would be done by the last minute, and not
   expect options(shift, infectious).map(option => option.done_at) == [time(34)]
   shift.advance()
   expect options(shift, infectious).map(option => option.done_at) == [none]
+}
+
+test "the safe cards are those that closing the suspected bay would leave, with a risky one third" {
+  people = [("1A", woman(1)), ("2A", woman(2)), ("4A", woman(3)), ("5A", woman(4))]
+  is_single_open = each(false, true)
+  var opening = hospital_with(people, open: [:bay_1, :bay_2, :bay_3, :bay_4, :bay_5])
+  opening.set_closed(:single_1, not is_single_open)
+  var shift = shift_with(opening, arrivals: [Arrival { patient: man(9), at: time(8) }], bugs: [
+    Bug { room: :bay_3, from: time(8), until: time(12) },
+  ])
+
+  cards = chains(shift, man(9)).map(it => it.moves)
+  shift.obey(:close(:bay_3))
+  safe = search.propose(shift.hospital, man(9)).map(it => it.moves)
+  expect safe.size == 3
+  expect cards == if is_single_open { safe } else { safe[..2] + [[admission(man(9), "3A")]] }
 }
 
 // Someone comes to a crowded hospital with up to three suspected bays, which some people have left.

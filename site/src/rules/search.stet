@@ -210,7 +210,7 @@ fn is_detour(hospital: Hospital, draft: Draft, mover: Mover, to: BedId) -> Bool 
     }
   }
 
-  // For anyone else, there's no need to wait and see where the occupant would go.
+  // Unless the mover is one of those two, it's a detour wherever the occupant would go.
   hospital.beds[to].state is :taken(occupant)
     and could_stand_in(mover.patient, occupant)
     and not (draft.beds.is_empty() and mover.from is not none)
