@@ -31,8 +31,8 @@ rules/search.stet: a chain may move four others
 - most_displaced = 3
 + most_displaced = 4
 rules/advice.stet: the cards ignore the picked bed
-- search.propose(shift.hospital, patient, to).map
-+ search.propose(shift.hospital, patient).map
+- chains(shift, patient, to).map(proposal
++ chains(shift, patient).map(proposal
 rules/advice.stet: a card's forecast adds the expected discharges
 - tomorrow.fit_after(shift, proposal.moves),
 + tomorrow.fit_after(shift, proposal.moves) + tomorrow.expected_discharges(shift).size,
@@ -40,8 +40,8 @@ rules/tomorrow.stet: the forecast after a chain takes a bed to be left
 - forecast.fit(hospital, waiting, planned)
 + var hoped = hospital\n  if hoped.beds.size > 0 { hoped.discharge(0) }\n  forecast.fit(hoped, waiting, planned)
 rules/tomorrow.stet: the forecast leaves out the queue if discharges are expected
-- forecast.fit(shift.hospital, shift.unplaced(), planned)
-+ forecast.fit(shift.hospital, shift.unplaced().filter(_ => shift.script.departures.is_empty()), planned)
+- forecast.fit(shift.hospital, shift.unplaced(),
++ forecast.fit(shift.hospital, shift.unplaced().filter(_ => shift.script.departures.is_empty()),
 rules/tomorrow.stet: the forecast shows someone in another's bed
 - move.patient == patient)?.to
 + move.patient.sex == patient.sex)?.to
@@ -105,14 +105,32 @@ rules/pace.stet: the clock only stops for the first person who had no way in
 rules/autopilot.stet: the autopilot books one chain at each stop
 - while first_on_offer
 + if first_on_offer
+rules/shift.stet: someone who left before the report is a contact
+- @log[report..]
++ @log[min(report, 0)..]
+rules/suspicion.stet: a contact's move to a single room is a risk
+- to.kind == :bay and
++ to.kind != :isolation and
+rules/shift.stet: a contact's move to a single room isn't logged
+-     @record(:moved(move, is_risky))
++     if @hospital.beds[move.to].room.kind != :single { @record(:moved(move, is_risky)) }
+rules/advice.stet: a risky card is offered though it's no shorter
+- best[0].displaced() < offered
++ best[0].displaced() <= offered
+rules/advice.stet: someone whose chains are all risky has no way in
+- if offered.is_empty() { return best }
++ if offered.is_empty() { return offered }
 
 [rules/search.tests]
 rules/search.stet: nobody makes way by going to the room that's being left
--     if draft.beds.is_empty() { return false }\n    if mover.from
-+     if not draft.beds.is_empty() and mover.from
+- and not (draft.beds.is_empty() and mover.from is not none)
++ and not (draft.beds.is_empty() and mover.from is none)
 rules/search.stet: someone makes way when a shorter chain would do
-- hospital.beds[to].room != hospital.beds[from].room {
-+ hospital.beds[to].room != hospital.beds[from].room and to == from {
+- and not is_leaving_it
++ and not is_leaving_it and i > 0
+rules/search.stet: someone makes way for a contact who could have had their new bed
+- not suspicion.is_risky(draft.avoiding, taker.patient.id, room)
++ not suspicion.is_contact(draft.avoiding, taker.patient.id)
 rules/search.stet: the chain with less cleaning isn't preferred
 - proposal.upgrades(hospital).size, cleaning)
 + proposal.upgrades(hospital).size, -cleaning)
@@ -149,6 +167,15 @@ rules/staff.stet: a card's time supposes that the day's cleaners stay
 + rota.on_duty(now))
 
 [rules/advice.tests]
+rules/search.stet: nobody makes way for a contact by going to a bay
+- \n    and not suspicion.is_contact(draft.avoiding, mover.patient.id)\n
++ \n
+rules/advice.stet: the queue's label gives the length of a risky last card
+- first = chains(shift, patient)
++ first = search.propose(shift.hospital, patient)
+rules/advice.stet: a risky last card takes the place of two safe ones
+- search.most_proposals - 1
++ search.most_proposals - 2
 rules/staff.stet: a card has no time for a chain that ends with the shift
 - now..=clock.shift_end
 + now..clock.shift_end
@@ -282,6 +309,16 @@ views/option_card.stet: a card blames the wrong person for the risk
 - "Moving {move.patient.name()} could
 + "Moving {option.moves[0].patient.name()} could
 
+[contacts.tests]
+views/patient_panel.stet: everyone's panel says that they're a contact
+- it.contacts.has(patient.id)
++ not it.contacts.is_empty()
+
+[phone.tests]
+views/token.css: a sleeper's badge sticks out over the bed's note on a phone
+- .asleep { bottom:
++ .asleep { right: -30%; bottom:
+
 [figures.tests]
 views/chart.stet: the chart doesn't grow with the empty beds
 - max(@longest_queue, @most_empty)
@@ -309,6 +346,9 @@ views/figures.stet: the figure for long waits is red from the start
 + @figures.over_target >= 0
 
 [forecast.tests]
+rules/tomorrow.stet: someone with a chain booked is said to be left out
+- shift.unplaced().count(
++ shift.waiting.map(it => it.patient).count(
 views/forecast.stet: one pip too many is filled
 - i < placed
 + i <= placed
@@ -323,6 +363,9 @@ views/forecast.stet: the outcome comes an hour early
 + desk.shift.now < clock.night_end
 
 [debrief.tests]
+rules/autopilot.stet: the autopilot books the shortest card, however risky
+- advice.chains(shift, patient).first()
++ advice.chains(shift, patient).min_by(it => it.displaced())
 views/debrief.stet: her worse figures are marked as better
 - is_better={row.yours < row.theirs}
 + is_better={row.yours > row.theirs}
