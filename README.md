@@ -59,7 +59,7 @@ These hold for every input. The files are in site/src/rules.
 | Nobody gets into a bed but by a move that she booked. A refused order changes nothing. | shift.stet |
 | Everyone in the queue or in a bed is one of the day's people, with the sex and the needs that they came with. | shift.stet |
 | A room closes or reopens when she says so, and at no other time. | shift.stet, hospital.stet |
-| A move that's logged is marked as risking a bug just when it goes into a suspected bay, or takes a contact to any bay. | shift.stet |
+| When a move is logged as it's made, it's marked as risking a bug just if it goes into a suspected bay, or takes a contact to any bay. That every move is logged once is only tested. | shift.stet |
 | Until its bay is clear, a bug stays suspected, and each of its contacts stays one wherever they're moved. | shift.stet |
 
 promises.stet spells these out. The page shows the replay of a saved journal, which can only change a shift by ticks and orders. The minutes of cleaning, the settled marks and that nobody is lost are also proved from the start of a replay, and from each of its decisions, to its end, whatever the journal holds. Undo and a new shift are outside this, since they turn the clock back.
@@ -68,7 +68,7 @@ promises.stet spells these out. The page shows the replay of a saved journal, wh
 |-|-|
 | A card warns of each of its moves that would risk a bug, and of no other. | advice.stet |
 | If the search finds a chain that isn't risky, the first card isn't risky, and a risky card is last and shorter than the first. That it finds one whenever there is one is only tested. | advice.stet |
-| A suspected bug never leaves someone without a card who would otherwise have one. While none is suspected, or if the search only finds risky chains, the cards take no notice of bugs. | advice.stet |
+| A suspected bug never leaves someone without a card who would otherwise have one. While none is suspected, or if the search only finds risky chains, the cards are chosen as if there were no bug. | advice.stet |
 
 | Of the forecast, and of the one on each chain's card | Where |
 |-|-|
@@ -89,6 +89,7 @@ The search and the forecast's matching aren't proved. Their answers go through c
 - After each step of a chain, everyone's room meets their needs and has one sex. No step moves someone who is settled, admits someone who has a bed, or enters a closed room or an occupied bed.
 - A chain moves each person once. It takes no bed or patient from a booked chain, and no bay that one holds for the other sex.
 - A chain that's offered leaves its patient in a bed, which is the one that she picked if she did, and moves at most three others.
+- A chain that's offered for being free of risk has no move that risks a bug.
 - The forecast's beds are distinct, open and not held, and suit their patients.
 
 A search that offered nothing, or a forecast of none, would pass these checks. The tests rule those out.
@@ -96,6 +97,7 @@ A search that offered nothing, or a forecast of none, would pass these checks. T
 ### Only tested
 
 - The search finds a shortest chain if there's one, whether for someone waiting, for someone leaving a room, or to an empty bed that she picks, and also a shortest that isn't risky. The forecast fits as many as can be fitted. Both are compared with trying everything, on random hospitals.
+- That a shorter risky chain gets its card, and that the queue's label and the autopilot go by the first card.
 - A chain that's offered can be booked and can always finish. If nothing else happens, it makes the moves on its card at the time that the card gave. The card's forecast comes true too, unless another chain has moved someone meanwhile.
 - Which beds the cleaners take, that they and the porters never dawdle, when nurses settle people, when chains are called off, and the other reasons for which the clock stops. Randomly managed shifts are compared with a plain version at every tick, in model.tests.
 - A journal replays to the shift that was played, and Undo goes back to just before the last decision.
