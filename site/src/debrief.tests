@@ -39,7 +39,8 @@ test "she doesn't beat it just because one booking made way for someone earlier 
 }
 
 test "the autopilot books the first card too, on a day when bugs change which that is" {
-  tab = open_saved(journal.set_day(:winter))
+  // On day 14, someone's first card is longer than their last, which is risky.
+  tab = open_saved(Journal { scenario: :winter, seed: each(601, 14) })
   book_everyone_until(tab, "Tuesday 10:00")
   expect tab.texts(css(".comparison strong")) == ["You matched it on every measure."]
 }
