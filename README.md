@@ -16,7 +16,7 @@ It's written in Stet, whose pages are experimental. It has no server, and saves 
 - **Run the clock,** or skip ahead. It stops when you're needed, as when someone arrives, or someone who had no way in gets one.
 - **Close a bay** with its padlock, to contain a suspected stomach bug or to save its beds.
 - **Pick anyone on the plan** to move them ahead of time, or from 18:00 to mark them as settled.
-- **Watch the forecast** for Tuesday's planned admissions, and make room before people settle.
+- **Watch the forecast** for Tuesday's planned admissions. Pick one of them there to make room and keep a bed, before people settle.
 
 The shift ends with a comparison against an autopilot that played the same day. There are three scenarios, and a day number always gives the same day. Undo goes back to just before your last decision, and `?` lists the keys.
 
@@ -27,9 +27,20 @@ The shift ends with a comparison against an autopilot that played the same day. 
 
 ## The forecast
 
-- It counts beds that are empty now, open and not held, even if they've yet to be cleaned. People who are waiting take any that suit them first. It assumes no moves, discharges or further emergencies, so it's what would fit as things stand, and not a best guess at the morning.
-- It sets no bed aside for someone who needs a chain. A line under the figure counts those who are waiting with no chain booked and no bed in the forecast, and says that the figure may fall. The line goes at 07:00, with the forecast.
-- It counts no bed that a booked chain has yet to free, so it can read low while chains are under way. A card's forecast supposes that its own chain is done and that no other has moved on.
+- It counts each planned patient whose bed is kept, once their chain has nobody else to move. Until then their row says "Making room", and they aren't counted or given another bed.
+- For the rest, it counts beds that are empty now, open and not held. Like a kept bed, they may have yet to be cleaned. People who are waiting take any that suit them first. It assumes no moves, discharges or further emergencies, so it's what would fit as things stand, and not a best guess at the morning.
+- It sets no bed aside for someone who needs a chain. A line under the figure counts those who are waiting with no chain booked and no bed in the forecast, and says that the figure may fall, unless it's 0. The line goes at 07:00, with the forecast.
+- It counts no bed that a booked chain has yet to free, so it can read low while chains are under way. A card's forecast supposes that its own chain is done and that no other has moved on, so a planned patient's card counts them.
+
+## Keeping beds for tomorrow
+
+- Until 07:00, a planned patient has cards as someone waiting does, but the last step keeps the bed. The other moves are made as usual. The chain is **ready** once they're made and the bed is clean, and it's under way until then.
+- A kept bed is a held bed. It's never offered, forecast or given to anyone else, nor its bay to the other sex. It stays kept until its patient is in it, or its chain is called off.
+- Until 07:00, cleaners take the beds of these chains after all other held beds, in the order of booking, and before the rest.
+- No planned patient is in a bed, or counts in a wait, before 07:00. Then those whose chains are ready are admitted, with a wait of 0 min. The rest join the queue, and any chain of theirs is like any other, with the turn for a cleaner that its booking gave it. The clock stops at 07:00 either way.
+- Until 07:00 she can **release** the bed from its patient's panel, which calls off the chain. So does Call off, while it's under way. Whatever calls off another chain calls off these too, ready or not.
+- Nothing is released for an emergency unless she says so. Someone waiting "Needs a kept bed" if they have no chain, but one release would give them one, and their panel has a button for each such release. If it would take several, they have "No way in", and their panel says that releasing might help. Neither counts as a way in for stopping the clock.
+- The autopilot never keeps a bed.
 
 ## Suspected bugs
 
