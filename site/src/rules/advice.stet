@@ -87,7 +87,13 @@ fn weigh(shift: Shift, proposal: Proposal) -> Option {
 
   Option {
     moves: proposal.moves,
-    done_at: staff.finish_time(booked, shift.script.rota, shift.now, proposal.last().goal),
+    done_at: staff.finish_time(
+      booked,
+      shift.script.rota,
+      shift.now,
+      proposal.last().goal,
+      shift.script.arrivals,
+    ),
     upgrades: proposal.upgrades(shift.hospital),
     risky_moves: proposal.risky_moves(shift.hospital, shift.suspicions()),
     planned_fit: tomorrow.fit_after(shift, proposal.moves),

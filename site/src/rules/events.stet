@@ -10,6 +10,8 @@ pub type Cause = asked | went_home(Patient) | settled(Patient) | closed(Room)
 pub type Event =
   | arrived(Patient)
   | booked(Patient, to: BedId)
+  | kept(Patient, bed: BedId)
+  | released(Patient, bed: BedId)
   // A move is risky if it could spread a suspected bug.
   | moved(Move, is_risky: Bool)
   | called_off(Patient, Cause)

@@ -107,6 +107,17 @@ pub fn Hospital.chains(self) -> Map<PatientId, List<Move>> {
   chains
 }
 
+// Whether the chain for this patient has yet to move anyone else.
+pub fn Hospital.is_making_room(self, goal: PatientId) -> Bool {
+  @booked.any(move => move.goal == goal and move.patient.id != goal)
+}
+
+// Whether the chain for this patient has made its other moves, and its last bed is clean.
+pub fn Hospital.is_ready(self, goal: PatientId) -> Bool {
+  last = @booking_of(goal) else return false
+  not @is_making_room(goal) and @beds[last.to].state == :clean
+}
+
 // Whether anyone of the other sex is in the room, or has a bed held there.
 fn Hospital.has_other_sex(self, room: Room, patient: Patient) -> Bool {
   @beds.any(bed => bed.room == room and bed.state is :taken(other) and other.sex != patient.sex)

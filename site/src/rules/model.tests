@@ -15,6 +15,7 @@ type Model {
   now: Int = 8 * 60,
   beds: List<Bed>,
   queue: List<Patient> = [],
+  planned: List<Patient>,
   closed: Set<Room> = Set(),
   // The steps that are left of each chain, in the order of booking.
   chains: List<List<Step>> = [],
@@ -38,6 +39,10 @@ fn Model.find(self, id: PatientId) -> (BedId, Patient)? {
 
 fn Model.is_booked(self, id: PatientId) -> Bool {
   @chains.any(steps => steps.any(step => step.patient == id))
+}
+
+fn Model.is_for_tomorrow(self, steps: [Step]) -> Bool {
+  @now < 31 * 60 and @planned.any(it => it.id == steps.last()?.patient)
 }
 
 fn Model.take_out(edit self, id: PatientId) -> Patient {
@@ -70,6 +75,7 @@ fn Model.is_risky(self, step: Step) -> Bool {
 fn Model.send_porters(edit self) {
   for i in 0..@chains.size {
     while not @chains[i].is_empty() and @beds[@chains[i][0].to].state == :clean {
+      if @chains[i].size == 1 and @is_for_tomorrow(@chains[i]) { break }
       step = @chains[i].remove(0)
       @risks.push(@is_risky(step))
       patient = @take_out(step.patient)
@@ -85,7 +91,9 @@ fn Model.send_porters(edit self) {
 
 fn Model.send_cleaners(edit self, cleaners: Int) {
   var held = List<(BedId, Int)>(), others = List<(BedId, Int)>()
-  for step in @chains.flat_map(steps => steps) {
+  for_today = @chains.filter(steps => not @is_for_tomorrow(steps))
+  for_tomorrow = @chains.filter(steps => @is_for_tomorrow(steps))
+  for step in (for_today + for_tomorrow).flat_map(steps => steps) {
     if @beds[step.to].state is :dirty(left) { held.push((step.to, left)) }
   }
 
@@ -120,6 +128,8 @@ fn Model.tick(edit self, day: Script, scenario: Scenario) -> Bool {
     if bug.until == @now { @contacts.swap_remove(bug.room) }
   }
 
+  newcomers = day.arrivals.filter(it => it.at == @now).map(it => it.patient)
+  @queue.extend(newcomers)
   @send_porters()
   for departure in day.departures {
     if departure.actual != @now { continue }
@@ -133,8 +143,6 @@ fn Model.tick(edit self, day: Script, scenario: Scenario) -> Bool {
   }
 
   @note_contacts()
-  newcomers = day.arrivals.filter(it => it.at == @now).map(it => it.patient)
-  @queue.extend(newcomers)
   @send_nurses()
   @has_news
     or not newcomers.is_empty()
@@ -166,15 +174,17 @@ fn Model.obey(edit self, order: Order) {
 // as they could be in a saved journal.
 fn any_order(shift: Shift, edit rng: random.Rng) -> Order? {
   inpatient = try rng.choice(shift.hospital.beds.filter_map(bed => bed.occupant()))
-  someone = rng.choice(shift.unplaced() + [inpatient]) else inpatient
+  planned = rng.sample(shift.to_come(), 1)
+  someone = rng.choice(shift.unplaced() + planned + [inpatient]) else inpatient
   held = rng.choice(shift.hospital.booked)
-  match rng.below(20) {
+  match rng.below(21) {
     0 => :close(shift.hospital.beds[held?.to else rng.below(30)].room)
     1..=7 => :reopen(Room.all[rng.below(Room.all.size)])
     8 => :settle(held?.patient.id else inpatient.id)
     9 => :call_off(try held?.patient.id)
     10..=13 => :book([inpatient, someone].map(it => Step { patient: it.id, to: rng.below(30) }))
-    else => order_to_book(try rng.choice(advice.options(shift, someone))?.moves)
+    14 => :book([someone, inpatient].map(it => Step { patient: it.id, to: rng.below(30) }))
+    else => order_to_book(try rng.choice(advice.chains(shift, someone))?.moves)
   }
 }
 
@@ -194,11 +204,12 @@ table name_of(cause: Cause) -> Str {
 
 test "however a shift is managed, it goes as the plain version does, and so does its journal" {
   set_time_limit(120s)
-  var causes_seen = Set<Text>()
+  var causes_seen = Set<(Text, Bool)>()
   for seed in 0..150 {
     var rng = random.new(seed), journal = Journal { scenario: Scenario.all[seed % 3], seed }
     var shift = journal.replay()
-    var model = Model { beds: shift.hospital.beds, queue: shift.unplaced() }
+    planned = shift.script.arrivals.filter(it => it.is_planned).map(it => it.patient)
+    var model = Model { beds: shift.hospital.beds, queue: shift.unplaced(), planned }
     var before_last_order = copy shift
     while model.now < 34 * 60 {
       if rng.chance(0.5) and any_order(shift, edit rng) is some(order) {
@@ -221,10 +232,15 @@ test "however a shift is managed, it goes as the plain version does, and so does
     journal.undo()
     expect journal.replay() == before_last_order
     for entry in shift.log {
-      if entry.event is :called_off(_, cause) { causes_seen.add(name_of(cause)) }
+      match entry.event {
+        :called_off(patient, cause) =>
+          causes_seen.add((name_of(cause), planned.has(patient) and entry.at < 31 * 60))
+        :released(_, _) => causes_seen.add((name_of(:asked), true))
+        else => {}
+      }
     }
   }
 
-  // Chains were called off for every reason.
-  expect causes_seen.size == 4
+  // Chains for today and for tomorrow were called off for every reason.
+  expect causes_seen.size == 8
 }

@@ -17,6 +17,11 @@ pub table Scenario | label: Str | cleaners: Int | emergencies: Int | planned: In
 
 pub data Arrival { patient: Patient, at: Minute, is_planned: Bool = false }
 
+// The planned admissions who haven't come yet. A chain for one of them is a chain for tomorrow.
+pub fn still_to_come(arrivals: [Arrival], now: Minute) -> List<Patient> {
+  arrivals.filter(it => it.is_planned and it.at > now).map(it => it.patient)
+}
+
 // The manager is only told `expected`.
 pub data Departure { patient: PatientId, expected: Minute, actual: Minute }
 

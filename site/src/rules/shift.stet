@@ -8,12 +8,14 @@ import ./hospital { Hospital, Refusal }
 import ./patient { Patient, PatientId }
 import ./promises
 import ./rooms { Room }
-import ./script { Arrival, Bug, Script }
+import ./script { Arrival, Bug, Script, still_to_come }
 import ./staff
 import ./suspicion { Suspicion }
 
 pub data Step { patient: PatientId, to: BedId }
 
+// Booking a chain for someone who is still to come keeps its last bed, and calling it off releases
+// that bed.
 pub type Order =
   | book(List<Step>)
   | call_off(PatientId)
@@ -82,10 +84,14 @@ pub fn Shift.census(self) -> Census {
   }
 }
 
-// Someone who is in a bed or waiting for one.
+pub fn Shift.to_come(self) -> List<Patient> { still_to_come(@script.arrivals, @now) }
+
+pub fn Shift.is_to_come(self, id: PatientId) -> Bool { @to_come().any(it => it.id == id) }
+
+// Someone who is in a bed, waiting for one, or planned and still to come.
 pub fn Shift.patient(self, id: PatientId) -> Patient? {
   if @hospital.bed_of(id) is some(bed) { return @hospital.beds[bed].occupant() }
-  @waiting.first_where(arrival => arrival.patient.id == id)?.patient
+  (@waiting.map(arrival => arrival.patient) + @to_come()).first_where(it => it.id == id)
 }
 
 // Those who are waiting, and have no chain booked.
@@ -104,12 +110,12 @@ pub fn Shift.being_cleaned(self) -> List<BedId> {
   claim result.size
     <= if 21 * 60 <= @now < 30 * 60 { @script.rota.by_night } else { @script.rota.by_day }
 
-  staff.being_cleaned(@hospital, @cleaners())
+  staff.being_cleaned(@hospital, @cleaners(), @to_come())
 }
 
-// When this patient's booked chain should be done, unless the shift ends first.
+// When this patient's booked chain should be done or ready, unless the shift ends first.
 pub fn Shift.done_at(self, goal: PatientId) -> Minute? {
-  staff.finish_time(@hospital, @script.rota, @now, goal)
+  staff.finish_time(@hospital, @script.rota, @now, goal, @script.arrivals)
 }
 
 pub fn Shift.has_bug(self, room: Room) -> Bool {
@@ -166,7 +172,8 @@ pub fn Shift.can_settle(self) -> Bool { clock.evening <= @now < clock.night_end 
 // Whether something has just happened that the manager may want to act on. It's one of the reasons
 // for which `pace.tick` stops the clock.
 pub fn Shift.needs_attention(self) -> Bool {
-  @log.any(entry => entry.at == @now and @calls_for_decision(entry.event))
+  @script.arrivals.any(arrival => arrival.at == @now)
+    or @log.any(entry => entry.at == @now and @calls_for_decision(entry.event))
 }
 
 fn Shift.calls_for_decision(self, event: Event) -> Bool {
@@ -178,7 +185,8 @@ fn Shift.calls_for_decision(self, event: Event) -> Bool {
     // Each of these may open a way in for someone who had none.
     :went_home(_, _) => not @unplaced().is_empty()
     :moved(move, _) => move.patient.id == move.goal and not @unplaced().is_empty()
-    :booked(_, _) | :settled(_) | :closed(_) | :reopened(_) | :night_fell => false
+    :booked(_, _) | :kept(_, _) | :released(_, _) => false
+    :settled(_) | :closed(_) | :reopened(_) | :night_fell => false
   }
 }
 
@@ -198,8 +206,8 @@ pub fn Shift.advance(edit self) {
 
   if @is_over() { return }
   @censuses.push(@census())
-  cleaners = @cleaners()
-  staff.clean_for_a_tick(edit @hospital, cleaners)
+  (cleaners, to_come) = (@cleaners(), @to_come())
+  staff.clean_for_a_tick(edit @hospital, cleaners, to_come)
   @now += clock.tick
   @make_ready_moves()
   @follow_script()
@@ -266,7 +274,10 @@ fn Shift.book(edit self, steps: [Step]) {
   moves = @moves_for(steps)
   chain.book(edit @hospital, moves)
   last = moves[moves.size - 1]
-  @record(:booked(last.patient, last.to))
+  is_for_tomorrow = @is_to_come(last.goal)
+  @record(
+    if is_for_tomorrow { :kept(last.patient, last.to) } else { :booked(last.patient, last.to) }
+  )
   @make_ready_moves()
 }
 
@@ -286,6 +297,9 @@ fn Shift.moves_for(self, steps: [Step]) -> List<Move> {
   var moves = List<Move>()
   for step in steps {
     patient = @patient(step.patient) else fail Refusal.not_there
+
+    // Only the last step of a chain can keep a bed.
+    if @is_to_come(patient.id) and step != last { fail Refusal.not_there }
     moves.push(Move {
       patient,
       from: @hospital.bed_of(patient.id),
@@ -305,8 +319,8 @@ fn Shift.make_ready_moves(edit self) {
       and is_risky == promises.risks_a_bug(old self, move.patient.id, bed.room)
   }
 
-  suspicions = @suspicions()
-  moves = staff.make_ready_moves(edit @hospital)
+  (suspicions, to_come) = (@suspicions(), @to_come())
+  moves = staff.make_ready_moves(edit @hospital, to_come)
   for step, move in moves {
     invariant @log.size == old @log.size + step
     invariant every i in 0..step {
@@ -322,7 +336,10 @@ fn Shift.make_ready_moves(edit self) {
 fn Shift.call_off(edit self, goal: PatientId, cause: Cause) {
   last = @hospital.booking_of(goal) else return
   if last.goal != goal { return }
-  @record(:called_off(last.patient, cause))
+  is_release = cause == :asked and @is_to_come(goal)
+  @record(
+    if is_release { :released(last.patient, last.to) } else { :called_off(last.patient, cause) }
+  )
   @hospital.call_off(goal)
 }
 
@@ -362,6 +379,8 @@ fn Shift.follow_script(edit self) {
   }
 
   for arrival in @script.arrivals.filter(it => it.at == @now) {
+    // Someone whose kept bed was ready has just been admitted to it.
+    if @hospital.bed_of(arrival.patient.id) is not none { continue }
     @waiting.push(arrival)
     @record(:arrived(arrival.patient))
   }

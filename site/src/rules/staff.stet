@@ -2,8 +2,9 @@
 import ./bed { Bed, BedId, Move }
 import ./clock { Minute }
 import ./hospital { Hospital, same_building }
-import ./patient { PatientId }
+import ./patient { Patient, PatientId }
 import ./promises
+import ./script { Arrival, still_to_come }
 
 pub type Headcount = Int where 1 <= it
 
@@ -15,8 +16,13 @@ pub fn Rota.on_duty(self, now: Minute) -> Headcount {
 }
 
 // The beds that have a cleaner. They drop other work for a held bed, in the order of booking, and
-// otherwise take whichever is nearest to done.
-pub fn being_cleaned(hospital: Hospital, cleaners: Headcount) -> List<BedId> {
+// otherwise take whichever is nearest to done. The chains for those who are still `to_come` go
+// behind all the other chains.
+pub fn being_cleaned(
+  hospital: Hospital,
+  cleaners: Headcount,
+  to_come: [Patient] = [],
+) -> List<BedId> {
   // Each has a dirty bed of their own, and none is idle while one is left.
   claim result.size <= cleaners
   claim if result.size < cleaners {
@@ -36,19 +42,24 @@ pub fn being_cleaned(hospital: Hospital, cleaners: Headcount) -> List<BedId> {
   var dirty = hospital.bed_ids().filter(id => hospital.beds[id].state is :dirty(_))
   dirty.sort_by(id => {
     turn = hospital.booked.find_where(move => move.to == id) else hospital.booked.size
-    (turn, hospital.beds[id].cleaning_left())
+    can_wait = hospital.booked.all(move => move.to != id or to_come.any(it => it.id == move.goal))
+    (can_wait, turn, hospital.beds[id].cleaning_left())
   })
 
   dirty.truncate(cleaners)
   dirty
 }
 
-pub fn clean_for_a_tick(edit hospital: Hospital, cleaners: Headcount) {
+pub fn clean_for_a_tick(edit hospital: Hospital, cleaners: Headcount, to_come: [Patient] = []) {
   // Each cleaner does five minutes' work on one bed, and nothing else changes.
   claim hospital.booked == old hospital.booked and identical(hospital.closed, old hospital.closed)
-  claim is_scrubbed(old hospital.beds, hospital.beds, being_cleaned(old hospital, cleaners))
+  claim is_scrubbed(
+    old hospital.beds,
+    hospital.beds,
+    being_cleaned(old hospital, cleaners, to_come),
+  )
 
-  for id in being_cleaned(hospital, cleaners) { hospital.scrub(id, clock.tick) }
+  for id in being_cleaned(hospital, cleaners, to_come) { hospital.scrub(id, clock.tick) }
 }
 
 spec fn is_scrubbed(before: [Bed], after: [Bed], ids: [BedId]) -> Bool {
@@ -61,7 +72,8 @@ spec fn is_scrubbed(before: [Bed], after: [Bed], ids: [BedId]) -> Bool {
 }
 
 // Makes each booked move whose turn has come and whose bed is clean, and returns those moves.
-pub fn make_ready_moves(edit hospital: Hospital) -> List<Move> {
+// The bed of someone who is still `to_come` stays held for them.
+pub fn make_ready_moves(edit hospital: Hospital, to_come: [Patient] = []) -> List<Move> {
   // Whatever was booked, nobody is taken out of bed once settled, or put in a bed that's dirty.
   claim leaves_alone(old hospital.beds, hospital.beds)
   claim promises.only_booked_moves(old hospital, hospital)
@@ -88,7 +100,7 @@ pub fn make_ready_moves(edit hospital: Hospital) -> List<Move> {
 
   var made = List<Move>(), stalled = Set<PatientId>()
   for move in copy hospital.booked {
-    if stalled.has(move.goal) { continue }
+    if stalled.has(move.goal) or to_come.any(it => it.id == move.patient.id) { continue }
     hospital.make(move) catch reason {
       if reason != :not_cleaned { panic("a booked chain only ever waits for a clean") }
       stalled.add(move.goal)
@@ -113,13 +125,20 @@ spec fn leaves_alone(before: [Bed], after: [Bed]) -> Bool {
   }
 }
 
-// When this patient's booked chain will be done if nothing else happens. It's none if the shift
-// ends first.
-pub fn finish_time(take hospital: Hospital, rota: Rota, now: Minute, goal: PatientId) -> Minute? {
+// When this patient's booked chain will be done if nothing else happens, or be ready if they won't
+// have come by then. It's none if the shift ends first.
+pub fn finish_time(
+  take hospital: Hospital,
+  rota: Rota,
+  now: Minute,
+  goal: PatientId,
+  arrivals: [Arrival] = [],
+) -> Minute? {
   for at in now..=clock.shift_end by clock.tick {
-    _ = make_ready_moves(edit hospital)
-    if hospital.booking_of(goal) is none { return at }
-    clean_for_a_tick(edit hospital, rota.on_duty(at))
+    to_come = still_to_come(arrivals, at)
+    _ = make_ready_moves(edit hospital, to_come)
+    if hospital.booking_of(goal) is none or hospital.is_ready(goal) { return at }
+    clean_for_a_tick(edit hospital, rota.on_duty(at), to_come)
   }
 
   none

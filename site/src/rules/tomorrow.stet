@@ -31,7 +31,7 @@ pub fn places(shift: Shift) -> List<Place> {
   }
 
   admissions = fit_now(shift)
-  still_to_come(shift).map(patient => {
+  shift.to_come().map(patient => {
     Place { patient, bed: admissions.first_where(move => move.patient == patient)?.to }
   })
 }
@@ -43,7 +43,7 @@ pub fn left_out(shift: Shift) -> Int {
 }
 
 fn fit_now(shift: Shift) -> List<Move> {
-  forecast.fit(shift.hospital, shift.unplaced(), still_to_come(shift))
+  forecast.fit(shift.hospital, shift.unplaced(), shift.to_come())
 }
 
 // How many of the planned would fit once this chain was done.
@@ -80,7 +80,7 @@ fn beds_after(shift: Shift, moves: [Move]) -> List<BedId> {
   }
 
   hospital = chain.outcome(shift.hospital, moves) catch _ { panic("a proposed chain was refused") }
-  planned = still_to_come(shift)
+  planned = shift.to_come()
   waiting = shift.unplaced().filter(patient => hospital.bed_of(patient.id) is none)
   forecast.fit(hospital, waiting, planned)
     .filter(move => planned.has(move.patient))
@@ -99,10 +99,6 @@ pub proof fn discharges_are_ignored(one: Shift, other: Shift, moves: [Move]) {
 
   claim places(one) == places(other) and left_out(one) == left_out(other)
   claim fit_after(one, moves) == fit_after(other, moves)
-}
-
-fn still_to_come(shift: Shift) -> List<Patient> {
-  shift.script.arrivals.filter(it => it.is_planned and it.at > shift.now).map(it => it.patient)
 }
 
 // When each patient who should be going home was expected to.

@@ -31,6 +31,8 @@ fn describe(event: Event) -> Text {
   match event {
     :arrived(patient) => "{patient.name()} needs a bed."
     :booked(patient, to) => "You booked {bed(to)} for {patient.name()}."
+    :kept(patient, id) => "You kept {bed(id)} for {patient.name()}."
+    :released(patient, id) => "You released {bed(id)}, which was kept for {patient.name()}."
     :moved(move, is_risky) => {
       route = if move.from is some(from) { "moved from {bed(from)}" } else { "was admitted" }
       risk = if is_risky { ", risking the bug" } else { "" }

@@ -1,0 +1,98 @@
+// Chains for tomorrow, which keep a bed for a planned patient until they come at 07:00.
+import ./bed { BedId }
+import ./fixtures { at, booking, hospital_with, man, shift_with, time, woman }
+import ./hospital { Refusal }
+import ./script { Arrival, Departure, Script }
+import ./shift { Shift }
+import ./staff { Rota }
+import ./tally
+
+const planned = Arrival { patient: woman(9), at: time(31), is_planned: true }
+
+// Single 1 and Single 2 are taken, M8 is waiting, and W9 is planned.
+fn ward_at(now: Int, departures: [Departure] = []) -> Shift {
+  opening = hospital_with([("Single 1", man(1)), ("Single 2", man(2))])
+  arrivals = [Arrival { patient: man(8), at: time(8) }, planned]
+  var shift = shift_with(opening, arrivals: arrivals, departures: departures)
+  shift.run_until(now)
+  shift
+}
+
+fn wait_of_planned(shift: Shift) -> (BedId?, Int)? {
+  tally.waits(shift).first_where(it => it.arrival == planned).map(it => (it.bed, it.minutes))
+}
+
+test "a kept bed stays empty until 07:00, and then its patient has it without a wait" {
+  var shift = ward_at(time(8))
+  shift.obey(booking([(1, "1A"), (9, "Single 1")]))
+  expect shift.hospital.bed_of(1) == at("1A") and shift.done_at(9) == time(8, 30)
+  shift.run_until(time(30, 55))
+  expect shift.hospital.is_ready(9) and wait_of_planned(shift) is none
+  shift.advance()
+  expect shift.hospital.bed_of(9) == at("Single 1") and shift.unplaced() == [man(8)]
+  expect wait_of_planned(shift) == (some(at("Single 1")), 0)
+}
+
+test "the clock stops at 07:00, even if nobody is left waiting" {
+  var shift = shift_with(hospital_with([]), arrivals: [planned])
+  shift.obey(booking([(9, "1A")]))
+  shift.run_until(time(31))
+  expect shift.waiting.is_empty() and shift.needs_attention()
+}
+
+test "someone whose kept bed isn't clean at 07:00 waits for it in the queue" {
+  late_by = each(0, 5, 25)
+  var shift = ward_at(time(30, 30) + late_by)
+  shift.obey(booking([(1, "1A"), (9, "Single 1")]))
+  expect shift.done_at(9) == time(31) + late_by
+  shift.run_until(time(31))
+  expect shift.waiting.has(planned) == (late_by > 0)
+  shift.run_until(time(32))
+  expect wait_of_planned(shift) == (some(at("Single 1")), late_by)
+}
+
+test "nobody else can have a kept bed, nor a man its bay, until it's released" {
+  var shift = ward_at(time(8))
+  shift.obey(booking([(9, "4A")]))
+  expect shift.obey(booking([(8, "4A")])) fails Refusal.held
+  expect shift.obey(booking([(8, "4B")])) fails Refusal.other_sex
+  expect shift.obey(booking([(9, "5A")])) fails Refusal.already_booked
+  shift.obey(:call_off(9))
+  expect shift.log.last()?.event == :released(woman(9), at("4A"))
+  shift.obey(booking([(8, "4A")]))
+}
+
+test "a planned patient can't be a step in someone else's chain" {
+  var shift = ward_at(time(8))
+  expect shift.obey(booking([(9, "4A"), (8, "5A")])) fails Refusal.not_there
+}
+
+test "a chain for tomorrow is called off as others are, and its moves stay made" {
+  var shift = ward_at(time(18), departures: [
+    Departure { patient: 2, expected: time(9), actual: time(18, 10) },
+  ])
+  shift.obey(booking([(1, "1A"), (2, "Single 1"), (9, "Single 2")]))
+  match each("goes home", "settles", "closes") {
+    "goes home" => shift.run_until(time(18, 10))
+    "settles" => shift.obey(:settle(2))
+    else => shift.obey(:close(:single_2))
+  }
+
+  expect shift.log.last()?.event is some(:called_off(_, _))
+  expect shift.hospital.booked.is_empty() and shift.hospital.bed_of(1) == at("1A")
+}
+
+test "a chain for tomorrow gives way to a later one until 07:00, and then takes its turn" {
+  opening = hospital_with([("Single 1", man(1)), ("Single 2", man(2))])
+  arrivals = [Arrival { patient: man(8), at: time(8) }, planned]
+  var shift = Shift(Script { opening, rota: Rota { by_day: 1, by_night: 1 }, arrivals })
+  shift.run_until(time(30, 45))
+  shift.obey(booking([(1, "1A"), (9, "Single 1")]))
+  shift.obey(booking([(2, "1B"), (8, "Single 2")]))
+  expect shift.being_cleaned() == [at("Single 2")]
+  expect shift.done_at(9) == time(31, 30) and shift.done_at(8) == time(31, 45)
+  shift.run_until(time(31))
+  expect shift.being_cleaned() == [at("Single 1")]
+  shift.run_until(time(32))
+  expect tally.waits(shift).map(it => it.arrival.at + it.minutes) == [time(31, 45), time(31, 30)]
+}
