@@ -12,7 +12,8 @@ import ./tomorrow
 
 pub data Option {
   moves: List<Move>,
-  // This is none if the shift would end first.
+  // For a chain for tomorrow, this is when it would be ready. It's none if the shift would end
+  // first.
   done_at: Minute?,
   upgrades: List<Move>,
   risky_moves: List<Move>,
@@ -66,7 +67,9 @@ pub fn options(shift: Shift, patient: Patient, to: BedId? = none) -> List<Option
 
   claim every option in result {
     option.planned_fit == tomorrow.fit_after(shift, option.moves)
-      and option.planned_fit <= tomorrow.empty_after(shift.hospital.beds, option.moves).size
+      and option.planned_fit
+        <= tomorrow.empty_after(shift.hospital.beds, option.moves).size
+          + tomorrow.kept_by(shift, option.moves)
   }
 
   claim result.map(option => option.moves) == chains(shift, patient, to).map(it => it.moves)

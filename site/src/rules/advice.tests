@@ -51,6 +51,40 @@ test "booking a card makes its moves, and its time and its forecast come true" {
   expect lengths_seen == Set.of([1, 2, 3, 4])
 }
 
+test "a card for tomorrow is ready when it says, counts as it says, and gets its patient the bed" {
+  set_time_limit(120s)
+  var lengths_seen = Set<Int>(), waits_seen = Set<Bool>()
+  for seed in 0..600 {
+    var rng = random.new(seed)
+    var shift = quiet_shift(edit rng, [time(8), time(20, 45), time(30, 20)][seed % 3])
+    [first, patient] = rng.sample(shift.to_come(), 2) else panic("three are planned")
+    if chains(shift, first).first() is some(other) { shift.obey(order_to_book(other.moves)) }
+    for option in options(shift, patient) {
+      ready = option.done_at else panic("there's time for any chain")
+      var played = copy shift
+      played.obey(order_to_book(option.moves))
+      while played.hospital.booking_of(patient.id) is not none
+          and not played.hospital.is_ready(patient.id) {
+        played.advance()
+      }
+
+      expect played.now == ready
+      if ready < time(31) and not shift.hospital.is_making_room(first.id) {
+        expect tomorrow.places(played).count(it => it.bed is not none) == option.planned_fit
+      }
+
+      played.run_until(time(34))
+      made = moves_for(played.log, patient)
+      expect made.map(it => it.0) == option.moves
+      expect made.last().map(it => it.1) == max(ready, time(31))
+      lengths_seen.add(made.size)
+      waits_seen.add(ready > time(31))
+    }
+  }
+
+  expect lengths_seen == Set.of([1, 2, 3, 4]) and waits_seen.size == 2
+}
+
 test "a card gives a time if its chain would be done by the last minute, and not if it wouldn't" {
   opening = hospital_with([("Iso 1", man(1))], open: [:iso_1, :bay_1])
   infectious = man(9, needs: :isolation)

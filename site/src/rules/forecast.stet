@@ -6,7 +6,21 @@ import ./hospital { Hospital }
 import ./patient { Patient, Sex }
 import ./rooms { Room }
 
-// An admission for as many of the waiting as possible, and then for as many of the planned.
+// The admissions to the beds that are kept for the planned, where there's nobody else left to move.
+pub fn kept(hospital: Hospital, planned: [Patient]) -> List<Move> {
+  admissions = hospital.booked.filter(move => {
+    planned.has(move.patient) and not hospital.is_making_room(move.patient.id)
+  })
+
+  if not admissions.all(move => is_usable(hospital, move.patient, move.to)) {
+    panic("a kept bed breaks a rule")
+  }
+
+  admissions
+}
+
+// An admission for as many of the waiting as possible, and then for as many of the planned. It
+// leaves out those who have a chain booked.
 pub fn fit(hospital: Hospital, waiting: [Patient], planned: [Patient]) -> List<Move> {
   // A bed with someone in it is never counted, however soon they're expected to leave.
   claim every move in result {
@@ -55,8 +69,12 @@ fn best_guests(hospital: Hospital, waiting: [Patient], planned: [Patient]) -> Li
 // The empty beds that would do once they're clean, with the least private first.
 fn usable_beds(hospital: Hospital, patient: Patient) -> List<BedId> {
   hospital.bed_ids()
-    .filter(to => hospital.obstacle(patient, to) is none | some(:not_cleaned))
+    .filter(to => is_usable(hospital, patient, to))
     .sorted_by(to => Int(hospital.beds[to].room.kind))
+}
+
+fn is_usable(hospital: Hospital, patient: Patient, to: BedId) -> Bool {
+  hospital.obstacle(patient, to) is none | some(:not_cleaned)
 }
 
 fn count_among(guests: [Patient?], people: [Patient]) -> Int {

@@ -7,8 +7,8 @@ import ./patient { Patient }
 import ./rooms { meets_needs }
 import ./shift { Shift }
 
-// `bed` is none if the patient wouldn't fit.
-pub data Place { patient: Patient, bed: BedId? }
+// `bed` is none if the patient wouldn't fit, or if their chain is still making room.
+pub data Place { patient: Patient, bed: BedId?, has_chain: Bool = false }
 
 // Where each planned admission that's still to come could go.
 pub fn places(shift: Shift) -> List<Place> {
@@ -19,20 +19,26 @@ pub fn places(shift: Shift) -> List<Place> {
     }
   }
 
-  // It's open, it isn't held, it suits its patient, and nobody else is shown in it.
+  // It's open, it isn't held for anyone else, it suits its patient, and nobody else is shown in it.
   claim every place in result {
     if place.bed is some(bed) {
       bed < shift.hospital.beds.size
         and not shift.hospital.closed.has(shift.hospital.beds[bed].room)
-        and (every move in shift.hospital.booked { move.to != bed })
+        and (every move in shift.hospital.booked {
+          move.to != bed or move.patient == place.patient
+        })
         and meets_needs(shift.hospital.beds[bed].room, place.patient)
         and every other in result { other.bed != bed or other.patient == place.patient }
     }
   }
 
-  admissions = fit_now(shift)
+  admissions = forecast.kept(shift.hospital, shift.to_come()) + fit_now(shift)
   shift.to_come().map(patient => {
-    Place { patient, bed: admissions.first_where(move => move.patient == patient)?.to }
+    Place {
+      patient,
+      bed: admissions.first_where(move => move.patient == patient)?.to,
+      has_chain: shift.hospital.booking_of(patient.id) is not none,
+    }
   })
 }
 
@@ -46,32 +52,38 @@ fn fit_now(shift: Shift) -> List<Move> {
   forecast.fit(shift.hospital, shift.unplaced(), shift.to_come())
 }
 
-// How many of the planned would fit once this chain was done.
+// How many of the planned would fit once this chain was done, with its own patient if it keeps a
+// bed.
 pub fn fit_after(shift: Shift, moves: [Move]) -> Int {
-  // Each of them has a different bed, which is empty now or which this chain empties.
-  claim result <= empty_after(shift.hospital.beds, moves).size
-  claim result == beds_after(shift, moves).size
+  // Each of the others has a different bed, which is empty now or which this chain empties.
+  claim result <= empty_after(shift.hospital.beds, moves).size + kept_by(shift, moves)
+  claim result == beds_after(shift, moves).size + kept_by(shift, moves)
 
   beds = beds_after(shift, moves)
 
   // They're all different and all among the empty beds, so there can't be more of them.
   prove every bed in beds { range_list(0, shift.hospital.beds.size)[bed] == bed }
   proof pigeonhole(beds, bed => Int(bed), empty_after(shift.hospital.beds, moves))
-  beds.size
+  beds.size + kept_by(shift, moves)
 }
 
-// The beds that they would have.
+// How many beds the chain keeps.
+pub fn kept_by(shift: Shift, moves: [Move]) -> Int {
+  if moves.last() is some(last) and shift.is_to_come(last.patient.id) { 1 } else { 0 }
+}
+
+// The beds that the others would have.
 fn beds_after(shift: Shift, moves: [Move]) -> List<BedId> {
   claim every bed in result {
     bed < shift.hospital.beds.size and chain.occupant_after(shift.hospital.beds, moves, bed) is none
   }
 
-  // None is closed, or held for someone whom this chain doesn't move.
+  // None is closed, or held for someone whom this chain doesn't move, unless they're planned.
   claim every bed in result {
     bed < shift.hospital.beds.size
       and not shift.hospital.closed.has(shift.hospital.beds[bed].room)
       and every held in shift.hospital.booked {
-        held.to != bed or not chain.is_left_out(held, moves)
+        held.to != bed or not chain.is_left_out(held, moves) or shift.to_come().has(held.patient)
       }
   }
 
@@ -80,9 +92,9 @@ fn beds_after(shift: Shift, moves: [Move]) -> List<BedId> {
   }
 
   hospital = chain.outcome(shift.hospital, moves) catch _ { panic("a proposed chain was refused") }
-  planned = shift.to_come()
+  planned = shift.to_come().filter(patient => hospital.bed_of(patient.id) is none)
   waiting = shift.unplaced().filter(patient => hospital.bed_of(patient.id) is none)
-  forecast.fit(hospital, waiting, planned)
+  (forecast.kept(hospital, planned) + forecast.fit(hospital, waiting, planned))
     .filter(move => planned.has(move.patient))
     .map(move => move.to)
 }

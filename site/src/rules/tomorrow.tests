@@ -1,4 +1,4 @@
-import ./fixtures { admission, at, hospital_with, man, shift_with, time, transfer }
+import ./fixtures { admission, at, booking, hospital_with, man, shift_with, time, transfer, woman }
 import ./script { Arrival, Departure }
 
 const planned = Arrival { patient: man(9), at: time(31), is_planned: true }
@@ -42,4 +42,34 @@ test "an emergency that's yet to come isn't in the forecast" {
   arrivals = [Arrival { patient: man(1), at: time(9) }, planned]
   shift = shift_with(hospital_with([], open: [:single_1]), arrivals: arrivals)
   expect places(shift) == [Place { patient: man(9), bed: at("Single 1") }]
+}
+
+test "a planned patient counts once nobody else has to move, and gets no other bed before that" {
+  opening = hospital_with([("Single 1", man(1)), ("Single 2", man(2))])
+  var shift = shift_with(opening, arrivals: [planned])
+  shift.obey(booking([(1, "1A"), (2, "Single 1"), (9, "Single 2")]))
+  expect places(shift) == [Place { patient: man(9), bed: none, has_chain: true }]
+  expect fit_after(shift, []) == 0
+  shift.run_until(time(8, 30))
+  expect shift.hospital.beds[at("Single 2")].state == :dirty(30)
+  expect places(shift) == [Place { patient: man(9), bed: at("Single 2"), has_chain: true }]
+  expect fit_after(shift, []) == 1
+}
+
+test "someone who is waiting comes before the planned, but not for a kept bed" {
+  arrivals = [Arrival { patient: man(1), at: time(8) }, planned]
+  var shift = shift_with(hospital_with([], open: [:single_1]), arrivals: arrivals)
+  expect places(shift)[0].bed is none and left_out(shift) == 0
+  expect fit_after(shift, [admission(man(9), "Single 1")]) == 1
+  shift.obey(booking([(9, "Single 1")]))
+  expect places(shift)[0].bed == at("Single 1") and left_out(shift) == 1
+}
+
+test "a kept bed takes its bay from the other sex in the forecast, and not from its own" {
+  others = [woman(7), man(8)].map(patient => Arrival { ..planned, patient })
+  var shift = shift_with(hospital_with([], open: [:bay_4]), arrivals: others + [planned])
+  expect fit_after(shift, [admission(woman(7), "4A")]) == 1
+  expect fit_after(shift, [admission(man(9), "4A")]) == 2
+  shift.obey(booking([(9, "4A")]))
+  expect places(shift).map(it => it.bed) == [none, at("4B"), at("4A")]
 }
