@@ -1,13 +1,11 @@
-import test_tabs { BrowserTab, css, open_tab }
-import ./page { bed, book_everyone_until, busy_day, open_saved, skip_to, waiter }
+import test_tabs { css, open_tab }
+import ./page { bed, book_everyone_until, busy_day, open_saved, score, skip_to, waiter }
 import ./rules/fixtures { time }
 import ./rules/forecast
 import ./rules/journal { Journal }
 import ./rules/script { Scenario }
 
 with test_tabs
-
-fn score(tab: BrowserTab) -> Text { tab.texts(css(".score")).join("") }
 
 test "thirteen expected discharges don't add a bed to the forecast" {
   tab = open_tab("/")
@@ -44,7 +42,8 @@ test "the forecast owns up to having no bed for someone who needs a chain" {
   expect score(tab) == "0 of 4 would fit" and tab.count(css(".left-out")) == 0
   tab.click("Undo")
   skip_to(tab, "Monday 13:20")
-  expect tab.is_visible("No bed is set aside for 4 people who are waiting, so this may fall.")
+  expect score(tab) == "0 of 4 would fit"
+  expect tab.is_visible("No bed is set aside for 4 people who are waiting.")
 }
 
 test "on any day until 07:00, it counts all who have no chain booked and can't be given a bed" {
@@ -57,8 +56,8 @@ test "on any day until 07:00, it counts all who have no chain booked and can't b
       count = shift.unplaced().size - forecast.fit(shift.hospital, shift.unplaced(), []).size
       who = if count == 1 { "1 person who is" } else { "{count} people who are" }
       if count > 0 and now < time(31) {
-        expect tab.texts(css(".left-out"))
-          == ["No bed is set aside for {who} waiting, so this may fall."]
+        caveat = if score(tab).starts_with("0 of") { "" } else { ", so this may fall" }
+        expect tab.texts(css(".left-out")) == ["No bed is set aside for {who} waiting{caveat}."]
       } else {
         expect tab.count(css(".left-out")) == 0
       }

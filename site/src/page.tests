@@ -70,6 +70,10 @@ pub fn skip_to(tab: BrowserTab, time: Str) {
 
 pub fn waiter(id: Int) -> Text { css("#waiter-{id}") }
 
+pub fn planned(id: Int) -> Text { css("#planned-{id}") }
+
+pub fn score(tab: BrowserTab) -> Text { tab.texts(css(".score")).join("") }
+
 pub fn queue(tab: BrowserTab) -> List<Text> { tab.texts(css(".waiter")) }
 
 // The steps of one of the chains that are on offer, counting from 1.

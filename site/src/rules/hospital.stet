@@ -118,6 +118,13 @@ pub fn Hospital.is_ready(self, goal: PatientId) -> Bool {
   not @is_making_room(goal) and @beds[last.to].state == :clean
 }
 
+// The chains that have work left. One that's ready only waits for its patient to come.
+pub fn Hospital.under_way(self) -> Map<PatientId, List<Move>> {
+  var chains = @chains()
+  chains.retain((goal, _) => not @is_ready(goal))
+  chains
+}
+
 // Whether anyone of the other sex is in the room, or has a bed held there.
 fn Hospital.has_other_sex(self, room: Room, patient: Patient) -> Bool {
   @beds.any(bed => bed.room == room and bed.state is :taken(other) and other.sex != patient.sex)

@@ -42,7 +42,10 @@ view Arrow(move: Move) {
 // A label on each bed that someone is bound for.
 pub view Tags() {
   for move in desk.shift.hospital.booked key move.patient.id {
-    <Tag move={move} class="tag booked">"for {move.patient.name()}"</Tag>
+    <Tag move={move} class="tag booked">
+      if desk.shift.is_to_come(move.patient.id) { "kept " }
+      "for {move.patient.name()}"
+    </Tag>
   }
   for i, move in @proposed key move.patient.id {
     <Tag move={move} class="tag proposed"><b>"{i + 1} "</b>{move.patient.name()}</Tag>

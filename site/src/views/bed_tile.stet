@@ -74,7 +74,10 @@ fn describe(id: BedId, bed: Bed, has_cleaner: Bool) -> Text {
     :taken(patient) => describe_occupant(patient)
   }
 
-  hold = desk.shift.hospital.booking_for(id).map(move => " · Held for {move.patient.name()}")
+  hold = desk.shift.hospital.booking_for(id).map(move => {
+    " · {if desk.shift.is_to_come(move.patient.id) { "Kept" } else { "Held" }} for {move.patient.name()}"
+  })
+
   "{bed.name()}: {state}{hold else ""}"
 }
 

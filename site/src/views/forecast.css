@@ -13,7 +13,18 @@
 
 .pips .filled { background: var(--success-mark) }
 ul { --token-size: 1.85rem; display: grid; gap: 0.3rem }
-li { display: flex; gap: 0.55rem; align-items: center; font-size: 0.85rem }
+.row { display: flex; gap: 0.55rem; align-items: center; font-size: 0.85rem }
+
+button.row {
+  width: 100%;
+  padding: 0.3rem 0.4rem;
+  border: 1px solid var(--border);
+  border-radius: 0.55rem;
+  text-align: start;
+}
+
+button.row:hover { background: var(--muted) }
+button.row[aria-pressed="true"] { border-color: var(--ring); background: var(--selected) }
 .needs { flex: 1 }
 .uncounted strong { color: var(--foreground) }
 .left-out { color: var(--warning); font-size: 0.85rem; line-height: 1.4 }

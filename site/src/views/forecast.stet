@@ -4,7 +4,8 @@ import ../rules/bed { BedId }
 import ../rules/clock
 import ../rules/patient { Patient }
 import ../rules/tally
-import ../rules/tomorrow
+import ../rules/tomorrow { Place }
+import ../selection
 import ./token { Token }
 import ./words
 
@@ -24,15 +25,17 @@ view Prediction() {
   <Score placed={desk.planned_fit} total={desk.places.size}>"would fit"</Score>
   if @left_out > 0 {
     people = @left_out.with_noun("person who is", "people who are")
-    <p class="left-out">"No bed is set aside for {people} waiting, so this may fall."</p>
+    caveat = if desk.planned_fit > 0 { ", so this may fall" } else { "" }
+    <p class="left-out">"No bed is set aside for {people} waiting{caveat}."</p>
   }
   <ul>
     for place in desk.places key place.patient.id {
-      <Planned patient={place.patient} bed={place.bed}/>
+      <li><Choice place={place}/></li>
     }
   </ul>
   <p class="hint">
-    "This counts beds that are empty now, after those who are waiting, with no moves."
+    "This counts beds that are empty now, after those who are waiting, with no moves. "
+    "Pick someone to keep a bed for them, ahead of anyone else."
   </p>
   if not @expected.is_empty() {
     <p class="hint uncounted">
@@ -44,6 +47,21 @@ view Prediction() {
   }
 }
 
+view Choice(place: Place) {
+  <button
+    id="planned-{place.patient.id}"
+    class="plain row"
+    aria-pressed={selection.patient?.id == place.patient.id}
+    // On a phone, their cards may be off the screen.
+    on.click={
+      selection.choose(place.patient.id)
+      Window.scroll_into_view("patient")
+    }
+  >
+    <Planned patient={place.patient} bed={place.bed} has_chain={place.has_chain}/>
+  </button>
+}
+
 view Outcome() {
   live waits = tally.waits(desk.shift).filter(wait => wait.arrival.is_planned)
 
@@ -51,7 +69,7 @@ view Outcome() {
   <Score placed={@waits.count(wait => wait.bed is not none)} total={@waits.size}>"admitted"</Score>
   <ul>
     for wait in @waits key wait.arrival.patient.id {
-      <Planned patient={wait.arrival.patient} bed={wait.bed}/>
+      <li class="row"><Planned patient={wait.arrival.patient} bed={wait.bed}/></li>
     }
   </ul>
 }
@@ -65,17 +83,16 @@ view Score(placed: Int, total: Int, children: view()) {
   </p>
 }
 
-view Planned(patient: Patient, bed: BedId?) {
-  <li>
-    <Token patient={patient}/>
-    <span class="needs">
-      {patient.specialty?.label else "Any ward"}
-      if patient.needs == :single { ", single" }
-    </span>
-    if bed is some(id) {
-      <span class="badge success">{words.bed_name(desk.shift, id)}</span>
-    } else {
-      <span class="badge">"No bed"</span>
-    }
-  </li>
+view Planned(patient: Patient, bed: BedId?, has_chain: Bool = false) {
+  <Token patient={patient}/>
+  <span class="needs">
+    {patient.specialty?.label else "Any ward"}
+    if patient.needs == :single { ", single" }
+  </span>
+  match (bed, has_chain) {
+    (some(id), true) => <span class="badge primary">"{words.bed_name(desk.shift, id)} kept"</span>
+    (some(id), false) => <span class="badge success">{words.bed_name(desk.shift, id)}</span>
+    (none, true) => <span class="badge warning">"Making room"</span>
+    (none, false) => <span class="badge">"No bed"</span>
+  }
 }

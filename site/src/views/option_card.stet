@@ -18,7 +18,7 @@ pub view OptionCard(index: Size, option: Option) {
     <header>
       <h3>
         {words.chain_length(option.moves.size - 1)}
-        <small>" {words.done_at(desk.shift, option.done_at)}"</small>
+        <small>" {words.done_at(desk.shift, option.moves[0].goal, option.done_at)}"</small>
       </h3>
       <button
         class="small"

@@ -1,4 +1,5 @@
-.patient { outline: none }
+/* The margin keeps it clear of the top bar when it's scrolled into view. */
+.patient { outline: none; scroll-margin-top: 6.5rem }
 header { display: flex; gap: 0.7rem; align-items: center }
 hgroup { display: block; flex: 1; margin: 0 }
 .options { display: grid; gap: 0.45rem }

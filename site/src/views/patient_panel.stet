@@ -12,7 +12,7 @@ import ./token { Token }
 import ./words
 
 pub view PatientPanel() {
-  <section class="panel patient" tabindex="-1">
+  <section id="patient" class="panel patient" tabindex="-1">
     if selection.patient is some(patient) {
       <Choices patient={patient}/>
     } else if desk.is_over {
@@ -30,7 +30,7 @@ view Lull() {
   if desk.planned_fit < desk.places.size and not clock.is_night(desk.shift.now) {
     <p class="verdict">
       "The planned list doesn't fit yet. "
-      "Pick someone on the plan to see whether moving them would make room."
+      "Pick a planned patient in the forecast to make room and keep a bed for them."
     </p>
   }
 }
@@ -68,7 +68,7 @@ view Heading(patient: Patient, bed: BedId?) {
       </h2>
       <p class="hint">{words.needs(patient)}</p>
     </hgroup>
-    if bed is not none {
+    if bed is not none or desk.shift.is_to_come(patient.id) {
       <button class="ghost icon small" aria-label="Back to the queue" on.click={selection.clear()}>
         <Icon name={icons.x}/>
       </button>
@@ -130,7 +130,8 @@ fn why_no_options(patient: Patient) -> Text {
   }
 
   if desk.shift.hospital.booking_of(patient.id) is some(move) {
-    return "{words.bed_name(desk.shift, move.to)} is held for {name}."
+    hold = if desk.shift.is_to_come(patient.id) { "kept" } else { "held" }
+    return "{words.bed_name(desk.shift, move.to)} is {hold} for {name}."
   }
 
   if selection.target is some(target) and selection.obstacle(target) is some(reason) {
@@ -148,7 +149,7 @@ fn why_no_options(patient: Patient) -> Text {
 fn what_might_help() -> Str {
   hospital = desk.shift.hospital
   if not hospital.closed.is_empty() { return "Reopening a bay might help." }
-  if not hospital.booked.is_empty() {
+  if not hospital.under_way().is_empty() {
     return "There may be one when the chains under way are done."
   }
 

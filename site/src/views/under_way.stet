@@ -1,10 +1,10 @@
-// The chains that have been booked and aren't done yet.
+// The chains that have been booked and aren't done or ready yet.
 import ../desk
 import ./steps { Steps }
 import ./words
 
 pub view UnderWay() {
-  live chains = desk.shift.hospital.chains()
+  live chains = desk.shift.hospital.under_way()
 
   if not @chains.is_empty() and not desk.is_over {
     <section class="panel under-way">
@@ -14,7 +14,7 @@ pub view UnderWay() {
         <article>
           <header>
             <h3>
-              "For {name} " <small>{words.done_at(desk.shift, desk.shift.done_at(goal))}</small>
+              "For {name} " <small>{words.done_at(desk.shift, goal, desk.shift.done_at(goal))}</small>
             </h3>
             <button
               class="small ghost"

@@ -2,7 +2,7 @@
 import ../rules/bed { BedId }
 import ../rules/clock { Minute }
 import ../rules/hospital { Refusal }
-import ../rules/patient { Patient }
+import ../rules/patient { Patient, PatientId }
 import ../rules/shift { Shift }
 
 pub fn needs(patient: Patient) -> Text {
@@ -26,8 +26,13 @@ pub fn chain_length(displaced: Int) -> Text {
   if displaced == 0 { "Straight in" } else { "Move {displaced.with_noun("other", "others")}" }
 }
 
-pub fn done_at(shift: Shift, time: Minute?) -> Text {
+// When the chain for this patient will be done, or for a chain for tomorrow, when it will be ready.
+pub fn done_at(shift: Shift, goal: PatientId, time: Minute?) -> Text {
   at = time else return "Not this shift"
+  if shift.is_to_come(goal) {
+    return if at == shift.now { "Ready now" } else { "Ready at {clock.time_of_day(at)}" }
+  }
+
   if at == shift.now { "In bed at once" } else { "In bed at {clock.time_of_day(at)}" }
 }
 

@@ -1,0 +1,182 @@
+// Making room for tomorrow's planned admissions, and keeping their beds.
+import test_tabs { BrowserTab, css, open_tab, wait }
+import ./page {
+  about_bed, bed, book_everyone_until, clock_of, planned, queue, score, skip_to, steps_of, waiter,
+  warnings,
+}
+
+with test_tabs
+
+fn the_evening() -> BrowserTab {
+  tab = open_tab("/")
+  book_everyone_until(tab, "Monday 20:00")
+  tab
+}
+
+fn keep_for(tab: BrowserTab, id: Int) {
+  tab.click(planned(id))
+  tab.click("Book option 1")
+}
+
+// Runs the clock for a time in which it doesn't stop by itself.
+fn run_for(tab: BrowserTab, minutes: Int) {
+  tab.click("Run")
+  wait(40ms * minutes + 100ms)
+  if tab.is_visible("Pause") { tab.click("Pause") }
+}
+
+fn cards(tab: BrowserTab) -> List<Text> { tab.texts(css(".option h3")) }
+
+fn last_steps(tab: BrowserTab) -> List<Text> {
+  tab.texts(css(".option .steps li:last-child .route"))
+}
+
+fn rows(tab: BrowserTab) -> List<Text> { tab.texts(css(".forecast li .badge")) }
+
+fn under_way(tab: BrowserTab) -> List<Text> { tab.texts(css(".under-way h3")) }
+
+fn waiting(tab: BrowserTab) -> List<Text> { tab.texts(css(".waiter .token")) }
+
+fn bed_moves(tab: BrowserTab) -> Text { tab.texts(css(".figures strong"))[5] }
+
+fn waits_of(tab: BrowserTab, name: Str) -> List<Text> {
+  tab.texts(css(".waits tbody tr")).filter(row => row.starts_with(name))
+}
+
+test "in the evening, she can move someone out and keep their bed for a planned patient" {
+  tab = the_evening()
+  expect score(tab) == "2 of 4 would fit" and bed_moves(tab) == "12"
+  expect tab.has_text(css(".verdict"), "Pick a planned patient in the forecast")
+  tab.click(planned(71))
+  expect tab.is_visible("A bed for W71") and cards(tab) == ["Move 1 other Ready at 20:30"]
+  expect steps_of(tab, 1) == ["1 W14 5B → 2D", "2 W71 keep 5B after a clean"]
+  expect tab.texts(css(".tag.proposed")) == ["1 W14", "2 W71"]
+  expect tab.texts(css(".tomorrow")) == ["3 of the planned would fit, instead of 2"]
+
+  tab.click("Book option 1")
+  expect about_bed(tab, "2D").starts_with("2D: W14") and bed_moves(tab) == "13"
+  expect rows(tab)[0] == "5B kept" and score(tab) == "3 of 4 would fit" and waiting(tab) == ["W48"]
+  expect tab.texts(css(".tag.booked")).has("kept for W71")
+  expect about_bed(tab, "5B").ends_with(" · Kept for W71")
+  expect tab.texts(css(".log li"))[1] == "20:00 You kept 5B for W71."
+  expect under_way(tab).has("For W71 Ready at 20:30") and waits_of(tab, "W71") == []
+
+  before = tab.texts(css(".plan, .forecast"))
+  tab.click(planned(73))
+  expect not warnings(tab).is_empty() and warnings(tab).all(it => not it.is_empty())
+  tab.reload()
+  expect tab.texts(css(".plan, .forecast")) == before
+}
+
+test "kept beds stay empty through the night's emergencies, and are taken at 07:00" {
+  tab = the_evening()
+  keep_for(tab, 71)
+  for (id, card, step) in [
+    (72, "Straight in Ready at 20:15", "keep Single 3"),
+    (74, "Straight in Ready now", "keep 7B"),
+  ] {
+    tab.click(planned(id))
+    expect cards(tab)[0] == card and last_steps(tab)[0] == step
+    tab.click("Book option 1")
+  }
+
+  book_everyone_until(tab, "Tuesday 00:25")
+  expect tab.is_visible("A bed for W49") and not cards(tab).is_empty()
+  expect not last_steps(tab).has("admit to Single 3")
+  tab.click(planned(73))
+  expect cards(tab) == []
+  expect tab.has_text(css(".verdict"), "There may be one at 06:00, when people can be moved again.")
+  tab.click("Back to the queue")
+
+  book_everyone_until(tab, "Tuesday 02:10")
+  expect tab.is_visible("A bed for M50") and not cards(tab).is_empty()
+  expect not last_steps(tab).has("admit to 7B")
+
+  book_everyone_until(tab, "Tuesday 06:00")
+  run_for(tab, 55)
+  expect clock_of(tab) == "Tuesday 06:55" and score(tab) == "3 of 4 would fit"
+  beds = [("W71", "5B"), ("W72", "Single 3"), ("M74", "7B")]
+  expect beds.all(
+    ((who, name)) => about_bed(tab, name) == "{name}: empty and clean · Kept for {who}"
+  )
+
+  tab.click("Skip ahead")
+  expect clock_of(tab) == "Tuesday 07:00" and score(tab) == "3 of 4 admitted"
+  expect beds.all(((who, name)) => waits_of(tab, who) == ["{who} Tue 07:00 {name} 0 min"])
+  expect waiting(tab) == ["W73"] and tab.count(css(".forecast button")) == 0
+}
+
+test "closing the bay calls off a chain for tomorrow, ready or not, and Undo keeps the bed again" {
+  tab = the_evening()
+  keep_for(tab, 71)
+  if each(false, true) { skip_to(tab, "Tuesday 00:25") }
+  before = score(tab)
+  tab.click("Close Bay 5")
+  expect tab.has_text(css(".news"), "The chain for W71 was called off, as Bay 5 is closed.")
+  expect about_bed(tab, "2D").starts_with("2D: W14") and rows(tab)[0] == "No bed"
+  expect not tab.texts(css(".tag.booked")).has("kept for W71")
+  if clock_of(tab) == "Monday 20:00" { expect score(tab) == "2 of 4 would fit" }
+  tab.click("Undo")
+  expect rows(tab)[0] == "5B kept" and score(tab) == before
+}
+
+test "a planned patient isn't counted while their chain is making room" {
+  tab = open_tab("/")
+  tab.click(planned(72))
+  expect cards(tab)[0] == "Move 2 others Ready at 09:00"
+  expect steps_of(tab, 1)
+    == ["1 M39 7A → 1A", "2 W13 Iso 3 → 7A after a clean", "3 W72 keep Iso 3 after a clean"]
+  tab.click("Book option 1")
+  expect rows(tab)[1] == "Making room" and score(tab) == "0 of 4 would fit"
+  expect tab.texts(css(".left-out")) == ["No bed is set aside for 1 person who is waiting."]
+
+  run_for(tab, 30)
+  expect about_bed(tab, "7A").starts_with("7A: W13")
+    and under_way(tab) == ["For W72 Ready at 09:00"]
+  expect rows(tab)[1] == "Iso 3 kept" and score(tab) == "1 of 4 would fit"
+  run_for(tab, 30)
+  expect clock_of(tab) == "Monday 09:00" and not tab.is_visible("Under way")
+  expect about_bed(tab, "Iso 3") == "Iso 3: empty and clean · Kept for W72"
+}
+
+test "an emergency's chain takes a cleaner from the last chain for tomorrow" {
+  tab = open_tab("/")
+  tab.click(planned(71))
+  expect steps_of(tab, 1) == ["1 M24 1B → 3D", "2 W28 4A → 1A", "3 W71 keep 4A after a clean"]
+  tab.click("Book option 1")
+  keep_for(tab, 74)
+  expect under_way(tab) == ["For W71 Ready at 08:30", "For M74 Ready at 08:30"]
+  tab.click(waiter(42))
+  expect cards(tab)[0] == "Move 1 other In bed at 08:30"
+  tab.click("Book option 1")
+  expect tab.count(css(".bed.cleaning")) == 2
+  expect ["Single 2", "4A"].all(name => about_bed(tab, name).contains("being cleaned"))
+  expect under_way(tab)
+    == ["For W71 Ready at 08:30", "For M74 Ready at 09:00", "For M42 In bed at 08:30"]
+}
+
+test "if a kept bed isn't ready at 07:00, its patient joins the queue with an ordinary chain" {
+  tab = open_tab("/")
+  book_everyone_until(tab, "Tuesday 06:00")
+  run_for(tab, 45)
+  tab.click(planned(71))
+  expect cards(tab)[0] == "Move 1 other Ready at 07:15"
+  expect steps_of(tab, 1) == ["1 W28 4A → 2D", "2 W71 keep 4A after a clean"]
+  tab.click("Book option 1")
+  skip_to(tab, "Tuesday 07:00")
+  expect queue(tab)[0] == "W71 Surgical · Same-sex bay In bed at 07:15 0 min"
+  expect tab.texts(css(".tag.booked")) == ["for W71"]
+  expect tab.texts(css(".under-way li")) == ["1 W71 admit to 4A after a clean"]
+  skip_to(tab, "Tuesday 07:15")
+  expect waits_of(tab, "W71") == ["W71 Tue 07:00 4A 15 min"]
+}
+
+test "she can pick the bed to keep, and is told if it won't do" {
+  tab = open_tab("/")
+  tab.click(planned(74))
+  expect tab.texts(css("[aria-pressed=true] .token")) == ["M74"]
+  tab.click(bed("3D"))
+  expect tab.texts(css(".verdict")) == ["3D won't do for M74. Wrong ward."]
+  tab.click(bed("7B"))
+  expect last_steps(tab) == ["keep 7B"]
+}
