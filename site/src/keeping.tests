@@ -1,9 +1,10 @@
 // Making room for tomorrow's planned admissions, and keeping their beds.
 import test_tabs { BrowserTab, css, open_tab, wait }
 import ./page {
-  about_bed, bed, book_everyone_until, clock_of, planned, queue, score, skip_to, steps_of, waiter,
-  warnings,
+  about_bed, bed, book_everyone_until, clock_of, open_saved, planned, queue, score, skip_to,
+  steps_of, waiter, warnings,
 }
+import ./rules/journal { Journal }
 
 with test_tabs
 
@@ -179,4 +180,58 @@ test "she can pick the bed to keep, and is told if it won't do" {
   expect tab.texts(css(".verdict")) == ["3D won't do for M74. Wrong ward."]
   tab.click(bed("7B"))
   expect last_steps(tab) == ["keep 7B"]
+}
+
+test "she can release a bed from its patient's panel, and the moves that were made stay made" {
+  tab = the_evening()
+  keep_for(tab, 71)
+  tab.click(planned(71))
+  expect tab.texts(css(".verdict")) == ["5B is kept for W71."]
+  tab.click("Release 5B")
+  expect tab.texts(css(".log li"))[0] == "20:00 You released 5B, which was kept for W71."
+  expect about_bed(tab, "2D").starts_with("2D: W14")
+    and cards(tab)[0] == "Straight in Ready at 20:30"
+  tab.reload()
+  expect not about_bed(tab, "5B").contains("Kept") and not rows(tab).has("5B kept")
+  tab.click("Undo")
+  expect rows(tab)[0] == "5B kept"
+}
+
+test "an emergency who needs a kept bed only gets it if she releases it" {
+  tab = open_tab("/")
+  tab.click(waiter(42))
+  tab.click("Book option 1")
+  expect queue(tab) == ["M41 Any ward · Isolation room Move 2 others 0 min"]
+  tab.click(planned(74))
+  expect cards(tab)[0] == "Straight in Ready at 08:30" and last_steps(tab)[0] == "keep 7B"
+  tab.click("Book option 1")
+  expect queue(tab) == ["M41 Any ward · Isolation room Needs a kept bed 0 min"]
+  expect cards(tab) == [] and tab.texts(css(".patient > button")) == ["Release 7B, kept for M74"]
+  tab.click("Release 7B, kept for M74")
+  expect cards(tab)[0].starts_with("Move 2 others") and tab.count(css(".patient > button")) == 0
+  tab.click("Undo")
+  expect rows(tab)[3] == "7B kept"
+}
+
+test "each release that would help has a button, and the panel stays on the same person" {
+  // W41 is first in the queue, and no release would help her.
+  tab = open_saved(Journal { scenario: :ordinary, seed: 118 })
+  for id in 71..=74 { keep_for(tab, id) }
+  expect tab.texts(css(".waiter .badge")) == ["No way in", "Needs a kept bed"]
+  expect tab.is_visible("A bed for W41") and not tab.has_text(css(".patient"), "kept")
+  tab.click(waiter(42))
+  expect tab.texts(css(".patient > button"))
+    == ["Release 6B, kept for W72", "Release 3D, kept for W73", "Release 6A, kept for W74"]
+  tab.click("Release 3D, kept for W73")
+  expect tab.is_visible("A bed for W42") and not cards(tab).is_empty()
+  expect tab.texts(css(".log li"))[0] == "08:00 You released 3D, which was kept for W73."
+}
+
+test "if it would take several releases, the panel only says that they might help" {
+  tab = open_saved(Journal { scenario: :ordinary, seed: 405 })
+  for id in [71, 72] { keep_for(tab, id) }
+  tab.click(waiter(42))
+  expect tab.texts(css("#waiter-42 .badge")) == ["No way in"]
+  expect tab.has_text(css(".verdict"), "Releasing kept beds might help.")
+  expect tab.count(css(".patient > button")) == 0
 }

@@ -28,6 +28,10 @@ pub live options: List<Option> = if @patient is some(patient) {
   []
 }
 
+// How the patient stands, if they're in the queue.
+pub live prospect: Prospect? =
+  @prospects.first_where(((arrival, _)) => arrival.patient.id == @patient?.id).map(it => it.1)
+
 // The option that's drawn on the floor plan.
 pub live previewed: Option? = @options.get(@previewed_index) else @options.first()
 
@@ -89,4 +93,10 @@ task clear_as_things_change {
 pub fn book(option: Option) {
   desk.give(order_to_book(option.moves))
   clear()
+}
+
+// The panel stays on the patient whom it was showing, so that she sees the cards that they now have.
+pub fn release(kept_for: PatientId) {
+  if @patient?.id is some(id) { choose(id) }
+  desk.give(:call_off(kept_for))
 }

@@ -104,10 +104,27 @@ fn weigh(shift: Shift, proposal: Proposal) -> Option {
 }
 
 // How someone who is waiting stands. `displaced` is how many others their first card would move.
-pub type Prospect = booked(done_at: Minute?) | way_in(displaced: Int) | stuck
+pub type Prospect = booked(done_at: Minute?) | way_in(displaced: Int) | needs_kept_bed | stuck
 
 pub fn prospect(shift: Shift, patient: Patient) -> Prospect {
   if shift.hospital.booking_of(patient.id) is not none { return :booked(shift.done_at(patient.id)) }
-  first = chains(shift, patient).first() else return :stuck
-  :way_in(first.displaced())
+  if chains(shift, patient).first() is some(first) { return :way_in(first.displaced()) }
+  if releases(shift, patient).is_empty() { :stuck } else { :needs_kept_bed }
+}
+
+// The kept beds whose release would, by itself, leave the patient with a chain.
+pub fn releases(shift: Shift, patient: Patient) -> List<Move> {
+  shift.kept().filter(kept => has_chain_without(shift, patient, [kept]))
+}
+
+// Whether there are kept beds, and the patient would have a chain if they were all released.
+pub fn could_releasing_help(shift: Shift, patient: Patient) -> Bool {
+  kept = shift.kept()
+  not kept.is_empty() and has_chain_without(shift, patient, kept)
+}
+
+fn has_chain_without(shift: Shift, patient: Patient, kept: [Move]) -> Bool {
+  var hospital = copy shift.hospital
+  for move in kept { hospital.call_off(move.goal) }
+  not search.propose(hospital, patient).is_empty()
 }

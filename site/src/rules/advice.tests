@@ -85,6 +85,52 @@ test "a card for tomorrow is ready when it says, counts as it says, and gets its
   expect lengths_seen == Set.of([1, 2, 3, 4]) and waits_seen.size == 2
 }
 
+test "someone needs a kept bed just when trying everything finds a chain after one release" {
+  set_time_limit(120s)
+  var kinds_seen = Set<(Prospect, Bool)>()
+  for seed in 0..600 {
+    var rng = random.new(seed)
+    var shift = quiet_shift(edit rng, time(8))
+    for planned in shift.to_come() {
+      if rng.choice(chains(shift, planned)) is some(it) { shift.obey(order_to_book(it.moves)) }
+    }
+
+    (patient, beds) = (shift.unplaced()[0], shift.hospital.bed_ids())
+    if fewest_displaced(shift.hospital, patient, beds) is some(displaced) {
+      expect prospect(shift, patient) == :way_in(displaced)
+      continue
+    }
+
+    var helpful = List<Move>(), all_released = copy shift
+    for kept in shift.hospital.booked.filter(it => it.patient.id >= 102) {
+      var released = copy shift
+      released.obey(:call_off(kept.patient.id))
+      all_released.obey(:call_off(kept.patient.id))
+      if fewest_displaced(released.hospital, patient, beds) is not none { helpful.push(kept) }
+    }
+
+    could_help = fewest_displaced(all_released.hospital, patient, beds) is not none
+    expect releases(shift, patient) == helpful
+      and could_releasing_help(shift, patient) == could_help
+    expect prospect(shift, patient) == if helpful.is_empty() { :stuck } else { :needs_kept_bed }
+    kinds_seen.add((prospect(shift, patient), could_help))
+  }
+
+  // It's rare for several releases to be needed, so the next test has that.
+  expect kinds_seen.has((:needs_kept_bed, true)) and kinds_seen.has((:stuck, false))
+}
+
+test "a man has no way into a bay with two beds kept for women, though releasing both would help" {
+  planned = [7, 8].map(id => Arrival { patient: woman(id), at: time(31), is_planned: true })
+  arrivals = planned + [Arrival { patient: man(9), at: time(8) }]
+  var shift = shift_with(hospital_with([], open: [:bay_4]), arrivals: arrivals)
+  kept = [admission(woman(7), "4A"), admission(woman(8), "4B")]
+  for move in kept { shift.obey(order_to_book([move])) }
+  expect prospect(shift, man(9)) == :stuck and could_releasing_help(shift, man(9))
+  shift.obey(:call_off(7))
+  expect prospect(shift, man(9)) == :needs_kept_bed and releases(shift, man(9)) == kept[1..]
+}
+
 test "a card gives a time if its chain would be done by the last minute, and not if it wouldn't" {
   opening = hospital_with([("Iso 1", man(1))], open: [:iso_1, :bay_1])
   infectious = man(9, needs: :isolation)

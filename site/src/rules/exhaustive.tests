@@ -10,8 +10,8 @@ fn can_enter(hospital: Hospital, patient: Patient, to: BedId, avoiding: [Suspici
     and not suspicion.is_risky(avoiding, patient.id, hospital.beds[to].room)
 }
 
-// Tries every move by everyone else who hasn't moved yet, with none of the search's shortcuts, to
-// get the seeker into one of the wanted beds.
+// Tries every move by everyone else who hasn't moved or been booked, with none of the search's
+// shortcuts, to get the seeker into one of the wanted beds.
 fn has_way_in(
   hospital: Hospital,
   seeker: Patient,
@@ -26,6 +26,7 @@ fn has_way_in(
   for from, bed in hospital.beds {
     patient = bed.occupant() else continue
     if patient == seeker or moved.any(move => move.patient.id == patient.id) { continue }
+    if hospital.booking_of(patient.id) is not none { continue }
     for to in empty {
       if not can_enter(hospital, patient, to, avoiding) { continue }
       move = Move { patient, from, to, goal: seeker.id }

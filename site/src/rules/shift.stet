@@ -88,6 +88,11 @@ pub fn Shift.to_come(self) -> List<Patient> { still_to_come(@script.arrivals, @n
 
 pub fn Shift.is_to_come(self, id: PatientId) -> Bool { @to_come().any(it => it.id == id) }
 
+// The admissions that the kept beds are held for, in the order of booking.
+pub fn Shift.kept(self) -> List<Move> {
+  @hospital.booked.filter(move => @is_to_come(move.patient.id))
+}
+
 // Someone who is in a bed, waiting for one, or planned and still to come.
 pub fn Shift.patient(self, id: PatientId) -> Patient? {
   if @hospital.bed_of(id) is some(bed) { return @hospital.beds[bed].occupant() }

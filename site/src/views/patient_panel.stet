@@ -2,7 +2,8 @@
 import icons { Icon }
 import ../desk
 import ../dialogs
-import ../rules/bed { BedId }
+import ../rules/advice
+import ../rules/bed { BedId, Move }
 import ../rules/clock
 import ../rules/patient { Patient }
 import ../rules/search
@@ -47,6 +48,7 @@ view Choices(patient: Patient) {
     </p>
   }
   <Options patient={patient}/>
+  <Releases patient={patient}/>
   if not desk.can_undo and not selection.options.is_empty() {
     <p class="hint">
       "Point at a chain to see it on the plan. Book the one you like, and then run the clock. "
@@ -123,6 +125,24 @@ view Options(patient: Patient) {
   }
 }
 
+// A planned patient's own bed can be released, and so can any that would let in someone waiting.
+view Releases(patient: Patient) {
+  if desk.shift.kept().first_where(it => it.patient.id == patient.id) is some(own) {
+    <Release kept={own} detail=""/>
+  } else if selection.prospect == :needs_kept_bed {
+    for kept in advice.releases(desk.shift, patient) key kept.goal {
+      <Release kept={kept} detail=", kept for {kept.patient.name()}"/>
+    }
+  }
+}
+
+view Release(kept: Move, detail: Str) {
+  // It may take the place of a Book button that was clicked twice.
+  <button on.click={if event.click_count <= 1 { selection.release(kept.goal) }}>
+    "Release {words.bed_name(desk.shift, kept.to)}{detail}"
+  </button>
+}
+
 fn why_no_options(patient: Patient) -> Text {
   name = patient.name()
   if patient.is_settled {
@@ -143,10 +163,16 @@ fn why_no_options(patient: Patient) -> Text {
     return "No other bed was found for {name}."
   }
 
-  "No chain that moves up to {search.most_displaced} others would free a bed. {what_might_help()}"
+  help = what_might_help(patient)
+  "No chain that moves up to {search.most_displaced} others would free a bed. {help}"
 }
 
-fn what_might_help() -> Str {
+fn what_might_help(patient: Patient) -> Str {
+  if selection.prospect == :needs_kept_bed { return "There would be one if you released a kept bed." }
+  if selection.prospect == :stuck and advice.could_releasing_help(desk.shift, patient) {
+    return "Releasing kept beds might help."
+  }
+
   hospital = desk.shift.hospital
   if not hospital.closed.is_empty() { return "Reopening a bay might help." }
   if not hospital.under_way().is_empty() {
