@@ -235,3 +235,34 @@ test "if it would take several releases, the panel only says that they might hel
   expect tab.has_text(css(".verdict"), "Releasing kept beds might help.")
   expect tab.count(css(".patient > button")) == 0
 }
+
+test "a bed can be kept and released from the keyboard" {
+  tab = open_tab("/")
+  tab.press_in(planned(74), "enter")
+  tab.press("b")
+  expect rows(tab)[3] == "7B kept"
+  tab.press_in(planned(74), "space")
+  tab.press("tab")
+  expect tab.is_focused("Back to the queue")
+  tab.press("tab")
+  tab.press("enter")
+  expect rows(tab)[3] == "7B" and tab.is_focused(css(".patient"))
+  tab.press("u")
+  expect rows(tab)[3] == "7B kept"
+}
+
+test "the help explains keeping and releasing" {
+  tab = open_tab("/")
+  tab.click("How it works")
+  expect tab.is_visible("Keeping a bed for tomorrow") and tab.is_visible("Releasing a kept bed")
+}
+
+test "if she keeps nothing, the day goes as it always has, for her and for the autopilot" {
+  tab = open_tab("/")
+  book_everyone_until(tab, "Tuesday 10:00")
+  expect tab.has_text(css(".comparison"), "It never keeps a bed for tomorrow.")
+  for column in [2, 3] {
+    figures = tab.texts(css(".debrief tbody td:nth-child({column})"))
+    expect [figures[3], figures[5], figures[6]] == ["40 min", "14", "1"]
+  }
+}

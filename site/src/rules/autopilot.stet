@@ -1,5 +1,5 @@
-// A manager who always books the first chain that's proposed, at once, and never closes a bay. It
-// gives the trainee something to measure a day against.
+// A manager who always books the first chain that's proposed, at once, and never closes a bay or
+// keeps a bed. It gives the trainee something to measure a day against.
 import ./advice
 import ./pace
 import ./script { Script }

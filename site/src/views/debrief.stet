@@ -65,6 +65,7 @@ pub view Debrief() {
     <p class="comparison">
       "The autopilot played the same day. "
       "It books the first chain on offer at once, and never closes a bay. "
+      "It never keeps a bed for tomorrow. "
       <strong>{comparison(@rows)}</strong>
     </p>
     <data_table.Table table={@table} label="You and the autopilot" cards={false}>

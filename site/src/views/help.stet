@@ -45,6 +45,38 @@ pub view Help() {
           <li>"From 21:00 people are marked as settled, and then stay put until 06:00."</li>
         </ul>
       </section>
+      <section>
+        <h3>"Keeping a bed for tomorrow"</h3>
+        <ul>
+          <li>
+            "Until 07:00, pick a planned patient in the forecast, and a bed if you like. "
+            "Booking a card makes its other moves, and keeps the last bed."
+          </li>
+          <li>
+            "Nobody else gets a kept bed, and its bay stays for that sex. "
+            "The forecast says “Making room” while someone has yet to move, and then counts the patient."
+          </li>
+          <li>
+            "Cleaners take these beds after other held beds. "
+            "At 07:00 the patient is admitted, or joins the queue if the bed isn't ready."
+          </li>
+        </ul>
+      </section>
+      <section>
+        <h3>"Releasing a kept bed"</h3>
+        <ul>
+          <li>
+            "Until 07:00, pick its patient to release it. Moves that were made stay made. "
+            "Whatever calls off a chain, such as closing its bay, frees the bed too."
+          </li>
+          <li>
+            "Nothing is released for an emergency unless you say so. "
+            "If one release would let someone in, the queue says “Needs a kept bed”, "
+            "and their panel has a button for it."
+          </li>
+          <li>"You can undo keeping and releasing. The autopilot never keeps a bed."</li>
+        </ul>
+      </section>
     </div>
     <shortcuts.Sheet commands={commands.all} class="wide-only"/>
     <footer><button class="primary" on.click={dialogs.close()}>"Got it"</button></footer>
