@@ -1,8 +1,8 @@
 // Whether the plan can be read on a small screen.
 import test_tabs { BoundingBox, css, open_tab, wait }
-import ./page { open_saved }
-import ./rules/fixtures { at, time }
-import ./rules/journal { Journal }
+import ./page { open_at, open_saved, planned }
+import ./rules/fixtures { at, booking, time }
+import ./rules/journal { Decision, Journal }
 
 with test_tabs
 
@@ -55,4 +55,35 @@ test "at any width, every heading and note on the plan shows, with nothing lying
     expect (width, are_apart(headings, doors + tab.bounding_boxes(css(".bed")))) == (width, true)
     expect (headings + doors).all(box => rooms.count(room => room.overlaps(box)) == 1)
   }
+}
+
+test "the tags of kept beds stay on the screen, and off each other and the beds' notes" {
+  // By 20:00, a few moves free a bed at each edge of the plan, and two that are side by side.
+  steps = [(19, "1A"), (12, "8A"), (26, "8C"), (71, "4B"), (72, "Single 3"), (73, "5B"), (74, "6A")]
+  tab = open_at(time(20), steps.map(it => Decision { at: time(20), order: booking([it]) }))
+  tab.click(planned(71))
+  for width in [360, 390, 640, 1440] {
+    tab.resize(width, 800)
+    tags = tab.bounding_boxes(css(".tag span"))
+    expect tags.size == 4 and tags.all(tag => tags.count(other => other.overlaps(tag)) == 1)
+    expect tags.all(tag => tag.x >= 0.0 and tag.x + tag.width <= F64(width))
+    expect (width, are_apart(tags, tab.bounding_boxes(css(".bed .note")))) == (width, true)
+    expect not tab.overflows_horizontally(css("html"))
+  }
+}
+
+test "on a phone, picking a planned patient brings their panel into view" {
+  tab = open_tab("/")
+  tab.resize(390, 800)
+  tab.click(planned(72))
+  wait(1s)
+  (bar, heading) = (tab.bounding_box(css(".top-bar")), tab.bounding_box(css(".patient h2")))
+  expect bar.y + bar.height <= heading.y < 700.0
+}
+
+test "at 1440 by 900, all of the key is above the fold" {
+  tab = open_tab("/")
+  tab.resize(1440, 900)
+  key = tab.bounding_box(css(".legend"))
+  expect key.y + key.height <= 900.0
 }

@@ -17,6 +17,7 @@
 
 .tag {
   position: absolute;
+  z-index: 1;
   border-radius: 0.3rem 0.55rem 0.55rem 0.3rem;
   outline: 2.5px solid var(--ink);
   pointer-events: none;
@@ -40,3 +41,15 @@
 
 .tag b { font-weight: 800 }
 .tag b::after { content: "· " }
+
+/* On a phone, "kept for W71" has to fit under its own bed. */
+@media (width < 40rem) {
+  .tag span {
+    bottom: -0.65rem;
+    right: 50%;
+    translate: 50%;
+    padding: 0 0.2rem;
+    font-size: 0.58rem;
+    line-height: 0.85rem;
+  }
+}

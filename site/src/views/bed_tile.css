@@ -1,5 +1,6 @@
 .bed {
   --edge: color-mix(in oklab, var(--foreground) 14%, transparent);
+  --sheet: var(--secondary);
 
   position: absolute;
   display: flex;
@@ -11,7 +12,7 @@
   padding: 0 0.35rem;
   border: 1px solid var(--edge);
   border-radius: 0.3rem 0.55rem 0.55rem 0.3rem;
-  background: var(--secondary);
+  background: var(--sheet);
   font-size: 0.7rem;
   line-height: 1.25;
   white-space: nowrap;
@@ -28,14 +29,17 @@
   background: var(--card);
 }
 
-.bed > span { position: relative }
+/* Arrows pass behind the words on a bed. */
+.bed > span { position: relative; z-index: 1; border-radius: 0.15rem; background: var(--sheet) }
+
 .bed:hover { --edge: var(--input) }
 .name { color: var(--muted-foreground) }
 .state { font-weight: 650 }
-.clean { --edge: var(--success-mark); background: var(--success-soft); color: var(--success) }
+.clean { --edge: var(--success-mark); --sheet: var(--success-soft); color: var(--success) }
 
 .dirty {
   --edge: var(--warning-mark);
+  --sheet: var(--warning-soft);
 
   background: repeating-linear-gradient(
     -45deg,
@@ -45,11 +49,18 @@
   color: var(--warning);
 }
 
-.clean.unsuitable { background: var(--card) }
+.clean.unsuitable { --sheet: var(--card) }
 .unsuitable .note { color: var(--foreground) }
-.bed[aria-pressed="true"] { background: var(--selected); box-shadow: 0 0 0 2.5px var(--foreground) }
+
+.bed[aria-pressed="true"] {
+  --sheet: var(--selected);
+
+  background: var(--sheet);
+  box-shadow: 0 0 0 2.5px var(--foreground);
+}
+
 .cleaning::before { content: none }
-.bed .mop { position: absolute; left: 7%; display: flex; font-size: 1.1rem }
+.bed .mop { position: absolute; left: 7%; display: flex; background: none; font-size: 1.1rem }
 .leaving { color: var(--muted-foreground); text-align: right }
 .leaving span { display: block; font-weight: 650 }
 .leaving.late { color: var(--destructive) }

@@ -1,6 +1,8 @@
+/* Whatever has a z-index lies over the arrows. The height leaves room for two lines of the key. */
 .plan {
   position: relative;
-  height: clamp(35rem, 100dvh - 10.75rem, 46rem);
+  height: clamp(35rem, 100dvh - 11.75rem, 46rem);
+  isolation: isolate;
 }
 
 .ward {
@@ -83,6 +85,7 @@
 .sign {
   position: absolute;
   inset: 53% 0 auto;
+  z-index: 2;
   display: flex;
   gap: 0.2rem;
   justify-content: center;
@@ -106,6 +109,7 @@
 
 .piece {
   position: absolute;
+  z-index: 1;
   display: flex;
   translate: -50% -50%;
   pointer-events: none;
@@ -115,7 +119,7 @@
 }
 
 @media (width < 40rem) {
-  .plan { height: 38rem; isolation: isolate }
+  .plan { height: 38rem }
   .room header { padding-left: 0.25rem }
   .door { width: 1.5rem }
   .piece { --token-size: min(1.9rem, 7.5vw); margin-left: 0.1rem }
