@@ -95,7 +95,8 @@ pub fn book(option: Option) {
   clear()
 }
 
-// The panel stays on the patient whom it was showing, so that she sees the cards that they now have.
+// The panel stays on the patient whom it was showing, so that she sees the cards that they now
+// have.
 pub fn release(kept_for: PatientId) {
   if @patient?.id is some(id) { choose(id) }
   desk.give(:call_off(kept_for))

@@ -8,6 +8,16 @@ import ./rooms { Room }
 
 // The admissions to the beds that are kept for the planned, where there's nobody else left to move.
 pub fn kept(hospital: Hospital, planned: [Patient]) -> List<Move> {
+  claim every move in result {
+    hospital.booked.has(move)
+      and planned.has(move.patient)
+      and is_usable(hospital, move.patient, move.to)
+  }
+
+  claim every i in 0..result.size {
+    every j in 0..i { result[i].to != result[j].to }
+  }
+
   admissions = hospital.booked.filter(move => {
     planned.has(move.patient) and not hospital.is_making_room(move.patient.id)
   })

@@ -22,6 +22,41 @@ pub spec fn are_kept(before: Shift, after: Shift) -> Bool {
     and (every i in 0..was.size { cleaning_takes_time(was[i], now[i], after.now - before.now) })
     and sleepers_stay(before, after)
     and nobody_is_lost(before, after)
+    and nobody_is_early(before, after)
+}
+
+// No planned patient gets into a bed before their time.
+spec fn nobody_is_early(before: Shift, after: Shift) -> Bool {
+  every id: PatientId {
+    if is_to_come(after, id) and has_a_bed(id, after.hospital.beds) {
+      has_a_bed(id, before.hospital.beds)
+    }
+  }
+}
+
+pub spec fn is_to_come(shift: Shift, id: PatientId) -> Bool {
+  any arrival in shift.script.arrivals {
+    arrival.is_planned and arrival.patient.id == id and shift.now < arrival.at
+  }
+}
+
+// A bed that's kept or held stays so, until the log says that its move was made or its chain was
+// called off.
+pub spec fn holds_last(before: Shift, after: Shift) -> Bool {
+  before.log.size <= after.log.size
+    and (every i in 0..before.log.size { after.log[i] == before.log[i] })
+    and every move in before.hospital.booked {
+      after.hospital.booked.has(move)
+        or any i in before.log.size..after.log.size { ends_hold(after.log[i], move) }
+    }
+}
+
+spec fn ends_hold(entry: Entry, held: Move) -> Bool {
+  match entry.event {
+    :moved(move, _) => move == held
+    :called_off(patient, _) | :released(patient, _) => patient.id == held.goal
+    else => false
+  }
 }
 
 // Until 06:00, someone who is settled stays settled in the same bed, unless they go home.

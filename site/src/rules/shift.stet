@@ -62,6 +62,8 @@ pub type Shift {
   claim every method except [obey, book] { promises.only_booked_moves(old @hospital, @hospital) }
   // Wherever a contact goes in the hospital, they stay one.
   claim every method { promises.contacts_stay(old self, self) }
+  // No kept bed is let go without a word.
+  claim every method { promises.holds_last(old self, self) }
 
 pub fn Shift.new(take script: Script) -> Shift {
   claim result.now == 8 * 60
@@ -114,6 +116,17 @@ pub fn Shift.expected_discharge(self, id: PatientId) -> Minute? {
 pub fn Shift.being_cleaned(self) -> List<BedId> {
   claim result.size
     <= if 21 * 60 <= @now < 30 * 60 { @script.rota.by_night } else { @script.rota.by_day }
+
+  // A chain for tomorrow only has a cleaner if each dirty bed that's held for today has one too.
+  claim every early in @hospital.booked {
+    if promises.is_to_come(self, early.goal) and result.has(early.to) {
+      every urgent in @hospital.booked {
+        if @hospital.beds[urgent.to].state is :dirty(_) {
+          promises.is_to_come(self, urgent.goal) or result.has(urgent.to)
+        }
+      }
+    }
+  }
 
   staff.being_cleaned(@hospital, @cleaners(), @to_come())
 }

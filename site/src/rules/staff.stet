@@ -39,15 +39,30 @@ pub fn being_cleaned(
     every j in 0..i { result[i] != result[j] }
   }
 
+  // No bed that can wait has a cleaner while a dirty one that can't is without.
+  claim every id in result {
+    every other, bed in hospital.beds {
+      if can_wait(hospital, id, to_come)
+          and not can_wait(hospital, other, to_come)
+          and bed.state is :dirty(_) {
+        result.has(other)
+      }
+    }
+  }
+
   var dirty = hospital.bed_ids().filter(id => hospital.beds[id].state is :dirty(_))
   dirty.sort_by(id => {
     turn = hospital.booked.find_where(move => move.to == id) else hospital.booked.size
-    can_wait = hospital.booked.all(move => move.to != id or to_come.any(it => it.id == move.goal))
-    (can_wait, turn, hospital.beds[id].cleaning_left())
+    (can_wait(hospital, id, to_come), turn, hospital.beds[id].cleaning_left())
   })
 
   dirty.truncate(cleaners)
   dirty
+}
+
+// Whether the bed isn't held, or is held by a chain for tomorrow.
+fn can_wait(hospital: Hospital, bed: BedId, to_come: [Patient]) -> Bool {
+  hospital.booked.all(move => move.to != bed or to_come.any(it => it.id == move.goal))
 }
 
 pub fn clean_for_a_tick(edit hospital: Hospital, cleaners: Headcount, to_come: [Patient] = []) {
@@ -91,6 +106,16 @@ pub fn make_ready_moves(edit hospital: Hospital, to_come: [Patient] = []) -> Lis
 
   claim every move in result { promises.has_a_bed(move.patient.id, hospital.beds) }
 
+  // Nobody is let in before they've come, and a hold only ends with its patient in the bed.
+  claim every patient in to_come {
+    if promises.has_a_bed(patient.id, hospital.beds) {
+      promises.has_a_bed(patient.id, old hospital.beds)
+    }
+  }
+
+  claim every move in old hospital.booked { hospital.booked.has(move) or result.has(move) }
+  claim every move in result { hospital.beds.get(move.to)?.state == :taken(move.patient) }
+
   // No move out of a bed goes unreported.
   claim every i, bed in old hospital.beds {
     if bed.state is :taken(patient) and hospital.beds[i] != bed {
@@ -99,7 +124,12 @@ pub fn make_ready_moves(edit hospital: Hospital, to_come: [Patient] = []) -> Lis
   }
 
   var made = List<Move>(), stalled = Set<PatientId>()
-  for move in copy hospital.booked {
+  for step, move in copy hospital.booked {
+    invariant every done in made {
+      (old hospital.booked)[..step].has(done)
+        and hospital.beds.get(done.to)?.state == :taken(done.patient)
+    }
+
     if stalled.has(move.goal) or to_come.any(it => it.id == move.patient.id) { continue }
     hospital.make(move) catch reason {
       if reason != :not_cleaned { panic("a booked chain only ever waits for a clean") }

@@ -4,6 +4,7 @@ import ./chain
 import ./clock { Minute }
 import ./forecast
 import ./patient { Patient }
+import ./promises
 import ./rooms { meets_needs }
 import ./shift { Shift }
 
@@ -32,6 +33,16 @@ pub fn places(shift: Shift) -> List<Place> {
     }
   }
 
+  // Nor is its bay held for the other sex.
+  claim every place in result {
+    every move in shift.hospital.booked {
+      if place.bed is some(bed)
+          and shift.hospital.beds.get(bed)?.room == shift.hospital.beds[move.to].room {
+        move.patient.sex == place.patient.sex
+      }
+    }
+  }
+
   admissions = forecast.kept(shift.hospital, shift.to_come()) + fit_now(shift)
   shift.to_come().map(patient => {
     Place {
@@ -57,9 +68,9 @@ fn fit_now(shift: Shift) -> List<Move> {
 pub fn fit_after(shift: Shift, moves: [Move]) -> Int {
   // Each of the others has a different bed, which is empty now or which this chain empties.
   claim result <= empty_after(shift.hospital.beds, moves).size + kept_by(shift, moves)
-  claim result == beds_after(shift, moves).size + kept_by(shift, moves)
+  claim result == admissions_after(shift, moves).size + kept_by(shift, moves)
 
-  beds = beds_after(shift, moves)
+  beds = admissions_after(shift, moves).map(move => move.to)
 
   // They're all different and all among the empty beds, so there can't be more of them.
   prove every bed in beds { range_list(0, shift.hospital.beds.size)[bed] == bed }
@@ -69,34 +80,49 @@ pub fn fit_after(shift: Shift, moves: [Move]) -> Int {
 
 // How many beds the chain keeps.
 pub fn kept_by(shift: Shift, moves: [Move]) -> Int {
+  claim result
+    == if moves.last() is some(last) and promises.is_to_come(shift, last.patient.id) {
+      1
+    } else {
+      0
+    }
+
   if moves.last() is some(last) and shift.is_to_come(last.patient.id) { 1 } else { 0 }
 }
 
-// The beds that the others would have.
-fn beds_after(shift: Shift, moves: [Move]) -> List<BedId> {
-  claim every bed in result {
-    bed < shift.hospital.beds.size and chain.occupant_after(shift.hospital.beds, moves, bed) is none
+// Where the others would go.
+fn admissions_after(shift: Shift, moves: [Move]) -> List<Move> {
+  claim every move in result {
+    move.to < shift.hospital.beds.size
+      and chain.occupant_after(shift.hospital.beds, moves, move.to) is none
   }
 
-  // None is closed, or held for someone whom this chain doesn't move, unless they're planned.
-  claim every bed in result {
-    bed < shift.hospital.beds.size
-      and not shift.hospital.closed.has(shift.hospital.beds[bed].room)
+  // No bed is closed, or held for someone else whom this chain doesn't move.
+  claim every move in result {
+    move.to < shift.hospital.beds.size
+      and not shift.hospital.closed.has(shift.hospital.beds[move.to].room)
       and every held in shift.hospital.booked {
-        held.to != bed or not chain.is_left_out(held, moves) or shift.to_come().has(held.patient)
+        held.to != move.to
+          or not chain.is_left_out(held, moves)
+          or (held == move and shift.to_come().has(held.patient))
       }
   }
 
   claim every i in 0..result.size {
-    every j in 0..i { result[i] != result[j] }
+    every j in 0..i { result[i].to != result[j].to }
   }
 
   hospital = chain.outcome(shift.hospital, moves) catch _ { panic("a proposed chain was refused") }
   planned = shift.to_come().filter(patient => hospital.bed_of(patient.id) is none)
   waiting = shift.unplaced().filter(patient => hospital.bed_of(patient.id) is none)
-  (forecast.kept(hospital, planned) + forecast.fit(hospital, waiting, planned))
-    .filter(move => planned.has(move.patient))
-    .map(move => move.to)
+  admissions = forecast.kept(hospital, planned) + forecast.fit(hospital, waiting, planned)
+
+  // The kept beds are held, so none of them is among the rest.
+  prove every i in 0..admissions.size {
+    every j in 0..i { admissions[i].to != admissions[j].to }
+  }
+
+  admissions.filter(move => planned.has(move.patient))
 }
 
 // The beds that would be empty after these moves, if nobody went home.

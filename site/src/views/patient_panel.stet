@@ -168,7 +168,10 @@ fn why_no_options(patient: Patient) -> Text {
 }
 
 fn what_might_help(patient: Patient) -> Str {
-  if selection.prospect == :needs_kept_bed { return "There would be one if you released a kept bed." }
+  if selection.prospect == :needs_kept_bed {
+    return "There would be one if you released a kept bed."
+  }
+
   if selection.prospect == :stuck and advice.could_releasing_help(desk.shift, patient) {
     return "Releasing kept beds might help."
   }

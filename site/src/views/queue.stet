@@ -35,7 +35,9 @@ view Waiter(arrival: Arrival, prospect: Prospect) {
     <span class="needs">{words.needs(arrival.patient)}</span>
     <span class="standing">
       match prospect {
-        :booked(at) => <span class="badge primary">{words.done_at(desk.shift, arrival.patient.id, at)}</span>
+        :booked(at) => <span class="badge primary">
+          {words.done_at(desk.shift, arrival.patient.id, at)}
+        </span>
         :way_in(0) => <span class="badge success">{words.chain_length(0)}</span>
         :way_in(displaced) => <span class="badge warning">{words.chain_length(displaced)}</span>
         :needs_kept_bed => <span class="badge danger">"Needs a kept bed"</span>

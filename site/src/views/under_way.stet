@@ -14,7 +14,8 @@ pub view UnderWay() {
         <article>
           <header>
             <h3>
-              "For {name} " <small>{words.done_at(desk.shift, goal, desk.shift.done_at(goal))}</small>
+              "For {name} "
+              <small>{words.done_at(desk.shift, goal, desk.shift.done_at(goal))}</small>
             </h3>
             <button
               class="small ghost"
