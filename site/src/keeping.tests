@@ -213,7 +213,7 @@ test "an emergency who needs a kept bed only gets it if she releases it" {
   expect rows(tab)[3] == "7B kept"
 }
 
-test "each release that would help has a button, and the panel stays on the same person" {
+test "each release that would help has a button, which brings up their cards for any bed" {
   // W41 is first in the queue, and no release would help her.
   tab = open_saved(Journal { scenario: :ordinary, seed: 118 })
   for id in 71..=74 { keep_for(tab, id) }
@@ -222,6 +222,7 @@ test "each release that would help has a button, and the panel stays on the same
   tab.click(waiter(42))
   expect tab.texts(css(".patient > button"))
     == ["Release 6B, kept for W72", "Release 3D, kept for W73", "Release 6A, kept for W74"]
+  tab.click(bed("2A"))
   tab.click("Release 3D, kept for W73")
   expect tab.is_visible("A bed for W42") and not cards(tab).is_empty()
   expect tab.texts(css(".log li"))[0] == "08:00 You released 3D, which was kept for W73."

@@ -95,8 +95,7 @@ pub fn book(option: Option) {
   clear()
 }
 
-// The panel stays on the patient whom it was showing, so that she sees the cards that they now
-// have.
+// The clock stops and any picked bed is let go, so that she sees all the cards that this opens up.
 pub fn release(kept_for: PatientId) {
   if @patient?.id is some(id) { choose(id) }
   desk.give(:call_off(kept_for))

@@ -1,11 +1,15 @@
 // Chains for tomorrow, which keep a bed for a planned patient until they come at 07:00.
+import random
+import ./advice
 import ./bed { BedId }
 import ./fixtures { at, booking, hospital_with, man, shift_with, time, woman }
 import ./hospital { Refusal }
-import ./script { Arrival, Departure, Script }
-import ./shift { Shift }
+import ./script { Arrival, Departure, Scenario, Script }
+import ./shift { Shift, order_to_book }
 import ./staff { Rota }
+import ./pace
 import ./tally
+import ./tomorrow
 
 const planned = Arrival { patient: woman(9), at: time(31), is_planned: true }
 
@@ -95,4 +99,45 @@ test "a chain for tomorrow gives way to a later one until 07:00, and then takes 
   expect shift.being_cleaned() == [at("Single 1")]
   shift.run_until(time(32))
   expect tally.waits(shift).map(it => it.arrival.at + it.minutes) == [time(31, 45), time(31, 30)]
+}
+
+test "on any day, whoever she keeps a bed for gets it, and the forecast shows it to nobody else" {
+  set_time_limit(120s)
+  var waits_seen = Set<Bool>()
+  for seed in 0..45 {
+    var rng = random.new(seed), shift = Shift(script.write(Scenario.all[seed % 3], seed))
+    var promised = Map<Int, BedId>()
+    while not shift.is_over() {
+      for patient in rng.sample(shift.to_come(), 1) + shift.unplaced() {
+        option = rng.choice(advice.options(shift, patient)) else continue
+        shift.obey(order_to_book(option.moves))
+        if patient.id > 70 {
+          promised[patient.id] = option.moves[option.moves.size - 1].to
+        }
+      }
+
+      for place in tomorrow.places(shift) {
+        for id, bed in promised {
+          if place.bed is not none { expect (place.bed == bed) == (place.patient.id == id) }
+        }
+      }
+
+      // She never releases a bed, so only a discharge can call off its chain.
+      pace.skip(edit shift)
+      for entry in shift.log {
+        if entry.at == shift.now and entry.event is :called_off(patient, :went_home(_)) {
+          promised.swap_remove(patient.id)
+        }
+      }
+    }
+
+    for wait in tally.waits(shift) {
+      bed = promised.get(wait.arrival.patient.id) else continue
+      if shift.hospital.booking_of(wait.arrival.patient.id) is not none { continue }
+      expect wait.bed == bed and wait.minutes >= 0
+      waits_seen.add(wait.minutes == 0)
+    }
+  }
+
+  expect waits_seen.size == 2
 }
