@@ -6,8 +6,9 @@ It's written in Stet, whose pages are experimental. It has no server, and saves 
 
     stet run --watch    # serves it at http://127.0.0.1:8080, and needs Node 22.15 or later
     stet test           # runs the tests, a few of them in Chromium
+    test/arrows.py      # looks at pictures of the plan's arrows, as `stet test --scripts` does too
     stet prove          # proves the claims
-    slow/plant.py       # plants mistakes, to see that each is caught, in about 15 minutes
+    slow/plant.py       # plants mistakes, to see that each is caught, in about 20 minutes
     stet release        # writes the site to site/dist
 
 ## How to use it
@@ -68,14 +69,17 @@ These hold for every input. The files are in site/src/rules.
 | Someone who is settled stays settled, in the same bed, until 06:00 or until they go home. At 06:00 everyone is awake. She can mark anyone in a bed from 18:00 until then. | shift.stet |
 | Whoever has a bed keeps one until they really go home, however late that is, and nobody leaves the queue without one. | shift.stet |
 | Nobody gets into a bed but by a move that she booked. A refused order changes nothing. | shift.stet |
+| No planned patient gets into a bed before they're due. That they're all due at 07:00, and start without a bed, is only tested. | shift.stet |
+| A bed that's kept or held stays so, until the log says that its move was made or its chain was called off. Booking another chain never frees it. | shift.stet |
+| Until its patient is due, a chain for tomorrow only has a cleaner if every dirty bed that another kind of chain holds has one too. | shift.stet, staff.stet |
 | Everyone in the queue or in a bed is one of the day's people, with the sex and the needs that they came with. | shift.stet |
 | A room closes or reopens when she says so, and at no other time. | shift.stet, hospital.stet |
 | When a move is logged as it's made, it's marked as risking a bug just if it goes into a suspected bay, or takes a contact to any bay. That every move is logged once is only tested. | shift.stet |
 | Until its bay is clear, a bug stays suspected, and each of its contacts stays one wherever they're moved. | shift.stet |
 
-promises.stet spells these out. The page shows the replay of a saved journal, which can only change a shift by ticks and orders. The minutes of cleaning, the settled marks and that nobody is lost are also proved from the start of a replay, and from each of its decisions, to its end, whatever the journal holds. Undo and a new shift are outside this, since they turn the clock back.
+promises.stet spells these out. The page shows the replay of a saved journal, which can only change a shift by ticks and orders. The minutes of cleaning, the settled marks, and that nobody is lost or early are also proved from the start of a replay, and from each of its decisions, to its end, whatever the journal holds. Undo and a new shift are outside this, since they turn the clock back.
 
-| Of the cards, for someone waiting, someone in a bed, or a picked bed | Where |
+| Of the cards, for someone waiting, planned or in a bed, or for a picked bed | Where |
 |-|-|
 | A card warns of each of its moves that would risk a bug, and of no other. | advice.stet |
 | If the search finds a chain that isn't risky, the first card isn't risky, and a risky card is last and shorter than the first. That it finds one whenever there is one is only tested. | advice.stet |
@@ -84,7 +88,8 @@ promises.stet spells these out. The page shows the replay of a saved journal, wh
 | Of the forecast, and of the one on each chain's card | Where |
 |-|-|
 | Neither depends at all on who is expected to go home, or when. | tomorrow.stet |
-| The forecast only counts beds that are empty now. A card only counts those, and the ones that its own chain empties. Neither counts a bed that's closed, or held by another chain. | tomorrow.stet, advice.stet |
+| The forecast only counts beds that are empty now. A card only counts those, and the ones that its own chain empties. Neither counts a bed that's closed, or held by another chain, except a kept bed for its own patient. | tomorrow.stet, advice.stet |
+| The forecast shows nobody in a bay where a bed is kept or held for the other sex. | tomorrow.stet |
 
 | Of the clock and the autopilot | Where |
 |-|-|
@@ -98,10 +103,10 @@ The proofs are about calls that return, so they don't rule out a panic. They sto
 The search and the forecast's matching aren't proved. Their answers go through checks that are, so nothing that breaks these rules is offered, booked or counted. A chain that fails is dropped or refused, and a forecast that fails panics.
 
 - After each step of a chain, everyone's room meets their needs and has one sex. No step moves someone who is settled, admits someone who has a bed, or enters a closed room or an occupied bed.
-- A chain moves each person once. It takes no bed or patient from a booked chain, and no bay that one holds for the other sex.
-- A chain that's offered leaves its patient in a bed, which is the one that she picked if she did, and moves at most three others.
+- A chain moves each person once. It takes no bed or patient from a booked chain, and no bay that one holds for the other sex. That goes for kept beds too.
+- A chain that's offered leaves its patient in a bed or keeps them one, which is the one that she picked if she did, and moves at most three others.
 - A chain that's offered for being free of risk has no move that risks a bug.
-- The forecast's beds are distinct, open and not held, and suit their patients.
+- The forecast's beds are distinct, open and not held for anyone else, and suit their patients.
 
 A search that offered nothing, or a forecast of none, would pass these checks. The tests rule those out.
 
@@ -110,17 +115,18 @@ A search that offered nothing, or a forecast of none, would pass these checks. T
 - The search finds a shortest chain if there's one, whether for someone waiting, for someone leaving a room, or to an empty bed that she picks, and also a shortest that isn't risky. The forecast fits as many as can be fitted. Both are compared with trying everything, on random hospitals.
 - That a shorter risky chain gets its card, and that the queue's label and the autopilot go by the first card.
 - A chain that's offered can be booked and can always finish. If nothing else happens, it makes the moves on its card at the time that the card gave. The card's forecast comes true too, unless another chain has moved someone meanwhile.
-- Which beds the cleaners take, that they and the porters never dawdle, when nurses settle people, when chains are called off, and the other reasons for which the clock stops. Randomly managed shifts are compared with a plain version at every tick, in model.tests.
+- A card for tomorrow is ready when it says, and its patient is admitted then or at 07:00, whichever is later. Who "Needs a kept bed", and which releases are offered, is compared with trying everything.
+- The rest of the order in which cleaners take beds, that they and the porters never dawdle, when nurses settle people, when chains are called off, and the other reasons for which the clock stops. Randomly managed shifts are compared with a plain version at every tick, in model.tests.
 - A journal replays to the shift that was played, and Undo goes back to just before the last decision.
 - When bugs are reported, that the figures add up the marked moves, and that one tab doesn't overwrite what another has saved.
-- The made-up days, and all that the page shows, including the waits, the times, how many the forecast leaves out, the chart and the debrief.
+- The made-up days, and all that the page shows, including the waits, the times, how many the forecast leaves out, the chart and the debrief. That arrows pass behind tokens, the words on beds and the Bug sign is tested on pictures of two scenes.
 
 slow/mistakes.txt lists mistakes that could be made, each with the proof or the tests that catch it. The gate doesn't run it, so run `slow/plant.py` after changing a claim or a test.
 
 ## Other rules that you'll notice
 
 - A chain moves at most three other people, once each. Up to three chains are offered: the shortest, and those one move longer. A suspected bug can change which, as above.
-- Moves take no time. Cleaning takes 30 minutes, or 90 after an isolated patient. Cleaners drop other work for a held bed, and there's just one from 21:00 to 06:00.
+- Moves take no time. Cleaning takes 30 minutes, or 90 after an isolated patient. Cleaners drop other work for a held bed, today's before tomorrow's, and there's just one from 21:00 to 06:00.
 - A held bed keeps its bay for that patient's sex.
 - A chain is called off if someone that it has yet to move goes home or is marked as settled, or if a bay that it's bound for is closed. Moves that were made stay made.
 - Nurses mark people as settled between 21:00 and 23:00, but not while a move is booked for them or within an hour of one. The marks are lifted at 06:00.

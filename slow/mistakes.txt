@@ -50,19 +50,19 @@ rules/staff.stet: a cleaner does a whole bed in a tick
 + hospital.scrub(id, 90)
 rules/shift.stet: the cleaners go round twice in a tick
 -   @now += clock.tick
-+   staff.clean_for_a_tick(edit @hospital, cleaners)\n  @now += clock.tick
++   staff.clean_for_a_tick(edit @hospital, cleaners, to_come)\n  @now += clock.tick
 rules/shift.stet: the day's cleaners stay all night
--   cleaners = @cleaners()
-+   cleaners = @script.rota.by_day
+- (cleaners, to_come) = (@cleaners(),
++ (cleaners, to_come) = (@script.rota.by_day,
 rules/shift.stet: booking a bed cleans it
--   @record(:booked(last.patient, last.to))
-+   @record(:booked(last.patient, last.to))\n  @hospital.scrub(last.to, 90)
+-   is_for_tomorrow =
++   @hospital.scrub(last.to, 90)\n  is_for_tomorrow =
 rules/shift.stet: a discharge leaves a clean bed
 -   @hospital.discharge(bed)
 +   @hospital.discharge(bed)\n  @hospital.scrub(bed, 30)
 rules/shift.stet: a bed is cleaned for the five minutes before it was left
--   staff.clean_for_a_tick(edit @hospital, cleaners)\n  @now += clock.tick\n  @make_ready_moves()
-+   @now += clock.tick\n  @make_ready_moves()\n  staff.clean_for_a_tick(edit @hospital, cleaners)
+-   staff.clean_for_a_tick(edit @hospital, cleaners, to_come)\n  @now += clock.tick\n  @make_ready_moves()
++   @now += clock.tick\n  @make_ready_moves()\n  staff.clean_for_a_tick(edit @hospital, cleaners, to_come)
 rules/bed.stet: a sleeper's bed counts as empty
 -   @state is not :taken(_)
 +   @occupant()?.is_settled != false
@@ -91,8 +91,8 @@ rules/journal.stet: a refused order starts the day again
 - catch _ { continue }
 + catch _ { shift = Shift(script.write(@scenario, @seed)); continue }
 rules/shift.stet: someone is admitted as if a bay would do
-- arrival.patient.id == id)?.patient
-+ arrival.patient.id == id).map(it => Patient { ..it.patient, needs: :bay })
+- .first_where(it => it.id == id)
++ .first_where(it => it.id == id).map(it => Patient { ..it, needs: :bay })
 rules/shift.stet: someone joins the queue without their specialty
 - @waiting.push(arrival)
 + @waiting.push(Arrival { ..arrival, patient: Patient { ..arrival.patient, specialty: none } })
@@ -120,6 +120,49 @@ rules/advice.stet: a risky card is offered though it's no shorter
 rules/advice.stet: someone whose chains are all risky has no way in
 - if offered.is_empty() { return best }
 + if offered.is_empty() { return offered }
+rules/shift.stet: someone planned is admitted as soon as their kept bed is clean
+- staff.make_ready_moves(edit @hospital, to_come)
++ staff.make_ready_moves(edit @hospital, to_come[..0])
+rules/shift.stet: a kept bed is let go when someone arrives
+-     @record(:arrived(arrival.patient))
++     @record(:arrived(arrival.patient))\n    @hospital.call_off(71)
+rules/staff.stet: a kept bed is cleaned in its turn, like any that's held
+- (can_wait(hospital, id, to_come), turn,
++ (can_wait(hospital, id, []), turn,
+rules/staff.stet: only the last bed of a chain for tomorrow gives way to the cleaners' other work
+- it.id == move.goal
++ it.id == move.patient.id
+
+[rules/keeping.tests]
+rules/shift.stet: the clock runs past 07:00 if everyone has a kept bed
+- arrival.at == @now)
++ arrival.at == @now and not arrival.is_planned)
+rules/shift.stet: a bed can be kept partway through a chain
+- and step != last {
++ and step != last and steps.size > 9 {
+rules/staff.stet: a chain's time supposes that kept beds still give way after 07:00
+- rota.on_duty(at), to_come)
++ rota.on_duty(at), still_to_come(arrivals, now))
+
+[keeping.tests]
+rules/tomorrow.stet: a card's forecast leaves out the beds that are already kept
+- forecast.kept(hospital, planned) +
++ forecast.kept(hospital, []) +
+views/under_way.stet: a kept bed that's ready is still under way
+- hospital.under_way()
++ hospital.chains()
+views/patient_panel.stet: she's told to wait for a kept bed that's ready
+- if not hospital.under_way().is_empty() {
++ if not hospital.booked.is_empty() {
+views/patient_panel.stet: every kept bed has a release, whether or not it would help
+- advice.releases(desk.shift, patient)
++ desk.shift.kept()
+views/patient_panel.stet: releasing is said to help someone whom it wouldn't
+- advice.could_releasing_help(desk.shift, patient)
++ not desk.shift.kept().is_empty()
+selection.stet: a picked bed hides the cards that a release opens up
+- { choose(id) }
++ { @chosen = id }
 
 [rules/search.tests]
 rules/search.stet: nobody makes way by going to the room that's being left
@@ -155,24 +198,24 @@ rules/shift.stet: closing a bay calls off every chain
 - if @hospital.beds[move.to].room == room {
 + if @hospital.beds[move.to].room.ward == room.ward {
 rules/staff.stet: cleaners take the longest job first
-- (turn, hospital.beds[id].cleaning_left())
-+ (turn, -hospital.beds[id].cleaning_left())
+- turn, hospital.beds[id].cleaning_left())
++ turn, -hospital.beds[id].cleaning_left())
 rules/journal.stet: undo leaves the clock where it was
 - { @now = decision.at }
 + { @now = max(@now, decision.at) }
 
 [rules/staff.tests]
 rules/staff.stet: a card's time supposes that the day's cleaners stay
-- rota.on_duty(at))
-+ rota.on_duty(now))
+- rota.on_duty(at),
++ rota.on_duty(now),
 
 [rules/advice.tests]
 rules/search.stet: nobody makes way for a contact by going to a bay
 - \n    and not suspicion.is_contact(draft.avoiding, mover.patient.id)\n
 + \n
 rules/advice.stet: the queue's label gives the length of a risky last card
-- first = chains(shift, patient)
-+ first = search.propose(shift.hospital, patient)
+- if chains(shift, patient).first()
++ if search.propose(shift.hospital, patient).first()
 rules/advice.stet: a risky last card takes the place of two safe ones
 - search.most_proposals - 1
 + search.most_proposals - 2
@@ -182,9 +225,9 @@ rules/staff.stet: a card has no time for a chain that ends with the shift
 
 [rules/tomorrow.tests]
 rules/tomorrow.stet: a card's forecast forgets the queue
-- hospital.bed_of(patient.id) is none)
-+ hospital.bed_of(patient.id) is not none)
-rules/tomorrow.stet: the forecast knows about emergencies that are to come
+- unplaced().filter(patient => hospital.bed_of(patient.id) is none)
++ unplaced().filter(patient => hospital.bed_of(patient.id) is not none)
+rules/script.stet: the forecast knows about emergencies that are to come
 - it.is_planned and it.at
 + it.at
 
@@ -404,14 +447,14 @@ views/patient_panel.stet: a full hospital is said to have a bed
 - "No bed is empty."
 + "1 bed is empty."
 views/patient_panel.stet: someone with a booked move is told of the wrong bed
-- words.bed_name(desk.shift, move.to)} is held
-+ words.bed_name(desk.shift, move.from else 0)} is held
+- words.bed_name(desk.shift, move.to)} is {hold}
++ words.bed_name(desk.shift, move.from else 0)} is {hold}
 views/patient_panel.stet: she's told to wait for 06:00 by day
 - bed.occupant()?.is_settled == true
 + bed.occupant()?.is_settled == false
 views/patient_panel.stet: she's told to wait for chains when none is under way
-- if not hospital.booked.is_empty() {
-+ if hospital.booked.is_empty() {
+- if not hospital.under_way().is_empty() {
++ if hospital.under_way().is_empty() {
 views/patient_panel.stet: she's told to move people at night
 - and not clock.is_night(desk.shift.now)
 + and not clock.is_night(0)
