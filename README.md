@@ -8,7 +8,7 @@ It's written in Stet, whose pages are experimental. It has no server, and saves 
     stet test           # runs the tests, a few of them in Chromium
     test/arrows.py      # looks at pictures of the plan's arrows, as `stet test --scripts` does too
     stet prove          # proves the claims
-    slow/plant.py       # plants mistakes, to see that each is caught, in about 20 minutes
+    slow/plant.py       # plants mistakes, to see that each is caught, in about 15 minutes
     stet release        # writes the site to site/dist
 
 ## How to use it
@@ -104,7 +104,7 @@ The search and the forecast's matching aren't proved. Their answers go through c
 
 - After each step of a chain, everyone's room meets their needs and has one sex. No step moves someone who is settled, admits someone who has a bed, or enters a closed room or an occupied bed.
 - A chain moves each person once. It takes no bed or patient from a booked chain, and no bay that one holds for the other sex. That goes for kept beds too.
-- A chain that's offered leaves its patient in a bed or keeps them one, which is the one that she picked if she did, and moves at most three others.
+- A chain that's offered gives its patient a bed or keeps one for them. That's the one that she picked if she did, and it moves at most three others.
 - A chain that's offered for being free of risk has no move that risks a bug.
 - The forecast's beds are distinct, open and not held for anyone else, and suit their patients.
 

@@ -65,6 +65,7 @@ test "in the evening, she can move someone out and keep their bed for a planned 
   before = tab.texts(css(".plan, .forecast"))
   tab.click(planned(73))
   expect not warnings(tab).is_empty() and warnings(tab).all(it => not it.is_empty())
+  expect tab.texts(css(".tomorrow"))[0] == "4 of the planned would fit, instead of 3"
   tab.reload()
   expect tab.texts(css(".plan, .forecast")) == before
 }

@@ -150,6 +150,7 @@ test "a script has its scenario's numbers, and every event falls on a tick" (
   script = write(scenario, seed)
   expect script.opening.beds.count(bed => bed.is_empty()) == 5
   expect script.arrivals.count(arrival => arrival.is_planned) == scenario.planned
+  expect script.arrivals.all(arrival => arrival.is_planned == (arrival.at == 31 * hour))
   expect script.arrivals.count(arrival => not arrival.is_planned) == scenario.emergencies
   expect script.arrivals.all(arrival => script.opening.bed_of(arrival.patient.id) is none)
   expect Set.of(script.arrivals.map(arrival => arrival.patient.id)).size == script.arrivals.size
