@@ -38,7 +38,7 @@ rules/advice.stet: a card's forecast adds the expected discharges
 + tomorrow.fit_after(shift, proposal.moves) + tomorrow.expected_discharges(shift).size,
 rules/tomorrow.stet: the forecast after a chain takes a bed to be left
 - admissions = forecast.kept(hospital, planned) + forecast.fit(hospital, waiting, planned)
-+ var hoped = hospital\n  if hoped.beds.size > 0 { hoped.discharge(0) }\n  admissions = forecast.kept(hospital, planned) + forecast.fit(hoped, waiting, planned)
++ var hoped = copy hospital\n  if hoped.beds.size > 0 { hoped.discharge(0) }\n  admissions = forecast.kept(hospital, planned) + forecast.fit(hoped, waiting, planned)
 rules/tomorrow.stet: the forecast leaves out the queue if discharges are expected
 - forecast.fit(shift.hospital, shift.unplaced(),
 + forecast.fit(shift.hospital, shift.unplaced().filter(_ => shift.script.departures.is_empty()),
