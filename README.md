@@ -15,6 +15,7 @@ It's written in Stet, whose pages are experimental. It has no server, and saves 
 
 - **Book a chain** for someone who is waiting. Each one is drawn on the floor plan, and says when it will be done and what it costs. Each empty bed says why it won't do.
 - **Run the clock,** or skip ahead. It stops when you're needed, as when someone arrives, or someone who had no way in gets one.
+- **Have a chain's beds cleaned first,** with its button under "Under way", if a quick clean is stuck behind a long chain.
 - **Close a bay** with its padlock, to contain a suspected stomach bug or to save its beds.
 - **Pick anyone on the plan** to move them ahead of time, or from 18:00 to mark them as settled.
 - **Watch the forecast** for Tuesday's planned admissions. Pick one of them there to make room and keep a bed, before people settle.
@@ -37,11 +38,21 @@ The shift ends with a comparison against an autopilot that played the same day. 
 
 - Until 07:00, a planned patient has cards as someone waiting does, but the last step keeps the bed. The other moves are made as usual. The chain is **ready** once they're made and the bed is clean, and it's under way until then.
 - A kept bed is a held bed. It's never offered, forecast or given to anyone else, nor its bay to the other sex. It stays kept until its patient is in it, or its chain is called off.
-- Until 07:00, cleaners take the beds of these chains after all other held beds, in the order of booking, and before the rest.
-- No planned patient is in a bed, or counts in a wait, before 07:00. Then those whose chains are ready are admitted, with a wait of 0 min. The rest join the queue, and any chain of theirs is like any other, with the turn for a cleaner that its booking gave it. The clock stops at 07:00 either way.
+- Until 07:00, cleaners take the beds of these chains after all other held beds, and before the rest. Among themselves they go in the order of booking, unless she has one cleaned first.
+- No planned patient is in a bed, or counts in a wait, before 07:00. Then those whose chains are ready are admitted, with a wait of 0 min. The rest join the queue, and any chain of theirs is like any other, with the turn for a cleaner that its booking, or Clean first, gave it. The clock stops at 07:00 either way.
 - Until 07:00 she can **release** the bed from its patient's panel, which calls off the chain. So does Call off, while it's under way. Whatever calls off another chain calls off these too, ready or not.
 - Nothing is released for an emergency unless she says so. Someone waiting "Needs a kept bed" if they have no chain, but one release would give them one, and their panel has a button for each such release. If it would take several, they have "No way in", and their panel says that releasing might help. Neither counts as a way in for stopping the clock.
 - The autopilot never keeps a bed.
+
+## Cleaning first
+
+- Cleaners take held beds in the order of booking, until she presses **Clean first** on a chain under way. That moves the chain as far up their order as it can go, even past one that she pressed earlier. The other chains keep their order, and a newly booked one takes its turn behind them.
+- They drop other work for the chain's held beds, whether those are dirty now or are left by its later moves. A bed that's dropped keeps the work done on it.
+- The button shows the time that the chain would then have. There's only one if that's sooner, or if it would get a chain that's "Not this shift" done in time.
+- Pressing it moves nobody, and changes no chain's steps. The list under "Under way" stays in the order of booking. Like Call off, it doesn't stop the clock.
+- Until 07:00, a chain for tomorrow only passes others for tomorrow. If it isn't ready by then, it's like any other chain that she has pressed, and passes today's too, except those that she pressed later. The times shown allow for that.
+- A chain loses its place once it's done or called off, so the same patient's next chain takes its turn.
+- The autopilot never has a chain cleaned first.
 
 ## Suspected bugs
 
