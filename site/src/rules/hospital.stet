@@ -23,6 +23,8 @@ pub type Hospital {
   pub readonly closed: Set<Room> = Set(),
   // The moves that have been agreed and not yet made, in order. Each one holds its bed.
   pub readonly booked: List<Move> = [],
+  // The goals of the booked chains whose beds she wants cleaned first, from her latest request back.
+  pub readonly hurried: List<PatientId> = [],
 }
   // Everyone has the specialty and the privacy that they need.
   claim every bed in @beds {
@@ -98,6 +100,11 @@ pub fn Hospital.booking_of(self, id: PatientId) -> Move? {
 
 pub fn Hospital.booking_for(self, bed: BedId) -> Move? {
   @booked.first_where(move => move.to == bed)
+}
+
+// The last move of the chain for this patient. One who only makes way for another has none.
+pub fn Hospital.last_move_for(self, goal: PatientId) -> Move? {
+  @booked.first_where(move => move.patient.id == goal and move.goal == goal)
 }
 
 // What's left of each booked chain, by the patient that it's for.
@@ -209,6 +216,7 @@ pub fn Hospital.make(edit self, move: Move) {
   if move.from is some(from) { @beds[from].state = left_by(move.patient) }
   @beds[move.to].state = :taken(move.patient)
   @booked.retain(other => other.patient.id != move.patient.id)
+  @hurried.retain(goal => goal != move.patient.id)
 }
 
 // Whether the two moves are bound for one room, with a woman and a man.
@@ -327,4 +335,11 @@ pub fn Hospital.call_off(edit self, goal: PatientId) {
   claim @booked == (old @booked).filter(move => move.goal != goal) and @beds == old @beds
 
   @booked.retain(move => move.goal != goal)
+  @hurried.retain(other => other != goal)
+}
+
+// Puts the chain for this patient at the head of the cleaners' order, if there's such a chain.
+pub fn Hospital.hurry(edit self, goal: PatientId) {
+  if @last_move_for(goal) is none { return }
+  @hurried = [goal] + @hurried.filter(other => other != goal)
 }

@@ -19,6 +19,8 @@ type Model {
   closed: Set<Room> = Set(),
   // The steps that are left of each chain, in the order of booking.
   chains: List<List<Step>> = [],
+  // Whom each chain is for, in the cleaners' order. Those that have ended are passed over.
+  turns: List<PatientId> = [],
   last_moved: Map<PatientId, Int> = Map(),
   // Each bay where a bug is suspected, with all who have been seen in it since.
   contacts: Map<Room, Set<PatientId>> = Map(),
@@ -91,8 +93,9 @@ fn Model.send_porters(edit self) {
 
 fn Model.send_cleaners(edit self, cleaners: Int) {
   var held = List<(BedId, Int)>(), others = List<(BedId, Int)>()
-  for_today = @chains.filter(steps => not @is_for_tomorrow(steps))
-  for_tomorrow = @chains.filter(steps => @is_for_tomorrow(steps))
+  in_turn = @turns.flat_map(goal => @chains.filter(steps => steps.last()?.patient == goal))
+  for_today = in_turn.filter(steps => not @is_for_tomorrow(steps))
+  for_tomorrow = in_turn.filter(steps => @is_for_tomorrow(steps))
   for step in (for_today + for_tomorrow).flat_map(steps => steps) {
     if @beds[step.to].state is :dirty(left) { held.push((step.to, left)) }
   }
@@ -152,7 +155,12 @@ fn Model.tick(edit self, day: Script, scenario: Scenario) -> Bool {
 
 fn Model.obey(edit self, order: Order) {
   match order {
-    :book(steps) => @chains.push(steps)
+    :book(steps) => {
+      goal = steps[steps.size - 1].patient
+      @chains.push(steps)
+      @turns = @turns.filter(it => it != goal) + [goal]
+    }
+    :clean_first(goal) => @turns = [goal] + @turns.filter(it => it != goal)
     :call_off(goal) => @chains.retain(steps => steps.last()?.patient != goal)
     :settle(id) => {
       (at, patient) = @find(id) else panic("nobody has that number")
@@ -177,13 +185,15 @@ fn any_order(shift: Shift, edit rng: random.Rng) -> Order? {
   planned = rng.sample(shift.to_come(), 1)
   someone = rng.choice(shift.unplaced() + planned + [inpatient]) else inpatient
   held = rng.choice(shift.hospital.booked)
-  match rng.below(21) {
+  match rng.below(26) {
     0 => :close(shift.hospital.beds[held?.to else rng.below(30)].room)
     1..=7 => :reopen(Room.all[rng.below(Room.all.size)])
     8 => :settle(held?.patient.id else inpatient.id)
     9 => :call_off(try held?.patient.id)
     10..=13 => :book([inpatient, someone].map(it => Step { patient: it.id, to: rng.below(30) }))
     14 => :book([someone, inpatient].map(it => Step { patient: it.id, to: rng.below(30) }))
+    15..=18 => :clean_first(try held?.goal)
+    19 => :clean_first(held?.patient.id else someone.id)
     else => order_to_book(try rng.choice(advice.chains(shift, someone))?.moves)
   }
 }
@@ -212,7 +222,7 @@ test "however a shift is managed, it goes as the plain version does, and so does
     var model = Model { beds: shift.hospital.beds, queue: shift.unplaced(), planned }
     var before_last_order = copy shift
     while model.now < 34 * 60 {
-      if rng.chance(0.5) and any_order(shift, edit rng) is some(order) {
+      if rng.chance(0.55) and any_order(shift, edit rng) is some(order) {
         before_last_order = shift
         journal.decisions.push(Decision { at: shift.now, order })
         shift.obey(order) catch _ { continue }

@@ -22,6 +22,7 @@ pub type Order =
   | settle(PatientId)
   | close(Room)
   | reopen(Room)
+  | clean_first(PatientId)
 
 pub fn order_to_book(moves: [Move]) -> Order {
   :book(moves.map(move => Step { patient: move.patient.id, to: move.to }))
@@ -203,7 +204,7 @@ fn Shift.calls_for_decision(self, event: Event) -> Bool {
     // Each of these may open a way in for someone who had none.
     :went_home(_, _) => not @unplaced().is_empty()
     :moved(move, _) => move.patient.id == move.goal and not @unplaced().is_empty()
-    :booked(_, _) | :kept(_, _) | :released(_, _) => false
+    :booked(_, _) | :kept(_, _) | :released(_, _) | :hurried(_) => false
     :settled(_) | :closed(_) | :reopened(_) | :night_fell => false
   }
 }
@@ -277,6 +278,7 @@ pub fn Shift.obey(edit self, order: Order) {
     :settle(id) => @settle(id)
     :close(room) => @close(room)
     :reopen(room) => @reopen(room)
+    :clean_first(goal) => @clean_first(goal)
   }
 }
 
@@ -352,13 +354,18 @@ fn Shift.make_ready_moves(edit self) {
 }
 
 fn Shift.call_off(edit self, goal: PatientId, cause: Cause) {
-  last = @hospital.booking_of(goal) else return
-  if last.goal != goal { return }
+  last = @hospital.last_move_for(goal) else return
   is_release = cause == :asked and @is_to_come(goal)
   @record(
     if is_release { :released(last.patient, last.to) } else { :called_off(last.patient, cause) }
   )
   @hospital.call_off(goal)
+}
+
+fn Shift.clean_first(edit self, goal: PatientId) {
+  last = @hospital.last_move_for(goal) else return
+  @hospital.hurry(goal)
+  @record(:hurried(last.patient))
 }
 
 fn Shift.settle(edit self, id: PatientId) {

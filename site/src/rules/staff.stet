@@ -15,9 +15,9 @@ pub fn Rota.on_duty(self, now: Minute) -> Headcount {
   if clock.is_night(now) { @by_night } else { @by_day }
 }
 
-// The beds that have a cleaner. They drop other work for a held bed, in the order of booking, and
-// otherwise take whichever is nearest to done. The chains for those who are still `to_come` go
-// behind all the other chains.
+// The beds that have a cleaner. They drop other work for a held bed, taking the hurried chains first
+// and the rest in the order of booking, and otherwise take whichever is nearest to done. The chains
+// for those who are still `to_come` go behind all the other chains, even if they're hurried.
 pub fn being_cleaned(
   hospital: Hospital,
   cleaners: Headcount,
@@ -53,7 +53,7 @@ pub fn being_cleaned(
   var dirty = hospital.bed_ids().filter(id => hospital.beds[id].state is :dirty(_))
   dirty.sort_by(id => {
     turn = hospital.booked.find_where(move => move.to == id) else hospital.booked.size
-    (can_wait(hospital, id, to_come), turn, hospital.beds[id].cleaning_left())
+    (can_wait(hospital, id, to_come), rank(hospital, id), turn, hospital.beds[id].cleaning_left())
   })
 
   dirty.truncate(cleaners)
@@ -63,6 +63,12 @@ pub fn being_cleaned(
 // Whether the bed isn't held, or is held by a chain for tomorrow.
 fn can_wait(hospital: Hospital, bed: BedId, to_come: [Patient]) -> Bool {
   hospital.booked.all(move => move.to != bed or to_come.any(it => it.id == move.goal))
+}
+
+// How many hurried chains go before this bed. That's all of them, unless it's held by one.
+fn rank(hospital: Hospital, bed: BedId) -> Size {
+  move = hospital.booking_for(bed) else return hospital.hurried.size
+  hospital.hurried.find(move.goal) else hospital.hurried.size
 }
 
 pub fn clean_for_a_tick(edit hospital: Hospital, cleaners: Headcount, to_come: [Patient] = []) {

@@ -1,0 +1,71 @@
+// Chains whose beds she has asked to be cleaned first.
+import ./clock { Minute }
+import ./fixtures { at, booking, hospital_with, man, time, woman }
+import ./script { Arrival, Script }
+import ./shift { Shift }
+import ./staff { Rota }
+
+// There's one cleaner. M1, M2 and M3 have the single rooms, M6 and M7 are waiting, and W8 and W9
+// are planned.
+fn ward_at(now: Minute) -> Shift {
+  opening = hospital_with([("Single 1", man(1)), ("Single 2", man(2)), ("Single 3", man(3))])
+  waiting = [6, 7].map(id => Arrival { patient: man(id), at: time(8) })
+  planned = [8, 9].map(id => Arrival { patient: woman(id), at: time(31), is_planned: true })
+  rota = Rota { by_day: 1, by_night: 1 }
+  var shift = Shift(Script { opening, rota, arrivals: waiting + planned })
+  shift.run_until(now)
+  shift
+}
+
+// These three have a chain each, in this order, that waits for the clean of a single room.
+fn three_chains(now: Minute, goals: [Int]) -> Shift {
+  var shift = ward_at(now)
+  shift.obey(booking([(1, "1A"), (goals[0], "Single 1")]))
+  shift.obey(booking([(2, "1B"), (goals[1], "Single 2")]))
+  shift.obey(booking([(3, "1C"), (goals[2], "Single 3")]))
+  shift
+}
+
+fn times(shift: Shift, goals: [Int]) -> List<Text> {
+  goals.map(goal => clock.time_of_day(shift.done_at(goal) else panic("the shift ends first")))
+}
+
+test "until 07:00, a chain for tomorrow passes the others for tomorrow, and none of today's" {
+  var shift = three_chains(time(8), [8, 6, 9])
+  expect times(shift, [8, 6, 9]) == ["09:00", "08:30", "09:30"]
+  shift.obey(:clean_first(9))
+  expect shift.being_cleaned() == [at("Single 2")]
+  expect times(shift, [8, 6, 9]) == ["09:30", "08:30", "09:00"]
+}
+
+test "at 07:00 it keeps its place, and passes today's chains unless she pressed them later" {
+  var shift = three_chains(time(30, 45), [6, 8, 9])
+  shift.obey(:clean_first(9))
+  expect shift.being_cleaned() == [at("Single 1")]
+  expect times(shift, [6, 8, 9]) == ["07:45", "08:15", "07:30"]
+  shift.run_until(time(31))
+  expect shift.being_cleaned() == [at("Single 3")]
+  shift.obey(:clean_first(6))
+  expect times(shift, [6, 8, 9]) == ["07:15", "08:15", "07:45"]
+}
+
+test "once a chain is done, its patient's next one takes its turn" {
+  var shift = three_chains(time(8), [6, 8, 7])
+  shift.obey(:clean_first(7))
+  shift.run_until(time(8, 30))
+  expect shift.hospital.bed_of(7) == at("Single 3")
+  shift.obey(:call_off(8))
+  shift.obey(booking([(7, "Single 2")]))
+  expect times(shift, [6, 7]) == ["09:00", "09:30"]
+}
+
+test "asking for someone who has no chain of their own does nothing" {
+  var shift = three_chains(time(8), [6, 8, 9])
+  shift.obey(:call_off(9))
+  shift.obey(booking([(1, "Single 3"), (7, "1A")]))
+  before = copy shift
+
+  // M1 only makes way for M7, M2 is in bed, W9 has no chain, and nobody has the last number.
+  shift.obey(:clean_first(each(1, 2, 9, 99)))
+  expect shift == before
+}
