@@ -1,8 +1,10 @@
 // Chains whose beds she has asked to be cleaned first.
+import random
+import ./advice
 import ./clock { Minute }
-import ./fixtures { at, booking, hospital_with, man, time, woman }
+import ./fixtures { at, booking, hospital_with, man, random_hospital, random_patient, time, woman }
 import ./script { Arrival, Script }
-import ./shift { Shift }
+import ./shift { Shift, order_to_book }
 import ./staff { Rota }
 
 // There's one cleaner. M1, M2 and M3 have the single rooms, M6 and M7 are waiting, and W8 and W9
@@ -33,6 +35,7 @@ fn times(shift: Shift, goals: [Int]) -> List<Text> {
 test "until 07:00, a chain for tomorrow passes the others for tomorrow, and none of today's" {
   var shift = three_chains(time(8), [8, 6, 9])
   expect times(shift, [8, 6, 9]) == ["09:00", "08:30", "09:30"]
+  expect [8, 6, 9].map(goal => shift.sooner_at(goal)) == [none, none, time(9)]
   shift.obey(:clean_first(9))
   expect shift.being_cleaned() == [at("Single 2")]
   expect times(shift, [8, 6, 9]) == ["09:30", "08:30", "09:00"]
@@ -40,6 +43,7 @@ test "until 07:00, a chain for tomorrow passes the others for tomorrow, and none
 
 test "at 07:00 it keeps its place, and passes today's chains unless she pressed them later" {
   var shift = three_chains(time(30, 45), [6, 8, 9])
+  expect shift.sooner_at(9) == time(31, 30)
   shift.obey(:clean_first(9))
   expect shift.being_cleaned() == [at("Single 1")]
   expect times(shift, [6, 8, 9]) == ["07:45", "08:15", "07:30"]
@@ -68,4 +72,70 @@ test "asking for someone who has no chain of their own does nothing" {
   // M1 only makes way for M7, M2 is in bed, W9 has no chain, and nobody has the last number.
   shift.obey(:clean_first(each(1, 2, 9, 99)))
   expect shift == before
+}
+
+test "a chain that would outlast the shift is only offered a time that's within it" {
+  var shift = three_chains(time(33, 30), [6, 7, 9])
+  expect shift.done_at(9) is none and shift.sooner_at(9) == time(34)
+  shift.advance()
+  expect shift.done_at(9) is none and shift.sooner_at(9) is none
+}
+
+// Three people come to a crowded hospital at this time, and three are planned. Nothing else
+// happens.
+fn quiet_shift(edit rng: random.Rng, now: Minute) -> Shift {
+  opening = random_hospital(edit rng)
+  arrivals = List.filled_by(6, i => {
+    patient = random_patient(edit rng, 100 + i)
+    Arrival { patient, at: if i < 3 { now } else { time(31) }, is_planned: i >= 3 }
+  })
+
+  rota = Rota { by_day: rng.between(1, 2), by_night: 1 }
+  var shift = Shift(Script { opening, rota, arrivals })
+  shift.run_until(now)
+  shift
+}
+
+// When the chain is really done or ready, if the clock just runs on.
+fn played_out(take shift: Shift, goal: Int) -> Minute? {
+  while shift.hospital.under_way().has(goal) {
+    if shift.is_over() { return none }
+    shift.advance()
+  }
+
+  shift.now
+}
+
+test "whatever she has pressed, the times on the cards, the chains and the buttons come true" {
+  set_time_limit(120s)
+  var kinds_seen = Set<(Bool, Bool)>()
+  for seed in 0..300 {
+    var rng = random.new(seed)
+
+    // The cleaners change at 21:00 and 06:00, their order at 07:00, and the shift ends at 10:00.
+    start = [time(8), time(20, 30), time(29, 40), time(30, 30), time(32, 45)][seed % 5]
+    var shift = quiet_shift(edit rng, start)
+    for patient in rng.sample(shift.unplaced() + shift.to_come(), 6) {
+      card = rng.choice(advice.options(shift, patient)) else continue
+      shift.obey(order_to_book(card.moves))
+      expect played_out(shift, patient.id) == card.done_at
+
+      goals = shift.hospital.under_way().keys()
+      goal = rng.choice(goals) else continue
+      before = copy shift
+      shift.obey(:clean_first(goal))
+      expect shift.hospital.beds == before.hospital.beds
+      expect shift.hospital.booked == before.hospital.booked
+      expect goals.all(it => played_out(shift, it) == shift.done_at(it))
+
+      (was, now) = (played_out(before, goal), played_out(shift, goal))
+      expect before.sooner_at(goal) == if now == was { none } else { now }
+      expect shift.sooner_at(goal) is none
+      kinds_seen.add((shift.is_to_come(goal), now == was))
+      if rng.chance(0.5) { shift.advance() }
+    }
+  }
+
+  // Chains for today and for tomorrow were each seen with a button, and without.
+  expect kinds_seen.size == 4
 }

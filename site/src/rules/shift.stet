@@ -137,6 +137,14 @@ pub fn Shift.done_at(self, goal: PatientId) -> Minute? {
   staff.finish_time(@hospital, @script.rota, @now, goal, @script.arrivals)
 }
 
+// The time that this patient's chain would have if its beds were cleaned first, if that's sooner.
+pub fn Shift.sooner_at(self, goal: PatientId) -> Minute? {
+  var hospital = copy @hospital
+  hospital.hurry(goal)
+  at = try staff.finish_time(hospital, @script.rota, @now, goal, @script.arrivals)
+  if @done_at(goal) is some(due) and due <= at { none } else { at }
+}
+
 pub fn Shift.has_bug(self, room: Room) -> Bool {
   @script.bugs.any(bug => bug.room == room and @is_suspected(bug))
 }
