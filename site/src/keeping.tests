@@ -1,8 +1,8 @@
 // Making room for tomorrow's planned admissions, and keeping their beds.
-import test_tabs { BrowserTab, css, open_tab, wait }
+import test_tabs { BrowserTab, css, open_tab }
 import ./page {
-  about_bed, bed, book_everyone_until, clock_of, open_saved, planned, queue, score, skip_to,
-  steps_of, waiter, warnings,
+  about_bed, bed, book_everyone_until, clock_of, open_saved, planned, queue, run_for, score,
+  skip_to, steps_of, waiter, warnings,
 }
 import ./rules/journal { Journal }
 
@@ -17,13 +17,6 @@ fn the_evening() -> BrowserTab {
 fn keep_for(tab: BrowserTab, id: Int) {
   tab.click(planned(id))
   tab.click("Book option 1")
-}
-
-// Runs the clock for a time in which it doesn't stop by itself.
-fn run_for(tab: BrowserTab, minutes: Int) {
-  tab.click("Run")
-  wait(40ms * minutes + 100ms)
-  if tab.is_visible("Pause") { tab.click("Pause") }
 }
 
 fn cards(tab: BrowserTab) -> List<Text> { tab.texts(css(".option h3")) }

@@ -13,7 +13,7 @@
 // M41 (isolation) and M42 s are waiting. W43 m comes at 09:50, W44 s and M45 s at 11:20, and M46 c
 // at 12:05. The first to go home is W33, at 13:05.
 import json
-import test_tabs { BrowserTab, css, open_tab }
+import test_tabs { BrowserTab, css, open_tab, wait }
 import ./rules/clock { Minute }
 import ./rules/fixtures { time }
 import ./rules/journal { Decision, Journal }
@@ -66,6 +66,13 @@ pub fn skip_to(tab: BrowserTab, time: Str) {
   }
 
   panic("the clock never stopped at that time")
+}
+
+// Runs the clock for a time in which it doesn't stop by itself.
+pub fn run_for(tab: BrowserTab, minutes: Int) {
+  tab.click("Run")
+  wait(40ms * minutes + 100ms)
+  if tab.is_visible("Pause") { tab.click("Pause") }
 }
 
 pub fn waiter(id: Int) -> Text { css("#waiter-{id}") }

@@ -23,7 +23,8 @@ pub type Hospital {
   pub readonly closed: Set<Room> = Set(),
   // The moves that have been agreed and not yet made, in order. Each one holds its bed.
   pub readonly booked: List<Move> = [],
-  // The goals of the booked chains whose beds she wants cleaned first, from her latest request back.
+  // The goals of the booked chains whose beds she wants cleaned first, from her latest request
+  // back.
   pub readonly hurried: List<PatientId> = [],
 }
   // Everyone has the specialty and the privacy that they need.

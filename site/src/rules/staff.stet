@@ -15,9 +15,9 @@ pub fn Rota.on_duty(self, now: Minute) -> Headcount {
   if clock.is_night(now) { @by_night } else { @by_day }
 }
 
-// The beds that have a cleaner. They drop other work for a held bed, taking the hurried chains first
-// and the rest in the order of booking, and otherwise take whichever is nearest to done. The chains
-// for those who are still `to_come` go behind all the other chains, even if they're hurried.
+// The beds that have a cleaner. They drop other work for a held bed, taking the hurried chains
+// first and the rest in the order of booking, and otherwise take whichever is nearest to done. The
+// chains for those who are still `to_come` go behind all the other chains, even if they're hurried.
 pub fn being_cleaned(
   hospital: Hospital,
   cleaners: Headcount,

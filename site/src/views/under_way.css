@@ -6,6 +6,7 @@ article {
   border-radius: 0.55rem;
 }
 
+.clean-first { justify-self: start }
 header { display: flex; gap: 0.5rem; align-items: center; justify-content: space-between }
 h3 { font-size: 0.95rem }
 

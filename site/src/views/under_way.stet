@@ -1,5 +1,8 @@
 // The chains that have been booked and aren't done or ready yet.
+import icons { Icon }
 import ../desk
+import ../rules/clock
+import ../rules/patient { PatientId }
 import ./steps { Steps }
 import ./words
 
@@ -11,9 +14,10 @@ pub view UnderWay() {
       <h2>"Under way"</h2>
       for goal, moves in @chains key goal {
         name = moves[moves.size - 1].patient.name()
-        <article>
+        // It takes the focus when its Clean first button goes.
+        <article id="chain-{goal}" tabindex="-1" aria-labelledby="chain-{goal}-heading">
           <header>
-            <h3>
+            <h3 id="chain-{goal}-heading">
               "For {name} "
               <small>{words.done_at(desk.shift, goal, desk.shift.done_at(goal))}</small>
             </h3>
@@ -26,8 +30,24 @@ pub view UnderWay() {
             </button>
           </header>
           <Steps moves={moves}/>
+          <CleanFirst goal={goal}/>
         </article>
       }
     </section>
+  }
+}
+
+view CleanFirst(goal: PatientId) {
+  live sooner = desk.shift.sooner_at(goal)
+
+  if @sooner is some(at) {
+    <button
+      class="small clean-first"
+      aria-describedby="chain-{goal}-heading"
+      // The list shifts as buttons come and go, so a second click may be meant for another.
+      on.click={if event.click_count <= 1 { desk.give(:clean_first(goal)) }}
+    >
+      <Icon name={icons.brush_cleaning}/>"Clean first: {clock.time_of_day(at)}"
+    </button>
   }
 }
