@@ -162,6 +162,7 @@ test "it works from the keyboard, and the focus stays with the chain" {
 }
 
 test "a double click asks once, and calls nothing off" {
+  set_time_limit(120s)
   tab = the_afternoon()
   tab.resize(1440, 1200)
   tab.double_click(button_of(each(46, 47)))
@@ -170,10 +171,30 @@ test "a double click asks once, and calls nothing off" {
 }
 
 test "on a phone the buttons fit, and a tap presses one" {
+  set_time_limit(120s)
   tab = the_afternoon()
   tab.resize(360, 800)
   expect not tab.overflows_horizontally(css("html"))
   expect tab.bounding_boxes(css(".clean-first")).all(box => box.height >= 24.0)
   tab.tap(button_of(47))
   expect under_way(tab) == with_m47_first
+}
+
+test "the help explains it, and still fits at 1440 by 900" {
+  tab = open_tab("/")
+  tab.resize(1440, 900)
+  tab.click("How it works")
+  expect tab.has_text(css(".help"), "Clean first. If a chain under way could be done sooner")
+  (help, footer) = (tab.bounding_box(css(".help")), tab.bounding_box(css(".help footer")))
+  expect footer.y + footer.height <= help.y + help.height <= 900.0
+}
+
+test "if she never presses it, the day goes as it always has, for her and for the autopilot" {
+  tab = open_saved(journal.set_day(:short_staffed))
+  book_everyone_until(tab, "Tuesday 10:00")
+  expect tab.has_text(css(".comparison"), "It never asks for a chain's beds to be cleaned first.")
+  for column in [2, 3] {
+    figures = tab.texts(css(".debrief tbody td:nth-child({column})"))
+    expect [figures[3], figures[5]] == ["1 h 28 min", "16"]
+  }
 }

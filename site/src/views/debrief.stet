@@ -66,6 +66,7 @@ pub view Debrief() {
       "The autopilot played the same day. "
       "It books the first chain on offer at once, and never closes a bay. "
       "It never keeps a bed for tomorrow. "
+      "It never asks for a chain's beds to be cleaned first. "
       <strong>{comparison(@rows)}</strong>
     </p>
     <data_table.Table table={@table} label="You and the autopilot" cards={false}>

@@ -23,6 +23,12 @@ pub view Help() {
             "and each move is made as soon as its turn comes and its bed is clean."
           </li>
           <li>
+            <strong>"Clean first. "</strong>
+            "If a chain under way could be done sooner, its button says when. "
+            "Press it, and the cleaners drop other work for its beds, so other chains may take longer. "
+            "The latest press goes first, and you can undo it."
+          </li>
+          <li>
             <strong>"Plan ahead. "</strong>
             "Pick anyone on the plan to move them, and an empty bed to say where."
           </li>
@@ -39,7 +45,7 @@ pub view Help() {
           <li>"A bay holds one sex until it's empty."</li>
           <li>
             "A bed takes {ordinary_clean_minutes} minutes to clean, or {deep_clean_minutes} after an isolated patient. "
-            "Cleaners go to held beds first, and at night there's only one."
+            "Cleaners go to held beds first, in the order of booking, and at night there's only one."
           </li>
           <li>"Most discharges are late, so none is counted until it has happened."</li>
           <li>"From 21:00 people are marked as settled, and then stay put until 06:00."</li>
@@ -57,7 +63,7 @@ pub view Help() {
             "The forecast says “Making room” while someone has yet to move, and then counts the patient."
           </li>
           <li>
-            "Cleaners take these beds after other held beds. "
+            "Cleaners take these beds after other held beds, even if you press Clean first. "
             "At 07:00 the patient is admitted, or joins the queue if the bed isn't ready."
           </li>
         </ul>
