@@ -23,8 +23,7 @@ pub type Hospital {
   pub readonly closed: Set<Room> = Set(),
   // The moves that have been agreed and not yet made, in order. Each one holds its bed.
   pub readonly booked: List<Move> = [],
-  // The goals of the booked chains whose beds she wants cleaned first, from her latest request
-  // back.
+  // The goals of the chains whose beds she wants cleaned first, starting with her latest request.
   pub readonly hurried: List<PatientId> = [],
 }
   // Everyone has the specialty and the privacy that they need.
@@ -43,6 +42,8 @@ pub type Hospital {
   }
   // Every bed that's held exists.
   claim every move in @booked { move.to < @beds.size }
+  // A chain loses its place once it's done or called off, so no later one can inherit it.
+  claim every goal in @hurried { has_chain(@booked, goal) }
   // Only a bay has more than one bed, so nobody shares a single room or an isolation room.
   claim every i in 0..@beds.size {
     every j in 0..i { @beds[i].room != @beds[j].room or @beds[i].room.kind == :bay }
@@ -60,6 +61,10 @@ pub spec fn same_building(before: [Bed], after: [Bed]) -> Bool {
   after.size == before.size and every i in 0..before.size {
     after[i].room == before[i].room and after[i].place == before[i].place
   }
+}
+
+pub spec fn has_chain(booked: [Move], goal: PatientId) -> Bool {
+  any move in booked { move.patient.id == goal and move.goal == goal }
 }
 
 spec fn can_coexist(a: Bed, b: Bed) -> Bool {

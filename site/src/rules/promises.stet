@@ -4,7 +4,7 @@ import ./bed { Bed, Move }
 import ./chain
 import ./clock { Minute }
 import ./events { Entry }
-import ./hospital { Hospital, same_building }
+import ./hospital { Hospital, has_chain, same_building }
 import ./patient { Patient, PatientId }
 import ./rooms { Room }
 import ./script { Bug, Script }
@@ -56,6 +56,20 @@ spec fn ends_hold(entry: Entry, held: Move) -> Bool {
     :moved(move, _) => move == held
     :called_off(patient, _) | :released(patient, _) => patient.id == held.goal
     else => false
+  }
+}
+
+// No chain has been hurried, and each that had been still is, unless it has ended.
+pub spec fn hurries_last(before: Hospital, after: Hospital) -> Bool {
+  every goal: PatientId {
+    after.hurried.has(goal) == (before.hurried.has(goal) and has_chain(after.booked, goal))
+  }
+}
+
+// She has asked for the one chain to be cleaned first, and hasn't asked for the other since.
+pub spec fn is_hurried_past(hospital: Hospital, one: PatientId, other: PatientId) -> Bool {
+  any i, goal in hospital.hurried {
+    goal == one and every j in 0..=i { hospital.hurried[j] != other }
   }
 }
 

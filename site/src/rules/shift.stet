@@ -4,7 +4,7 @@ import ./bed { BedId, Move }
 import ./chain
 import ./clock { Minute }
 import ./events { Cause, Entry, Event }
-import ./hospital { Hospital, Refusal }
+import ./hospital { Hospital, Refusal, has_chain }
 import ./patient { Patient, PatientId }
 import ./promises
 import ./rooms { Room }
@@ -65,6 +65,8 @@ pub type Shift {
   claim every method { promises.contacts_stay(old self, self) }
   // No kept bed is let go without a word.
   claim every method { promises.holds_last(old self, self) }
+  // Only she has a chain cleaned first, and it stays so for as long as it lasts.
+  claim every method except [obey, clean_first] { promises.hurries_last(old @hospital, @hospital) }
 
 pub fn Shift.new(take script: Script) -> Shift {
   claim result.now == 8 * 60
@@ -129,6 +131,17 @@ pub fn Shift.being_cleaned(self) -> List<BedId> {
     }
   }
 
+  // Short of that, a hurried chain's dirty beds all have a cleaner if any that it has passed does.
+  claim every passed in @hospital.booked {
+    every first in @hospital.booked {
+      if promises.is_hurried_past(@hospital, first.goal, passed.goal)
+          and (promises.is_to_come(self, passed.goal) or not promises.is_to_come(self, first.goal))
+          and @hospital.beds[first.to].state is :dirty(_) {
+        result.has(first.to) or not result.has(passed.to)
+      }
+    }
+  }
+
   staff.being_cleaned(@hospital, @cleaners(), @to_come())
 }
 
@@ -139,6 +152,8 @@ pub fn Shift.done_at(self, goal: PatientId) -> Minute? {
 
 // The time that this patient's chain would have if its beds were cleaned first, if that's sooner.
 pub fn Shift.sooner_at(self, goal: PatientId) -> Minute? {
+  claim if result is some(at) and @done_at(goal) is some(due) { at < due }
+
   var hospital = copy @hospital
   hospital.hurry(goal)
   at = try staff.finish_time(hospital, @script.rota, @now, goal, @script.arrivals)
@@ -271,6 +286,25 @@ pub fn Shift.obey(edit self, order: Order) {
     any bed in @hospital.beds {
       bed.state is :taken(patient) and patient.id == id and patient.is_settled
     }
+  }
+
+  // Cleaning first moves nobody, loses no cleaning and changes no chain's steps.
+  claim if order is :clean_first(_) {
+    @hospital.beds == old @hospital.beds
+      and @hospital.booked == old @hospital.booked
+      and @waiting == old @waiting
+  }
+
+  // The chain passes all the others, which keep their order. No other order hurries one.
+  claim if succeeds and order is :clean_first(goal) and has_chain(old @hospital.booked, goal) {
+    @hospital.hurried == [goal] + (old @hospital.hurried).filter(other => other != goal)
+  } else {
+    promises.hurries_last(old @hospital, @hospital)
+  }
+
+  // It then has the time that was on its button.
+  claim if succeeds and order is :clean_first(goal) and (old self).sooner_at(goal) is some(at) {
+    @done_at(goal) == at
   }
 
   // However the order was made up, what's booked is a safe chain with just those steps.

@@ -50,6 +50,17 @@ pub fn being_cleaned(
     }
   }
 
+  // Short of that, they go by the rank of the chain that holds the bed.
+  claim every id in result {
+    every other, bed in hospital.beds {
+      if rank(hospital, other) < rank(hospital, id)
+          and (can_wait(hospital, id, to_come) or not can_wait(hospital, other, to_come))
+          and bed.state is :dirty(_) {
+        result.has(other)
+      }
+    }
+  }
+
   var dirty = hospital.bed_ids().filter(id => hospital.beds[id].state is :dirty(_))
   dirty.sort_by(id => {
     turn = hospital.booked.find_where(move => move.to == id) else hospital.booked.size
@@ -67,6 +78,12 @@ fn can_wait(hospital: Hospital, bed: BedId, to_come: [Patient]) -> Bool {
 
 // How many hurried chains go before this bed. That's all of them, unless it's held by one.
 fn rank(hospital: Hospital, bed: BedId) -> Size {
+  claim every move in hospital.booked {
+    if move.to == bed {
+      result == (hospital.hurried.find(move.goal) else hospital.hurried.size)
+    }
+  }
+
   move = hospital.booking_for(bed) else return hospital.hurried.size
   hospital.hurried.find(move.goal) else hospital.hurried.size
 }
@@ -98,6 +115,7 @@ pub fn make_ready_moves(edit hospital: Hospital, to_come: [Patient] = []) -> Lis
   // Whatever was booked, nobody is taken out of bed once settled, or put in a bed that's dirty.
   claim leaves_alone(old hospital.beds, hospital.beds)
   claim promises.only_booked_moves(old hospital, hospital)
+  claim promises.hurries_last(old hospital, hospital)
   claim promises.are_held_or_made(old hospital.booked, hospital)
   claim identical(hospital.closed, old hospital.closed)
 
