@@ -82,7 +82,10 @@ These hold for every input. The files are in site/src/rules.
 | Nobody gets into a bed but by a move that she booked. A refused order changes nothing. | shift.stet |
 | No planned patient gets into a bed before they're due. That they're all due at 07:00, and start without a bed, is only tested. | shift.stet |
 | A bed that's kept or held stays so, until the log says that its move was made or its chain was called off. Booking another chain never frees it. | shift.stet |
-| Until its patient is due, a chain for tomorrow only has a cleaner if every dirty bed that another kind of chain holds has one too. | shift.stet, staff.stet |
+| Until its patient is due, a chain for tomorrow only has a cleaner if every dirty bed that another kind of chain holds has one too, whatever she has pressed. | shift.stet, staff.stet |
+| Clean first moves nobody, loses no cleaning and changes no chain's steps. The chain then has the time that was on its button, which is sooner than it had. That the time comes true, and that every chain that could be sooner has a button, is only tested. | shift.stet |
+| Only she has a chain cleaned first. It keeps that mark until it's done or called off, and no longer. A press puts it ahead of the other pressed chains, and leaves their order alone. | shift.stet, hospital.stet |
+| A pressed chain's dirty held beds all have a cleaner if a chain that wasn't pressed, or was pressed earlier, has one. The exception is that a chain for tomorrow gives way to today's. | shift.stet, staff.stet |
 | Everyone in the queue or in a bed is one of the day's people, with the sex and the needs that they came with. | shift.stet |
 | A room closes or reopens when she says so, and at no other time. | shift.stet, hospital.stet |
 | When a move is logged as it's made, it's marked as risking a bug just if it goes into a suspected bay, or takes a contact to any bay. That every move is logged once is only tested. | shift.stet |
@@ -126,6 +129,7 @@ A search that offered nothing, or a forecast of none, would pass these checks. T
 - The search finds a shortest chain if there's one, whether for someone waiting, for someone leaving a room, or to an empty bed that she picks, and also a shortest that isn't risky. The forecast fits as many as can be fitted. Both are compared with trying everything, on random hospitals.
 - That a shorter risky chain gets its card, and that the queue's label and the autopilot go by the first card.
 - A chain that's offered can be booked and can always finish. If nothing else happens, it makes the moves on its card at the time that the card gave. The card's forecast comes true too, unless another chain has moved someone meanwhile.
+- Whatever she has pressed, if nothing else happens, each chain is done at the time on its card, under way or on its button. A chain has a Clean first button just when pressing it would really get it done sooner.
 - A card for tomorrow is ready when it says, and its patient is admitted then or at 07:00, whichever is later. Who "Needs a kept bed", and which releases are offered, is compared with trying everything.
 - The rest of the order in which cleaners take beds, that they and the porters never dawdle, when nurses settle people, when chains are called off, and the other reasons for which the clock stops. Randomly managed shifts are compared with a plain version at every tick, in model.tests.
 - A journal replays to the shift that was played, and Undo goes back to just before the last decision.

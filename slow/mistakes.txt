@@ -127,11 +127,51 @@ rules/shift.stet: a kept bed is let go when someone arrives
 -     @record(:arrived(arrival.patient))
 +     @record(:arrived(arrival.patient))\n    @hospital.call_off(71)
 rules/staff.stet: a kept bed is cleaned in its turn, like any that's held
-- (can_wait(hospital, id, to_come), turn,
-+ (can_wait(hospital, id, []), turn,
+- (can_wait(hospital, id, to_come), rank(
++ (can_wait(hospital, id, []), rank(
 rules/staff.stet: only the last bed of a chain for tomorrow gives way to the cleaners' other work
 - it.id == move.goal
 + it.id == move.patient.id
+rules/staff.stet: Clean first takes a chain for tomorrow past today's
+- (can_wait(hospital, id, to_come), rank(hospital, id), turn,
++ (rank(hospital, id), can_wait(hospital, id, to_come), turn,
+rules/staff.stet: Clean first only hurries a chain's last bed
+- hurried.find(move.goal) else hospital.hurried.size\n}
++ hurried.find(move.patient.id) else hospital.hurried.size\n}
+rules/hospital.stet: Clean first doesn't pass a chain that was pressed earlier
+- [goal] + @hurried.filter(other => other != goal)
++ @hurried.filter(other => other != goal) + [goal]
+rules/hospital.stet: Clean first forgets the chain that was pressed earlier
+- [goal] + @hurried.filter(other => other != goal)
++ [goal]
+rules/hospital.stet: a chain that's done leaves its place to its patient's next one
+-   @hurried.retain(goal => goal != move.patient.id)\n
++ \n
+rules/hospital.stet: a chain that's called off keeps its place
+-   @hurried.retain(other => other != goal)\n
++ \n
+rules/hospital.stet: a chain loses its place at its first move
+- goal != move.patient.id)
++ goal != move.goal)
+rules/shift.stet: Clean first is offered though it would be no sooner
+- some(due) and due <= at
++ some(due) and due < at
+
+[rules/cleaning_first.tests]
+rules/shift.stet: a chain that would outlast the shift can't be cleaned first
+- if @done_at(goal) is some(due) and due <= at
++ if (@done_at(goal) else 0) <= at
+rules/shift.stet: Clean first isn't offered to save five minutes
+- some(due) and due <= at
++ some(due) and due <= at + 5
+
+[cleaning_first.tests]
+views/under_way.stet: the button shows the time that the chain already has
+- {clock.time_of_day(at)}
++ {clock.time_of_day(desk.shift.done_at(goal) else at)}
+views/under_way.stet: the focus is lost with the button
+- tabindex="-1" aria-labelledby
++ aria-labelledby
 
 [rules/keeping.tests]
 rules/shift.stet: the clock runs past 07:00 if everyone has a kept bed
