@@ -66,7 +66,7 @@ The shift ends with a comparison against an autopilot that played the same day. 
 
 ### Proved
 
-These hold for every input. The files are in site/src/rules.
+These hold for every input. The files are in site/src/rules. A **tick** is five minutes on the clock, an **order** is one of her decisions, such as booking a chain or closing a bay, and **the search** is the code that finds chains.
 
 | Of any change to the hospital | Where |
 |-|-|
@@ -76,22 +76,28 @@ These hold for every input. The files are in site/src/rules.
 
 | Of any tick of the clock, and any order | Where |
 |-|-|
-| A bed that's been left isn't clean, or anyone else's, for at least 30 minutes, or 90 after an isolated patient. A dirty bed only gets cleaner while time passes and it has one of the cleaners on duty. | shift.stet, staff.stet |
+| A bed that's been left isn't clean, or anyone else's, for at least 30 minutes, or 90 after an isolated patient. Cleaning only goes on while one of the cleaners on duty is at that bed. | shift.stet, staff.stet |
 | Someone who is settled stays settled, in the same bed, until 06:00 or until they go home. At 06:00 everyone is awake. She can mark anyone in a bed from 18:00 until then. | shift.stet |
-| Whoever has a bed keeps one until they really go home, however late that is, and nobody leaves the queue without one. | shift.stet |
+| Whoever has a bed keeps one until they really go home, however late that is, and nobody leaves the queue without one. That each arrival joins the queue in the first place is only tested. | shift.stet |
 | Nobody gets into a bed but by a move that she booked. A refused order changes nothing. | shift.stet |
 | No planned patient gets into a bed before they're due. That they're all due at 07:00, and start without a bed, is only tested. | shift.stet |
 | A bed that's kept or held stays so, until the log says that its move was made or its chain was called off. Booking another chain never frees it. | shift.stet |
-| Until its patient is due, a chain for tomorrow only has a cleaner if every dirty bed that another kind of chain holds has one too, whatever she has pressed. | shift.stet, staff.stet |
-| Clean first moves nobody, loses no cleaning and changes no chain's steps. The chain then has the time that was on its button, which is sooner than it had. That the time comes true, and that every chain that could be sooner has a button, is only tested. | shift.stet |
-| Only she has a chain cleaned first. It keeps that mark until it's done or called off, and no longer. A press puts it ahead of the other pressed chains, and leaves their order alone. | shift.stet, hospital.stet |
-| A pressed chain's dirty held beds all have a cleaner if a chain that wasn't pressed, or was pressed earlier, has one. The exception is that a chain for tomorrow gives way to today's. | shift.stet, staff.stet |
 | Everyone in the queue or in a bed is one of the day's people, with the sex and the needs that they came with. | shift.stet |
 | A room closes or reopens when she says so, and at no other time. | shift.stet, hospital.stet |
 | When a move is logged as it's made, it's marked as risking a bug just if it goes into a suspected bay, or takes a contact to any bay. That every move is logged once is only tested. | shift.stet |
 | Until its bay is clear, a bug stays suspected, and each of its contacts stays one wherever they're moved. | shift.stet |
 
-promises.stet spells these out. The page shows the replay of a saved journal, which can only change a shift by ticks and orders. The minutes of cleaning, the settled marks, and that nobody is lost or early are also proved from the start of a replay, and from each of its decisions, to its end, whatever the journal holds. Undo and a new shift are outside this, since they turn the clock back.
+promises.stet spells these out. What's saved is a **journal** of her orders, and the page plays it again by ticks and orders alone, so the rules hold whatever has been saved. Four are also proved across the whole of that replay: cleaning takes its time, settled people stay put, nobody loses their bed or drops out of the queue, and nobody is admitted early. Undo and a new shift are outside this, since they turn the clock back.
+
+| Of the cleaners' order, and Clean first | Where |
+|-|-|
+| No cleaner works on a chain for tomorrow while a dirty bed that's held for today is waiting for one, whatever she has pressed. This ends when its patient is due. | shift.stet, staff.stet |
+| Apart from that, no cleaner works on a chain while a pressed chain that's ahead of it has a dirty bed waiting for one. | shift.stet, staff.stet |
+| A press puts its chain ahead of the others, and leaves the other pressed chains in their order. That they then stay in that order, as time passes and chains end, is only tested. | shift.stet, hospital.stet |
+| A chain counts as pressed from her press until it's done or called off, and at no other time. | shift.stet, hospital.stet |
+| A press moves nobody, loses no cleaning and changes no chain's steps. The chain then shows the time that was on its button, which is sooner than it showed before. | shift.stet |
+
+It's only tested that a press is always accepted, that the time comes true, and that every chain that could be sooner has a button.
 
 | Of the cards, for someone waiting, planned or in a bed, or for a picked bed | Where |
 |-|-|
@@ -107,10 +113,10 @@ promises.stet spells these out. The page shows the replay of a saved journal, wh
 
 | Of the clock and the autopilot | Where |
 |-|-|
-| A tick says to stop whenever the search has a chain for someone who was waiting, and had none before it. That the page then stops is only tested. | pace.stet |
+| If a tick gives a way in to someone who was waiting with none, the clock is told to stop. That the page then stops is only tested. This leaves out a way in that she opens herself, as by reopening a bay, which doesn't stop a running clock (see REVIEWS.md). | pace.stet |
 | When the autopilot has finished booking, the search has no chain for anyone whom it has left waiting. | autopilot.stet |
 
-The proofs are about calls that return, so they don't rule out a panic. They stop at the values that the views are given.
+The proofs don't rule out a panic, which is the code stopping with an error. They cover what the rules work out, and not how the page draws it.
 
 ### Checked on every call
 
