@@ -1,7 +1,13 @@
 // When the clock stops because someone who is waiting has a chance that they didn't have.
+import random
 import test_tabs { BrowserTab, css, wait }
-import ./page { book_everyone_until, clock_of, open_saved }
-import ./rules/journal { Journal }
+import ./page { book_everyone_until, clock_of, open_saved, waiter }
+import ./rules/advice
+import ./rules/clock
+import ./rules/journal { Decision, Journal }
+import ./rules/rooms { Room }
+import ./rules/script { Scenario }
+import ./rules/shift { Order, Shift, order_to_book }
 
 with test_tabs
 
@@ -56,4 +62,110 @@ test "calling off a chain leaves the clock running if only its own patient gets 
   tab.click("Book option 1")
   press_while_running(tab, "Call off the chain for M41")
   expect clock_of(tab) == "Monday 09:50" and labels(tab)[0] == "Move 1 other"
+}
+
+// A decision, with the button that makes it and whatever she has to pick first.
+type Press { kind: Text, order: Order, button: Text, pick: Text? = none }
+
+// The decisions that the page offers about bays, the queue and the chains under way.
+fn presses_on_offer(shift: Shift) -> List<Press> {
+  var presses = Room.all.filter(room => room.kind == :bay).map(bay => {
+    if shift.hospital.closed.has(bay) {
+      Press { kind: "reopen", order: :reopen(bay), button: "Reopen {bay.label}" }
+    } else {
+      Press { kind: "close", order: :close(bay), button: "Close {bay.label}" }
+    }
+  })
+
+  for patient in shift.unplaced() {
+    for i, card in advice.chains(shift, patient) {
+      (order, button) = (order_to_book(card.moves), "Book option {i + 1}")
+      presses.push(Press { kind: "book", order, button, pick: waiter(patient.id) })
+    }
+  }
+
+  for move in shift.hospital.booked {
+    if move.from is some(from) and shift.can_settle() {
+      (order, button) = (Order.settle(move.patient.id), "Mark as settled for the night")
+      presses.push(Press { kind: "settle", order, button, pick: css("#bed-{from}") })
+    }
+  }
+
+  for goal, _ in shift.hospital.under_way() {
+    (call_off, hurry) = (css("#chain-{goal} header button"), css("#chain-{goal} .clean-first"))
+    presses.push(Press { kind: "call off", order: :call_off(goal), button: call_off })
+    if shift.sooner_at(goal) is not none {
+      presses.push(Press { kind: "clean first", order: :clean_first(goal), button: hurry })
+    }
+  }
+
+  presses
+}
+
+// What anyone who was waiting with no chain booked, and still is, has gained.
+fn gain(before: Shift, after: Shift) -> Str {
+  for patient in before.unplaced().filter(it => after.unplaced().has(it)) {
+    (had, has) = (advice.options(before, patient), advice.options(after, patient))
+    if had.is_empty() and not has.is_empty() { return "a way in" }
+  }
+
+  "nothing"
+}
+
+type Scene { saved: Journal, press: Press, gained: Text }
+
+// Manages many days at random, and keeps the first few decisions of each kind and each gain.
+fn draw_scenes() -> List<Scene> {
+  var scenes = List<Scene>()
+  for seed in 0..30 {
+    var rng = random.new(seed), saved = Journal { scenario: Scenario.all[seed % 3], seed }
+    var shift = saved.replay()
+
+    // On some days she starts late, so that there's a long queue when people can be settled.
+    shift.run_until([clock.shift_start, clock.evening][seed % 2])
+    while shift.now < clock.shift_end - clock.hour {
+      saved.now = shift.now
+      presses = presses_on_offer(shift)
+      for press in presses {
+        var after = copy shift
+        after.obey(press.order)
+        gained = gain(shift, after)
+        if scenes.count(it => it.press.kind == press.kind and it.gained == gained) < 3 {
+          scenes.push(Scene { saved, press, gained })
+        }
+      }
+
+      // Picking evenly would leave half of the bays closed.
+      wanted = presses.filter(it => it.kind != "close" or rng.chance(0.1))
+      order = rng.choice(wanted)?.order else presses[0].order
+      shift.obey(order)
+      saved.decisions.push(Decision { at: shift.now, order })
+      if order is not :book(_) { shift.run_until(shift.now + 5 * rng.below(24)) }
+    }
+  }
+
+  scenes
+}
+
+test "whatever she decides while the clock runs, it stops just if someone waiting gains by it" {
+  set_time_limit(120s)
+  var seen = Set<Text>()
+  for scene in draw_scenes() {
+    tab = open_saved(scene.saved)
+    if scene.press.pick is some(target) { tab.click(target) }
+    then = clock_of(tab)
+    tab.click("Run")
+    tab.click(scene.press.button)
+    wait(300ms)
+    title = "{scene.press.kind} gives {scene.gained}"
+    expect (title, clock_of(tab) == then) == (title, scene.gained != "nothing")
+    seen.add(title)
+    tab.close()
+  }
+
+  for kind in ["reopen", "close", "book", "call off", "settle"] {
+    expect seen.has("{kind} gives a way in") and seen.has("{kind} gives nothing")
+  }
+
+  expect seen.has("clean first gives nothing")
 }
