@@ -27,6 +27,11 @@ The shift ends with a comparison against an autopilot that played the same day. 
 - **Is a specialty strict?** Here it is. A patient either needs one ward or can sleep on any.
 - **What does a closed bay stop?** Only people coming in. Those in it may stay or leave.
 
+## When the clock stops
+
+- Running or skipping, it stops when someone who was waiting with no way in gets one.
+- A running clock stops there and then if a decision of hers brings that about, such as reopening a bay or calling off someone else's chain. Someone whose own chain has just been called off doesn't count.
+
 ## The forecast
 
 - It counts each planned patient whose bed is kept, once their chain has nobody else to move. Until then their row says "Making room", and they aren't counted or given another bed.
@@ -49,7 +54,7 @@ The shift ends with a comparison against an autopilot that played the same day. 
 - Cleaners take held beds in the order of booking, until she presses **Clean first** on a chain under way. That moves the chain as far up their order as it can go, even past one that she pressed earlier. The other chains keep their order, and a newly booked one takes its turn behind them.
 - They drop other work for the chain's held beds, whether those are dirty now or are left by its later moves. A bed that's dropped keeps the work done on it.
 - The button shows the time that the chain would then have. There's only one if that's sooner, or if it would get a chain that's "Not this shift" done in time.
-- Pressing it moves nobody, and changes no chain's steps. The list under "Under way" stays in the order of booking. Like Call off, it doesn't stop the clock.
+- Pressing it moves nobody, and changes no chain's steps. The list under "Under way" stays in the order of booking. It doesn't stop the clock.
 - Until 07:00, a chain for tomorrow only passes others for tomorrow. If it isn't ready by then, it's like any other chain that she has pressed, and passes today's too, except those that she pressed later. The times shown allow for that.
 - A chain loses its place once it's done or called off, so the same patient's next chain takes its turn.
 - The autopilot never has a chain cleaned first.
@@ -113,7 +118,7 @@ It's only tested that a press is always accepted, that the time comes true, and 
 
 | Of the clock and the autopilot | Where |
 |-|-|
-| If a tick gives a way in to someone who was waiting with none, the clock is told to stop. That the page then stops is only tested. This leaves out a way in that she opens herself, as by reopening a bay, which doesn't stop a running clock (see REVIEWS.md). | pace.stet |
+| If a tick gives a way in to someone who was waiting with none, the clock is told to stop. That the page then stops is only tested. | pace.stet |
 | When the autopilot has finished booking, the search has no chain for anyone whom it has left waiting. | autopilot.stet |
 
 The proofs don't rule out a panic, which is the code stopping with an error. They cover what the rules work out, and not how the page draws it.

@@ -54,6 +54,7 @@ fn go_to(now: clock.Minute) { save(Journal { ..@saved.value, now }) }
 pub fn give(order: Order) {
   var trial = copy @shift
   trial.obey(order) catch _ { return refuse() }
+  if @is_running and pace.stops_for_order(@shift, trial) { pause() }
   decisions = @saved.value.decisions + [Decision { at: trial.now, order }]
   save(Journal { ..@saved.value, decisions })
 }

@@ -1,5 +1,6 @@
 // When the clock stops for the manager. Running it, skipping ahead and the autopilot all go by
 // this.
+import ./patient { Patient }
 import ./search
 import ./shift { Shift }
 
@@ -14,11 +15,24 @@ pub fn tick(edit shift: Shift) -> Bool {
       or not search.propose((old shift).hospital, patient).is_empty()
   }
 
-  stuck = shift.unplaced().filter(patient => search.propose(shift.hospital, patient).is_empty())
+  before = copy shift
   shift.advance()
   shift.needs_attention()
     or shift.is_over()
-    or stuck.any(patient => not search.propose(shift.hospital, patient).is_empty())
+    or before.unplaced().any(patient => has_new_chance(before, shift, patient))
+}
+
+// Whether a running clock should stop for the order that turned `before` into `after`. Someone whose
+// own chain it books or calls off doesn't count.
+pub fn stops_for_order(before: Shift, after: Shift) -> Bool {
+  before.unplaced().any(patient => {
+    after.unplaced().has(patient) and has_new_chance(before, after, patient)
+  })
+}
+
+fn has_new_chance(before: Shift, after: Shift, patient: Patient) -> Bool {
+  search.propose(before.hospital, patient).is_empty()
+    and not search.propose(after.hospital, patient).is_empty()
 }
 
 // Runs the clock until it next stops.
