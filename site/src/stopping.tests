@@ -1,7 +1,7 @@
 // When the clock stops because someone who is waiting has a chance that they didn't have.
 import random
 import test_tabs { BrowserTab, css, wait }
-import ./page { book_everyone_until, clock_of, open_saved, waiter }
+import ./page { book_everyone_until, clock_of, open_saved, steps_of, waiter, warnings }
 import ./rules/advice
 import ./rules/clock
 import ./rules/journal { Decision, Journal }
@@ -62,6 +62,37 @@ test "calling off a chain leaves the clock running if only its own patient gets 
   tab.click("Book option 1")
   press_while_running(tab, "Call off the chain for M41")
   expect clock_of(tab) == "Monday 09:50" and labels(tab)[0] == "Move 1 other"
+}
+
+test "the clock stops when a bug clears, if someone's only card risked it" {
+  tab = open_saved(Journal { scenario: :short_staffed, seed: 15 })
+  book_everyone_until(tab, "Monday 20:45")
+  expect tab.is_visible("A bed for M49") and warnings(tab) == [["Moving M49 could spread the bug"]]
+  tab.click(each("Run", "Skip ahead"))
+  wait(30s)
+  expect clock_of(tab) == "Monday 21:55"
+  expect tab.texts(css("#waiter-49 .waited")) == ["1 h 10 min"]
+  expect tab.texts(css(".option h3"))[0] == "Straight in In bed at once"
+  expect steps_of(tab, 1) == ["1 M49 admit to 1B"] and warnings(tab)[0] == []
+}
+
+test "the clock runs on when a bug clears in an open bay that nobody is waiting for" {
+  tab = open_saved(journal.set_day(:ordinary))
+  book_everyone_until(tab, "Monday 20:00")
+  tab.click("Skip ahead")
+  expect clock_of(tab) == "Tuesday 00:25"
+  expect tab.texts(css(".log li")).has("21:40 Bay 4 is clear of the bug.")
+}
+
+test "booking someone's risky card leaves the clock running, though they could then move safely" {
+  tab = open_saved(Journal { scenario: :ordinary, seed: 594 })
+  book_everyone_until(tab, "Monday 18:50")
+  expect warnings(tab).all(it => not it.is_empty())
+  tab.click("Run")
+  tab.click("Book option 1")
+  expect tab.is_visible("Pause")
+  tab.click(css(".bed[aria-label*='48 ·']"))
+  expect warnings(tab)[0] == []
 }
 
 // A decision, with the button that makes it and whatever she has to pick first.
