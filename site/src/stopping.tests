@@ -2,7 +2,7 @@
 import random
 import test_tabs { BrowserTab, css, wait }
 import ./page { book_everyone_until, clock_of, open_saved, steps_of, waiter, warnings }
-import ./rules/advice
+import ./rules/advice { Option }
 import ./rules/clock
 import ./rules/journal { Decision, Journal }
 import ./rules/rooms { Room }
@@ -133,11 +133,14 @@ fn presses_on_offer(shift: Shift) -> List<Press> {
   presses
 }
 
+fn is_risky(card: Option) -> Bool { not card.risky_moves.is_empty() }
+
 // What anyone who was waiting with no chain booked, and still is, has gained.
 fn gain(before: Shift, after: Shift) -> Str {
   for patient in before.unplaced().filter(it => after.unplaced().has(it)) {
     (had, has) = (advice.options(before, patient), advice.options(after, patient))
     if had.is_empty() and not has.is_empty() { return "a way in" }
+    if had.all(is_risky) and not has.all(is_risky) { return "a safe card" }
   }
 
   "nothing"
@@ -161,7 +164,7 @@ fn draw_scenes() -> List<Scene> {
         var after = copy shift
         after.obey(press.order)
         gained = gain(shift, after)
-        if scenes.count(it => it.press.kind == press.kind and it.gained == gained) < 3 {
+        if scenes.count(it => it.press.kind == press.kind and it.gained == gained) < 2 {
           scenes.push(Scene { saved, press, gained })
         }
       }
@@ -198,5 +201,6 @@ test "whatever she decides while the clock runs, it stops just if someone waitin
     expect seen.has("{kind} gives a way in") and seen.has("{kind} gives nothing")
   }
 
+  expect ["reopen", "close", "call off"].all(kind => seen.has("{kind} gives a safe card"))
   expect seen.has("clean first gives nothing")
 }

@@ -55,7 +55,7 @@ pub fn chains(shift: Shift, patient: Patient, to: BedId? = none) -> List<Proposa
   offered
 }
 
-spec fn risks_a_bug(shift: Shift, move: Move) -> Bool {
+pub spec fn risks_a_bug(shift: Shift, move: Move) -> Bool {
   shift.hospital.beds.get(move.to) is some(bed)
     and promises.risks_a_bug(shift, move.patient.id, bed.room)
 }

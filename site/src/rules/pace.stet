@@ -1,5 +1,6 @@
 // When the clock stops for the manager. Running it, skipping ahead and the autopilot all go by
 // this.
+import ./advice
 import ./patient { Patient }
 import ./search
 import ./shift { Shift }
@@ -15,6 +16,13 @@ pub fn tick(edit shift: Shift) -> Bool {
       or not search.propose((old shift).hospital, patient).is_empty()
   }
 
+  // It stops whenever someone waiting gains a card, or one free of risk. Short of that, it only
+  // stops for news or for the end of the shift.
+  claim result
+    == (shift.needs_attention()
+      or shift.is_over()
+      or any patient in (old shift).unplaced() { has_gained(old shift, shift, patient) })
+
   before = copy shift
   shift.advance()
   shift.needs_attention()
@@ -22,9 +30,13 @@ pub fn tick(edit shift: Shift) -> Bool {
     or before.unplaced().any(patient => has_new_chance(before, shift, patient))
 }
 
-// Whether a running clock should stop for the order that turned `before` into `after`. Someone whose
-// own chain it books or calls off doesn't count.
+// Whether a running clock should stop for the order that turned `before` into `after`. Someone
+// whose own chain it books or calls off doesn't count.
 pub fn stops_for_order(before: Shift, after: Shift) -> Bool {
+  claim result == any patient in before.unplaced() {
+    after.unplaced().has(patient) and has_gained(before, after, patient)
+  }
+
   before.unplaced().any(patient => {
     after.unplaced().has(patient) and has_new_chance(before, after, patient)
   })
@@ -33,6 +45,22 @@ pub fn stops_for_order(before: Shift, after: Shift) -> Bool {
 fn has_new_chance(before: Shift, after: Shift, patient: Patient) -> Bool {
   search.propose(before.hospital, patient).is_empty()
     and not search.propose(after.hospital, patient).is_empty()
+}
+
+// They had no card and have one, or had none that was free of risk and have one that is.
+spec fn has_gained(before: Shift, after: Shift, patient: Patient) -> Bool {
+  (has_card(after, patient) and not has_card(before, patient))
+    or (has_safe_card(after, patient) and not has_safe_card(before, patient))
+}
+
+spec fn has_card(shift: Shift, patient: Patient) -> Bool {
+  not advice.chains(shift, patient).is_empty()
+}
+
+spec fn has_safe_card(shift: Shift, patient: Patient) -> Bool {
+  any card in advice.chains(shift, patient) {
+    every move in card.moves { not advice.risks_a_bug(shift, move) }
+  }
 }
 
 // Runs the clock until it next stops.
