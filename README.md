@@ -14,7 +14,7 @@ It's written in Stet, whose pages are experimental. It has no server, and saves 
 ## How to use it
 
 - **Book a chain** for someone who is waiting. Each one is drawn on the floor plan, and says when it will be done and what it costs. Each empty bed says why it won't do.
-- **Run the clock,** or skip ahead. It stops when you're needed, as when someone arrives, or someone who had no way in gets one.
+- **Run the clock,** or skip ahead. It stops when you're needed, as when someone arrives, or someone who had no way in gets one (see below).
 - **Have a chain's beds cleaned first,** with its button under "Under way", if a quick clean is stuck behind a long chain.
 - **Close a bay** with its padlock, to contain a suspected stomach bug or to save its beds.
 - **Pick anyone on the plan** to move them ahead of time, or from 18:00 to mark them as settled.
@@ -29,8 +29,12 @@ The shift ends with a comparison against an autopilot that played the same day. 
 
 ## When the clock stops
 
-- Running or skipping, it stops when someone who was waiting with no way in gets one.
+Running and skipping stop at the same times.
+
+- It stops when someone who is waiting had no card and gets one, or had only risky cards and gets one that isn't, whatever the cause.
 - A running clock stops there and then if a decision of hers brings that about, such as reopening a bay or calling off someone else's chain. Someone whose own chain has just been called off doesn't count.
+- It also stops when someone arrives, a bug is reported, a closed bay is clear of one, or a discharge calls off a chain, and at 20:00, 06:00 and 07:00. While someone is waiting with no chain booked, it stops at each discharge and as each chain ends.
+- Picking someone or a bed for them, releasing a bed from a panel, Undo and opening a dialog all pause it. No other decision does.
 
 ## The forecast
 
@@ -118,8 +122,11 @@ It's only tested that a press is always accepted, that the time comes true, and 
 
 | Of the clock and the autopilot | Where |
 |-|-|
-| If a tick gives a way in to someone who was waiting with none, the clock is told to stop. That the page then stops is only tested. | pace.stet |
+| If a tick gives a card to someone who was waiting with none, or a card free of risk to someone who had none of those, the clock is told to stop. | pace.stet |
+| An order is found to call for a stop just if it does the same for someone who was waiting with no chain booked, and still is. | pace.stet |
 | When the autopilot has finished booking, the search has no chain for anyone whom it has left waiting. | autopilot.stet |
+
+It's only tested that the page asks about each decision, and that its clock then stops.
 
 The proofs don't rule out a panic, which is the code stopping with an error. They cover what the rules work out, and not how the page draws it.
 

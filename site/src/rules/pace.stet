@@ -43,8 +43,27 @@ pub fn stops_for_order(before: Shift, after: Shift) -> Bool {
 }
 
 fn has_new_chance(before: Shift, after: Shift, patient: Patient) -> Bool {
-  search.propose(before.hospital, patient).is_empty()
-    and not search.propose(after.hospital, patient).is_empty()
+  claim result == has_gained(before, after, patient)
+
+  had = best_card(before, patient)
+  had != :safe and Int(best_card(after, patient)) > Int(had)
+}
+
+// These go from worst to best.
+type BestCard = no_card | risky | safe
+
+fn best_card(shift: Shift, patient: Patient) -> BestCard {
+  claim (result != :no_card) == has_card(shift, patient)
+  claim (result == :safe) == has_safe_card(shift, patient)
+
+  cards = advice.chains(shift, patient)
+  if cards.is_empty() { return :no_card }
+  suspicions = shift.suspicions()
+  if cards.any(card => card.risky_moves(shift.hospital, suspicions).is_empty()) {
+    :safe
+  } else {
+    :risky
+  }
 }
 
 // They had no card and have one, or had none that was free of risk and have one that is.
