@@ -95,6 +95,13 @@ test "booking someone's risky card leaves the clock running, though they could t
   expect warnings(tab)[0] == []
 }
 
+test "the help says when the clock stops" {
+  tab = open_saved(journal.set_day(:ordinary))
+  tab.click("How it works")
+  expect tab.is_visible("When the clock stops")
+  expect tab.has_text(css(".help"), "had only cards that risk a bug and gets one that doesn't")
+}
+
 // A decision, with the button that makes it and whatever she has to pick first.
 type Press { kind: Text, order: Order, button: Text, pick: Text? = none }
 

@@ -83,8 +83,25 @@ pub view Help() {
           <li>"You can undo keeping and releasing. The autopilot never keeps a bed."</li>
         </ul>
       </section>
+      <section>
+        <h3>"When the clock stops"</h3>
+        <ul>
+          <li>
+            "When someone waiting had no way in and gets one, "
+            "or had only cards that risk a bug and gets one that doesn't, even by your own decision."
+          </li>
+          <li>
+            "When someone arrives, a bug is reported, a closed bay is clear of one, "
+            "or a discharge calls off a chain, and at 20:00, 06:00 and 07:00."
+          </li>
+          <li>
+            "While someone waiting has no chain booked, at each discharge and as each chain is done."
+          </li>
+          <li>"When you pick someone, release a bed or undo."</li>
+        </ul>
+      </section>
+      <shortcuts.Sheet commands={commands.all} class="wide-only"/>
     </div>
-    <shortcuts.Sheet commands={commands.all} class="wide-only"/>
     <footer><button class="primary" on.click={dialogs.close()}>"Got it"</button></footer>
   </dialog.Dialog>
 }
