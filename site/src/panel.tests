@@ -6,6 +6,8 @@ import ./rules/journal { Decision, Journal }
 with test_tabs
 
 const no_chain = "No chain that moves up to 3 others would free a bed."
+const after_a_discharge = "There may be one after a discharge."
+const no_discharge = "Nobody else is expected to go home. Moving someone yourself might help."
 
 fn advice_on(tab: BrowserTab) -> List<Text> { tab.texts(css(".empty-beds, .verdict")) }
 
@@ -20,6 +22,31 @@ test "with no way in, the panel says how many beds are empty and what might help
   expect advice_on(tab) == ["No bed is empty.", "{no_chain} There may be one after a discharge."]
   tab.click("Skip ahead")
   expect advice_on(tab)[0] == "1 bed is empty, but it won't do for M46."
+}
+
+test "she's only told to wait for a discharge while one is expected" {
+  tab = open_saved(Journal { scenario: :ordinary, seed: 2 })
+  book_everyone_until(tab, "Monday 15:55")
+  expect tab.texts(css(".uncounted")) == ["Not counted: 2 expected discharges, 1 running late."]
+  tab.click(waiter(46))
+  expect tab.texts(css(".verdict")) == ["{no_chain} {after_a_discharge}"]
+  book_everyone_until(tab, "Monday 19:00")
+  tab.click(waiter(48))
+  expect tab.texts(css(".verdict")) == ["{no_chain} {no_discharge}"]
+}
+
+test "with no discharge left, a move of her own can give someone a way in" {
+  tab = open_saved(Journal { scenario: :winter, seed: 193 })
+  book_everyone_until(tab, "Tuesday 07:00")
+  while tab.is_visible("Book option 1") { tab.click("Book option 1") }
+  tab.click(waiter(73))
+  expect tab.texts(css("#waiter-73 .badge")) == ["No way in"]
+  expect tab.texts(css(".verdict")) == ["{no_chain} {no_discharge}"]
+  tab.click(css(".bed[aria-label*='W13 ·']"))
+  tab.click(bed("1D"))
+  tab.click("Book option 1")
+  tab.click(waiter(73))
+  expect tab.texts(css(".option h3"))[0] == "Move 3 others In bed at 08:00"
 }
 
 test "at night, it says that there may be a way in once people can be moved" {
