@@ -1,7 +1,12 @@
 import test_tabs { BrowserTab, css, open_tab }
 import ./page { bed, book_everyone_until, open_at, open_saved, waiter }
+import ./rules/advice
+import ./rules/clock
 import ./rules/fixtures { booking, time }
 import ./rules/journal { Decision, Journal }
+import ./rules/pace
+import ./rules/script { Scenario }
+import ./rules/shift { Shift, order_to_book }
 
 with test_tabs
 
@@ -47,6 +52,57 @@ test "with no discharge left, a move of her own can give someone a way in" {
   tab.click("Book option 1")
   tab.click(waiter(73))
   expect tab.texts(css(".option h3"))[0] == "Move 3 others In bed at 08:00"
+}
+
+// How things stand with the discharges that haven't happened yet.
+fn discharges_left(shift: Shift) -> Str {
+  left = shift.script.departures.filter(it => it.actual > shift.now)
+  if left.is_empty() { return "none" }
+  if left.all(it => it.actual > clock.shift_end) { return "none that will really happen" }
+  if left.all(it => it.expected < shift.now) { "only late ones" } else { "some still due" }
+}
+
+// On these days she closes no bay and keeps no bed.
+fn right_hint(shift: Shift) -> Str {
+  if not shift.hospital.booked.is_empty() {
+    return "There may be one when the chains under way are done."
+  }
+
+  if shift.hospital.beds.any(bed => bed.occupant()?.is_settled == true) {
+    return "There may be one at 06:00, when people can be moved again."
+  }
+
+  if discharges_left(shift) == "none" { no_discharge } else { after_a_discharge }
+}
+
+test "on any day, the hint goes by the discharges that she expects, once no other hint applies" {
+  set_time_limit(120s)
+  var seen = Set<(Text, Text)>()
+  for seed in 0..60 {
+    var saved = Journal { scenario: Scenario.all[seed % 3], seed }, shift = saved.replay()
+    while not shift.is_over() {
+      cards = shift.unplaced().flat_map(patient => advice.chains(shift, patient))
+      if cards.first() is some(card) {
+        saved.decisions.push(Decision { at: shift.now, order: order_to_book(card.moves) })
+        shift.obey(order_to_book(card.moves))
+        continue
+      }
+
+      (hint, left) = (right_hint(shift), discharges_left(shift))
+      if not shift.unplaced().is_empty() and not seen.has((hint, left)) {
+        tab = open_saved(Journal { ..saved, now: shift.now })
+        expect tab.texts(css(".verdict")) == ["{no_chain} {hint}"]
+        expect (tab.count(css(".bed[aria-label*='xpected to leave']")) == 0) == (left == "none")
+        seen.add((hint, left))
+        tab.close()
+      }
+
+      pace.skip(edit shift)
+    }
+  }
+
+  // Each of the other hints was seen with no discharge left, and this one with every other kind.
+  expect seen.count(it => it.1 == "none") == 3 and seen.count(it => it.0 == after_a_discharge) == 3
 }
 
 test "at night, it says that there may be a way in once people can be moved" {
