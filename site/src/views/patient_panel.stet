@@ -7,6 +7,7 @@ import ../rules/bed { BedId, Move }
 import ../rules/clock
 import ../rules/patient { Patient }
 import ../rules/search
+import ../rules/tomorrow
 import ../selection
 import ./option_card { OptionCard }
 import ./token { Token }
@@ -186,5 +187,9 @@ fn what_might_help(patient: Patient) -> Str {
     return "There may be one at 06:00, when people can be moved again."
   }
 
-  "There may be one after a discharge."
+  if not tomorrow.expected_discharges(desk.shift).is_empty() {
+    return "There may be one after a discharge."
+  }
+
+  "Nobody else is expected to go home. Moving someone yourself might help."
 }
