@@ -1,8 +1,10 @@
-// Whether the plan can be read on a small screen.
-import test_tabs { BoundingBox, css, open_tab, wait }
-import ./page { open_at, open_saved, planned }
+// Whether the page can be read on a small screen.
+import json
+import test_tabs { BoundingBox, BrowserTab, css, open_blank_tab, open_tab, wait }
+import ./page { book_everyone_until, open_at, open_saved, planned }
 import ./rules/fixtures { at, booking, time }
 import ./rules/journal { Decision, Journal }
+import ./rules/script { Scenario }
 
 with test_tabs
 
@@ -86,4 +88,41 @@ test "at 1440 by 900, all of the key is above the fold" {
   tab.resize(1440, 900)
   key = tab.bounding_box(css(".legend"))
   expect key.y + key.height <= 900.0
+}
+
+fn open_on_touch_screen(saved: Journal) -> BrowserTab {
+  tab = open_blank_tab()
+  tab.add_touch_screen()
+  tab.visit("/")
+  tab.store(:local, "shift", json.encode(saved))
+  tab.reload()
+  tab
+}
+
+// Whether all of the table in this part of the page can be read without scrolling sideways.
+fn shows_whole_table(tab: BrowserTab, part: Str, screen_width: Int) -> Bool {
+  frame = tab.bounding_box(css(part))
+  right = min(frame.x + frame.width, F64(screen_width))
+  not tab.overflows_horizontally(css("{part}, {part} .data-table, {part} :is(th, td)"))
+    and tab.bounding_boxes(css("{part} :is(th, td)"))
+      .all(cell => { cell.x >= max(frame.x, 0.0) and cell.x + cell.width <= right })
+}
+
+test "on a phone, the debrief shows the autopilot's figures beside hers" {
+  set_time_limit(120s)
+  scenario = each(Scenario.ordinary, Scenario.short_staffed)
+  tab = open_on_touch_screen(journal.set_day(scenario))
+  book_everyone_until(tab, "Tuesday 10:00")
+  for (width, height) in [(390, 844), (360, 640)] {
+    tab.resize(width, height)
+    wait(1s)
+    expect tab.texts(css(".debrief th")) == ["Lower is better", "You", "Autopilot"]
+    expect shows_whole_table(tab, ".debrief", width)
+  }
+
+  if scenario == :short_staffed {
+    for column in [2, 3] {
+      expect tab.texts(css(".debrief td:nth-child({column})"))[3..5] == ["1 h 28 min", "3 h 35 min"]
+    }
+  }
 }
