@@ -2,9 +2,12 @@
 import json
 import test_tabs { BoundingBox, BrowserTab, css, open_blank_tab, open_tab, wait }
 import ./page { book_everyone_until, open_at, open_saved, planned }
+import ./rules/autopilot
+import ./rules/clock
 import ./rules/fixtures { at, booking, time }
 import ./rules/journal { Decision, Journal }
 import ./rules/script { Scenario }
+import ./rules/tally
 
 with test_tabs
 
@@ -103,7 +106,7 @@ fn open_on_touch_screen(saved: Journal) -> BrowserTab {
 fn shows_whole_table(tab: BrowserTab, part: Str, screen_width: Int) -> Bool {
   frame = tab.bounding_box(css(part))
   right = min(frame.x + frame.width, F64(screen_width))
-  not tab.overflows_horizontally(css("{part}, {part} .data-table, {part} :is(th, td)"))
+  not tab.overflows_horizontally(css("{part}, {part} .data-table, {part} td"))
     and tab.bounding_boxes(css("{part} :is(th, td)"))
       .all(cell => { cell.x >= max(frame.x, 0.0) and cell.x + cell.width <= right })
 }
@@ -124,5 +127,34 @@ test "on a phone, the debrief shows the autopilot's figures beside hers" {
     for column in [2, 3] {
       expect tab.texts(css(".debrief td:nth-child({column})"))[3..5] == ["1 h 28 min", "3 h 35 min"]
     }
+  }
+}
+
+// Of many days, the one on which the autopilot's waits take the most room to write.
+fn wordiest_day(scenario: Scenario) -> Int {
+  seeds = List.filled_by(25, seed => seed)
+  seeds.max_by(seed => {
+    figures = tally.count(autopilot.play(script.write(scenario, seed)))
+    (clock.span(figures.longest_wait).size, figures.longest_wait)
+  }) else panic("there are some days")
+}
+
+test "from 360 pixels up, every table shows whole, however long the waits were" {
+  set_time_limit(120s)
+  scenario = each(Scenario.all)
+
+  // She books nobody, so her waits are as long as any can be.
+  tab = open_on_touch_screen(Journal { scenario, seed: wordiest_day(scenario), now: time(34) })
+  expect tab.count(css("table")) == 2
+  for column in [2, 3] {
+    figures = tab.texts(css(".debrief td:nth-child({column})"))
+    expect figures.any(it => it.size >= "20 h 5 min".size)
+  }
+
+  for width in [360, 375, 390, 480, 639, 640, 896, 1200] {
+    tab.resize(width, 640)
+    wait(1s)
+    expect (width, shows_whole_table(tab, ".debrief", width)) == (width, true)
+    expect (width, shows_whole_table(tab, ".waits", width)) == (width, true)
   }
 }
