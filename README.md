@@ -2,7 +2,7 @@
 
 A hospital can have empty beds and still have nowhere to put the next arrival. This page is a simulator for a trainee bed manager. She runs thirty beds from Monday 08:00 to Tuesday 10:00, and it finds her short chains of moves that free a suitable one. Every patient is a made-up token, and it's not for running a real ward.
 
-It's written in Stet, whose pages are experimental. It has no server, and saves the shift in the browser. It has only been tried in Chromium.
+It's written in Stet, whose pages are experimental. It has no server, and saves the shift in the browser. It has only been tried in Chromium, and the smallest screen that it's laid out for is 360 by 640.
 
     stet run --watch    # serves it at http://127.0.0.1:8080, and needs Node 22.15 or later
     stet test           # runs the tests, a few of them in Chromium

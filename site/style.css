@@ -76,3 +76,9 @@ main {
   .queue, .forecast, .chart { order: 1 }
   .figures, .waits, .log { order: 2 }
 }
+
+/* A table closes up on a phone, so that none of its columns has to be scrolled to. */
+@media (width < 40rem) {
+  .data-table table { min-width: 0; font-size: 0.85rem }
+  .data-table :is(th, td) { padding-inline: 0.2rem }
+}
