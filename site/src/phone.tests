@@ -1,7 +1,7 @@
 // Whether the page can be read on a small screen.
 import json
 import test_tabs { BoundingBox, BrowserTab, css, open_blank_tab, open_tab, wait }
-import ./page { book_everyone_until, open_at, open_saved, planned }
+import ./page { bed, book_everyone_until, open_at, open_saved, planned, waiter }
 import ./rules/autopilot
 import ./rules/clock
 import ./rules/fixtures { at, booking, time }
@@ -156,5 +156,53 @@ test "from 360 pixels up, every table shows whole, however long the waits were" 
     wait(1s)
     expect (width, shows_whole_table(tab, ".debrief", width)) == (width, true)
     expect (width, shows_whole_table(tab, ".waits", width)) == (width, true)
+  }
+}
+
+// Whether the panel's heading, and its first Book button or its reason for having none, are wholly
+// between the top bar and the bottom of the screen.
+fn shows_top_of_panel(tab: BrowserTab, screen_height: Int) -> Bool {
+  bar = tab.bounding_box(css(".top-bar"))
+  parts = ".patient h2, .option:first-child button, .patient .verdict, .patient > .primary"
+  boxes = tab.bounding_boxes(css(parts))
+  boxes.size == 2
+    and boxes.all(box => box.y >= bar.y + bar.height and box.y + box.height <= F64(screen_height))
+}
+
+fn scroll_position(tab: BrowserTab) -> F64 { -tab.bounding_box(css(".app")).y }
+
+test "on a phone, tapping someone in either list shows their heading and first Book button" {
+  set_time_limit(120s)
+  (width, height) = each((360, 640), (375, 667), (390, 844))
+  tab = open_on_touch_screen(journal.set_day(:ordinary))
+  tab.resize(width, height)
+  for (name, row) in [
+    ("W71", planned(71)), ("W72", planned(72)), ("W73", planned(73)), ("M74", planned(74)),
+    ("M41", waiter(41)), ("M42", waiter(42)),
+  ] {
+    tab.tap(row)
+    wait(1s)
+    expect tab.is_visible("A bed for {name}") and tab.is_visible("Book option 1")
+    expect (name, shows_top_of_panel(tab, height)) == (name, true)
+  }
+}
+
+test "at 1440 by 900, picking someone in either list doesn't scroll the page" {
+  tab = open_tab("/")
+  tab.resize(1440, 900)
+  for row in [waiter(42), planned(71)] {
+    tab.click(row)
+    wait(1s)
+    expect tab.attribute(row, "aria-pressed") == "true" and scroll_position(tab) == 0.0
+  }
+}
+
+test "on a phone, picking on the plan scrolls nothing" {
+  tab = open_on_touch_screen(journal.set_day(:ordinary))
+  tab.resize(360, 640)
+  for name in ["2A", "1A"] {
+    tab.tap(bed(name))
+    wait(1s)
+    expect tab.is_visible("W25 in 2A") and scroll_position(tab) == 0.0
   }
 }
