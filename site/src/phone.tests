@@ -1,7 +1,7 @@
 // Whether the page can be read on a small screen.
 import json
 import test_tabs { BoundingBox, BrowserTab, css, open_blank_tab, open_tab, wait }
-import ./page { bed, book_everyone_until, open_at, open_saved, planned, waiter }
+import ./page { bed, book_everyone_until, busy_day, open_at, open_saved, planned, waiter }
 import ./rules/autopilot
 import ./rules/clock
 import ./rules/fixtures { at, booking, time }
@@ -205,4 +205,41 @@ test "on a phone, picking on the plan scrolls nothing" {
     wait(1s)
     expect tab.is_visible("W25 in 2A") and scroll_position(tab) == 0.0
   }
+}
+
+// Between them these have alerts above the panel, chains under way below it, people with cards,
+// with none and with a bed held, and a queue that outlasts the shift.
+fn days_with_lists() -> List<Journal> {
+  [
+    busy_day(:winter, 601, time(16)),
+    Journal { scenario: :short_staffed, seed: 475, now: time(26) },
+    Journal { scenario: :ordinary, seed: 662, now: time(34) },
+  ]
+}
+
+test "on any screen, a pick in either list shows the top of the panel, wherever she had scrolled" {
+  set_time_limit(120s)
+  (width, height) = each((360, 640), (640, 360), (820, 1180), (900, 640), (1366, 650))
+  var seen = Set<Text>()
+  for saved in days_with_lists() {
+    tab = open_on_touch_screen(saved)
+    tab.resize(width, height)
+    if tab.is_visible("Look back") { tab.tap("Look back") }
+    shift = saved.replay()
+    rows =
+      shift.waiting.map(it => waiter(it.patient.id)) + shift.to_come().map(it => planned(it.id))
+    for i, row in rows {
+      tab.scroll_by(css(".top-bar"), 0.0, [-5000.0, 5000.0][i % 2])
+      tab.tap(row)
+      wait(500ms)
+      expect (row, shows_top_of_panel(tab, height)) == (row, true)
+      for part in [".option", ".verdict", ".patient > .primary"] {
+        if tab.count(css(part)) > 0 { seen.add(part) }
+      }
+    }
+
+    tab.close()
+  }
+
+  expect seen.size == 3
 }
