@@ -165,6 +165,7 @@ slow/mistakes.txt lists mistakes that could be made, each with the proof or the 
 - Nurses mark people as settled between 21:00 and 23:00, but not while a move is booked for them or within an hour of one. The marks are lifted at 06:00.
 - If someone has no card and no other hint applies, their panel points to a discharge only while someone in a bed is expected to go home, late or not. Otherwise it suggests a move of her own. It never goes by when people will really leave.
 - Someone who is still waiting counts toward the mean and the longest wait. A wait of exactly four hours is within the target.
+- Picking someone in the queue or the forecast scrolls the page as far as it takes to show their heading and their first card, or why they have none. Picking on the plan scrolls nothing.
 - Tabs share one shift. A change in one stops the clock in the others, and an order, a skip or an Undo is refused if the shift has just changed elsewhere.
 - Picking a scenario fills in its usual day, unless you've chosen a day number.
 

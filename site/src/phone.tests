@@ -211,7 +211,7 @@ test "on a phone, picking on the plan scrolls nothing" {
 // with none and with a bed held, and a queue that outlasts the shift.
 fn days_with_lists() -> List<Journal> {
   [
-    busy_day(:winter, 601, time(16)),
+    busy_day(:winter, 601, time(12)),
     Journal { scenario: :short_staffed, seed: 475, now: time(26) },
     Journal { scenario: :ordinary, seed: 662, now: time(34) },
   ]

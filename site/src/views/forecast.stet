@@ -6,6 +6,7 @@ import ../rules/patient { Patient }
 import ../rules/tally
 import ../rules/tomorrow { Place }
 import ../selection
+import ./patient_panel
 import ./token { Token }
 import ./words
 
@@ -52,11 +53,7 @@ view Choice(place: Place) {
     id="planned-{place.patient.id}"
     class="plain row"
     aria-pressed={selection.patient?.id == place.patient.id}
-    // On a phone, their cards may be off the screen.
-    on.click={
-      selection.choose(place.patient.id)
-      Window.scroll_into_view("patient")
-    }
+    on.click={patient_panel.bring_up(place.patient.id)}
   >
     <Planned patient={place.patient} bed={place.bed} has_chain={place.has_chain}/>
   </button>

@@ -9,6 +9,7 @@ import ./words
 
 pub view OptionCard(index: Size, option: Option) {
   <li
+    id={if index == 0 { "panel-answer" } else { none }}
     class="option"
     class.previewed={selection.previewed == option}
     on.pointermove={selection.preview(index)}

@@ -1,5 +1,9 @@
-/* The margin keeps it clear of the top bar when it's scrolled into view. */
-.patient { outline: none; scroll-margin-top: 6.5rem }
+.patient { outline: none }
+
+/* This clears the top bar at its tallest, which is two rows on a touch screen. */
+#panel-heading { scroll-margin-top: 8rem }
+.patient :global(#panel-answer) { scroll-margin-bottom: 1rem }
+
 header { display: flex; gap: 0.7rem; align-items: center }
 hgroup { display: block; flex: 1; margin: 0 }
 .options { display: grid; gap: 0.45rem }

@@ -5,7 +5,7 @@ import ../dialogs
 import ../rules/advice
 import ../rules/bed { BedId, Move }
 import ../rules/clock
-import ../rules/patient { Patient }
+import ../rules/patient { Patient, PatientId }
 import ../rules/search
 import ../rules/tomorrow
 import ../selection
@@ -13,13 +13,24 @@ import ./option_card { OptionCard }
 import ./token { Token }
 import ./words
 
+// Picks someone from a list, which may be far from the panel. The page scrolls no more than it must
+// to show their heading and, under it, their first card or the reason that they have none.
+pub action bring_up(id: PatientId) {
+  restart if running
+
+  selection.choose(id)
+  await next_draw()
+  Window.scroll_into_view("panel-answer")
+  Window.scroll_into_view("panel-heading")
+}
+
 pub view PatientPanel() {
-  <section id="patient" class="panel patient" tabindex="-1">
+  <section class="panel patient" tabindex="-1">
     if selection.patient is some(patient) {
       <Choices patient={patient}/>
     } else if desk.is_over {
-      <h2>"The shift is over"</h2>
-      <button class="primary" on.click={dialogs.open(:debrief)}>"See the debrief"</button>
+      <h2 id="panel-heading">"The shift is over"</h2>
+      <button id="panel-answer" class="primary" on.click={dialogs.open(:debrief)}>"See the debrief"</button>
     } else {
       <Lull/>
     }
@@ -59,7 +70,7 @@ view Choices(patient: Patient) {
 }
 
 view Heading(patient: Patient, bed: BedId?) {
-  <header>
+  <header id="panel-heading">
     <Token patient={patient}/>
     <hgroup>
       <h2>
@@ -116,7 +127,7 @@ view EmptyBeds(patient: Patient) {
 
 view Options(patient: Patient) {
   if selection.options.is_empty() {
-    <p class="verdict">{why_no_options(patient)}</p>
+    <p id="panel-answer" class="verdict">{why_no_options(patient)}</p>
   } else {
     <ol class="options">
       for index, option in selection.options key index {
