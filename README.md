@@ -126,7 +126,7 @@ It's only tested that a press is always accepted, that the time comes true, and 
 | An order is found to call for a stop just if it does the same for someone who was waiting with no chain booked, and still is. | pace.stet |
 | When the autopilot has finished booking, the search has no chain for anyone whom it has left waiting. | autopilot.stet |
 
-It's only tested that the page asks about each decision, and that its clock then stops.
+These go by the cards that the search finds. It's only tested that the page asks after each tick and each decision, and that its clock then stops.
 
 The proofs don't rule out a panic, which is the code stopping with an error. They cover what the rules work out, and not how the page draws it.
 
@@ -152,7 +152,7 @@ A search that offered nothing, or a forecast of none, would pass these checks. T
 - The rest of the order in which cleaners take beds, that they and the porters never dawdle, when nurses settle people, when chains are called off, and the other reasons for which the clock stops. Randomly managed shifts are compared with a plain version at every tick, in model.tests.
 - A journal replays to the shift that was played, and Undo goes back to just before the last decision.
 - When bugs are reported, that the figures add up the marked moves, and that one tab doesn't overwrite what another has saved.
-- The made-up days, and all that the page shows, including the waits, the times, how many the forecast leaves out, the chart and the debrief. That arrows pass behind tokens, the words on beds and the Bug sign is tested on pictures of two scenes.
+- The made-up days, and all that the page shows, including the waits, the times, how many the forecast leaves out, the chart and the debrief. The layout of the tables, and where a pick scrolls to, are measured in Chromium at several sizes. That arrows pass behind tokens, the words on beds and the Bug sign is tested on pictures of two scenes.
 
 slow/mistakes.txt lists mistakes that could be made, each with the proof or the tests that catch it. The gate doesn't run it, so run `slow/plant.py` after changing a claim or a test.
 

@@ -100,8 +100,14 @@ rules/chain.stet: a card's forecast counts the beds that another chain holds
 -   var trial = hospital\n
 +   var trial = hospital\n  trial.call_off(41)\n
 rules/pace.stet: the clock only stops for the first person who had no way in
-- or stuck.any(
-+ or stuck[..min(stuck.size, 1)].any(
+- or before.unplaced().any(
++ or before.unplaced()[..min(before.unplaced().size, 1)].any(
+rules/pace.stet: a risky card is taken to be as good as a safe one
+- had != :safe and
++ had == :no_card and
+rules/pace.stet: the clock stops for someone whose own chain was called off
+-   before.unplaced().any(patient => {
++   after.unplaced().any(patient => {
 rules/autopilot.stet: the autopilot books one chain at each stop
 - while first_on_offer
 + if first_on_offer
@@ -401,6 +407,15 @@ views/patient_panel.stet: everyone's panel says that they're a contact
 views/token.css: a sleeper's badge sticks out over the bed's note on a phone
 - .asleep { bottom:
 + .asleep { right: -30%; bottom:
+views/debrief.css: the debrief's labels don't wrap on a phone
+- white-space: normal
++ white-space: nowrap
+views/patient_panel.css: a picked patient's heading is left behind the top bar
+- scroll-margin-top: 8rem
++ scroll-margin-top: 6rem
+views/patient_panel.stet: a pick leaves the first card below the screen
+-   Window.scroll_into_view("panel-answer")\n
++ \n
 
 [figures.tests]
 views/chart.stet: the chart doesn't grow with the empty beds
@@ -495,6 +510,12 @@ views/patient_panel.stet: she's told to wait for 06:00 by day
 views/patient_panel.stet: she's told to wait for chains when none is under way
 - if not hospital.under_way().is_empty() {
 + if hospital.under_way().is_empty() {
+views/patient_panel.stet: the hint about a discharge goes by when people really leave
+- not tomorrow.expected_discharges(desk.shift).is_empty()
++ desk.shift.script.departures.any(it => desk.shift.now < it.actual <= clock.shift_end)
+views/patient_panel.stet: a late discharge isn't worth waiting for
+- not tomorrow.expected_discharges(desk.shift).is_empty()
++ tomorrow.expected_discharges(desk.shift).any(it => it >= desk.shift.now)
 views/patient_panel.stet: she's told to move people at night
 - and not clock.is_night(desk.shift.now)
 + and not clock.is_night(0)
@@ -504,6 +525,14 @@ views/patient_panel.stet: she's told to make room when everyone fits
 views/patient_panel.stet: someone who is settled can be marked again
 - can_settle() and not patient.is_settled
 + can_settle()
+
+[stopping.tests]
+desk.stet: a decision that gives a way in leaves the clock running
+- pace.stops_for_order(@shift, trial)
++ pace.stops_for_order(trial, trial)
+desk.stet: every decision stops the clock
+- @is_running and pace.stops_for_order
++ @is_running or pace.stops_for_order
 
 [tabs.tests]
 desk.stet: the clock runs on after another tab's change
