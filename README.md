@@ -34,7 +34,7 @@ Running and skipping stop at the same times.
 - It stops when someone who is waiting had no card and gets one, or had only risky cards and gets one that isn't, whatever the cause.
 - A running clock stops there and then if a decision of hers brings that about, such as reopening a bay or calling off someone else's chain. Someone whose own chain has just been called off doesn't count.
 - It also stops when someone arrives, a bug is reported, a closed bay is clear of one, or a discharge calls off a chain, and at 20:00, 06:00 and 07:00. While someone is waiting with no chain booked, it stops at each discharge and as each chain is done.
-- Picking someone or a bed for them, releasing a bed from a panel, Undo and opening a dialog all pause it. No other decision does.
+- Picking someone or a bed for them, releasing a bed from a panel, Undo and opening a dialog all pause it. Her other decisions leave it running, unless they give someone such a card.
 
 ## The forecast
 

@@ -30,7 +30,9 @@ pub view PatientPanel() {
       <Choices patient={patient}/>
     } else if desk.is_over {
       <h2 id="panel-heading">"The shift is over"</h2>
-      <button id="panel-answer" class="primary" on.click={dialogs.open(:debrief)}>"See the debrief"</button>
+      <button id="panel-answer" class="primary" on.click={dialogs.open(:debrief)}>
+        "See the debrief"
+      </button>
     } else {
       <Lull/>
     }
