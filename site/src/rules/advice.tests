@@ -2,24 +2,12 @@ import random
 import ./events { Entry }
 import ./exhaustive { fewest_displaced }
 import ./fixtures {
-  admission, hospital_with, man, random_hospital, random_patient, shift_with, time, woman,
+  admission, hospital_with, man, planned_arrival, quiet_shift, random_hospital, random_patient,
+  shift_with, time, woman,
 }
 import ./rooms { Room }
 import ./script { Arrival, Bug }
 import ./shift { order_to_book }
-
-// Two people come to a crowded hospital at this time, and three are planned. Nothing else happens.
-fn quiet_shift(edit rng: random.Rng, now: Minute) -> Shift {
-  opening = random_hospital(edit rng)
-  waiting = [100, 101].map(id => Arrival { patient: random_patient(edit rng, id), at: now })
-  planned = [102, 103, 104].map(id => {
-    Arrival { patient: random_patient(edit rng, id), at: time(31), is_planned: true }
-  })
-
-  var shift = shift_with(opening, arrivals: waiting + planned)
-  shift.run_until(now)
-  shift
-}
 
 fn moves_for(log: [Entry], goal: Patient) -> List<(Move, Minute)> {
   log.filter_map(entry => {
@@ -34,7 +22,7 @@ test "booking a card makes its moves, and its time and its forecast come true" {
     var rng = random.new(seed)
 
     // A chain that's booked at 20:45 runs on into the night, when there's just one cleaner.
-    shift = quiet_shift(edit rng, [time(8), time(20, 45)][seed % 2])
+    shift = quiet_shift(edit rng, [time(8), time(20, 45)][seed % 2], waiting: 2, cleaners: 2)
     inpatients = rng.sample(shift.hospital.beds, 2).filter_map(bed => bed.occupant())
     patient = rng.choice(shift.unplaced() + inpatients) else continue
     for option in options(shift, patient) {
@@ -56,7 +44,8 @@ test "a card for tomorrow is ready when it says, counts as it says, and gets its
   var lengths_seen = Set<Int>(), waits_seen = Set<Bool>()
   for seed in 0..600 {
     var rng = random.new(seed)
-    var shift = quiet_shift(edit rng, [time(8), time(20, 45), time(30, 20)][seed % 3])
+    start = [time(8), time(20, 45), time(30, 20)][seed % 3]
+    var shift = quiet_shift(edit rng, start, waiting: 2, cleaners: 2)
     [first, patient] = rng.sample(shift.to_come(), 2) else panic("three are planned")
     if chains(shift, first).first() is some(other) { shift.obey(order_to_book(other.moves)) }
     for option in options(shift, patient) {
@@ -90,7 +79,7 @@ test "someone needs a kept bed just when trying everything finds a chain after o
   var kinds_seen = Set<(Prospect, Bool)>()
   for seed in 0..600 {
     var rng = random.new(seed)
-    var shift = quiet_shift(edit rng, time(8))
+    var shift = quiet_shift(edit rng, time(8), waiting: 2, cleaners: 2)
     for planned in shift.to_come() {
       if rng.choice(chains(shift, planned)) is some(it) { shift.obey(order_to_book(it.moves)) }
     }
@@ -121,7 +110,7 @@ test "someone needs a kept bed just when trying everything finds a chain after o
 }
 
 test "a man has no way into a bay with two beds kept for women, though releasing both would help" {
-  planned = [7, 8].map(id => Arrival { patient: woman(id), at: time(31), is_planned: true })
+  planned = [7, 8].map(id => planned_arrival(woman(id)))
   arrivals = planned + [Arrival { patient: man(9), at: time(8) }]
   var shift = shift_with(hospital_with([], open: [:bay_4]), arrivals: arrivals)
   kept = [admission(woman(7), "4A"), admission(woman(8), "4B")]

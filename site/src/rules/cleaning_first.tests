@@ -2,26 +2,21 @@
 import random
 import ./advice
 import ./clock { Minute }
-import ./fixtures { at, booking, hospital_with, man, random_hospital, random_patient, time, woman }
-import ./script { Arrival, Script }
+import ./fixtures {
+  at, booking, hospital_with, man, planned_arrival, quiet_shift, shift_with, time, woman,
+}
+import ./script { Arrival }
 import ./shift { Shift, order_to_book }
-import ./staff { Rota }
 
-// There's one cleaner. M1, M2 and M3 have the single rooms, M6 and M7 are waiting, and W8 and W9
-// are planned.
-fn ward_at(now: Minute) -> Shift {
+// There's one cleaner. M6 and M7 are waiting, and W8 and W9 are planned. These three of them have a
+// chain each, in this order, that waits for the clean of the single room that M1, M2 or M3 has
+// left.
+fn three_chains(now: Minute, goals: [Int]) -> Shift {
   opening = hospital_with([("Single 1", man(1)), ("Single 2", man(2)), ("Single 3", man(3))])
   waiting = [6, 7].map(id => Arrival { patient: man(id), at: time(8) })
-  planned = [8, 9].map(id => Arrival { patient: woman(id), at: time(31), is_planned: true })
-  rota = Rota { by_day: 1, by_night: 1 }
-  var shift = Shift(Script { opening, rota, arrivals: waiting + planned })
+  planned = [8, 9].map(id => planned_arrival(woman(id)))
+  var shift = shift_with(opening, arrivals: waiting + planned, cleaners: 1)
   shift.run_until(now)
-  shift
-}
-
-// These three have a chain each, in this order, that waits for the clean of a single room.
-fn three_chains(now: Minute, goals: [Int]) -> Shift {
-  var shift = ward_at(now)
   shift.obey(booking([(1, "1A"), (goals[0], "Single 1")]))
   shift.obey(booking([(2, "1B"), (goals[1], "Single 2")]))
   shift.obey(booking([(3, "1C"), (goals[2], "Single 3")]))
@@ -81,21 +76,6 @@ test "a chain that would outlast the shift is only offered a time that's within 
   expect shift.done_at(9) is none and shift.sooner_at(9) is none
 }
 
-// Three people come to a crowded hospital at this time, and three are planned. Nothing else
-// happens.
-fn quiet_shift(edit rng: random.Rng, now: Minute) -> Shift {
-  opening = random_hospital(edit rng)
-  arrivals = List.filled_by(6, i => {
-    patient = random_patient(edit rng, 100 + i)
-    Arrival { patient, at: if i < 3 { now } else { time(31) }, is_planned: i >= 3 }
-  })
-
-  rota = Rota { by_day: rng.between(1, 2), by_night: 1 }
-  var shift = Shift(Script { opening, rota, arrivals })
-  shift.run_until(now)
-  shift
-}
-
 // When the chain is really done or ready, if the clock just runs on.
 fn played_out(take shift: Shift, goal: Int) -> Minute? {
   while shift.hospital.under_way().has(goal) {
@@ -114,7 +94,7 @@ test "whatever she has pressed, the times on the cards, the chains and the butto
 
     // The cleaners change at 21:00 and 06:00, their order at 07:00, and the shift ends at 10:00.
     start = [time(8), time(20, 30), time(29, 40), time(30, 30), time(32, 45)][seed % 5]
-    var shift = quiet_shift(edit rng, start)
+    var shift = quiet_shift(edit rng, start, waiting: 3)
     for patient in rng.sample(shift.unplaced() + shift.to_come(), 6) {
       card = rng.choice(advice.options(shift, patient)) else continue
       shift.obey(order_to_book(card.moves))

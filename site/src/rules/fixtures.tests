@@ -8,7 +8,7 @@ import ./patient { Patient, PatientId, Privacy, Sex, Ward }
 import ./rooms { Room }
 import ./script { Arrival, Bug, Departure, Script }
 import ./shift { Order, Shift, Step }
-import ./staff { Rota }
+import ./staff { Headcount, Rota }
 
 pub fn woman(id: PatientId, specialty: Ward? = none, needs: Privacy = :bay) -> Patient {
   Patient { id, sex: :female, specialty, needs }
@@ -68,14 +68,39 @@ pub fn random_hospital(edit rng: random.Rng) -> Hospital {
   hospital
 }
 
-// A shift with two cleaners by day and one by night, in which only these things happen.
+// A shift in which only these things happen. It has these cleaners by day, and one by night.
 pub fn shift_with(
   opening: Hospital,
   arrivals: [Arrival] = [],
   departures: [Departure] = [],
   bugs: [Bug] = [],
+  cleaners: Headcount = 2,
 ) -> Shift {
-  Shift(Script { opening, rota: Rota { by_day: 2, by_night: 1 }, arrivals, departures, bugs })
+  rota = Rota { by_day: cleaners, by_night: 1 }
+  Shift(Script { opening, rota, arrivals, departures, bugs })
+}
+
+pub fn planned_arrival(patient: Patient) -> Arrival {
+  Arrival { patient, at: time(31), is_planned: true }
+}
+
+// Some people come to a crowded hospital at this time, and three more are planned. Nothing else
+// happens. They're numbered from 100, and there are one or two cleaners unless `cleaners` says.
+pub fn quiet_shift(
+  edit rng: random.Rng,
+  now: Minute,
+  waiting: Size,
+  cleaners: Headcount? = none,
+) -> Shift {
+  opening = random_hospital(edit rng)
+  arrivals = List.filled_by(waiting + 3, i => {
+    patient = random_patient(edit rng, 100 + i)
+    if i < waiting { Arrival { patient, at: now } } else { planned_arrival(patient) }
+  })
+
+  var shift = shift_with(opening, arrivals: arrivals, cleaners: cleaners else rng.between(1, 2))
+  shift.run_until(now)
+  shift
 }
 
 // A time on Monday, or from 24 hours on, on Tuesday.

@@ -2,22 +2,22 @@
 import random
 import ./advice
 import ./bed { BedId }
-import ./fixtures { at, booking, hospital_with, man, shift_with, time, woman }
+import ./fixtures { at, booking, hospital_with, man, planned_arrival, shift_with, time, woman }
 import ./hospital { Refusal }
-import ./script { Arrival, Departure, Scenario, Script }
+import ./script { Arrival, Departure, Scenario }
 import ./shift { Shift, order_to_book }
-import ./staff { Rota }
+import ./staff { Headcount }
 import ./pace
 import ./tally
 import ./tomorrow
 
-const planned = Arrival { patient: woman(9), at: time(31), is_planned: true }
+const planned = planned_arrival(woman(9))
 
 // Single 1 and Single 2 are taken, M8 is waiting, and W9 is planned.
-fn ward_at(now: Int, departures: [Departure] = []) -> Shift {
+fn ward_at(now: Int, departures: [Departure] = [], cleaners: Headcount = 2) -> Shift {
   opening = hospital_with([("Single 1", man(1)), ("Single 2", man(2))])
   arrivals = [Arrival { patient: man(8), at: time(8) }, planned]
-  var shift = shift_with(opening, arrivals: arrivals, departures: departures)
+  var shift = shift_with(opening, arrivals: arrivals, departures: departures, cleaners: cleaners)
   shift.run_until(now)
   shift
 }
@@ -87,10 +87,7 @@ test "a chain for tomorrow is called off as others are, and its moves stay made"
 }
 
 test "a chain for tomorrow gives way to a later one until 07:00, and then takes its turn" {
-  opening = hospital_with([("Single 1", man(1)), ("Single 2", man(2))])
-  arrivals = [Arrival { patient: man(8), at: time(8) }, planned]
-  var shift = Shift(Script { opening, rota: Rota { by_day: 1, by_night: 1 }, arrivals })
-  shift.run_until(time(30, 45))
+  var shift = ward_at(time(30, 45), cleaners: 1)
   shift.obey(booking([(1, "1A"), (9, "Single 1")]))
   shift.obey(booking([(2, "1B"), (8, "Single 2")]))
   expect shift.being_cleaned() == [at("Single 2")]

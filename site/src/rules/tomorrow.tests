@@ -1,7 +1,9 @@
-import ./fixtures { admission, at, booking, hospital_with, man, shift_with, time, transfer, woman }
+import ./fixtures {
+  admission, at, booking, hospital_with, man, planned_arrival, shift_with, time, transfer, woman,
+}
 import ./script { Arrival, Departure }
 
-const planned = Arrival { patient: man(9), at: time(31), is_planned: true }
+const planned = planned_arrival(man(9))
 
 test "a discharge that's certain to come in time still isn't counted until it has" {
   departure = Departure { patient: 1, expected: time(9), actual: time(9) }
@@ -24,7 +26,7 @@ test "a chain's forecast counts the bed that it empties, and not one that's due 
   opening = hospital_with([("Single 1", man(1)), ("Single 2", man(2))], open: [
     :single_1, :single_2, :bay_1,
   ])
-  shy = [8, 9].map(id => Arrival { ..planned, patient: man(id, needs: :single) })
+  shy = [8, 9].map(id => planned_arrival(man(id, needs: :single)))
   var shift = shift_with(opening, arrivals: shy, departures: [departure])
   moves = [transfer(man(1), "Single 1", "1A")]
   expect fit_after(shift, []) == 0 and fit_after(shift, moves) == 1
@@ -66,7 +68,7 @@ test "someone who is waiting comes before the planned, but not for a kept bed" {
 }
 
 test "a kept bed takes its bay from the other sex in the forecast, and not from its own" {
-  others = [woman(7), man(8)].map(patient => Arrival { ..planned, patient })
+  others = [woman(7), man(8)].map(planned_arrival)
   var shift = shift_with(hospital_with([], open: [:bay_4]), arrivals: others + [planned])
   expect fit_after(shift, [admission(woman(7), "4A")]) == 1
   expect fit_after(shift, [admission(man(9), "4A")]) == 2
