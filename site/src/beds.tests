@@ -1,5 +1,5 @@
 import test_tabs { css, open_tab }
-import ./page { about_bed, bed, clock_of, open_at, skip_to, steps_of, waiter }
+import ./page { about_bed, bed, cards, clock_of, open_at, skip_to, steps_of, verdict, waiter }
 import ./rules/fixtures { booking, time }
 import ./rules/journal { Decision }
 
@@ -35,7 +35,7 @@ test "she can move someone ahead of time, to a bed that she picks" {
   tab.click(bed("5B"))
   expect tab.is_visible("M19 in 5B")
   tab.click(bed("1D"))
-  expect tab.count(css(".option")) == 1 and steps_of(tab, 1) == ["1 M19 5B → 1D"]
+  expect cards(tab).size == 1 and steps_of(tab, 1) == ["1 M19 5B → 1D"]
   tab.click("Book option 1")
   expect about_bed(tab, "1D").starts_with("1D: M19")
   expect about_bed(tab, "5B") == "5B: being cleaned, 30 min to go"
@@ -45,7 +45,7 @@ test "picking a bed that won't do says so, and can be taken back" {
   tab = open_tab("/")
   tab.click(waiter(42))
   tab.click(bed("1A"))
-  expect tab.texts(css(".verdict")) == ["1A won't do for M42. Wrong ward."]
+  expect verdict(tab) == "1A won't do for M42. Wrong ward."
   tab.click("Any bed")
   expect steps_of(tab, 1) == ["1 M42 admit to 3D"]
 }
@@ -67,7 +67,7 @@ test "a bed that she picked is let go if Undo puts someone back in it" {
   tab.click(bed("7A"))
   expect tab.is_visible("Only chains that end in 7A")
   tab.click("Undo")
-  expect tab.texts(css(".verdict")) == [] and tab.is_visible("A bed for M41")
+  expect verdict(tab) == "" and tab.is_visible("A bed for M41")
 }
 
 test "a choice ends whenever people change beds, whoever changed them and though no time passes" {
@@ -94,8 +94,7 @@ test "someone she marks as settled is left out of every chain" {
   expect tab.count(css(".steps .token", text: "W14")) > 0
   tab.click(bed("Single 2"))
   tab.click("Mark as settled for the night")
-  expect tab.texts(css(".verdict"))
-    == ["W14 is settled for the night, and can't be moved until 06:00."]
+  expect verdict(tab) == "W14 is settled for the night, and can't be moved until 06:00."
   tab.click("Back to the queue")
   expect tab.count(css(".steps .token", text: "W14")) == 0
 }
@@ -105,8 +104,7 @@ test "in the night nobody can be moved, and in the morning they can again" {
   skip_to(tab, "Tuesday 02:10")
   expect tab.count(css(".piece .asleep")) == 12 and tab.count(css(".piece")) == 12
   tab.click(waiter(42))
-  expect tab.texts(css(".option h3"))
-    == ["Straight in In bed at once", "Straight in In bed at once"]
+  expect cards(tab) == ["Straight in In bed at once", "Straight in In bed at once"]
   skip_to(tab, "Tuesday 06:00")
   expect tab.count(css(".piece .asleep")) == 0
   tab.click(waiter(42))

@@ -1,8 +1,8 @@
 import json
 import test_tabs { css, open_tab, wait }
 import ./page {
-  about_bed, bed, book_everyone_until, clock_of, first_day, open_at, open_saved, queue, skip_to,
-  steps_of, waiter,
+  about_bed, bed, book_everyone_until, cards, clock_of, costs_of, first_day, open_at, open_saved,
+  queue, skip_to, steps_of, steps_under_way, under_way, waiter,
 }
 import ./rules/fixtures { booking, time }
 import ./rules/journal { Decision, Journal }
@@ -15,8 +15,7 @@ test "the first screen offers chains for the first patient in the queue" {
     "M41 Any ward · Isolation room Move 2 others 0 min",
     "M42 Surgical · Same-sex bay Straight in 0 min",
   ]
-  expect tab.texts(css(".option h3"))
-    == ["Move 2 others In bed at 09:00", "Move 3 others In bed at 09:00"]
+  expect cards(tab) == ["Move 2 others In bed at 09:00", "Move 3 others In bed at 09:00"]
   expect steps_of(tab, 1)
     == ["1 M39 7A → 1A", "2 W13 Iso 3 → 7A after a clean", "3 M41 admit to Iso 3 after a clean"]
 }
@@ -37,7 +36,7 @@ test "a booked chain gets its patient into bed when it said it would" {
 test "she can deal with the queue in any order, and a clean bed is taken at once" {
   tab = open_tab("/")
   tab.click(waiter(42))
-  expect tab.texts(css(".option h3"))[0] == "Straight in In bed at once"
+  expect cards(tab)[0] == "Straight in In bed at once"
   tab.click("Book option 1")
   expect about_bed(tab, "3D") == "3D: M42 · Surgical · Same-sex bay"
   expect queue(tab).size == 1 and tab.is_visible("A bed for M41")
@@ -101,8 +100,8 @@ test "an arrow runs from the bed that's left to the bed that's tagged" {
 test "a chain holds its beds until it's called off, and the moves already made stay made" {
   tab = open_tab("/")
   tab.click("Book option 1")
-  expect tab.texts(css(".under-way h3")) == ["For M41 In bed at 09:00"]
-  expect tab.texts(css(".under-way li"))
+  expect under_way(tab) == ["For M41 In bed at 09:00"]
+  expect steps_under_way(tab)
     == ["1 W13 Iso 3 → 7A after a clean", "2 M41 admit to Iso 3 after a clean"]
   expect tab.texts(css(".tag.booked")) == ["for W13", "for M41"]
   expect about_bed(tab, "7A") == "7A: being cleaned, 30 min to go · Held for W13"
@@ -115,17 +114,17 @@ test "each chain under way has its own time, and is called off by its own button
   tab = open_tab("/")
   tab.click("Book option 1")
   tab.click("Book option 2")
-  expect tab.texts(css(".under-way h3")) == ["For M41 In bed at 09:00", "For M42 In bed at 08:30"]
+  expect under_way(tab) == ["For M41 In bed at 09:00", "For M42 In bed at 08:30"]
   expect tab.texts(css(".figures div"))[0] == "Waiting 2 0 admitted"
   tab.click("Call off the chain for M42")
-  expect tab.texts(css(".under-way h3")) == ["For M41 In bed at 09:00"]
+  expect under_way(tab) == ["For M41 In bed at 09:00"]
 }
 
 test "a chain owns up to giving away a room that isn't needed" {
   tab = open_tab("/")
   tab.click("Book option 1")
   expect steps_of(tab, 3)[1] == "2 M42 admit to Single 2 after a clean"
-  expect tab.texts(css(".option:nth-child(3) .costs li")) == ["M42 doesn't need a single room"]
+  expect costs_of(tab, 3) == ["M42 doesn't need a single room"]
 }
 
 test "with three dirty beds and two cleaners, one bed has to wait" {
@@ -146,9 +145,9 @@ test "the panel opens on the first in the queue that she can help" {
 test "a chain that would outlast the shift says so, before and after it's booked" {
   // M30 takes the one empty isolation room, and leaves a deep clean with an hour to go.
   tab = open_at(time(33), [Decision { at: time(33), order: booking([(30, "Iso 3")]) }])
-  expect tab.texts(css(".option h3")) == ["Straight in Not this shift"]
+  expect cards(tab) == ["Straight in Not this shift"]
   tab.click("Book option 1")
-  expect tab.texts(css(".under-way h3")) == ["For M41 Not this shift"]
+  expect under_way(tab) == ["For M41 Not this shift"]
 }
 
 test "the clock stops when a move partway through one chain opens a way in for someone else" {

@@ -1,8 +1,8 @@
 // Saying whose beds are cleaned first. Most of these play the usual "One cleaner" day.
 import test_tabs { BrowserTab, css, open_tab }
 import ./page {
-  about_bed, bed, book_everyone_until, clock_of, open_saved, planned, queue, run_for, score,
-  skip_to, waiter,
+  about_bed, bed, book_everyone_until, cards, clock_of, labels, open_saved, planned, queue, run_for,
+  score, skip_to, steps_under_way, under_way,
 }
 import ./rules/journal
 
@@ -25,11 +25,9 @@ fn the_afternoon() -> BrowserTab {
 fn button_of(id: Int) -> Text { css("#chain-{id} .clean-first") }
 
 // The heading of each chain under way, and its button if it has one.
-fn under_way(tab: BrowserTab) -> List<Text> { tab.texts(css(".under-way :is(h3, .clean-first)")) }
-
-fn times_under_way(tab: BrowserTab) -> List<Text> { tab.texts(css(".under-way h3")) }
-
-fn times_in_queue(tab: BrowserTab) -> List<Text> { tab.texts(css(".waiter .badge")) }
+fn chains_and_buttons(tab: BrowserTab) -> List<Text> {
+  tab.texts(css(".under-way :is(h3, .clean-first)"))
+}
 
 fn is_cleaner_at(tab: BrowserTab, name: Str, minutes: Int) -> Bool {
   tab.count(css(".bed.cleaning")) == 1
@@ -50,22 +48,22 @@ const with_m47_first: List<Text> = [
 
 test "the cleaner drops other work for the chain that she presses, and every time follows" {
   tab = the_afternoon()
-  expect under_way(tab) == as_booked and is_cleaner_at(tab, "Single 1", 20)
-  steps = tab.texts(css(".under-way li"))
+  expect chains_and_buttons(tab) == as_booked and is_cleaner_at(tab, "Single 1", 20)
+  steps = steps_under_way(tab)
   tab.click("Clean first: 14:35")
   for _ in ["as pressed", "reloaded"] {
-    expect under_way(tab) == with_m47_first and is_cleaner_at(tab, "1D", 30)
+    expect chains_and_buttons(tab) == with_m47_first and is_cleaner_at(tab, "1D", 30)
     expect about_bed(tab, "Single 1").starts_with("Single 1: waiting for a cleaner, 20 min of work")
-    expect times_in_queue(tab) == ["In bed at 16:55", "In bed at 17:30", "In bed at 14:35"]
-    expect tab.texts(css(".under-way li")) == steps
+    expect labels(tab) == ["In bed at 16:55", "In bed at 17:30", "In bed at 14:35"]
+    expect steps_under_way(tab) == steps
     expect tab.texts(css(".log li"))[0]
       == "14:05 You asked for the beds for M47 to be cleaned first."
     tab.reload()
   }
 
   tab.click("Undo")
-  expect under_way(tab) == as_booked and is_cleaner_at(tab, "Single 1", 20)
-  expect times_in_queue(tab) == ["In bed at 16:25", "In bed at 17:00", "In bed at 17:30"]
+  expect chains_and_buttons(tab) == as_booked and is_cleaner_at(tab, "Single 1", 20)
+  expect labels(tab) == ["In bed at 16:25", "In bed at 17:00", "In bed at 17:30"]
 }
 
 test "once that chain is done, the cleaner goes back to the bed that was dropped" {
@@ -75,7 +73,7 @@ test "once that chain is done, the cleaner goes back to the bed that was dropped
   expect clock_of(tab) == "Monday 14:35"
   expect tab.texts(css(".waits tbody tr")).has("M47 Mon 14:05 1D 30 min")
   expect is_cleaner_at(tab, "Single 1", 20)
-  expect under_way(tab)
+  expect chains_and_buttons(tab)
     == ["For M45 In bed at 16:55", "For W46 In bed at 17:30", "Clean first: 15:10"]
 }
 
@@ -84,7 +82,7 @@ test "a chain passes one that she pressed earlier, which is then next" {
   tab.click(button_of(47))
   tab.click(button_of(46))
   expect tab.texts(css(".bed.cleaning .name")) == ["1B"]
-  expect times_under_way(tab)
+  expect under_way(tab)
     == ["For M45 In bed at 17:30", "For W46 In bed at 14:40", "For M47 In bed at 15:10"]
   run_for(tab, 35)
   expect tab.texts(css(".log li"))[0] == "14:40 W46 was admitted to 5A."
@@ -95,11 +93,11 @@ test "a chain that's called off loses its place, and takes its turn if it's book
   tab = the_afternoon()
   tab.click(button_of(47))
   tab.click("Call off the chain for M47")
-  expect under_way(tab) == as_booked[..3]
+  expect chains_and_buttons(tab) == as_booked[..3]
   tab.click(bed("1D"))
-  expect tab.texts(css(".option h3"))[0] == "Straight in In bed at 17:30"
+  expect cards(tab)[0] == "Straight in In bed at 17:30"
   tab.click("Book option 1")
-  expect under_way(tab) == as_booked
+  expect chains_and_buttons(tab) == as_booked
 }
 
 test "the beds that its later moves leave come first too, and a new chain takes its turn" {
@@ -114,15 +112,15 @@ test "the beds that its later moves leave come first too, and a new chain takes 
     "For M44 In bed at 16:25",
     "For M45 In bed at 15:20",
   ]
-  expect times_under_way(tab) == times
+  expect under_way(tab) == times
 
   skip_to(tab, "Monday 13:30")
   expect is_cleaner_at(tab, "Iso 1", 20)
   tab.click(bed("5A"))
   expect tab.is_visible("A bed for W46")
-  expect tab.texts(css(".option h3 small"))[0] == "In bed at 17:00"
+  expect cards(tab)[0].ends_with(" In bed at 17:00")
   tab.click("Book option 1")
-  expect times_under_way(tab) == times + ["For W46 In bed at 17:00"]
+  expect under_way(tab) == times + ["For W46 In bed at 17:00"]
 }
 
 test "a chain for tomorrow can pass another, and the forecast stays as it was" {
@@ -134,11 +132,11 @@ test "a chain for tomorrow can pass another, and the forecast stays as it was" {
     tab.click("Book option 1")
   }
 
-  expect under_way(tab)
+  expect chains_and_buttons(tab)
     == ["For W72 Ready at 20:30", "For M73 Ready at 21:00", "Clean first: 20:30"]
   expect score(tab) == "4 of 5 would fit"
   tab.click("Clean first: 20:30")
-  expect under_way(tab)
+  expect chains_and_buttons(tab)
     == ["For W72 Ready at 21:00", "Clean first: 20:30", "For M73 Ready at 20:30"]
   expect score(tab) == "4 of 5 would fit"
 }
@@ -147,7 +145,7 @@ test "chains that have a cleaner each have no button" {
   tab = open_tab("/")
   book_everyone_until(tab, "Monday 11:50")
   tab.click("Book option 1")
-  expect under_way(tab) == ["For W44 In bed at 12:20", "For M45 In bed at 12:20"]
+  expect chains_and_buttons(tab) == ["For W44 In bed at 12:20", "For M45 In bed at 12:20"]
 }
 
 test "it works from the keyboard, and the focus stays with the chain" {
@@ -156,9 +154,9 @@ test "it works from the keyboard, and the focus stays with the chain" {
   tab.press("tab")
   expect tab.is_focused(button_of(46))
   tab.press(each("enter", "space"))
-  expect times_under_way(tab)[1] == "For W46 In bed at 14:40" and tab.is_focused(css("#chain-46"))
+  expect under_way(tab)[1] == "For W46 In bed at 14:40" and tab.is_focused(css("#chain-46"))
   tab.press("u")
-  expect under_way(tab) == as_booked
+  expect chains_and_buttons(tab) == as_booked
 }
 
 test "a double click asks once, and calls nothing off" {
@@ -167,7 +165,7 @@ test "a double click asks once, and calls nothing off" {
   tab.resize(1440, 1200)
   tab.double_click(button_of(each(46, 47)))
   expect tab.texts(css(".log li")).count(it => it.contains("cleaned first")) == 1
-  expect times_under_way(tab).size == 3
+  expect under_way(tab).size == 3
 }
 
 test "on a phone the buttons fit, and a tap presses one" {
@@ -177,7 +175,7 @@ test "on a phone the buttons fit, and a tap presses one" {
   expect not tab.overflows_horizontally(css("html"))
   expect tab.bounding_boxes(css(".clean-first")).all(box => box.height >= 24.0)
   tab.tap(button_of(47))
-  expect under_way(tab) == with_m47_first
+  expect chains_and_buttons(tab) == with_m47_first
 }
 
 test "the help explains it, and still fits at 1440 by 900" {

@@ -1,5 +1,5 @@
 import test_tabs { css, open_tab }
-import ./page { bed, queue, skip_to, steps_of, waiter }
+import ./page { bed, queue, skip_to, steps_of, verdict, waiter, warnings }
 
 with test_tabs
 
@@ -26,8 +26,8 @@ test "with every empty bed shut away, the page says that there's no way in" {
   tab = open_tab("/")
   for bay in [1, 3, 7] { tab.click("Close Bay {bay}") }
   expect queue(tab)[0] == "M41 Any ward · Isolation room No way in 0 min"
-  expect tab.texts(css(".verdict"))
-    == ["No chain that moves up to 3 others would free a bed. Reopening a bay might help."]
+  expect verdict(tab)
+    == "No chain that moves up to 3 others would free a bed. Reopening a bay might help."
 }
 
 test "a bug stops the clock, and so does its end if the bay was closed for it" {
@@ -49,8 +49,7 @@ test "a chain that could spread the bug says so" {
   tab.click(waiter(44))
   tab.click(bed("4B"))
   expect steps_of(tab, 1) == ["1 W44 admit to 4B after a clean"]
-  expect tab.texts(css(".option:nth-child(1) .costs .danger"))
-    == ["Moving W44 could spread the bug"]
+  expect warnings(tab)[0] == ["Moving W44 could spread the bug"]
 }
 
 test "a card names each person whose move is a risk" {

@@ -1,6 +1,6 @@
 import json
 import test_tabs { css, open_tab, wait }
-import ./page { book_everyone_until, clock_of, open_at, open_saved, queue, skip_to }
+import ./page { book_everyone_until, cards, clock_of, open_at, open_saved, queue, skip_to }
 import ./rules/fixtures { booking, time }
 import ./rules/journal { Decision, Journal }
 import ./rules/script { Scenario }
@@ -66,9 +66,7 @@ test "after the shift she can look back and undo, but not give orders" {
   tab.click("Close Bay 1")
   skip_to(tab, "Tuesday 10:00")
   tab.click("Look back")
-  expect tab.is_disabled("Run")
-    and tab.is_disabled("Close Bay 2")
-    and tab.count(css(".option")) == 0
+  expect tab.is_disabled("Run") and tab.is_disabled("Close Bay 2") and cards(tab) == []
   tab.click("See the debrief")
   tab.press("escape")
   tab.click("Undo")

@@ -1,5 +1,7 @@
 import test_tabs { css, open_tab }
-import ./page { bed, book_everyone_until, busy_day, open_saved, score, skip_to, waiter }
+import ./page {
+  bed, book_everyone_until, busy_day, card_forecasts, open_saved, score, skip_to, verdict, waiter,
+}
 import ./rules/fixtures { time }
 import ./rules/forecast
 import ./rules/journal { Journal }
@@ -109,12 +111,12 @@ test "the clock stops before bedtime, when a move can still make room for tomorr
   tab = open_tab("/")
   book_everyone_until(tab, "Monday 20:00")
   expect tab.has_text(css(".news"), "Move anyone for tomorrow now.")
-  expect score(tab) == "2 of 4 would fit" and tab.has_text(css(".verdict"), "doesn't fit yet")
+  expect score(tab) == "2 of 4 would fit" and verdict(tab).contains("doesn't fit yet")
 
   // W28 has a surgical bed that she doesn't need, and W71 does.
   tab.click(bed("4A"))
   tab.click(bed("2D"))
-  expect tab.texts(css(".tomorrow")) == ["3 of the planned would fit, instead of 2"]
+  expect card_forecasts(tab) == ["3 of the planned would fit, instead of 2"]
   expect tab.count(css(".tomorrow.success")) == 1
   tab.click("Book option 1")
   expect score(tab) == "3 of 4 would fit"

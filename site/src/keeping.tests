@@ -1,8 +1,9 @@
 // Making room for tomorrow's planned admissions, and keeping their beds.
 import test_tabs { BrowserTab, css, open_tab }
 import ./page {
-  about_bed, bed, book_everyone_until, clock_of, open_saved, planned, queue, run_for, score,
-  skip_to, steps_of, waiter, warnings,
+  about_bed, bed, book_everyone_until, card_forecasts, cards, clock_of, label_of, labels,
+  names_in_queue, open_saved, panel_buttons, planned, queue, run_for, score, skip_to, steps_of,
+  steps_under_way, under_way, verdict, waiter, warnings,
 }
 import ./rules/journal { Journal }
 
@@ -19,17 +20,11 @@ fn keep_for(tab: BrowserTab, id: Int) {
   tab.click("Book option 1")
 }
 
-fn cards(tab: BrowserTab) -> List<Text> { tab.texts(css(".option h3")) }
-
 fn last_steps(tab: BrowserTab) -> List<Text> {
   tab.texts(css(".option .steps li:last-child .route"))
 }
 
 fn rows(tab: BrowserTab) -> List<Text> { tab.texts(css(".forecast li .badge")) }
-
-fn under_way(tab: BrowserTab) -> List<Text> { tab.texts(css(".under-way h3")) }
-
-fn waiting(tab: BrowserTab) -> List<Text> { tab.texts(css(".waiter .token")) }
 
 fn bed_moves(tab: BrowserTab) -> Text { tab.texts(css(".figures strong"))[5] }
 
@@ -40,16 +35,18 @@ fn waits_of(tab: BrowserTab, name: Str) -> List<Text> {
 test "in the evening, she can move someone out and keep their bed for a planned patient" {
   tab = the_evening()
   expect score(tab) == "2 of 4 would fit" and bed_moves(tab) == "12"
-  expect tab.has_text(css(".verdict"), "Pick a planned patient in the forecast")
+  expect verdict(tab).contains("Pick a planned patient in the forecast")
   tab.click(planned(71))
   expect tab.is_visible("A bed for W71") and cards(tab) == ["Move 1 other Ready at 20:30"]
   expect steps_of(tab, 1) == ["1 W14 5B → 2D", "2 W71 keep 5B after a clean"]
   expect tab.texts(css(".tag.proposed")) == ["1 W14", "2 W71"]
-  expect tab.texts(css(".tomorrow")) == ["3 of the planned would fit, instead of 2"]
+  expect card_forecasts(tab) == ["3 of the planned would fit, instead of 2"]
 
   tab.click("Book option 1")
   expect about_bed(tab, "2D").starts_with("2D: W14") and bed_moves(tab) == "13"
-  expect rows(tab)[0] == "5B kept" and score(tab) == "3 of 4 would fit" and waiting(tab) == ["W48"]
+  expect rows(tab)[0] == "5B kept"
+    and score(tab) == "3 of 4 would fit"
+    and names_in_queue(tab) == ["W48"]
   expect tab.texts(css(".tag.booked")).has("kept for W71")
   expect about_bed(tab, "5B").ends_with(" · Kept for W71")
   expect tab.texts(css(".log li"))[1] == "20:00 You kept 5B for W71."
@@ -58,7 +55,7 @@ test "in the evening, she can move someone out and keep their bed for a planned 
   before = tab.texts(css(".plan, .forecast"))
   tab.click(planned(73))
   expect not warnings(tab).is_empty() and warnings(tab).all(it => not it.is_empty())
-  expect tab.texts(css(".tomorrow"))[0] == "4 of the planned would fit, instead of 3"
+  expect card_forecasts(tab)[0] == "4 of the planned would fit, instead of 3"
   tab.reload()
   expect tab.texts(css(".plan, .forecast")) == before
 }
@@ -80,7 +77,7 @@ test "kept beds stay empty through the night's emergencies, and are taken at 07:
   expect not last_steps(tab).has("admit to Single 3")
   tab.click(planned(73))
   expect cards(tab) == []
-  expect tab.has_text(css(".verdict"), "There may be one at 06:00, when people can be moved again.")
+  expect verdict(tab).contains("There may be one at 06:00, when people can be moved again.")
   tab.click("Back to the queue")
 
   book_everyone_until(tab, "Tuesday 02:10")
@@ -98,7 +95,7 @@ test "kept beds stay empty through the night's emergencies, and are taken at 07:
   tab.click("Skip ahead")
   expect clock_of(tab) == "Tuesday 07:00" and score(tab) == "3 of 4 admitted"
   expect beds.all(((who, name)) => waits_of(tab, who) == ["{who} Tue 07:00 {name} 0 min"])
-  expect waiting(tab) == ["W73"] and tab.count(css(".forecast button")) == 0
+  expect names_in_queue(tab) == ["W73"] and tab.count(css(".forecast button")) == 0
 }
 
 test "closing the bay calls off a chain for tomorrow, ready or not, and Undo keeps the bed again" {
@@ -161,7 +158,7 @@ test "if a kept bed isn't ready at 07:00, its patient joins the queue with an or
   skip_to(tab, "Tuesday 07:00")
   expect queue(tab)[0] == "W71 Surgical · Same-sex bay In bed at 07:15 0 min"
   expect tab.texts(css(".tag.booked")) == ["for W71"]
-  expect tab.texts(css(".under-way li")) == ["1 W71 admit to 4A after a clean"]
+  expect steps_under_way(tab) == ["1 W71 admit to 4A after a clean"]
   skip_to(tab, "Tuesday 07:15")
   expect waits_of(tab, "W71") == ["W71 Tue 07:00 4A 15 min"]
 }
@@ -171,7 +168,7 @@ test "she can pick the bed to keep, and is told if it won't do" {
   tab.click(planned(74))
   expect tab.texts(css("[aria-pressed=true] .token")) == ["M74"]
   tab.click(bed("3D"))
-  expect tab.texts(css(".verdict")) == ["3D won't do for M74. Wrong ward."]
+  expect verdict(tab) == "3D won't do for M74. Wrong ward."
   tab.click(bed("7B"))
   expect last_steps(tab) == ["keep 7B"]
 }
@@ -180,7 +177,7 @@ test "she can release a bed from its patient's panel, and the moves that were ma
   tab = the_evening()
   keep_for(tab, 71)
   tab.click(planned(71))
-  expect tab.texts(css(".verdict")) == ["5B is kept for W71."]
+  expect verdict(tab) == "5B is kept for W71."
   tab.click("Release 5B")
   expect tab.texts(css(".log li"))[0] == "20:00 You released 5B, which was kept for W71."
   expect about_bed(tab, "2D").starts_with("2D: W14")
@@ -200,9 +197,9 @@ test "an emergency who needs a kept bed only gets it if she releases it" {
   expect cards(tab)[0] == "Straight in Ready at 08:30" and last_steps(tab)[0] == "keep 7B"
   tab.click("Book option 1")
   expect queue(tab) == ["M41 Any ward · Isolation room Needs a kept bed 0 min"]
-  expect cards(tab) == [] and tab.texts(css(".patient > button")) == ["Release 7B, kept for M74"]
+  expect cards(tab) == [] and panel_buttons(tab) == ["Release 7B, kept for M74"]
   tab.click("Release 7B, kept for M74")
-  expect cards(tab)[0].starts_with("Move 2 others") and tab.count(css(".patient > button")) == 0
+  expect cards(tab)[0].starts_with("Move 2 others") and panel_buttons(tab) == []
   tab.click("Undo")
   expect rows(tab)[3] == "7B kept"
 }
@@ -211,10 +208,10 @@ test "each release that would help has a button, which brings up their cards for
   // W41 is first in the queue, and no release would help her.
   tab = open_saved(Journal { scenario: :ordinary, seed: 118 })
   for id in 71..=74 { keep_for(tab, id) }
-  expect tab.texts(css(".waiter .badge")) == ["No way in", "Needs a kept bed"]
+  expect labels(tab) == ["No way in", "Needs a kept bed"]
   expect tab.is_visible("A bed for W41") and not tab.has_text(css(".patient"), "kept")
   tab.click(waiter(42))
-  expect tab.texts(css(".patient > button"))
+  expect panel_buttons(tab)
     == ["Release 6B, kept for W72", "Release 3D, kept for W73", "Release 6A, kept for W74"]
   tab.click(bed("2A"))
   tab.click("Release 3D, kept for W73")
@@ -226,9 +223,9 @@ test "if it would take several releases, the panel only says that they might hel
   tab = open_saved(Journal { scenario: :ordinary, seed: 405 })
   for id in [71, 72] { keep_for(tab, id) }
   tab.click(waiter(42))
-  expect tab.texts(css("#waiter-42 .badge")) == ["No way in"]
-  expect tab.has_text(css(".verdict"), "Releasing kept beds might help.")
-  expect tab.count(css(".patient > button")) == 0
+  expect label_of(tab, 42) == "No way in"
+  expect verdict(tab).contains("Releasing kept beds might help.")
+  expect panel_buttons(tab) == []
 }
 
 test "a bed can be kept and released from the keyboard" {

@@ -51,14 +51,6 @@ pub fn busy_day(scenario: Scenario, seed: Int, now: Int) -> Journal {
   Journal { ..saved, now }
 }
 
-pub fn bed(name: Str) -> Text { css("#bed-{fixtures.at(name)}") }
-
-pub fn about_bed(tab: BrowserTab, name: Str) -> Text {
-  tab.attribute(bed(name), "aria-label") else ""
-}
-
-pub fn clock_of(tab: BrowserTab) -> Text { tab.texts(css(".clock")).join("") }
-
 pub fn skip_to(tab: BrowserTab, time: Str) {
   for _ in 0..60 {
     if clock_of(tab) == time { return }
@@ -75,33 +67,81 @@ pub fn run_for(tab: BrowserTab, minutes: Int) {
   if tab.is_visible("Pause") { tab.click("Pause") }
 }
 
-pub fn waiter(id: Int) -> Text { css("#waiter-{id}") }
-
-pub fn planned(id: Int) -> Text { css("#planned-{id}") }
-
-pub fn score(tab: BrowserTab) -> Text { tab.texts(css(".score")).join("") }
-
-pub fn queue(tab: BrowserTab) -> List<Text> { tab.texts(css(".waiter")) }
-
-// The steps of one of the chains that are on offer, counting from 1.
-pub fn steps_of(tab: BrowserTab, option: Int) -> List<Text> {
-  tab.texts(css(".option:nth-child({option}) .steps li"))
-}
-
-// What each of the cards says about the bug.
-pub fn warnings(tab: BrowserTab) -> List<List<Text>> {
-  List.filled_by(tab.count(css(".option")), i => {
-    tab.texts(css(".option:nth-child({i + 1}) .costs .danger"))
-  })
+pub fn book_everyone(tab: BrowserTab) {
+  while tab.is_visible("Book option 1") { tab.click("Book option 1") }
 }
 
 // Plays as the autopilot does.
 pub fn book_everyone_until(tab: BrowserTab, time: Str) {
   for _ in 0..60 {
     if clock_of(tab) == time { return }
-    while tab.is_visible("Book option 1") { tab.click("Book option 1") }
+    book_everyone(tab)
     tab.click("Skip ahead")
   }
 
   panic("the clock never stopped at that time")
 }
+
+pub fn bed(name: Str) -> Text { css("#bed-{fixtures.at(name)}") }
+
+pub fn waiter(id: Int) -> Text { css("#waiter-{id}") }
+
+pub fn planned(id: Int) -> Text { css("#planned-{id}") }
+
+// The text of a part that the page has at most one of. It's empty if that part isn't there.
+fn text_of(tab: BrowserTab, selector: Str) -> Text {
+  match tab.texts(css(selector)) {
+    [] => ""
+    [text] if not text.is_empty() => text
+    else => panic("that part is blank, or the page has several")
+  }
+}
+
+pub fn clock_of(tab: BrowserTab) -> Text { text_of(tab, ".clock") }
+
+// The whole of each row in the queue.
+pub fn queue(tab: BrowserTab) -> List<Text> { tab.texts(css(".waiter")) }
+
+pub fn names_in_queue(tab: BrowserTab) -> List<Text> { tab.texts(css(".waiter .token")) }
+
+// How each person in the queue stands, such as "Move 1 other" or "In bed at 09:00".
+pub fn labels(tab: BrowserTab) -> List<Text> { tab.texts(css(".waiter .badge")) }
+
+pub fn label_of(tab: BrowserTab, id: Int) -> Text { text_of(tab, "#waiter-{id} .badge") }
+
+// What the panel says in place of any cards.
+pub fn verdict(tab: BrowserTab) -> Text { text_of(tab, ".verdict") }
+
+// The panel's buttons, apart from those in its heading and on its cards.
+pub fn panel_buttons(tab: BrowserTab) -> List<Text> { tab.texts(css(".patient > button")) }
+
+// The heading of each card.
+pub fn cards(tab: BrowserTab) -> List<Text> { tab.texts(css(".option h3")) }
+
+// Cards count from 1, as their Book buttons do.
+pub fn steps_of(tab: BrowserTab, card: Int) -> List<Text> {
+  tab.texts(css(".option:nth-child({card}) .steps li"))
+}
+
+pub fn costs_of(tab: BrowserTab, card: Int) -> List<Text> {
+  tab.texts(css(".option:nth-child({card}) .costs li"))
+}
+
+// What each of the cards says about the bug.
+pub fn warnings(tab: BrowserTab) -> List<List<Text>> {
+  List.filled_by(cards(tab).size, i => tab.texts(css(".option:nth-child({i + 1}) .costs .danger")))
+}
+
+// What the cards that would change the forecast say about it.
+pub fn card_forecasts(tab: BrowserTab) -> List<Text> { tab.texts(css(".tomorrow")) }
+
+// The heading of each chain under way.
+pub fn under_way(tab: BrowserTab) -> List<Text> { tab.texts(css(".under-way h3")) }
+
+pub fn steps_under_way(tab: BrowserTab) -> List<Text> { tab.texts(css(".under-way li")) }
+
+pub fn about_bed(tab: BrowserTab, name: Str) -> Text {
+  tab.attribute(bed(name), "aria-label") else ""
+}
+
+pub fn score(tab: BrowserTab) -> Text { text_of(tab, ".score") }

@@ -1,5 +1,7 @@
 import test_tabs { BrowserTab, css, open_tab }
-import ./page { bed, book_everyone_until, open_at, open_saved, waiter }
+import ./page {
+  bed, book_everyone, book_everyone_until, cards, label_of, open_at, open_saved, verdict, waiter,
+}
 import ./rules/advice
 import ./rules/clock
 import ./rules/fixtures { booking, time }
@@ -34,24 +36,24 @@ test "she's only told to wait for a discharge while one is expected" {
   book_everyone_until(tab, "Monday 15:55")
   expect tab.texts(css(".uncounted")) == ["Not counted: 2 expected discharges, 1 running late."]
   tab.click(waiter(46))
-  expect tab.texts(css(".verdict")) == ["{no_chain} {after_a_discharge}"]
+  expect verdict(tab) == "{no_chain} {after_a_discharge}"
   book_everyone_until(tab, "Monday 19:00")
   tab.click(waiter(48))
-  expect tab.texts(css(".verdict")) == ["{no_chain} {no_discharge}"]
+  expect verdict(tab) == "{no_chain} {no_discharge}"
 }
 
 test "with no discharge left, a move of her own can give someone a way in" {
   tab = open_saved(Journal { scenario: :winter, seed: 193 })
   book_everyone_until(tab, "Tuesday 07:00")
-  while tab.is_visible("Book option 1") { tab.click("Book option 1") }
+  book_everyone(tab)
   tab.click(waiter(73))
-  expect tab.texts(css("#waiter-73 .badge")) == ["No way in"]
-  expect tab.texts(css(".verdict")) == ["{no_chain} {no_discharge}"]
+  expect label_of(tab, 73) == "No way in"
+  expect verdict(tab) == "{no_chain} {no_discharge}"
   tab.click(css(".bed[aria-label*='W13 ·']"))
   tab.click(bed("1D"))
   tab.click("Book option 1")
   tab.click(waiter(73))
-  expect tab.texts(css(".option h3"))[0] == "Move 3 others In bed at 08:00"
+  expect cards(tab)[0] == "Move 3 others In bed at 08:00"
 }
 
 // How things stand with the discharges that haven't happened yet.
@@ -91,7 +93,7 @@ test "on any day, the hint goes by the discharges that she expects, once no othe
       (hint, left) = (right_hint(shift), discharges_left(shift))
       if not shift.unplaced().is_empty() and not seen.has((hint, left)) {
         tab = open_saved(Journal { ..saved, now: shift.now })
-        expect tab.texts(css(".verdict")) == ["{no_chain} {hint}"]
+        expect verdict(tab) == "{no_chain} {hint}"
         expect (tab.count(css(".bed[aria-label*='xpected to leave']")) == 0) == (left == "none")
         seen.add((hint, left))
         tab.close()
@@ -109,8 +111,7 @@ test "at night, it says that there may be a way in once people can be moved" {
   // M46 took the last isolation room an hour ago, and has settled in it.
   tab = open_at(time(26), [Decision { at: time(25), order: booking([(46, "Iso 3")]) }])
   tab.click(waiter(41))
-  expect tab.texts(css(".verdict"))
-    == ["{no_chain} There may be one at 06:00, when people can be moved again."]
+  expect verdict(tab) == "{no_chain} There may be one at 06:00, when people can be moved again."
 }
 
 test "someone who has a move booked is shown the bed that's held for them" {
@@ -126,11 +127,11 @@ test "she's only told to make room while there's too little, and people can be m
   tab.click("Book option 1")
   expect tab.is_visible("Nobody needs a chain") and advice_on(tab) == []
   tab.click("Skip ahead")
-  expect tab.has_text(css(".verdict"), "The planned list doesn't fit yet.")
+  expect verdict(tab).contains("The planned list doesn't fit yet.")
 
   // Once the planned admissions have come, there's no list left to fit.
   tab.click("Skip ahead")
-  while tab.is_visible("Book option 1") { tab.click("Book option 1") }
+  book_everyone(tab)
   expect tab.is_visible("Nobody needs a chain") and advice_on(tab) == []
 }
 

@@ -1,6 +1,6 @@
 // The cards that are offered while a bug is suspected.
-import test_tabs { BrowserTab, css }
-import ./page { about_bed, open_saved, skip_to, steps_of, waiter, warnings }
+import test_tabs { BrowserTab }
+import ./page { about_bed, cards, label_of, open_saved, skip_to, steps_of, waiter, warnings }
 import ./rules/journal { Journal }
 
 with test_tabs
@@ -13,8 +13,6 @@ fn cards_for(id: Int, day: Int, time: Str) -> BrowserTab {
   tab
 }
 
-fn label(tab: BrowserTab, id: Int) -> Text { tab.texts(css("#waiter-{id} .badge")).join("") }
-
 test "someone makes way by going to an empty bay, and not to the suspected one" {
   tab = cards_for(41, day: 16, time: "11:15")
   expect steps_of(tab, 1) == ["1 M10 Single 3 → 5A", "2 W41 admit to Single 3 after a clean"]
@@ -23,7 +21,7 @@ test "someone makes way by going to an empty bay, and not to the suspected one" 
 
 test "a risky chain isn't offered if a safe one is as short" {
   tab = cards_for(44, day: 662, time: "13:20")
-  expect tab.texts(css(".option h3"))[0] == "Move 1 other In bed at 14:05"
+  expect cards(tab)[0] == "Move 1 other In bed at 14:05"
   expect steps_of(tab, 1)
     == ["1 W14 Single 2 → 8A after a clean", "2 W44 admit to Single 2 after a clean"]
   expect warnings(tab).all(card => card.is_empty())
@@ -31,12 +29,12 @@ test "a risky chain isn't offered if a safe one is as short" {
 
 test "a shorter chain that's risky comes last, and she can book it" {
   tab = cards_for(44, day: 662, time: "15:10")
-  expect label(tab, 44) == "Move 1 other"
+  expect label_of(tab, 44) == "Move 1 other"
   expect steps_of(tab, 1)[0].starts_with("1 W14 Single 2 → ")
   expect steps_of(tab, 1)[1..] == ["2 W44 admit to Single 2 after a clean"]
 
-  last = tab.count(css(".option"))
-  expect tab.texts(css(".option h3"))[last - 1].starts_with("Straight in")
+  last = cards(tab).size
+  expect cards(tab)[last - 1].starts_with("Straight in")
   expect steps_of(tab, last) == ["1 W44 admit to 4B after a clean"]
   expect warnings(tab)[..last - 1].all(card => card.is_empty())
   expect warnings(tab)[last - 1] == ["Moving W44 could spread the bug"]
@@ -46,6 +44,6 @@ test "a shorter chain that's risky comes last, and she can book it" {
 
 test "if every chain is risky, it's still offered" {
   tab = cards_for(42, day: 42, time: "12:40")
-  expect label(tab, 42) == "Straight in" and steps_of(tab, 1) == ["1 W42 admit to 2C"]
+  expect label_of(tab, 42) == "Straight in" and steps_of(tab, 1) == ["1 W42 admit to 2C"]
   expect warnings(tab) == [["Moving W42 could spread the bug"]]
 }

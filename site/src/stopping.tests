@@ -1,7 +1,9 @@
 // When the clock stops because someone who is waiting has a chance that they didn't have.
 import random
 import test_tabs { BrowserTab, css, wait }
-import ./page { book_everyone_until, clock_of, open_saved, steps_of, waiter, warnings }
+import ./page {
+  book_everyone_until, cards, clock_of, label_of, labels, open_saved, steps_of, waiter, warnings,
+}
 import ./rules/advice { Option }
 import ./rules/clock
 import ./rules/journal { Decision, Journal }
@@ -10,8 +12,6 @@ import ./rules/script { Scenario }
 import ./rules/shift { Order, Shift, order_to_book }
 
 with test_tabs
-
-fn labels(tab: BrowserTab) -> List<Text> { tab.texts(css(".waiter .badge")) }
 
 // Runs the clock for one tick, presses the button, and leaves the clock to stop by itself.
 fn press_while_running(tab: BrowserTab, button: Str) {
@@ -25,11 +25,11 @@ test "reopening a bay stops the clock before the planned admissions are missed" 
   tab = open_saved(Journal { scenario: :short_staffed, seed: 11 })
   book_everyone_until(tab, "Tuesday 07:00")
   tab.click("Close Bay 5")
-  men = css("#waiter-71 .badge, #waiter-73 .badge, #waiter-75 .badge")
-  expect tab.texts(men) == ["No way in", "No way in", "No way in"]
+  men = [71, 73, 75]
+  expect men.all(id => label_of(tab, id) == "No way in")
   press_while_running(tab, "Reopen Bay 5")
   expect clock_of(tab) == "Tuesday 07:05"
-  expect tab.texts(men) == ["Straight in", "Straight in", "Straight in"]
+  expect men.all(id => label_of(tab, id) == "Straight in")
 }
 
 test "reopening a bay stops the clock if it gives someone a way in" {
@@ -72,7 +72,7 @@ test "the clock stops when a bug clears, if someone's only card risked it" {
   wait(30s)
   expect clock_of(tab) == "Monday 21:55"
   expect tab.texts(css("#waiter-49 .waited")) == ["1 h 10 min"]
-  expect tab.texts(css(".option h3"))[0] == "Straight in In bed at once"
+  expect cards(tab)[0] == "Straight in In bed at once"
   expect steps_of(tab, 1) == ["1 M49 admit to 1B"] and warnings(tab)[0] == []
 }
 
