@@ -1,6 +1,8 @@
-import json
 import test_tabs { css, open_tab, wait }
-import ./page { about_bed, bed, clock_of, open_at, skip_to }
+import ./page {
+  about_bed, bed, clock_of, fits_the_screen, names_on_plan, open_at, open_saved, room_headings,
+  skip_to, storage_key,
+}
 import ./rules/fixtures
 import ./rules/journal { Decision, Journal }
 
@@ -9,8 +11,8 @@ with test_tabs
 test "the floor plan shows who is where, and what's empty" {
   tab = open_tab("/")
   expect tab.texts(css(".ward h2")) == ["Medical 3 empty", "Surgical 1 empty", "Cardiac 1 empty"]
-  expect tab.texts(css(".room h3"))[..3] == ["Bay 1 men", "Bay 2 women", "Single 1"]
-  expect tab.count(css(".piece")) == 25
+  expect room_headings(tab)[..3] == ["Bay 1 men", "Bay 2 women", "Single 1"]
+  expect names_on_plan(tab).size == 25
   expect about_bed(tab, "1A") == "1A: empty and clean"
   expect about_bed(tab, "7B") == "7B: being cleaned, 30 min to go"
   expect about_bed(tab, "Iso 1") == "Iso 1: M30 · Any ward · Isolation room"
@@ -48,14 +50,14 @@ test "the page fits a phone and a tablet" {
   skip_to(tab, "Monday 13:20")
   for width in [360, 820, 1024] {
     tab.resize(width, 800)
-    expect not tab.overflows_horizontally(css("html"))
+    expect fits_the_screen(tab)
   }
 }
 
 test "saved text that can't be read gives a fresh shift" {
   tab = open_tab("/")
   tab.click("Skip ahead")
-  tab.store(:local, "shift", "not a shift")
+  tab.store(:local, storage_key, "not a shift")
   tab.reload()
   expect clock_of(tab) == "Monday 08:00" and tab.is_visible("A bed for M41")
 }
@@ -68,9 +70,7 @@ test "a saved order that breaks the rules is left out" {
     now: 485,
   }
 
-  tab = open_tab("/")
-  tab.store(:local, "shift", json.encode(forged))
-  tab.reload()
+  tab = open_saved(forged)
   expect clock_of(tab) == "Monday 08:05" and about_bed(tab, "1A") == "1A: empty and clean"
 }
 

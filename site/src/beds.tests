@@ -1,5 +1,8 @@
 import test_tabs { css, open_tab }
-import ./page { about_bed, bed, cards, clock_of, open_at, skip_to, steps_of, verdict, waiter }
+import ./page {
+  about_bed, bed, cards, clock_of, names_on_plan, open_at, picked_bed_count, skip_to, steps_of,
+  verdict, waiter,
+}
 import ./rules/fixtures { booking, time }
 import ./rules/journal { Decision }
 
@@ -75,7 +78,7 @@ test "a choice ends whenever people change beds, whoever changed them and though
   tab.click("Book option 1")
   tab.click(bed("5B"))
   tab.click(bed(each("1C", "3D", "7A")))
-  expect tab.count(css(".bed[aria-pressed=true]")) == 2
+  expect picked_bed_count(tab) == 2
   match each("undo", "undo elsewhere", "book elsewhere", "start elsewhere") {
     "undo" => tab.click("Undo")
     "undo elsewhere" => other.click("Undo")
@@ -83,7 +86,7 @@ test "a choice ends whenever people change beds, whoever changed them and though
     else => for button in ["New shift", "Winter pressures", "Start"] { other.click(button) }
   }
 
-  expect clock_of(tab) == "Monday 08:00" and tab.count(css(".bed[aria-pressed=true]")) == 0
+  expect clock_of(tab) == "Monday 08:00" and picked_bed_count(tab) == 0
 }
 
 test "someone she marks as settled is left out of every chain" {
@@ -102,7 +105,7 @@ test "someone she marks as settled is left out of every chain" {
 test "in the night nobody can be moved, and in the morning they can again" {
   tab = open_tab("/")
   skip_to(tab, "Tuesday 02:10")
-  expect tab.count(css(".piece .asleep")) == 12 and tab.count(css(".piece")) == 12
+  expect tab.count(css(".piece .asleep")) == 12 and names_on_plan(tab).size == 12
   tab.click(waiter(42))
   expect cards(tab) == ["Straight in In bed at once", "Straight in In bed at once"]
   skip_to(tab, "Tuesday 06:00")

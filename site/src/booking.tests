@@ -1,8 +1,8 @@
-import json
 import test_tabs { css, open_tab, wait }
 import ./page {
-  about_bed, bed, book_everyone_until, cards, clock_of, costs_of, first_day, open_at, open_saved,
-  queue, skip_to, steps_of, steps_under_way, under_way, waiter,
+  about_bed, bed, book_everyone_until, booked_tags, cards, clock_of, costs_of, figure, first_day,
+  open_at, open_saved, proposed_tags, queue, skip_to, steps_of, steps_under_way, store_journal,
+  under_way, waiter,
 }
 import ./rules/fixtures { booking, time }
 import ./rules/journal { Decision, Journal }
@@ -80,10 +80,10 @@ test "two tabs share one shift, so a bed that one gives away is gone in the othe
 
 test "the plan draws whichever option she points at" {
   tab = open_tab("/")
-  expect tab.texts(css(".tag.proposed")) == ["1 M39", "2 W13", "3 M41"]
+  expect proposed_tags(tab) == ["1 M39", "2 W13", "3 M41"]
   expect tab.count(css(".proposed .line")) == 2
   tab.hover(css(".option:nth-child(2) h3"))
-  expect tab.texts(css(".tag.proposed")) == ["1 M24", "2 W14", "3 W17", "4 M41"]
+  expect proposed_tags(tab) == ["1 M24", "2 W14", "3 W17", "4 M41"]
   expect tab.count(css(".proposed .line")) == 3
 }
 
@@ -103,10 +103,10 @@ test "a chain holds its beds until it's called off, and the moves already made s
   expect under_way(tab) == ["For M41 In bed at 09:00"]
   expect steps_under_way(tab)
     == ["1 W13 Iso 3 → 7A after a clean", "2 M41 admit to Iso 3 after a clean"]
-  expect tab.texts(css(".tag.booked")) == ["for W13", "for M41"]
+  expect booked_tags(tab) == ["for W13", "for M41"]
   expect about_bed(tab, "7A") == "7A: being cleaned, 30 min to go · Held for W13"
   tab.click("Call off the chain for M41")
-  expect tab.count(css(".tag.booked")) == 0 and not tab.is_visible("Under way")
+  expect booked_tags(tab) == [] and not tab.is_visible("Under way")
   expect queue(tab)[0] == "M41 Any ward · Isolation room Move 1 other 0 min"
 }
 
@@ -115,7 +115,7 @@ test "each chain under way has its own time, and is called off by its own button
   tab.click("Book option 1")
   tab.click("Book option 2")
   expect under_way(tab) == ["For M41 In bed at 09:00", "For M42 In bed at 08:30"]
-  expect tab.texts(css(".figures div"))[0] == "Waiting 2 0 admitted"
+  expect figure(tab, "Waiting") == "2 0 admitted"
   tab.click("Call off the chain for M42")
   expect under_way(tab) == ["For M41 In bed at 09:00"]
 }
@@ -183,7 +183,7 @@ test "if another tab has just given the bed away, her order is refused and isn't
   tab.click(waiter(42))
   expect steps_of(tab, 1) == ["1 M42 admit to 3D"]
   rival = Decision { at: time(8), order: booking([(24, "3D")]) }
-  tab.store(:local, "shift", json.encode(first_day(time(8), [rival])), is_heard: false)
+  store_journal(tab, first_day(time(8), [rival]), is_heard: false)
   tab.click("Book option 1")
   expect tab.is_visible("Things have changed, so that can't be done now.")
   tab.reload()

@@ -1,8 +1,9 @@
 // Saying whose beds are cleaned first. Most of these play the usual "One cleaner" day.
 import test_tabs { BrowserTab, css, open_tab }
 import ./page {
-  about_bed, bed, book_everyone_until, cards, clock_of, labels, open_saved, planned, queue, run_for,
-  score, skip_to, steps_under_way, under_way,
+  Player, about_bed, bed, book_everyone_until, busy_cleaner_count, cards, clock_of, comparison,
+  debrief_figure, fits_the_screen, labels, log_lines, open_saved, planned, queue, run_for, score,
+  skip_to, steps_under_way, under_way, waits_of,
 }
 import ./rules/journal
 
@@ -30,7 +31,7 @@ fn chains_and_buttons(tab: BrowserTab) -> List<Text> {
 }
 
 fn is_cleaner_at(tab: BrowserTab, name: Str, minutes: Int) -> Bool {
-  tab.count(css(".bed.cleaning")) == 1
+  busy_cleaner_count(tab) == 1
     and about_bed(tab, name).starts_with("{name}: being cleaned, {minutes} min to go")
 }
 
@@ -56,8 +57,7 @@ test "the cleaner drops other work for the chain that she presses, and every tim
     expect about_bed(tab, "Single 1").starts_with("Single 1: waiting for a cleaner, 20 min of work")
     expect labels(tab) == ["In bed at 16:55", "In bed at 17:30", "In bed at 14:35"]
     expect steps_under_way(tab) == steps
-    expect tab.texts(css(".log li"))[0]
-      == "14:05 You asked for the beds for M47 to be cleaned first."
+    expect log_lines(tab)[0] == "14:05 You asked for the beds for M47 to be cleaned first."
     tab.reload()
   }
 
@@ -71,7 +71,7 @@ test "once that chain is done, the cleaner goes back to the bed that was dropped
   tab.click(button_of(47))
   run_for(tab, 30)
   expect clock_of(tab) == "Monday 14:35"
-  expect tab.texts(css(".waits tbody tr")).has("M47 Mon 14:05 1D 30 min")
+  expect waits_of(tab, "M47") == ["M47 Mon 14:05 1D 30 min"]
   expect is_cleaner_at(tab, "Single 1", 20)
   expect chains_and_buttons(tab)
     == ["For M45 In bed at 16:55", "For W46 In bed at 17:30", "Clean first: 15:10"]
@@ -85,7 +85,7 @@ test "a chain passes one that she pressed earlier, which is then next" {
   expect under_way(tab)
     == ["For M45 In bed at 17:30", "For W46 In bed at 14:40", "For M47 In bed at 15:10"]
   run_for(tab, 35)
-  expect tab.texts(css(".log li"))[0] == "14:40 W46 was admitted to 5A."
+  expect log_lines(tab)[0] == "14:40 W46 was admitted to 5A."
   expect is_cleaner_at(tab, "1D", 30)
 }
 
@@ -164,7 +164,7 @@ test "a double click asks once, and calls nothing off" {
   tab = the_afternoon()
   tab.resize(1440, 1200)
   tab.double_click(button_of(each(46, 47)))
-  expect tab.texts(css(".log li")).count(it => it.contains("cleaned first")) == 1
+  expect log_lines(tab).count(it => it.contains("cleaned first")) == 1
   expect under_way(tab).size == 3
 }
 
@@ -172,7 +172,7 @@ test "on a phone the buttons fit, and a tap presses one" {
   set_time_limit(120s)
   tab = the_afternoon()
   tab.resize(360, 800)
-  expect not tab.overflows_horizontally(css("html"))
+  expect fits_the_screen(tab)
   expect tab.bounding_boxes(css(".clean-first")).all(box => box.height >= 24.0)
   tab.tap(button_of(47))
   expect chains_and_buttons(tab) == with_m47_first
@@ -190,9 +190,9 @@ test "the help explains it, and still fits at 1440 by 900" {
 test "if she never presses it, the day goes as it always has, for her and for the autopilot" {
   tab = open_saved(journal.set_day(:short_staffed))
   book_everyone_until(tab, "Tuesday 10:00")
-  expect tab.has_text(css(".comparison"), "It never asks for a chain's beds to be cleaned first.")
-  for column in [2, 3] {
-    figures = tab.texts(css(".debrief tbody td:nth-child({column})"))
-    expect [figures[3], figures[5]] == ["1 h 28 min", "16"]
+  expect comparison(tab).contains("It never asks for a chain's beds to be cleaned first.")
+  for player in Player.all {
+    expect debrief_figure(tab, player, "Mean wait") == "1 h 28 min"
+    expect debrief_figure(tab, player, "Bed moves") == "16"
   }
 }

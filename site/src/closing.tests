@@ -1,5 +1,5 @@
 import test_tabs { css, open_tab }
-import ./page { bed, queue, skip_to, steps_of, verdict, waiter, warnings }
+import ./page { bed, queue, skip_to, steps_of, suspected_bays, verdict, waiter, warnings }
 
 with test_tabs
 
@@ -66,7 +66,7 @@ test "only a bay that has had the bug is drawn with it, or said to be clear of i
   tab = open_tab("/")
   tab.click("Close Bay 1")
   skip_to(tab, "Monday 13:20")
-  expect tab.texts(css(".room.infected h3")) == ["Bay 4 women"]
+  expect suspected_bays(tab) == ["Bay 4 women"]
   expect tab.texts(css(".room.closed h3")) == ["Bay 1 men"]
   expect tab.texts(css(".alerts strong")) == ["Suspected stomach bug in Bay 4."]
 }

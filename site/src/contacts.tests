@@ -1,14 +1,12 @@
 // On the first day, a bug is suspected in Bay 4 from 13:20 until 21:40.
 import test_tabs { BrowserTab, css, open_tab }
-import ./page { bed, open_at, open_saved, skip_to, warnings }
+import ./page { bed, figure, log_lines, open_at, open_saved, skip_to, suspected_bays, warnings }
 import ./rules/fixtures { booking, time }
 import ./rules/journal { Decision, Journal }
 
 with test_tabs
 
 const been_in_bay_4 = "Has been in Bay 4, where a bug is suspected."
-
-fn bed_moves(tab: BrowserTab) -> Text { tab.texts(css(".figures div"))[5] }
 
 fn with_w28_in_a_single_room() -> BrowserTab {
   tab = open_tab("/")
@@ -17,7 +15,7 @@ fn with_w28_in_a_single_room() -> BrowserTab {
   tab.click(bed("Single 1"))
   expect warnings(tab) == [[]]
   tab.click("Book option 1")
-  expect bed_moves(tab) == "Bed moves 1 0 bug risks"
+  expect figure(tab, "Bed moves") == "1 0 bug risks"
   tab
 }
 
@@ -29,12 +27,12 @@ test "a stop in a single room doesn't hide the risk of going on to a bay" {
   expect warnings(tab) == [["Moving W28 could spread the bug"]]
   tab.click("Book option 1")
   if each(false, true) { tab.reload() }
-  expect bed_moves(tab) == "Bed moves 2 1 bug risk"
-  expect tab.texts(css(".log li")).filter(line => line.contains("W28 moved")) == [
+  expect figure(tab, "Bed moves") == "2 1 bug risk"
+  expect log_lines(tab).filter(line => line.contains("W28 moved")) == [
     "14:40 W28 moved from Single 1 to 8A, risking the bug.",
     "14:40 W28 moved from 4A to Single 1.",
   ]
-  expect tab.texts(css(".room.infected h3")) == ["Bay 4 women"]
+  expect suspected_bays(tab) == ["Bay 4 women"]
 }
 
 test "once the bay is clear, she can go on to another" {
@@ -46,7 +44,7 @@ test "once the bay is clear, she can go on to another" {
   tab.click(bed("8A"))
   expect warnings(tab) == [[]]
   tab.click("Book option 1")
-  expect bed_moves(tab) == "Bed moves 2 0 bug risks"
+  expect figure(tab, "Bed moves") == "2 0 bug risks"
 }
 
 test "someone who is still in the bay is a contact, and someone next door isn't" {

@@ -1,11 +1,20 @@
-import json
-import test_tabs { css, open_tab, wait }
-import ./page { book_everyone_until, cards, clock_of, open_at, open_saved, queue, skip_to }
+import test_tabs { BrowserTab, css, open_tab, wait }
+import ./page {
+  Player, book_everyone_until, cards, clock_of, debrief_figure, debrief_figures, figure, has_saved,
+  open_at, open_saved, queue, skip_to, text_of,
+}
 import ./rules/fixtures { booking, time }
 import ./rules/journal { Decision, Journal }
 import ./rules/script { Scenario }
 
 with test_tabs
+
+fn outcome(tab: BrowserTab) -> Text { text_of(tab, ".comparison strong") }
+
+// The figures that are marked as better than the other player's.
+fn better_figures(tab: BrowserTab, player: Player) -> List<Text> {
+  tab.texts(css(".debrief td:nth-child({player.column}) .success"))
+}
 
 test "a manager who does nothing is told what it cost" {
   tab = open_tab("/")
@@ -13,11 +22,18 @@ test "a manager who does nothing is told what it cost" {
   expect tab.is_visible("You found beds for 0 of 14 people")
 
   // The ten emergencies waited 11,705 minutes in all, and the four planned admissions 180 each.
-  expect tab.texts(css(".debrief tbody td:nth-child(2)"))
-    == ["14", "4", "10", "14 h 48 min", "26 h", "0", "0"]
-  expect tab.texts(css(".debrief td:nth-child(2) .success")) == ["0", "0"]
-  expect tab.count(css(".debrief td:nth-child(3) .success")) == 5
-  expect tab.texts(css(".comparison strong")) == ["You did better on 2 measures, and worse on 5."]
+  expect debrief_figures(tab, :manager) == [
+    ("Left without a bed", "14"),
+    ("Planned admissions missed", "4"),
+    ("Waits over 4 hours", "10"),
+    ("Mean wait", "14 h 48 min"),
+    ("Longest wait", "26 h"),
+    ("Bed moves", "0"),
+    ("Moves that risked a bug", "0"),
+  ]
+  expect better_figures(tab, :manager) == ["0", "0"]
+  expect better_figures(tab, :autopilot).size == 5
+  expect outcome(tab) == "You did better on 2 measures, and worse on 5."
 }
 
 test "a manager who always books the first option matches the autopilot" {
@@ -35,20 +51,20 @@ test "she doesn't beat it just because one booking made way for someone earlier 
   // At 09:40, M44 has no way in until the chain for W46 is booked.
   tab = open_saved(Journal { scenario: :ordinary, seed: 12 })
   book_everyone_until(tab, "Tuesday 10:00")
-  expect tab.texts(css(".comparison strong")) == ["You matched it on every measure."]
+  expect outcome(tab) == "You matched it on every measure."
 }
 
 test "the autopilot books the first card too, on a day when bugs change which that is" {
   // On day 14, someone's first card is longer than their last, which is risky.
   tab = open_saved(Journal { scenario: :winter, seed: each(601, 14) })
   book_everyone_until(tab, "Tuesday 10:00")
-  expect tab.texts(css(".comparison strong")) == ["You matched it on every measure."]
+  expect outcome(tab) == "You matched it on every measure."
 }
 
 test "playing a day again keeps its scenario and its number" {
   tab = open_saved(Journal { scenario: :winter, seed: 12, now: time(34) })
   tab.click("Play this day again")
-  expect tab.stored(:local, "shift") == json.encode(Journal { scenario: :winter, seed: 12 })
+  expect has_saved(tab, Journal { scenario: :winter, seed: 12 })
 }
 
 test "the debrief counts her moves, and apart from them those that risked the bug" {
@@ -58,7 +74,8 @@ test "the debrief counts her moves, and apart from them those that risked the bu
   })
 
   tab = open_at(time(34), decisions)
-  expect tab.texts(css(".debrief tbody td:nth-child(2)"))[5..] == ["3", "1"]
+  expect debrief_figure(tab, :manager, "Bed moves") == "3"
+  expect debrief_figure(tab, :manager, "Moves that risked a bug") == "1"
 }
 
 test "after the shift she can look back and undo, but not give orders" {
@@ -83,7 +100,7 @@ test "a new shift needs a day number, and the same number gives the same day" {
   expect tab.is_disabled("Start")
   tab.click("Random day")
   tab.click("Start")
-  expect tab.texts(css(".figures div"))[4] == "Cleaners 1 1 busy"
+  expect figure(tab, "Cleaners") == "1 1 busy"
 
   tab.click("New shift")
   tab.click("An ordinary Monday")
@@ -123,7 +140,7 @@ test "in whatever order she fills in the form, the shift has her last scenario a
 
   tab.click("Start")
   seed = her_number else journal.set_day(scenario).seed
-  expect tab.stored(:local, "shift") == json.encode(Journal { scenario, seed })
+  expect has_saved(tab, Journal { scenario, seed })
 }
 
 test "opening the form stops the clock, and canceling it keeps the shift" {

@@ -1,5 +1,5 @@
 import test_tabs { BrowserTab, css, open_tab }
-import ./page { open_at, open_saved, skip_to }
+import ./page { figure, figures, open_at, open_saved, skip_to, waits }
 import ./rules/fixtures { time }
 import ./rules/journal { Journal }
 
@@ -15,7 +15,7 @@ fn morning(until: Str) -> BrowserTab {
 
 test "the figures at the start" {
   tab = open_tab("/")
-  expect tab.texts(css(".figures div")) == [
+  expect figures(tab) == [
     "Waiting 2 0 admitted",
     "Mean wait 0 min longest 0 min",
     "Over 4 hours 0 of 2 so far",
@@ -28,7 +28,7 @@ test "the figures at the start" {
 test "the figures count those who are still waiting" {
   // The waits are 60, 245, 135, 45, 45 and 0 minutes.
   tab = morning("Monday 12:05")
-  expect tab.texts(css(".figures div")) == [
+  expect figures(tab) == [
     "Waiting 5 1 admitted",
     "Mean wait 1 h 28 min longest 4 h 5 min",
     "Over 4 hours 1 of 6 so far",
@@ -40,12 +40,12 @@ test "the figures count those who are still waiting" {
 }
 
 test "one cleaner goes home for the night" {
-  expect morning("Tuesday 00:25").texts(css(".figures div"))[4] == "Cleaners 1 0 busy"
+  expect figure(morning("Tuesday 00:25"), "Cleaners") == "1 0 busy"
 }
 
 test "the table lists every wait, and sorts them by their length" {
   tab = morning("Monday 09:50")
-  expect tab.texts(css(".waits tbody tr")) == [
+  expect waits(tab) == [
     "M41 Mon 08:00 Iso 3 1 h",
     "M42 Mon 08:00 None yet 1 h 50 min",
     "W43 Mon 09:50 None yet 0 min",

@@ -1,6 +1,7 @@
 import test_tabs { css, open_tab }
 import ./page {
-  bed, book_everyone_until, busy_day, card_forecasts, open_saved, score, skip_to, verdict, waiter,
+  bed, book_everyone_until, busy_day, card_forecasts, left_out, news, open_saved, score, skip_to,
+  uncounted, verdict, waiter,
 }
 import ./rules/fixtures { time }
 import ./rules/forecast
@@ -19,11 +20,11 @@ test "thirteen expected discharges don't add a bed to the forecast" {
     "M74 Cardiac 7B",
   ]
   expect tab.count(css(".pips span")) == 4 and tab.count(css(".pips .filled")) == 1
-  expect tab.texts(css(".uncounted")) == ["Not counted: 13 expected discharges."]
+  expect uncounted(tab) == "Not counted: 13 expected discharges."
 
   // W33, M39, M24 and M38 should all have gone by now.
   skip_to(tab, "Monday 12:05")
-  expect tab.texts(css(".uncounted")) == ["Not counted: 13 expected discharges, 4 running late."]
+  expect uncounted(tab) == "Not counted: 13 expected discharges, 4 running late."
 }
 
 test "someone who is waiting takes a bed before someone who is planned" {
@@ -41,7 +42,7 @@ test "the forecast owns up to having no bed for someone who needs a chain" {
   line = "No bed is set aside for 1 person who is waiting, so this may fall."
   expect score(tab) == "1 of 4 would fit" and tab.texts(css(".score + .left-out")) == [line]
   tab.click("Book option 1")
-  expect score(tab) == "0 of 4 would fit" and tab.count(css(".left-out")) == 0
+  expect score(tab) == "0 of 4 would fit" and left_out(tab) == ""
   tab.click("Undo")
   skip_to(tab, "Monday 13:20")
   expect score(tab) == "0 of 4 would fit"
@@ -59,9 +60,9 @@ test "on any day until 07:00, it counts all who have no chain booked and can't b
       who = if count == 1 { "1 person who is" } else { "{count} people who are" }
       if count > 0 and now < time(31) {
         caveat = if score(tab).starts_with("0 of") { "" } else { ", so this may fall" }
-        expect tab.texts(css(".left-out")) == ["No bed is set aside for {who} waiting{caveat}."]
+        expect left_out(tab) == "No bed is set aside for {who} waiting{caveat}."
       } else {
-        expect tab.count(css(".left-out")) == 0
+        expect left_out(tab) == ""
       }
 
       counts_seen.add((min(count, 2), now < time(31)))
@@ -110,7 +111,7 @@ test "once the planned admissions have come, the forecast gives way to what happ
 test "the clock stops before bedtime, when a move can still make room for tomorrow" {
   tab = open_tab("/")
   book_everyone_until(tab, "Monday 20:00")
-  expect tab.has_text(css(".news"), "Move anyone for tomorrow now.")
+  expect news(tab).contains("Move anyone for tomorrow now.")
   expect score(tab) == "2 of 4 would fit" and verdict(tab).contains("doesn't fit yet")
 
   // W28 has a surgical bed that she doesn't need, and W71 does.

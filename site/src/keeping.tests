@@ -1,9 +1,11 @@
 // Making room for tomorrow's planned admissions, and keeping their beds.
 import test_tabs { BrowserTab, css, open_tab }
 import ./page {
-  about_bed, bed, book_everyone_until, card_forecasts, cards, clock_of, label_of, labels,
-  names_in_queue, open_saved, panel_buttons, planned, queue, run_for, score, skip_to, steps_of,
-  steps_under_way, under_way, verdict, waiter, warnings,
+  Player, about_bed, bed, book_everyone_until, booked_tags, busy_cleaner_count, card_forecasts,
+  cards, clock_of, comparison, debrief_figure, figure, forecast_label, label_of, labels, left_out,
+  log_lines, names_in_queue, news, open_saved, panel_buttons, picked_in_lists, planned,
+  proposed_tags, queue, run_for, score, skip_to, steps_of, steps_under_way, under_way, verdict,
+  waiter, waits_of, warnings,
 }
 import ./rules/journal { Journal }
 
@@ -24,32 +26,24 @@ fn last_steps(tab: BrowserTab) -> List<Text> {
   tab.texts(css(".option .steps li:last-child .route"))
 }
 
-fn rows(tab: BrowserTab) -> List<Text> { tab.texts(css(".forecast li .badge")) }
-
-fn bed_moves(tab: BrowserTab) -> Text { tab.texts(css(".figures strong"))[5] }
-
-fn waits_of(tab: BrowserTab, name: Str) -> List<Text> {
-  tab.texts(css(".waits tbody tr")).filter(row => row.starts_with(name))
-}
-
 test "in the evening, she can move someone out and keep their bed for a planned patient" {
   tab = the_evening()
-  expect score(tab) == "2 of 4 would fit" and bed_moves(tab) == "12"
+  expect score(tab) == "2 of 4 would fit" and figure(tab, "Bed moves").starts_with("12 ")
   expect verdict(tab).contains("Pick a planned patient in the forecast")
   tab.click(planned(71))
   expect tab.is_visible("A bed for W71") and cards(tab) == ["Move 1 other Ready at 20:30"]
   expect steps_of(tab, 1) == ["1 W14 5B → 2D", "2 W71 keep 5B after a clean"]
-  expect tab.texts(css(".tag.proposed")) == ["1 W14", "2 W71"]
+  expect proposed_tags(tab) == ["1 W14", "2 W71"]
   expect card_forecasts(tab) == ["3 of the planned would fit, instead of 2"]
 
   tab.click("Book option 1")
-  expect about_bed(tab, "2D").starts_with("2D: W14") and bed_moves(tab) == "13"
-  expect rows(tab)[0] == "5B kept"
+  expect about_bed(tab, "2D").starts_with("2D: W14") and figure(tab, "Bed moves").starts_with("13 ")
+  expect forecast_label(tab, 71) == "5B kept"
     and score(tab) == "3 of 4 would fit"
     and names_in_queue(tab) == ["W48"]
-  expect tab.texts(css(".tag.booked")).has("kept for W71")
+  expect booked_tags(tab).has("kept for W71")
   expect about_bed(tab, "5B").ends_with(" · Kept for W71")
-  expect tab.texts(css(".log li"))[1] == "20:00 You kept 5B for W71."
+  expect log_lines(tab)[1] == "20:00 You kept 5B for W71."
   expect under_way(tab).has("For W71 Ready at 20:30") and waits_of(tab, "W71") == []
 
   before = tab.texts(css(".plan, .forecast"))
@@ -104,12 +98,12 @@ test "closing the bay calls off a chain for tomorrow, ready or not, and Undo kee
   if each(false, true) { skip_to(tab, "Tuesday 00:25") }
   before = score(tab)
   tab.click("Close Bay 5")
-  expect tab.has_text(css(".news"), "The chain for W71 was called off, as Bay 5 is closed.")
-  expect about_bed(tab, "2D").starts_with("2D: W14") and rows(tab)[0] == "No bed"
-  expect not tab.texts(css(".tag.booked")).has("kept for W71")
+  expect news(tab).contains("The chain for W71 was called off, as Bay 5 is closed.")
+  expect about_bed(tab, "2D").starts_with("2D: W14") and forecast_label(tab, 71) == "No bed"
+  expect not booked_tags(tab).has("kept for W71")
   if clock_of(tab) == "Monday 20:00" { expect score(tab) == "2 of 4 would fit" }
   tab.click("Undo")
-  expect rows(tab)[0] == "5B kept" and score(tab) == before
+  expect forecast_label(tab, 71) == "5B kept" and score(tab) == before
 }
 
 test "a planned patient isn't counted while their chain is making room" {
@@ -119,13 +113,13 @@ test "a planned patient isn't counted while their chain is making room" {
   expect steps_of(tab, 1)
     == ["1 M39 7A → 1A", "2 W13 Iso 3 → 7A after a clean", "3 W72 keep Iso 3 after a clean"]
   tab.click("Book option 1")
-  expect rows(tab)[1] == "Making room" and score(tab) == "0 of 4 would fit"
-  expect tab.texts(css(".left-out")) == ["No bed is set aside for 1 person who is waiting."]
+  expect forecast_label(tab, 72) == "Making room" and score(tab) == "0 of 4 would fit"
+  expect left_out(tab) == "No bed is set aside for 1 person who is waiting."
 
   run_for(tab, 30)
   expect about_bed(tab, "7A").starts_with("7A: W13")
     and under_way(tab) == ["For W72 Ready at 09:00"]
-  expect rows(tab)[1] == "Iso 3 kept" and score(tab) == "1 of 4 would fit"
+  expect forecast_label(tab, 72) == "Iso 3 kept" and score(tab) == "1 of 4 would fit"
   run_for(tab, 30)
   expect clock_of(tab) == "Monday 09:00" and not tab.is_visible("Under way")
   expect about_bed(tab, "Iso 3") == "Iso 3: empty and clean · Kept for W72"
@@ -141,7 +135,7 @@ test "an emergency's chain takes a cleaner from the last chain for tomorrow" {
   tab.click(waiter(42))
   expect cards(tab)[0] == "Move 1 other In bed at 08:30"
   tab.click("Book option 1")
-  expect tab.count(css(".bed.cleaning")) == 2
+  expect busy_cleaner_count(tab) == 2
   expect ["Single 2", "4A"].all(name => about_bed(tab, name).contains("being cleaned"))
   expect under_way(tab)
     == ["For W71 Ready at 08:30", "For M74 Ready at 09:00", "For M42 In bed at 08:30"]
@@ -157,7 +151,7 @@ test "if a kept bed isn't ready at 07:00, its patient joins the queue with an or
   tab.click("Book option 1")
   skip_to(tab, "Tuesday 07:00")
   expect queue(tab)[0] == "W71 Surgical · Same-sex bay In bed at 07:15 0 min"
-  expect tab.texts(css(".tag.booked")) == ["for W71"]
+  expect booked_tags(tab) == ["for W71"]
   expect steps_under_way(tab) == ["1 W71 admit to 4A after a clean"]
   skip_to(tab, "Tuesday 07:15")
   expect waits_of(tab, "W71") == ["W71 Tue 07:00 4A 15 min"]
@@ -166,7 +160,7 @@ test "if a kept bed isn't ready at 07:00, its patient joins the queue with an or
 test "she can pick the bed to keep, and is told if it won't do" {
   tab = open_tab("/")
   tab.click(planned(74))
-  expect tab.texts(css("[aria-pressed=true] .token")) == ["M74"]
+  expect picked_in_lists(tab) == ["M74"]
   tab.click(bed("3D"))
   expect verdict(tab) == "3D won't do for M74. Wrong ward."
   tab.click(bed("7B"))
@@ -179,13 +173,13 @@ test "she can release a bed from its patient's panel, and the moves that were ma
   tab.click(planned(71))
   expect verdict(tab) == "5B is kept for W71."
   tab.click("Release 5B")
-  expect tab.texts(css(".log li"))[0] == "20:00 You released 5B, which was kept for W71."
+  expect log_lines(tab)[0] == "20:00 You released 5B, which was kept for W71."
   expect about_bed(tab, "2D").starts_with("2D: W14")
     and cards(tab)[0] == "Straight in Ready at 20:30"
   tab.reload()
-  expect not about_bed(tab, "5B").contains("Kept") and not rows(tab).has("5B kept")
+  expect not about_bed(tab, "5B").contains("Kept") and forecast_label(tab, 71) != "5B kept"
   tab.click("Undo")
-  expect rows(tab)[0] == "5B kept"
+  expect forecast_label(tab, 71) == "5B kept"
 }
 
 test "an emergency who needs a kept bed only gets it if she releases it" {
@@ -201,7 +195,7 @@ test "an emergency who needs a kept bed only gets it if she releases it" {
   tab.click("Release 7B, kept for M74")
   expect cards(tab)[0].starts_with("Move 2 others") and panel_buttons(tab) == []
   tab.click("Undo")
-  expect rows(tab)[3] == "7B kept"
+  expect forecast_label(tab, 74) == "7B kept"
 }
 
 test "each release that would help has a button, which brings up their cards for any bed" {
@@ -216,7 +210,7 @@ test "each release that would help has a button, which brings up their cards for
   tab.click(bed("2A"))
   tab.click("Release 3D, kept for W73")
   expect tab.is_visible("A bed for W42") and not cards(tab).is_empty()
-  expect tab.texts(css(".log li"))[0] == "08:00 You released 3D, which was kept for W73."
+  expect log_lines(tab)[0] == "08:00 You released 3D, which was kept for W73."
 }
 
 test "if it would take several releases, the panel only says that they might help" {
@@ -232,15 +226,15 @@ test "a bed can be kept and released from the keyboard" {
   tab = open_tab("/")
   tab.press_in(planned(74), "enter")
   tab.press("b")
-  expect rows(tab)[3] == "7B kept"
+  expect forecast_label(tab, 74) == "7B kept"
   tab.press_in(planned(74), "space")
   tab.press("tab")
   expect tab.is_focused("Back to the queue")
   tab.press("tab")
   tab.press("enter")
-  expect rows(tab)[3] == "7B" and tab.is_focused(css(".patient"))
+  expect forecast_label(tab, 74) == "7B" and tab.is_focused(css(".patient"))
   tab.press("u")
-  expect rows(tab)[3] == "7B kept"
+  expect forecast_label(tab, 74) == "7B kept"
 }
 
 test "the help explains keeping and releasing" {
@@ -252,9 +246,9 @@ test "the help explains keeping and releasing" {
 test "if she keeps nothing, the day goes as it always has, for her and for the autopilot" {
   tab = open_tab("/")
   book_everyone_until(tab, "Tuesday 10:00")
-  expect tab.has_text(css(".comparison"), "It never keeps a bed for tomorrow.")
-  for column in [2, 3] {
-    figures = tab.texts(css(".debrief tbody td:nth-child({column})"))
-    expect [figures[3], figures[5], figures[6]] == ["40 min", "14", "1"]
+  expect comparison(tab).contains("It never keeps a bed for tomorrow.")
+  for player in Player.all {
+    measures = ["Mean wait", "Bed moves", "Moves that risked a bug"]
+    expect measures.map(it => debrief_figure(tab, player, it)) == ["40 min", "14", "1"]
   }
 }

@@ -13,7 +13,7 @@
 // M41 (isolation) and M42 s are waiting. W43 m comes at 09:50, W44 s and M45 s at 11:20, and M46 c
 // at 12:05. The first to go home is W33, at 13:05.
 import json
-import test_tabs { BrowserTab, css, open_tab, wait }
+import test_tabs { BrowserTab, css, open_blank_tab, wait }
 import ./rules/clock { Minute }
 import ./rules/fixtures { time }
 import ./rules/journal { Decision, Journal }
@@ -21,9 +21,22 @@ import ./rules/script { Scenario }
 import ./rules/search
 import ./rules/shift { order_to_book }
 
-pub fn open_saved(saved: Journal) -> BrowserTab {
-  tab = open_tab("/")
-  tab.store(:local, "shift", json.encode(saved))
+pub const storage_key = "shift"
+
+// The page takes this for another tab's change, which it may not have heard of yet.
+pub fn store_journal(tab: BrowserTab, saved: Journal, is_heard: Bool = true) {
+  tab.store(:local, storage_key, json.encode(saved), is_heard: is_heard)
+}
+
+pub fn has_saved(tab: BrowserTab, saved: Journal) -> Bool {
+  tab.stored(:local, storage_key) == json.encode(saved)
+}
+
+pub fn open_saved(saved: Journal, has_touch_screen: Bool = false) -> BrowserTab {
+  tab = open_blank_tab()
+  if has_touch_screen { tab.add_touch_screen() }
+  tab.visit("/")
+  store_journal(tab, saved)
   tab.reload()
   tab
 }
@@ -89,7 +102,7 @@ pub fn waiter(id: Int) -> Text { css("#waiter-{id}") }
 pub fn planned(id: Int) -> Text { css("#planned-{id}") }
 
 // The text of a part that the page has at most one of. It's empty if that part isn't there.
-fn text_of(tab: BrowserTab, selector: Str) -> Text {
+pub fn text_of(tab: BrowserTab, selector: Str) -> Text {
   match tab.texts(css(selector)) {
     [] => ""
     [text] if not text.is_empty() => text
@@ -144,4 +157,75 @@ pub fn about_bed(tab: BrowserTab, name: Str) -> Text {
   tab.attribute(bed(name), "aria-label") else ""
 }
 
+pub fn room_headings(tab: BrowserTab) -> List<Text> { tab.texts(css(".room h3")) }
+
+pub fn suspected_bays(tab: BrowserTab) -> List<Text> { tab.texts(css(".room.infected h3")) }
+
+pub fn names_on_plan(tab: BrowserTab) -> List<Text> { tab.texts(css(".piece")) }
+
+pub fn booked_tags(tab: BrowserTab) -> List<Text> { tab.texts(css(".tag.booked")) }
+
+pub fn proposed_tags(tab: BrowserTab) -> List<Text> { tab.texts(css(".tag.proposed")) }
+
+pub fn busy_cleaner_count(tab: BrowserTab) -> Int { tab.count(css(".bed.cleaning")) }
+
+pub fn picked_bed_count(tab: BrowserTab) -> Int { tab.count(css(".bed[aria-pressed=true]")) }
+
+// Who is marked as picked, in the queue and the forecast.
+pub fn picked_in_lists(tab: BrowserTab) -> List<Text> {
+  tab.texts(css("[aria-pressed=true] .token"))
+}
+
 pub fn score(tab: BrowserTab) -> Text { text_of(tab, ".score") }
+
+// How a planned patient stands, such as "No bed" or "5B kept".
+pub fn forecast_label(tab: BrowserTab, id: Int) -> Text { text_of(tab, "#planned-{id} .badge") }
+
+// The forecast's line about those who are waiting and have no bed in it.
+pub fn left_out(tab: BrowserTab) -> Text { text_of(tab, ".left-out") }
+
+// The forecast's line about expected discharges.
+pub fn uncounted(tab: BrowserTab) -> Text { text_of(tab, ".uncounted") }
+
+pub fn news(tab: BrowserTab) -> Text { text_of(tab, ".news") }
+
+// The newest comes first.
+pub fn log_lines(tab: BrowserTab) -> List<Text> { tab.texts(css(".log li")) }
+
+// Each of the running figures, with its name.
+pub fn figures(tab: BrowserTab) -> List<Text> { tab.texts(css(".figures div")) }
+
+pub fn figure(tab: BrowserTab, name: Str) -> Text {
+  line = figures(tab).first_where(it => it.starts_with("{name} ")) else panic("no such figure")
+  line[name.size + 1..]
+}
+
+// The rows of "Every wait".
+pub fn waits(tab: BrowserTab) -> List<Text> { tab.texts(css(".waits tbody tr")) }
+
+pub fn waits_of(tab: BrowserTab, name: Str) -> List<Text> {
+  waits(tab).filter(row => row.starts_with(name))
+}
+
+// Whose figures are in which column of the debrief.
+pub table Player | column: Int {
+  manager        | 2
+  autopilot      | 3
+}
+
+// Each measure's name, with this player's figure for it.
+pub fn debrief_figures(tab: BrowserTab, player: Player) -> List<(Text, Text)> {
+  names = tab.texts(css(".debrief tbody td:first-child"))
+  cells = tab.texts(css(".debrief tbody td:nth-child({player.column})"))
+  List.filled_by(names.size, row => (names[row], cells[row]))
+}
+
+pub fn debrief_figure(tab: BrowserTab, player: Player, measure: Str) -> Text {
+  row = debrief_figures(tab, player).first_where(((name, _)) => name == measure)
+  (row else panic("no such measure")).1
+}
+
+// What the debrief says about the autopilot.
+pub fn comparison(tab: BrowserTab) -> Text { text_of(tab, ".comparison") }
+
+pub fn fits_the_screen(tab: BrowserTab) -> Bool { not tab.overflows_horizontally(css("html")) }

@@ -1,6 +1,7 @@
 import test_tabs { BrowserTab, css, open_tab }
 import ./page {
-  bed, book_everyone, book_everyone_until, cards, label_of, open_at, open_saved, verdict, waiter,
+  bed, book_everyone, book_everyone_until, cards, label_of, open_at, open_saved, uncounted, verdict,
+  waiter,
 }
 import ./rules/advice
 import ./rules/clock
@@ -34,7 +35,7 @@ test "with no way in, the panel says how many beds are empty and what might help
 test "she's only told to wait for a discharge while one is expected" {
   tab = open_saved(Journal { scenario: :ordinary, seed: 2 })
   book_everyone_until(tab, "Monday 15:55")
-  expect tab.texts(css(".uncounted")) == ["Not counted: 2 expected discharges, 1 running late."]
+  expect uncounted(tab) == "Not counted: 2 expected discharges, 1 running late."
   tab.click(waiter(46))
   expect verdict(tab) == "{no_chain} {after_a_discharge}"
   book_everyone_until(tab, "Monday 19:00")

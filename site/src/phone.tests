@@ -1,7 +1,9 @@
 // Whether the page can be read on a small screen.
-import json
-import test_tabs { BoundingBox, BrowserTab, css, open_blank_tab, open_tab, wait }
-import ./page { bed, book_everyone_until, busy_day, open_at, open_saved, planned, waiter }
+import test_tabs { BoundingBox, BrowserTab, css, open_tab, wait }
+import ./page {
+  Player, bed, book_everyone_until, busy_day, debrief_figure, debrief_figures, fits_the_screen,
+  open_at, open_saved, planned, room_headings, waiter,
+}
 import ./rules/autopilot
 import ./rules/clock
 import ./rules/fixtures { at, booking, time }
@@ -15,9 +17,9 @@ with test_tabs
 test "on a phone, a bay's heading says whom it's for" {
   tab = open_tab("/")
   tab.resize(390, 800)
-  headings = tab.texts(css(".room h3"))
+  headings = room_headings(tab)
   expect ["Bay 1 men", "Bay 2 women", "Bay 4 women", "Bay 7 men"].all(it => headings.has(it))
-  expect not tab.overflows_horizontally(css("html"))
+  expect fits_the_screen(tab)
 }
 
 test "on a phone, M32's token and its badge cover none of his bed's note" {
@@ -51,7 +53,7 @@ test "at any width, every heading and note on the plan shows, with nothing lying
   for width in [360, 390, 639, 640, 896, 1200] {
     tab.resize(width, 800)
     wait(1s)
-    expect not tab.overflows_horizontally(css("html"))
+    expect fits_the_screen(tab)
     expect tab.texts(css(".room h3 small")).size == 8
     headings = tab.bounding_boxes(css(".room h3, .room h3 small"))
     notes = tab.bounding_boxes(css(".bed .name, .bed .state, .bed .note"))
@@ -74,7 +76,7 @@ test "the tags of kept beds stay on the screen, and off each other and the beds'
     expect tags.size == 4 and tags.all(tag => tags.count(other => other.overlaps(tag)) == 1)
     expect tags.all(tag => tag.x >= 0.0 and tag.x + tag.width <= F64(width))
     expect (width, are_apart(tags, tab.bounding_boxes(css(".bed .note")))) == (width, true)
-    expect not tab.overflows_horizontally(css("html"))
+    expect fits_the_screen(tab)
   }
 }
 
@@ -94,15 +96,6 @@ test "at 1440 by 900, all of the key is above the fold" {
   expect key.y + key.height <= 900.0
 }
 
-fn open_on_touch_screen(saved: Journal) -> BrowserTab {
-  tab = open_blank_tab()
-  tab.add_touch_screen()
-  tab.visit("/")
-  tab.store(:local, "shift", json.encode(saved))
-  tab.reload()
-  tab
-}
-
 // Whether all of the table in this part of the page can be read without scrolling sideways.
 fn shows_whole_table(tab: BrowserTab, part: Str, screen_width: Int) -> Bool {
   frame = tab.bounding_box(css(part))
@@ -115,7 +108,7 @@ fn shows_whole_table(tab: BrowserTab, part: Str, screen_width: Int) -> Bool {
 test "on a phone, the debrief shows the autopilot's figures beside hers" {
   set_time_limit(120s)
   scenario = each(Scenario.ordinary, Scenario.short_staffed)
-  tab = open_on_touch_screen(journal.set_day(scenario))
+  tab = open_saved(journal.set_day(scenario), has_touch_screen: true)
   book_everyone_until(tab, "Tuesday 10:00")
   for (width, height) in [(390, 844), (360, 640)] {
     tab.resize(width, height)
@@ -125,8 +118,9 @@ test "on a phone, the debrief shows the autopilot's figures beside hers" {
   }
 
   if scenario == :short_staffed {
-    for column in [2, 3] {
-      expect tab.texts(css(".debrief td:nth-child({column})"))[3..5] == ["1 h 28 min", "3 h 35 min"]
+    for player in Player.all {
+      expect debrief_figure(tab, player, "Mean wait") == "1 h 28 min"
+      expect debrief_figure(tab, player, "Longest wait") == "3 h 35 min"
     }
   }
 }
@@ -135,8 +129,8 @@ test "on a phone, the debrief shows the autopilot's figures beside hers" {
 fn wordiest_day(scenario: Scenario) -> Int {
   seeds = List.filled_by(25, seed => seed)
   seeds.max_by(seed => {
-    figures = tally.count(autopilot.play(script.write(scenario, seed)))
-    (clock.span(figures.longest_wait).size, figures.longest_wait)
+    counted = tally.count(autopilot.play(script.write(scenario, seed)))
+    (clock.span(counted.longest_wait).size, counted.longest_wait)
   }) else panic("there are some days")
 }
 
@@ -145,11 +139,11 @@ test "from 360 pixels up, every table shows whole, however long the waits were" 
   scenario = each(Scenario.all)
 
   // She books nobody, so her waits are as long as any can be.
-  tab = open_on_touch_screen(Journal { scenario, seed: wordiest_day(scenario), now: time(34) })
+  saved = Journal { scenario, seed: wordiest_day(scenario), now: time(34) }
+  tab = open_saved(saved, has_touch_screen: true)
   expect tab.count(css("table")) == 2
-  for column in [2, 3] {
-    figures = tab.texts(css(".debrief td:nth-child({column})"))
-    expect figures.any(it => it.size >= "20 h 5 min".size)
+  for player in Player.all {
+    expect debrief_figures(tab, player).any(((_, figure)) => figure.size >= "20 h 5 min".size)
   }
 
   for width in [360, 375, 390, 480, 639, 640, 896, 1200] {
@@ -175,7 +169,7 @@ fn scroll_position(tab: BrowserTab) -> F64 { -tab.bounding_box(css(".app")).y }
 test "on a phone, tapping someone in either list shows their heading and first Book button" {
   set_time_limit(120s)
   (width, height) = each((360, 640), (375, 667), (390, 844))
-  tab = open_on_touch_screen(journal.set_day(:ordinary))
+  tab = open_saved(journal.set_day(:ordinary), has_touch_screen: true)
   tab.resize(width, height)
   for (name, row) in [
     ("W71", planned(71)), ("W72", planned(72)), ("W73", planned(73)), ("M74", planned(74)),
@@ -199,7 +193,7 @@ test "at 1440 by 900, picking someone in either list doesn't scroll the page" {
 }
 
 test "on a phone, picking on the plan scrolls nothing" {
-  tab = open_on_touch_screen(journal.set_day(:ordinary))
+  tab = open_saved(journal.set_day(:ordinary), has_touch_screen: true)
   tab.resize(360, 640)
   for name in ["2A", "1A"] {
     tab.tap(bed(name))
@@ -223,7 +217,7 @@ test "on any screen, a pick in either list shows the top of the panel, wherever 
   (width, height) = each((360, 640), (640, 360), (820, 1180), (900, 640), (1366, 650))
   var seen = Set<Text>()
   for saved in days_with_lists() {
-    tab = open_on_touch_screen(saved)
+    tab = open_saved(saved, has_touch_screen: true)
     tab.resize(width, height)
     if tab.is_visible("Look back") { tab.tap("Look back") }
     shift = saved.replay()

@@ -1,5 +1,8 @@
 import test_tabs { css, open_tab }
-import ./page { about_bed, bed, busy_day, open_at, open_saved, waiter }
+import ./page {
+  about_bed, bed, booked_tags, busy_day, names_on_plan, open_at, open_saved, picked_bed_count,
+  picked_in_lists, room_headings, uncounted, waiter,
+}
 import ./rules/fixtures { booking, time }
 import ./rules/journal { Decision }
 import ./rules/script { Scenario }
@@ -21,7 +24,7 @@ test "on any day, the plan draws each bed, patient and booked move as the rules 
   }
 
   people = hospital.beds.filter_map(it => it.occupant()).sorted_by(it => it.id)
-  expect tab.texts(css(".piece")) == people.map(it => it.name())
+  expect names_on_plan(tab) == people.map(it => it.name())
   expect tab.texts(css(".piece:has(.asleep)"))
     == people.filter(it => it.is_settled).map(it => it.name())
   for it in hospital.beds {
@@ -33,7 +36,7 @@ test "on any day, the plan draws each bed, patient and booked move as the rules 
     expect about_bed(tab, it.name()).contains("Settled for the night") == patient.is_settled
   }
 
-  expect tab.texts(css(".tag.booked")) == hospital.booked.map(it => "for {it.patient.name()}")
+  expect booked_tags(tab) == hospital.booked.map(it => "for {it.patient.name()}")
   expect tab.count(css(".booked .line")) == hospital.booked.count(it => it.from is not none)
 }
 
@@ -41,21 +44,21 @@ test "a discharge is late only once its time has passed" {
   on_time = open_at(time(11))
   expect on_time.texts(bed("8A")) == ["8A Home 11:00"]
   expect about_bed(on_time, "8A").ends_with("Expected to leave at 11:00")
-  expect on_time.texts(css(".uncounted")) == ["Not counted: 13 expected discharges."]
+  expect uncounted(on_time) == "Not counted: 13 expected discharges."
   expect on_time.count(css(".bed .late")) == 0
 
   late = open_at(time(11, 5))
   expect late.texts(bed("8A")) == ["8A Late 11:00"]
   expect about_bed(late, "8A").ends_with("Was expected to leave at 11:00")
-  expect late.texts(css(".uncounted")) == ["Not counted: 13 expected discharges, 3 running late."]
+  expect uncounted(late) == "Not counted: 13 expected discharges, 3 running late."
   expect late.count(css(".bed .late")) == 3
 }
 
 test "an empty bay is for either sex, until a bed in it is held" {
   tab = open_at(time(8), [Decision { at: time(8), order: booking([(39, "1A")]) }])
-  expect tab.texts(css(".room h3")).has("Bay 7 either")
+  expect room_headings(tab).has("Bay 7 either")
   tab.click("Book option 1")
-  expect tab.texts(css(".room h3")).has("Bay 7 women")
+  expect room_headings(tab).has("Bay 7 women")
 }
 
 test "the beds that won't do are dimmed, and one that only needs cleaning isn't" {
@@ -72,8 +75,8 @@ test "the patient and the bed that she has picked are marked" {
   tab.click(bed("1D"))
   expect tab.texts(css(".bed[aria-pressed=true] .name")) == ["1D", "5B"]
   tab.click(waiter(42))
-  expect tab.texts(css("[aria-pressed=true] .token")) == ["M42"]
-  expect tab.count(css(".bed[aria-pressed=true]")) == 0
+  expect picked_in_lists(tab) == ["M42"]
+  expect picked_bed_count(tab) == 0
 }
 
 test "the lights are down from 21:00 until 06:00" {

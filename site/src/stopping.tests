@@ -2,7 +2,8 @@
 import random
 import test_tabs { BrowserTab, css, wait }
 import ./page {
-  book_everyone_until, cards, clock_of, label_of, labels, open_saved, steps_of, waiter, warnings,
+  book_everyone_until, cards, clock_of, label_of, labels, log_lines, open_saved, steps_of, waiter,
+  warnings,
 }
 import ./rules/advice { Option }
 import ./rules/clock
@@ -81,7 +82,7 @@ test "the clock runs on when a bug clears in an open bay that nobody is waiting 
   book_everyone_until(tab, "Monday 20:00")
   tab.click("Skip ahead")
   expect clock_of(tab) == "Tuesday 00:25"
-  expect tab.texts(css(".log li")).has("21:40 Bay 4 is clear of the bug.")
+  expect log_lines(tab).has("21:40 Bay 4 is clear of the bug.")
 }
 
 test "booking someone's risky card leaves the clock running, though they could then move safely" {

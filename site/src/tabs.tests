@@ -1,7 +1,6 @@
 // Two tabs share one shift, and each hears of the other's changes a moment late.
-import json
 import test_tabs { open_tab, wait }
-import ./page { clock_of, first_day, open_at }
+import ./page { clock_of, first_day, has_saved, open_at, store_journal }
 import ./rules/clock
 import ./rules/fixtures { time }
 import ./rules/journal { Decision }
@@ -11,7 +10,7 @@ with test_tabs
 test "a clock that's running in one tab doesn't carry its time into a shift begun in another" {
   tab = open_at(time(14))
   tab.click("Run")
-  tab.store(:local, "shift", json.encode(journal.set_day(:winter)), is_heard: false)
+  store_journal(tab, journal.set_day(:winter), is_heard: false)
   wait(300ms)
   tab.reload()
   expect clock_of(tab) == "Monday 08:00"
@@ -40,10 +39,10 @@ const elsewhere = [
 test "no control changes a shift that she hasn't seen, and the tab then catches up" {
   tab = open_at(time(8, 10), [closing])
   newer = elsewhere[each(0..elsewhere.size)]
-  tab.store(:local, "shift", json.encode(newer), is_heard: false)
+  store_journal(tab, newer, is_heard: false)
   tab.click(each("Run", "Skip ahead", "Undo", "Book option 1", "Close Bay 1", "Reopen Bay 8"))
   wait(1s)
-  expect tab.stored(:local, "shift") == json.encode(newer)
+  expect has_saved(tab, newer)
   expect clock_of(tab) == "Monday {clock.time_of_day(newer.now)}" and tab.is_visible("Run")
 }
 
@@ -51,8 +50,8 @@ test "any change from another tab stops this one's clock" {
   tab = open_at(time(8, 10), [closing])
   newer = elsewhere[each(0..elsewhere.size)]
   tab.click("Run")
-  tab.store(:local, "shift", json.encode(newer))
+  store_journal(tab, newer)
   expect tab.is_visible("Run")
   wait(1s)
-  expect tab.stored(:local, "shift") == json.encode(newer)
+  expect has_saved(tab, newer)
 }
