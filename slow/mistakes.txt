@@ -287,9 +287,6 @@ views/plan.stet: tokens lie off their beds
 views/plan.stet: a ward counts only its clean beds as empty
 - and bed.is_empty())
 + and bed.state == :clean)
-views/top_bar.stet: the shift's progress bar is half as long
-- 100.0 * clock
-+ 50.0 * clock
 
 [plan.tests]
 views/token.stet: a token has the wrong ward's color
@@ -365,12 +362,6 @@ views/words.stet: a chain that outlasts the shift is given as done
 selection.stet: the panel opens on someone who has no way in
 - picked() else first_with_way_in() else desk.shift.unplaced().first()
 + picked() else desk.shift.unplaced().first() else first_with_way_in()
-desk.stet: an order is saved over another tab's
-- if it != seen {
-+ if it.now != seen.now {
-desk.stet: undo leaves the clock running
--   @is_running = false\n  var earlier
-+   var earlier
 views/under_way.stet: every chain under way is given the first one's time
 - desk.shift.done_at(goal)
 + desk.shift.done_at(desk.shift.hospital.booked[0].goal)
@@ -380,9 +371,6 @@ views/under_way.stet: Call off always ends the first chain
 views/figures.stet: those with a chain booked aren't counted as waiting
 - desk.shift.waiting.size
 + desk.shift.unplaced().size
-desk.stet: skipping leaves the clock running
--   @is_running = false\n  go_to(ahead.now)
-+   go_to(ahead.now)
 
 [closing.tests]
 views/alerts.stet: any closed bay is said to be clear of the bug
@@ -394,9 +382,6 @@ views/plan.stet: a bay with a bug isn't drawn as one
 views/alerts.stet: a bay is said to be clear while it has the bug
 - and not desk.shift.has_bug(room) {
 + {
-views/option_card.stet: a card blames the wrong person for the risk
-- "Moving {move.patient.name()} could
-+ "Moving {option.moves[0].patient.name()} could
 
 [contacts.tests]
 views/patient_panel.stet: everyone's panel says that they're a contact
@@ -533,8 +518,25 @@ desk.stet: a decision that gives a way in leaves the clock running
 desk.stet: every decision stops the clock
 - @is_running and pace.stops_for_order
 + @is_running or pace.stops_for_order
+desk.stet: undo leaves the clock running
+-   @is_running = false\n  var earlier
++   var earlier
+desk.stet: skipping leaves the clock running
+-   @is_running = false\n  go_to(ahead.now)
++   go_to(ahead.now)
+views/top_bar.stet: the shift's progress bar is half as long
+- 100.0 * clock
++ 50.0 * clock
 
 [tabs.tests]
 desk.stet: the clock runs on after another tab's change
 - on.outside_change: pause()
 + on.outside_change: {}
+desk.stet: an order is saved over another tab's
+- if it != seen {
++ if it.now != seen.now {
+
+[risks.tests]
+views/option_card.stet: a card blames the wrong person for the risk
+- "Moving {move.patient.name()} could
++ "Moving {option.moves[0].patient.name()} could

@@ -1,7 +1,7 @@
-import test_tabs { css, open_tab, wait }
+import test_tabs { css, open_tab }
 import ./page {
-  about_bed, bed, clock_of, fits_the_screen, names_on_plan, open_at, open_saved, room_headings,
-  skip_to, storage_key,
+  about_bed, bed, clock_of, fits_the_screen, names_on_plan, open_saved, room_headings, skip_to,
+  storage_key,
 }
 import ./rules/fixtures
 import ./rules/journal { Decision, Journal }
@@ -17,21 +17,6 @@ test "the floor plan shows who is where, and what's empty" {
   expect about_bed(tab, "7B") == "7B: being cleaned, 30 min to go"
   expect about_bed(tab, "Iso 1") == "Iso 1: M30 · Any ward · Isolation room"
   expect about_bed(tab, "8A") == "8A: W33 · Cardiac · Same-sex bay · Expected to leave at 11:00"
-}
-
-test "the clock runs, pauses, and stops by itself when someone arrives" {
-  tab = open_tab("/")
-  wait(2s)
-  expect clock_of(tab) == "Monday 08:00"
-  tab.click("Run")
-  wait(900ms)
-  tab.click("Pause")
-  wait(2s)
-  expect clock_of(tab) == "Monday 08:20"
-  expect about_bed(tab, "7B") == "7B: being cleaned, 10 min to go"
-  tab.click("Run")
-  wait(30s)
-  expect clock_of(tab) == "Monday 09:50" and tab.is_visible("Run")
 }
 
 test "a late discharge keeps its bed until it happens, and a reload keeps the time" {
@@ -98,13 +83,4 @@ test "a token shows its patient's sex, specialty and need, and lies on their bed
   (token, tile) = (tab.bounding_box(css(".piece", text: "W35")), tab.bounding_box(bed("4B")))
   expect tile.x < token.x + token.width / 2.0 < tile.x + tile.width
   expect tile.y < token.y + token.height / 2.0 < tile.y + tile.height
-}
-
-test "the running clock stops at the end of the shift, with its bar full" {
-  tab = open_at(fixtures.time(33, 50))
-  tab.click("Run")
-  wait(2s)
-  tab.click("Look back")
-  expect clock_of(tab) == "Tuesday 10:00" and tab.is_disabled("Run")
-  expect tab.attribute(css(".progress"), "style") == "width: 100%;"
 }

@@ -1,11 +1,10 @@
 import test_tabs { css, open_tab, wait }
 import ./page {
-  about_bed, bed, book_everyone_until, booked_tags, cards, clock_of, costs_of, figure, first_day,
-  open_at, open_saved, proposed_tags, queue, skip_to, steps_of, steps_under_way, store_journal,
-  under_way, waiter,
+  about_bed, bed, booked_tags, cards, clock_of, costs_of, figure, open_at, proposed_tags, queue,
+  skip_to, steps_of, steps_under_way, under_way, waiter,
 }
 import ./rules/fixtures { booking, time }
-import ./rules/journal { Decision, Journal }
+import ./rules/journal { Decision }
 
 with test_tabs
 
@@ -50,15 +49,6 @@ test "a double click books one chain, and not the next patient's too" {
   expect queue(tab)[1] == "M42 Surgical · Same-sex bay Straight in 0 min"
 }
 
-test "picking a patient stops the clock" {
-  tab = open_tab("/")
-  tab.click("Run")
-  wait(500ms)
-  tab.click(waiter(42))
-  wait(5s)
-  expect clock_of(tab) == "Monday 08:10" and tab.is_visible("A bed for M42")
-}
-
 test "undo takes back a booking and the time since, even after a reload" {
   tab = open_tab("/")
   expect tab.is_disabled("Undo")
@@ -68,14 +58,6 @@ test "undo takes back a booking and the time since, even after a reload" {
   tab.click("Undo")
   expect clock_of(tab) == "Monday 08:00" and about_bed(tab, "1A") == "1A: empty and clean"
   expect tab.is_disabled("Undo")
-}
-
-test "two tabs share one shift, so a bed that one gives away is gone in the other" {
-  (first, second) = (open_tab("/"), open_tab("/"))
-  first.click(waiter(42))
-  second.click(waiter(42))
-  first.click("Book option 1")
-  expect about_bed(second, "3D").starts_with("3D: M42") and queue(second).size == 1
 }
 
 test "the plan draws whichever option she points at" {
@@ -148,46 +130,4 @@ test "a chain that would outlast the shift says so, before and after it's booked
   expect cards(tab) == ["Straight in Not this shift"]
   tab.click("Book option 1")
   expect under_way(tab) == ["For M41 Not this shift"]
-}
-
-test "the clock stops when a move partway through one chain opens a way in for someone else" {
-  // At 12:35, the chain for M43 gives Bay 3 to the women. It isn't done until 13:05.
-  tab = open_saved(Journal { scenario: :ordinary, seed: 20 })
-  book_everyone_until(tab, "Monday 12:20")
-  expect queue(tab)[1] == "M44 Cardiac · Same-sex bay No way in 0 min"
-  tab.click(each("Run", "Skip ahead"))
-  wait(5s)
-  expect clock_of(tab) == "Monday 12:35" and tab.is_visible("Book option 1")
-}
-
-test "skipping ahead leaves the clock stopped" {
-  tab = open_tab("/")
-  tab.click("Run")
-  tab.click("Skip ahead")
-  wait(2s)
-  expect clock_of(tab) == "Monday 09:50"
-}
-
-test "undo stops the clock" {
-  tab = open_tab("/")
-  tab.click("Book option 1")
-  tab.click("Run")
-  wait(500ms)
-  tab.click("Undo")
-  wait(2s)
-  expect clock_of(tab) == "Monday 08:00"
-}
-
-test "if another tab has just given the bed away, her order is refused and isn't saved" {
-  tab = open_tab("/")
-  tab.click(waiter(42))
-  expect steps_of(tab, 1) == ["1 M42 admit to 3D"]
-  rival = Decision { at: time(8), order: booking([(24, "3D")]) }
-  store_journal(tab, first_day(time(8), [rival]), is_heard: false)
-  tab.click("Book option 1")
-  expect tab.is_visible("Things have changed, so that can't be done now.")
-  tab.reload()
-  expect about_bed(tab, "3D").starts_with("3D: M24") and queue(tab).size == 2
-  tab.click("Undo")
-  expect about_bed(tab, "3D") == "3D: empty and clean" and tab.is_disabled("Undo")
 }

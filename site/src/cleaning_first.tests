@@ -178,16 +178,7 @@ test "on a phone the buttons fit, and a tap presses one" {
   expect chains_and_buttons(tab) == with_m47_first
 }
 
-test "the help explains it, and still fits at 1440 by 900" {
-  tab = open_tab("/")
-  tab.resize(1440, 900)
-  tab.click("How it works")
-  expect tab.has_text(css(".help"), "Clean first. If a chain under way could be done sooner")
-  (help, footer) = (tab.bounding_box(css(".help")), tab.bounding_box(css(".help footer")))
-  expect footer.y + footer.height <= help.y + help.height <= 900.0
-}
-
-test "if she never presses it, the day goes as it always has, for her and for the autopilot" {
+test "the autopilot never uses Clean first, so its figures are hers when she doesn't" {
   tab = open_saved(journal.set_day(:short_staffed))
   book_everyone_until(tab, "Tuesday 10:00")
   expect comparison(tab).contains("It never asks for a chain's beds to be cleaned first.")

@@ -1,5 +1,6 @@
+// Closing and reopening bays, and the alerts that suggest it.
 import test_tabs { css, open_tab }
-import ./page { bed, queue, skip_to, steps_of, suspected_bays, verdict, waiter, warnings }
+import ./page { bed, queue, skip_to, steps_of, suspected_bays, verdict, waiter }
 
 with test_tabs
 
@@ -30,7 +31,7 @@ test "with every empty bed shut away, the page says that there's no way in" {
     == "No chain that moves up to 3 others would free a bed. Reopening a bay might help."
 }
 
-test "a bug stops the clock, and so does its end if the bay was closed for it" {
+test "an alert offers to close a bay that has a bug, and to reopen it once it's clear" {
   tab = open_tab("/")
   skip_to(tab, "Monday 13:20")
   expect tab.has_text(css(".alerts"), "Suspected stomach bug in Bay 4.")
@@ -41,25 +42,6 @@ test "a bug stops the clock, and so does its end if the bay was closed for it" {
   expect tab.has_text(css(".alerts"), "Bay 4 is clear of the bug")
   tab.click("Reopen it")
   expect tab.count(css(".sign")) == 0
-}
-
-test "a chain that could spread the bug says so" {
-  tab = open_tab("/")
-  skip_to(tab, "Monday 15:10")
-  tab.click(waiter(44))
-  tab.click(bed("4B"))
-  expect steps_of(tab, 1) == ["1 W44 admit to 4B after a clean"]
-  expect warnings(tab)[0] == ["Moving W44 could spread the bug"]
-}
-
-test "a card names each person whose move is a risk" {
-  tab = open_tab("/")
-  skip_to(tab, "Monday 15:10")
-  tab.click(waiter(42))
-  tab.click(bed("4B"))
-  expect steps_of(tab, 1) == ["1 W28 4A → 7B", "2 M42 admit to 4B after a clean"]
-  expect tab.texts(css(".costs .danger"))
-    == ["Moving W28 could spread the bug", "Moving M42 could spread the bug"]
 }
 
 test "only a bay that has had the bug is drawn with it, or said to be clear of it" {

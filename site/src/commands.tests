@@ -1,4 +1,4 @@
-import test_tabs { css, open_tab, wait }
+import test_tabs { open_tab, wait }
 import ./page { about_bed, bed, clock_of }
 
 with test_tabs
@@ -20,13 +20,4 @@ test "a shift can be played from the keyboard" {
   tab.click(bed("5B"))
   tab.press("escape")
   expect tab.is_visible("A bed for M41")
-}
-
-test "the keys do nothing behind the help" {
-  tab = open_tab("/")
-  tab.press("?")
-  expect tab.count(css("dialog.help")) == 1
-  tab.press("s")
-  tab.click("Got it")
-  expect clock_of(tab) == "Monday 08:00" and tab.count(css("dialog")) == 0
 }

@@ -1,4 +1,4 @@
-import test_tabs { BrowserTab, css, open_tab, wait }
+import test_tabs { BrowserTab, css, open_tab }
 import ./page {
   Player, book_everyone_until, cards, clock_of, debrief_figure, debrief_figures, figure, has_saved,
   open_at, open_saved, queue, skip_to, text_of,
@@ -141,17 +141,4 @@ test "in whatever order she fills in the form, the shift has her last scenario a
   tab.click("Start")
   seed = her_number else journal.set_day(scenario).seed
   expect has_saved(tab, Journal { scenario, seed })
-}
-
-test "opening the form stops the clock, and canceling it keeps the shift" {
-  tab = open_tab("/")
-  tab.click("Book option 1")
-  tab.click("Run")
-  wait(500ms)
-  tab.click("New shift")
-  expect tab.has_text(css("dialog"), "Starting ends the shift that you're in.")
-  tab.click("Winter pressures")
-  wait(5s)
-  tab.click("Cancel")
-  expect clock_of(tab) == "Monday 08:10" and tab.is_visible("Under way")
 }

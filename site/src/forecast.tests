@@ -1,6 +1,6 @@
 import test_tabs { css, open_tab }
 import ./page {
-  bed, book_everyone_until, busy_day, card_forecasts, left_out, news, open_saved, score, skip_to,
+  bed, book_everyone_until, busy_day, card_forecasts, left_out, open_saved, score, skip_to,
   uncounted, verdict, waiter,
 }
 import ./rules/fixtures { time }
@@ -108,10 +108,9 @@ test "once the planned admissions have come, the forecast gives way to what happ
   expect tab.texts(css(".forecast li"))[1] == "W72 Cardiac, single Single 3"
 }
 
-test "the clock stops before bedtime, when a move can still make room for tomorrow" {
+test "before bedtime, a move can still make room for tomorrow" {
   tab = open_tab("/")
   book_everyone_until(tab, "Monday 20:00")
-  expect news(tab).contains("Move anyone for tomorrow now.")
   expect score(tab) == "2 of 4 would fit" and verdict(tab).contains("doesn't fit yet")
 
   // W28 has a surgical bed that she doesn't need, and W71 does.

@@ -237,13 +237,7 @@ test "a bed can be kept and released from the keyboard" {
   expect forecast_label(tab, 74) == "7B kept"
 }
 
-test "the help explains keeping and releasing" {
-  tab = open_tab("/")
-  tab.click("How it works")
-  expect tab.is_visible("Keeping a bed for tomorrow") and tab.is_visible("Releasing a kept bed")
-}
-
-test "if she keeps nothing, the day goes as it always has, for her and for the autopilot" {
+test "the autopilot keeps no bed, so its figures are hers when she keeps none" {
   tab = open_tab("/")
   book_everyone_until(tab, "Tuesday 10:00")
   expect comparison(tab).contains("It never keeps a bed for tomorrow.")

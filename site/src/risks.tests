@@ -1,6 +1,6 @@
 // The cards that are offered while a bug is suspected.
-import test_tabs { BrowserTab }
-import ./page { about_bed, cards, label_of, open_saved, skip_to, steps_of, waiter, warnings }
+import test_tabs { BrowserTab, css, open_tab }
+import ./page { about_bed, bed, cards, label_of, open_saved, skip_to, steps_of, waiter, warnings }
 import ./rules/journal { Journal }
 
 with test_tabs
@@ -46,4 +46,23 @@ test "if every chain is risky, it's still offered" {
   tab = cards_for(42, day: 42, time: "12:40")
   expect label_of(tab, 42) == "Straight in" and steps_of(tab, 1) == ["1 W42 admit to 2C"]
   expect warnings(tab) == [["Moving W42 could spread the bug"]]
+}
+
+test "a chain that could spread the bug says so" {
+  tab = open_tab("/")
+  skip_to(tab, "Monday 15:10")
+  tab.click(waiter(44))
+  tab.click(bed("4B"))
+  expect steps_of(tab, 1) == ["1 W44 admit to 4B after a clean"]
+  expect warnings(tab)[0] == ["Moving W44 could spread the bug"]
+}
+
+test "a card names each person whose move is a risk" {
+  tab = open_tab("/")
+  skip_to(tab, "Monday 15:10")
+  tab.click(waiter(42))
+  tab.click(bed("4B"))
+  expect steps_of(tab, 1) == ["1 W28 4A → 7B", "2 M42 admit to 4B after a clean"]
+  expect tab.texts(css(".costs .danger"))
+    == ["Moving W28 could spread the bug", "Moving M42 could spread the bug"]
 }

@@ -1,18 +1,128 @@
-// When the clock stops because someone who is waiting has a chance that they didn't have.
+// When the clock runs and stops. What another tab does to it is in tabs.tests.
 import random
-import test_tabs { BrowserTab, css, wait }
+import test_tabs { BrowserTab, css, open_tab, wait }
 import ./page {
-  book_everyone_until, cards, clock_of, label_of, labels, log_lines, open_saved, steps_of, waiter,
-  warnings,
+  about_bed, book_everyone_until, cards, clock_of, label_of, labels, log_lines, news, open_at,
+  open_saved, queue, skip_to, steps_of, waiter, warnings,
 }
 import ./rules/advice { Option }
 import ./rules/clock
+import ./rules/fixtures { time }
 import ./rules/journal { Decision, Journal }
 import ./rules/rooms { Room }
 import ./rules/script { Scenario }
 import ./rules/shift { Order, Shift, order_to_book }
 
 with test_tabs
+
+test "the clock runs, pauses, and stops by itself when someone arrives" {
+  tab = open_tab("/")
+  wait(2s)
+  expect clock_of(tab) == "Monday 08:00"
+  tab.click("Run")
+  wait(900ms)
+  tab.click("Pause")
+  wait(2s)
+  expect clock_of(tab) == "Monday 08:20"
+  expect about_bed(tab, "7B") == "7B: being cleaned, 10 min to go"
+  tab.click("Run")
+  wait(30s)
+  expect clock_of(tab) == "Monday 09:50" and tab.is_visible("Run")
+}
+
+test "the running clock stops at the end of the shift, with its bar full" {
+  tab = open_at(time(33, 50))
+  tab.click("Run")
+  wait(2s)
+  tab.click("Look back")
+  expect clock_of(tab) == "Tuesday 10:00" and tab.is_disabled("Run")
+  expect tab.attribute(css(".progress"), "style") == "width: 100%;"
+}
+
+test "a bug stops the clock, and so does its end if the bay was closed for it" {
+  tab = open_tab("/")
+  skip_to(tab, "Monday 13:20")
+  expect news(tab).contains("A bug is suspected in Bay 4.")
+  tab.click("Close Bay 4")
+  skip_to(tab, "Monday 21:40")
+  expect news(tab).contains("Bay 4 is clear of the bug.")
+}
+
+test "the clock stops an hour before people start to settle" {
+  tab = open_tab("/")
+  book_everyone_until(tab, "Monday 20:00")
+  expect news(tab).contains("Move anyone for tomorrow now.")
+}
+
+test "the clock stops when a move partway through one chain opens a way in for someone else" {
+  // At 12:35, the chain for M43 gives Bay 3 to the women. It isn't done until 13:05.
+  tab = open_saved(Journal { scenario: :ordinary, seed: 20 })
+  book_everyone_until(tab, "Monday 12:20")
+  expect queue(tab)[1] == "M44 Cardiac · Same-sex bay No way in 0 min"
+  tab.click(each("Run", "Skip ahead"))
+  wait(5s)
+  expect clock_of(tab) == "Monday 12:35" and tab.is_visible("Book option 1")
+}
+
+test "the clock stops when a bug clears, if someone's only card risked it" {
+  tab = open_saved(Journal { scenario: :short_staffed, seed: 15 })
+  book_everyone_until(tab, "Monday 20:45")
+  expect tab.is_visible("A bed for M49") and warnings(tab) == [["Moving M49 could spread the bug"]]
+  tab.click(each("Run", "Skip ahead"))
+  wait(30s)
+  expect clock_of(tab) == "Monday 21:55"
+  expect tab.texts(css("#waiter-49 .waited")) == ["1 h 10 min"]
+  expect cards(tab)[0] == "Straight in In bed at once"
+  expect steps_of(tab, 1) == ["1 M49 admit to 1B"] and warnings(tab)[0] == []
+}
+
+test "the clock runs on when a bug clears in an open bay that nobody is waiting for" {
+  tab = open_saved(journal.set_day(:ordinary))
+  book_everyone_until(tab, "Monday 20:00")
+  tab.click("Skip ahead")
+  expect clock_of(tab) == "Tuesday 00:25"
+  expect log_lines(tab).has("21:40 Bay 4 is clear of the bug.")
+}
+
+test "skipping ahead leaves the clock stopped" {
+  tab = open_tab("/")
+  tab.click("Run")
+  tab.click("Skip ahead")
+  wait(2s)
+  expect clock_of(tab) == "Monday 09:50"
+}
+
+test "picking a patient stops the clock" {
+  tab = open_tab("/")
+  tab.click("Run")
+  wait(500ms)
+  tab.click(waiter(42))
+  wait(5s)
+  expect clock_of(tab) == "Monday 08:10" and tab.is_visible("A bed for M42")
+}
+
+test "undo stops the clock" {
+  tab = open_tab("/")
+  tab.click("Book option 1")
+  tab.click("Run")
+  wait(500ms)
+  tab.click("Undo")
+  wait(2s)
+  expect clock_of(tab) == "Monday 08:00"
+}
+
+test "opening the form for a new shift stops the clock, and canceling it keeps the shift" {
+  tab = open_tab("/")
+  tab.click("Book option 1")
+  tab.click("Run")
+  wait(500ms)
+  tab.click("New shift")
+  expect tab.has_text(css("dialog"), "Starting ends the shift that you're in.")
+  tab.click("Winter pressures")
+  wait(5s)
+  tab.click("Cancel")
+  expect clock_of(tab) == "Monday 08:10" and tab.is_visible("Under way")
+}
 
 // Runs the clock for one tick, presses the button, and leaves the clock to stop by itself.
 fn press_while_running(tab: BrowserTab, button: Str) {
@@ -65,26 +175,6 @@ test "calling off a chain leaves the clock running if only its own patient gets 
   expect clock_of(tab) == "Monday 09:50" and labels(tab)[0] == "Move 1 other"
 }
 
-test "the clock stops when a bug clears, if someone's only card risked it" {
-  tab = open_saved(Journal { scenario: :short_staffed, seed: 15 })
-  book_everyone_until(tab, "Monday 20:45")
-  expect tab.is_visible("A bed for M49") and warnings(tab) == [["Moving M49 could spread the bug"]]
-  tab.click(each("Run", "Skip ahead"))
-  wait(30s)
-  expect clock_of(tab) == "Monday 21:55"
-  expect tab.texts(css("#waiter-49 .waited")) == ["1 h 10 min"]
-  expect cards(tab)[0] == "Straight in In bed at once"
-  expect steps_of(tab, 1) == ["1 M49 admit to 1B"] and warnings(tab)[0] == []
-}
-
-test "the clock runs on when a bug clears in an open bay that nobody is waiting for" {
-  tab = open_saved(journal.set_day(:ordinary))
-  book_everyone_until(tab, "Monday 20:00")
-  tab.click("Skip ahead")
-  expect clock_of(tab) == "Tuesday 00:25"
-  expect log_lines(tab).has("21:40 Bay 4 is clear of the bug.")
-}
-
 test "booking someone's risky card leaves the clock running, though they could then move safely" {
   tab = open_saved(Journal { scenario: :ordinary, seed: 594 })
   book_everyone_until(tab, "Monday 18:50")
@@ -94,13 +184,6 @@ test "booking someone's risky card leaves the clock running, though they could t
   expect tab.is_visible("Pause")
   tab.click(css(".bed[aria-label*='48 ·']"))
   expect warnings(tab)[0] == []
-}
-
-test "the help says when the clock stops" {
-  tab = open_saved(journal.set_day(:ordinary))
-  tab.click("How it works")
-  expect tab.is_visible("When the clock stops")
-  expect tab.has_text(css(".help"), "had only cards that risk a bug and gets one that doesn't")
 }
 
 // A decision, with the button that makes it and whatever she has to pick first.

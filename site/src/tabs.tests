@@ -1,11 +1,35 @@
 // Two tabs share one shift, and each hears of the other's changes a moment late.
 import test_tabs { open_tab, wait }
-import ./page { clock_of, first_day, has_saved, open_at, store_journal }
+import ./page {
+  about_bed, clock_of, first_day, has_saved, open_at, queue, steps_of, store_journal, waiter,
+}
 import ./rules/clock
-import ./rules/fixtures { time }
+import ./rules/fixtures { booking, time }
 import ./rules/journal { Decision }
 
 with test_tabs
+
+test "two tabs share one shift, so a bed that one gives away is gone in the other" {
+  (first, second) = (open_tab("/"), open_tab("/"))
+  first.click(waiter(42))
+  second.click(waiter(42))
+  first.click("Book option 1")
+  expect about_bed(second, "3D").starts_with("3D: M42") and queue(second).size == 1
+}
+
+test "if another tab has just given the bed away, her order is refused and isn't saved" {
+  tab = open_tab("/")
+  tab.click(waiter(42))
+  expect steps_of(tab, 1) == ["1 M42 admit to 3D"]
+  rival = Decision { at: time(8), order: booking([(24, "3D")]) }
+  store_journal(tab, first_day(time(8), [rival]), is_heard: false)
+  tab.click("Book option 1")
+  expect tab.is_visible("Things have changed, so that can't be done now.")
+  tab.reload()
+  expect about_bed(tab, "3D").starts_with("3D: M24") and queue(tab).size == 2
+  tab.click("Undo")
+  expect about_bed(tab, "3D") == "3D: empty and clean" and tab.is_disabled("Undo")
+}
 
 test "a clock that's running in one tab doesn't carry its time into a shift begun in another" {
   tab = open_at(time(14))
