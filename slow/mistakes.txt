@@ -277,17 +277,6 @@ rules/script.stet: the forecast knows about emergencies that are to come
 - it.is_planned and it.at
 + it.at
 
-[app.tests]
-views/token.stet: an isolated patient has the badge of a single room
-- <PrivacyIcon kind={patient.needs}/>
-+ <PrivacyIcon kind={:single}/>
-views/plan.stet: tokens lie off their beds
-- style.top="{spot.y}%"
-+ style.top="{spot.x}%"
-views/plan.stet: a ward counts only its clean beds as empty
-- and bed.is_empty())
-+ and bed.state == :clean)
-
 [plan.tests]
 views/token.stet: a token has the wrong ward's color
 - data-ward={patient.specialty}
@@ -325,6 +314,21 @@ views/arrows.stet: a booked chain has no arrows
 views/forecast.stet: a discharge is counted as late at its expected time
 - time < desk.shift.now
 + time <= desk.shift.now
+views/token.stet: an isolated patient has the badge of a single room
+- <PrivacyIcon kind={patient.needs}/>
++ <PrivacyIcon kind={:single}/>
+views/plan.stet: tokens lie off their beds
+- style.top="{spot.y}%"
++ style.top="{spot.x}%"
+views/plan.stet: a ward counts only its clean beds as empty
+- and bed.is_empty())
++ and bed.state == :clean)
+views/bed_tile.stet: every dirty bed has a cleaner
+- desk.shift.being_cleaned().has(id)
++ bed.state is :dirty(_)
+views/arrows.stet: arrows point backward
+- layout.arrow(desk.shift.hospital.beds[from], desk.shift.hospital.beds[move.to])
++ layout.arrow(desk.shift.hospital.beds[move.to], desk.shift.hospital.beds[from])
 
 [beds.tests]
 views/words.stet: a bay is said to be the other sex's
@@ -347,21 +351,12 @@ views/bed_tile.stet: a deep clean is shown as half an hour
 views/option_card.stet: a card names the wrong kind of room
 - room.kind == :isolation
 + room.kind == :single
-views/bed_tile.stet: every dirty bed has a cleaner
-- desk.shift.being_cleaned().has(id)
-+ bed.state is :dirty(_)
-views/arrows.stet: arrows point backward
-- layout.arrow(desk.shift.hospital.beds[from], desk.shift.hospital.beds[move.to])
-+ layout.arrow(desk.shift.hospital.beds[move.to], desk.shift.hospital.beds[from])
 views/option_card.stet: every card books the first chain
 - { selection.book(option) }
 + { selection.book(selection.options[0]) }
 views/words.stet: a chain that outlasts the shift is given as done
 - return "Not this shift"
 + return "In bed at once"
-selection.stet: the panel opens on someone who has no way in
-- picked() else first_with_way_in() else desk.shift.unplaced().first()
-+ picked() else desk.shift.unplaced().first() else first_with_way_in()
 views/under_way.stet: every chain under way is given the first one's time
 - desk.shift.done_at(goal)
 + desk.shift.done_at(desk.shift.hospital.booked[0].goal)
@@ -388,19 +383,13 @@ views/patient_panel.stet: everyone's panel says that they're a contact
 - it.contacts.has(patient.id)
 + not it.contacts.is_empty()
 
-[phone.tests]
+[layout.tests]
 views/token.css: a sleeper's badge sticks out over the bed's note on a phone
 - .asleep { bottom:
 + .asleep { right: -30%; bottom:
 views/debrief.css: the debrief's labels don't wrap on a phone
 - white-space: normal
 + white-space: nowrap
-views/patient_panel.css: a picked patient's heading is left behind the top bar
-- scroll-margin-top: 8rem
-+ scroll-margin-top: 6rem
-views/patient_panel.stet: a pick leaves the first card below the screen
--   Window.scroll_into_view("panel-answer")\n
-+ \n
 
 [figures.tests]
 views/chart.stet: the chart doesn't grow with the empty beds
@@ -461,9 +450,6 @@ views/debrief.stet: moves and risky moves change places
 views/debrief.stet: Play this day again starts an ordinary day
 - desk.start(desk.scenario, desk.seed)
 + desk.start(:ordinary, desk.seed)
-views/new_shift.stet: the form ignores the day number
-- desk.start(@scenario, @seed else return)
-+ desk.start(@scenario, journal.set_day(@scenario).seed)
 
 [log.tests]
 views/log.stet: a chain that's called off blames the wrong cause
@@ -507,9 +493,9 @@ views/patient_panel.stet: she's told to move people at night
 views/patient_panel.stet: she's told to make room when everyone fits
 - desk.planned_fit < desk.places.size
 + desk.planned_fit <= desk.places.size
-views/patient_panel.stet: someone who is settled can be marked again
-- can_settle() and not patient.is_settled
-+ can_settle()
+selection.stet: the panel opens on someone who has no way in
+- picked() else first_with_way_in() else desk.shift.unplaced().first()
++ picked() else desk.shift.unplaced().first() else first_with_way_in()
 
 [stopping.tests]
 desk.stet: a decision that gives a way in leaves the clock running
@@ -540,3 +526,21 @@ desk.stet: an order is saved over another tab's
 views/option_card.stet: a card blames the wrong person for the risk
 - "Moving {move.patient.name()} could
 + "Moving {option.moves[0].patient.name()} could
+
+[scrolling.tests]
+views/patient_panel.css: a picked patient's heading is left behind the top bar
+- scroll-margin-top: 8rem
++ scroll-margin-top: 6rem
+views/patient_panel.stet: a pick leaves the first card below the screen
+-   Window.scroll_into_view("panel-answer")\n
++ \n
+
+[settling.tests]
+views/patient_panel.stet: someone who is settled can be marked again
+- can_settle() and not patient.is_settled
++ can_settle()
+
+[new_shift.tests]
+views/new_shift.stet: the form ignores the day number
+- desk.start(@scenario, @seed else return)
++ desk.start(@scenario, journal.set_day(@scenario).seed)

@@ -1,7 +1,8 @@
-import test_tabs { css, open_tab, wait }
+// The cards, booking one, and calling off its chain.
+import test_tabs { open_tab, wait }
 import ./page {
-  about_bed, bed, booked_tags, cards, clock_of, costs_of, figure, open_at, proposed_tags, queue,
-  skip_to, steps_of, steps_under_way, under_way, waiter,
+  about_bed, booked_tags, cards, clock_of, costs_of, figure, open_at, queue, steps_of,
+  steps_under_way, under_way, waiter,
 }
 import ./rules/fixtures { booking, time }
 import ./rules/journal { Decision }
@@ -49,36 +50,6 @@ test "a double click books one chain, and not the next patient's too" {
   expect queue(tab)[1] == "M42 Surgical · Same-sex bay Straight in 0 min"
 }
 
-test "undo takes back a booking and the time since, even after a reload" {
-  tab = open_tab("/")
-  expect tab.is_disabled("Undo")
-  tab.click("Book option 1")
-  skip_to(tab, "Monday 09:50")
-  tab.reload()
-  tab.click("Undo")
-  expect clock_of(tab) == "Monday 08:00" and about_bed(tab, "1A") == "1A: empty and clean"
-  expect tab.is_disabled("Undo")
-}
-
-test "the plan draws whichever option she points at" {
-  tab = open_tab("/")
-  expect proposed_tags(tab) == ["1 M39", "2 W13", "3 M41"]
-  expect tab.count(css(".proposed .line")) == 2
-  tab.hover(css(".option:nth-child(2) h3"))
-  expect proposed_tags(tab) == ["1 M24", "2 W14", "3 W17", "4 M41"]
-  expect tab.count(css(".proposed .line")) == 3
-}
-
-test "an arrow runs from the bed that's left to the bed that's tagged" {
-  tab = open_tab("/")
-
-  // The pillow of 7A is at (25.9, 79.9), and that of 1A is at (6.2, 12.3).
-  expect tab.attribute(css(".proposed .line:nth-of-type(2)"), "d")
-    == "M 24.1 77.2 Q 5.3 49.3 6.1 17.1"
-  expect tab.attribute(css(".tag.proposed", text: "1 M39"), "style")
-    == tab.attribute(bed("1A"), "style")
-}
-
 test "a chain holds its beds until it's called off, and the moves already made stay made" {
   tab = open_tab("/")
   tab.click("Book option 1")
@@ -107,21 +78,6 @@ test "a chain owns up to giving away a room that isn't needed" {
   tab.click("Book option 1")
   expect steps_of(tab, 3)[1] == "2 M42 admit to Single 2 after a clean"
   expect costs_of(tab, 3) == ["M42 doesn't need a single room"]
-}
-
-test "with three dirty beds and two cleaners, one bed has to wait" {
-  tab = open_tab("/")
-  tab.click("Book option 2")
-  expect about_bed(tab, "Single 2").starts_with("Single 2: being cleaned")
-  expect about_bed(tab, "1B") == "1B: being cleaned, 30 min to go"
-  expect about_bed(tab, "7B") == "7B: waiting for a cleaner, 30 min of work"
-}
-
-test "the panel opens on the first in the queue that she can help" {
-  tab = open_tab("/")
-  for bay in [1, 7] { tab.click("Close Bay {bay}") }
-  expect queue(tab)[0] == "M41 Any ward · Isolation room No way in 0 min"
-  expect tab.is_visible("A bed for M42")
 }
 
 test "a chain that would outlast the shift says so, before and after it's booked" {

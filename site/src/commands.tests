@@ -1,3 +1,4 @@
+// The keyboard shortcuts.
 import test_tabs { open_tab, wait }
 import ./page { about_bed, bed, clock_of }
 

@@ -1,4 +1,4 @@
-// On the first day, a bug is suspected in Bay 4 from 13:20 until 21:40.
+// Contacts of a bug. On the opening day, one is suspected in Bay 4 from 13:20 until 21:40.
 import test_tabs { BrowserTab, css, open_tab }
 import ./page { bed, figure, log_lines, open_at, open_saved, skip_to, suspected_bays, warnings }
 import ./rules/fixtures { booking, time }

@@ -1,11 +1,11 @@
+// The end of the shift, and the comparison with the autopilot.
 import test_tabs { BrowserTab, css, open_tab }
 import ./page {
-  Player, book_everyone_until, cards, clock_of, debrief_figure, debrief_figures, figure, has_saved,
-  open_at, open_saved, queue, skip_to, text_of,
+  Player, book_everyone_until, cards, clock_of, debrief_figure, debrief_figures, has_saved, open_at,
+  open_saved, skip_to, text_of,
 }
 import ./rules/fixtures { booking, time }
 import ./rules/journal { Decision, Journal }
-import ./rules/script { Scenario }
 
 with test_tabs
 
@@ -88,57 +88,4 @@ test "after the shift she can look back and undo, but not give orders" {
   tab.press("escape")
   tab.click("Undo")
   expect clock_of(tab) == "Monday 08:00" and tab.is_visible("Close Bay 1")
-}
-
-test "a new shift needs a day number, and the same number gives the same day" {
-  tab = open_tab("/")
-  first_day = queue(tab)
-  tab.click("New shift")
-  tab.click("One cleaner")
-  expect tab.value("Day number") == "475"
-  tab.type("Day number", "")
-  expect tab.is_disabled("Start")
-  tab.click("Random day")
-  tab.click("Start")
-  expect figure(tab, "Cleaners") == "1 1 busy"
-
-  tab.click("New shift")
-  tab.click("An ordinary Monday")
-  tab.type("Day number", "662")
-  tab.click("Start")
-  expect queue(tab) == first_day
-}
-
-test "a day number that she has typed stays when she then picks a scenario" {
-  tab = open_tab("/")
-  tab.click("New shift")
-  tab.type("Day number", "1234")
-  tab.click("Winter pressures")
-  expect tab.value("Day number") == "1234"
-}
-
-test "in whatever order she fills in the form, the shift has her last scenario and her last number" {
-  tab = open_tab("/")
-  tab.click("New shift")
-  var scenario = Scenario.ordinary, her_number: Int? = none
-  for _ in 0..3 {
-    match each("type", "roll", "pick") {
-      "type" => {
-        tab.type("Day number", "1234")
-        her_number = 1234
-      }
-      "roll" => {
-        tab.click("Random day")
-        her_number = tab.value("Day number").to_int()
-      }
-      else => {
-        scenario = if scenario == :winter { :short_staffed } else { :winter }
-        tab.click(scenario.label)
-      }
-    }
-  }
-
-  tab.click("Start")
-  seed = her_number else journal.set_day(scenario).seed
-  expect has_saved(tab, Journal { scenario, seed })
 }

@@ -1,3 +1,4 @@
+// The running figures, the table of waits and the chart.
 import test_tabs { BrowserTab, css, open_tab }
 import ./page { figure, figures, open_at, open_saved, skip_to, waits }
 import ./rules/fixtures { time }

@@ -1,3 +1,4 @@
+// The forecast for tomorrow's planned admissions.
 import test_tabs { css, open_tab }
 import ./page {
   bed, book_everyone_until, busy_day, card_forecasts, left_out, open_saved, score, skip_to,

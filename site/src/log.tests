@@ -1,3 +1,4 @@
+// The log, and the news in the top bar.
 import test_tabs { open_tab }
 import ./page { bed, figure, log_lines, news, open_at, skip_to, waiter }
 import ./rules/fixtures { booking, time }

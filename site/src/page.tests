@@ -1,4 +1,4 @@
-// What the page tests share. Most play the first day, whose floor starts like this. A letter
+// What the page tests share. Most play the opening day, whose floor starts like this. A letter
 // after a name is a specialty, and a need for a single room or for isolation is in brackets.
 //
 //   1A empty   1B M24     2A W25 m   2B W31     Single 1  M32 m (single)
@@ -41,13 +41,13 @@ pub fn open_saved(saved: Journal, has_touch_screen: Bool = false) -> BrowserTab 
   tab
 }
 
-// The first day at any time, even one at which the clock wouldn't stop.
-pub fn first_day(now: Minute, decisions: [Decision]) -> Journal {
+// The opening day at any time, even one at which the clock wouldn't stop.
+pub fn opening_day(now: Minute, decisions: [Decision]) -> Journal {
   Journal { ..journal.set_day(:ordinary), decisions, now }
 }
 
 pub fn open_at(now: Minute, decisions: [Decision] = []) -> BrowserTab {
-  open_saved(first_day(now, decisions))
+  open_saved(opening_day(now, decisions))
 }
 
 // A day on which whoever can be is given a chain, every two hours.

@@ -1,7 +1,8 @@
+// Whom the panel is about, and what it says when it has no cards.
 import test_tabs { BrowserTab, css, open_tab }
 import ./page {
-  bed, book_everyone, book_everyone_until, cards, label_of, open_at, open_saved, uncounted, verdict,
-  waiter,
+  bed, book_everyone, book_everyone_until, cards, label_of, open_at, open_saved, queue, uncounted,
+  verdict, waiter,
 }
 import ./rules/advice
 import ./rules/clock
@@ -18,6 +19,13 @@ const after_a_discharge = "There may be one after a discharge."
 const no_discharge = "Nobody else is expected to go home. Moving someone yourself might help."
 
 fn advice_on(tab: BrowserTab) -> List<Text> { tab.texts(css(".empty-beds, .verdict")) }
+
+test "the panel opens on the first in the queue that she can help" {
+  tab = open_tab("/")
+  for bay in [1, 7] { tab.click("Close Bay {bay}") }
+  expect queue(tab)[0] == "M41 Any ward · Isolation room No way in 0 min"
+  expect tab.is_visible("A bed for M42")
+}
 
 test "with no way in, the panel says how many beds are empty and what might help" {
   tab = open_tab("/")
@@ -134,11 +142,4 @@ test "she's only told to make room while there's too little, and people can be m
   tab.click("Skip ahead")
   book_everyone(tab)
   expect tab.is_visible("Nobody needs a chain") and advice_on(tab) == []
-}
-
-test "someone can only be marked as settled once" {
-  tab = open_at(time(18))
-  tab.click(bed("Single 2"))
-  tab.click("Mark as settled for the night")
-  expect tab.is_visible("W14 in Single 2") and not tab.is_visible("Mark as settled for the night")
 }

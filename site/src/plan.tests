@@ -1,13 +1,36 @@
+// What the floor plan draws.
 import test_tabs { css, open_tab }
 import ./page {
-  about_bed, bed, booked_tags, busy_day, names_on_plan, open_at, open_saved, picked_bed_count,
-  picked_in_lists, room_headings, uncounted, waiter,
+  about_bed, bed, booked_tags, busy_day, clock_of, names_on_plan, open_at, open_saved,
+  picked_bed_count, picked_in_lists, proposed_tags, room_headings, skip_to, uncounted, waiter,
 }
 import ./rules/fixtures { booking, time }
 import ./rules/journal { Decision }
 import ./rules/script { Scenario }
 
 with test_tabs
+
+test "the floor plan shows who is where, and what's empty" {
+  tab = open_tab("/")
+  expect tab.texts(css(".ward h2")) == ["Medical 3 empty", "Surgical 1 empty", "Cardiac 1 empty"]
+  expect room_headings(tab)[..3] == ["Bay 1 men", "Bay 2 women", "Single 1"]
+  expect names_on_plan(tab).size == 25
+  expect about_bed(tab, "1A") == "1A: empty and clean"
+  expect about_bed(tab, "7B") == "7B: being cleaned, 30 min to go"
+  expect about_bed(tab, "Iso 1") == "Iso 1: M30 · Any ward · Isolation room"
+  expect about_bed(tab, "8A") == "8A: W33 · Cardiac · Same-sex bay · Expected to leave at 11:00"
+}
+
+test "a token shows its patient's sex, specialty and need, and lies on their bed" {
+  tab = open_tab("/")
+  expect tab.texts(css(".piece [data-sex=male][data-ward=cardiac]")) == ["M23"]
+  expect tab.texts(css(".piece:has(.isolation)")) == ["M30"]
+  expect tab.texts(css(".piece:has(.need)")) == ["W17", "M23", "M30", "M32"]
+
+  (token, tile) = (tab.bounding_box(css(".piece", text: "W35")), tab.bounding_box(bed("4B")))
+  expect tile.x < token.x + token.width / 2.0 < tile.x + tile.width
+  expect tile.y < token.y + token.height / 2.0 < tile.y + tile.height
+}
 
 test "on any day, the plan draws each bed, patient and booked move as the rules have them" {
   set_time_limit(120s)
@@ -38,6 +61,43 @@ test "on any day, the plan draws each bed, patient and booked move as the rules 
 
   expect booked_tags(tab) == hospital.booked.map(it => "for {it.patient.name()}")
   expect tab.count(css(".booked .line")) == hospital.booked.count(it => it.from is not none)
+}
+
+test "the plan draws whichever option she points at" {
+  tab = open_tab("/")
+  expect proposed_tags(tab) == ["1 M39", "2 W13", "3 M41"]
+  expect tab.count(css(".proposed .line")) == 2
+  tab.hover(css(".option:nth-child(2) h3"))
+  expect proposed_tags(tab) == ["1 M24", "2 W14", "3 W17", "4 M41"]
+  expect tab.count(css(".proposed .line")) == 3
+}
+
+test "an arrow runs from the bed that's left to the bed that's tagged" {
+  tab = open_tab("/")
+
+  // The pillow of 7A is at (25.9, 79.9), and that of 1A is at (6.2, 12.3).
+  expect tab.attribute(css(".proposed .line:nth-of-type(2)"), "d")
+    == "M 24.1 77.2 Q 5.3 49.3 6.1 17.1"
+  expect tab.attribute(css(".tag.proposed", text: "1 M39"), "style")
+    == tab.attribute(bed("1A"), "style")
+}
+
+test "with three dirty beds and two cleaners, one bed has to wait" {
+  tab = open_tab("/")
+  tab.click("Book option 2")
+  expect about_bed(tab, "Single 2").starts_with("Single 2: being cleaned")
+  expect about_bed(tab, "1B") == "1B: being cleaned, 30 min to go"
+  expect about_bed(tab, "7B") == "7B: waiting for a cleaner, 30 min of work"
+}
+
+test "a late discharge keeps its bed until it happens, and a reload keeps the time" {
+  tab = open_tab("/")
+  skip_to(tab, "Monday 12:05")
+  tab.reload()
+  expect tab.texts(bed("8A")) == ["8A Late 11:00"] and tab.texts(bed("Single 1")) == ["Home 13:30"]
+  tab.click("Skip ahead")
+  expect clock_of(tab) == "Monday 13:05"
+  expect about_bed(tab, "8A") == "8A: being cleaned, 30 min to go"
 }
 
 test "a discharge is late only once its time has passed" {

@@ -1,7 +1,7 @@
 // Two tabs share one shift, and each hears of the other's changes a moment late.
 import test_tabs { open_tab, wait }
 import ./page {
-  about_bed, clock_of, first_day, has_saved, open_at, queue, steps_of, store_journal, waiter,
+  about_bed, clock_of, has_saved, open_at, opening_day, queue, steps_of, store_journal, waiter,
 }
 import ./rules/clock
 import ./rules/fixtures { booking, time }
@@ -22,7 +22,7 @@ test "if another tab has just given the bed away, her order is refused and isn't
   tab.click(waiter(42))
   expect steps_of(tab, 1) == ["1 M42 admit to 3D"]
   rival = Decision { at: time(8), order: booking([(24, "3D")]) }
-  store_journal(tab, first_day(time(8), [rival]), is_heard: false)
+  store_journal(tab, opening_day(time(8), [rival]), is_heard: false)
   tab.click("Book option 1")
   expect tab.is_visible("Things have changed, so that can't be done now.")
   tab.reload()
@@ -54,9 +54,9 @@ const closing = Decision { at: time(8), order: :close(:bay_8) }
 
 // What another tab might make of a shift that has that one decision, and has got to 08:10.
 const elsewhere = [
-  first_day(time(8), []),
-  first_day(time(14), [closing]),
-  first_day(time(8, 10), [closing, Decision { at: time(8, 10), order: :close(:bay_2) }]),
+  opening_day(time(8), []),
+  opening_day(time(14), [closing]),
+  opening_day(time(8, 10), [closing, Decision { at: time(8, 10), order: :close(:bay_2) }]),
   journal.set_day(:winter),
 ]
 
