@@ -1,7 +1,7 @@
 // What each empty bed says, and picking people and beds on the plan.
 import test_tabs { open_tab }
 import ./page {
-  about_bed, bed, cards, clock_of, open_at, picked_bed_count, steps_of, verdict, waiter,
+  about_bed, bed, cards, clock_of, open_at, picked_bed_count, skip_to, steps_of, verdict, waiter,
 }
 import ./rules/fixtures { booking, time }
 import ./rules/journal { Decision }
@@ -51,6 +51,14 @@ test "picking a bed that won't do says so, and can be taken back" {
   expect verdict(tab) == "1A won't do for M42. Wrong ward."
   tab.click("Any bed")
   expect steps_of(tab, 1) == ["1 M42 admit to 3D"]
+}
+
+test "a man is told that a bed he could otherwise have is in a women's bay" {
+  tab = open_tab("/")
+  skip_to(tab, "Monday 13:05")
+  tab.click(waiter(46))
+  tab.click(bed("8A"))
+  expect verdict(tab) == "8A won't do for M46. Women's bay."
 }
 
 test "picking someone twice goes back to the queue, and so does the clock moving on" {

@@ -73,6 +73,15 @@ test "each chain under way has its own time, and is called off by its own button
   expect under_way(tab) == ["For M41 In bed at 09:00"]
 }
 
+test "a double click calls off one chain, and not the one that takes its place" {
+  tab = open_tab("/")
+  tab.resize(1440, 900)
+  tab.click("Book option 1")
+  tab.click("Book option 2")
+  tab.double_click("Call off the chain for M41")
+  expect under_way(tab) == ["For M42 In bed at 08:30"]
+}
+
 test "a chain owns up to giving away a room that isn't needed" {
   tab = open_tab("/")
   tab.click("Book option 1")

@@ -1,8 +1,11 @@
 // Closing and reopening bays, and the alerts that suggest it.
-import test_tabs { css, open_tab }
-import ./page { bed, queue, skip_to, steps_of, suspected_bays, verdict, waiter }
+import test_tabs { BrowserTab, css, open_tab }
+import ./page { bed, open_saved, queue, skip_to, steps_of, suspected_bays, verdict, waiter }
+import ./rules/journal
 
 with test_tabs
+
+fn alerts(tab: BrowserTab) -> List<Text> { tab.texts(css(".alerts strong")) }
 
 test "a closed bay drops out of the proposals until it's reopened" {
   tab = open_tab("/")
@@ -37,7 +40,7 @@ test "an alert offers to close a bay that has a bug, and to reopen it once it's 
   expect tab.has_text(css(".alerts"), "Suspected stomach bug in Bay 4.")
   tab.click("Close it")
   expect tab.texts(css(".sign")) == ["Bug Closed"] and not tab.is_visible("Close it")
-  expect tab.count(css(".alerts strong")) == 0
+  expect alerts(tab) == []
   skip_to(tab, "Monday 21:40")
   expect tab.has_text(css(".alerts"), "Bay 4 is clear of the bug")
   tab.click("Reopen it")
@@ -50,5 +53,15 @@ test "only a bay that has had the bug is drawn with it, or said to be clear of i
   skip_to(tab, "Monday 13:20")
   expect suspected_bays(tab) == ["Bay 4 women"]
   expect tab.texts(css(".room.closed h3")) == ["Bay 1 men"]
-  expect tab.texts(css(".alerts strong")) == ["Suspected stomach bug in Bay 4."]
+  expect alerts(tab) == ["Suspected stomach bug in Bay 4."]
+}
+
+test "a double click answers one alert, and not the one that takes its place" {
+  tab = open_saved(journal.set_day(:winter))
+  tab.resize(1440, 900)
+  skip_to(tab, "Monday 12:15")
+  expect alerts(tab) == ["Suspected stomach bug in Bay 1.", "Suspected stomach bug in Bay 7."]
+  tab.double_click(css(".alerts > :first-child button"))
+  expect tab.is_visible("Reopen Bay 1") and tab.is_visible("Close Bay 7")
+  expect alerts(tab) == ["Suspected stomach bug in Bay 7."]
 }

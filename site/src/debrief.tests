@@ -89,3 +89,19 @@ test "after the shift she can look back and undo, but not give orders" {
   tab.click("Undo")
   expect clock_of(tab) == "Monday 08:00" and tab.is_visible("Close Bay 1")
 }
+
+test "the debrief leads on to another day, with no warning that a shift would be lost" {
+  tab = open_tab("/")
+  tab.click("Book option 1")
+  tab.click("New shift")
+  warning = "Starting ends the shift that you're in."
+  expect tab.is_visible(warning)
+  tab.click("Cancel")
+  skip_to(tab, "Tuesday 10:00")
+  tab.click("Look back")
+  expect tab.is_visible("The shift is over")
+  tab.click("See the debrief")
+  tab.click("Another day")
+  expect tab.texts(css("dialog h2")) == ["New shift"] and not tab.is_visible(warning)
+  expect tab.value("Day number").to_int() is not none
+}

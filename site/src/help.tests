@@ -41,3 +41,14 @@ test "the keys do nothing behind the help" {
   tab.click("Got it")
   expect clock_of(tab) == "Monday 08:00" and tab.count(css("dialog")) == 0
 }
+
+test "the panel links to the help for as long as she has decided nothing" {
+  tab = open_tab("/")
+  tab.click("Read the rules")
+  expect tab.texts(css(".help > h2")) == ["How it works"]
+  tab.click("Got it")
+  tab.click("Book option 1")
+  expect tab.is_visible("A bed for M42") and not tab.is_visible("Read the rules")
+  tab.click("Undo")
+  expect tab.is_visible("Read the rules")
+}

@@ -66,3 +66,10 @@ test "the news keeps the time at which it happened, and the log says when a bug 
   expect news(open_at(time(10))) == "09:50 · W43 needs a bed."
   expect log_lines(open_at(time(21, 40)))[0] == "21:40 Bay 4 is clear of the bug."
 }
+
+test "the log says when the night begins and ends" {
+  tab = open_tab("/")
+  skip_to(tab, "Tuesday 06:00")
+  expect log_lines(tab).has("21:00 People are starting to settle for the night.")
+  expect log_lines(tab).has("06:00 It's morning, and people can be moved again.")
+}

@@ -1,8 +1,8 @@
 // Whom the panel is about, and what it says when it has no cards.
 import test_tabs { BrowserTab, css, open_tab }
 import ./page {
-  bed, book_everyone, book_everyone_until, cards, label_of, open_at, open_saved, queue, uncounted,
-  verdict, waiter,
+  bed, book_everyone, book_everyone_until, cards, costs_of, label_of, open_at, open_saved, queue,
+  steps_of, uncounted, verdict, waiter,
 }
 import ./rules/advice
 import ./rules/clock
@@ -142,4 +142,23 @@ test "she's only told to make room while there's too little, and people can be m
   tab.click("Skip ahead")
   book_everyone(tab)
   expect tab.is_visible("Nobody needs a chain") and advice_on(tab) == []
+}
+
+test "someone in a bed is shown their discharge, and what moving them would cost" {
+  tab = open_tab("/")
+  tab.click(bed("Single 1"))
+  expect tab.is_visible("M32 in Single 1")
+  expect tab.is_visible(
+    "Expected to leave at 13:30. The bed isn't counted as free until they've gone."
+  )
+  expect cards(tab) == ["Move 3 others In bed at 10:30"]
+  expect steps_of(tab, 1).last() == "4 M32 Single 1 → Iso 1 after a clean"
+  expect costs_of(tab, 1).has("M32 doesn't need an isolation room")
+}
+
+test "it says when someone in a bed has nowhere else to go" {
+  tab = open_tab("/")
+  for bay in [1, 3, 7] { tab.click("Close Bay {bay}") }
+  tab.click(bed("2A"))
+  expect verdict(tab) == "No other bed was found for W25."
 }

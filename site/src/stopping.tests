@@ -2,8 +2,8 @@
 import random
 import test_tabs { BrowserTab, css, open_tab, wait }
 import ./page {
-  about_bed, book_everyone_until, cards, clock_of, label_of, labels, log_lines, news, open_at,
-  open_saved, queue, skip_to, steps_of, waiter, warnings,
+  about_bed, book_everyone_until, cards, clock_of, forecast_label, label_of, labels, log_lines,
+  news, open_at, open_saved, planned, queue, skip_to, steps_of, waiter, warnings,
 }
 import ./rules/advice { Option }
 import ./rules/clock
@@ -173,6 +173,33 @@ test "calling off a chain leaves the clock running if only its own patient gets 
   tab.click("Book option 1")
   press_while_running(tab, "Call off the chain for M41")
   expect clock_of(tab) == "Monday 09:50" and labels(tab)[0] == "Move 1 other"
+}
+
+test "releasing a bed from a panel stops the clock, and shows the cards that it opens up" {
+  tab = open_tab("/")
+  for row in [waiter(42), planned(74)] {
+    tab.click(row)
+    tab.click("Book option 1")
+  }
+
+  expect label_of(tab, 41) == "Needs a kept bed"
+  press_while_running(tab, "Release 7B, kept for M74")
+  expect clock_of(tab) == "Monday 08:05" and label_of(tab, 41) == "Move 2 others"
+}
+
+test "Call off releases a kept bed, and leaves the clock running if a card only gets shorter" {
+  tab = open_tab("/")
+  tab.click(planned(72))
+  tab.click("Book option 1")
+  tab.click("Run")
+  wait(300ms)
+  expect label_of(tab, 41) == "Move 2 others"
+  tab.click("Call off the chain for W72")
+  expect log_lines(tab)[0] == "08:05 You released Iso 3, which was kept for W72."
+  expect about_bed(tab, "1A").starts_with("1A: M39") and forecast_label(tab, 72) == "No bed"
+  expect label_of(tab, 41) == "Move 1 other"
+  wait(30s)
+  expect clock_of(tab) == "Monday 09:50"
 }
 
 test "booking someone's risky card leaves the clock running, though they could then move safely" {
