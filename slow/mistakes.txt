@@ -111,9 +111,9 @@ rules/pace.stet: the clock stops for someone whose own chain was called off
 rules/autopilot.stet: the autopilot books one chain at each stop
 - while first_on_offer
 + if first_on_offer
-rules/shift.stet: someone who left before the report is a contact
-- @log[report..]
-+ @log[min(report, 0)..]
+rules/suspicion.stet: someone who left before the report is a contact
+- shift.log[report..]
++ shift.log[min(report, 0)..]
 rules/suspicion.stet: a contact's move to a single room is a risk
 - to.kind == :bay and
 + to.kind != :isolation and
@@ -369,13 +369,13 @@ views/figures.stet: those with a chain booked aren't counted as waiting
 
 [closing.tests]
 views/alerts.stet: any closed bay is said to be clear of the bug
-- is_closed and desk.shift.has_had_bug(room) and
+- is_closed and suspicion.has_had_bug(desk.shift, room) and
 + is_closed and
 views/plan.stet: a bay with a bug isn't drawn as one
 - class.infected={@has_bug}
 + class.infected={@is_closed}
 views/alerts.stet: a bay is said to be clear while it has the bug
-- and not desk.shift.has_bug(room) {
+- and not has_bug {
 + {
 
 [contacts.tests]

@@ -8,6 +8,7 @@ import ./promises
 import ./search { Proposal }
 import ./shift { Shift }
 import ./staff
+import ./suspicion
 import ./tomorrow
 
 pub data Option {
@@ -25,7 +26,8 @@ pub data Option {
 // shorter, and then it comes last.
 pub fn chains(shift: Shift, patient: Patient, to: BedId? = none) -> List<Proposal> {
   spec bugs_aside = search.propose(shift.hospital, patient, to)
-  spec has_safe = not search.propose(shift.hospital, patient, to, shift.suspicions()).is_empty()
+  spec has_safe =
+    not search.propose(shift.hospital, patient, to, suspicion.current(shift)).is_empty()
 
   // A suspected bug never takes away someone's last way in.
   claim result.is_empty() == bugs_aside.is_empty() and result.size <= 3
@@ -42,7 +44,7 @@ pub fn chains(shift: Shift, patient: Patient, to: BedId? = none) -> List<Proposa
   }
 
   best = search.propose(shift.hospital, patient, to)
-  suspicions = shift.suspicions()
+  suspicions = suspicion.current(shift)
   if best.is_empty() or suspicions.is_empty() { return best }
 
   var offered = search.propose(shift.hospital, patient, to, avoiding: suspicions)
@@ -98,7 +100,7 @@ fn weigh(shift: Shift, proposal: Proposal) -> Option {
       shift.script.arrivals,
     ),
     upgrades: proposal.upgrades(shift.hospital),
-    risky_moves: proposal.risky_moves(shift.hospital, shift.suspicions()),
+    risky_moves: proposal.risky_moves(shift.hospital, suspicion.current(shift)),
     planned_fit: tomorrow.fit_after(shift, proposal.moves),
   }
 }

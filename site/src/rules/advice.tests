@@ -208,7 +208,12 @@ test "the first card only risks a bug if trying everything finds no chain that d
     expect 1 <= cards.size <= 3
     if request == :admission { expect prospect(shift, patient) == :way_in(cards[0].0) }
     risky = cards.filter(((_, is_risky)) => is_risky)
-    safe = fewest_displaced(shift.hospital, patient, wanted, avoiding: shift.suspicions()) else {
+    safe = fewest_displaced(
+      shift.hospital,
+      patient,
+      wanted,
+      avoiding: suspicion.current(shift),
+    ) else {
       expect cards[0] == (shortest, true)
       expect options(shift, patient, to).map(it => it.moves)
         == search.propose(shift.hospital, patient, to).map(it => it.moves)

@@ -4,6 +4,7 @@ import ./advice
 import ./patient { Patient }
 import ./search
 import ./shift { Shift }
+import ./suspicion
 
 // Moves the clock on by a tick, and returns whether it should stop there.
 pub fn tick(edit shift: Shift) -> Bool {
@@ -58,7 +59,7 @@ fn best_card(shift: Shift, patient: Patient) -> BestCard {
 
   cards = advice.chains(shift, patient)
   if cards.is_empty() { return :no_card }
-  suspicions = shift.suspicions()
+  suspicions = suspicion.current(shift)
   if cards.any(card => card.risky_moves(shift.hospital, suspicions).is_empty()) {
     :safe
   } else {

@@ -8,9 +8,9 @@ import ./hospital { Hospital, Refusal, has_chain }
 import ./patient { Patient, PatientId }
 import ./promises
 import ./rooms { Room }
-import ./script { Arrival, Bug, Script, still_to_come }
+import ./script { Arrival, Script, still_to_come }
 import ./staff
-import ./suspicion { Suspicion }
+import ./suspicion
 
 pub data Step { patient: PatientId, to: BedId }
 
@@ -158,55 +158,6 @@ pub fn Shift.sooner_at(self, goal: PatientId) -> Minute? {
   hospital.hurry(goal)
   at = try staff.finish_time(hospital, @script.rota, @now, goal, @script.arrivals)
   if @done_at(goal) is some(due) and due <= at { none } else { at }
-}
-
-pub fn Shift.has_bug(self, room: Room) -> Bool {
-  @script.bugs.any(bug => bug.room == room and @is_suspected(bug))
-}
-
-pub fn Shift.has_had_bug(self, room: Room) -> Bool {
-  @script.bugs.any(bug => bug.room == room and @report_of(bug) is not none)
-}
-
-fn Shift.is_suspected(self, bug: Bug) -> Bool { @now < bug.until and @report_of(bug) is not none }
-
-// Where the bug's report is in the log. The time alone can't say what came after it, since a tick's
-// moves are made before its bugs are reported.
-fn Shift.report_of(self, bug: Bug) -> Size? {
-  @log.find(Entry { at: bug.from, event: :bug_found(bug.room) })
-}
-
-pub fn Shift.suspicions(self) -> List<Suspicion> {
-  claim every id: PatientId {
-    every to: Room {
-      suspicion.is_risky(result, id, to) == promises.risks_a_bug(self, id, to)
-    }
-  }
-
-  @script.bugs
-    .filter(bug => @is_suspected(bug))
-    .map(bug => Suspicion { bay: bug.room, contacts: @contacts_of(bug) })
-}
-
-// Those who are in the bug's bay, and those who have been moved out of it since the report.
-fn Shift.contacts_of(self, bug: Bug) -> List<PatientId> {
-  claim every id: PatientId { result.has(id) == promises.has_met(self, bug, id) }
-
-  report = @report_of(bug) else panic("a bug has no contacts until it's reported")
-  var contacts = List<PatientId>()
-  for bed in @hospital.beds {
-    if bed.room == bug.room and bed.state is :taken(patient) { contacts.push(patient.id) }
-  }
-
-  for entry in @log[report..] {
-    if entry.event is :moved(move, _)
-        and move.from is some(from)
-        and @hospital.beds[from].room == bug.room {
-      contacts.push(move.patient.id)
-    }
-  }
-
-  contacts
 }
 
 pub fn Shift.can_settle(self) -> Bool { clock.evening <= @now < clock.night_end }
@@ -381,7 +332,7 @@ fn Shift.make_ready_moves(edit self) {
       and is_risky == promises.risks_a_bug(old self, move.patient.id, bed.room)
   }
 
-  (suspicions, to_come) = (@suspicions(), @to_come())
+  (suspicions, to_come) = (suspicion.current(self), @to_come())
   moves = staff.make_ready_moves(edit @hospital, to_come)
   for step, move in moves {
     invariant @log.size == old @log.size + step

@@ -3,17 +3,19 @@ import icons { Icon }
 import ../desk
 import ../rules/rooms { Room }
 import ../rules/shift { Order }
+import ../rules/suspicion
 
 pub view Alerts() {
   <div class="alerts" role="status">
     for room in Room.all if not desk.is_over {
       is_closed = desk.shift.hospital.closed.has(room)
-      if desk.shift.has_bug(room) and not is_closed {
+      has_bug = suspicion.has_bug(desk.shift, room)
+      if has_bug and not is_closed {
         <Alert class="warn" button="Close it" order={:close(room)}>
           <strong>"Suspected stomach bug in {room.label}. "</strong>
           "Moving anyone in, or out to another bay, could spread it."
         </Alert>
-      } else if is_closed and desk.shift.has_had_bug(room) and not desk.shift.has_bug(room) {
+      } else if is_closed and suspicion.has_had_bug(desk.shift, room) and not has_bug {
         <Alert class="clear" button="Reopen it" order={:reopen(room)}>
           <strong>"{room.label} is clear of the bug, "</strong>"but it's closed."
         </Alert>

@@ -7,6 +7,7 @@ import ../rules/bed { BedId, Move }
 import ../rules/clock
 import ../rules/patient { Patient, PatientId }
 import ../rules/search
+import ../rules/suspicion
 import ../rules/tomorrow
 import ../selection
 import ./option_card { OptionCard }
@@ -93,11 +94,11 @@ view Heading(patient: Patient, bed: BedId?) {
 }
 
 view Stay(patient: Patient) {
-  suspicions = desk.shift.suspicions().filter(it => it.contacts.has(patient.id))
+  bays = suspicion.current(desk.shift).filter(it => it.contacts.has(patient.id)).map(it => it.bay)
 
-  for suspicion in suspicions.sorted_by(it => Int(it.bay)) {
+  for bay in bays.sorted_by(it => Int(it)) {
     <p class="contact danger">
-      <Icon name={icons.bug}/>"Has been in {suspicion.bay.label}, where a bug is suspected."
+      <Icon name={icons.bug}/>"Has been in {bay.label}, where a bug is suspected."
     </p>
   }
   if words.discharge(desk.shift, patient) is some(discharge) {

@@ -3,6 +3,7 @@ import icons { Icon }
 import ../desk
 import ../rules/patient { Ward }
 import ../rules/rooms { Room }
+import ../rules/suspicion
 import ./arrows { Arrows, Tags }
 import ./bed_tile { BedTile }
 import ./layout
@@ -55,7 +56,7 @@ view WardArea(ward: Ward) {
 
 view RoomArea(room: Room) {
   live is_closed = desk.shift.hospital.closed.has(room)
-  live has_bug = desk.shift.has_bug(room)
+  live has_bug = suspicion.has_bug(desk.shift, room)
 
   <Placed
     area={layout.room_area(room)}
