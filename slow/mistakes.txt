@@ -180,9 +180,6 @@ views/under_way.stet: the focus is lost with the button
 + aria-labelledby
 
 [rules/keeping.tests]
-rules/shift.stet: the clock runs past 07:00 if everyone has a kept bed
-- arrival.at == @now)
-+ arrival.at == @now and not arrival.is_planned)
 rules/shift.stet: a bed can be kept partway through a chain
 - and step != last {
 + and step != last and steps.size > 9 {
@@ -225,17 +222,17 @@ rules/search.stet: the chain with less cleaning isn't preferred
 + proposal.upgrades(hospital).size, -cleaning)
 
 [rules/model.tests]
-rules/shift.stet: the clock doesn't stop for a chain that's called off
+rules/pace.stet: the clock doesn't stop for a chain that's called off
 - :arrived(_) | :called_off(_, _) | :bug_found(_) => true
 + :arrived(_) | :bug_found(_) => true\n    :called_off(_, _) => false
-rules/shift.stet: the clock stops for every discharge
-- :went_home(_, _) => not @unplaced().is_empty()
+rules/pace.stet: the clock stops for every discharge
+- :went_home(_, _) => not shift.unplaced().is_empty()
 + :went_home(_, _) => true
-rules/shift.stet: the clock stops for every move of a chain
+rules/pace.stet: the clock stops for every move of a chain
 - move.patient.id == move.goal and not
 + move.patient.id > 0 and not
-rules/shift.stet: the clock stops when a bug leaves a bay that's open
-- :bug_cleared(room) => @hospital.closed.has(room)
+rules/pace.stet: the clock stops when a bug leaves a bay that's open
+- :bug_cleared(room) => shift.hospital.closed.has(room)
 + :bug_cleared(_) => true
 rules/shift.stet: nurses settle someone who has a move booked
 - or @hospital.booking_of(patient.id) is not none {
@@ -544,3 +541,8 @@ views/patient_panel.stet: someone who is settled can be marked again
 views/new_shift.stet: the form ignores the day number
 - desk.start(@scenario, @seed else return)
 + desk.start(@scenario, journal.set_day(@scenario).seed)
+
+[rules/pace.tests]
+rules/pace.stet: the clock runs past 07:00 if everyone has a kept bed
+- arrival.at == shift.now)
++ arrival.at == shift.now and not arrival.is_planned)

@@ -37,13 +37,6 @@ test "a kept bed stays empty until 07:00, and then its patient has it without a 
   expect wait_of_planned(shift) == (some(at("Single 1")), 0)
 }
 
-test "the clock stops at 07:00, even if nobody is left waiting" {
-  var shift = shift_with(hospital_with([]), arrivals: [planned])
-  shift.obey(booking([(9, "1A")]))
-  shift.run_until(time(31))
-  expect shift.waiting.is_empty() and shift.needs_attention()
-}
-
 test "someone whose kept bed isn't clean at 07:00 waits for it in the queue" {
   late_by = each(0, 5, 25)
   var shift = ward_at(time(30, 30) + late_by)

@@ -6,6 +6,7 @@ import ./bed { Bed, BedId }
 import ./events { Cause }
 import ./fixtures { risks_of }
 import ./journal { Decision, Journal }
+import ./pace
 import ./patient { Patient, PatientId }
 import ./rooms { Room }
 import ./script { Scenario, Script }
@@ -230,7 +231,7 @@ test "however a shift is managed, it goes as the plain version does, and so does
       } else {
         shift.advance()
         should_stop = model.tick(shift.script, journal.scenario)
-        expect shift.needs_attention() == should_stop
+        expect pace.has_news(shift) == should_stop
       }
 
       expect_same(shift, model)

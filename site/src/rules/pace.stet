@@ -1,8 +1,8 @@
-// When the clock stops for the manager. Running it, skipping ahead and the autopilot all go by
-// this.
+// When the clock stops by itself, which is for news or because someone waiting has gained a card.
+// Running it, skipping ahead and the autopilot all go by this.
 import ./advice
+import ./events { Event }
 import ./patient { Patient }
-import ./search
 import ./shift { Shift }
 import ./suspicion
 
@@ -10,25 +10,25 @@ import ./suspicion
 pub fn tick(edit shift: Shift) -> Bool {
   claim shift.now == if old shift.now < 34 * 60 { old shift.now + 5 } else { old shift.now }
 
-  // Whatever the cause, it never runs on once someone who had no way in has one.
-  claim every patient in (old shift).unplaced() {
-    result
-      or search.propose(shift.hospital, patient).is_empty()
-      or not search.propose((old shift).hospital, patient).is_empty()
-  }
-
   // It stops whenever someone waiting gains a card, or one free of risk. Short of that, it only
   // stops for news or for the end of the shift.
   claim result
-    == (shift.needs_attention()
+    == (has_news(shift)
       or shift.is_over()
       or any patient in (old shift).unplaced() { has_gained(old shift, shift, patient) })
 
   before = copy shift
   shift.advance()
-  shift.needs_attention()
+  has_news(shift)
     or shift.is_over()
     or before.unplaced().any(patient => has_new_chance(before, shift, patient))
+}
+
+// Runs the clock until it next stops.
+pub fn skip(edit shift: Shift) {
+  loop {
+    if tick(edit shift) { return }
+  }
 }
 
 // Whether a running clock should stop for the order that turned `before` into `after`. Someone
@@ -41,6 +41,28 @@ pub fn stops_for_order(before: Shift, after: Shift) -> Bool {
   before.unplaced().any(patient => {
     after.unplaced().has(patient) and has_new_chance(before, after, patient)
   })
+}
+
+// Whether something has just happened that stops the clock, whatever it did to anyone's cards.
+pub fn has_news(shift: Shift) -> Bool {
+  // The log leaves out the arrival of someone who goes straight into a kept bed.
+  shift.script.arrivals.any(arrival => arrival.at == shift.now)
+    or shift.log.any(entry => entry.at == shift.now and is_news(shift, entry.event))
+}
+
+fn is_news(shift: Shift, event: Event) -> Bool {
+  match event {
+    :arrived(_) | :called_off(_, _) | :bug_found(_) => true
+    // These are her chances to make room for the planned admissions.
+    :last_call | :morning_came => true
+    :bug_cleared(room) => shift.hospital.closed.has(room)
+    // While anyone has no chain booked, she gets another look at each discharge and as each chain
+    // is done, even if nobody has gained a card by it.
+    :went_home(_, _) => not shift.unplaced().is_empty()
+    :moved(move, _) => move.patient.id == move.goal and not shift.unplaced().is_empty()
+    :booked(_, _) | :kept(_, _) | :released(_, _) | :hurried(_) => false
+    :settled(_) | :closed(_) | :reopened(_) | :night_fell => false
+  }
 }
 
 fn has_new_chance(before: Shift, after: Shift, patient: Patient) -> Bool {
@@ -80,12 +102,5 @@ spec fn has_card(shift: Shift, patient: Patient) -> Bool {
 spec fn has_safe_card(shift: Shift, patient: Patient) -> Bool {
   any card in advice.chains(shift, patient) {
     every move in card.moves { not advice.risks_a_bug(shift, move) }
-  }
-}
-
-// Runs the clock until it next stops.
-pub fn skip(edit shift: Shift) {
-  loop {
-    if tick(edit shift) { return }
   }
 }

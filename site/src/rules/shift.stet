@@ -162,27 +162,6 @@ pub fn Shift.sooner_at(self, goal: PatientId) -> Minute? {
 
 pub fn Shift.can_settle(self) -> Bool { clock.evening <= @now < clock.night_end }
 
-// Whether something has just happened that the manager may want to act on. It's one of the reasons
-// for which `pace.tick` stops the clock.
-pub fn Shift.needs_attention(self) -> Bool {
-  @script.arrivals.any(arrival => arrival.at == @now)
-    or @log.any(entry => entry.at == @now and @calls_for_decision(entry.event))
-}
-
-fn Shift.calls_for_decision(self, event: Event) -> Bool {
-  match event {
-    :arrived(_) | :called_off(_, _) | :bug_found(_) => true
-    // These are her chances to make room for the planned admissions.
-    :last_call | :morning_came => true
-    :bug_cleared(room) => @hospital.closed.has(room)
-    // Each of these may open a way in for someone who had none.
-    :went_home(_, _) => not @unplaced().is_empty()
-    :moved(move, _) => move.patient.id == move.goal and not @unplaced().is_empty()
-    :booked(_, _) | :kept(_, _) | :released(_, _) | :hurried(_) => false
-    :settled(_) | :closed(_) | :reopened(_) | :night_fell => false
-  }
-}
-
 pub fn Shift.advance(edit self) {
   claim @now == if old @now < 34 * 60 { old @now + 5 } else { old @now }
   claim promises.is_awake_by_morning(self)

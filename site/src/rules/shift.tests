@@ -116,14 +116,3 @@ test "nobody can be booked before they arrive, or after the shift" {
   shift.run_until(clock.shift_end)
   expect shift.obey(booking([(1, "1A")])) fails BadTiming {}
 }
-
-test "a discharge only calls for attention if someone is waiting, or it ends a chain" {
-  departures =
-    [1, 2].map(id => Departure { patient: id, expected: time(8), actual: time(8, 5 * id) })
-  var shift = shift_with(hospital_with([("1A", man(1)), ("1B", man(2))]), departures: departures)
-  shift.advance()
-  expect not shift.needs_attention()
-  shift.obey(booking([(2, "1A")]))
-  shift.advance()
-  expect shift.needs_attention()
-}
