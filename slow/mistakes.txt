@@ -141,20 +141,20 @@ rules/staff.stet: only the last bed of a chain for tomorrow gives way to the cle
 rules/staff.stet: Clean first takes a chain for tomorrow past today's
 - (can_wait(hospital, id, to_come), rank(hospital, id), turn,
 + (rank(hospital, id), can_wait(hospital, id, to_come), turn,
-rules/staff.stet: Clean first only hurries a chain's last bed
-- hurried.find(move.goal) else hospital.hurried.size\n}
-+ hurried.find(move.patient.id) else hospital.hurried.size\n}
-rules/hospital.stet: Clean first doesn't pass a chain that was pressed earlier
-- [goal] + @hurried.filter(other => other != goal)
-+ @hurried.filter(other => other != goal) + [goal]
-rules/hospital.stet: Clean first forgets the chain that was pressed earlier
-- [goal] + @hurried.filter(other => other != goal)
+rules/staff.stet: Clean first only applies to a chain's last bed
+- to_clean_first.find(move.goal) else hospital.to_clean_first.size\n}
++ to_clean_first.find(move.patient.id) else hospital.to_clean_first.size\n}
+rules/hospital.stet: Clean first doesn't pass a chain that she asked for earlier
+- [goal] + @to_clean_first.filter(other => other != goal)
++ @to_clean_first.filter(other => other != goal) + [goal]
+rules/hospital.stet: Clean first forgets the chain that she asked for earlier
+- [goal] + @to_clean_first.filter(other => other != goal)
 + [goal]
 rules/hospital.stet: a chain that's done leaves its place to its patient's next one
--   @hurried.retain(goal => goal != move.patient.id)\n
+-   @to_clean_first.retain(goal => goal != move.patient.id)\n
 + \n
 rules/hospital.stet: a chain that's called off keeps its place
--   @hurried.retain(other => other != goal)\n
+-   @to_clean_first.retain(other => other != goal)\n
 + \n
 rules/hospital.stet: a chain loses its place at its first move
 - goal != move.patient.id)

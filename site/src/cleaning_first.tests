@@ -47,12 +47,12 @@ const with_m47_first: List<Text> = [
   "For M47 In bed at 14:35",
 ]
 
-test "the cleaner drops other work for the chain that she presses, and every time follows" {
+test "the cleaner drops other work for the chain that she has cleaned first, and every time follows" {
   tab = the_afternoon()
   expect chains_and_buttons(tab) == as_booked and is_cleaner_at(tab, "Single 1", 20)
   steps = steps_under_way(tab)
   tab.click("Clean first: 14:35")
-  for _ in ["as pressed", "reloaded"] {
+  for _ in ["as asked", "reloaded"] {
     expect chains_and_buttons(tab) == with_m47_first and is_cleaner_at(tab, "1D", 30)
     expect about_bed(tab, "Single 1").starts_with("Single 1: waiting for a cleaner, 20 min of work")
     expect labels(tab) == ["In bed at 16:55", "In bed at 17:30", "In bed at 14:35"]
@@ -77,7 +77,7 @@ test "once that chain is done, the cleaner goes back to the bed that was dropped
     == ["For M45 In bed at 16:55", "For W46 In bed at 17:30", "Clean first: 15:10"]
 }
 
-test "a chain passes one that she pressed earlier, which is then next" {
+test "a chain passes one that was to be cleaned first, which is then next" {
   tab = the_afternoon()
   tab.click(button_of(47))
   tab.click(button_of(46))

@@ -241,10 +241,11 @@ fn presses_on_offer(shift: Shift) -> List<Press> {
   }
 
   for goal, _ in shift.hospital.under_way() {
-    (call_off, hurry) = (css("#chain-{goal} header button"), css("#chain-{goal} .clean-first"))
+    call_off = css("#chain-{goal} header button")
     presses.push(Press { kind: "call off", order: :call_off(goal), button: call_off })
     if shift.sooner_at(goal) is not none {
-      presses.push(Press { kind: "clean first", order: :clean_first(goal), button: hurry })
+      button = css("#chain-{goal} .clean-first")
+      presses.push(Press { kind: "clean first", order: :clean_first(goal), button })
     }
   }
 

@@ -36,7 +36,7 @@ test "until 07:00, a chain for tomorrow passes the others for tomorrow, and none
   expect times(shift, [8, 6, 9]) == ["09:30", "08:30", "09:00"]
 }
 
-test "at 07:00 it keeps its place, and passes today's chains unless she pressed them later" {
+test "at 07:00 it keeps its place, and passes today's chains until one is cleaned first" {
   var shift = three_chains(time(30, 45), [6, 8, 9])
   expect shift.sooner_at(9) == time(31, 30)
   shift.obey(:clean_first(9))
@@ -86,7 +86,7 @@ fn played_out(take shift: Shift, goal: Int) -> Minute? {
   shift.now
 }
 
-test "whatever she has pressed, the times on the cards, the chains and the buttons come true" {
+test "whatever is cleaned first, the times on the cards, the chains and the buttons come true" {
   set_time_limit(120s)
   var kinds_seen = Set<(Bool, Bool)>()
   for seed in 0..300 {

@@ -12,7 +12,7 @@ pub type Event =
   | booked(Patient, to: BedId)
   | kept(Patient, bed: BedId)
   | released(Patient, bed: BedId)
-  | hurried(Patient)
+  | asked_clean_first(Patient)
   // A move is risky if it could spread a suspected bug.
   | moved(Move, is_risky: Bool)
   | called_off(Patient, Cause)

@@ -24,7 +24,7 @@ pub type Hospital {
   // The moves that have been agreed and not yet made, in order. Each one holds its bed.
   pub readonly booked: List<Move> = [],
   // The goals of the chains whose beds she wants cleaned first, starting with her latest request.
-  pub readonly hurried: List<PatientId> = [],
+  pub readonly to_clean_first: List<PatientId> = [],
 }
   // Everyone has the specialty and the privacy that they need.
   claim every bed in @beds {
@@ -43,7 +43,7 @@ pub type Hospital {
   // Every bed that's held exists.
   claim every move in @booked { move.to < @beds.size }
   // A chain loses its place once it's done or called off, so no later one can inherit it.
-  claim every goal in @hurried { has_chain(@booked, goal) }
+  claim every goal in @to_clean_first { has_chain(@booked, goal) }
   // Only a bay has more than one bed, so nobody shares a single room or an isolation room.
   claim every i in 0..@beds.size {
     every j in 0..i { @beds[i].room != @beds[j].room or @beds[i].room.kind == :bay }
@@ -222,7 +222,7 @@ pub fn Hospital.make(edit self, move: Move) {
   if move.from is some(from) { @beds[from].state = left_by(move.patient) }
   @beds[move.to].state = :taken(move.patient)
   @booked.retain(other => other.patient.id != move.patient.id)
-  @hurried.retain(goal => goal != move.patient.id)
+  @to_clean_first.retain(goal => goal != move.patient.id)
 }
 
 // Whether the two moves are bound for one room, with a woman and a man.
@@ -341,11 +341,11 @@ pub fn Hospital.call_off(edit self, goal: PatientId) {
   claim @booked == (old @booked).filter(move => move.goal != goal) and @beds == old @beds
 
   @booked.retain(move => move.goal != goal)
-  @hurried.retain(other => other != goal)
+  @to_clean_first.retain(other => other != goal)
 }
 
 // Puts the chain for this patient at the head of the cleaners' order, if there's such a chain.
-pub fn Hospital.hurry(edit self, goal: PatientId) {
+pub fn Hospital.clean_first(edit self, goal: PatientId) {
   if @last_move_for(goal) is none { return }
-  @hurried = [goal] + @hurried.filter(other => other != goal)
+  @to_clean_first = [goal] + @to_clean_first.filter(other => other != goal)
 }

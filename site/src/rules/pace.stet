@@ -60,7 +60,7 @@ fn is_news(shift: Shift, event: Event) -> Bool {
     // is done, even if nobody has gained a card by it.
     :went_home(_, _) => not shift.unplaced().is_empty()
     :moved(move, _) => move.patient.id == move.goal and not shift.unplaced().is_empty()
-    :booked(_, _) | :kept(_, _) | :released(_, _) | :hurried(_) => false
+    :booked(_, _) | :kept(_, _) | :released(_, _) | :asked_clean_first(_) => false
     :settled(_) | :closed(_) | :reopened(_) | :night_fell => false
   }
 }

@@ -59,17 +59,22 @@ spec fn ends_hold(entry: Entry, held: Move) -> Bool {
   }
 }
 
-// No chain has been hurried, and each that had been still is, unless it has ended.
-pub spec fn hurries_last(before: Hospital, after: Hospital) -> Bool {
+// No more chains are to be cleaned first, and each that was still is, unless it has ended.
+pub spec fn clean_first_lasts(before: Hospital, after: Hospital) -> Bool {
   every goal: PatientId {
-    after.hurried.has(goal) == (before.hurried.has(goal) and has_chain(after.booked, goal))
+    after.to_clean_first.has(goal)
+      == (before.to_clean_first.has(goal) and has_chain(after.booked, goal))
   }
 }
 
 // She has asked for the one chain to be cleaned first, and hasn't asked for the other since.
-pub spec fn is_hurried_past(hospital: Hospital, one: PatientId, other: PatientId) -> Bool {
-  any i, goal in hospital.hurried {
-    goal == one and every j in 0..=i { hospital.hurried[j] != other }
+pub spec fn is_cleaned_first_ahead_of(
+  hospital: Hospital,
+  one: PatientId,
+  other: PatientId,
+) -> Bool {
+  any i, goal in hospital.to_clean_first {
+    goal == one and every j in 0..=i { hospital.to_clean_first[j] != other }
   }
 }
 

@@ -66,7 +66,9 @@ pub type Shift {
   // No kept bed is let go without a word.
   claim every method { promises.holds_last(old self, self) }
   // Only she has a chain cleaned first, and it stays so for as long as it lasts.
-  claim every method except [obey, clean_first] { promises.hurries_last(old @hospital, @hospital) }
+  claim every method except [obey, clean_first] {
+    promises.clean_first_lasts(old @hospital, @hospital)
+  }
 
 pub fn Shift.new(take script: Script) -> Shift {
   claim result.now == 8 * 60
@@ -131,10 +133,11 @@ pub fn Shift.being_cleaned(self) -> List<BedId> {
     }
   }
 
-  // Short of that, a hurried chain's dirty beds all have a cleaner if any that it has passed does.
+  // Short of that, if a chain is cleaned first, its dirty beds all have a cleaner if any bed that
+  // it has passed does.
   claim every passed in @hospital.booked {
     every first in @hospital.booked {
-      if promises.is_hurried_past(@hospital, first.goal, passed.goal)
+      if promises.is_cleaned_first_ahead_of(@hospital, first.goal, passed.goal)
           and (promises.is_to_come(self, passed.goal) or not promises.is_to_come(self, first.goal))
           and @hospital.beds[first.to].state is :dirty(_) {
         result.has(first.to) or not result.has(passed.to)
@@ -155,7 +158,7 @@ pub fn Shift.sooner_at(self, goal: PatientId) -> Minute? {
   claim if result is some(at) and @done_at(goal) is some(due) { at < due }
 
   var hospital = copy @hospital
-  hospital.hurry(goal)
+  hospital.clean_first(goal)
   at = try staff.finish_time(hospital, @script.rota, @now, goal, @script.arrivals)
   if @done_at(goal) is some(due) and due <= at { none } else { at }
 }
@@ -225,11 +228,12 @@ pub fn Shift.obey(edit self, order: Order) {
       and @waiting == old @waiting
   }
 
-  // The chain passes all the others, which keep their order. No other order hurries one.
+  // The chain passes all the others, which keep their order. No other order has one cleaned first.
   claim if succeeds and order is :clean_first(goal) and has_chain(old @hospital.booked, goal) {
-    @hospital.hurried == [goal] + (old @hospital.hurried).filter(other => other != goal)
+    @hospital.to_clean_first
+      == [goal] + (old @hospital.to_clean_first).filter(other => other != goal)
   } else {
-    promises.hurries_last(old @hospital, @hospital)
+    promises.clean_first_lasts(old @hospital, @hospital)
   }
 
   // It then has the time that was on its button.
@@ -336,8 +340,8 @@ fn Shift.call_off(edit self, goal: PatientId, cause: Cause) {
 
 fn Shift.clean_first(edit self, goal: PatientId) {
   last = @hospital.last_move_for(goal) else return
-  @hospital.hurry(goal)
-  @record(:hurried(last.patient))
+  @hospital.clean_first(goal)
+  @record(:asked_clean_first(last.patient))
 }
 
 fn Shift.settle(edit self, id: PatientId) {

@@ -15,9 +15,10 @@ pub fn Rota.on_duty(self, now: Minute) -> Headcount {
   if clock.is_night(now) { @by_night } else { @by_day }
 }
 
-// The beds that have a cleaner. They drop other work for a held bed, taking the hurried chains
-// first and the rest in the order of booking, and otherwise take whichever is nearest to done. The
-// chains for those who are still `to_come` go behind all the other chains, even if they're hurried.
+// The beds that have a cleaner. They drop other work for a held bed, taking the chains that are
+// `to_clean_first` and then the rest in the order of booking, and otherwise take whichever is
+// nearest to done. The chains for those who are still `to_come` go behind all the other chains,
+// even if they're to be cleaned first.
 pub fn being_cleaned(
   hospital: Hospital,
   cleaners: Headcount,
@@ -76,16 +77,16 @@ fn can_wait(hospital: Hospital, bed: BedId, to_come: [Patient]) -> Bool {
   hospital.booked.all(move => move.to != bed or to_come.any(it => it.id == move.goal))
 }
 
-// How many hurried chains go before this bed. That's all of them, unless it's held by one.
+// How many of the chains to clean first go before this bed. That's all, unless it's held by one.
 fn rank(hospital: Hospital, bed: BedId) -> Size {
   claim every move in hospital.booked {
     if move.to == bed {
-      result == (hospital.hurried.find(move.goal) else hospital.hurried.size)
+      result == (hospital.to_clean_first.find(move.goal) else hospital.to_clean_first.size)
     }
   }
 
-  move = hospital.booking_for(bed) else return hospital.hurried.size
-  hospital.hurried.find(move.goal) else hospital.hurried.size
+  move = hospital.booking_for(bed) else return hospital.to_clean_first.size
+  hospital.to_clean_first.find(move.goal) else hospital.to_clean_first.size
 }
 
 pub fn clean_for_a_tick(edit hospital: Hospital, cleaners: Headcount, to_come: [Patient] = []) {
@@ -115,7 +116,7 @@ pub fn make_ready_moves(edit hospital: Hospital, to_come: [Patient] = []) -> Lis
   // Whatever was booked, nobody is taken out of bed once settled, or put in a bed that's dirty.
   claim leaves_alone(old hospital.beds, hospital.beds)
   claim promises.only_booked_moves(old hospital, hospital)
-  claim promises.hurries_last(old hospital, hospital)
+  claim promises.clean_first_lasts(old hospital, hospital)
   claim promises.are_held_or_made(old hospital.booked, hospital)
   claim identical(hospital.closed, old hospital.closed)
 

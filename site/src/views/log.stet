@@ -33,7 +33,8 @@ fn describe(event: Event) -> Text {
     :booked(patient, to) => "You booked {bed(to)} for {patient.name()}."
     :kept(patient, id) => "You kept {bed(id)} for {patient.name()}."
     :released(patient, id) => "You released {bed(id)}, which was kept for {patient.name()}."
-    :hurried(patient) => "You asked for the beds for {patient.name()} to be cleaned first."
+    :asked_clean_first(patient) =>
+      "You asked for the beds for {patient.name()} to be cleaned first."
     :moved(move, is_risky) => {
       route = if move.from is some(from) { "moved from {bed(from)}" } else { "was admitted" }
       risk = if is_risky { ", risking the bug" } else { "" }
