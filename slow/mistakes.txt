@@ -31,8 +31,8 @@ rules/search.stet: a chain may move four others
 - most_displaced = 3
 + most_displaced = 4
 rules/advice.stet: the cards ignore the picked bed
-- chains(shift, patient, to).map(proposal
-+ chains(shift, patient).map(proposal
+- proposals(shift, patient, to).map(proposal
++ proposals(shift, patient).map(proposal
 rules/advice.stet: a card's forecast adds the expected discharges
 - tomorrow.fit_after(shift, proposal.moves),
 + tomorrow.fit_after(shift, proposal.moves) + tomorrow.expected_discharges(shift).size,
@@ -193,7 +193,7 @@ rules/tomorrow.stet: a card's forecast leaves out the beds that are already kept
 + forecast.kept(hospital, []) +
 views/under_way.stet: a kept bed that's ready is still under way
 - hospital.under_way()
-+ hospital.chains()
++ hospital.booked_chains()
 views/patient_panel.stet: she's told to wait for a kept bed that's ready
 - if not hospital.under_way().is_empty() {
 + if not hospital.booked.is_empty() {
@@ -257,7 +257,7 @@ rules/search.stet: nobody makes way for a contact by going to a bay
 - \n    and not suspicion.is_contact(draft.avoiding, mover.patient.id)\n
 + \n
 rules/advice.stet: the queue's label gives the length of a risky last card
-- if chains(shift, patient).first()
+- if proposals(shift, patient).first()
 + if search.propose(shift.hospital, patient).first()
 rules/advice.stet: a risky last card takes the place of two safe ones
 - search.most_proposals - 1
@@ -345,12 +345,12 @@ views/bed_tile.stet: a deep clean is shown as half an hour
 + {@drawback else "{min(minutes, 30)} min"}
 
 [booking.tests]
-views/option_card.stet: a card names the wrong kind of room
+views/chain_card.stet: a card names the wrong kind of room
 - room.kind == :isolation
 + room.kind == :single
-views/option_card.stet: every card books the first chain
-- { selection.book(option) }
-+ { selection.book(selection.options[0]) }
+views/chain_card.stet: every card books the first chain
+- { selection.book(card) }
++ { selection.book(selection.cards[0]) }
 views/words.stet: a chain that outlasts the shift is given as done
 - return "Not this shift"
 + return "In bed at once"
@@ -424,17 +424,17 @@ views/forecast.stet: one pip too many is filled
 views/forecast.stet: the score is green though some don't fit
 - placed == total
 + placed > 0
-views/option_card.stet: a worse forecast is shown as good news
-- option.planned_fit > desk.planned_fit
-+ option.planned_fit < desk.planned_fit
+views/chain_card.stet: a worse forecast is shown as good news
+- card.planned_fit > desk.planned_fit
++ card.planned_fit < desk.planned_fit
 views/forecast.stet: the outcome comes an hour early
 - desk.shift.now < clock.planned_arrive
 + desk.shift.now < clock.night_end
 
 [debrief.tests]
 rules/autopilot.stet: the autopilot books the shortest card, however risky
-- advice.chains(shift, patient).first()
-+ advice.chains(shift, patient).min_by(it => it.displaced())
+- advice.proposals(shift, patient).first()
++ advice.proposals(shift, patient).min_by(it => it.displaced())
 views/debrief.stet: her worse figures are marked as better
 - is_better={row.yours < row.theirs}
 + is_better={row.yours > row.theirs}
@@ -520,9 +520,9 @@ desk.stet: an order is saved over another tab's
 + if it.now != seen.now {
 
 [risks.tests]
-views/option_card.stet: a card blames the wrong person for the risk
+views/chain_card.stet: a card blames the wrong person for the risk
 - "Moving {move.patient.name()} could
-+ "Moving {option.moves[0].patient.name()} could
++ "Moving {card.moves[0].patient.name()} could
 
 [scrolling.tests]
 views/patient_panel.css: a picked patient's heading is left behind the top bar

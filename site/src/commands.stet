@@ -19,7 +19,7 @@ pub fn perform(action: Action) {
   match action {
     :run => desk.toggle_clock()
     :skip => desk.skip()
-    :book => if selection.previewed is some(option) { selection.book(option) }
+    :book => if selection.previewed is some(card) { selection.book(card) }
     :undo => desk.undo()
     :back => selection.clear()
     :help => dialogs.open(:help)

@@ -36,7 +36,7 @@ test "a manager who does nothing is told what it cost" {
   expect outcome(tab) == "You did better on 2 measures, and worse on 5."
 }
 
-test "a manager who always books the first option matches the autopilot" {
+test "a manager who always books the first card matches the autopilot" {
   tab = open_tab("/")
   book_everyone_until(tab, "Tuesday 10:00")
   expect tab.is_visible("You found beds for 14 of 14 people")

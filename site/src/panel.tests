@@ -92,10 +92,10 @@ test "on any day, the hint goes by the discharges that she expects, once no othe
   for seed in 0..60 {
     var saved = Journal { scenario: Scenario.all[seed % 3], seed }, shift = saved.replay()
     while not shift.is_over() {
-      cards = shift.unplaced().flat_map(patient => advice.chains(shift, patient))
-      if cards.first() is some(card) {
-        saved.decisions.push(Decision { at: shift.now, order: order_to_book(card.moves) })
-        shift.obey(order_to_book(card.moves))
+      proposals = shift.unplaced().flat_map(patient => advice.proposals(shift, patient))
+      if proposals.first() is some(proposal) {
+        saved.decisions.push(Decision { at: shift.now, order: order_to_book(proposal.moves) })
+        shift.obey(order_to_book(proposal.moves))
         continue
       }
 

@@ -63,7 +63,7 @@ test "on any day, the plan draws each bed, patient and booked move as the rules 
   expect tab.count(css(".booked .line")) == hospital.booked.count(it => it.from is not none)
 }
 
-test "the plan draws whichever option she points at" {
+test "the plan draws whichever card she points at" {
   tab = open_tab("/")
   expect proposed_tags(tab) == ["1 M39", "2 W13", "3 M41"]
   expect tab.count(css(".proposed .line")) == 2

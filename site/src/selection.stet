@@ -1,6 +1,6 @@
-// Whom the manager is looking at, and the chains that are on offer for them.
+// Whom the manager is looking at, and their cards.
 import ./desk
-import ./rules/advice { Option, Prospect }
+import ./rules/advice { Card, Prospect }
 import ./rules/bed { BedId }
 import ./rules/hospital { Refusal }
 import ./rules/patient { Patient, PatientId }
@@ -22,8 +22,8 @@ pub live patient: Patient? = if desk.is_over {
   picked() else first_with_way_in() else desk.shift.unplaced().first()
 }
 
-pub live options: List<Option> = if @patient is some(patient) {
-  advice.options(desk.shift, patient, to: @target)
+pub live cards: List<Card> = if @patient is some(patient) {
+  advice.cards(desk.shift, patient, to: @target)
 } else {
   []
 }
@@ -32,8 +32,8 @@ pub live options: List<Option> = if @patient is some(patient) {
 pub live prospect: Prospect? =
   @prospects.first_where(((arrival, _)) => arrival.patient.id == @patient?.id).map(it => it.1)
 
-// The option that's drawn on the floor plan.
-pub live previewed: Option? = @options.get(@previewed_index) else @options.first()
+// The card that's drawn on the floor plan.
+pub live previewed: Card? = @cards.get(@previewed_index) else @cards.first()
 
 // The patient, unless they're settled or already have a bed held.
 pub live seeker: Patient? = if @patient is some(patient)
@@ -56,7 +56,7 @@ fn first_with_way_in() -> Patient? {
   arrival.patient
 }
 
-// The clock stops, so that the options don't change while she reads them.
+// The clock stops, so that the cards don't change while she reads them.
 pub fn choose(id: PatientId) {
   desk.pause()
   clear()
@@ -90,8 +90,8 @@ task clear_as_things_change {
   clear()
 }
 
-pub fn book(option: Option) {
-  desk.give(order_to_book(option.moves))
+pub fn book(card: Card) {
+  desk.give(order_to_book(card.moves))
   clear()
 }
 

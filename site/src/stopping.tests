@@ -5,7 +5,7 @@ import ./page {
   about_bed, book_everyone_until, cards, clock_of, forecast_label, label_of, labels, log_lines,
   news, open_at, open_saved, planned, queue, skip_to, steps_of, waiter, warnings,
 }
-import ./rules/advice { Option }
+import ./rules/advice { Card }
 import ./rules/clock
 import ./rules/fixtures { time }
 import ./rules/journal { Decision, Journal }
@@ -227,8 +227,8 @@ fn presses_on_offer(shift: Shift) -> List<Press> {
   })
 
   for patient in shift.unplaced() {
-    for i, card in advice.chains(shift, patient) {
-      (order, button) = (order_to_book(card.moves), "Book option {i + 1}")
+    for i, proposal in advice.proposals(shift, patient) {
+      (order, button) = (order_to_book(proposal.moves), "Book option {i + 1}")
       presses.push(Press { kind: "book", order, button, pick: waiter(patient.id) })
     }
   }
@@ -252,12 +252,12 @@ fn presses_on_offer(shift: Shift) -> List<Press> {
   presses
 }
 
-fn is_risky(card: Option) -> Bool { not card.risky_moves.is_empty() }
+fn is_risky(card: Card) -> Bool { not card.risky_moves.is_empty() }
 
 // What anyone who was waiting with no chain booked, and still is, has gained.
 fn gain(before: Shift, after: Shift) -> Str {
   for patient in before.unplaced().filter(it => after.unplaced().has(it)) {
-    (had, has) = (advice.options(before, patient), advice.options(after, patient))
+    (had, has) = (advice.cards(before, patient), advice.cards(after, patient))
     if had.is_empty() and not has.is_empty() { return "a way in" }
     if had.all(is_risky) and not has.all(is_risky) { return "a safe card" }
   }

@@ -1,5 +1,5 @@
-// What the manager is told about a patient: the chains that would give them a bed, and what each
-// of those would cost.
+// What the manager is told about a patient. The search proposes chains that would give them a bed,
+// and a few of those proposals get a card, which says what the chain would cost.
 import ./bed { BedId, Move }
 import ./chain
 import ./clock { Minute }
@@ -11,7 +11,7 @@ import ./staff
 import ./suspicion
 import ./tomorrow
 
-pub data Option {
+pub data Card {
   moves: List<Move>,
   // For a chain for tomorrow, this is when it would be ready. It's none if the shift would end
   // first.
@@ -22,9 +22,9 @@ pub data Option {
   planned_fit: Int,
 }
 
-// The chains on the cards, in order. If any is free of risk, a risky one is only offered for being
-// shorter, and then it comes last.
-pub fn chains(shift: Shift, patient: Patient, to: BedId? = none) -> List<Proposal> {
+// The proposals that get a card, in order. If any is free of risk, a risky one is only offered for
+// being shorter, and then it comes last.
+pub fn proposals(shift: Shift, patient: Patient, to: BedId? = none) -> List<Proposal> {
   spec bugs_aside = search.propose(shift.hospital, patient, to)
   spec has_safe =
     not search.propose(shift.hospital, patient, to, suspicion.current(shift)).is_empty()
@@ -62,35 +62,35 @@ pub spec fn risks_a_bug(shift: Shift, move: Move) -> Bool {
     and promises.risks_a_bug(shift, move.patient.id, bed.room)
 }
 
-pub fn options(shift: Shift, patient: Patient, to: BedId? = none) -> List<Option> {
-  claim every option in result {
-    search.is_fit_to_offer(shift.hospital, patient, to, option.moves)
+pub fn cards(shift: Shift, patient: Patient, to: BedId? = none) -> List<Card> {
+  claim every card in result {
+    search.is_fit_to_offer(shift.hospital, patient, to, card.moves)
   }
 
-  claim every option in result {
-    option.planned_fit == tomorrow.fit_after(shift, option.moves)
-      and option.planned_fit
-        <= tomorrow.empty_after(shift.hospital.beds, option.moves).size
-          + tomorrow.kept_by(shift, option.moves)
+  claim every card in result {
+    card.planned_fit == tomorrow.fit_after(shift, card.moves)
+      and card.planned_fit
+        <= tomorrow.empty_after(shift.hospital.beds, card.moves).size
+          + tomorrow.kept_by(shift, card.moves)
   }
 
-  claim result.map(option => option.moves) == chains(shift, patient, to).map(it => it.moves)
+  claim result.map(card => card.moves) == proposals(shift, patient, to).map(it => it.moves)
 
   // A card warns of each of its moves that would risk a bug, and of no other.
-  claim every option in result {
+  claim every card in result {
     every move: Move {
-      option.risky_moves.has(move) == (option.moves.has(move) and risks_a_bug(shift, move))
+      card.risky_moves.has(move) == (card.moves.has(move) and risks_a_bug(shift, move))
     }
   }
 
-  chains(shift, patient, to).map(proposal => weigh(shift, proposal))
+  proposals(shift, patient, to).map(proposal => weigh(shift, proposal))
 }
 
-fn weigh(shift: Shift, proposal: Proposal) -> Option {
+fn weigh(shift: Shift, proposal: Proposal) -> Card {
   var booked = shift.hospital
   chain.book(edit booked, proposal.moves) catch _ { panic("a proposed chain was refused") }
 
-  Option {
+  Card {
     moves: proposal.moves,
     done_at: staff.finish_time(
       booked,
@@ -110,22 +110,22 @@ pub type Prospect = booked(done_at: Minute?) | way_in(displaced: Int) | needs_ke
 
 pub fn prospect(shift: Shift, patient: Patient) -> Prospect {
   if shift.hospital.booking_of(patient.id) is not none { return :booked(shift.done_at(patient.id)) }
-  if chains(shift, patient).first() is some(first) { return :way_in(first.displaced()) }
+  if proposals(shift, patient).first() is some(first) { return :way_in(first.displaced()) }
   if releases(shift, patient).is_empty() { :stuck } else { :needs_kept_bed }
 }
 
 // The kept beds whose release would, by itself, leave the patient with a chain.
 pub fn releases(shift: Shift, patient: Patient) -> List<Move> {
-  shift.kept().filter(kept => has_chain_without(shift, patient, [kept]))
+  shift.kept().filter(kept => has_way_in_after_releasing(shift, patient, [kept]))
 }
 
 // Whether there are kept beds, and the patient would have a chain if they were all released.
 pub fn could_releasing_help(shift: Shift, patient: Patient) -> Bool {
   kept = shift.kept()
-  not kept.is_empty() and has_chain_without(shift, patient, kept)
+  not kept.is_empty() and has_way_in_after_releasing(shift, patient, kept)
 }
 
-fn has_chain_without(shift: Shift, patient: Patient, kept: [Move]) -> Bool {
+fn has_way_in_after_releasing(shift: Shift, patient: Patient, kept: [Move]) -> Bool {
   var hospital = copy shift.hospital
   for move in kept { hospital.call_off(move.goal) }
   not search.propose(hospital, patient).is_empty()

@@ -25,13 +25,13 @@ test "booking a card makes its moves, and its time and its forecast come true" {
     shift = quiet_shift(edit rng, [time(8), time(20, 45)][seed % 2], waiting: 2, cleaners: 2)
     inpatients = rng.sample(shift.hospital.beds, 2).filter_map(bed => bed.occupant())
     patient = rng.choice(shift.unplaced() + inpatients) else continue
-    for option in options(shift, patient) {
+    for card in cards(shift, patient) {
       var played = copy shift
-      played.obey(order_to_book(option.moves))
-      played.run_until(option.done_at else panic("there's time for any chain"))
+      played.obey(order_to_book(card.moves))
+      played.run_until(card.done_at else panic("there's time for any chain"))
       made = moves_for(played.log[shift.log.size..], patient)
-      expect made.map(it => it.0) == option.moves and made.last().map(it => it.1) == option.done_at
-      expect tomorrow.places(played).count(it => it.bed is not none) == option.planned_fit
+      expect made.map(it => it.0) == card.moves and made.last().map(it => it.1) == card.done_at
+      expect tomorrow.places(played).count(it => it.bed is not none) == card.planned_fit
       lengths_seen.add(made.size)
     }
   }
@@ -47,11 +47,11 @@ test "a card for tomorrow is ready when it says, counts as it says, and gets its
     start = [time(8), time(20, 45), time(30, 20)][seed % 3]
     var shift = quiet_shift(edit rng, start, waiting: 2, cleaners: 2)
     [first, patient] = rng.sample(shift.to_come(), 2) else panic("three are planned")
-    if chains(shift, first).first() is some(other) { shift.obey(order_to_book(other.moves)) }
-    for option in options(shift, patient) {
-      ready = option.done_at else panic("there's time for any chain")
+    if proposals(shift, first).first() is some(other) { shift.obey(order_to_book(other.moves)) }
+    for card in cards(shift, patient) {
+      ready = card.done_at else panic("there's time for any chain")
       var played = copy shift
-      played.obey(order_to_book(option.moves))
+      played.obey(order_to_book(card.moves))
       while played.hospital.booking_of(patient.id) is not none
           and not played.hospital.is_ready(patient.id) {
         played.advance()
@@ -59,12 +59,12 @@ test "a card for tomorrow is ready when it says, counts as it says, and gets its
 
       expect played.now == ready
       if ready < time(31) and not shift.hospital.is_making_room(first.id) {
-        expect tomorrow.places(played).count(it => it.bed is not none) == option.planned_fit
+        expect tomorrow.places(played).count(it => it.bed is not none) == card.planned_fit
       }
 
       played.run_until(time(34))
       made = moves_for(played.log, patient)
-      expect made.map(it => it.0) == option.moves
+      expect made.map(it => it.0) == card.moves
       expect made.last().map(it => it.1) == max(ready, time(31))
       lengths_seen.add(made.size)
       waits_seen.add(ready > time(31))
@@ -81,7 +81,7 @@ test "someone needs a kept bed just when trying everything finds a chain after o
     var rng = random.new(seed)
     var shift = quiet_shift(edit rng, time(8), waiting: 2, cleaners: 2)
     for planned in shift.to_come() {
-      if rng.choice(chains(shift, planned)) is some(it) { shift.obey(order_to_book(it.moves)) }
+      if rng.choice(proposals(shift, planned)) is some(it) { shift.obey(order_to_book(it.moves)) }
     }
 
     (patient, beds) = (shift.unplaced()[0], shift.hospital.bed_ids())
@@ -125,9 +125,9 @@ test "a card gives a time if its chain would be done by the last minute, and not
   infectious = man(9, needs: :isolation)
   var shift = shift_with(opening, arrivals: [Arrival { patient: infectious, at: time(31) }])
   shift.run_until(time(33, 30))
-  expect options(shift, infectious).map(option => option.done_at) == [time(34)]
+  expect cards(shift, infectious).map(card => card.done_at) == [time(34)]
   shift.advance()
-  expect options(shift, infectious).map(option => option.done_at) == [none]
+  expect cards(shift, infectious).map(card => card.done_at) == [none]
 }
 
 test "the safe cards are those that closing the suspected bay would leave, with a risky one third" {
@@ -139,11 +139,11 @@ test "the safe cards are those that closing the suspected bay would leave, with 
     Bug { room: :bay_3, from: time(8), until: time(12) },
   ])
 
-  cards = chains(shift, man(9)).map(it => it.moves)
+  offered = proposals(shift, man(9)).map(it => it.moves)
   shift.obey(:close(:bay_3))
   safe = search.propose(shift.hospital, man(9)).map(it => it.moves)
   expect safe.size == 3
-  expect cards == if is_single_open { safe } else { safe[..2] + [[admission(man(9), "3A")]] }
+  expect offered == if is_single_open { safe } else { safe[..2] + [[admission(man(9), "3A")]] }
 }
 
 // Someone comes to a crowded hospital with up to three suspected bays, which some people have left.
@@ -198,33 +198,33 @@ test "the first card only risks a bug if trying everything finds no chain that d
     var rng = random.new(seed)
     shift = shift_with_bugs(edit rng)
     (patient, to, wanted) = ask(shift, request, edit rng) else continue
-    cards =
-      options(shift, patient, to).map(it => (it.moves.size - 1, not it.risky_moves.is_empty()))
+    offered =
+      cards(shift, patient, to).map(it => (it.moves.size - 1, not it.risky_moves.is_empty()))
     shortest = fewest_displaced(shift.hospital, patient, wanted) else {
-      expect cards.is_empty()
+      expect offered.is_empty()
       continue
     }
 
-    expect 1 <= cards.size <= 3
-    if request == :admission { expect prospect(shift, patient) == :way_in(cards[0].0) }
-    risky = cards.filter(((_, is_risky)) => is_risky)
+    expect 1 <= offered.size <= 3
+    if request == :admission { expect prospect(shift, patient) == :way_in(offered[0].0) }
+    risky = offered.filter(((_, is_risky)) => is_risky)
     safe = fewest_displaced(
       shift.hospital,
       patient,
       wanted,
       avoiding: suspicion.current(shift),
     ) else {
-      expect cards[0] == (shortest, true)
-      expect options(shift, patient, to).map(it => it.moves)
+      expect offered[0] == (shortest, true)
+      expect cards(shift, patient, to).map(it => it.moves)
         == search.propose(shift.hospital, patient, to).map(it => it.moves)
       kinds_seen.add("all are risky")
       continue
     }
 
-    expect cards[0] == (safe, false)
+    expect offered[0] == (safe, false)
     safe_lengths_seen.add(safe)
     if shortest < safe {
-      expect risky == [(shortest, true)] and cards.last() == (shortest, true)
+      expect risky == [(shortest, true)] and offered.last() == (shortest, true)
       kinds_seen.add("the last is risky")
     } else {
       expect risky.is_empty()

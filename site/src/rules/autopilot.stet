@@ -29,7 +29,7 @@ fn place_everyone(edit shift: Shift) {
 
 fn first_on_offer(shift: Shift) -> Proposal? {
   for patient in shift.unplaced() {
-    if advice.chains(shift, patient).first() is some(proposal) { return proposal }
+    if advice.proposals(shift, patient).first() is some(proposal) { return proposal }
   }
 
   none

@@ -96,7 +96,7 @@ test "whatever is cleaned first, the times on the cards, the chains and the butt
     start = [time(8), time(20, 30), time(29, 40), time(30, 30), time(32, 45)][seed % 5]
     var shift = quiet_shift(edit rng, start, waiting: 3)
     for patient in rng.sample(shift.unplaced() + shift.to_come(), 6) {
-      card = rng.choice(advice.options(shift, patient)) else continue
+      card = rng.choice(advice.cards(shift, patient)) else continue
       shift.obey(order_to_book(card.moves))
       expect played_out(shift, patient.id) == card.done_at
 

@@ -43,7 +43,7 @@ pub type Hospital {
   // Every bed that's held exists.
   claim every move in @booked { move.to < @beds.size }
   // A chain loses its place once it's done or called off, so no later one can inherit it.
-  claim every goal in @to_clean_first { has_chain(@booked, goal) }
+  claim every goal in @to_clean_first { has_booked_chain(@booked, goal) }
   // Only a bay has more than one bed, so nobody shares a single room or an isolation room.
   claim every i in 0..@beds.size {
     every j in 0..i { @beds[i].room != @beds[j].room or @beds[i].room.kind == :bay }
@@ -63,7 +63,7 @@ pub spec fn same_building(before: [Bed], after: [Bed]) -> Bool {
   }
 }
 
-pub spec fn has_chain(booked: [Move], goal: PatientId) -> Bool {
+pub spec fn has_booked_chain(booked: [Move], goal: PatientId) -> Bool {
   any move in booked { move.patient.id == goal and move.goal == goal }
 }
 
@@ -114,7 +114,7 @@ pub fn Hospital.last_move_for(self, goal: PatientId) -> Move? {
 }
 
 // What's left of each booked chain, by the patient that it's for.
-pub fn Hospital.chains(self) -> Map<PatientId, List<Move>> {
+pub fn Hospital.booked_chains(self) -> Map<PatientId, List<Move>> {
   var chains = Map<PatientId, List<Move>>()
   for move in @booked { chains.get_or_insert(move.goal, []).push(move) }
   chains
@@ -133,7 +133,7 @@ pub fn Hospital.is_ready(self, goal: PatientId) -> Bool {
 
 // The chains that have work left. One that's ready only waits for its patient to come.
 pub fn Hospital.under_way(self) -> Map<PatientId, List<Move>> {
-  var chains = @chains()
+  var chains = @booked_chains()
   chains.retain((goal, _) => not @is_ready(goal))
   chains
 }

@@ -59,7 +59,7 @@ test "chains that the page would never offer still only wait for cleaning, howev
       moves = if rng.chance(0.3) { aimless_chain(shift, edit rng) } else { [] }
       if not moves.is_empty() { shift.obey(order_to_book(moves)) }
       shift.advance()
-      chains = shift.hospital.chains()
+      chains = shift.hospital.booked_chains()
       expect chains.all((_, left) => shift.hospital.refusal(left[0]) == :not_cleaned)
       most_at_once = max(most_at_once, chains.size)
     }

@@ -99,11 +99,9 @@ test "on any day, whoever she keeps a bed for gets it, and the forecast shows it
     var promised = Map<Int, BedId>()
     while not shift.is_over() {
       for patient in rng.sample(shift.to_come(), 1) + shift.unplaced() {
-        option = rng.choice(advice.options(shift, patient)) else continue
-        shift.obey(order_to_book(option.moves))
-        if patient.id > 70 {
-          promised[patient.id] = option.moves[option.moves.size - 1].to
-        }
+        card = rng.choice(advice.cards(shift, patient)) else continue
+        shift.obey(order_to_book(card.moves))
+        if patient.id > 70 { promised[patient.id] = card.moves[card.moves.size - 1].to }
       }
 
       for place in tomorrow.places(shift) {

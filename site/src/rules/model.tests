@@ -195,7 +195,7 @@ fn any_order(shift: Shift, edit rng: random.Rng) -> Order? {
     14 => :book([someone, inpatient].map(it => Step { patient: it.id, to: rng.below(30) }))
     15..=18 => :clean_first(try held?.goal)
     19 => :clean_first(held?.patient.id else someone.id)
-    else => order_to_book(try rng.choice(advice.chains(shift, someone))?.moves)
+    else => order_to_book(try rng.choice(advice.proposals(shift, someone))?.moves)
   }
 }
 

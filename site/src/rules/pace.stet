@@ -79,10 +79,10 @@ fn best_card(shift: Shift, patient: Patient) -> BestCard {
   claim (result != :no_card) == has_card(shift, patient)
   claim (result == :safe) == has_safe_card(shift, patient)
 
-  cards = advice.chains(shift, patient)
-  if cards.is_empty() { return :no_card }
+  proposals = advice.proposals(shift, patient)
+  if proposals.is_empty() { return :no_card }
   suspicions = suspicion.current(shift)
-  if cards.any(card => card.risky_moves(shift.hospital, suspicions).is_empty()) {
+  if proposals.any(proposal => proposal.risky_moves(shift.hospital, suspicions).is_empty()) {
     :safe
   } else {
     :risky
@@ -96,11 +96,11 @@ spec fn has_gained(before: Shift, after: Shift, patient: Patient) -> Bool {
 }
 
 spec fn has_card(shift: Shift, patient: Patient) -> Bool {
-  not advice.chains(shift, patient).is_empty()
+  not advice.proposals(shift, patient).is_empty()
 }
 
 spec fn has_safe_card(shift: Shift, patient: Patient) -> Bool {
-  any card in advice.chains(shift, patient) {
-    every move in card.moves { not advice.risks_a_bug(shift, move) }
+  any proposal in advice.proposals(shift, patient) {
+    every move in proposal.moves { not advice.risks_a_bug(shift, move) }
   }
 }

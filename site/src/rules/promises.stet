@@ -4,7 +4,7 @@ import ./bed { Bed, Move }
 import ./chain
 import ./clock { Minute }
 import ./events { Entry }
-import ./hospital { Hospital, has_chain, same_building }
+import ./hospital { Hospital, has_booked_chain, same_building }
 import ./patient { Patient, PatientId }
 import ./rooms { Room }
 import ./script { Bug, Script }
@@ -63,7 +63,7 @@ spec fn ends_hold(entry: Entry, held: Move) -> Bool {
 pub spec fn clean_first_lasts(before: Hospital, after: Hospital) -> Bool {
   every goal: PatientId {
     after.to_clean_first.has(goal)
-      == (before.to_clean_first.has(goal) and has_chain(after.booked, goal))
+      == (before.to_clean_first.has(goal) and has_booked_chain(after.booked, goal))
   }
 }
 

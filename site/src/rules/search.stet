@@ -12,7 +12,7 @@ pub const most_displaced = 3
 
 pub const most_proposals = 3
 
-// The last move is that of the patient whom the chain is for.
+// A chain that has been found, and isn't booked. Its own patient makes the last move.
 pub data Proposal { moves: List<Move> }
 
 pub fn Proposal.last(self) -> Move { @moves[@moves.size - 1] }

@@ -4,7 +4,7 @@ import ./bed { BedId, Move }
 import ./chain
 import ./clock { Minute }
 import ./events { Cause, Entry, Event }
-import ./hospital { Hospital, Refusal, has_chain }
+import ./hospital { Hospital, Refusal, has_booked_chain }
 import ./patient { Patient, PatientId }
 import ./promises
 import ./rooms { Room }
@@ -229,7 +229,9 @@ pub fn Shift.obey(edit self, order: Order) {
   }
 
   // The chain passes all the others, which keep their order. No other order has one cleaned first.
-  claim if succeeds and order is :clean_first(goal) and has_chain(old @hospital.booked, goal) {
+  claim if succeeds
+      and order is :clean_first(goal)
+      and has_booked_chain(old @hospital.booked, goal) {
     @hospital.to_clean_first
       == [goal] + (old @hospital.to_clean_first).filter(other => other != goal)
   } else {

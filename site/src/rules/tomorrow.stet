@@ -9,7 +9,7 @@ import ./rooms { meets_needs }
 import ./shift { Shift }
 
 // `bed` is none if the patient wouldn't fit, or if their chain is still making room.
-pub data Place { patient: Patient, bed: BedId?, has_chain: Bool = false }
+pub data Place { patient: Patient, bed: BedId?, has_booked_chain: Bool = false }
 
 // Where each planned admission that's still to come could go.
 pub fn places(shift: Shift) -> List<Place> {
@@ -48,7 +48,7 @@ pub fn places(shift: Shift) -> List<Place> {
     Place {
       patient,
       bed: admissions.first_where(move => move.patient == patient)?.to,
-      has_chain: shift.hospital.booking_of(patient.id) is not none,
+      has_booked_chain: shift.hospital.booking_of(patient.id) is not none,
     }
   })
 }

@@ -50,11 +50,11 @@ test "a planned patient counts once nobody else has to move, and gets no other b
   opening = hospital_with([("Single 1", man(1)), ("Single 2", man(2))])
   var shift = shift_with(opening, arrivals: [planned])
   shift.obey(booking([(1, "1A"), (2, "Single 1"), (9, "Single 2")]))
-  expect places(shift) == [Place { patient: man(9), bed: none, has_chain: true }]
+  expect places(shift) == [Place { patient: man(9), bed: none, has_booked_chain: true }]
   expect fit_after(shift, []) == 0
   shift.run_until(time(8, 30))
   expect shift.hospital.beds[at("Single 2")].state == :dirty(30)
-  expect places(shift) == [Place { patient: man(9), bed: at("Single 2"), has_chain: true }]
+  expect places(shift) == [Place { patient: man(9), bed: at("Single 2"), has_booked_chain: true }]
   expect fit_after(shift, []) == 1
 }
 

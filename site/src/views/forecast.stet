@@ -55,7 +55,7 @@ view Choice(place: Place) {
     aria-pressed={selection.patient?.id == place.patient.id}
     on.click={patient_panel.bring_up(place.patient.id)}
   >
-    <Planned patient={place.patient} bed={place.bed} has_chain={place.has_chain}/>
+    <Planned patient={place.patient} bed={place.bed} has_booked_chain={place.has_booked_chain}/>
   </button>
 }
 
@@ -80,13 +80,13 @@ view Score(placed: Int, total: Int, children: view()) {
   </p>
 }
 
-view Planned(patient: Patient, bed: BedId?, has_chain: Bool = false) {
+view Planned(patient: Patient, bed: BedId?, has_booked_chain: Bool = false) {
   <Token patient={patient}/>
   <span class="needs">
     {patient.specialty?.label else "Any ward"}
     if patient.needs == :single { ", single" }
   </span>
-  match (bed, has_chain) {
+  match (bed, has_booked_chain) {
     (some(id), true) => <span class="badge primary">"{words.bed_name(desk.shift, id)} kept"</span>
     (some(id), false) => <span class="badge success">{words.bed_name(desk.shift, id)}</span>
     (none, true) => <span class="badge warning">"Making room"</span>

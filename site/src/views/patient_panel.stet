@@ -10,7 +10,7 @@ import ../rules/search
 import ../rules/suspicion
 import ../rules/tomorrow
 import ../selection
-import ./option_card { OptionCard }
+import ./chain_card { ChainCard }
 import ./token { Token }
 import ./words
 
@@ -62,9 +62,9 @@ view Choices(patient: Patient) {
       <button class="link" on.click={selection.choose(patient.id)}>"Any bed"</button>
     </p>
   }
-  <Options patient={patient}/>
+  <Cards patient={patient}/>
   <Releases patient={patient}/>
-  if not desk.can_undo and not selection.options.is_empty() {
+  if not desk.can_undo and not selection.cards.is_empty() {
     <p class="hint">
       "Point at a chain to see it on the plan. Book the one you like, and then run the clock. "
       <button class="link" on.click={dialogs.open(:help)}>"Read the rules"</button>
@@ -128,13 +128,13 @@ view EmptyBeds(patient: Patient) {
   }
 }
 
-view Options(patient: Patient) {
-  if selection.options.is_empty() {
-    <p id="panel-answer" class="verdict">{why_no_options(patient)}</p>
+view Cards(patient: Patient) {
+  if selection.cards.is_empty() {
+    <p id="panel-answer" class="verdict">{why_no_cards(patient)}</p>
   } else {
     <ol class="options">
-      for index, option in selection.options key index {
-        <OptionCard index={index} option={option}/>
+      for index, card in selection.cards key index {
+        <ChainCard index={index} card={card}/>
       }
     </ol>
   }
@@ -158,7 +158,7 @@ view Release(kept: Move, detail: Str) {
   </button>
 }
 
-fn why_no_options(patient: Patient) -> Text {
+fn why_no_cards(patient: Patient) -> Text {
   name = patient.name()
   if patient.is_settled {
     return "{name} is settled for the night, and can't be moved until 06:00."

@@ -1,53 +1,54 @@
-// One proposed chain, with what it would cost and the button that books it.
+// One proposed chain, with what it would cost and the button that books it. Its class is `option`,
+// as its button says, because Stet's look has rules of its own for `card`.
 import icons { Icon }
 import ../desk
-import ../rules/advice { Option }
+import ../rules/advice { Card }
 import ../rules/bed { Move }
 import ../selection
 import ./steps { Steps }
 import ./words
 
-pub view OptionCard(index: Size, option: Option) {
+pub view ChainCard(index: Size, card: Card) {
   <li
     id={if index == 0 { "panel-answer" } else { none }}
     class="option"
-    class.previewed={selection.previewed == option}
+    class.previewed={selection.previewed == card}
     on.pointermove={selection.preview(index)}
     on.click={selection.preview(index)}
     on.focusin={selection.preview(index)}
   >
     <header>
       <h3>
-        {words.chain_length(option.moves.size - 1)}
-        <small>" {words.done_at(desk.shift, option.moves[0].goal, option.done_at)}"</small>
+        {words.chain_length(card.moves.size - 1)}
+        <small>" {words.done_at(desk.shift, card.moves[0].goal, card.done_at)}"</small>
       </h3>
       <button
         class="small"
-        class.primary={selection.previewed == option}
+        class.primary={selection.previewed == card}
         aria-label="Book option {index + 1}"
-        // Booking brings up the next patient's options, which a double click mustn't book too.
+        // Booking brings up the next patient's cards, which a double click mustn't book too.
         on.click={
           event.stop_propagation()
-          if event.click_count <= 1 { selection.book(option) }
+          if event.click_count <= 1 { selection.book(card) }
         }
       >
         "Book"
       </button>
     </header>
-    <Steps moves={option.moves}/>
+    <Steps moves={card.moves}/>
     <ul class="costs">
-      for move in option.risky_moves key move.patient.id {
+      for move in card.risky_moves key move.patient.id {
         <li class="danger">
           <Icon name={icons.bug}/>"Moving {move.patient.name()} could spread the bug"
         </li>
       }
-      for move in option.upgrades key move.patient.id {
+      for move in card.upgrades key move.patient.id {
         <li><Icon name={icons.door_closed}/>{upgrade(move)}</li>
       }
-      if option.planned_fit != desk.planned_fit {
-        <li class="tomorrow" class.success={option.planned_fit > desk.planned_fit}>
+      if card.planned_fit != desk.planned_fit {
+        <li class="tomorrow" class.success={card.planned_fit > desk.planned_fit}>
           <Icon name={icons.calendar_clock}/>
-          "{option.planned_fit} of the planned would fit, instead of {desk.planned_fit}"
+          "{card.planned_fit} of the planned would fit, instead of {desk.planned_fit}"
         </li>
       }
     </ul>
