@@ -56,7 +56,8 @@ test "however a shift is managed, nobody is lost, and every booked chain can fin
     while not shift.is_over() {
       if rng.chance(0.4) { meddle(edit shift, edit rng) }
       for move in shift.hospital.booked {
-        expect staff.finish_time(shift.hospital, shift.script.rota, 0, move.goal) is not none
+        finish = staff.finish_time(shift.hospital, shift.script.rota, 0, move.goal, arrivals: [])
+        expect finish is not none
       }
 
       before = copy shift

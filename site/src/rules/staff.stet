@@ -19,11 +19,7 @@ pub fn Rota.on_duty(self, now: Minute) -> Headcount {
 // `to_clean_first` and then the rest in the order of booking, and otherwise take whichever is
 // nearest to done. The chains for those who are still `to_come` go behind all the other chains,
 // even if they're to be cleaned first.
-pub fn being_cleaned(
-  hospital: Hospital,
-  cleaners: Headcount,
-  to_come: [Patient] = [],
-) -> List<BedId> {
+pub fn being_cleaned(hospital: Hospital, cleaners: Headcount, to_come: [Patient]) -> List<BedId> {
   // Each has a dirty bed of their own, and none is idle while one is left.
   claim result.size <= cleaners
   claim if result.size < cleaners {
@@ -89,7 +85,7 @@ fn rank(hospital: Hospital, bed: BedId) -> Size {
   hospital.to_clean_first.find(move.goal) else hospital.to_clean_first.size
 }
 
-pub fn clean_for_a_tick(edit hospital: Hospital, cleaners: Headcount, to_come: [Patient] = []) {
+pub fn clean_for_a_tick(edit hospital: Hospital, cleaners: Headcount, to_come: [Patient]) {
   // Each cleaner does five minutes' work on one bed, and nothing else changes.
   claim hospital.booked == old hospital.booked and identical(hospital.closed, old hospital.closed)
   claim is_scrubbed(
@@ -112,7 +108,7 @@ spec fn is_scrubbed(before: [Bed], after: [Bed], ids: [BedId]) -> Bool {
 
 // Makes each booked move whose turn has come and whose bed is clean, and returns those moves.
 // The bed of someone who is still `to_come` stays held for them.
-pub fn make_ready_moves(edit hospital: Hospital, to_come: [Patient] = []) -> List<Move> {
+pub fn make_ready_moves(edit hospital: Hospital, to_come: [Patient]) -> List<Move> {
   // Whatever was booked, nobody is taken out of bed once settled, or put in a bed that's dirty.
   claim leaves_alone(old hospital.beds, hospital.beds)
   claim promises.only_booked_moves(old hospital, hospital)
@@ -187,7 +183,7 @@ pub fn finish_time(
   rota: Rota,
   now: Minute,
   goal: PatientId,
-  arrivals: [Arrival] = [],
+  arrivals: [Arrival],
 ) -> Minute? {
   for at in now..=clock.shift_end by clock.tick {
     to_come = still_to_come(arrivals, at)
