@@ -32,6 +32,8 @@ pub live cards: List<Card> = if @patient is some(patient) {
 pub live prospect: Prospect? =
   @prospects.first_where(((arrival, _)) => arrival.patient.id == @patient?.id).map(it => it.1)
 
+pub live is_in_queue = @prospect is not none
+
 // The card that's drawn on the floor plan.
 pub live previewed: Card? = @cards.get(@previewed_index) else @cards.first()
 

@@ -4,6 +4,7 @@ import ../desk
 import ../rules/bed { Move }
 import ../selection
 import ./layout
+import ./words
 
 live proposed: List<Move> = selection.previewed?.moves else []
 
@@ -43,8 +44,7 @@ view Arrow(move: Move) {
 pub view Tags() {
   for move in desk.shift.hospital.booked key move.patient.id {
     <Tag move={move} class="tag booked">
-      if desk.shift.is_to_come(move.patient.id) { "kept " }
-      "for {move.patient.name()}"
+      "{words.hold_for(desk.shift, move.patient.id).tag} {move.patient.name()}"
     </Tag>
   }
   for i, move in @proposed key move.patient.id {

@@ -75,7 +75,7 @@ fn describe(id: BedId, bed: Bed, has_cleaner: Bool) -> Text {
   }
 
   hold = desk.shift.hospital.booking_for(id).map(move => {
-    " · {if desk.shift.is_to_come(move.patient.id) { "Kept" } else { "Held" }} for {move.patient.name()}"
+    " · {words.hold_for(desk.shift, move.patient.id).tip} {move.patient.name()}"
   })
 
   "{bed.name()}: {state}{hold else ""}"

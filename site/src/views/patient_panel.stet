@@ -85,7 +85,7 @@ view Heading(patient: Patient, bed: BedId?) {
       </h2>
       <p class="hint">{words.needs(patient)}</p>
     </hgroup>
-    if bed is not none or desk.shift.is_to_come(patient.id) {
+    if not selection.is_in_queue {
       <button class="ghost icon small" aria-label="Back to the queue" on.click={selection.clear()}>
         <Icon name={icons.x}/>
       </button>
@@ -165,7 +165,7 @@ fn why_no_cards(patient: Patient) -> Text {
   }
 
   if desk.shift.hospital.booking_of(patient.id) is some(move) {
-    hold = if desk.shift.is_to_come(patient.id) { "kept" } else { "held" }
+    hold = words.hold_for(desk.shift, patient.id).word
     return "{words.bed_name(desk.shift, move.to)} is {hold} for {name}."
   }
 

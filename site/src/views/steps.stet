@@ -13,10 +13,8 @@ pub view Steps(moves: List<Move>) {
         <span class="route">
           if move.from is some(from) {
             "{words.bed_name(desk.shift, from)} → "
-          } else if desk.shift.is_to_come(move.patient.id) {
-            "keep "
           } else {
-            "admit to "
+            "{words.hold_for(desk.shift, move.patient.id).step} "
           }
           <strong>{words.bed_name(desk.shift, move.to)}</strong>
         </span>

@@ -26,14 +26,22 @@ pub fn chain_length(displaced: Int) -> Text {
   if displaced == 0 { "Straight in" } else { "Move {displaced.with_noun("other", "others")}" }
 }
 
+// A bed is held for a move today, and kept for someone who is still to come. The columns word the
+// panel, a bed's tip, its tag on the plan, a chain's last step, and the chain's time.
+pub table Hold | word: Str | tip: Str   | tag: Str   | step: Str  | done: Str   | done_now: Str {
+  held         | "held"    | "Held for" | "for"      | "admit to" | "In bed at" | "In bed at once"
+  kept         | "kept"    | "Kept for" | "kept for" | "keep"     | "Ready at"  | "Ready now"
+}
+
+pub fn hold_for(shift: Shift, patient: PatientId) -> Hold {
+  if shift.is_to_come(patient) { :kept } else { :held }
+}
+
 // When the chain for this patient will be done, or for a chain for tomorrow, when it will be ready.
 pub fn done_at(shift: Shift, goal: PatientId, time: Minute?) -> Text {
   at = time else return "Not this shift"
-  if shift.is_to_come(goal) {
-    return if at == shift.now { "Ready now" } else { "Ready at {clock.time_of_day(at)}" }
-  }
-
-  if at == shift.now { "In bed at once" } else { "In bed at {clock.time_of_day(at)}" }
+  hold = hold_for(shift, goal)
+  if at == shift.now { hold.done_now } else { "{hold.done} {clock.time_of_day(at)}" }
 }
 
 // Why a bed won't do for the patient, in few enough words to write on it.
