@@ -194,15 +194,15 @@ rules/tomorrow.stet: a card's forecast leaves out the beds that are already kept
 views/under_way.stet: a kept bed that's ready is still under way
 - hospital.under_way()
 + hospital.booked_chains()
-views/patient_panel.stet: she's told to wait for a kept bed that's ready
-- if not hospital.under_way().is_empty() {
-+ if not hospital.booked.is_empty() {
+rules/advice.stet: she's told to wait for a kept bed that's ready
+- if not shift.hospital.under_way().is_empty() {
++ if not shift.hospital.booked.is_empty() {
 views/patient_panel.stet: every kept bed has a release, whether or not it would help
 - advice.releases(desk.shift, patient)
 + desk.shift.kept()
-views/patient_panel.stet: releasing is said to help someone whom it wouldn't
-- advice.could_releasing_help(desk.shift, patient)
-+ not desk.shift.kept().is_empty()
+rules/advice.stet: releasing is said to help someone whom it wouldn't
+- and could_releasing_help(shift, patient)
++ and not shift.kept().is_empty()
 selection.stet: a picked bed hides the cards that a release opens up
 - { choose(id) }
 + { @chosen = id }
@@ -472,18 +472,18 @@ views/patient_panel.stet: a full hospital is said to have a bed
 views/patient_panel.stet: someone with a booked move is told of the wrong bed
 - words.bed_name(desk.shift, move.to)} is {hold}
 + words.bed_name(desk.shift, move.from else 0)} is {hold}
-views/patient_panel.stet: she's told to wait for 06:00 by day
+rules/advice.stet: she's told to wait for 06:00 by day
 - bed.occupant()?.is_settled == true
 + bed.occupant()?.is_settled == false
-views/patient_panel.stet: she's told to wait for chains when none is under way
-- if not hospital.under_way().is_empty() {
-+ if hospital.under_way().is_empty() {
-views/patient_panel.stet: the hint about a discharge goes by when people really leave
-- not tomorrow.expected_discharges(desk.shift).is_empty()
-+ desk.shift.script.departures.any(it => desk.shift.now < it.actual <= clock.shift_end)
-views/patient_panel.stet: a late discharge isn't worth waiting for
-- not tomorrow.expected_discharges(desk.shift).is_empty()
-+ tomorrow.expected_discharges(desk.shift).any(it => it >= desk.shift.now)
+rules/advice.stet: she's told to wait for chains when none is under way
+- if not shift.hospital.under_way().is_empty() {
++ if shift.hospital.under_way().is_empty() {
+rules/advice.stet: the hint about a discharge goes by when people really leave
+- not tomorrow.expected_discharges(shift).is_empty()
++ shift.script.departures.any(it => shift.now < it.actual <= clock.shift_end)
+rules/advice.stet: a late discharge isn't worth waiting for
+- not tomorrow.expected_discharges(shift).is_empty()
++ tomorrow.expected_discharges(shift).any(it => it >= shift.now)
 views/patient_panel.stet: she's told to move people at night
 - and not clock.is_night(desk.shift.now)
 + and not clock.is_night(0)

@@ -114,13 +114,34 @@ pub fn prospect(shift: Shift, patient: Patient) -> Prospect {
   if releases(shift, patient).is_empty() { :stuck } else { :needs_kept_bed }
 }
 
+pub type Hint =
+  | release_one
+  | release_several
+  | reopen
+  | wait_for_chains
+  | wait_for_morning
+  | wait_for_discharge
+  | move_someone
+
+// What might help someone who has no bed and no card. `standing` is their prospect if they're
+// waiting, and none if they're still to come.
+pub fn hint(shift: Shift, patient: Patient, standing: Prospect?) -> Hint {
+  if standing == :needs_kept_bed { return :release_one }
+  if standing == :stuck and could_releasing_help(shift, patient) { return :release_several }
+  if not shift.hospital.closed.is_empty() { return :reopen }
+  if not shift.hospital.under_way().is_empty() { return :wait_for_chains }
+  if shift.hospital.beds.any(bed => bed.occupant()?.is_settled == true) { return :wait_for_morning }
+  if not tomorrow.expected_discharges(shift).is_empty() { return :wait_for_discharge }
+  :move_someone
+}
+
 // The kept beds whose release would, by itself, leave the patient with a chain.
 pub fn releases(shift: Shift, patient: Patient) -> List<Move> {
   shift.kept().filter(kept => has_way_in_after_releasing(shift, patient, [kept]))
 }
 
 // Whether there are kept beds, and the patient would have a chain if they were all released.
-pub fn could_releasing_help(shift: Shift, patient: Patient) -> Bool {
+fn could_releasing_help(shift: Shift, patient: Patient) -> Bool {
   kept = shift.kept()
   not kept.is_empty() and has_way_in_after_releasing(shift, patient, kept)
 }

@@ -2,13 +2,12 @@
 import icons { Icon }
 import ../desk
 import ../dialogs
-import ../rules/advice
+import ../rules/advice { Hint }
 import ../rules/bed { BedId, Move }
 import ../rules/clock
 import ../rules/patient { Patient, PatientId }
 import ../rules/search
 import ../rules/suspicion
-import ../rules/tomorrow
 import ../selection
 import ./chain_card { ChainCard }
 import ./token { Token }
@@ -178,32 +177,16 @@ fn why_no_cards(patient: Patient) -> Text {
     return "No other bed was found for {name}."
   }
 
-  help = what_might_help(patient)
+  help = sentence_for(advice.hint(desk.shift, patient, selection.prospect))
   "No chain that moves up to {search.most_displaced} others would free a bed. {help}"
 }
 
-fn what_might_help(patient: Patient) -> Str {
-  if selection.prospect == :needs_kept_bed {
-    return "There would be one if you released a kept bed."
-  }
-
-  if selection.prospect == :stuck and advice.could_releasing_help(desk.shift, patient) {
-    return "Releasing kept beds might help."
-  }
-
-  hospital = desk.shift.hospital
-  if not hospital.closed.is_empty() { return "Reopening a bay might help." }
-  if not hospital.under_way().is_empty() {
-    return "There may be one when the chains under way are done."
-  }
-
-  if hospital.beds.any(bed => bed.occupant()?.is_settled == true) {
-    return "There may be one at 06:00, when people can be moved again."
-  }
-
-  if not tomorrow.expected_discharges(desk.shift).is_empty() {
-    return "There may be one after a discharge."
-  }
-
-  "Nobody else is expected to go home. Moving someone yourself might help."
+table sentence_for(hint: Hint) -> Str {
+  :release_one        => "There would be one if you released a kept bed."
+  :release_several    => "Releasing kept beds might help."
+  :reopen             => "Reopening a bay might help."
+  :wait_for_chains    => "There may be one when the chains under way are done."
+  :wait_for_morning   => "There may be one at 06:00, when people can be moved again."
+  :wait_for_discharge => "There may be one after a discharge."
+  :move_someone       => "Nobody else is expected to go home. Moving someone yourself might help."
 }
