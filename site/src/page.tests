@@ -32,12 +32,12 @@ pub fn has_saved(tab: BrowserTab, saved: Journal) -> Bool {
   tab.stored(:local, storage_key) == json.encode(saved)
 }
 
+// It doesn't reload, since on a touch screen that sometimes leaves Chromium scrolled down a little.
 pub fn open_saved(saved: Journal, has_touch_screen: Bool = false) -> BrowserTab {
   tab = open_blank_tab()
   if has_touch_screen { tab.add_touch_screen() }
-  tab.visit("/")
   store_journal(tab, saved)
-  tab.reload()
+  tab.visit("/")
   tab
 }
 
