@@ -528,8 +528,8 @@ views/chain_card.stet: a card blames the wrong person for the risk
 views/patient_panel.css: a picked patient's heading is left behind the top bar
 - scroll-margin-top: 8rem
 + scroll-margin-top: 6rem
-views/patient_panel.stet: a pick leaves the first card below the screen
--   Window.scroll_into_view("panel-answer")\n
+scrolling.stet: a pick leaves the first card below the screen
+-   Window.scroll_into_view(answer_id)\n
 + \n
 
 [settling.tests]

@@ -8,9 +8,9 @@ import ../selection
 import ./steps { Steps }
 import ./words
 
-pub view ChainCard(index: Size, card: Card) {
+pub view ChainCard(index: Size, card: Card, id: Literal?) {
   <li
-    id={if index == 0 { "panel-answer" } else { none }}
+    id={id}
     class="option"
     class.previewed={selection.previewed == card}
     on.pointermove={selection.preview(index)}

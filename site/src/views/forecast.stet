@@ -5,8 +5,8 @@ import ../rules/clock
 import ../rules/patient { Patient }
 import ../rules/tally
 import ../rules/tomorrow { Place }
+import ../scrolling
 import ../selection
-import ./patient_panel
 import ./token { Token }
 import ./words
 
@@ -53,7 +53,7 @@ view Choice(place: Place) {
     id="planned-{place.patient.id}"
     class="plain row"
     aria-pressed={selection.patient?.id == place.patient.id}
-    on.click={patient_panel.bring_up(place.patient.id)}
+    on.click={scrolling.bring_up(place.patient.id)}
   >
     <Planned patient={place.patient} bed={place.bed} has_booked_chain={place.has_booked_chain}/>
   </button>

@@ -1,6 +1,7 @@
 .patient { outline: none }
 
-/* This clears the top bar at its tallest, which is two rows on a touch screen. */
+/* scrolling.stet scrolls to these two. The heading's margin clears the top bar at its tallest,
+   which is two rows on a touch screen. */
 #panel-heading { scroll-margin-top: 8rem }
 .patient :global(#panel-answer) { scroll-margin-bottom: 1rem }
 

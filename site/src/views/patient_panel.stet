@@ -5,32 +5,22 @@ import ../dialogs
 import ../rules/advice { Hint }
 import ../rules/bed { BedId, Move }
 import ../rules/clock
-import ../rules/patient { Patient, PatientId }
+import ../rules/patient { Patient }
 import ../rules/search
 import ../rules/suspicion
+import ../scrolling
 import ../selection
 import ./chain_card { ChainCard }
 import ./token { Token }
 import ./words
-
-// Picks someone from a list, which may be far from the panel. The page scrolls no more than it must
-// to show their heading and, under it, their first card or the reason that they have none.
-pub action bring_up(id: PatientId) {
-  restart if running
-
-  selection.choose(id)
-  await next_draw()
-  Window.scroll_into_view("panel-answer")
-  Window.scroll_into_view("panel-heading")
-}
 
 pub view PatientPanel() {
   <section class="panel patient" tabindex="-1">
     if selection.patient is some(patient) {
       <Choices patient={patient}/>
     } else if desk.is_over {
-      <h2 id="panel-heading">"The shift is over"</h2>
-      <button id="panel-answer" class="primary" on.click={dialogs.open(:debrief)}>
+      <h2 id={scrolling.heading_id}>"The shift is over"</h2>
+      <button id={scrolling.answer_id} class="primary" on.click={dialogs.open(:debrief)}>
         "See the debrief"
       </button>
     } else {
@@ -72,7 +62,7 @@ view Choices(patient: Patient) {
 }
 
 view Heading(patient: Patient, bed: BedId?) {
-  <header id="panel-heading">
+  <header id={scrolling.heading_id}>
     <Token patient={patient}/>
     <hgroup>
       <h2>
@@ -129,11 +119,15 @@ view EmptyBeds(patient: Patient) {
 
 view Cards(patient: Patient) {
   if selection.cards.is_empty() {
-    <p id="panel-answer" class="verdict">{why_no_cards(patient)}</p>
+    <p id={scrolling.answer_id} class="verdict">{why_no_cards(patient)}</p>
   } else {
     <ol class="options">
       for index, card in selection.cards key index {
-        <ChainCard index={index} card={card}/>
+        <ChainCard
+          index={index}
+          card={card}
+          id={if index == 0 { scrolling.answer_id } else { none }}
+        />
       }
     </ol>
   }

@@ -4,8 +4,8 @@ import ../rules/advice { Prospect }
 import ../rules/clock
 import ../rules/script { Arrival }
 import ../rules/tally
+import ../scrolling
 import ../selection
-import ./patient_panel
 import ./token { Token }
 import ./words
 
@@ -30,7 +30,7 @@ view Waiter(arrival: Arrival, prospect: Prospect) {
     class="plain waiter"
     class.overdue={@wait.is_over_target()}
     aria-pressed={selection.patient?.id == arrival.patient.id}
-    on.click={patient_panel.bring_up(arrival.patient.id)}
+    on.click={scrolling.bring_up(arrival.patient.id)}
   >
     <Token patient={arrival.patient}/>
     <span class="needs">{words.needs(arrival.patient)}</span>
