@@ -345,6 +345,9 @@ views/bed_tile.stet: a deep clean is shown as half an hour
 + {@drawback else "{min(minutes, 30)} min"}
 
 [booking.tests]
+views/clicks.stet: a double click counts twice
+- click.click_count <= 1
++ click.click_count <= 2
 views/chain_card.stet: a card names the wrong kind of room
 - room.kind == :isolation
 + room.kind == :single

@@ -8,7 +8,6 @@ import ./rules/autopilot
 import ./rules/clock
 import ./rules/fixtures { at, booking, time }
 import ./rules/journal { Decision, Journal }
-import ./rules/rooms
 import ./rules/script { Scenario }
 import ./rules/tally
 

@@ -4,6 +4,7 @@ import ../desk
 import ../rules/rooms { Room }
 import ../rules/shift { Order }
 import ../rules/suspicion
+import ./clicks
 
 pub view Alerts() {
   <div class="alerts" role="status">
@@ -28,8 +29,7 @@ view Alert(button: Str, order: Order, children: view(), ...div) {
   <div ...>
     <Icon name={icons.bug}/>
     <p>children()</p>
-    // The next alert or a chain's Book button may take this one's place under the pointer.
-    <button class="small" on.click={if event.click_count <= 1 { desk.give(order) }}>
+    <button class="small" on.click={if clicks.is_first(event) { desk.give(order) }}>
       {button}
     </button>
   </div>

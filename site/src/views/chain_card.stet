@@ -5,6 +5,7 @@ import ../desk
 import ../rules/advice { Card }
 import ../rules/bed { Move }
 import ../selection
+import ./clicks
 import ./steps { Steps }
 import ./words
 
@@ -26,10 +27,9 @@ pub view ChainCard(index: Size, card: Card, id: Literal?) {
         class="small"
         class.primary={selection.previewed == card}
         aria-label="Book option {index + 1}"
-        // Booking brings up the next patient's cards, which a double click mustn't book too.
         on.click={
           event.stop_propagation()
-          if event.click_count <= 1 { selection.book(card) }
+          if clicks.is_first(event) { selection.book(card) }
         }
       >
         "Book"

@@ -11,6 +11,7 @@ import ../rules/suspicion
 import ../scrolling
 import ../selection
 import ./chain_card { ChainCard }
+import ./clicks
 import ./token { Token }
 import ./words
 
@@ -145,8 +146,7 @@ view Releases(patient: Patient) {
 }
 
 view Release(kept: Move, detail: Str) {
-  // It may take the place of a Book button that was clicked twice.
-  <button on.click={if event.click_count <= 1 { selection.release(kept.goal) }}>
+  <button on.click={if clicks.is_first(event) { selection.release(kept.goal) }}>
     "Release {words.bed_name(desk.shift, kept.to)}{detail}"
   </button>
 }

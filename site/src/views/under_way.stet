@@ -3,6 +3,7 @@ import icons { Icon }
 import ../desk
 import ../rules/clock
 import ../rules/patient { PatientId }
+import ./clicks
 import ./steps { Steps }
 import ./words
 
@@ -24,7 +25,7 @@ pub view UnderWay() {
             <button
               class="small ghost"
               aria-label="Call off the chain for {name}"
-              on.click={if event.click_count <= 1 { desk.give(:call_off(goal)) }}
+              on.click={if clicks.is_first(event) { desk.give(:call_off(goal)) }}
             >
               "Call off"
             </button>
@@ -44,8 +45,7 @@ view CleanFirst(goal: PatientId) {
     <button
       class="small clean-first"
       aria-describedby="chain-{goal}-heading"
-      // The list shifts as buttons come and go, so a second click may be meant for another.
-      on.click={if event.click_count <= 1 { desk.give(:clean_first(goal)) }}
+      on.click={if clicks.is_first(event) { desk.give(:clean_first(goal)) }}
     >
       <Icon name={icons.brush_cleaning}/>"Clean first: {clock.time_of_day(at)}"
     </button>
