@@ -278,15 +278,15 @@ rules/script.stet: the forecast knows about emergencies that are to come
 views/token.stet: a token has the wrong ward's color
 - data-ward={patient.specialty}
 + data-ward={patient.specialty else :medical}
-views/bed_tile.stet: a discharge is late at its expected time
-- if expected < desk.shift.now { "Late" }
-+ if expected <= desk.shift.now { "Late" }
+rules/shift.stet: a discharge is late at its expected time
+- is_late: expected < @now
++ is_late: expected <= @now
 views/bed_tile.stet: a dirty bed is drawn as clean
 - class.clean={bed.state == :clean}
 + class.clean={bed.is_empty()}
 views/words.stet: a late discharge is still said to be expected
--   if expected < shift.now {
-+   if expected < shift.now - 1440 {
+- if due.is_late {
++ if due.expected < shift.now - 1440 {
 views/plan.stet: an empty bay is labeled for women
 - else "either"
 + else "women"
@@ -309,8 +309,8 @@ views/arrows.stet: a booked chain has no arrows
 - for move in desk.shift.hospital.booked key move.patient.id { <Arrow
 + for move in @proposed key move.patient.id { <Arrow
 views/forecast.stet: a discharge is counted as late at its expected time
-- time < desk.shift.now
-+ time <= desk.shift.now
+- discharge.is_late
++ discharge.expected <= desk.shift.now
 views/token.stet: an isolated patient has the badge of a single room
 - <PrivacyIcon kind={patient.needs}/>
 + <PrivacyIcon kind={:single}/>
@@ -486,7 +486,7 @@ rules/advice.stet: the hint about a discharge goes by when people really leave
 + shift.script.departures.any(it => shift.now < it.actual <= clock.shift_end)
 rules/advice.stet: a late discharge isn't worth waiting for
 - not tomorrow.expected_discharges(shift).is_empty()
-+ tomorrow.expected_discharges(shift).any(it => it >= shift.now)
++ tomorrow.expected_discharges(shift).any(it => not it.is_late)
 views/patient_panel.stet: she's told to move people at night
 - and not clock.is_night(desk.shift.now)
 + and not clock.is_night(0)

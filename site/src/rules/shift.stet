@@ -34,6 +34,9 @@ pub data BadTiming {}
 // How the hospital stood at one time.
 pub data Census { at: Minute, waiting: Int, empty_beds: Int }
 
+// When someone is expected to go home. It's late once that time has passed.
+pub data Discharge { expected: Minute, is_late: Bool }
+
 pub type Shift {
   pub readonly script: Script,
   pub readonly hospital: Hospital,
@@ -113,8 +116,9 @@ pub fn Shift.unplaced(self) -> List<Patient> {
     .filter(patient => @hospital.booking_of(patient.id) is none)
 }
 
-pub fn Shift.expected_discharge(self, id: PatientId) -> Minute? {
-  @script.departures.first_where(departure => departure.patient == id)?.expected
+pub fn Shift.expected_discharge(self, id: PatientId) -> Discharge? {
+  expected = try @script.departures.first_where(departure => departure.patient == id)?.expected
+  Discharge { expected, is_late: expected < @now }
 }
 
 // The beds that have a cleaner at work on them.

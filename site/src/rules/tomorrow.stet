@@ -1,12 +1,11 @@
 // The forecast for a shift's planned admissions, as the page shows it.
 import ./bed { Bed, BedId, Move }
 import ./chain
-import ./clock { Minute }
 import ./forecast
 import ./patient { Patient }
 import ./promises
 import ./rooms { meets_needs }
-import ./shift { Shift }
+import ./shift { Discharge, Shift }
 
 // `bed` is none if the patient wouldn't fit, or if their chain is still making room.
 pub data Place { patient: Patient, bed: BedId?, has_booked_chain: Bool = false }
@@ -139,7 +138,7 @@ pub proof fn discharges_are_ignored(one: Shift, other: Shift, moves: [Move]) {
   claim fit_after(one, moves) == fit_after(other, moves)
 }
 
-// When each patient who should be going home was expected to.
-pub fn expected_discharges(shift: Shift) -> List<Minute> {
+// One for each patient in a bed who should be going home.
+pub fn expected_discharges(shift: Shift) -> List<Discharge> {
   shift.hospital.beds.filter_map(bed => shift.expected_discharge(try bed.occupant()?.id))
 }

@@ -52,13 +52,13 @@ pub view BedTile(id: BedId, bed: Bed) {
 }
 
 view Discharge(patient: Patient) {
-  expected = desk.shift.expected_discharge(patient.id) else return
+  discharge = desk.shift.expected_discharge(patient.id) else return
 
-  <span class="note leaving" class.late={expected < desk.shift.now}>
+  <span class="note leaving" class.late={discharge.is_late}>
     <span>
-      if expected < desk.shift.now { "Late" } else { "Home" }
+      if discharge.is_late { "Late" } else { "Home" }
     </span>
-    " {clock.time_of_day(expected)}"
+    " {clock.time_of_day(discharge.expected)}"
   </span>
 }
 

@@ -19,7 +19,7 @@ pub view Forecast() {
 view Prediction() {
   live expected = tomorrow.expected_discharges(desk.shift)
   live when = if desk.shift.now < clock.day { "tomorrow" } else { "today" }
-  live late = @expected.count(time => time < desk.shift.now)
+  live late = @expected.count(discharge => discharge.is_late)
   live left_out = tomorrow.left_out(desk.shift)
 
   <h2>"Planned for {@when} " <small>{clock.time_of_day(clock.planned_arrive)}</small></h2>

@@ -11,13 +11,9 @@ pub fn needs(patient: Patient) -> Text {
 
 // When someone should be going home, if they should.
 pub fn discharge(shift: Shift, patient: Patient) -> Text? {
-  expected = try shift.expected_discharge(patient.id)
-  time = clock.time_of_day(expected)
-  if expected < shift.now {
-    "Was expected to leave at {time}"
-  } else {
-    "Expected to leave at {time}"
-  }
+  due = try shift.expected_discharge(patient.id)
+  time = clock.time_of_day(due.expected)
+  if due.is_late { "Was expected to leave at {time}" } else { "Expected to leave at {time}" }
 }
 
 pub fn bed_name(shift: Shift, id: BedId) -> Text { shift.hospital.beds[id].name() }
