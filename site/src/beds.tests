@@ -53,7 +53,7 @@ test "picking a bed that won't do says so, and can be taken back" {
   expect steps_of(tab, 1) == ["1 M42 admit to 3D"]
 }
 
-test "a man is told that a bed he could otherwise have is in a women's bay" {
+test "picking a bed in a women's bay for a man says why it won't do" {
   tab = open_tab("/")
   skip_to(tab, "Monday 13:05")
   tab.click(waiter(46))

@@ -1,7 +1,7 @@
 // The cards, booking one, and calling off its chain.
 import test_tabs { open_tab, wait }
 import ./page {
-  about_bed, booked_tags, cards, clock_of, costs_of, figure, open_at, queue, steps_of,
+  about_bed, booked_tags, cards, clock_of, costs_of, figure, log_lines, open_at, queue, steps_of,
   steps_under_way, under_way, waiter,
 }
 import ./rules/fixtures { booking, time }
@@ -18,6 +18,25 @@ test "the first screen offers chains for the first patient in the queue" {
   expect cards(tab) == ["Move 2 others In bed at 09:00", "Move 3 others In bed at 09:00"]
   expect steps_of(tab, 1)
     == ["1 M39 7A → 1A", "2 W13 Iso 3 → 7A after a clean", "3 M41 admit to Iso 3 after a clean"]
+}
+
+test "the example in README.md goes as it's written" {
+  tab = open_tab("/")
+  expect tab.is_visible("5 beds are empty, but none will do for M41.")
+  expect cards(tab).size == 2 and cards(tab)[0] == "Move 2 others In bed at 09:00"
+  tab.click("Book option 1")
+  expect under_way(tab) == ["For M41 In bed at 09:00"]
+  tab.click("Run")
+  wait(30s)
+  expect clock_of(tab) == "Monday 09:00" and cards(tab)[0] == "Straight in In bed at once"
+  tab.click("Book option 1")
+  expect log_lines(tab)[..5] == [
+    "09:00 M42 was admitted to 3D.",
+    "09:00 You booked 3D for M42.",
+    "09:00 M41 was admitted to Iso 3.",
+    "08:30 W13 moved from Iso 3 to 7A.",
+    "08:00 M39 moved from 7A to 1A.",
+  ]
 }
 
 test "a booked chain gets its patient into bed when it said it would" {
