@@ -107,7 +107,7 @@ Running and skipping stop at the same times.
 
 ### Days, Undo and the page
 
-- There are three scenarios, and a day number always gives the same day. Picking a scenario fills in its usual day, unless she has chosen a day number.
+- There are three scenarios, and a day number always gives the same day. In the form for a new shift, picking a scenario fills in its usual day, unless she has chosen a day number.
 - Undo goes back to just before her last decision.
 - Tabs share one shift. A change in one stops the clock in the others, and a decision, a skip or an Undo is refused if the shift has just changed elsewhere.
 - Picking someone in the queue or the forecast scrolls the page as far as it takes to show their heading and their first card, or why they have none. Picking on the plan scrolls nothing.
@@ -186,14 +186,14 @@ A search that offered nothing, or a forecast of none, would pass these checks. T
 ### Only tested
 
 - The search finds a shortest chain if there's one, whether for someone waiting, for someone leaving a room, or to an empty bed that she picks, and also a shortest that isn't risky. The forecast fits as many as can be fitted. Both are compared with trying everything, on random hospitals.
-- That a shorter risky chain gets its card, and that the queue's label and the autopilot go by the first card.
+- A shorter risky chain gets its card, and the queue's label and the autopilot go by the first card.
 - A chain that's offered can be booked and can always finish. If nothing else happens, it makes the moves on its card at the time that the card gave. The card's forecast comes true too, unless another chain has moved someone meanwhile.
 - However she has used Clean first, if nothing else happens, each chain is done at the time on its card, under way or on its button. A chain has a Clean first button just when using it would really get it done sooner.
 - A card for tomorrow is ready when it says, and its patient is admitted then or at 07:00, whichever is later. Who "Needs a kept bed", and which releases are offered, is compared with trying everything.
-- The rest of the order in which cleaners take beds, that they and the porters never dawdle, when nurses settle people, when chains are called off, and the other reasons for which the clock stops. Randomly managed shifts are compared with a plain version at every tick, in model.tests.
+- In model.tests, randomly managed shifts are compared with a plain version at every tick. That covers the rest of the order in which cleaners take beds, that they and the porters never dawdle, when nurses settle people, when chains are called off, and the other reasons for which the clock stops.
 - A journal replays to the shift that was played, and Undo goes back to just before the last decision.
-- When bugs are reported, that the figures add up the marked moves, and that one tab doesn't overwrite what another has saved.
-- The example above, the made-up days, and all that the page shows, including the waits, the times, how many the forecast leaves out, the chart and the debrief. The layout of the tables, and where a pick scrolls to, are measured in Chromium at several sizes. That arrows pass behind tokens, the words on beds and the Bug sign is tested on pictures of two scenes.
+- Bugs are reported on time, the figures add up the marked moves, and one tab doesn't overwrite what another has saved.
+- Tests also cover the example above, the made-up days, and all that the page shows, including the waits, the times, how many the forecast leaves out, the chart and the debrief. The layout of the tables, and where a pick scrolls to, are measured in Chromium at several sizes. That arrows pass behind tokens, the words on beds and the Bug sign is tested on pictures of two scenes.
 
 ## Where things are in the code
 
